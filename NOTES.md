@@ -1,0 +1,15 @@
+# Notes
+
+## Open questions about the spec
+- **Does an edit that covers a whole field, and more, straddle it?** We say yes, since it reaches both sides of an edge, and so it's refused. No edit ever removes a field. Unmark the field first.
+- **Where does an insertion at a field's edge go?** Into the most deeply nested field that touches the position, and the earliest if several tie. Places that are locked, directly or through a mirror, are passed over, so typing beside a locked field is allowed. A caller can name another place.
+- **What does linking do to fields whose contents differ?** The target takes the source's contents. That's an edit, so a lock refuses it, and so does a field inside the target.
+
+## Rules that must always hold
+1. Linked fields always hold equal contents.
+2. What's locked never changes, directly or through a mirror.
+3. No edit straddles a field's edge.
+4. A call that's refused changes nothing.
+5. The replacements that I'm given turn my copy of the old sequence into the new one.
+6. After an edit, my cursor is just past what I typed, in the place where I typed it.
+7. No field ever contains a copy of itself.
