@@ -1,0 +1,68 @@
+// Adding fields.
+
+part of mirrors
+
+// Makes a field of the items from `start` up to `end`. It may be empty, and may enclose other
+// fields or be inside them, but it can't overlap just a part of one.
+//
+// If a field already has exactly these items, the new one goes inside it. An empty field goes
+// outside the fields that it touches, and after any empty ones.
+pub fn Sequence.mark(edit self, start: Int, end: Int) -> Field fails Refusal {
+  offsets = @offsets()
+  if not 0 <= start <= end <= offsets[@layout.pieces.size] { fail :out_of_range }
+  (first, last) = if start == end {
+    piece = outermost_piece_at(@layout, offsets, start)
+    (piece, piece)
+  } else {
+    pieces_around(@layout, offsets, Span { start, end })
+  }
+
+  // The end is cut first, since both cuts may be in one run.
+  moved_once = @cut(last, end - offsets[last])
+  moved_twice = @cut(moved_once[first], start - offsets[first])
+  @layout.add_field(Extent {
+    first: moved_twice[moved_once[first]] + 1,
+    end: moved_twice[moved_once[last] + 1],
+  })
+}
+
+// Returns the last of the least nested pieces that touch a position.
+fn outermost_piece_at(layout: Layout, offsets: [Int], position: Int) -> Size {
+  depths = layout.depths()
+  var best: Size? = none
+  for piece in 0..layout.pieces.size {
+    if not offsets[piece] <= position <= offsets[piece + 1] { continue }
+    if best is some(other) and depths[other] < depths[piece] { continue }
+    best = piece
+  }
+
+  best else panic("some piece touches each position that's in range")
+}
+
+// Returns the pieces in which a new field starts and ends. Its span can't be empty.
+fn pieces_around(layout: Layout, offsets: [Int], span: Span) -> (Size, Size) fails Refusal {
+  has_first_item = offsets.partition_point(offset => offset <= span.start) - 1
+  has_last_item = offsets.partition_point(offset => offset < span.end) - 1
+
+  // A field that has only one of those two items has to fit inside the new one.
+  var first = has_first_item, last = has_last_item
+  for _, Entry { extent, .. } in layout.entries {
+    if extent.has(has_first_item) == extent.has(has_last_item) { continue }
+    first = min(first, extent.first - 1)
+    last = max(last, extent.end)
+  }
+
+  if offsets[first + 1] < span.start or offsets[last] > span.end { fail :straddles_edge }
+  (first, last)
+}
+
+// Cuts a piece's run in two, wherever it's shown. Returns the new index of each old piece.
+fn Sequence.cut(edit self, piece: Size, at: Int) -> List<Size> {
+  run = @layout.pieces[piece]
+  rest = @runs[run].split_off(at)
+
+  // Otherwise each cut of a long run would leave a buffer as large as the run was.
+  @runs[run].shrink_to_fit()
+  @runs.push(rest)
+  @layout.substitute(run, [run, @runs.size - 1])
+}
