@@ -2,7 +2,7 @@
 
 pub module
 
-part marking
+part marking, editing
 
 import ./layout { Entry, Extent, Layout }
 import ./runs { Run, items_of, offsets_of }

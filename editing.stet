@@ -1,0 +1,63 @@
+// Changing the items.
+
+part of mirrors
+
+// The items from `start` up to `end` were replaced by `items`.
+pub data Replacement<T: Owned> { start: Int, end: Int, items: List<T> }
+
+// What an edit did. The replacements go from the end of the sequence to its start, so their
+// positions are those of the old sequence, and stay right as you apply them in order. The cursor is
+// a position in the new sequence, just past the new items in the place that you edited.
+pub data Change<T: Owned> { replacements: List<Replacement<T>>, cursor: Int }
+
+// Replaces the items from `start` up to `end`. It's refused if a field has an edge between them.
+//
+// An insertion at an edge goes into the most deeply nested field that it touches, and the earliest
+// of those if several tie.
+pub fn Sequence.replace(edit self, start: Int, end: Int, items: [T]) -> Change<T> fails Refusal {
+  offsets = @offsets()
+  if not 0 <= start <= end <= offsets[@layout.pieces.size] { fail :out_of_range }
+  piece = piece_to_edit(@layout, offsets, Span { start, end }) else fail :straddles_edge
+
+  within_run = Span { start: start - offsets[piece], end: end - offsets[piece] }
+  replacements = @rewrite(@layout.pieces[piece], within_run, items)
+  Change { replacements, cursor: @offsets()[piece] + within_run.start + items.size }
+}
+
+pub fn Sequence.insert(edit self, at: Int, items: [T]) -> Change<T> fails Refusal {
+  @replace(at, at, items)
+}
+
+pub fn Sequence.delete(edit self, start: Int, end: Int) -> Change<T> fails Refusal {
+  @replace(start, end, [])
+}
+
+// Returns the best of the pieces that hold all of a span. Only an empty span can have several.
+fn piece_to_edit(layout: Layout, offsets: [Int], span: Span) -> Size? {
+  depths = layout.depths()
+  var best: Size? = none
+  for piece in 0..layout.pieces.size {
+    if span.start < offsets[piece] or offsets[piece + 1] < span.end { continue }
+    if best is some(other) and depths[other] >= depths[piece] { continue }
+    best = piece
+  }
+
+  best
+}
+
+// Replaces a part of a run, and returns what that does to each piece that shows it.
+fn Sequence.rewrite(edit self, run: Run, part: Span, items: [T]) -> List<Replacement<T>> {
+  offsets = @offsets()
+  var replacements = List<Replacement<T>>()
+  for piece in reverse 0..@layout.pieces.size {
+    if @layout.pieces[piece] != run { continue }
+    replacements.push(Replacement {
+      start: offsets[piece] + part.start,
+      end: offsets[piece] + part.end,
+      items: items.list(),
+    })
+  }
+
+  @runs[run].replace_range(part.start, part.end, items.list())
+  replacements
+}
