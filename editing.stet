@@ -13,30 +13,44 @@ pub data Change<T: Owned> { replacements: List<Replacement<T>>, cursor: Int }
 // Replaces the items from `start` up to `end`. It's refused if a field has an edge between them.
 //
 // An insertion at an edge goes into the most deeply nested field that it touches, and the earliest
-// of those if several tie.
-pub fn Sequence.replace(edit self, start: Int, end: Int, items: [T]) -> Change<T> fails Refusal {
+// of those if several tie. To choose for yourself, give it a place.
+pub fn Sequence.replace(
+  edit self,
+  start: Int,
+  end: Int,
+  items: [T],
+  place: Place = :anywhere,
+) -> Change<T> fails Refusal {
   offsets = @offsets()
-  if not 0 <= start <= end <= offsets[@layout.pieces.size] { fail :out_of_range }
-  piece = piece_to_edit(@layout, offsets, Span { start, end }) else fail :straddles_edge
+  span = Span { start, end }
+  allowed = @pieces_in(place, span, offsets)
+  piece = piece_to_edit(@layout, offsets, allowed, span) else fail :straddles_edge
 
   within_run = Span { start: start - offsets[piece], end: end - offsets[piece] }
   replacements = @rewrite(@layout.pieces[piece], within_run, items)
   Change { replacements, cursor: @offsets()[piece] + within_run.start + items.size }
 }
 
-pub fn Sequence.insert(edit self, at: Int, items: [T]) -> Change<T> fails Refusal {
-  @replace(at, at, items)
+pub fn Sequence.insert(edit self, at: Int, items: [T], place: Place = :anywhere) -> Change<T>
+    fails Refusal {
+  @replace(at, at, items, place)
 }
 
 pub fn Sequence.delete(edit self, start: Int, end: Int) -> Change<T> fails Refusal {
   @replace(start, end, [])
 }
 
+// Replaces all of a field's contents.
+pub fn Sequence.fill(edit self, field: Field, items: [T]) -> Change<T> fails Refusal {
+  Span { start, end } = @span(field)
+  @replace(start, end, items, :inside(field))
+}
+
 // Returns the best of the pieces that hold all of a span. Only an empty span can have several.
-fn piece_to_edit(layout: Layout, offsets: [Int], span: Span) -> Size? {
+fn piece_to_edit(layout: Layout, offsets: [Int], allowed: Extent, span: Span) -> Size? {
   depths = layout.depths()
   var best: Size? = none
-  for piece in 0..layout.pieces.size {
+  for piece in allowed.first..allowed.end {
     if span.start < offsets[piece] or offsets[piece + 1] < span.end { continue }
     if best is some(other) and depths[other] >= depths[piece] { continue }
     best = piece

@@ -12,6 +12,8 @@ pub type Field { id: Size }
 // The pieces from `first` up to `end`, which isn't included.
 pub data Extent { first: Size, end: Size }
 
+pub fn Extent.of_piece(piece: Size) -> Extent { Extent { first: piece, end: piece + 1 } }
+
 pub fn Extent.has(self, piece: Int) -> Bool { @first <= piece < @end }
 
 pub data Entry { extent: Extent }

@@ -6,15 +6,17 @@ part of mirrors
 // fields or be inside them, but it can't overlap just a part of one.
 //
 // If a field already has exactly these items, the new one goes inside it. An empty field goes
-// outside the fields that it touches, and after any empty ones.
-pub fn Sequence.mark(edit self, start: Int, end: Int) -> Field fails Refusal {
+// outside the fields that it touches, and after any empty ones, unless you give it a place.
+pub fn Sequence.mark(edit self, start: Int, end: Int, place: Place = :anywhere) -> Field
+    fails Refusal {
   offsets = @offsets()
-  if not 0 <= start <= end <= offsets[@layout.pieces.size] { fail :out_of_range }
+  span = Span { start, end }
+  allowed = @pieces_in(place, span, offsets)
   (first, last) = if start == end {
-    piece = outermost_piece_at(@layout, offsets, start)
+    piece = outermost_piece_at(@layout, offsets, allowed, start)
     (piece, piece)
   } else {
-    pieces_around(@layout, offsets, Span { start, end })
+    pieces_around(@layout, offsets, span)
   }
 
   // The end is cut first, since both cuts may be in one run.
@@ -27,10 +29,10 @@ pub fn Sequence.mark(edit self, start: Int, end: Int) -> Field fails Refusal {
 }
 
 // Returns the last of the least nested pieces that touch a position.
-fn outermost_piece_at(layout: Layout, offsets: [Int], position: Int) -> Size {
+fn outermost_piece_at(layout: Layout, offsets: [Int], allowed: Extent, position: Int) -> Size {
   depths = layout.depths()
   var best: Size? = none
-  for piece in 0..layout.pieces.size {
+  for piece in allowed.first..allowed.end {
     if not offsets[piece] <= position <= offsets[piece + 1] { continue }
     if best is some(other) and depths[other] < depths[piece] { continue }
     best = piece

@@ -14,12 +14,16 @@ pub type Field = layout.Field
 // The items from `start` up to `end`, which isn't included.
 pub data Span { start: Int, end: Int }
 
+// Where a span lies, for when its position alone doesn't say, as between two fields that touch.
+// `before` and `after` mean next to the field, with no other edge in between.
+pub type Place = anywhere | inside(Field) | before(Field) | after(Field)
+
 // A field as it is now. Its depth is the number of fields that enclose it.
 pub data FieldInfo { field: Field, span: Span, depth: Int }
 
 // Why a call changed nothing.
 pub table Refusal | message: Str {
-  out_of_range    | "the span is backward or out of range"
+  out_of_range    | "the span is backward, or isn't within the sequence or the given place"
   unknown_field   | "the sequence has no such field"
   straddles_edge  | "the span straddles a field's edge"
 }
@@ -66,6 +70,22 @@ fn Sequence.entry(self, field: Field) -> Entry fails Refusal {
 }
 
 fn Sequence.offsets(self) -> List<Int> { offsets_of(@runs, @layout.pieces) }
+
+// Returns the pieces of a place, once it has checked that a span lies within them.
+fn Sequence.pieces_in(self, place: Place, span: Span, offsets: [Int]) -> Extent fails Refusal {
+  extent = match place {
+    :anywhere => Extent { first: 0, end: @layout.pieces.size }
+    :inside(field) => @entry(field).extent
+    :before(field) => Extent.of_piece(@entry(field).extent.first - 1)
+    :after(field) => Extent.of_piece(@entry(field).extent.end)
+  }
+
+  if not offsets[extent.first] <= span.start <= span.end <= offsets[extent.end] {
+    fail :out_of_range
+  }
+
+  extent
+}
 
 fn span_of(extent: Extent, offsets: [Int]) -> Span {
   Span { start: offsets[extent.first], end: offsets[extent.end] }

@@ -1,24 +1,30 @@
 // Sequences of characters, written as text in which brackets stand for the edges of fields.
 
-import ../mirrors { Field, Sequence }
+import ../mirrors { Field, Place, Sequence }
 
 pub fn plain(text: Str) -> Sequence<Char> { Sequence.new(text.char_list()) }
 
+data Bracket { start: Int, end: Int, parent: Int? }
+
 pub fn parse(drawing: Str) -> Sequence<Char> {
-  var items = List<Char>(), spans = List<(Int, Int)>(), open = List<Int>()
+  var items = List<Char>(), brackets = List<Bracket>(), open = List<Int>()
   for char in drawing.chars {
     match char {
       '[' => {
-        open.push(spans.size)
-        spans.push((items.size, items.size))
+        brackets.push(Bracket { start: items.size, end: items.size, parent: open.last() })
+        open.push(brackets.size - 1)
       }
-      ']' => spans[open.pop() else panic("the brackets match")].1 = items.size
+      ']' => brackets[open.pop() else panic("the brackets match")].end = items.size
       else => items.push(char)
     }
   }
 
-  var sequence = Sequence.new(items)
-  for (start, end) in spans { _ = sequence.mark(start, end) }
+  var sequence = Sequence.new(items), fields = List<Field>()
+  for Bracket { start, end, parent } in brackets {
+    place: Place = if parent is some(index) { :inside(fields[index]) } else { :anywhere }
+    fields.push(sequence.mark(start, end, place))
+  }
+
   expect draw(sequence) == drawing
   sequence
 }
@@ -44,6 +50,9 @@ pub fn draw(sequence: Sequence<Char>) -> Text {
 
   text + Text.from_chars(items[drawn..])
 }
+
+// Returns the field whose opening bracket has this number, counting from 0.
+pub fn nth(sequence: Sequence<Char>, number: Int) -> Field { sequence.fields()[number].field }
 
 pub fn text_in(sequence: Sequence<Char>, field: Field) -> Text {
   Text.from_chars(sequence.contents(field))

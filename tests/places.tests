@@ -1,0 +1,44 @@
+import ../mirrors { Place }
+import ./helpers { draw, nth, parse }
+
+test "an insertion can go in each place at one position" {
+  var sequence = parse("[a][][b]")
+  (place, expected) = each(
+    (Place.inside(nth(sequence, 0)), "[aX][][b]"),
+    (Place.after(nth(sequence, 0)), "[a]X[][b]"),
+    (Place.inside(nth(sequence, 1)), "[a][X][b]"),
+    (Place.before(nth(sequence, 2)), "[a][]X[b]"),
+    (Place.inside(nth(sequence, 2)), "[a][][Xb]"),
+  )
+
+  expect sequence.insert(1, ['X'], place).cursor == 2
+  expect draw(sequence) == expected
+}
+
+test "an empty field can be marked at the edge of another, inside it" {
+  var sequence = parse("[a]")
+  _ = sequence.mark(1, 1, :inside(nth(sequence, 0)))
+  _ = sequence.mark(1, 1, :before(nth(sequence, 1)))
+  expect draw(sequence) == "[a[][]]"
+}
+
+test "a span has to be in the place that's given" {
+  var sequence = parse("a[b]c[d]e")
+  field = nth(sequence, 0)
+  place = each(Place.inside(field), Place.before(field), Place.after(field))
+  expect sequence.insert(5, ['X'], place) fails :out_of_range
+  expect sequence.mark(5, 5, place) fails :out_of_range
+  expect draw(sequence) == "a[b]c[d]e"
+}
+
+test "fill replaces a field's contents, even beside another field" {
+  var sequence = parse("[a][]")
+  expect sequence.fill(nth(sequence, 1), "XY".char_list()).cursor == 3
+  expect sequence.fill(nth(sequence, 0), []).cursor == 0
+  expect draw(sequence) == "[][XY]"
+}
+
+test "fill can't cross the edge of an inner field" {
+  var sequence = parse("[a[b]]")
+  expect sequence.fill(nth(sequence, 0), ['X']) fails :straddles_edge
+}
