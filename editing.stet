@@ -10,7 +10,8 @@ pub data Replacement<T: Owned> { start: Int, end: Int, items: List<T> }
 // a position in the new sequence, just past the new items in the place that you edited.
 pub data Change<T: Owned> { replacements: List<Replacement<T>>, cursor: Int }
 
-// Replaces the items from `start` up to `end`. It's refused if a field has an edge between them.
+// Replaces the items from `start` up to `end`, there and in each mirror of each field that encloses
+// them. It's refused if a field has an edge between `start` and `end`.
 //
 // An insertion at an edge goes into the most deeply nested field that it touches, and the earliest
 // of those if several tie. To choose for yourself, give it a place.

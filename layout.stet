@@ -4,6 +4,9 @@
 // There's exactly one field edge between each piece and the next, and a piece may be empty. So
 // edges that are at the same position in the sequence still have a definite order, and an edit to
 // the items never changes the layout.
+//
+// Linked fields show the same runs, and that's all that keeps their contents equal. They also have
+// the same inner fields, so every piece that shows a run is directly inside a field of one group.
 
 import ./runs { Run }
 
@@ -16,16 +19,38 @@ pub fn Extent.of_piece(piece: Size) -> Extent { Extent { first: piece, end: piec
 
 pub fn Extent.has(self, piece: Int) -> Bool { @first <= piece < @end }
 
-pub data Entry { extent: Extent }
+pub fn Extent.size(self) -> Int { @end - @first }
+
+// The edges of two fields never coincide, so this is false of a field and itself.
+pub fn Extent.encloses(self, inner: Extent) -> Bool { @first < inner.first and inner.end < @end }
+
+pub fn Extent.moved_by(self, distance: Int) -> Extent {
+  Extent { first: @first + distance, end: @end + distance }
+}
+
+// Fields are linked if they're in the same group.
+pub type Group = Size
+
+pub data Entry { extent: Extent, group: Group }
 
 pub type Layout {
   pub readonly pieces: List<Run>,
   pub readonly entries: Map<Field, Entry>,
   next_id: Size,
+  next_group: Group,
 }
 
 // Returns a layout with no fields, whose only piece shows run 0.
-pub fn Layout.new() -> Layout { Layout { pieces: [0], entries: Map(), next_id: 0 } }
+pub fn Layout.new() -> Layout {
+  Layout { pieces: [0], entries: Map(), next_id: 0, next_group: 0 }
+}
+
+pub fn Layout.pieces_of(self, extent: Extent) -> [Run] { @pieces[extent.first..extent.end] }
+
+// Whether one field is, or encloses, the other or one of its mirrors.
+pub fn Layout.holds_copy(self, outer: Extent, inner: Extent) -> Bool {
+  @pieces_of(outer).has(@pieces[inner.first])
+}
 
 // Returns the number of fields that enclose each piece.
 pub fn Layout.depths(self) -> List<Int> {
@@ -57,10 +82,47 @@ pub fn Layout.substitute(edit self, run: Run, parts: [Run]) -> ignorable List<Si
   moved
 }
 
-// Adds a field that covers an extent.
-pub fn Layout.add_field(edit self, extent: Extent) -> Field {
+// Adds a field that covers an extent, and a mirror of it wherever else the same runs are shown.
+pub fn Layout.add_group(edit self, extent: Extent) -> Field {
+  group = @next_group
+  @next_group += 1
+  field = @add_field(Entry { extent, group })
+  for first in 0..=@pieces.size - extent.size() {
+    if first == extent.first or @pieces[first] != @pieces[extent.first] { continue }
+    other = Extent { first, end: first + extent.size() }
+    if @pieces_of(other) == @pieces_of(extent) { _ = @add_field(Entry { extent: other, group }) }
+  }
+
+  field
+}
+
+// Gives each field in the target's group a mirror of each field inside the source. They have to
+// show the source's runs already.
+pub fn Layout.copy_inner_fields(edit self, source: Field, target: Field) {
+  from = @entries[source].extent
+  group = @entries[target].group
+  entries = @entries.values()
+  inner_entries = entries.filter(entry => from.encloses(entry.extent))
+  for outer in entries.filter(entry => entry.group == group) {
+    for inner in inner_entries {
+      extent = inner.extent.moved_by(outer.extent.first - from.first)
+      _ = @add_field(Entry { extent, group: inner.group })
+    }
+  }
+}
+
+// Moves the target's whole group into the source's. They have to show the same runs already.
+pub fn Layout.merge_groups(edit self, source: Field, target: Field) {
+  into = @entries[source].group
+  emptied = @entries[target].group
+  for _, edit entry in @entries {
+    if entry.group == emptied { entry.group = into }
+  }
+}
+
+fn Layout.add_field(edit self, entry: Entry) -> Field {
   field = Field { id: @next_id }
   @next_id += 1
-  @entries[field] = Entry { extent }
+  @entries[field] = entry
   field
 }

@@ -3,7 +3,8 @@
 part of mirrors
 
 // Makes a field of the items from `start` up to `end`. It may be empty, and may enclose other
-// fields or be inside them, but it can't overlap just a part of one.
+// fields or be inside them, but it can't overlap just a part of one. Inside a linked field, each
+// mirror gets a linked copy of the new one.
 //
 // If a field already has exactly these items, the new one goes inside it. An empty field goes
 // outside the fields that it touches, and after any empty ones, unless you give it a place.
@@ -22,7 +23,7 @@ pub fn Sequence.mark(edit self, start: Int, end: Int, place: Place = :anywhere) 
   // The end is cut first, since both cuts may be in one run.
   moved_once = @cut(last, end - offsets[last])
   moved_twice = @cut(moved_once[first], start - offsets[first])
-  @layout.add_field(Extent {
+  @layout.add_group(Extent {
     first: moved_twice[moved_once[first]] + 1,
     end: moved_twice[moved_once[last] + 1],
   })

@@ -1,8 +1,9 @@
-// An editable sequence with nested fields.
+// An editable sequence with nested fields. A change inside one field appears in all of its mirrors,
+// which are the fields that are linked to it.
 
 pub module
 
-part marking, editing
+part marking, editing, linking
 
 import ./layout { Entry, Extent, Layout }
 import ./runs { Run, items_of, offsets_of }
@@ -26,6 +27,7 @@ pub table Refusal | message: Str {
   out_of_range    | "the span is backward, or isn't within the sequence or the given place"
   unknown_field   | "the sequence has no such field"
   straddles_edge  | "the span straddles a field's edge"
+  contains_itself | "the link would make a field contain a copy of itself"
 }
 
 Refusal is Shown {
@@ -50,8 +52,7 @@ pub fn Sequence.span(self, field: Field) -> Span fails Refusal {
 
 // Returns the items in a field, including those in the fields that it encloses.
 pub fn Sequence.contents(self, field: Field) -> List<T> fails Refusal {
-  extent = @entry(field).extent
-  items_of(@runs, @layout.pieces[extent.first..extent.end])
+  items_of(@runs, @layout.pieces_of(@entry(field).extent))
 }
 
 // Lists all the fields from left to right, with each one ahead of those that it encloses.

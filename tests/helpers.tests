@@ -57,3 +57,11 @@ pub fn nth(sequence: Sequence<Char>, number: Int) -> Field { sequence.fields()[n
 pub fn text_in(sequence: Sequence<Char>, field: Field) -> Text {
   Text.from_chars(sequence.contents(field))
 }
+
+// Parses a drawing, and then links fields by their numbers in it, each as a source and a target.
+pub fn linked(drawing: Str, links: [(Int, Int)]) -> Sequence<Char> {
+  var sequence = parse(drawing)
+  fields = sequence.fields().map(info => info.field)
+  for (source, target) in links { _ = sequence.link(fields[source], fields[target]) }
+  sequence
+}

@@ -1,0 +1,73 @@
+import ../mirrors { Replacement, Sequence }
+import ./helpers { draw, linked, nth, parse }
+
+test "the target takes the source's contents" {
+  var sequence = parse("[Ann] and [?]")
+  replacements = sequence.link(nth(sequence, 0), nth(sequence, 1))
+  expect replacements == [Replacement { start: 8, end: 9, items: "Ann".char_list() }]
+  expect draw(sequence) == "[Ann] and [Ann]"
+}
+
+test "linking equal contents, or fields that are already linked, replaces nothing" {
+  var sequence = parse("[a][a]")
+  expect sequence.link(nth(sequence, 0), nth(sequence, 0)) == []
+  expect sequence.link(nth(sequence, 0), nth(sequence, 1)) == []
+  expect sequence.link(nth(sequence, 1), nth(sequence, 0)) == []
+  expect sequence.mirrors(nth(sequence, 0)) == [nth(sequence, 1)]
+}
+
+test "a link joins two whole groups" {
+  sequence = linked("[a][b][c][d]", [(0, 2), (1, 3), (3, 0)])
+  expect draw(sequence) == "[b][b][b][b]"
+  expect sequence.mirrors(nth(sequence, 2)) == [0, 1, 3].map(number => nth(sequence, number))
+}
+
+test "an edit reaches each mirror, and the cursor stays in the one that was edited" {
+  var sequence = linked("[ab]-[]-[]", [(0, 1), (0, 2)])
+  change = sequence.replace(3, 4, "XYZ".char_list())
+  expect draw(sequence) == "[XYZb]-[XYZb]-[XYZb]"
+  expect change.replacements.map(it => (it.start, it.end)) == [(6, 7), (3, 4), (0, 1)]
+  expect change.cursor == 8
+}
+
+test "empty mirrors at one position each get the insertion" {
+  var sequence = linked("[][]", [(0, 1)])
+  expect sequence.insert(0, ['X'], :inside(nth(sequence, 1))).cursor == 2
+  expect draw(sequence) == "[X][X]"
+}
+
+test "an edit reaches the mirrors of the fields that enclose it, and of those that enclose those" {
+  var sequence = linked("[x] [a[]b] [] [<[]>] []", [(0, 2), (1, 3), (1, 5), (4, 6)])
+  expect draw(sequence) == "[x] [a[x]b] [a[x]b] [<[a[x]b]>] [<[a[x]b]>]"
+  expect sequence.replace(18, 19, ['Y']).replacements.size == 5
+  expect draw(sequence) == "[Y] [a[Y]b] [a[Y]b] [<[a[Y]b]>] [<[a[Y]b]>]"
+}
+
+test "a field that's marked in one mirror appears in the others" {
+  var sequence = linked("[abc] []", [(0, 1)])
+  field = sequence.mark(5, 6)
+  expect draw(sequence) == "[a[b]c] [a[b]c]"
+  expect field == nth(sequence, 3) and sequence.mirrors(field) == [nth(sequence, 1)]
+  expect sequence.delete(0, 2) fails :straddles_edge
+}
+
+test "a field can't be linked to one that it encloses" {
+  var sequence = parse("[[[a]]]")
+  (source, target) = each((0, 1), (1, 0), (0, 2), (2, 0))
+  expect sequence.link(nth(sequence, source), nth(sequence, target)) fails :contains_itself
+  expect draw(sequence) == "[[[a]]]"
+}
+
+test "a field can't be linked to one that it encloses by way of mirrors" {
+  var sequence = linked("[a[]] [b[]] [c[]]", [(2, 1), (4, 3)])
+  expect draw(sequence) == "[a[b[c[]]]] [b[c[]]] [c[]]"
+  (source, target) = each((0, 8), (8, 0))
+  expect sequence.link(nth(sequence, source), nth(sequence, target)) fails :contains_itself
+}
+
+test "the items can be of any type" {
+  var tune = Sequence<Int>.new([60, 62, 0])
+  _ = tune.link(tune.mark(0, 2), tune.mark(3, 3))
+  _ = tune.insert(4, [61])
+  expect tune.items() == [60, 61, 62, 0, 60, 61, 62]
+}
