@@ -11,10 +11,12 @@ pub data Replacement<T: Owned> { start: Int, end: Int, items: List<T> }
 pub data Change<T: Owned> { replacements: List<Replacement<T>>, cursor: Int }
 
 // Replaces the items from `start` up to `end`, there and in each mirror of each field that encloses
-// them. It's refused if a field has an edge between `start` and `end`.
+// them. It's refused if a field has an edge between `start` and `end`, or if any of those
+// places is locked.
 //
 // An insertion at an edge goes into the most deeply nested field that it touches, and the earliest
-// of those if several tie. To choose for yourself, give it a place.
+// of those if several tie. It passes over the places that a lock protects, if there's any other.
+// To choose for yourself, give it a place.
 pub fn Sequence.replace(
   edit self,
   start: Int,
@@ -25,10 +27,13 @@ pub fn Sequence.replace(
   offsets = @offsets()
   span = Span { start, end }
   allowed = @pieces_in(place, span, offsets)
-  piece = piece_to_edit(@layout, offsets, allowed, span) else fail :straddles_edge
+  locks = @locks()
+  piece = piece_to_edit(@layout, offsets, locks, allowed, span) else fail :straddles_edge
+  run = @layout.pieces[piece]
+  if locks[run] is some(field) { fail :locked(field) }
 
   within_run = Span { start: start - offsets[piece], end: end - offsets[piece] }
-  replacements = @rewrite(@layout.pieces[piece], within_run, items)
+  replacements = @rewrite(run, within_run, items)
   Change { replacements, cursor: @offsets()[piece] + within_run.start + items.size }
 }
 
@@ -48,13 +53,19 @@ pub fn Sequence.fill(edit self, field: Field, items: [T]) -> Change<T> fails Ref
 }
 
 // Returns the best of the pieces that hold all of a span. Only an empty span can have several.
-fn piece_to_edit(layout: Layout, offsets: [Int], allowed: Extent, span: Span) -> Size? {
+fn piece_to_edit(
+  layout: Layout,
+  offsets: [Int],
+  locks: [Field?],
+  allowed: Extent,
+  span: Span,
+) -> Size? {
   depths = layout.depths()
-  var best: Size? = none
+  var best: Size? = none, best_rank = (false, 0)
   for piece in allowed.first..allowed.end {
     if span.start < offsets[piece] or offsets[piece + 1] < span.end { continue }
-    if best is some(other) and depths[other] >= depths[piece] { continue }
-    best = piece
+    rank = (locks[layout.pieces[piece]] is none, depths[piece])
+    if best is none or rank > best_rank { (best, best_rank) = (piece, rank) }
   }
 
   best

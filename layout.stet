@@ -31,7 +31,7 @@ pub fn Extent.moved_by(self, distance: Int) -> Extent {
 // Fields are linked if they're in the same group.
 pub type Group = Size
 
-pub data Entry { extent: Extent, group: Group }
+pub data Entry { extent: Extent, group: Group, is_locked: Bool = false }
 
 pub type Layout {
   pub readonly pieces: List<Run>,
@@ -118,6 +118,10 @@ pub fn Layout.merge_groups(edit self, source: Field, target: Field) {
   for _, edit entry in @entries {
     if entry.group == emptied { entry.group = into }
   }
+}
+
+pub fn Layout.set_locked(edit self, field: Field, is_locked: Bool) {
+  @entries[field].is_locked = is_locked
 }
 
 fn Layout.add_field(edit self, entry: Entry) -> Field {

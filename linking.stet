@@ -33,6 +33,7 @@ pub fn Sequence.link(edit self, source: Field, target: Field) -> List<Replacemen
   contents = @contents(source)
   var replacements = List<Replacement<T>>()
   if @runs[run] != contents {
+    if @locks()[run] is some(field) { fail :locked(field) }
     replacements = @rewrite(run, Span { start: 0, end: @runs[run].size }, contents)
   }
 

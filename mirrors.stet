@@ -3,7 +3,7 @@
 
 pub module
 
-part marking, editing, linking
+part marking, editing, linking, locking
 
 import ./layout { Entry, Extent, Layout }
 import ./runs { Run, items_of, offsets_of }
@@ -19,19 +19,23 @@ pub data Span { start: Int, end: Int }
 // `before` and `after` mean next to the field, with no other edge in between.
 pub type Place = anywhere | inside(Field) | before(Field) | after(Field)
 
-// A field as it is now. Its depth is the number of fields that enclose it.
-pub data FieldInfo { field: Field, span: Span, depth: Int }
+// A field as it is now. Its depth is the number of fields that enclose it. `is_locked` is about
+// its own lock, and not those that protect it from elsewhere.
+pub data FieldInfo { field: Field, span: Span, depth: Int, is_locked: Bool }
 
-// Why a call changed nothing.
-pub table Refusal | message: Str {
-  out_of_range    | "the span is backward, or isn't within the sequence or the given place"
-  unknown_field   | "the sequence has no such field"
-  straddles_edge  | "the span straddles a field's edge"
-  contains_itself | "the link would make a field contain a copy of itself"
-}
+// Why a call changed nothing. `locked` names a locked field that the change would have reached.
+pub type Refusal = out_of_range | unknown_field | straddles_edge | locked(Field) | contains_itself
 
 Refusal is Shown {
-  fn text(self) -> Text { @message }
+  fn text(self) -> Text {
+    match self {
+      :out_of_range => "the span is backward, or isn't within the sequence or the given place"
+      :unknown_field => "the sequence has no such field"
+      :straddles_edge => "the span straddles a field's edge"
+      :locked(_) => "the change would reach a locked field"
+      :contains_itself => "the link would make a field contain a copy of itself"
+    }
+  }
 }
 
 pub type Sequence<T: Owned + Copy + Equal> { runs: List<List<T>>, layout: Layout }
@@ -63,6 +67,7 @@ pub fn Sequence.fields(self) -> List<FieldInfo> {
     field: it.key,
     span: span_of(it.value.extent, offsets),
     depth: depths[it.value.extent.first] - 1,
+    is_locked: it.value.is_locked,
   })
 }
 

@@ -1,0 +1,27 @@
+// Protecting fields from edits.
+
+part of mirrors
+
+// Refuses any change to a field's contents until it's unlocked. That protects its mirrors too, and
+// any field that's linked to one inside it. It can still be marked in, and be a link's source.
+pub fn Sequence.lock(edit self, field: Field) fails Refusal {
+  _ = @entry(field)
+  @layout.set_locked(field, true)
+}
+
+// Removes this field's own lock. A lock on a mirror or on an enclosing field still protects it.
+pub fn Sequence.unlock(edit self, field: Field) fails Refusal {
+  _ = @entry(field)
+  @layout.set_locked(field, false)
+}
+
+// Returns, for each run, a locked field that shows it, if there is one.
+fn Sequence.locks(self) -> List<Field?> {
+  var locks = List<Field?>.filled(@runs.size, none)
+  for field, entry in @layout.entries {
+    if not entry.is_locked { continue }
+    for run in @layout.pieces_of(entry.extent) { locks[run] = field }
+  }
+
+  locks
+}
