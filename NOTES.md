@@ -13,3 +13,7 @@
 5. The replacements that I'm given turn my copy of the old sequence into the new one.
 6. After an edit, my cursor is just past what I typed, in the place where I typed it.
 7. No field ever contains a copy of itself.
+
+## Other rules
+- Linked fields have the same fields inside them. Where a link or a mark has to make copies for that, they're linked to the original and have no lock of their own.
+- Two fields that both have fields inside them can be linked only if they already match, in contents and in where those fields are. Each inner field is then linked to its counterpart.

@@ -52,6 +52,11 @@ pub fn Layout.holds_copy(self, outer: Extent, inner: Extent) -> Bool {
   @pieces_of(outer).has(@pieces[inner.first])
 }
 
+// Lists the fields that pass a test from left to right, with each ahead of those that it encloses.
+pub fn Layout.fields_where(self, is_wanted: fn(Entry) -> Bool) -> List<Field> {
+  @entries.filter((_, entry) => is_wanted(entry)).keys().sorted_by(it => @entries[it].extent.first)
+}
+
 // Returns the number of fields that enclose each piece.
 pub fn Layout.depths(self) -> List<Int> {
   var depths = List.filled(@pieces.size + 1, 0)

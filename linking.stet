@@ -5,17 +5,15 @@ part of mirrors
 // Lists the other fields that are linked to this one, from left to right.
 pub fn Sequence.mirrors(self, field: Field) -> List<Field> fails Refusal {
   group = @entry(field).group
-  @layout.entries
-    .filter_map((other, entry) => if other != field and entry.group == group {
-      other
-    } else {
-      none
-    })
-    .sorted_by(other => @layout.entries[other].extent.first)
+  @layout.fields_where(entry => entry.group == group).filter(other => other != field)
 }
 
 // Links two fields, along with the mirrors that they already have. The target and its mirrors take
 // the source's contents, and each gets a linked copy of every field inside the source.
+//
+// A target that has fields inside it can't be overwritten, since that would straddle their edges.
+// So its contents have to equal the source's already. If the source has fields inside it too, they
+// have to be in the same places, and each is linked to its counterpart.
 //
 // Returns the replacements in the order that an edit does, and none if the contents were equal.
 pub fn Sequence.link(edit self, source: Field, target: Field) -> List<Replacement<T>>
@@ -27,9 +25,18 @@ pub fn Sequence.link(edit self, source: Field, target: Field) -> List<Replacemen
     fail :contains_itself
   }
 
-  if to.extent.size() > 1 { fail :straddles_edge }
+  if to.extent.size() == 1 { return @overwrite(source, target) }
+  if @contents(source) != @contents(target) { fail :straddles_edge }
+  if from.extent.size() == 1 { return @overwrite(target, source) }
+  @link_counterparts(source, target)
+  []
+}
 
-  run = @layout.pieces[to.extent.first]
+// Links a source to a target that has no fields inside it.
+fn Sequence.overwrite(edit self, source: Field, target: Field) -> List<Replacement<T>>
+    fails Refusal {
+  from = @entry(source)
+  run = @layout.pieces[@entry(target).extent.first]
   contents = @contents(source)
   var replacements = List<Replacement<T>>()
   if @runs[run] != contents {
@@ -42,6 +49,44 @@ pub fn Sequence.link(edit self, source: Field, target: Field) -> List<Replacemen
   @layout.merge_groups(source, target)
   @discard(run)
   replacements
+}
+
+// Links two fields that match piece by piece, and each pair of fields inside them.
+fn Sequence.link_counterparts(edit self, source: Field, target: Field) fails Refusal {
+  from = @entry(source).extent
+  to = @entry(target).extent
+  inner_sources = @layout.fields_where(entry => from.encloses(entry.extent))
+  inner_targets = @layout.fields_where(entry => to.encloses(entry.extent))
+  if from.size() != to.size() or inner_sources.size != inner_targets.size {
+    fail :inner_fields_differ
+  }
+
+  distance = to.first - from.first
+  for i, inner in inner_sources {
+    if @entry(inner).extent.moved_by(distance) != @entry(inner_targets[i]).extent {
+      fail :inner_fields_differ
+    }
+  }
+
+  for piece in from.first..from.end {
+    if @runs[@layout.pieces[piece]] != @runs[@layout.pieces[piece + distance]] {
+      fail :inner_fields_differ
+    }
+  }
+
+  for piece in from.first..from.end {
+    @merge_runs(@layout.pieces[piece], @layout.pieces[piece + distance])
+  }
+
+  for i, inner in inner_sources { @layout.merge_groups(inner, inner_targets[i]) }
+  @layout.merge_groups(source, target)
+}
+
+// Shows one run wherever another that has the same items was shown.
+fn Sequence.merge_runs(edit self, kept: Run, dropped: Run) {
+  if kept == dropped { return }
+  @layout.substitute(dropped, [kept])
+  @discard(dropped)
 }
 
 // Frees a run that no piece shows. The last run takes its number.

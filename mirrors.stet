@@ -24,7 +24,13 @@ pub type Place = anywhere | inside(Field) | before(Field) | after(Field)
 pub data FieldInfo { field: Field, span: Span, depth: Int, is_locked: Bool }
 
 // Why a call changed nothing. `locked` names a locked field that the change would have reached.
-pub type Refusal = out_of_range | unknown_field | straddles_edge | locked(Field) | contains_itself
+pub type Refusal =
+  | out_of_range
+  | unknown_field
+  | straddles_edge
+  | locked(Field)
+  | contains_itself
+  | inner_fields_differ
 
 Refusal is Shown {
   fn text(self) -> Text {
@@ -34,6 +40,7 @@ Refusal is Shown {
       :straddles_edge => "the span straddles a field's edge"
       :locked(_) => "the change would reach a locked field"
       :contains_itself => "the link would make a field contain a copy of itself"
+      :inner_fields_differ => "the fields to link have inner fields in different places"
     }
   }
 }
@@ -63,11 +70,9 @@ pub fn Sequence.contents(self, field: Field) -> List<T> fails Refusal {
 pub fn Sequence.fields(self) -> List<FieldInfo> {
   offsets = @offsets()
   depths = @layout.depths()
-  @layout.entries.entry_list().sorted_by(it => it.value.extent.first).map(it => FieldInfo {
-    field: it.key,
-    span: span_of(it.value.extent, offsets),
-    depth: depths[it.value.extent.first] - 1,
-    is_locked: it.value.is_locked,
+  @layout.fields_where(_ => true).map(field => {
+    Entry { extent, is_locked, .. } = @layout.entries[field]
+    FieldInfo { field, span: span_of(extent, offsets), depth: depths[extent.first] - 1, is_locked }
   })
 }
 

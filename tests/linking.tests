@@ -65,6 +65,42 @@ test "a field can't be linked to one that it encloses by way of mirrors" {
   expect sequence.link(nth(sequence, source), nth(sequence, target)) fails :contains_itself
 }
 
+test "equal fields are linked along with the fields inside them" {
+  var sequence = linked("[a[b]c] [a[b]c] []", [(3, 4)])
+  fields = sequence.fields()
+  expect sequence.link(nth(sequence, 0), nth(sequence, 2)) == []
+  expect sequence.fields() == fields
+  expect sequence.mirrors(nth(sequence, 1)) == [nth(sequence, 3), nth(sequence, 4)]
+  _ = sequence.fill(nth(sequence, 4), ['X'])
+  _ = sequence.delete(0, 1)
+  expect draw(sequence) == "[[X]c] [[X]c] [X]"
+}
+
+test "links inside one field are carried into the other" {
+  var sequence = linked("[[a][a][a]] [[a][a][a]]", [(1, 2), (6, 7), (0, 4)])
+  _ = sequence.replace(0, 1, ['X'])
+  expect draw(sequence) == "[[X][X][X]] [[X][X][X]]"
+}
+
+test "a target keeps its inner fields, and an equal source that has none gets copies" {
+  expect draw(linked("[abc] [a[b]c]", [(0, 1)])) == "[a[b]c] [a[b]c]"
+}
+
+test "a link can't overwrite a target's inner fields" {
+  drawing = each("[a[b]] [xy]", "[a[b]] [a[y]]", "[a[b]] [x[b]]")
+  var sequence = parse(drawing)
+  expect sequence.link(nth(sequence, 2), nth(sequence, 0)) fails :straddles_edge
+  expect draw(sequence) == drawing
+}
+
+test "equal fields can't be linked if their inner fields are in different places" {
+  drawing = each("[a[b]] [[a]b]", "[a[b]] [[a][b]]", "[[][]] [[[]]]")
+  var sequence = parse(drawing)
+  outer = sequence.fields().filter(info => info.depth == 0)
+  expect sequence.link(outer[0].field, outer[1].field) fails :inner_fields_differ
+  expect draw(sequence) == drawing
+}
+
 test "the items can be of any type" {
   var tune = Sequence<Int>.new([60, 62, 0])
   _ = tune.link(tune.mark(0, 2), tune.mark(3, 3))
