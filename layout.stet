@@ -125,6 +125,31 @@ pub fn Layout.merge_groups(edit self, source: Field, target: Field) {
   }
 }
 
+// Moves a field and its counterparts to a new group, unless they're all of their group already.
+// Their own pieces then show new runs, numbered from `first_new`. Returns the old run for each.
+pub fn Layout.split_group(edit self, field: Field, first_new: Run) -> List<Run> {
+  Entry { extent, group, .. } = @entries[field]
+
+  // A field's counterparts in the mirrors of those that enclose it come after the same run.
+  leaving = @fields_where(
+    entry => @pieces[entry.extent.first - 1] == @pieces[extent.first - 1] and entry.group == group
+  )
+  if leaving.size == @entries.count((_, entry) => entry.group == group) { return [] }
+
+  depths = @depths()
+  var old_runs = List<Run>()
+  for offset in 0..extent.size() {
+    if depths[extent.first + offset] != depths[extent.first] { continue }
+    new_run = first_new + old_runs.size
+    old_runs.push(@pieces[extent.first + offset])
+    for each in leaving { @pieces[@entries[each].extent.first + offset] = new_run }
+  }
+
+  for each in leaving { @entries[each].group = @next_group }
+  @next_group += 1
+  old_runs
+}
+
 pub fn Layout.set_locked(edit self, field: Field, is_locked: Bool) {
   @entries[field].is_locked = is_locked
 }

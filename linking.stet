@@ -1,4 +1,4 @@
-// Joining fields into groups.
+// Joining fields into groups, and taking them out again.
 
 part of mirrors
 
@@ -30,6 +30,14 @@ pub fn Sequence.link(edit self, source: Field, target: Field) -> List<Replacemen
   if from.extent.size() == 1 { return @overwrite(target, source) }
   @link_counterparts(source, target)
   []
+}
+
+// Takes a field out of its group, and leaves its contents as they are. The fields inside it keep
+// their links. If it's inside a linked field, its counterparts in that field's mirrors go with it,
+// and stay linked to it.
+pub fn Sequence.unlink(edit self, field: Field) fails Refusal {
+  _ = @entry(field)
+  for run in @layout.split_group(field, @runs.size) { @runs.push(@runs[run]) }
 }
 
 // Links a source to a target that has no fields inside it.
