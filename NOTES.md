@@ -17,3 +17,5 @@
 ## Other rules
 - Linked fields have the same fields inside them. Where a link or a mark has to make copies for that, they're linked to the original and have no lock of their own.
 - Two fields that both have fields inside them can be linked only if they already match, in contents and in where those fields are. Each inner field is then linked to its counterpart.
+- A field that's unlinked or unmarked takes along its counterparts in the mirrors of the fields that enclose it. The fields inside it keep their links.
+- A locked field can't be unmarked, and nor can its counterparts. It can be unlinked, and marked in.

@@ -57,6 +57,13 @@ pub fn Layout.fields_where(self, is_wanted: fn(Entry) -> Bool) -> List<Field> {
   @entries.filter((_, entry) => is_wanted(entry)).keys().sorted_by(it => @entries[it].extent.first)
 }
 
+// Lists a field along with its counterparts in the mirrors of the fields that enclose it. They're
+// the ones that come after the same run.
+pub fn Layout.counterparts(self, field: Field) -> List<Field> {
+  run_before = @pieces[@entries[field].extent.first - 1]
+  @fields_where(entry => @pieces[entry.extent.first - 1] == run_before)
+}
+
 // Returns the number of fields that enclose each piece.
 pub fn Layout.depths(self) -> List<Int> {
   var depths = List.filled(@pieces.size + 1, 0)
@@ -129,11 +136,7 @@ pub fn Layout.merge_groups(edit self, source: Field, target: Field) {
 // Their own pieces then show new runs, numbered from `first_new`. Returns the old run for each.
 pub fn Layout.split_group(edit self, field: Field, first_new: Run) -> List<Run> {
   Entry { extent, group, .. } = @entries[field]
-
-  // A field's counterparts in the mirrors of those that enclose it come after the same run.
-  leaving = @fields_where(
-    entry => @pieces[entry.extent.first - 1] == @pieces[extent.first - 1] and entry.group == group
-  )
+  leaving = @counterparts(field)
   if leaving.size == @entries.count((_, entry) => entry.group == group) { return [] }
 
   depths = @depths()
@@ -148,6 +151,12 @@ pub fn Layout.split_group(edit self, field: Field, first_new: Run) -> List<Run> 
   for each in leaving { @entries[each].group = @next_group }
   @next_group += 1
   old_runs
+}
+
+// Removes a field and its mirrors, and leaves the pieces as they are.
+pub fn Layout.remove_group(edit self, field: Field) {
+  group = @entries[field].group
+  @entries.retain((_, entry) => entry.group != group)
 }
 
 pub fn Layout.set_locked(edit self, field: Field, is_locked: Bool) {

@@ -1,4 +1,4 @@
-// Adding fields.
+// Adding and removing fields.
 
 part of mirrors
 
@@ -27,6 +27,23 @@ pub fn Sequence.mark(edit self, start: Int, end: Int, place: Place = :anywhere) 
     first: moved_twice[moved_once[first]] + 1,
     end: moved_twice[moved_once[last] + 1],
   })
+}
+
+// Removes a field, and leaves its items and the fields inside it where they are. If it's inside a
+// linked field, its counterparts in that field's mirrors are removed too. Its other mirrors stay.
+//
+// It's refused if one of the fields to remove is locked, so that no lock is lost unnoticed.
+pub fn Sequence.unmark(edit self, field: Field) fails Refusal {
+  _ = @entry(field)
+  counterparts = @layout.counterparts(field)
+  if counterparts.first_where(it => @layout.entries[it].is_locked) is some(locked) {
+    fail :locked(locked)
+  }
+
+  @unlink(field)
+  @join(@entry(field).extent.end)
+  @join(@entry(field).extent.first)
+  @layout.remove_group(field)
 }
 
 // Returns the last of the least nested pieces that touch a position.
@@ -68,4 +85,14 @@ fn Sequence.cut(edit self, piece: Size, at: Int) -> List<Size> {
   @runs[run].shrink_to_fit()
   @runs.push(rest)
   @layout.substitute(run, [run, @runs.size - 1])
+}
+
+// Undoes a cut, by adding a piece's run to the one before it. Each of the two runs can only be
+// shown next to the other.
+fn Sequence.join(edit self, piece: Size) {
+  run = @layout.pieces[piece]
+  items = @runs[run].take()
+  @runs[@layout.pieces[piece - 1]].append(items)
+  @layout.substitute(run, [])
+  @discard(run)
 }

@@ -1,0 +1,53 @@
+import ./helpers { draw, linked, nth, parse }
+
+test "unmarking leaves the items and the inner fields, and lets an edit cross the old edges" {
+  var sequence = parse("a[b[c]d]e")
+  sequence.unmark(nth(sequence, 0))
+  expect draw(sequence) == "ab[c]de"
+  sequence.unmark(nth(sequence, 0))
+  _ = sequence.replace(1, 5, ['X'])
+  expect draw(sequence) == "aX"
+}
+
+test "the items of an unmarked field are no longer mirrored" {
+  var sequence = linked("[ab][][]", [(0, 1), (0, 2)])
+  sequence.unmark(nth(sequence, 0))
+  _ = sequence.delete(0, 1)
+  _ = sequence.delete(2, 3)
+  expect draw(sequence) == "b[a][a]"
+}
+
+test "a field that's unmarked in one mirror is gone from the others" {
+  var sequence = linked("[a] [<[]>] []", [(0, 2), (1, 3)])
+  sequence.unmark(nth(sequence, 4))
+  _ = sequence.replace(2, 4, ['X'])
+  expect draw(sequence) == "[a] [X>] [X>]"
+}
+
+test "unmarking never removes a lock" {
+  var sequence = linked("[a[b]] []", [(0, 2)])
+  locked = nth(sequence, 1)
+  sequence.lock(locked)
+  expect sequence.unmark(nth(sequence, each(1, 3))) fails :locked(field) and field == locked
+  expect draw(sequence) == "[a[b]] [a[b]]"
+}
+
+test "a field that has been unmarked is unknown, even after others are marked" {
+  var sequence = parse("[a]")
+  gone = nth(sequence, 0)
+  sequence.unmark(gone)
+  field = sequence.mark(0, 1)
+  expect sequence.span(gone) fails :unknown_field
+  expect sequence.contents(gone) fails :unknown_field
+  expect sequence.mirrors(gone) fails :unknown_field
+  expect sequence.fill(gone, []) fails :unknown_field
+  expect sequence.insert(0, [], :before(gone)) fails :unknown_field
+  expect sequence.mark(0, 0, :after(gone)) fails :unknown_field
+  expect sequence.link(gone, field) fails :unknown_field
+  expect sequence.link(field, gone) fails :unknown_field
+  expect sequence.unlink(gone) fails :unknown_field
+  expect sequence.unmark(gone) fails :unknown_field
+  expect sequence.lock(gone) fails :unknown_field
+  expect sequence.unlock(gone) fails :unknown_field
+  expect draw(sequence) == "[a]"
+}
