@@ -94,7 +94,7 @@ test "a link can't overwrite a target's inner fields" {
 }
 
 test "equal fields can't be linked if their inner fields are in different places" {
-  drawing = each("[a[b]] [[a]b]", "[a[b]] [[a][b]]", "[[][]] [[[]]]")
+  drawing = each("[a[b]] [[a]b]", "[a[b]] [[a][b]]", "[[][]] [[[]]]", "[[a][bc]] [[ab][c]]")
   var sequence = parse(drawing)
   outer = sequence.fields().filter(info => info.depth == 0)
   expect sequence.link(outer[0].field, outer[1].field) fails :inner_fields_differ

@@ -1,0 +1,214 @@
+// A slow, plain version of the package, which shares none of its code. It keeps every item and
+// every edge in one list, and carries an edit to each mirror by searching for it.
+
+pub type Token = item(Int) | open(Int) | close(Int)
+pub type Where = anywhere | inside(Int) | before(Int) | after(Int)
+pub type Refused = out_of_range | straddles_edge | locked | contains_itself | inner_fields_differ
+
+// A field is a number, which indexes `groups`. A gap is an index that's between two tokens.
+pub data Model { tokens: List<Token>, groups: List<Int> = [], locked: Set<Int> = Set() }
+
+// The positions at which an edit replaced items, last first, and where it left the cursor.
+pub data Edited { starts: List<Int>, cursor: Int }
+
+fn items_in(tokens: [Token]) -> List<Int> {
+  tokens.filter_map(token => if token is :item(item) { item } else { none })
+}
+
+fn fields_in(tokens: [Token]) -> List<Int> {
+  tokens.filter_map(token => if token is :open(field) { field } else { none })
+}
+
+pub fn Model.items(self) -> List<Int> { items_in(@tokens) }
+pub fn Model.fields(self) -> List<Int> { fields_in(@tokens) }
+pub fn Model.position(self, gap: Int) -> Int { @tokens[..gap].count(token => token is :item(_)) }
+
+pub fn Model.first_gap(self, field: Int) -> Int {
+  (@tokens.find(:open(field)) else panic("the field exists")) + 1
+}
+
+pub fn Model.last_gap(self, field: Int) -> Int {
+  @tokens.find(:close(field)) else panic("the field exists")
+}
+
+fn Model.inside(self, field: Int) -> List<Token> {
+  copy @tokens[@first_gap(field)..@last_gap(field)]
+}
+
+pub fn Model.group(self, field: Int) -> List<Int> {
+  @fields().filter(other => @groups[other] == @groups[field])
+}
+
+pub fn Model.enclosing(self, gap: Int) -> List<Int> {
+  var fields = List<Int>()
+  for token in @tokens[..gap] {
+    if token is :open(field) { fields.push(field) }
+    if token is :close(_) { fields.pop() }
+  }
+
+  fields
+}
+
+// Lists a gap and all those that an edit there is carried to, last first.
+fn Model.reach(self, gap: Int) -> List<Int> {
+  var gaps: List<Int> = [gap], done = 0
+  while done < gaps.size {
+    at = gaps[done]
+    for field in @enclosing(at) {
+      for mirror in @group(field) {
+        gaps.push_unique(at - @first_gap(field) + @first_gap(mirror))
+      }
+    }
+
+    done += 1
+  }
+
+  gaps.sorted().reversed()
+}
+
+fn Model.is_protected(self, gap: Int) -> Bool {
+  @reach(gap).any(at => @enclosing(at).any(field => @locked.has(field)))
+}
+
+// Lists the gaps that are at a position and in a place.
+fn Model.gaps_at(self, position: Int, place: Where) -> List<Int> {
+  var gaps = List<Int>()
+  for gap in 0..=@tokens.size {
+    if @position(gap) == position and @is_in(gap, place) { gaps.push(gap) }
+  }
+
+  gaps
+}
+
+fn Model.is_in(self, gap: Int, place: Where) -> Bool {
+  match place {
+    :anywhere => true
+    :inside(field) => @enclosing(gap).has(field)
+    :before(field) => @has_only_items(gap, @first_gap(field) - 1)
+    :after(field) => @has_only_items(@last_gap(field) + 1, gap)
+  }
+}
+
+fn Model.has_only_items(self, from: Int, to: Int) -> Bool {
+  @tokens.slice(from, to) is some(tokens) and tokens.all(token => token is :item(_))
+}
+
+// Lists the pairs of gaps that a span could be between.
+fn Model.readings(self, start: Int, end: Int, place: Where) -> List<(Int, Int)> fails Refused {
+  ends = @gaps_at(end, place)
+  pairs = @gaps_at(start, place).flat_map(from => ends.map(to => (from, to)))
+  if start > end or pairs.is_empty() { fail :out_of_range }
+  pairs.filter(((from, to)) => from <= to)
+}
+
+pub fn Model.replace(edit self, start: Int, end: Int, items: [Int], place: Where) -> Edited {
+  (from, to) = @readings(start, end, place)
+      .filter(((from, to)) => @has_only_items(from, to))
+      .min_by(((from, _)) => (@is_protected(from), -@enclosing(from).size, from))
+    else fail Refused.straddles_edge
+  if @is_protected(from) { fail Refused.locked }
+
+  gaps = @reach(from)
+  starts = gaps.map(gap => @position(gap))
+  for gap in gaps {
+    @tokens.replace_range(gap, gap + to - from, items.map(it => Token.item(it)))
+  }
+
+  growth = items.size - (end - start)
+  Edited { starts, cursor: start + items.size + growth * gaps.count(gap => gap < from) }
+}
+
+pub fn Model.mark(edit self, start: Int, end: Int, place: Where) -> Int {
+  (from, to) = @readings(start, end, place)
+      .filter(((from, to)) => @enclosing(from) == @enclosing(to))
+      .min_by(((from, to)) => (to - from, @enclosing(from).size, -from))
+    else fail Refused.straddles_edge
+
+  group = @unused_group()
+  gaps = @reach(from)
+  marked = @groups.size + gaps.count(gap => gap > from)
+  for gap in gaps {
+    @tokens.insert(gap + to - from, :close(@groups.size))
+    @tokens.insert(gap, :open(@groups.size))
+    @groups.push(group)
+  }
+
+  marked
+}
+
+fn Model.unused_group(self) -> Int { (@groups.max() else 0) + 1 }
+
+fn Model.contains_copy(self, outer: Int, inner: Int) -> Bool {
+  @group(outer).any(mirror => @group(inner).any(it => fields_in(@inside(mirror)).has(it)))
+}
+
+pub fn Model.link(edit self, source: Int, target: Int) {
+  if @groups[source] == @groups[target] { return }
+  if @contains_copy(source, target) or @contains_copy(target, source) {
+    fail Refused.contains_itself
+  }
+
+  (from, to) = (@inside(source), @inside(target))
+  is_equal = items_in(from) == items_in(to)
+  if fields_in(to).is_empty() {
+    if not is_equal and @is_protected(@first_gap(target)) { fail Refused.locked }
+    for mirror in @group(target) { @paste(from, mirror) }
+  } else if not is_equal {
+    fail Refused.straddles_edge
+  } else if fields_in(from).is_empty() {
+    for mirror in @group(source) { @paste(to, mirror) }
+  } else if from.map(without_field) == to.map(without_field) {
+    for i, inner in fields_in(from) { @merge(inner, fields_in(to)[i]) }
+  } else {
+    fail Refused.inner_fields_differ
+  }
+
+  @merge(source, target)
+}
+
+fn without_field(token: Token) -> Token {
+  match token {
+    :item(_) => token
+    :open(_) => :open(0)
+    :close(_) => :close(0)
+  }
+}
+
+// Fills a field with some tokens, in which each field becomes a new mirror of itself.
+fn Model.paste(edit self, tokens: [Token], field: Int) {
+  var copies = Map<Int, Int>()
+  for original in fields_in(tokens) {
+    copies[original] = @groups.size
+    @groups.push(@groups[original])
+  }
+
+  pasted: List<Token> = tokens.map(token => match token {
+    :item(_) => token
+    :open(original) => :open(copies[original])
+    :close(original) => :close(copies[original])
+  })
+
+  @tokens.replace_range(@first_gap(field), @last_gap(field), pasted)
+}
+
+fn Model.merge(edit self, a: Int, b: Int) {
+  for field in @group(b) { @groups[field] = @groups[a] }
+}
+
+fn Model.counterparts(self, field: Int) -> List<Int> {
+  gaps = @reach(@first_gap(field) - 1)
+  @fields().filter(other => gaps.has(@first_gap(other) - 1))
+}
+
+pub fn Model.unlink(edit self, field: Int) {
+  group = @unused_group()
+  for each in @counterparts(field) { @groups[each] = group }
+}
+
+pub fn Model.unmark(edit self, field: Int) {
+  removed = @counterparts(field)
+  if removed.any(each => @locked.has(each)) { fail Refused.locked }
+  for each in removed {
+    @tokens.retain(token => token != :open(each) and token != :close(each))
+  }
+}

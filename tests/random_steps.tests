@@ -1,0 +1,178 @@
+// Takes the same random steps in a Sequence and in the model, and compares them after each one.
+
+import random
+import ../mirrors { Field, Place, Refusal, Replacement, Sequence, Span }
+import ./model { Model, Refused, Token, Where }
+
+// `handles` has the Field for each of the model's fields, as it was when that first appeared.
+data Pair { sequence: Sequence<Int>, model: Model, handles: Map<Int, Field> = Map() }
+
+// The steps that build structure come up most often, so that deep structures are reached.
+table Step | weight: Int {
+  replace  | 3
+  mark     | 4
+  link     | 4
+  unlink   | 2
+  unmark   | 1
+  lock     | 1
+  unlock   | 2
+}
+
+const steps: List<Step> = Step.all.flat_map(step => List.filled(step.weight, step))
+
+test "a sequence agrees with the model" (seed: u32) {
+  var rng = random.new(seed)
+  for _ in 0..4 {
+    items = random_items(edit rng, 10)
+    var pair = Pair {
+      sequence: Sequence.new(items),
+      model: Model { tokens: items.map(item => Token.item(item)) },
+    }
+
+    // Links can double the size, and the model is too slow for a large one.
+    for _ in 0..50 {
+      if pair.model.tokens.size > 100 { break }
+      pair.take_step(steps[rng.below(steps.size)], edit rng)
+      pair.compare()
+    }
+  }
+}
+
+// There are only two different items, so fields that aren't linked are often equal.
+fn random_items(edit rng: random.Rng, most: Int) -> List<Int> {
+  List.filled_by(rng.below(most + 1), _ => rng.below(2))
+}
+
+fn Pair.take_step(edit self, step: Step, edit rng: random.Rng) {
+  fields = @model.fields()
+  if fields.is_empty() { return @mark(edit rng) }
+  field = fields[rng.below(fields.size)]
+  handle = @handles[field]
+  match step {
+    :replace => @replace(edit rng)
+    :mark => @mark(edit rng)
+    :link => @link(field, fields[rng.below(fields.size)])
+    :unlink => {
+      @model.unlink(field)
+      @sequence.unlink(handle)
+    }
+    :unmark => {
+      @model.unmark(field) catch expected {
+        expect @sequence.unmark(handle) fails refusal and kind_of(refusal) == expected
+        return
+      }
+
+      @sequence.unmark(handle)
+    }
+    :lock => {
+      @model.locked.add(field)
+      @sequence.lock(handle)
+    }
+    :unlock => {
+      _ = @model.locked.swap_remove(field)
+      @sequence.unlock(handle)
+    }
+  }
+}
+
+fn Pair.replace(edit self, edit rng: random.Rng) {
+  (Span { start, end }, near, place) = @random_span(edit rng, 2)
+  items = random_items(edit rng, 3)
+  before = @model.items()
+  edited = @model.replace(start, end, items, near) catch expected {
+    expect @sequence.replace(start, end, items, place) fails refusal
+      and kind_of(refusal) == expected
+    return
+  }
+
+  change = @sequence.replace(start, end, items, place)
+  expect change.cursor == edited.cursor
+  expect change.replacements
+    == edited.starts.map(at => Replacement { start: at, end: at + end - start, items })
+  expect replayed(before, change.replacements) == @model.items()
+}
+
+fn Pair.mark(edit self, edit rng: random.Rng) {
+  (Span { start, end }, near, place) = @random_span(edit rng, 6)
+  field = @model.mark(start, end, near) catch expected {
+    expect @sequence.mark(start, end, place) fails refusal and kind_of(refusal) == expected
+    return
+  }
+
+  @handles[field] = @sequence.mark(start, end, place)
+}
+
+fn Pair.link(edit self, source: Int, target: Int) {
+  before = @model.items()
+  @model.link(source, target) catch expected {
+    expect @sequence.link(@handles[source], @handles[target]) fails refusal
+      and kind_of(refusal) == expected
+    return
+  }
+
+  replacements = @sequence.link(@handles[source], @handles[target])
+  expect replayed(before, replacements) == @model.items()
+  expect replacements.all(it => before[it.start..it.end] != it.items)
+}
+
+// Returns a span that's sometimes invalid, and a place for it as each side writes it.
+fn Pair.random_span(self, edit rng: random.Rng, longest: Int) -> (Span, Where, Place) {
+  size = rng.below(longest + 1) * rng.below(2) - if rng.below(30) == 0 { 1 } else { 0 }
+  fields = @model.fields()
+  if fields.is_empty() or rng.below(2) == 0 {
+    start = rng.below(@sequence.size() + 2)
+    return (Span { start, end: start + size }, :anywhere, :anywhere)
+  }
+
+  field = fields[rng.below(fields.size)]
+  handle = @handles[field]
+  Span { start, end } = @sequence.span(handle)
+  at = start + rng.below(end - start + 1)
+  match rng.below(4) {
+    0 => (Span { start: start - size, end: start }, :before(field), :before(handle))
+    1 => (Span { start: end, end: end + size }, :after(field), :after(handle))
+    else => (Span { start: at, end: at + size }, :inside(field), :inside(handle))
+  }
+}
+
+fn Pair.compare(edit self) {
+  items = @model.items()
+  expect @sequence.items() == items and @sequence.size() == items.size
+  fields = @model.fields()
+  infos = @sequence.fields()
+  expect infos.size == fields.size
+  for i, field in fields {
+    expect @handles.get_or_insert(field, infos[i].field) == infos[i].field
+  }
+
+  for i, info in infos {
+    field = fields[i]
+    start = @model.position(@model.first_gap(field))
+    end = @model.position(@model.last_gap(field))
+    expect info.span == Span { start, end } and @sequence.span(info.field) == info.span
+    expect info.depth == @model.enclosing(@model.first_gap(field) - 1).size
+    expect info.is_locked == @model.locked.has(field)
+
+    mirrors = @sequence.mirrors(info.field)
+    expect mirrors == @model.group(field).filter(it => it != field).map(it => @handles[it])
+    expect @sequence.contents(info.field) == items[start..end]
+    if mirrors.first() is some(mirror) { expect @sequence.contents(mirror) == items[start..end] }
+  }
+}
+
+fn replayed(items: [Int], replacements: [Replacement<Int>]) -> List<Int> {
+  var result = copy items
+  for it in replacements { result.replace_range(it.start, it.end, it.items) }
+  result
+}
+
+fn kind_of(refusal: Refusal) -> Refused {
+  match refusal {
+    :out_of_range => :out_of_range
+    :straddles_edge => :straddles_edge
+    :locked(_) => :locked
+    :contains_itself => :contains_itself
+    :inner_fields_differ => :inner_fields_differ
+    :unknown_field => panic("the steps only name fields that exist")
+  }
+}
