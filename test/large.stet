@@ -1,0 +1,75 @@
+// Builds and edits large sequences in the built program, checks them, and prints how long it took.
+
+import mirrors { Field, Sequence }
+
+data WrongAnswer { what: Text }
+
+fn check(is_right: Bool, what: Str) {
+  if not is_right { fail WrongAnswer { what } }
+}
+
+fn timed<E>(what: Str, work: fn() fails E) {
+  started = Clock.monotonic()
+  work()
+  Console.print("{what}: {(Clock.monotonic() - started).ms()} ms")
+}
+
+// A million items, with a field in each hundred, in groups of ten.
+fn long_contract() {
+  var contract = Sequence.new(List.filled(1_000_000, '.')), fields = List<Field>()
+  timed("mark 10,000 fields in a million items", () => {
+    for i in 0..10_000 { fields.push(contract.mark(i * 100, i * 100 + 5)) }
+  })
+
+  timed("link 9,000 of them", () => {
+    for i in 1_000..10_000 { _ = contract.link(fields[i % 1_000], fields[i]) }
+  })
+
+  timed("type 1,000 items, each in 10 mirrors", () => {
+    var cursor = contract.span(fields[5_000]).end
+    for _ in 0..1_000 { cursor = contract.insert(cursor, ['x']).cursor }
+  })
+
+  check(contract.size() == 1_010_000, "the contract's size")
+  check(contract.contents(fields[0]).size == 1_005, "the first mirror")
+}
+
+fn deep_nesting() {
+  var sequence = Sequence.new(['a'])
+  timed("nest 5,000 locked fields", () => {
+    for _ in 0..5_000 { sequence.lock(sequence.mark(0, 1)) }
+  })
+
+  timed("type 10 items beside them", () => {
+    for at in 1..=10 { _ = sequence.insert(at, ['x']) }
+  })
+
+  check(sequence.fields().all(info => info.span.end == 1), "the locked spans")
+}
+
+// Each field holds two mirrors of the one before it.
+fn doubling() {
+  var sequence = Sequence.new(['a'])
+  var field = sequence.mark(0, 1)
+  timed("double a field 17 times", () => {
+    for _ in 0..17 {
+      end = sequence.size()
+      outer = sequence.mark(end, end)
+      halves = [sequence.mark(end, end, :inside(outer)), sequence.mark(end, end, :inside(outer))]
+      for half in halves { _ = sequence.link(field, half) }
+      field = outer
+    }
+  })
+
+  timed("replace an item that has 262,143 mirrors", () => {
+    check(sequence.replace(0, 1, ['b']).replacements.size == 262_143, "the replacements")
+  })
+
+  check(sequence.items().all(item => item == 'b'), "the doubled items")
+}
+
+fn main() {
+  long_contract()
+  deep_nesting()
+  doubling()
+}
