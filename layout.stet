@@ -8,7 +8,7 @@
 // Linked fields show the same runs, and that's all that keeps their contents equal. They also have
 // the same inner fields, so every piece that shows a run is directly inside a field of one group.
 
-import ./runs { Run }
+import ./runs { Run, substituted, substituted_slice }
 
 pub type Field { id: Size }
 
@@ -39,6 +39,20 @@ pub type Layout {
   next_id: Size,
   next_group: Group,
 }
+  claim mirrors_agree(@pieces, @entries)
+  claim every field, entry in @entries { field.id < @next_id and entry.group < @next_group }
+
+// Each field is within the pieces, and linked fields show the same runs.
+spec fn mirrors_agree(pieces: [Run], entries: Map<Field, Entry>) -> Bool {
+  (every _, entry in entries { entry.extent.first <= entry.extent.end <= pieces.size })
+    and every _, a in entries {
+      every _, b in entries {
+        if a.group == b.group {
+          pieces[a.extent.first..a.extent.end] == pieces[b.extent.first..b.extent.end]
+        }
+      }
+    }
+}
 
 // Returns a layout with no fields, whose only piece shows run 0.
 pub fn Layout.new() -> Layout {
@@ -54,6 +68,8 @@ pub fn Layout.holds_copy(self, outer: Extent, inner: Extent) -> Bool {
 
 // Lists the fields that pass a test from left to right, with each ahead of those that it encloses.
 pub fn Layout.fields_where(self, is_wanted: fn(Entry) -> Bool) -> List<Field> {
+  claim every field in result { @entries.has(field) and is_wanted(@entries[field]) }
+
   @entries.filter((_, entry) => is_wanted(entry)).keys().sorted_by(it => @entries[it].extent.first)
 }
 
@@ -62,6 +78,39 @@ pub fn Layout.fields_where(self, is_wanted: fn(Entry) -> Bool) -> List<Field> {
 pub fn Layout.counterparts(self, field: Field) -> List<Field> {
   run_before = @pieces[@entries[field].extent.first - 1]
   @fields_where(entry => @pieces[entry.extent.first - 1] == run_before)
+}
+
+// Pairs each field inside the source with the one that covers the same pieces of the target, and
+// lastly the source with the target. Returns none if they don't line up.
+pub fn Layout.pair_up(self, source: Field, target: Field) -> List<(Field, Field)>? {
+  spec outer = @entries[source].extent
+  spec offset = @entries[target].extent.first - outer.first
+  require @entries.has(source) and @entries.has(target)
+
+  claim if result is some(pairs) {
+    pairs.last() == (source, target) and every pair in pairs {
+      @entries.get(pair.0) is some(a)
+        and @entries.get(pair.1) is some(b)
+        and outer.first <= a.extent.first
+        and a.extent.end <= outer.end
+        and b.extent.first == a.extent.first + offset
+        and b.extent.end == a.extent.end + offset
+    }
+  }
+
+  from = @entries[source].extent
+  to = @entries[target].extent
+  sources = @fields_where(entry => from.encloses(entry.extent)) + [source]
+  targets = @fields_where(entry => to.encloses(entry.extent)) + [target]
+  if sources.size != targets.size { return none }
+
+  pairs = List.filled_by(sources.size, i => (sources[i], targets[i]))
+  distance = to.first - from.first
+  if pairs.all(((a, b)) => @entries[a].extent.moved_by(distance) == @entries[b].extent) {
+    pairs
+  } else {
+    none
+  }
 }
 
 // Returns the number of fields that enclose each piece.
@@ -80,10 +129,40 @@ pub fn Layout.depths(self) -> List<Int> {
 // Puts some runs in the place of every piece that shows `run`. Returns the new index of each old
 // piece, and then the new number of pieces.
 pub fn Layout.substitute(edit self, run: Run, parts: [Run]) -> ignorable List<Size> {
+  claim @pieces == substituted(old @pieces, run, parts)
+  claim result.size == old @pieces.size + 1
+  claim every i in 0..result.size {
+    result[i] == substituted((old @pieces)[..i], run, parts).size
+  }
+
+  claim every field: Field { @entries.has(field) == (old @entries).has(field) }
+  claim every field, was in old @entries {
+    @entries[field] == Entry {
+      ..was,
+      extent: Extent { first: result[was.extent.first], end: result[was.extent.end] },
+    }
+  }
+
+  claim every field, was in old @entries {
+    @pieces_of(@entries[field].extent) == substituted((old self).pieces_of(was.extent), run, parts)
+  }
+
   var pieces = List<Run>(), moved: List<Size> = [0]
-  for shown in @pieces {
+  for piece, shown in @pieces {
+    invariant pieces == substituted(@pieces[..piece], run, parts) and moved.size == piece + 1
+    invariant every i in 0..=piece { moved[i] == substituted(@pieces[..i], run, parts).size }
+
     if shown == run { pieces.extend(parts) } else { pieces.push(shown) }
     moved.push(pieces.size)
+  }
+
+  prove every _, entry in @entries {
+    extent = entry.extent
+    moved[extent.first] <= moved[extent.end] <= pieces.size
+      and pieces[moved[extent.first]..moved[extent.end]]
+        == substituted(@pieces[extent.first..extent.end], run, parts)
+  } by {
+    substituted_slice(@pieces, run, parts, entry.extent.first, entry.extent.end)
   }
 
   @pieces = pieces
@@ -94,12 +173,31 @@ pub fn Layout.substitute(edit self, run: Run, parts: [Run]) -> ignorable List<Si
   moved
 }
 
+// Gives a run another number. Unlike a substitution, that moves no piece.
+pub fn Layout.renumber(edit self, run: Run, number: Run) {
+  claim identical(@entries, old @entries) and @pieces.size == old @pieces.size
+  claim every piece, was in old @pieces {
+    @pieces[piece] == if was == run { number } else { was }
+  }
+
+  for edit shown in @pieces {
+    if shown == run { shown = number }
+  }
+}
+
 // Adds a field that covers an extent, and a mirror of it wherever else the same runs are shown.
 pub fn Layout.add_group(edit self, extent: Extent) -> Field {
+  require extent.first <= extent.end <= @pieces.size
+
+  claim @extends(old self) and not (old @entries).has(result)
+  claim @entries.has(result) and @entries[result].extent == extent
+
   group = @next_group
   @next_group += 1
   field = @add_field(Entry { extent, group })
   for first in 0..=@pieces.size - extent.size() {
+    invariant @extends(old self) and @entries.get(field) == Entry { extent, group }
+
     if first == extent.first or @pieces[first] != @pieces[extent.first] { continue }
     other = Extent { first, end: first + extent.size() }
     if @pieces_of(other) == @pieces_of(extent) { _ = @add_field(Entry { extent: other, group }) }
@@ -111,12 +209,20 @@ pub fn Layout.add_group(edit self, extent: Extent) -> Field {
 // Gives each field in the target's group a mirror of each field inside the source. They have to
 // show the source's runs already.
 pub fn Layout.copy_inner_fields(edit self, source: Field, target: Field) {
+  proved require @shows_same_runs(source, target)
+
+  claim @extends(old self)
+
   from = @entries[source].extent
   group = @entries[target].group
   entries = @entries.values()
   inner_entries = entries.filter(entry => from.encloses(entry.extent))
   for outer in entries.filter(entry => entry.group == group) {
+    invariant @extends(old self)
+
     for inner in inner_entries {
+      invariant @extends(old self)
+
       extent = inner.extent.moved_by(outer.extent.first - from.first)
       _ = @add_field(Entry { extent, group: inner.group })
     }
@@ -125,6 +231,16 @@ pub fn Layout.copy_inner_fields(edit self, source: Field, target: Field) {
 
 // Moves the target's whole group into the source's. They have to show the same runs already.
 pub fn Layout.merge_groups(edit self, source: Field, target: Field) {
+  proved require @shows_same_runs(source, target)
+
+  claim @pieces == old @pieces
+  claim every field: Field { @entries.has(field) == (old @entries).has(field) }
+  claim every field, was in old @entries {
+    is_moved = was.group == (old @entries)[target].group
+    @entries[field]
+      == if is_moved { Entry { ..was, group: (old @entries)[source].group } } else { was }
+  }
+
   into = @entries[source].group
   emptied = @entries[target].group
   for _, edit entry in @entries {
@@ -150,6 +266,7 @@ pub fn Layout.split_group(edit self, field: Field, first_new: Run) -> List<Run> 
 
   for each in leaving { @entries[each].group = @next_group }
   @next_group += 1
+  if not check_mirrors(@pieces, @entries) { panic("counterparts are in all of a field's mirrors") }
   old_runs
 }
 
@@ -164,8 +281,40 @@ pub fn Layout.set_locked(edit self, field: Field, is_locked: Bool) {
 }
 
 fn Layout.add_field(edit self, entry: Entry) -> Field {
+  proved require entry.extent.first <= entry.extent.end <= @pieces.size
+    and entry.group < @next_group
+  proved require every _, other in @entries {
+    if other.group == entry.group { @pieces_of(other.extent) == @pieces_of(entry.extent) }
+  }
+
+  claim @extends(old self) and not (old @entries).has(result) and @entries.get(result) == entry
+
   field = Field { id: @next_id }
   @next_id += 1
   @entries[field] = entry
   field
+}
+
+// Compares each field with the first of its group.
+fn check_mirrors(pieces: [Run], entries: Map<Field, Entry>) -> Bool {
+  claim if result { mirrors_agree(pieces, entries) }
+
+  var firsts = Map<Group, Extent>()
+  for _, entry in entries { firsts[entry.group] = entry.extent }
+  entries.all((_, entry) => {
+    other = firsts[entry.group]
+    pieces[entry.extent.first..entry.extent.end] == pieces[other.first..other.end]
+  })
+}
+
+pub spec fn Layout.shows_same_runs(self, a: Field, b: Field) -> Bool {
+  @entries.has(a)
+    and @entries.has(b)
+    and @pieces_of(@entries[a].extent) == @pieces_of(@entries[b].extent)
+}
+
+// Whether the only change since an earlier layout is that fields were added.
+pub spec fn Layout.extends(self, earlier: Layout) -> Bool {
+  @pieces == earlier.pieces
+    and every field, entry in earlier.entries { @entries.get(field) == entry }
 }

@@ -4,6 +4,10 @@ part of mirrors
 
 // Lists the other fields that are linked to this one, from left to right.
 pub fn Sequence.mirrors(self, field: Field) -> List<Field> fails Refusal {
+  claim if succeeds {
+    every other in result { @are_linked(field, other) }
+  }
+
   group = @entry(field).group
   @layout.fields_where(entry => entry.group == group).filter(other => other != field)
 }
@@ -43,6 +47,13 @@ pub fn Sequence.unlink(edit self, field: Field) fails Refusal {
 // Links a source to a target that has no fields inside it.
 fn Sequence.overwrite(edit self, source: Field, target: Field) -> List<Replacement<T>>
     fails Refusal {
+  proved require @layout.entries.has(source) and @layout.entries.has(target)
+  proved require @layout.entries[target].extent.size() == 1
+  proved require not @layout.holds_copy(
+    @layout.entries[source].extent,
+    @layout.entries[target].extent,
+  )
+
   from = @entry(source)
   run = @layout.pieces[@entry(target).extent.first]
   contents = @contents(source)
@@ -63,19 +74,8 @@ fn Sequence.overwrite(edit self, source: Field, target: Field) -> List<Replaceme
 fn Sequence.link_counterparts(edit self, source: Field, target: Field) fails Refusal {
   from = @entry(source).extent
   to = @entry(target).extent
-  inner_sources = @layout.fields_where(entry => from.encloses(entry.extent))
-  inner_targets = @layout.fields_where(entry => to.encloses(entry.extent))
-  if from.size() != to.size() or inner_sources.size != inner_targets.size {
-    fail :inner_fields_differ
-  }
-
+  pairs = @layout.pair_up(source, target) else fail :inner_fields_differ
   distance = to.first - from.first
-  for i, inner in inner_sources {
-    if @entry(inner).extent.moved_by(distance) != @entry(inner_targets[i]).extent {
-      fail :inner_fields_differ
-    }
-  }
-
   for piece in from.first..from.end {
     if @runs[@layout.pieces[piece]] != @runs[@layout.pieces[piece + distance]] {
       fail :inner_fields_differ
@@ -83,22 +83,41 @@ fn Sequence.link_counterparts(edit self, source: Field, target: Field) fails Ref
   }
 
   for piece in from.first..from.end {
+    invariant identical(@layout.entries, old @layout.entries)
+    invariant every i in from.first..piece { @layout.pieces[i] == @layout.pieces[i + distance] }
+
     @merge_runs(@layout.pieces[piece], @layout.pieces[piece + distance])
   }
 
-  for i, inner in inner_sources { @layout.merge_groups(inner, inner_targets[i]) }
-  @layout.merge_groups(source, target)
+  prove every pair in pairs { @layout.shows_same_runs(pair.0, pair.1) } by {
+    spec extent = @layout.entries[pair.0].extent
+    slices_match(@layout.pieces, extent.first, extent.end, distance)
+  }
+
+  for (a, b) in pairs {
+    invariant every pair in pairs { @layout.shows_same_runs(pair.0, pair.1) }
+
+    @layout.merge_groups(a, b)
+  }
 }
 
 // Shows one run wherever another that has the same items was shown.
 fn Sequence.merge_runs(edit self, kept: Run, dropped: Run) {
+  claim identical(@layout.entries, old @layout.entries)
+  claim @layout.pieces.size == old @layout.pieces.size
+  claim every i, a in old @layout.pieces {
+    every j, b in old @layout.pieces {
+      if a == b or (a == kept and b == dropped) { @layout.pieces[i] == @layout.pieces[j] }
+    }
+  }
+
   if kept == dropped { return }
-  @layout.substitute(dropped, [kept])
+  @layout.renumber(dropped, kept)
   @discard(dropped)
 }
 
 // Frees a run that no piece shows. The last run takes its number.
 fn Sequence.discard(edit self, run: Run) {
   @runs.swap_remove(run)
-  @layout.substitute(@runs.size, [run])
+  @layout.renumber(@runs.size, run)
 }

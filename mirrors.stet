@@ -3,10 +3,10 @@
 
 pub module
 
-part marking, editing, linking, locking
+part marking, editing, linking, locking, laws
 
 import ./layout { Entry, Extent, Layout }
-import ./runs { Run, items_of, offsets_of }
+import ./runs { Run, items_of, offsets_of, slices_match, spelled, spelled_slice }
 
 // Refers to one field. Nothing ties it to its sequence, so use it only with the one that it came
 // from, or with a later copy of that one.
@@ -54,15 +54,27 @@ pub fn Sequence.new(items: [T]) -> Sequence<T> {
 
 pub fn Sequence.size(self) -> Int { @offsets()[@layout.pieces.size] }
 
-pub fn Sequence.items(self) -> List<T> { items_of(@runs, @layout.pieces) }
+pub fn Sequence.items(self) -> List<T> {
+  claim result == @all_items()
+
+  items_of(@runs, @layout.pieces)
+}
 
 // Returns where a field is now.
 pub fn Sequence.span(self, field: Field) -> Span fails Refusal {
+  claim succeeds == @has(field)
+  claim if succeeds {
+    result.start == @start_of(field) and result.end == @end_of(field)
+  }
+
   span_of(@entry(field).extent, @offsets())
 }
 
 // Returns the items in a field, including those in the fields that it encloses.
 pub fn Sequence.contents(self, field: Field) -> List<T> fails Refusal {
+  claim succeeds == @has(field)
+  claim if succeeds { result == @items_in(field) }
+
   items_of(@runs, @layout.pieces_of(@entry(field).extent))
 }
 

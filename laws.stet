@@ -1,0 +1,64 @@
+// The terms in which the claims are written, and the laws that hold of every sequence. None of this
+// is compiled.
+
+part of mirrors
+
+pub spec fn Sequence.all_items(self) -> [T] { spelled(@runs, @layout.pieces) }
+
+pub spec fn Sequence.has(self, field: Field) -> Bool { @layout.entries.has(field) }
+
+pub spec fn Sequence.are_linked(self, a: Field, b: Field) -> Bool {
+  @has(a) and @has(b) and @layout.entries[a].group == @layout.entries[b].group
+}
+
+pub spec fn Sequence.encloses(self, outer: Field, inner: Field) -> Bool {
+  @has(outer)
+    and @has(inner)
+    and @layout.entries[outer].extent.encloses(@layout.entries[inner].extent)
+}
+
+pub spec fn Sequence.start_of(self, field: Field) -> Int {
+  require @has(field)
+
+  spelled(@runs, @layout.pieces[..@layout.entries[field].extent.first]).size
+}
+
+pub spec fn Sequence.end_of(self, field: Field) -> Int {
+  require @has(field)
+
+  spelled(@runs, @layout.pieces[..@layout.entries[field].extent.end]).size
+}
+
+pub spec fn Sequence.items_in(self, field: Field) -> [T] {
+  require @has(field)
+
+  spelled(@runs, @layout.pieces_of(@layout.entries[field].extent))
+}
+
+// A field's contents are the items of the sequence that are in its span.
+pub proof fn contents_are_in_span(sequence: Sequence<Int>, field: Field) {
+  require sequence.has(field)
+
+  spec start = sequence.start_of(field)
+  spec end = sequence.end_of(field)
+
+  claim start <= end <= sequence.all_items().size
+  claim sequence.items_in(field) == sequence.all_items()[start..end]
+
+  spec extent = sequence.layout.entries[field].extent
+  spelled_slice(sequence.runs, sequence.layout.pieces, extent.first, extent.end)
+}
+
+// Linked fields always hold equal contents.
+pub proof fn mirrors_are_equal(sequence: Sequence<Int>, a: Field, b: Field) {
+  require sequence.are_linked(a, b)
+
+  claim sequence.items_in(a) == sequence.items_in(b)
+}
+
+// No field ever contains a copy of itself.
+pub proof fn no_field_encloses_its_mirror(sequence: Sequence<Int>, a: Field, b: Field) {
+  require sequence.are_linked(a, b)
+
+  claim not sequence.encloses(a, b)
+}

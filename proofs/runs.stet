@@ -1,0 +1,40 @@
+// Lemmas about lists of pieces.
+
+part of runs
+
+// The pieces between two indexes spell out the items between their offsets.
+pub proof fn spelled_slice<T: Exact>(runs: [List<T>], pieces: [Run], first: Int, end: Int) {
+  require 0 <= first <= end <= pieces.size
+
+  spec start = spelled(runs, pieces[..first]).size
+  spec stop = spelled(runs, pieces[..end]).size
+
+  claim start <= stop <= spelled(runs, pieces).size
+  claim identical(spelled(runs, pieces)[start..stop], spelled(runs, pieces[first..end]))
+
+  prove pieces[..end] == pieces[..first] + pieces[first..end]
+  prove pieces == pieces[..end] + pieces[end..]
+}
+
+// Substituting in a slice gives a slice of what substituting in the whole gives.
+pub proof fn substituted_slice(pieces: [Run], run: Run, parts: [Run], first: Int, end: Int) {
+  require 0 <= first <= end <= pieces.size
+
+  spec start = substituted(pieces[..first], run, parts).size
+  spec stop = substituted(pieces[..end], run, parts).size
+
+  claim start <= stop <= substituted(pieces, run, parts).size
+  claim substituted(pieces, run, parts)[start..stop] == substituted(pieces[first..end], run, parts)
+
+  prove pieces[..end] == pieces[..first] + pieces[first..end]
+  prove pieces == pieces[..end] + pieces[end..]
+}
+
+pub proof fn slices_match(pieces: [Run], first: Int, end: Int, distance: Int) {
+  require 0 <= first <= end <= pieces.size
+    and 0 <= first + distance
+    and end + distance <= pieces.size
+  require every i in first..end { pieces[i] == pieces[i + distance] }
+
+  claim pieces[first..end] == pieces[first + distance..end + distance]
+}
