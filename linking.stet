@@ -72,6 +72,8 @@ fn Sequence.overwrite(edit self, source: Field, target: Field) -> List<Replaceme
 
 // Links two fields that match piece by piece, and each pair of fields inside them.
 fn Sequence.link_counterparts(edit self, source: Field, target: Field) fails Refusal {
+  claim if fails { identical(self, old self) }
+
   from = @entry(source).extent
   to = @entry(target).extent
   pairs = @layout.pair_up(source, target) else fail :inner_fields_differ

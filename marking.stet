@@ -41,8 +41,8 @@ pub fn Sequence.unmark(edit self, field: Field) fails Refusal {
   }
 
   @unlink(field)
-  @join(@entry(field).extent.end)
-  @join(@entry(field).extent.first)
+  @join(@layout.entries[field].extent.end)
+  @join(@layout.entries[field].extent.first)
   @layout.remove_group(field)
 }
 

@@ -46,6 +46,10 @@ Refusal is Shown {
 }
 
 pub type Sequence<T: Owned + Copy + Equal> { runs: List<List<T>>, layout: Layout }
+  // A call that's refused changes nothing.
+  claim every pub method {
+    if fails { identical(self, old self) }
+  }
 
 // Returns a sequence that has no fields yet.
 pub fn Sequence.new(items: [T]) -> Sequence<T> {
