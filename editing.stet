@@ -24,6 +24,33 @@ pub fn Sequence.replace(
   items: [T],
   place: Place = :anywhere,
 ) -> Change<T> fails Refusal {
+  claim if succeeds {
+    replayed((old self).all_items(), result.replacements) == @all_items()
+  }
+
+  claim if succeeds {
+    every it in result.replacements { it.end - it.start == end - start and it.items == items }
+  }
+
+  // No edit straddles a field's edge, where it's made or in any mirror.
+  claim if succeeds {
+    every it in result.replacements { not (old self).has_edge_between(it.start, it.end) }
+  }
+
+  // One of the replacements is the one that was asked for. The cursor is just past its items, which
+  // have moved by as much as the replacements to their left have grown the sequence.
+  claim if succeeds {
+    any i, it in result.replacements {
+      it.start == start
+        and result.cursor == start + items.size + growth(result.replacements[i + 1..])
+    }
+  }
+
+  claim if succeeds {
+    items.size <= result.cursor <= @all_items().size
+      and @all_items()[result.cursor - items.size..result.cursor] == items
+  }
+
   offsets = @offsets()
   span = Span { start, end }
   allowed = @pieces_in(place, span, offsets)
@@ -73,9 +100,49 @@ fn piece_to_edit(
 
 // Replaces a part of a run, and returns what that does to each piece that shows it.
 fn Sequence.rewrite(edit self, run: Run, part: Span, items: [T]) -> List<Replacement<T>> {
+  require run < @runs.size and 0 <= part.start <= part.end <= @runs[run].size
+  spec pieces = old @layout.pieces
+  spec was = old @runs
+  spec now = was.with_item_at(run, was[run][..part.start] + items + was[run][part.end..])
+
+  claim identical(@layout, old @layout) and @runs == now
+  claim replayed(spelled(was, pieces), result) == spelled(now, pieces)
+  claim every it in result {
+    it.end - it.start == part.end - part.start and it.items == items
+  }
+
+  claim every it in result { is_within_a_piece(was, pieces, it.start, it.end) }
+  claim every piece, shown in pieces {
+    if shown == run {
+      i = pieces[piece + 1..].count_of(run)
+      i < result.size
+        and result[i].start == spelled(was, pieces[..piece]).size + part.start
+        and growth(result[i + 1..])
+          == spelled(now, pieces[..piece]).size - spelled(was, pieces[..piece]).size
+    }
+  }
+
   offsets = @offsets()
   var replacements = List<Replacement<T>>()
   for piece in reverse 0..@layout.pieces.size {
+    invariant replayed(spelled(was, pieces), replacements)
+      == spelled(was, pieces[..piece]) + spelled(now, pieces[piece..])
+    invariant every it in replacements {
+      it.end - it.start == part.end - part.start and it.items == items
+    }
+
+    invariant every it in replacements { is_within_a_piece(was, pieces, it.start, it.end) }
+    invariant replacements.size == pieces[piece..].count_of(run)
+    invariant every later in piece..pieces.size {
+      if pieces[later] == run {
+        i = pieces[later + 1..].count_of(run)
+        i < replacements.size
+          and replacements[i].start == offsets[later] + part.start
+          and growth(replacements[i + 1..])
+            == spelled(now, pieces[piece..later]).size - spelled(was, pieces[piece..later]).size
+      }
+    }
+
     if @layout.pieces[piece] != run { continue }
     replacements.push(Replacement {
       start: offsets[piece] + part.start,

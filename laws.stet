@@ -35,6 +35,25 @@ pub spec fn Sequence.items_in(self, field: Field) -> [T] {
   spelled(@runs, @layout.pieces_of(@layout.entries[field].extent))
 }
 
+pub spec fn Sequence.has_edge_between(self, start: Int, end: Int) -> Bool {
+  any field, _ in @layout.entries {
+    start < @start_of(field) < end or start < @end_of(field) < end
+  }
+}
+
+// Applies some replacements in order. It's none if one of them is out of range when its turn comes.
+pub spec fn replayed<T: Owned + Copy>(items: [T], replacements: [Replacement<T>]) -> List<T>? {
+  last = replacements.last() else return items.list()
+  before = try replayed(items, replacements[..replacements.size - 1])
+  if not 0 <= last.start <= last.end <= before.size { return none }
+  before[..last.start] + last.items + before[last.end..]
+}
+
+// The number of items that some replacements add, less those that they remove.
+pub spec fn growth<T: Owned + Copy>(replacements: [Replacement<T>]) -> Int {
+  replacements.sum(it => it.items.size - (it.end - it.start))
+}
+
 // A field's contents are the items of the sequence that are in its span.
 pub proof fn contents_are_in_span(sequence: Sequence<Int>, field: Field) {
   require sequence.has(field)

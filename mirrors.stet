@@ -6,7 +6,7 @@ pub module
 part marking, editing, linking, locking, laws
 
 import ./layout { Entry, Extent, Layout }
-import ./runs { Run, items_of, offsets_of, slices_match, spelled, spelled_slice }
+import ./runs { Run, is_within_a_piece, items_of, offsets_of, slices_match, spelled, spelled_slice }
 
 // Refers to one field. Nothing ties it to its sequence, so use it only with the one that it came
 // from, or with a later copy of that one.

@@ -44,3 +44,12 @@ pub spec fn are_offsets<T: Exact>(offsets: [Int], runs: [List<T>], pieces: [Run]
 pub spec fn substituted(pieces: [Run], run: Run, parts: [Run]) -> [Run] {
   pieces.flat_map(shown => if shown == run { parts } else { [shown] })
 }
+
+pub spec fn is_within_a_piece<T: Exact>(
+  runs: [List<T>],
+  pieces: [Run],
+  start: Int,
+  end: Int,
+) -> Bool {
+  every i in 0..=pieces.size { not start < spelled(runs, pieces[..i]).size < end }
+}
