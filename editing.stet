@@ -24,6 +24,7 @@ pub fn Sequence.replace(
   items: [T],
   place: Place = :anywhere,
 ) -> Change<T> fails Refusal {
+  // The replacements are all of the change, and each one is a copy of the edit.
   claim if succeeds {
     replayed((old self).all_items(), result.replacements) == @all_items()
   }
@@ -51,6 +52,13 @@ pub fn Sequence.replace(
       and @all_items()[result.cursor - items.size..result.cursor] == items
   }
 
+  // Several mirrors may be at one position, and a place says which of them has the cursor.
+  claim if succeeds and place is :inside(field) {
+    @has(field)
+      and @start_of(field) <= result.cursor - items.size
+      and result.cursor <= @end_of(field)
+  }
+
   offsets = @offsets()
   span = Span { start, end }
   allowed = @pieces_in(place, span, offsets)
@@ -61,6 +69,8 @@ pub fn Sequence.replace(
 
   within_run = Span { start: start - offsets[piece], end: end - offsets[piece] }
   replacements = @rewrite(run, within_run, items)
+  proof spelled_slice(@runs, @layout.pieces[..piece], allowed.first, piece)
+  proof spelled_slice(@runs, @layout.pieces[..allowed.end], piece, piece + 1)
   Change { replacements, cursor: @offsets()[piece] + within_run.start + items.size }
 }
 
@@ -87,6 +97,13 @@ fn piece_to_edit(
   allowed: Extent,
   span: Span,
 ) -> Size? {
+  claim if result is some(piece) {
+    allowed.has(piece)
+      and piece + 1 < offsets.size
+      and offsets[piece] <= span.start
+      and span.end <= offsets[piece + 1]
+  }
+
   depths = layout.depths()
   var best: Size? = none, best_rank = (false, 0)
   for piece in allowed.first..allowed.end {
