@@ -123,6 +123,10 @@ fn Sequence.rewrite(edit self, run: Run, part: Span, items: [T]) -> List<Replace
   spec now = was.with_item_at(run, was[run][..part.start] + items + was[run][part.end..])
 
   claim identical(@layout, old @layout) and @runs == now
+  claim every field, entry in @layout.entries {
+    if not @layout.pieces_of(entry.extent).has(run) { @keeps(field, old self) }
+  }
+
   claim replayed(spelled(was, pieces), result) == spelled(now, pieces)
   claim every it in result {
     it.end - it.start == part.end - part.start and it.items == items
@@ -169,5 +173,11 @@ fn Sequence.rewrite(edit self, run: Run, part: Span, items: [T]) -> List<Replace
   }
 
   @runs[run].replace_range(part.start, part.end, items.list())
+  prove every field, entry in @layout.entries {
+    if not @layout.pieces_of(entry.extent).has(run) { @keeps(field, old self) }
+  } by {
+    spelled_alike(was, @layout.pieces_of(entry.extent), now, @layout.pieces_of(entry.extent))
+  }
+
   replacements
 }

@@ -41,6 +41,26 @@ pub spec fn Sequence.has_edge_between(self, start: Int, end: Int) -> Bool {
   }
 }
 
+// Whether each field that was locked still is, and has the contents that it had.
+pub spec fn Sequence.keeps_locked_fields(self, earlier: Sequence<T>) -> Bool {
+  every field, entry in earlier.layout.entries {
+    if entry.is_locked { @keeps(field, earlier) }
+  }
+}
+
+// Whether all the items are as they were, and so are each field's contents and lock.
+pub spec fn Sequence.keeps_everything(self, earlier: Sequence<T>) -> Bool {
+  @all_items() == earlier.all_items()
+    and every field, _ in earlier.layout.entries { @keeps(field, earlier) }
+}
+
+pub spec fn Sequence.keeps(self, field: Field, earlier: Sequence<T>) -> Bool {
+  @has(field)
+    and earlier.has(field)
+    and @items_in(field) == earlier.items_in(field)
+    and @layout.entries[field].is_locked == earlier.layout.entries[field].is_locked
+}
+
 // Applies some replacements in order. It's none if one of them is out of range when its turn comes.
 pub spec fn replayed<T: Owned + Copy>(items: [T], replacements: [Replacement<T>]) -> List<T>? {
   last = replacements.last() else return items.list()
@@ -80,4 +100,34 @@ pub proof fn no_field_encloses_its_mirror(sequence: Sequence<Int>, a: Field, b: 
   require sequence.are_linked(a, b)
 
   claim not sequence.encloses(a, b)
+}
+
+// Whether each piece has the items that it had, and each field has the same pieces and lock.
+spec fn Sequence.has_same_pieces(self, earlier: Sequence<T>) -> Bool {
+  @layout.pieces.size == earlier.layout.pieces.size
+    and (every i, run in earlier.layout.pieces { @runs[@layout.pieces[i]] == earlier.runs[run] })
+    and every field, was in earlier.layout.entries {
+      @layout.entries.get(field) is some(entry)
+        and entry.extent == was.extent
+        and entry.is_locked == was.is_locked
+    }
+}
+
+proof fn same_pieces_keep_everything<T: Owned + Copy + Equal>(
+  now: Sequence<T>,
+  earlier: Sequence<T>,
+) {
+  require now.has_same_pieces(earlier)
+
+  claim now.keeps_everything(earlier)
+
+  spelled_alike(earlier.runs, earlier.layout.pieces, now.runs, now.layout.pieces)
+  prove every field, entry in earlier.layout.entries { now.keeps(field, earlier) } by {
+    spelled_alike(
+      earlier.runs,
+      earlier.layout.pieces_of(entry.extent),
+      now.runs,
+      now.layout.pieces_of(entry.extent),
+    )
+  }
 }

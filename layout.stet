@@ -251,17 +251,40 @@ pub fn Layout.merge_groups(edit self, source: Field, target: Field) {
 // Moves a field and its counterparts to a new group, unless they're all of their group already.
 // Their own pieces then show new runs, numbered from `first_new`. Returns the old run for each.
 pub fn Layout.split_group(edit self, field: Field, first_new: Run) -> List<Run> {
+  claim @pieces.size == old @pieces.size and every run in result { (old @pieces).has(run) }
+  claim every i, was in old @pieces {
+    @pieces[i] == was or result.get(@pieces[i] - first_new) == was
+  }
+
+  claim every other, was in old @entries {
+    @entries.get(other) is some(entry)
+      and entry.extent == was.extent
+      and entry.is_locked == was.is_locked
+  }
+
   Entry { extent, group, .. } = @entries[field]
   leaving = @counterparts(field)
   if leaving.size == @entries.count((_, entry) => entry.group == group) { return [] }
 
   depths = @depths()
-  var old_runs = List<Run>()
-  for offset in 0..extent.size() {
-    if depths[extent.first + offset] != depths[extent.first] { continue }
-    new_run = first_new + old_runs.size
-    old_runs.push(@pieces[extent.first + offset])
-    for each in leaving { @pieces[@entries[each].extent.first + offset] = new_run }
+  var old_runs = List<Run>(), numbers = Map<Run, Run>()
+  for piece in extent.first..extent.end {
+    invariant every run, number in numbers { old_runs.get(number - first_new) == run }
+    invariant every run in old_runs { @pieces.has(run) }
+
+    if depths[piece] != depths[extent.first] { continue }
+    numbers[@pieces[piece]] = first_new + old_runs.size
+    old_runs.push(@pieces[piece])
+  }
+
+  var is_leaving = List.filled(@pieces.size, false)
+  for each in leaving {
+    Extent { first, end } = @entries[each].extent
+    is_leaving[first..end].fill(true)
+  }
+
+  for piece, edit run in @pieces {
+    if is_leaving[piece] and numbers.get(run) is some(number) { run = number }
   }
 
   for each in leaving { @entries[each].group = @next_group }

@@ -22,6 +22,12 @@ pub fn Sequence.mirrors(self, field: Field) -> List<Field> fails Refusal {
 // Returns the replacements in the order that an edit does, and none if the contents were equal.
 pub fn Sequence.link(edit self, source: Field, target: Field) -> List<Replacement<T>>
     fails Refusal {
+  claim if succeeds { replayed((old self).all_items(), result) == @all_items() }
+  claim if succeeds { @are_linked(source, target) and @keeps(source, old self) }
+  claim if (old self).encloses(source, target) or (old self).encloses(target, source) {
+    fails :contains_itself
+  }
+
   from = @entry(source)
   to = @entry(target)
   if from.group == to.group { return [] }
@@ -40,8 +46,12 @@ pub fn Sequence.link(edit self, source: Field, target: Field) -> List<Replacemen
 // their links. If it's inside a linked field, its counterparts in that field's mirrors go with it,
 // and stay linked to it.
 pub fn Sequence.unlink(edit self, field: Field) fails Refusal {
+  claim @keeps_everything(old self)
+
   _ = @entry(field)
-  for run in @layout.split_group(field, @runs.size) { @runs.push(@runs[run]) }
+  copies = @layout.split_group(field, @runs.size).map(run => @runs[run])
+  @runs.append(copies)
+  proof same_pieces_keep_everything(self, old self)
 }
 
 // Links a source to a target that has no fields inside it.
@@ -54,7 +64,14 @@ fn Sequence.overwrite(edit self, source: Field, target: Field) -> List<Replaceme
     @layout.entries[target].extent,
   )
 
-  from = @entry(source)
+  claim if fails { identical(self, old self) }
+  claim if succeeds { replayed((old self).all_items(), result) == @all_items() }
+  claim if succeeds { @are_linked(source, target) and @keeps(source, old self) }
+  claim @keeps_locked_fields(old self)
+  claim if (old self).items_in(source) == (old self).items_in(target) {
+    @keeps_everything(old self)
+  }
+
   run = @layout.pieces[@entry(target).extent.first]
   contents = @contents(source)
   var replacements = List<Replacement<T>>()
@@ -63,16 +80,41 @@ fn Sequence.overwrite(edit self, source: Field, target: Field) -> List<Replaceme
     replacements = @rewrite(run, Span { start: 0, end: @runs[run].size }, contents)
   }
 
-  @layout.substitute(run, copy @layout.pieces_of(from.extent))
+  @adopt_runs(source, target)
+  replacements
+}
+
+// Links a source to a target that has the same contents in one run, by showing the source's runs
+// in place of that one.
+fn Sequence.adopt_runs(edit self, source: Field, target: Field) {
+  proved require @has(source) and @has(target) and @items_in(source) == @items_in(target)
+  proved require @layout.entries[target].extent.size() == 1
+  proved require not @layout.holds_copy(
+    @layout.entries[source].extent,
+    @layout.entries[target].extent,
+  )
+
+  claim @keeps_everything(old self) and @are_linked(source, target)
+
+  run = @layout.pieces[@layout.entries[target].extent.first]
+  parts = copy @layout.pieces_of(@layout.entries[source].extent)
+  @layout.substitute(run, parts)
+  proof spelled_substituted(@runs, @runs, old @layout.pieces, run, parts)
+  prove every field, entry in old @layout.entries { @keeps(field, old self) } by {
+    spelled_substituted(@runs, @runs, (old @layout).pieces_of(entry.extent), run, parts)
+  }
+
   @layout.copy_inner_fields(source, target)
   @layout.merge_groups(source, target)
+  prove @keeps_everything(old self)
   @discard(run)
-  replacements
 }
 
 // Links two fields that match piece by piece, and each pair of fields inside them.
 fn Sequence.link_counterparts(edit self, source: Field, target: Field) fails Refusal {
   claim if fails { identical(self, old self) }
+
+  claim if succeeds { @keeps_everything(old self) and @are_linked(source, target) }
 
   from = @entry(source).extent
   to = @entry(target).extent
@@ -85,7 +127,7 @@ fn Sequence.link_counterparts(edit self, source: Field, target: Field) fails Ref
   }
 
   for piece in from.first..from.end {
-    invariant identical(@layout.entries, old @layout.entries)
+    invariant identical(@layout.entries, old @layout.entries) and @has_same_pieces(old self)
     invariant every i in from.first..piece { @layout.pieces[i] == @layout.pieces[i + distance] }
 
     @merge_runs(@layout.pieces[piece], @layout.pieces[piece + distance])
@@ -96,7 +138,10 @@ fn Sequence.link_counterparts(edit self, source: Field, target: Field) fails Ref
     slices_match(@layout.pieces, extent.first, extent.end, distance)
   }
 
-  for (a, b) in pairs {
+  proof same_pieces_keep_everything(self, old self)
+  for i, (a, b) in pairs {
+    invariant @keeps_everything(old self)
+    invariant i == 0 or @are_linked(pairs[i - 1].0, pairs[i - 1].1)
     invariant every pair in pairs { @layout.shows_same_runs(pair.0, pair.1) }
 
     @layout.merge_groups(a, b)
@@ -105,8 +150,9 @@ fn Sequence.link_counterparts(edit self, source: Field, target: Field) fails Ref
 
 // Shows one run wherever another that has the same items was shown.
 fn Sequence.merge_runs(edit self, kept: Run, dropped: Run) {
-  claim identical(@layout.entries, old @layout.entries)
-  claim @layout.pieces.size == old @layout.pieces.size
+  proved require kept < @runs.size and dropped < @runs.size and @runs[kept] == @runs[dropped]
+
+  claim identical(@layout.entries, old @layout.entries) and @has_same_pieces(old self)
   claim every i, a in old @layout.pieces {
     every j, b in old @layout.pieces {
       if a == b or (a == kept and b == dropped) { @layout.pieces[i] == @layout.pieces[j] }
@@ -120,6 +166,15 @@ fn Sequence.merge_runs(edit self, kept: Run, dropped: Run) {
 
 // Frees a run that no piece shows. The last run takes its number.
 fn Sequence.discard(edit self, run: Run) {
+  proved require not @layout.pieces.has(run)
+
+  claim identical(@layout.entries, old @layout.entries) and @has_same_pieces(old self)
+  claim @keeps_everything(old self)
+  claim every i, was in old @layout.pieces {
+    @layout.pieces[i] == if was == @runs.size { run } else { was }
+  }
+
   @runs.swap_remove(run)
   @layout.renumber(@runs.size, run)
+  proof same_pieces_keep_everything(self, old self)
 }

@@ -17,6 +17,13 @@ pub fn Sequence.unlock(edit self, field: Field) fails Refusal {
 
 // Returns, for each run, a locked field that shows it, if there is one.
 fn Sequence.locks(self) -> List<Field?> {
+  claim result.size == @runs.size
+  claim every _, entry in @layout.entries {
+    if entry.is_locked {
+      every run in @layout.pieces_of(entry.extent) { result[run] is not none }
+    }
+  }
+
   var locks = List<Field?>.filled(@runs.size, none)
   for field, entry in @layout.entries {
     if not entry.is_locked { continue }

@@ -10,6 +10,8 @@ part of mirrors
 // outside the fields that it touches, and after any empty ones, unless you give it a place.
 pub fn Sequence.mark(edit self, start: Int, end: Int, place: Place = :anywhere) -> Field
     fails Refusal {
+  claim @keeps_everything(old self)
+
   offsets = @offsets()
   span = Span { start, end }
   allowed = @pieces_in(place, span, offsets)
@@ -78,13 +80,24 @@ fn pieces_around(layout: Layout, offsets: [Int], span: Span) -> (Size, Size) fai
 
 // Cuts a piece's run in two, wherever it's shown. Returns the new index of each old piece.
 fn Sequence.cut(edit self, piece: Size, at: Int) -> List<Size> {
+  claim @keeps_everything(old self)
+
   run = @layout.pieces[piece]
   rest = @runs[run].split_off(at)
 
   // Otherwise each cut of a long run would leave a buffer as large as the run was.
   @runs[run].shrink_to_fit()
   @runs.push(rest)
-  @layout.substitute(run, [run, @runs.size - 1])
+  moved = @layout.substitute(run, [run, @runs.size - 1])
+  proof spelled_substituted(old @runs, @runs, old @layout.pieces, run, [run, @runs.size - 1])
+  prove every field, entry in old @layout.entries { @keeps(field, old self) } by {
+    spelled_substituted(old @runs, @runs, (old @layout).pieces_of(entry.extent), run, [
+      run,
+      @runs.size - 1,
+    ])
+  }
+
+  moved
 }
 
 // Undoes a cut, by adding a piece's run to the one before it. Each of the two runs can only be

@@ -6,7 +6,10 @@ pub module
 part marking, editing, linking, locking, laws
 
 import ./layout { Entry, Extent, Layout }
-import ./runs { Run, is_within_a_piece, items_of, offsets_of, slices_match, spelled, spelled_slice }
+import ./runs {
+  Run, is_within_a_piece, items_of, offsets_of, spelled_alike, spelled_substituted, slices_match,
+  spelled, spelled_slice,
+}
 
 // Refers to one field. Nothing ties it to its sequence, so use it only with the one that it came
 // from, or with a later copy of that one.
@@ -50,6 +53,9 @@ pub type Sequence<T: Owned + Copy + Equal> { runs: List<List<T>>, layout: Layout
   claim every pub method {
     if fails { identical(self, old self) }
   }
+  // What's locked never changes. That's only tested of `unmark`.
+  claim every pub method except [unlock, unmark] { @keeps_locked_fields(old self) }
+  claim every run in @layout.pieces { run < @runs.size }
 
 // Returns a sequence that has no fields yet.
 pub fn Sequence.new(items: [T]) -> Sequence<T> {

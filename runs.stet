@@ -32,8 +32,12 @@ pub fn offsets_of<T: Owned>(runs: [List<T>], pieces: [Run]) -> List<Int> {
 
 // The claims are written in terms of these definitions, which are never compiled.
 
+pub spec fn run_at<T: Exact>(runs: [List<T>], run: Run) -> [T] {
+  if run < runs.size { runs[run] } else { [] }
+}
+
 pub spec fn spelled<T: Exact>(runs: [List<T>], pieces: [Run]) -> [T] {
-  pieces.flat_map(run => if run < runs.size { runs[run] } else { [] })
+  pieces.flat_map(run => run_at(runs, run))
 }
 
 pub spec fn are_offsets<T: Exact>(offsets: [Int], runs: [List<T>], pieces: [Run]) -> Bool {

@@ -38,3 +38,27 @@ pub proof fn slices_match(pieces: [Run], first: Int, end: Int, distance: Int) {
 
   claim pieces[first..end] == pieces[first + distance..end + distance]
 }
+
+// Pieces that have the same items, one by one, spell out the same items.
+pub proof fn spelled_alike<T: Exact>(was: [List<T>], before: [Run], now: [List<T>], after: [Run]) {
+  require before.size == after.size
+  require every i, run in before { identical(run_at(now, after[i]), run_at(was, run)) }
+
+  claim identical(spelled(now, after), spelled(was, before))
+}
+
+// A substitution changes no items if the parts spell out what the run did.
+pub proof fn spelled_substituted<T: Exact>(
+  was: [List<T>],
+  now: [List<T>],
+  pieces: [Run],
+  run: Run,
+  parts: [Run],
+) {
+  require identical(spelled(now, parts), run_at(was, run))
+  require every shown in pieces {
+    shown == run or identical(run_at(now, shown), run_at(was, shown))
+  }
+
+  claim identical(spelled(now, substituted(pieces, run, parts)), spelled(was, pieces))
+}
