@@ -17,16 +17,22 @@ pub spec fn Sequence.encloses(self, outer: Field, inner: Field) -> Bool {
     and @layout.entries[outer].extent.encloses(@layout.entries[inner].extent)
 }
 
+spec fn Sequence.offset_of(self, piece: Int) -> Int {
+  require 0 <= piece <= @layout.pieces.size
+
+  spelled(@runs, @layout.pieces[..piece]).size
+}
+
 pub spec fn Sequence.start_of(self, field: Field) -> Int {
   require @has(field)
 
-  spelled(@runs, @layout.pieces[..@layout.entries[field].extent.first]).size
+  @offset_of(@layout.entries[field].extent.first)
 }
 
 pub spec fn Sequence.end_of(self, field: Field) -> Int {
   require @has(field)
 
-  spelled(@runs, @layout.pieces[..@layout.entries[field].extent.end]).size
+  @offset_of(@layout.entries[field].extent.end)
 }
 
 pub spec fn Sequence.items_in(self, field: Field) -> [T] {

@@ -11,6 +11,12 @@ part of mirrors
 pub fn Sequence.mark(edit self, start: Int, end: Int, place: Place = :anywhere) -> Field
     fails Refusal {
   claim @keeps_everything(old self)
+  claim if succeeds {
+    not (old self).has(result)
+      and @has(result)
+      and @start_of(result) == start
+      and @end_of(result) == end
+  }
 
   offsets = @offsets()
   span = Span { start, end }
@@ -81,6 +87,14 @@ fn pieces_around(layout: Layout, offsets: [Int], span: Span) -> (Size, Size) fai
 // Cuts a piece's run in two, wherever it's shown. Returns the new index of each old piece.
 fn Sequence.cut(edit self, piece: Size, at: Int) -> List<Size> {
   claim @keeps_everything(old self)
+  claim result.size == old @layout.pieces.size + 1
+  claim every i, moved in result {
+    moved <= @layout.pieces.size and @offset_of(moved) == (old self).offset_of(i)
+  }
+
+  claim 0 <= piece < result.size - 1
+    and result[piece] < @layout.pieces.size
+    and @offset_of(result[piece] + 1) == (old self).offset_of(piece) + at
 
   run = @layout.pieces[piece]
   rest = @runs[run].split_off(at)
