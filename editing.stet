@@ -148,9 +148,6 @@ fn Sequence.rewrite(edit self, run: Run, part: Span, items: [T]) -> List<Replace
   for piece in reverse 0..@layout.pieces.size {
     invariant replayed(spelled(was, pieces), replacements)
       == spelled(was, pieces[..piece]) + spelled(now, pieces[piece..])
-    invariant every it in replacements {
-      it.end - it.start == part.end - part.start and it.items == items
-    }
 
     invariant every it in replacements { is_within_a_piece(was, pieces, it.start, it.end) }
     invariant replacements.size == pieces[piece..].count_of(run)

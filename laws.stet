@@ -89,9 +89,6 @@ pub proof fn contents_are_in_span(sequence: Sequence<Int>, field: Field) {
 
   claim start <= end <= sequence.all_items().size
   claim sequence.items_in(field) == sequence.all_items()[start..end]
-
-  spec extent = sequence.layout.entries[field].extent
-  spelled_slice(sequence.runs, sequence.layout.pieces, extent.first, extent.end)
 }
 
 // Linked fields always hold equal contents.

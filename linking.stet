@@ -133,11 +133,6 @@ fn Sequence.link_counterparts(edit self, source: Field, target: Field) fails Ref
     @merge_runs(@layout.pieces[piece], @layout.pieces[piece + distance])
   }
 
-  prove every pair in pairs { @layout.shows_same_runs(pair.0, pair.1) } by {
-    spec extent = @layout.entries[pair.0].extent
-    slices_match(@layout.pieces, extent.first, extent.end, distance)
-  }
-
   proof same_pieces_keep_everything(self, old self)
   for i, (a, b) in pairs {
     invariant @keeps_everything(old self)

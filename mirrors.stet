@@ -7,8 +7,8 @@ part marking, editing, linking, locking, laws
 
 import ./layout { Entry, Extent, Layout }
 import ./runs {
-  Run, is_within_a_piece, items_of, offsets_of, spelled_alike, spelled_substituted, slices_match,
-  spelled, spelled_slice,
+  Run, is_within_a_piece, items_of, offsets_of, spelled_alike, spelled_substituted, spelled,
+  spelled_slice,
 }
 
 // Refers to one field. Nothing ties it to its sequence, so use it only with the one that it came

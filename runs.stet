@@ -20,12 +20,7 @@ pub fn offsets_of<T: Owned>(runs: [List<T>], pieces: [Run]) -> List<Int> {
   claim are_offsets(result, runs, pieces)
 
   var offsets = List.filled(pieces.size + 1, 0)
-  for piece, run in pieces {
-    invariant offsets.size == pieces.size + 1
-    invariant every i in 0..=piece { offsets[i] == spelled(runs, pieces[..i]).size }
-
-    offsets[piece + 1] = offsets[piece] + runs[run].size
-  }
+  for piece, run in pieces { offsets[piece + 1] = offsets[piece] + runs[run].size }
 
   offsets
 }

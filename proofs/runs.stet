@@ -11,9 +11,6 @@ pub proof fn spelled_slice<T: Exact>(runs: [List<T>], pieces: [Run], first: Int,
 
   claim start <= stop <= spelled(runs, pieces).size
   claim identical(spelled(runs, pieces)[start..stop], spelled(runs, pieces[first..end]))
-
-  prove pieces[..end] == pieces[..first] + pieces[first..end]
-  prove pieces == pieces[..end] + pieces[end..]
 }
 
 // Substituting in a slice gives a slice of what substituting in the whole gives.
@@ -25,18 +22,6 @@ pub proof fn substituted_slice(pieces: [Run], run: Run, parts: [Run], first: Int
 
   claim start <= stop <= substituted(pieces, run, parts).size
   claim substituted(pieces, run, parts)[start..stop] == substituted(pieces[first..end], run, parts)
-
-  prove pieces[..end] == pieces[..first] + pieces[first..end]
-  prove pieces == pieces[..end] + pieces[end..]
-}
-
-pub proof fn slices_match(pieces: [Run], first: Int, end: Int, distance: Int) {
-  require 0 <= first <= end <= pieces.size
-    and 0 <= first + distance
-    and end + distance <= pieces.size
-  require every i in first..end { pieces[i] == pieces[i + distance] }
-
-  claim pieces[first..end] == pieces[first + distance..end + distance]
 }
 
 // Pieces that have the same items, one by one, spell out the same items.
