@@ -54,6 +54,14 @@ pub spec fn Sequence.keeps_locked_fields(self, earlier: Sequence<T>) -> Bool {
   }
 }
 
+pub spec fn Sequence.keeps_links(self, earlier: Sequence<T>) -> Bool {
+  every a, _ in earlier.layout.entries {
+    every b, _ in earlier.layout.entries {
+      if earlier.are_linked(a, b) { @are_linked(a, b) }
+    }
+  }
+}
+
 // Whether all the items are as they were, and so are each field's contents and lock.
 pub spec fn Sequence.keeps_everything(self, earlier: Sequence<T>) -> Bool {
   @all_items() == earlier.all_items()

@@ -318,14 +318,14 @@ fn Layout.add_field(edit self, entry: Entry) -> Field {
   field
 }
 
-// Compares each field with the first of its group.
+// Compares each field with one member of its group.
 fn check_mirrors(pieces: [Run], entries: Map<Field, Entry>) -> Bool {
   claim if result { mirrors_agree(pieces, entries) }
 
-  var firsts = Map<Group, Extent>()
-  for _, entry in entries { firsts[entry.group] = entry.extent }
+  var members = Map<Group, Extent>()
+  for _, entry in entries { members[entry.group] = entry.extent }
   entries.all((_, entry) => {
-    other = firsts[entry.group]
+    other = members[entry.group]
     pieces[entry.extent.first..entry.extent.end] == pieces[other.first..other.end]
   })
 }

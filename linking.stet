@@ -67,7 +67,7 @@ fn Sequence.overwrite(edit self, source: Field, target: Field) -> List<Replaceme
   claim if fails { identical(self, old self) }
   claim if succeeds { replayed((old self).all_items(), result) == @all_items() }
   claim if succeeds { @are_linked(source, target) and @keeps(source, old self) }
-  claim @keeps_locked_fields(old self)
+  claim @keeps_locked_fields(old self) and @keeps_links(old self)
   claim if (old self).items_in(source) == (old self).items_in(target) {
     @keeps_everything(old self)
   }
@@ -94,7 +94,7 @@ fn Sequence.adopt_runs(edit self, source: Field, target: Field) {
     @layout.entries[target].extent,
   )
 
-  claim @keeps_everything(old self) and @are_linked(source, target)
+  claim @keeps_everything(old self) and @keeps_links(old self) and @are_linked(source, target)
 
   run = @layout.pieces[@layout.entries[target].extent.first]
   parts = copy @layout.pieces_of(@layout.entries[source].extent)
@@ -113,8 +113,8 @@ fn Sequence.adopt_runs(edit self, source: Field, target: Field) {
 // Links two fields that match piece by piece, and each pair of fields inside them.
 fn Sequence.link_counterparts(edit self, source: Field, target: Field) fails Refusal {
   claim if fails { identical(self, old self) }
-
   claim if succeeds { @keeps_everything(old self) and @are_linked(source, target) }
+  claim @keeps_links(old self)
 
   from = @entry(source).extent
   to = @entry(target).extent
@@ -135,7 +135,7 @@ fn Sequence.link_counterparts(edit self, source: Field, target: Field) fails Ref
 
   proof same_pieces_keep_everything(self, old self)
   for i, (a, b) in pairs {
-    invariant @keeps_everything(old self)
+    invariant @keeps_everything(old self) and @keeps_links(old self)
     invariant i == 0 or @are_linked(pairs[i - 1].0, pairs[i - 1].1)
     invariant every pair in pairs { @layout.shows_same_runs(pair.0, pair.1) }
 

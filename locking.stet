@@ -5,6 +5,8 @@ part of mirrors
 // Refuses any change to a field's contents until it's unlocked. That protects its mirrors too, and
 // any field that's linked to one inside it. It can still be marked in, and be a link's source.
 pub fn Sequence.lock(edit self, field: Field) fails Refusal {
+  claim succeeds == (@has(field) and @layout.entries[field].is_locked)
+
   _ = @entry(field)
   @layout.set_locked(field, true)
 }

@@ -86,7 +86,7 @@ fn pieces_around(layout: Layout, offsets: [Int], span: Span) -> (Size, Size) fai
 
 // Cuts a piece's run in two, wherever it's shown. Returns the new index of each old piece.
 fn Sequence.cut(edit self, piece: Size, at: Int) -> List<Size> {
-  claim @keeps_everything(old self)
+  claim @keeps_everything(old self) and @keeps_links(old self)
   claim result.size == old @layout.pieces.size + 1
   claim every i, moved in result {
     moved <= @layout.pieces.size and @offset_of(moved) == (old self).offset_of(i)

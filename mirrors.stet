@@ -55,14 +55,22 @@ pub type Sequence<T: Owned + Copy + Equal> { runs: List<List<T>>, layout: Layout
   }
   // What's locked never changes. That's only tested of `unmark`.
   claim every pub method except [unlock, unmark] { @keeps_locked_fields(old self) }
+  // No link is lost, unless that's what was asked for.
+  claim every pub method except [unlink, unmark] { @keeps_links(old self) }
   claim every run in @layout.pieces { run < @runs.size }
 
 // Returns a sequence that has no fields yet.
 pub fn Sequence.new(items: [T]) -> Sequence<T> {
+  claim result.all_items() == items
+
   Sequence { runs: [items.list()], layout: Layout.new() }
 }
 
-pub fn Sequence.size(self) -> Int { @offsets()[@layout.pieces.size] }
+pub fn Sequence.size(self) -> Int {
+  claim result == @all_items().size
+
+  @offsets()[@layout.pieces.size]
+}
 
 pub fn Sequence.items(self) -> List<T> {
   claim result == @all_items()
