@@ -34,6 +34,14 @@ fn long_contract() {
   check(contract.contents(fields[0]).size == 1_005, "the first mirror")
 }
 
+fn matching_halves() {
+  var sequence = Sequence.new(List.filled(1_000_000, '.'))
+  halves = [sequence.mark(0, 500_000), sequence.mark(500_000, 1_000_000)]
+  for i in 0..10_000 { _ = sequence.mark(i * 100, i * 100 + 5) }
+  timed("link two fields that each hold 5,000", () => { _ = sequence.link(halves[0], halves[1]) })
+  check(sequence.delete(0, 1).replacements.size == 2, "the mirrored inner field")
+}
+
 fn deep_nesting() {
   var sequence = Sequence.new(['a'])
   timed("nest 5,000 locked fields", () => {
@@ -70,6 +78,7 @@ fn doubling() {
 
 fn main() {
   long_contract()
+  matching_halves()
   deep_nesting()
   doubling()
 }

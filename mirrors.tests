@@ -1,0 +1,19 @@
+test "no storage is left behind by fields that are gone" {
+  var sequence = Sequence.new("abcabc".char_list())
+  fields = [sequence.mark(0, 3), sequence.mark(1, 2), sequence.mark(3, 6), sequence.mark(4, 5)]
+  spare = sequence.mark(6, 6)
+  _ = sequence.link(fields[0], fields[2])
+  _ = sequence.link(fields[1], spare)
+  sequence.unlink(fields[2])
+  for field in fields { sequence.unmark(field) }
+  sequence.unmark(spare)
+  expect sequence.runs == ["abcabcb".char_list()] and sequence.layout.pieces == [0]
+}
+
+test "a copy is a snapshot, and the same handles work with it" {
+  var sequence = Sequence.new("ab".char_list())
+  field = sequence.mark(0, 1)
+  snapshot = copy sequence
+  _ = sequence.fill(field, "xyz".char_list())
+  expect snapshot.contents(field) == ['a'] and sequence.contents(field) == ['x', 'y', 'z']
+}
