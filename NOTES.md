@@ -15,6 +15,8 @@
 7. No field ever contains a copy of itself.
 
 ## Other rules
+- An edit always returns a replacement for each place that it reaches, even if the items there end up the same. A link returns none if the contents were equal.
+- A new field with exactly the items of another goes inside it. A new empty field goes outside the fields that it touches, and after any empty ones, unless it's given a place.
 - Linked fields have the same fields inside them. Where a link or a mark has to make copies for that, they're linked to the original and have no lock of their own.
 - Two fields that both have fields inside them can be linked only if they already match, in contents and in where those fields are. Each inner field is then linked to its counterpart.
 - A field that's unlinked or unmarked takes along its counterparts in the mirrors of the fields that enclose it. The fields inside it keep their links.

@@ -39,6 +39,26 @@ demo/main.stet is a longer example, with nested fields. The items can be of any 
 - **A refused call** fails with a `Refusal`, and changes nothing: `out_of_range`, `unknown_field`, `straddles_edge`, `locked(field)`, `contains_itself` or `inner_fields_differ`.
 - **An edit can't cross an edge,** even to cover a whole field. Unmark the field first.
 - **Typing at an edge** goes into the deepest field that's there, and beside a locked one. To choose, give `insert`, `replace` or `mark` a place as its last argument: `:inside(field)`, `:before(field)` or `:after(field)`.
-- **For undo,** keep a copy of the sequence. It's a plain value, and its handles work with the copy.
+- **For undo,** keep a copy of the sequence. It's a plain value, and the handles that you have when you copy it work with the copy.
 
-A call takes time in proportion to the number of fields, and to the items between the two edges around it. With a million items and 10,000 fields, a keystroke, a mark or a link takes about 0.1 ms.
+Most calls look at every field once or twice, but only at the items that they change or move. With a million items and 10,000 fields, a keystroke, a mark or a link takes about 0.1 ms.
+
+## What's proved
+The proofs are checked for sequences of `Int`, and most of them for `Char` too.
+- Linked fields hold equal contents, which are the items in their spans. Only `unlink` and `unmark` can break a link. Those two check the equality as they run, and panic if it's false. For the other calls it's proved outright.
+- A refused call changes nothing.
+- A locked field keeps its lock and its contents until it's unlocked. For `unmark`, that's only tested.
+- The replacements from `replace` or `link`, applied in order, turn the old items into the new ones.
+- Each replacement from `replace` removes as many items as the edit, and puts in the same ones. One is the edit itself, and none straddles a field's edge. The cursor is just past the new items of that one.
+- `mark` makes a field with the span that you gave, and `link` links the two fields and leaves the source's contents alone. `mark` and `unlink` change no items.
+- No field encloses one that it's linked to.
+
+## What's only tested
+Random steps are compared with a plain model that shares no code with the package. With the example tests, that covers:
+- that a call is refused only when it should be, and for the right reason
+- that an edit reaches nothing but its mirrors, and which field gets an insertion at an edge
+- that fields nest properly, and that each mirror has a copy of each inner field
+- what `unlink` and `unmark` separate, and that `unmark` changes no items
+- `fields`, that `mirrors` leaves none out, and that `insert`, `delete` and `fill` pass the right span to `replace`
+
+Indexes are checked at run time.
