@@ -37,6 +37,7 @@ demo/main.stet is a longer example, with nested fields. The items can be of any 
 
 - **Replacements** are listed last first. Their positions are those of the old sequence, so just apply them in order.
 - **A refused call** fails with a `Refusal`, and changes nothing: `out_of_range`, `unknown_field`, `straddles_edge`, `locked(field)`, `contains_itself` or `inner_fields_differ`.
+- **Handles** can be compared with `==`, and be the keys of a `Map` or a `Set`. So you can tell which of your fields `fields()`, `mirrors()` or a `locked` refusal names.
 - **An edit can't cross an edge,** even to cover a whole field. Unmark the field first.
 - **Typing at an edge** goes into the deepest field that's there, and beside a locked one. To choose, give `insert`, `replace` or `mark` a place as its last argument: `:inside(field)`, `:before(field)` or `:after(field)`.
 - **For undo,** keep a copy of the sequence. It's a plain value, and the handles that you have when you copy it work with the copy.

@@ -12,6 +12,9 @@ import ./runs { Run, substituted, substituted_slice }
 
 pub type Field { id: Size }
 
+// Without this, other packages couldn't compare handles or use them as keys.
+Field is Equal
+
 // The pieces from `first` up to `end`, which isn't included.
 pub data Extent { first: Size, end: Size }
 

@@ -12,7 +12,7 @@ import ./runs {
 }
 
 // Refers to one field. Nothing ties it to its sequence, so use it only with the one that it came
-// from, or with a later copy of that one.
+// from, or with a later copy of that one. Handles can be compared, and be keys of a Map or a Set.
 pub type Field = layout.Field
 
 // The items from `start` up to `end`, which isn't included.
