@@ -3,7 +3,14 @@
 
 pub type Token = item(Int) | open(Int) | close(Int)
 pub type Where = anywhere | inside(Int) | before(Int) | after(Int)
-pub type Refused = out_of_range | straddles_edge | locked | contains_itself | inner_fields_differ
+
+// `locked` lists every locked field that's in the way.
+pub type Refused =
+  | out_of_range
+  | straddles_edge
+  | locked(List<Int>)
+  | contains_itself
+  | inner_fields_differ
 
 // A field is a number, which indexes `groups`. A gap is an index that's between two tokens.
 pub data Model { tokens: List<Token>, groups: List<Int> = [], locked: Set<Int> = Set() }
@@ -66,9 +73,12 @@ fn Model.reach(self, gap: Int) -> List<Int> {
   gaps.sorted().reversed()
 }
 
-fn Model.is_protected(self, gap: Int) -> Bool {
-  @reach(gap).any(at => @enclosing(at).any(field => @locked.has(field)))
+// Lists the locked fields that an edit at a gap would reach.
+fn Model.locks_on(self, gap: Int) -> List<Int> {
+  @reach(gap).flat_map(at => @enclosing(at)).filter(field => @locked.has(field))
 }
+
+fn Model.is_protected(self, gap: Int) -> Bool { not @locks_on(gap).is_empty() }
 
 // Lists the gaps that are at a position and in a place.
 fn Model.gaps_at(self, position: Int, place: Where) -> List<Int> {
@@ -106,7 +116,7 @@ pub fn Model.replace(edit self, start: Int, end: Int, items: [Int], place: Where
       .filter(((from, to)) => @has_only_items(from, to))
       .min_by(((from, _)) => (@is_protected(from), -@enclosing(from).size, from))
     else fail Refused.straddles_edge
-  if @is_protected(from) { fail Refused.locked }
+  if @is_protected(from) { fail Refused.locked(@locks_on(from)) }
 
   gaps = @reach(from)
   starts = gaps.map(gap => @position(gap))
@@ -151,7 +161,8 @@ pub fn Model.link(edit self, source: Int, target: Int) {
   (from, to) = (@inside(source), @inside(target))
   is_equal = items_in(from) == items_in(to)
   if fields_in(to).is_empty() {
-    if not is_equal and @is_protected(@first_gap(target)) { fail Refused.locked }
+    locks = @locks_on(@first_gap(target))
+    if not is_equal and not locks.is_empty() { fail Refused.locked(locks) }
     for mirror in @group(target) { @paste(from, mirror) }
   } else if not is_equal {
     fail Refused.straddles_edge
@@ -207,7 +218,8 @@ pub fn Model.unlink(edit self, field: Int) {
 
 pub fn Model.unmark(edit self, field: Int) {
   removed = @counterparts(field)
-  if removed.any(each => @locked.has(each)) { fail Refused.locked }
+  locks = removed.filter(each => @locked.has(each))
+  if not locks.is_empty() { fail Refused.locked(locks) }
   for each in removed {
     @tokens.retain(token => token != :open(each) and token != :close(each))
   }

@@ -58,7 +58,7 @@ fn Pair.take_step(edit self, step: Step, edit rng: random.Rng) {
     }
     :unmark => {
       @model.unmark(field) catch expected {
-        expect @sequence.unmark(handle) fails refusal and kind_of(refusal) == expected
+        expect @sequence.unmark(handle) fails refusal and @is_refusal(refusal, expected)
         return
       }
 
@@ -81,7 +81,7 @@ fn Pair.replace(edit self, edit rng: random.Rng) {
   before = @model.items()
   edited = @model.replace(start, end, items, near) catch expected {
     expect @sequence.replace(start, end, items, place) fails refusal
-      and kind_of(refusal) == expected
+      and @is_refusal(refusal, expected)
     return
   }
 
@@ -95,7 +95,7 @@ fn Pair.replace(edit self, edit rng: random.Rng) {
 fn Pair.mark(edit self, edit rng: random.Rng) {
   (Span { start, end }, near, place) = @random_span(edit rng, 6)
   field = @model.mark(start, end, near) catch expected {
-    expect @sequence.mark(start, end, place) fails refusal and kind_of(refusal) == expected
+    expect @sequence.mark(start, end, place) fails refusal and @is_refusal(refusal, expected)
     return
   }
 
@@ -106,7 +106,7 @@ fn Pair.link(edit self, source: Int, target: Int) {
   before = @model.items()
   @model.link(source, target) catch expected {
     expect @sequence.link(@handles[source], @handles[target]) fails refusal
-      and kind_of(refusal) == expected
+      and @is_refusal(refusal, expected)
     return
   }
 
@@ -166,13 +166,13 @@ fn replayed(items: [Int], replacements: [Replacement<Int>]) -> List<Int> {
   result
 }
 
-fn kind_of(refusal: Refusal) -> Refused {
-  match refusal {
-    :out_of_range => :out_of_range
-    :straddles_edge => :straddles_edge
-    :locked(_) => :locked
-    :contains_itself => :contains_itself
-    :inner_fields_differ => :inner_fields_differ
-    :unknown_field => panic("the steps only name fields that exist")
+// If several locks are in the way, a refusal may name any one of them.
+fn Pair.is_refusal(self, refusal: Refusal, expected: Refused) -> Bool {
+  match expected {
+    :out_of_range => refusal == :out_of_range
+    :straddles_edge => refusal == :straddles_edge
+    :locked(fields) => fields.any(field => refusal == :locked(@handles[field]))
+    :contains_itself => refusal == :contains_itself
+    :inner_fields_differ => refusal == :inner_fields_differ
   }
 }
