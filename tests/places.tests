@@ -1,5 +1,5 @@
 import ../mirrors { Place }
-import ./helpers { draw, nth, parse }
+import ./helpers { draw, linked, nth, parse }
 
 test "an insertion can go in each place at one position" {
   var sequence = parse("[a][][b]")
@@ -41,4 +41,10 @@ test "fill replaces a field's contents, even beside another field" {
 test "fill can't cross the edge of an inner field" {
   var sequence = parse("[a[b]]")
   expect sequence.fill(nth(sequence, 0), ['X']) fails :straddles_edge
+}
+
+test "filling an empty field types into the deepest one inside it, and so into that one's mirrors" {
+  var sequence = linked("[[][]]", [(1, 2)])
+  expect sequence.fill(nth(sequence, 0), ['X']).cursor == 1
+  expect draw(sequence) == "[[X][X]]"
 }

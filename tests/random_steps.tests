@@ -1,7 +1,7 @@
 // Takes the same random steps in a Sequence and in the model, and compares them after each one.
 
 import random
-import ../mirrors { Field, Place, Refusal, Replacement, Sequence, Span }
+import ../mirrors { Change, Field, Place, Refusal, Replacement, Sequence, Span }
 import ./model { Model, Refused, Token, Where }
 
 // `handles` has the Field for each of the model's fields, as it was when that first appeared.
@@ -10,6 +10,9 @@ data Pair { sequence: Sequence<Int>, model: Model, handles: Map<Int, Field> = Ma
 // The steps that build structure come up most often, so that deep structures are reached.
 table Step | weight: Int {
   replace  | 3
+  insert   | 1
+  delete   | 1
+  fill     | 1
   mark     | 4
   link     | 4
   unlink   | 2
@@ -30,7 +33,7 @@ test "a sequence agrees with the model" (seed: u32) {
     }
 
     // Links can double the size, and the model is too slow for a large one.
-    for _ in 0..50 {
+    for _ in 0..60 {
       if pair.model.tokens.size > 100 { break }
       pair.take_step(steps[rng.below(steps.size)], edit rng)
       pair.compare()
@@ -49,7 +52,30 @@ fn Pair.take_step(edit self, step: Step, edit rng: random.Rng) {
   field = fields[rng.below(fields.size)]
   handle = @handles[field]
   match step {
-    :replace => @replace(edit rng)
+    :replace => {
+      (span, near, place) = @random_span(edit rng, 2)
+      items = random_items(edit rng, 3)
+      @check_edit(span, items, near, (edit it) => it.replace(span.start, span.end, items, place))
+    }
+    :insert => {
+      (span, near, place) = @random_span(edit rng, 0)
+      at = span.start
+      items = random_items(edit rng, 3)
+      @check_edit(
+        Span { start: at, end: at },
+        items,
+        near,
+        (edit it) => it.insert(at, items, place),
+      )
+    }
+    :delete => {
+      (span, _, _) = @random_span(edit rng, 2)
+      @check_edit(span, [], :anywhere, (edit it) => it.delete(span.start, span.end))
+    }
+    :fill => {
+      items = random_items(edit rng, 3)
+      @check_edit(@span_of(field), items, :inside(field), (edit it) => it.fill(handle, items))
+    }
     :mark => @mark(edit rng)
     :link => @link(field, fields[rng.below(fields.size)])
     :unlink => {
@@ -75,17 +101,22 @@ fn Pair.take_step(edit self, step: Step, edit rng: random.Rng) {
   }
 }
 
-fn Pair.replace(edit self, edit rng: random.Rng) {
-  (Span { start, end }, near, place) = @random_span(edit rng, 2)
-  items = random_items(edit rng, 3)
+// Expects a call to do what replacing a span does in the model.
+fn Pair.check_edit(
+  edit self,
+  span: Span,
+  items: [Int],
+  near: Where,
+  call: fn(edit Sequence<Int>) -> Change<Int> fails Refusal,
+) {
+  Span { start, end } = span
   before = @model.items()
   edited = @model.replace(start, end, items, near) catch expected {
-    expect @sequence.replace(start, end, items, place) fails refusal
-      and @is_refusal(refusal, expected)
+    expect call(edit @sequence) fails refusal and @is_refusal(refusal, expected)
     return
   }
 
-  change = @sequence.replace(start, end, items, place)
+  change = call(edit @sequence)
   expect change.cursor == edited.cursor
   expect change.replacements
     == edited.starts.map(at => Replacement { start: at, end: at + end - start, items })
@@ -135,6 +166,13 @@ fn Pair.random_span(self, edit rng: random.Rng, longest: Int) -> (Span, Where, P
   }
 }
 
+fn Pair.span_of(self, field: Int) -> Span {
+  Span {
+    start: @model.position(@model.first_gap(field)),
+    end: @model.position(@model.last_gap(field)),
+  }
+}
+
 fn Pair.compare(edit self) {
   items = @model.items()
   expect @sequence.items() == items and @sequence.size() == items.size
@@ -147,8 +185,7 @@ fn Pair.compare(edit self) {
 
   for i, info in infos {
     field = fields[i]
-    start = @model.position(@model.first_gap(field))
-    end = @model.position(@model.last_gap(field))
+    Span { start, end } = @span_of(field)
     expect info.span == Span { start, end } and @sequence.span(info.field) == info.span
     expect info.depth == @model.enclosing(@model.first_gap(field) - 1).size
     expect info.is_locked == @model.locked.has(field)
