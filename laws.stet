@@ -7,6 +7,10 @@ pub spec fn Sequence.all_items(self) -> [T] { spelled(@runs, @layout.pieces) }
 
 pub spec fn Sequence.has(self, field: Field) -> Bool { @layout.entries.has(field) }
 
+pub spec fn Sequence.is_locked(self, field: Field) -> Bool {
+  @has(field) and @layout.entries[field].is_locked
+}
+
 pub spec fn Sequence.are_linked(self, a: Field, b: Field) -> Bool {
   @has(a) and @has(b) and @layout.entries[a].group == @layout.entries[b].group
 }
@@ -73,6 +77,25 @@ pub spec fn Sequence.keeps(self, field: Field, earlier: Sequence<T>) -> Bool {
     and earlier.has(field)
     and @items_in(field) == earlier.items_in(field)
     and @layout.entries[field].is_locked == earlier.layout.entries[field].is_locked
+}
+
+pub spec fn Sequence.keeps_span(self, field: Field, earlier: Sequence<T>) -> Bool {
+  @has(field)
+    and earlier.has(field)
+    and @start_of(field) == earlier.start_of(field)
+    and @end_of(field) == earlier.end_of(field)
+}
+
+// Whether the items, the fields, their links and all their locks but one are as they were.
+pub spec fn Sequence.differs_only_in_lock(self, field: Field, earlier: Sequence<T>) -> Bool {
+  @all_items() == earlier.all_items()
+    and (every other: Field { @has(other) == earlier.has(other) })
+    and every a, _ in earlier.layout.entries {
+      @keeps_span(a, earlier)
+        and @items_in(a) == earlier.items_in(a)
+        and (a == field or @is_locked(a) == earlier.is_locked(a))
+        and every b, _ in earlier.layout.entries { @are_linked(a, b) == earlier.are_linked(a, b) }
+    }
 }
 
 // Applies some replacements in order. It's none if one of them is out of range when its turn comes.

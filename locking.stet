@@ -5,7 +5,8 @@ part of mirrors
 // Refuses any change to a field's contents until it's unlocked. That protects its mirrors too, and
 // any field that's linked to one inside it. It can still be marked in, and be a link's source.
 pub fn Sequence.lock(edit self, field: Field) fails Refusal {
-  claim succeeds == (@has(field) and @layout.entries[field].is_locked)
+  claim succeeds == (old self).has(field) and succeeds == @is_locked(field)
+  claim @differs_only_in_lock(field, old self)
 
   _ = @entry(field)
   @layout.set_locked(field, true)
@@ -13,6 +14,9 @@ pub fn Sequence.lock(edit self, field: Field) fails Refusal {
 
 // Removes this field's own lock. A lock on a mirror or on an enclosing field still protects it.
 pub fn Sequence.unlock(edit self, field: Field) fails Refusal {
+  claim succeeds == (old self).has(field) and not @is_locked(field)
+  claim @differs_only_in_lock(field, old self)
+
   _ = @entry(field)
   @layout.set_locked(field, false)
 }
