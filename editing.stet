@@ -24,40 +24,8 @@ pub fn Sequence.replace(
   items: [T],
   place: Place = :anywhere,
 ) -> Change<T> fails Refusal {
-  // The replacements are all of the change, and each one is a copy of the edit.
-  claim if succeeds {
-    replayed((old self).all_items(), result.replacements) == @all_items()
-  }
-
-  claim if succeeds {
-    every it in result.replacements { it.end - it.start == end - start and it.items == items }
-  }
-
-  // No edit straddles a field's edge, where it's made or in any mirror.
-  claim if succeeds {
-    every it in result.replacements { not (old self).has_edge_between(it.start, it.end) }
-  }
-
-  // One of the replacements is the one that was asked for. The cursor is just past its items, which
-  // have moved by as much as the replacements to their left have grown the sequence.
-  claim if succeeds {
-    any i, it in result.replacements {
-      it.start == start
-        and result.cursor == start + items.size + growth(result.replacements[i + 1..])
-    }
-  }
-
-  claim if succeeds {
-    items.size <= result.cursor <= @all_items().size
-      and @all_items()[result.cursor - items.size..result.cursor] == items
-  }
-
-  // Several mirrors may be at one position, and a place says which of them has the cursor.
-  claim if succeeds and place is :inside(field) {
-    @has(field)
-      and @start_of(field) <= result.cursor - items.size
-      and result.cursor <= @end_of(field)
-  }
+  claim if succeeds { @follows_edit(old self, start, end, items, result) }
+  claim if succeeds and place is :inside(field) { @holds_typed(field, items, result) }
 
   offsets = @offsets()
   span = Span { start, end }
@@ -71,20 +39,43 @@ pub fn Sequence.replace(
   replacements = @rewrite(run, within_run, items)
   proof spelled_slice(@runs, @layout.pieces[..piece], allowed.first, piece)
   proof spelled_slice(@runs, @layout.pieces[..allowed.end], piece, piece + 1)
-  Change { replacements, cursor: @offsets()[piece] + within_run.start + items.size }
+  cursor = @offsets()[piece] + within_run.start + items.size
+  proof typed_in_piece(@runs, @layout.pieces, piece, within_run.start, items)
+  prove every it in replacements { not (old self).has_edge_between(it.start, it.end) } by {
+    no_edge_within_a_piece(old self, it.start, it.end)
+  }
+
+  Change { replacements, cursor }
 }
 
 pub fn Sequence.insert(edit self, at: Int, items: [T], place: Place = :anywhere) -> Change<T>
     fails Refusal {
+  claim if succeeds { @follows_edit(old self, at, at, items, result) }
+  claim if succeeds and place is :inside(field) { @holds_typed(field, items, result) }
+
   @replace(at, at, items, place)
 }
 
 pub fn Sequence.delete(edit self, start: Int, end: Int) -> Change<T> fails Refusal {
+  claim if succeeds { @follows_edit(old self, start, end, [], result) }
+
   @replace(start, end, [])
 }
 
 // Replaces all of a field's contents.
 pub fn Sequence.fill(edit self, field: Field, items: [T]) -> Change<T> fails Refusal {
+  claim if succeeds {
+    (old self).has(field)
+      and @follows_edit(
+        old self,
+        (old self).start_of(field),
+        (old self).end_of(field),
+        items,
+        result,
+      )
+      and @holds_typed(field, items, result)
+  }
+
   Span { start, end } = @span(field)
   @replace(start, end, items, :inside(field))
 }

@@ -98,6 +98,37 @@ pub spec fn Sequence.differs_only_in_lock(self, field: Field, earlier: Sequence<
     }
 }
 
+// Whether this sequence and a change are what an edit to an earlier sequence should give.
+pub spec fn Sequence.follows_edit(
+  self,
+  earlier: Sequence<T>,
+  start: Int,
+  end: Int,
+  items: [T],
+  change: Change<T>,
+) -> Bool {
+  Change { replacements, cursor } = change
+
+  // The replacements are all of the change, and each one is a copy of the edit.
+  replayed(earlier.all_items(), replacements) == @all_items()
+    and (every it in replacements { it.end - it.start == end - start and it.items == items })
+    // No edit straddles a field's edge, where it's made or in any mirror.
+    and (every it in replacements { not earlier.has_edge_between(it.start, it.end) })
+    // One of the replacements is the one that was asked for. The cursor is just past its items,
+    // which have moved by as much as the replacements to their left have grown the sequence.
+    and (any i, it in replacements {
+      it.start == start and cursor == start + items.size + growth(replacements[i + 1..])
+    })
+    and items.size <= cursor <= @all_items().size
+    and @all_items()[cursor - items.size..cursor] == items
+}
+
+// Whether the new items before the cursor are in a field. Several mirrors may be at one position,
+// and this says which of them has the cursor.
+pub spec fn Sequence.holds_typed(self, field: Field, items: [T], change: Change<T>) -> Bool {
+  @has(field) and @start_of(field) <= change.cursor - items.size and change.cursor <= @end_of(field)
+}
+
 // Applies some replacements in order. It's none if one of them is out of range when its turn comes.
 pub spec fn replayed<T: Owned + Copy>(items: [T], replacements: [Replacement<T>]) -> List<T>? {
   last = replacements.last() else return items.list()
@@ -134,6 +165,16 @@ pub proof fn no_field_encloses_its_mirror(sequence: Sequence<Int>, a: Field, b: 
   require sequence.are_linked(a, b)
 
   claim not sequence.encloses(a, b)
+}
+
+proof fn no_edge_within_a_piece<T: Owned + Copy + Equal>(
+  sequence: Sequence<T>,
+  start: Int,
+  end: Int,
+) {
+  require is_within_a_piece(sequence.runs, sequence.layout.pieces, start, end)
+
+  claim not sequence.has_edge_between(start, end)
 }
 
 // Whether each piece has the items that it had, and each field has the same pieces and lock.

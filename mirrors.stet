@@ -8,7 +8,7 @@ part marking, editing, linking, locking, laws
 import ./layout { Entry, Extent, Layout }
 import ./runs {
   Run, is_within_a_piece, items_of, offsets_of, spelled_alike, spelled_substituted, spelled,
-  spelled_slice,
+  spelled_slice, typed_in_piece,
 }
 
 // Refers to one field. Nothing ties it to its sequence, so use it only with the one that it came

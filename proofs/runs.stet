@@ -47,3 +47,24 @@ pub proof fn spelled_substituted<T: Exact>(
 
   claim identical(spelled(now, substituted(pieces, run, parts)), spelled(was, pieces))
 }
+
+// Items that are in a piece's run are in the sequence, as far past that piece's offset.
+pub proof fn typed_in_piece<T: Exact>(
+  runs: [List<T>],
+  pieces: [Run],
+  piece: Int,
+  at: Int,
+  items: [T],
+) {
+  require 0 <= piece < pieces.size
+    and 0 <= at
+    and at + items.size <= run_at(runs, pieces[piece]).size
+  require identical(run_at(runs, pieces[piece])[at..at + items.size], items)
+
+  spec start = spelled(runs, pieces[..piece]).size + at
+
+  claim start + items.size <= spelled(runs, pieces).size
+  claim identical(spelled(runs, pieces)[start..start + items.size], items)
+
+  spelled_slice(runs, pieces, piece, piece + 1)
+}
