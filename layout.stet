@@ -8,6 +8,8 @@
 // Linked fields show the same runs, and that's all that keeps their contents equal. They also have
 // the same inner fields, so every piece that shows a run is directly inside a field of one group.
 
+part shape, proofs/mirrors
+
 import ./runs { Run, substituted, substituted_slice }
 
 pub type Field { id: Size }

@@ -1,0 +1,76 @@
+// Lemmas about what mirrors have in common, in a layout that's well formed.
+
+part of layout
+
+// Linked fields show the same run at the same distance from their starts.
+pub proof fn mirrored_piece(layout: Layout, a: Field, b: Field, piece: Int) {
+  require layout.entries.has(a) and layout.entries.has(b)
+  require layout.entries[a].group == layout.entries[b].group
+
+  spec from = layout.entries[a].extent
+  spec to = layout.entries[b].extent
+
+  require from.first <= piece < from.end
+
+  claim to.end - to.first == from.end - from.first
+  claim layout.pieces[piece + to.first - from.first] == layout.pieces[piece]
+
+  prove layout.pieces[from.first..from.end] == layout.pieces[to.first..to.end]
+  prove layout.pieces[from.first..from.end][piece - from.first] == layout.pieces[piece]
+}
+
+// Pieces that show one run are equally far into two linked fields.
+pub proof fn shared_run(layout: Layout, i: Int, j: Int) {
+  require layout.is_well_formed()
+  require 0 <= i < layout.pieces.size and 0 <= j < layout.pieces.size
+  require i != j and layout.pieces[i] == layout.pieces[j]
+
+  claim owner(layout.entries, i) is some(a)
+    and owner(layout.entries, j) is some(b)
+    and layout.is_copy(a, b, j - i)
+
+  prove are_in_mirrors(layout.entries, i, j)
+
+  if owner(layout.entries, i) is some(a) and owner(layout.entries, j) is some(b) {
+    mirrored_piece(layout, a, b, i)
+    k = i + layout.entries[b].extent.first - layout.entries[a].extent.first
+    if k != j {
+      prove are_in_mirrors(layout.entries, k, j)
+      if owner(layout.entries, k) is some(c) {
+        mirrored_piece(layout, c, b, k)
+        prove layout.entries[c].extent.nests_with(layout.entries[b].extent)
+      }
+    }
+  }
+}
+
+// A field's first run is shown only at the start of a field in its group.
+pub proof fn shared_first_run(layout: Layout, field: Field, piece: Int) {
+  require layout.is_well_formed() and layout.entries.has(field) and 0 <= piece < layout.pieces.size
+
+  spec first = layout.entries[field].extent.first
+
+  require layout.pieces[piece] == layout.pieces[first]
+
+  claim owner(layout.entries, piece) is some(other) and layout.is_copy(field, other, piece - first)
+
+  prove owner(layout.entries, first) == field
+  if piece != first { shared_run(layout, first, piece) }
+}
+
+// Each field that's inside another has a copy inside each of that one's mirrors.
+pub proof fn inner_copy(layout: Layout, a: Field, b: Field, inner: Field) {
+  require layout.is_well_formed()
+  require layout.entries.has(a) and layout.entries.has(b) and layout.entries.has(inner)
+  require layout.entries[a].group == layout.entries[b].group
+  require layout.entries[a].extent.encloses(layout.entries[inner].extent)
+
+  spec first = layout.entries[inner].extent.first
+  spec distance = layout.entries[b].extent.first - layout.entries[a].extent.first
+
+  claim owner(layout.entries, first + distance) is some(other)
+    and layout.is_copy(inner, other, distance)
+
+  mirrored_piece(layout, a, b, first)
+  shared_first_run(layout, inner, first + distance)
+}

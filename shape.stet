@@ -1,0 +1,67 @@
+// What it means for a layout to be well formed. None of this is compiled.
+
+part of layout
+
+pub spec fn Layout.is_well_formed(self) -> Bool {
+  are_nested(@entries, @pieces.size) and only_mirrors_share(@pieces, @entries)
+}
+
+// Each field has a piece inside it and one on each side. No two overlap in part, or share an edge.
+pub spec fn are_nested(entries: Map<Field, Entry>, size: Int) -> Bool {
+  (every _, entry in entries { 0 < entry.extent.first < entry.extent.end < size })
+    and every a, one in entries {
+      every b, other in entries { a == b or one.extent.nests_with(other.extent) }
+    }
+}
+
+pub spec fn Extent.nests_with(self, other: Extent) -> Bool {
+  @end < other.first or other.end < @first or @encloses(other) or other.encloses(self)
+}
+
+// Two pieces show the same run only if they're directly inside two fields that are linked.
+pub spec fn only_mirrors_share(pieces: [Run], entries: Map<Field, Entry>) -> Bool {
+  every i in 0..pieces.size {
+    every j in 0..pieces.size {
+      if i != j and pieces[i] == pieces[j] { are_in_mirrors(entries, i, j) }
+    }
+  }
+}
+
+pub spec fn are_in_mirrors(entries: Map<Field, Entry>, i: Int, j: Int) -> Bool {
+  owner(entries, i) is some(a)
+    and owner(entries, j) is some(b)
+    and a != b
+    and entries[a].group == entries[b].group
+}
+
+// The innermost field that has a piece, if any does.
+pub spec fn owner(entries: Map<Field, Entry>, piece: Int) -> Field? {
+  opaque
+
+  claim if result is none {
+    every _, entry in entries { not entry.extent.first <= piece < entry.extent.end }
+  }
+
+  claim if result is some(field) {
+    entries.has(field)
+      and entries[field].extent.first <= piece < entries[field].extent.end
+      and every _, entry in entries {
+        if entry.extent.first <= piece < entry.extent.end {
+          entry.extent.first <= entries[field].extent.first
+        }
+      }
+  }
+
+  entries.keys()
+    .filter(field => entries[field].extent.first <= piece < entries[field].extent.end)
+    .max_by(field => entries[field].extent.first)
+}
+
+// Whether two fields are linked, and the second is so many pieces past the first.
+pub spec fn Layout.is_copy(self, a: Field, b: Field, distance: Int) -> Bool {
+  @entries.has(a)
+    and @entries.has(b)
+    and @entries[b].group == @entries[a].group
+    and @entries[b].extent.first == @entries[a].extent.first + distance
+    and @entries[b].extent.end == @entries[a].extent.end + distance
+}
