@@ -8,9 +8,9 @@
 // Linked fields show the same runs, and that's all that keeps their contents equal. They also have
 // the same inner fields, so every piece that shows a run is directly inside a field of one group.
 
-part shape, proofs/mirrors
+part shape, proofs/mirrors, proofs/substituting
 
-import ./runs { Run, substituted, substituted_slice }
+import ./runs { Run, are_moved, origin, substituted, substituted_pieces, substituted_slice }
 
 pub type Field { id: Size }
 
@@ -135,6 +135,7 @@ pub fn Layout.depths(self) -> List<Int> {
 // piece, and then the new number of pieces.
 pub fn Layout.substitute(edit self, run: Run, parts: [Run]) -> ignorable List<Size> {
   claim @pieces == substituted(old @pieces, run, parts)
+  claim @is_substitution(old self, run, parts, result)
   claim result.size == old @pieces.size + 1
   claim every i in 0..result.size {
     result[i] == substituted((old @pieces)[..i], run, parts).size
@@ -170,6 +171,7 @@ pub fn Layout.substitute(edit self, run: Run, parts: [Run]) -> ignorable List<Si
     substituted_slice(@pieces, run, parts, entry.extent.first, entry.extent.end)
   }
 
+  proof substituted_pieces(@pieces, run, parts, moved)
   @pieces = pieces
   for _, edit entry in @entries {
     entry.extent = Extent { first: moved[entry.extent.first], end: moved[entry.extent.end] }

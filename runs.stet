@@ -44,6 +44,36 @@ pub spec fn substituted(pieces: [Run], run: Run, parts: [Run]) -> [Run] {
   pieces.flat_map(shown => if shown == run { parts } else { [shown] })
 }
 
+// What a substitution does piece by piece. `moved` has the new index of each old piece, and then
+// the new number of pieces.
+pub spec fn are_moved(before: [Run], after: [Run], run: Run, parts: [Run], moved: [Size]) -> Bool {
+  moved.size == before.size + 1
+    and moved[0] == 0
+    and moved[before.size] == after.size
+    and (every j in 0..moved.size {
+      every i in 0..=j { moved[i] <= moved[j] }
+    })
+    and (every i, shown in before {
+      moved[i + 1] == moved[i] + if shown == run { parts.size } else { 1 }
+    })
+    and every i, shown in before {
+      every k in moved[i]..moved[i + 1] {
+        after.get(k) == if shown == run { parts.get(k - moved[i]) } else { shown }
+      }
+    }
+}
+
+// The old piece that a new one came from.
+pub spec fn origin(moved: [Size], piece: Int) -> Int {
+  opaque
+
+  claim if moved.size > 0 and moved[0] <= piece < moved[moved.size - 1] {
+    0 <= result < moved.size - 1 and moved[result] <= piece < moved[result + 1]
+  }
+
+  (moved.find_where(first => first > piece) else 0) - 1
+}
+
 pub spec fn is_within_a_piece<T: Exact>(
   runs: [List<T>],
   pieces: [Run],

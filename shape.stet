@@ -65,3 +65,29 @@ pub spec fn Layout.is_copy(self, a: Field, b: Field, distance: Int) -> Bool {
     and @entries[b].extent.first == @entries[a].extent.first + distance
     and @entries[b].extent.end == @entries[a].extent.end + distance
 }
+
+// Whether the fields are those of an earlier layout, with their edges moved as `moved` says.
+pub spec fn Layout.has_moved_fields(self, earlier: Layout, moved: [Size]) -> Bool {
+  moved.size == earlier.pieces.size + 1
+    and (every field: Field { @entries.has(field) == earlier.entries.has(field) })
+    and every field, was in earlier.entries {
+      @entries[field].group == was.group
+        and @entries[field].extent.first == moved[was.extent.first]
+        and @entries[field].extent.end == moved[was.extent.end]
+    }
+}
+
+pub spec fn Layout.is_substitution(
+  self,
+  earlier: Layout,
+  run: Run,
+  parts: [Run],
+  moved: [Size],
+) -> Bool {
+  opaque
+  are_moved(earlier.pieces, @pieces, run, parts, moved) and @has_moved_fields(earlier, moved)
+}
+
+pub spec fn Layout.has_edge_before(self, piece: Int) -> Bool {
+  any _, entry in @entries { entry.extent.first == piece or entry.extent.end == piece }
+}

@@ -68,3 +68,25 @@ pub proof fn typed_in_piece<T: Exact>(
 
   spelled_slice(runs, pieces, piece, piece + 1)
 }
+
+pub proof fn substituted_pieces(pieces: [Run], run: Run, parts: [Run], moved: [Size]) {
+  require moved.size == pieces.size + 1
+  require every i in 0..moved.size { moved[i] == substituted(pieces[..i], run, parts).size }
+
+  spec after = substituted(pieces, run, parts)
+
+  claim are_moved(pieces, after, run, parts, moved)
+
+  prove every j in 0..moved.size {
+    every i in 0..=j { moved[i] <= moved[j] }
+  } by {
+    substituted_slice(pieces, run, parts, i, j)
+  }
+
+  prove every i, shown in pieces {
+    moved[i] <= moved[i + 1] <= after.size
+      and after[moved[i]..moved[i + 1]] == if shown == run { parts } else { [shown] }
+  } by {
+    substituted_slice(pieces, run, parts, i, i + 1)
+  }
+}
