@@ -8,7 +8,7 @@
 // Linked fields show the same runs, and that's all that keeps their contents equal. They also have
 // the same inner fields, so every piece that shows a run is directly inside a field of one group.
 
-part shape, proofs/mirrors, proofs/substituting
+part shape, proofs/mirrors, proofs/substituting, proofs/adding
 
 import ./runs { Run, are_moved, origin, substituted, substituted_pieces, substituted_slice }
 
@@ -198,16 +198,24 @@ pub fn Layout.add_group(edit self, extent: Extent) -> Field {
 
   claim @extends(old self) and not (old @entries).has(result)
   claim @entries.has(result) and @entries[result].extent == extent
+  claim if (old self).is_well_formed() and (old self).has_room_for(extent) { @is_well_formed() }
 
   group = @next_group
   @next_group += 1
   field = @add_field(Entry { extent, group })
-  for first in 0..=@pieces.size - extent.size() {
+  for first in 0..@pieces.size - extent.size() + 1 {
     invariant @extends(old self) and @entries.get(field) == Entry { extent, group }
+    invariant if extent.size() > 0 { @adds_copies(old self, extent, group, first) }
 
     if first == extent.first or @pieces[first] != @pieces[extent.first] { continue }
     other = Extent { first, end: first + extent.size() }
     if @pieces_of(other) == @pieces_of(extent) { _ = @add_field(Entry { extent: other, group }) }
+  }
+
+  proof {
+    if (old self).is_well_formed() and (old self).has_room_for(extent) {
+      copies_keep_form(self, old self, extent, group)
+    }
   }
 
   field
@@ -318,6 +326,7 @@ fn Layout.add_field(edit self, entry: Entry) -> Field {
   }
 
   claim @extends(old self) and not (old @entries).has(result) and @entries.get(result) == entry
+  claim every other, _ in @entries { other == result or (old @entries).has(other) }
 
   field = Field { id: @next_id }
   @next_id += 1

@@ -11,6 +11,7 @@ part of mirrors
 pub fn Sequence.mark(edit self, start: Int, end: Int, place: Place = :anywhere) -> Field
     fails Refusal {
   claim @keeps_everything(old self)
+  claim if (old @layout).is_well_formed() { @layout.is_well_formed() }
   claim if succeeds {
     not (old self).has(result)
       and @has(result)
@@ -69,12 +70,27 @@ fn outermost_piece_at(layout: Layout, offsets: [Int], allowed: Extent, position:
 
 // Returns the pieces in which a new field starts and ends. Its span can't be empty.
 fn pieces_around(layout: Layout, offsets: [Int], span: Span) -> (Size, Size) fails Refusal {
+  claim if succeeds and are_nested(layout.entries, layout.pieces.size) {
+    every _, entry in layout.entries { entry.extent.has(result.0) == entry.extent.has(result.1) }
+  }
+
   has_first_item = offsets.partition_point(offset => offset <= span.start) - 1
   has_last_item = offsets.partition_point(offset => offset < span.end) - 1
 
   // A field that has only one of those two items has to fit inside the new one.
   var first = has_first_item, last = has_last_item
   for _, Entry { extent, .. } in layout.entries {
+    invariant if are_nested(layout.entries, layout.pieces.size) {
+      every field, entry in layout.entries {
+        it = entry.extent
+        if it.has(has_first_item) == it.has(has_last_item) {
+          it.has(first) == it.has(has_first_item) and it.has(last) == it.has(has_last_item)
+        } else {
+          _rest.has(field) or (first < it.first and it.end <= last)
+        }
+      }
+    }
+
     if extent.has(has_first_item) == extent.has(has_last_item) { continue }
     first = min(first, extent.first - 1)
     last = max(last, extent.end)
@@ -88,6 +104,13 @@ fn pieces_around(layout: Layout, offsets: [Int], span: Span) -> (Size, Size) fai
 fn Sequence.cut(edit self, piece: Size, at: Int) -> List<Size> {
   claim @keeps_everything(old self) and @keeps_links(old self)
   claim result.size == old @layout.pieces.size + 1
+  claim if (old @layout).is_well_formed() { @layout.is_well_formed() }
+  claim @layout.has_moved_fields(old @layout, result)
+  claim every j in 0..result.size {
+    every i in 0..j { result[i] < result[j] }
+  }
+
+  claim 0 <= piece < result.size - 1 and result[piece + 1] == result[piece] + 2
   claim every i, moved in result {
     moved <= @layout.pieces.size and @offset_of(moved) == (old self).offset_of(i)
   }
@@ -103,6 +126,13 @@ fn Sequence.cut(edit self, piece: Size, at: Int) -> List<Size> {
   @runs[run].shrink_to_fit()
   @runs.push(rest)
   moved = @layout.substitute(run, [run, @runs.size - 1])
+  proof {
+    unfold @layout.is_substitution(old @layout, run, [run, @runs.size - 1], moved)
+    if (old @layout).is_well_formed() {
+      cut_keeps_form(@layout, old @layout, run, @runs.size - 1, moved)
+    }
+  }
+
   proof spelled_substituted(old @runs, @runs, old @layout.pieces, run, [run, @runs.size - 1])
   prove every field, entry in old @layout.entries { @keeps(field, old self) } by {
     spelled_substituted(old @runs, @runs, (old @layout).pieces_of(entry.extent), run, [

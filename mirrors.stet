@@ -5,7 +5,7 @@ pub module
 
 part marking, editing, linking, locking, laws
 
-import ./layout { Entry, Extent, Layout }
+import ./layout { Entry, Extent, Layout, are_nested, cut_keeps_form }
 import ./runs {
   Run, is_within_a_piece, items_of, offsets_of, spelled_alike, spelled_substituted, spelled,
   spelled_slice, typed_in_piece,

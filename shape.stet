@@ -91,3 +91,9 @@ pub spec fn Layout.is_substitution(
 pub spec fn Layout.has_edge_before(self, piece: Int) -> Bool {
   any _, entry in @entries { entry.extent.first == piece or entry.extent.end == piece }
 }
+
+// Whether a new field could cover an extent, and still nest with all the others.
+pub spec fn Layout.has_room_for(self, extent: Extent) -> Bool {
+  0 < extent.first < extent.end < @pieces.size
+    and every _, entry in @entries { entry.extent.nests_with(extent) }
+}
