@@ -8,7 +8,7 @@
 // Linked fields show the same runs, and that's all that keeps their contents equal. They also have
 // the same inner fields, so every piece that shows a run is directly inside a field of one group.
 
-part shape, proofs/mirrors, proofs/substituting, proofs/adding
+part shape, proofs/mirrors, proofs/substituting, proofs/adding, proofs/adopting
 
 import ./runs { Run, are_moved, origin, substituted, substituted_pieces, substituted_slice }
 
@@ -227,18 +227,40 @@ pub fn Layout.copy_inner_fields(edit self, source: Field, target: Field) {
   proved require @shows_same_runs(source, target)
 
   claim @extends(old self)
+  claim if (old self).can_take_copies(source, target) {
+    @has_inner_copies(old self, source, target)
+  }
 
   from = @entries[source].extent
   group = @entries[target].group
   entries = @entries.values()
   inner_entries = entries.filter(entry => from.encloses(entry.extent))
-  for outer in entries.filter(entry => entry.group == group) {
-    invariant @extends(old self)
+  outer_entries = entries.filter(entry => entry.group == group)
+  spec is_fit = @can_take_copies(source, target)
+  prove if is_fit { are_apart(entries) }
+  prove if is_fit { have_room(from, outer_entries, inner_entries) } by {
+    targets_are_apart(self, source, target)
+  }
 
-    for inner in inner_entries {
+  for i, outer in outer_entries {
+    invariant @extends(old self)
+    invariant if is_fit {
+      @has_copies_up_to(old self, from, outer_entries, inner_entries, i, 0)
+    }
+
+    for j, inner in inner_entries {
       invariant @extends(old self)
+      invariant if is_fit {
+        @has_copies_up_to(old self, from, outer_entries, inner_entries, i, j)
+      }
 
       extent = inner.extent.moved_by(outer.extent.first - from.first)
+      proof {
+        if is_fit {
+          next_copy_is_new(self, old self, from, outer_entries, inner_entries, i, j)
+        }
+      }
+
       _ = @add_field(Entry { extent, group: inner.group })
     }
   }

@@ -68,6 +68,7 @@ fn Sequence.overwrite(edit self, source: Field, target: Field) -> List<Replaceme
   claim if succeeds { replayed((old self).all_items(), result) == @all_items() }
   claim if succeeds { @are_linked(source, target) and @keeps(source, old self) }
   claim @keeps_locked_fields(old self) and @keeps_links(old self)
+  claim if (old @layout).is_well_formed() { @layout.is_well_formed() }
   claim if (old self).items_in(source) == (old self).items_in(target) {
     @keeps_everything(old self)
   }
@@ -95,17 +96,27 @@ fn Sequence.adopt_runs(edit self, source: Field, target: Field) {
   )
 
   claim @keeps_everything(old self) and @keeps_links(old self) and @are_linked(source, target)
+  claim if (old @layout).is_well_formed() { @layout.is_well_formed() }
 
   run = @layout.pieces[@layout.entries[target].extent.first]
   parts = copy @layout.pieces_of(@layout.entries[source].extent)
-  @layout.substitute(run, parts)
+  moved = @layout.substitute(run, parts)
   proof spelled_substituted(@runs, @runs, old @layout.pieces, run, parts)
   prove every field, entry in old @layout.entries { @keeps(field, old self) } by {
     spelled_substituted(@runs, @runs, (old @layout).pieces_of(entry.extent), run, parts)
   }
 
+  spec adopting = @layout
   @layout.copy_inner_fields(source, target)
+  spec copied = @layout
   @layout.merge_groups(source, target)
+  proof {
+    if (old @layout).is_well_formed() {
+      substitution_starts_adopting(adopting, old @layout, source, target, parts, moved)
+      adopting_restores_form(@layout, copied, adopting, source, target)
+    }
+  }
+
   prove @keeps_everything(old self)
   @discard(run)
 }
@@ -165,11 +176,16 @@ fn Sequence.discard(edit self, run: Run) {
 
   claim identical(@layout.entries, old @layout.entries) and @has_same_pieces(old self)
   claim @keeps_everything(old self)
+  claim if (old @layout).is_well_formed() { @layout.is_well_formed() }
   claim every i, was in old @layout.pieces {
     @layout.pieces[i] == if was == @runs.size { run } else { was }
   }
 
   @runs.swap_remove(run)
   @layout.renumber(@runs.size, run)
+  proof {
+    if (old @layout).is_well_formed() { renaming_keeps_form(@layout, old @layout) }
+  }
+
   proof same_pieces_keep_everything(self, old self)
 }

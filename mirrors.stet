@@ -5,7 +5,10 @@ pub module
 
 part marking, editing, linking, locking, laws
 
-import ./layout { Entry, Extent, Layout, are_nested, cut_keeps_form }
+import ./layout {
+  Entry, Extent, Layout, adopting_restores_form, are_nested, cut_keeps_form, renaming_keeps_form,
+  substitution_starts_adopting,
+}
 import ./runs {
   Run, is_within_a_piece, items_of, offsets_of, spelled_alike, spelled_substituted, spelled,
   spelled_slice, typed_in_piece,

@@ -97,3 +97,25 @@ pub spec fn Layout.has_room_for(self, extent: Extent) -> Bool {
   0 < extent.first < extent.end < @pieces.size
     and every _, entry in @entries { entry.extent.nests_with(extent) }
 }
+
+pub spec fn Layout.has_same_extents(self, earlier: Layout) -> Bool {
+  @pieces.size == earlier.pieces.size
+    and (every field: Field { @entries.has(field) == earlier.entries.has(field) })
+    and every field, was in earlier.entries { @entries[field].extent == was.extent }
+}
+
+// Whether the only change since an earlier layout is that the target's group joined the source's.
+pub spec fn Layout.has_merged(self, earlier: Layout, source: Field, target: Field) -> Bool {
+  earlier.entries.has(source)
+    and earlier.entries.has(target)
+    and @pieces == earlier.pieces
+    and @has_same_extents(earlier)
+    and every field, was in earlier.entries {
+      @entries[field].group
+        == if was.group == earlier.entries[target].group {
+          earlier.entries[source].group
+        } else {
+          was.group
+        }
+    }
+}

@@ -17,14 +17,7 @@ spec fn Layout.adds_copies(self, earlier: Layout, extent: Extent, group: Group, 
             and @pieces.get(entry.extent.first) == @pieces.get(extent.first)))
     }
   })
-    and (every a, one in @entries {
-      every b, other in @entries {
-        a == b
-          or earlier.entries.has(a)
-          or earlier.entries.has(b)
-          or one.extent.first != other.extent.first
-      }
-    })
+    and @new_fields_start_apart(earlier)
     and every first in 0..done {
       if first + size <= @pieces.size
           and @pieces[first..first + size] == @pieces[extent.first..extent.end] {

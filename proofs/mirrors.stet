@@ -74,3 +74,26 @@ pub proof fn inner_copy(layout: Layout, a: Field, b: Field, inner: Field) {
   mirrored_piece(layout, a, b, first)
   shared_first_run(layout, inner, first + distance)
 }
+
+// Owners depend only on the fields' extents.
+pub proof fn same_extents_same_owners(now: Layout, was: Layout) {
+  require are_nested(was.entries, was.pieces.size) and now.has_same_extents(was)
+
+  claim are_nested(now.entries, now.pieces.size)
+  claim every piece in 0..was.pieces.size { owner(now.entries, piece) == owner(was.entries, piece) }
+}
+
+// A layout stays well formed if no field moves or changes its group, and no more runs are shared.
+pub proof fn renaming_keeps_form(now: Layout, was: Layout) {
+  require was.is_well_formed() and now.has_same_extents(was)
+  require every field, entry in was.entries { now.entries[field].group == entry.group }
+  require every i in 0..was.pieces.size {
+    every j in 0..was.pieces.size {
+      now.pieces[i] != now.pieces[j] or was.pieces[i] == was.pieces[j]
+    }
+  }
+
+  claim now.is_well_formed()
+
+  same_extents_same_owners(now, was)
+}
