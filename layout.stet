@@ -8,7 +8,7 @@
 // Linked fields show the same runs, and that's all that keeps their contents equal. They also have
 // the same inner fields, so every piece that shows a run is directly inside a field of one group.
 
-part shape, proofs/mirrors, proofs/substituting, proofs/adding, proofs/adopting
+part shape, proofs/mirrors, proofs/substituting, proofs/adding, proofs/adopting, proofs/pairing
 
 import ./runs { Run, are_moved, origin, substituted, substituted_pieces, substituted_slice }
 
@@ -74,6 +74,9 @@ pub fn Layout.holds_copy(self, outer: Extent, inner: Extent) -> Bool {
 // Lists the fields that pass a test from left to right, with each ahead of those that it encloses.
 pub fn Layout.fields_where(self, is_wanted: fn(Entry) -> Bool) -> List<Field> {
   claim every field in result { @entries.has(field) and is_wanted(@entries[field]) }
+  claim every field, entry in @entries {
+    if is_wanted(entry) { result.has(field) }
+  }
 
   @entries.filter((_, entry) => is_wanted(entry)).keys().sorted_by(it => @entries[it].extent.first)
 }
@@ -102,6 +105,8 @@ pub fn Layout.pair_up(self, source: Field, target: Field) -> List<(Field, Field)
         and b.extent.end == a.extent.end + offset
     }
   }
+
+  claim if result is some(pairs) { @pairs_all(source, target, pairs) }
 
   from = @entries[source].extent
   to = @entries[target].extent
@@ -282,6 +287,19 @@ pub fn Layout.merge_groups(edit self, source: Field, target: Field) {
   emptied = @entries[target].group
   for _, edit entry in @entries {
     if entry.group == emptied { entry.group = into }
+  }
+}
+
+// Merges the groups of each pair of fields.
+pub fn Layout.merge_pairs(edit self, pairs: [(Field, Field)]) {
+  proved require every pair in pairs { @shows_same_runs(pair.0, pair.1) }
+
+  claim @has_merged_pairs(old self, pairs)
+
+  for i, (a, b) in pairs {
+    invariant @has_merged_pairs(old self, pairs[..i])
+
+    @merge_groups(a, b)
   }
 }
 

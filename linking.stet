@@ -24,6 +24,7 @@ pub fn Sequence.link(edit self, source: Field, target: Field) -> List<Replacemen
     fails Refusal {
   claim if succeeds { replayed((old self).all_items(), result) == @all_items() }
   claim if succeeds { @are_linked(source, target) and @keeps(source, old self) }
+  claim if (old @layout).is_well_formed() { @layout.is_well_formed() }
   claim if (old self).encloses(source, target) or (old self).encloses(target, source) {
     fails :contains_itself
   }
@@ -126,6 +127,7 @@ fn Sequence.link_counterparts(edit self, source: Field, target: Field) fails Ref
   claim if fails { identical(self, old self) }
   claim if succeeds { @keeps_everything(old self) and @are_linked(source, target) }
   claim @keeps_links(old self)
+  claim if (old @layout).is_well_formed() { @layout.is_well_formed() }
 
   from = @entry(source).extent
   to = @entry(target).extent
@@ -137,55 +139,83 @@ fn Sequence.link_counterparts(edit self, source: Field, target: Field) fails Ref
     }
   }
 
+  spec is_sound = @layout.is_well_formed()
+  proof {
+    if is_sound { mirrors_stay_mirrors(@layout, pairs) }
+  }
+
   for piece in from.first..from.end {
-    invariant identical(@layout.entries, old @layout.entries) and @has_same_pieces(old self)
+    invariant identical(@layout.entries, old @layout.entries)
+    invariant show_same_items(@runs, @layout.pieces, old @runs, old @layout.pieces)
     invariant every i in from.first..piece { @layout.pieces[i] == @layout.pieces[i + distance] }
+    invariant if is_sound {
+      only_future_mirrors_share(@layout.pieces, old @layout.entries, pairs)
+    }
 
-    @merge_runs(@layout.pieces[piece], @layout.pieces[piece + distance])
-  }
-
-  proof same_pieces_keep_everything(self, old self)
-  for i, (a, b) in pairs {
-    invariant @keeps_everything(old self) and @keeps_links(old self)
-    invariant i == 0 or @are_linked(pairs[i - 1].0, pairs[i - 1].1)
-    invariant every pair in pairs { @layout.shows_same_runs(pair.0, pair.1) }
-
-    @layout.merge_groups(a, b)
-  }
-}
-
-// Shows one run wherever another that has the same items was shown.
-fn Sequence.merge_runs(edit self, kept: Run, dropped: Run) {
-  proved require kept < @runs.size and dropped < @runs.size and @runs[kept] == @runs[dropped]
-
-  claim identical(@layout.entries, old @layout.entries) and @has_same_pieces(old self)
-  claim every i, a in old @layout.pieces {
-    every j, b in old @layout.pieces {
-      if a == b or (a == kept and b == dropped) { @layout.pieces[i] == @layout.pieces[j] }
+    spec before = @layout.pieces
+    merge_runs(edit @runs, edit @layout, @layout.pieces[piece], @layout.pieces[piece + distance])
+    proof {
+      if is_sound {
+        paired_runs_can_merge(old @layout, source, target, pairs, @layout.pieces, before, piece)
+      }
     }
   }
 
-  if kept == dropped { return }
-  @layout.renumber(dropped, kept)
-  @discard(dropped)
+  spec unlinked = @layout
+  @layout.merge_pairs(pairs)
+  proof {
+    pairs_are_merged(old @layout.entries, pairs)
+    if is_sound { pairing_restores_form(@layout, unlinked, pairs) }
+    same_pieces_keep_everything(self, old self)
+  }
 }
 
-// Frees a run that no piece shows. The last run takes its number.
+// Shows one run wherever another that has the same items was shown. This is only a part of a link,
+// and leaves the layout ill formed, so it can't be a method.
+fn merge_runs<T: Owned + Copy + Equal>(
+  edit runs: List<List<T>>,
+  edit layout: Layout,
+  kept: Run,
+  dropped: Run,
+) {
+  proved require kept < runs.size and dropped < runs.size and runs[kept] == runs[dropped]
+  proved require every run in layout.pieces { run < runs.size }
+
+  claim identical(layout.entries, old layout.entries)
+  claim show_same_items(runs, layout.pieces, old runs, old layout.pieces)
+  claim merges_only(layout.pieces, old layout.pieces, kept, dropped)
+
+  if kept == dropped { return }
+  layout.renumber(dropped, kept)
+  free_run(edit runs, edit layout, dropped)
+}
+
+// Frees a run that no piece shows.
 fn Sequence.discard(edit self, run: Run) {
   proved require not @layout.pieces.has(run)
 
   claim identical(@layout.entries, old @layout.entries) and @has_same_pieces(old self)
   claim @keeps_everything(old self)
   claim if (old @layout).is_well_formed() { @layout.is_well_formed() }
-  claim every i, was in old @layout.pieces {
-    @layout.pieces[i] == if was == @runs.size { run } else { was }
-  }
 
-  @runs.swap_remove(run)
-  @layout.renumber(@runs.size, run)
+  free_run(edit @runs, edit @layout, run)
   proof {
     if (old @layout).is_well_formed() { renaming_keeps_form(@layout, old @layout) }
   }
 
   proof same_pieces_keep_everything(self, old self)
+}
+
+// The last run takes the number of the one that's freed.
+fn free_run<T: Owned + Copy + Equal>(edit runs: List<List<T>>, edit layout: Layout, run: Run) {
+  proved require every shown in layout.pieces { shown != run and shown < runs.size }
+
+  claim identical(layout.entries, old layout.entries)
+  claim show_same_items(runs, layout.pieces, old runs, old layout.pieces)
+  claim every i, was in old layout.pieces {
+    layout.pieces[i] == if was == runs.size { run } else { was }
+  }
+
+  runs.swap_remove(run)
+  layout.renumber(runs.size, run)
 }

@@ -7,11 +7,12 @@ part marking, editing, linking, locking, laws
 
 import ./layout {
   Entry, Extent, Layout, adopting_restores_form, are_nested, cut_keeps_form, renaming_keeps_form,
-  substitution_starts_adopting,
+  substitution_starts_adopting, merges_only, mirrors_stay_mirrors, only_future_mirrors_share,
+  paired_runs_can_merge, pairing_restores_form, pairs_are_merged,
 }
 import ./runs {
   Run, is_within_a_piece, items_of, offsets_of, spelled_alike, spelled_substituted, spelled,
-  spelled_slice, typed_in_piece,
+  spelled_slice, typed_in_piece, show_same_items,
 }
 
 // Refers to one field. Nothing ties it to its sequence, so use it only with the one that it came

@@ -74,6 +74,18 @@ pub spec fn origin(moved: [Size], piece: Int) -> Int {
   (moved.find_where(first => first > piece) else 0) - 1
 }
 
+// Whether each piece shows the same items as the one that was in its place.
+pub spec fn show_same_items<T: Exact>(
+  now: [List<T>],
+  after: [Run],
+  was: [List<T>],
+  before: [Run],
+) -> Bool {
+  after.size == before.size and every i, run in before {
+    run < was.size and after[i] < now.size and identical(now[after[i]], was[run])
+  }
+}
+
 pub spec fn is_within_a_piece<T: Exact>(
   runs: [List<T>],
   pieces: [Run],

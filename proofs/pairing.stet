@@ -1,0 +1,159 @@
+// Lemmas about linking two fields whose inner fields match. Their runs are merged first, and then
+// their groups, so the layout isn't well formed in between.
+
+part of layout
+
+// Whether the pairs match each field in the source with one in the target, and leave none out.
+pub spec fn Layout.pairs_all(self, source: Field, target: Field, pairs: [(Field, Field)]) -> Bool {
+  require @entries.has(source) and @entries.has(target)
+
+  from = @entries[source].extent
+  to = @entries[target].extent
+  pairs.has((source, target))
+    and (every pair in pairs {
+      @entries.get(pair.0) is some(a)
+        and @entries.get(pair.1) is some(b)
+        and b.extent.first == a.extent.first + to.first - from.first
+        and b.extent.end == a.extent.end + to.first - from.first
+    })
+    and every field, entry in @entries {
+      (if from.encloses(entry.extent) {
+        any pair in pairs { pair.0 == field }
+      })
+        and if to.encloses(entry.extent) {
+          any pair in pairs { pair.1 == field }
+        }
+    }
+}
+
+spec fn group_of(entries: Map<Field, Entry>, field: Field) -> Int {
+  if entries.get(field) is some(entry) { entry.group } else { -1 }
+}
+
+// What a group becomes once each pair's groups have been merged.
+pub spec fn merged_group(entries: Map<Field, Entry>, pairs: [(Field, Field)], group: Int) -> Int {
+  (a, b) = pairs.last() else return group
+  earlier = pairs[..pairs.size - 1]
+  if merged_group(entries, earlier, group) == merged_group(entries, earlier, group_of(entries, b)) {
+    merged_group(entries, earlier, group_of(entries, a))
+  } else {
+    merged_group(entries, earlier, group)
+  }
+}
+
+pub spec fn Layout.has_merged_pairs(self, earlier: Layout, pairs: [(Field, Field)]) -> Bool {
+  @pieces == earlier.pieces and @has_same_extents(earlier) and every field, was in earlier.entries {
+    @entries[field].is_locked == was.is_locked
+      and @entries[field].group == merged_group(earlier.entries, pairs, was.group)
+  }
+}
+
+pub proof fn pairs_are_merged(entries: Map<Field, Entry>, pairs: [(Field, Field)]) {
+  claim every pair in pairs {
+    merged_group(entries, pairs, group_of(entries, pair.0))
+      == merged_group(entries, pairs, group_of(entries, pair.1))
+  }
+
+  if pairs.size > 0 { pairs_are_merged(entries, pairs[..pairs.size - 1]) }
+}
+
+// Whether two pieces are equally far into fields that will be linked.
+spec fn will_mirror(entries: Map<Field, Entry>, pairs: [(Field, Field)], i: Int, j: Int) -> Bool {
+  owner(entries, i) is some(a)
+    and owner(entries, j) is some(b)
+    and i - entries[a].extent.first == j - entries[b].extent.first
+    and merged_group(entries, pairs, entries[a].group)
+      == merged_group(entries, pairs, entries[b].group)
+}
+
+pub spec fn only_future_mirrors_share(
+  pieces: [Run],
+  entries: Map<Field, Entry>,
+  pairs: [(Field, Field)],
+) -> Bool {
+  opaque
+  every i in 0..pieces.size {
+    every j in 0..pieces.size {
+      if i != j and pieces[i] == pieces[j] { will_mirror(entries, pairs, i, j) }
+    }
+  }
+}
+
+// Whether the only runs that have become one are the two that are given.
+pub spec fn merges_only(now: [Run], was: [Run], kept: Run, dropped: Run) -> Bool {
+  now.size == was.size and every i, a in was {
+    every j, b in was {
+      (now[i] == now[j]) == (a == b or (a == kept and b == dropped) or (a == dropped and b == kept))
+    }
+  }
+}
+
+pub proof fn mirrors_stay_mirrors(layout: Layout, pairs: [(Field, Field)]) {
+  require layout.is_well_formed()
+
+  claim only_future_mirrors_share(layout.pieces, layout.entries, pairs)
+
+  prove every i in 0..layout.pieces.size {
+    every j in 0..layout.pieces.size {
+      if i != j and layout.pieces[i] == layout.pieces[j] {
+        will_mirror(layout.entries, pairs, i, j)
+      }
+    }
+  } by {
+    shared_run(layout, i, j)
+  }
+}
+
+pub proof fn paired_runs_can_merge(
+  layout: Layout,
+  source: Field,
+  target: Field,
+  pairs: [(Field, Field)],
+  now: [Run],
+  was: [Run],
+  piece: Int,
+) {
+  require layout.entries.has(source) and layout.entries.has(target)
+  require are_nested(layout.entries, was.size) and layout.pairs_all(source, target, pairs)
+
+  spec entries = layout.entries
+  spec paired = piece + entries[target].extent.first - entries[source].extent.first
+
+  require entries[source].extent.first <= piece < entries[source].extent.end and paired < was.size
+  require only_future_mirrors_share(was, entries, pairs)
+    and merges_only(now, was, was[piece], was[paired])
+
+  claim only_future_mirrors_share(now, entries, pairs)
+
+  pairs_are_merged(entries, pairs)
+  prove entries[target].extent.first <= paired < entries[target].extent.end
+  if owner(entries, piece) is some(a) and owner(entries, paired) is some(b) {
+    prove a == source or entries[source].extent.encloses(entries[a].extent)
+    prove b == target or entries[target].extent.encloses(entries[b].extent)
+    prove piece - entries[a].extent.first <= paired - entries[b].extent.first
+    prove piece - entries[a].extent.first >= paired - entries[b].extent.first
+    prove any pair in pairs { pair.0 == a and pair.1 == b }
+  }
+
+  prove will_mirror(entries, pairs, piece, paired)
+  unfold only_future_mirrors_share(was, entries, pairs)
+  prove every i, run in was {
+    if run == was[piece] or run == was[paired] { will_mirror(entries, pairs, i, piece) }
+  }
+
+  prove every i in 0..now.size {
+    every j in 0..now.size {
+      if i != j and now[i] == now[j] { will_mirror(entries, pairs, i, j) }
+    }
+  }
+}
+
+pub proof fn pairing_restores_form(now: Layout, was: Layout, pairs: [(Field, Field)]) {
+  require are_nested(was.entries, was.pieces.size) and now.has_merged_pairs(was, pairs)
+  require only_future_mirrors_share(was.pieces, was.entries, pairs)
+
+  claim now.is_well_formed()
+
+  same_extents_same_owners(now, was)
+  unfold only_future_mirrors_share(was.pieces, was.entries, pairs)
+}
