@@ -8,7 +8,13 @@
 // Linked fields show the same runs, and that's all that keeps their contents equal. They also have
 // the same inner fields, so every piece that shows a run is directly inside a field of one group.
 
-part shape, proofs/mirrors, proofs/substituting, proofs/adding, proofs/adopting, proofs/pairing
+part shape
+part proofs/mirrors
+part proofs/substituting
+part proofs/adding
+part proofs/adopting
+part proofs/pairing
+part proofs/splitting
 
 import ./runs { Run, are_moved, origin, substituted, substituted_pieces, substituted_slice }
 
@@ -84,6 +90,8 @@ pub fn Layout.fields_where(self, is_wanted: fn(Entry) -> Bool) -> List<Field> {
 // Lists a field along with its counterparts in the mirrors of the fields that enclose it. They're
 // the ones that come after the same run.
 pub fn Layout.counterparts(self, field: Field) -> List<Field> {
+  claim every other: Field { result.has(other) == @are_counterparts(field, other) }
+
   run_before = @pieces[@entries[field].extent.first - 1]
   @fields_where(entry => @pieces[entry.extent.first - 1] == run_before)
 }
@@ -125,13 +133,27 @@ pub fn Layout.pair_up(self, source: Field, target: Field) -> List<(Field, Field)
 
 // Returns the number of fields that enclose each piece.
 pub fn Layout.depths(self) -> List<Int> {
+  claim result.size == @pieces.size
+  claim every piece, depth in result { depth == depth_of(@entries, piece) }
+
   var depths = List.filled(@pieces.size + 1, 0)
   for _, entry in @entries {
     depths[entry.extent.first] += 1
     depths[entry.extent.end] -= 1
   }
 
-  for piece in 1..depths.size { depths[piece] += depths[piece - 1] }
+  prove every i, step in depths { step == depth_of(@entries, i) - depth_of(@entries, i - 1) } by {
+    depth_steps(self, i)
+  }
+
+  for piece in 1..depths.size {
+    invariant every i, depth in depths {
+      depth == depth_of(@entries, i) - if i < piece { 0 } else { depth_of(@entries, i - 1) }
+    }
+
+    depths[piece] += depths[piece - 1]
+  }
+
   depths.pop()
   depths
 }
@@ -306,6 +328,13 @@ pub fn Layout.merge_pairs(edit self, pairs: [(Field, Field)]) {
 // Moves a field and its counterparts to a new group, unless they're all of their group already.
 // Their own pieces then show new runs, numbered from `first_new`. Returns the old run for each.
 pub fn Layout.split_group(edit self, field: Field, first_new: Run) -> List<Run> {
+  proved require every run in @pieces { run < first_new }
+
+  claim if (old self).is_well_formed() {
+    @is_well_formed() and is_split(@pieces, @entries, old self, field)
+  }
+
+  claim @has_same_extents(old self)
   claim @pieces.size == old @pieces.size and every run in result { (old @pieces).has(run) }
   claim every i, was in old @pieces {
     @pieces[i] == was or result.get(@pieces[i] - first_new) == was
@@ -319,13 +348,38 @@ pub fn Layout.split_group(edit self, field: Field, first_new: Run) -> List<Run> 
 
   Entry { extent, group, .. } = @entries[field]
   leaving = @counterparts(field)
-  if leaving.size == @entries.count((_, entry) => entry.group == group) { return [] }
+  spec is_sound = @is_well_formed()
+  proof {
+    if is_sound { counterparts_are_linked(self, field) }
+  }
+
+  if leaving.size == @entries.count((_, entry) => entry.group == group) {
+    prove if is_sound {
+      every other, entry in @entries { entry.group != group or leaving.has(other) }
+    }
+
+    proof {
+      if is_sound { whole_group_is_split(self, field) }
+    }
+
+    return []
+  }
 
   depths = @depths()
   var old_runs = List<Run>(), numbers = Map<Run, Run>()
   for piece in extent.first..extent.end {
     invariant every run, number in numbers { old_runs.get(number - first_new) == run }
     invariant every run in old_runs { @pieces.has(run) }
+    invariant if is_sound {
+      (every i in extent.first..piece { owner(@entries, i) != field or numbers.has(@pieces[i]) })
+        and every run, _ in numbers {
+          any i in extent.first..piece { owner(@entries, i) == field and @pieces[i] == run }
+        }
+    }
+
+    proof {
+      if is_sound { own_depth(self, field, piece) }
+    }
 
     if depths[piece] != depths[extent.first] { continue }
     numbers[@pieces[piece]] = first_new + old_runs.size
@@ -333,18 +387,53 @@ pub fn Layout.split_group(edit self, field: Field, first_new: Run) -> List<Run> 
   }
 
   var is_leaving = List.filled(@pieces.size, false)
-  for each in leaving {
+  for done, each in leaving {
+    invariant every i, is_in in is_leaving {
+      is_in == any other in leaving[..done] { @entries[other].extent.has(i) }
+    }
+
     Extent { first, end } = @entries[each].extent
     is_leaving[first..end].fill(true)
+  }
+
+  prove every i, run in @pieces {
+    if is_sound {
+      (is_leaving[i] and numbers.has(run)) == @is_in_counterpart(field, i)
+    }
+  } by {
+    own_pieces(self, field, i)
   }
 
   for piece, edit run in @pieces {
     if is_leaving[piece] and numbers.get(run) is some(number) { run = number }
   }
 
-  for each in leaving { @entries[each].group = @next_group }
+  prove every i, was in old @pieces {
+    @pieces[i] == if is_leaving[i] and numbers.get(was) is some(number) { number } else { was }
+  }
+
+  prove if is_sound { are_runs_split(@pieces, old self, field) }
+  for done, each in leaving {
+    invariant every other: Field { @entries.has(other) == (old @entries).has(other) }
+    invariant every other, was in old @entries {
+      @entries[other]
+        == if leaving[..done].has(other) { Entry { ..was, group: @next_group } } else { was }
+    }
+
+    @entries[each].group = @next_group
+  }
+
   @next_group += 1
+  prove if is_sound { are_groups_split(@entries, old self, field) }
+  proof {
+    if is_sound { split_keeps_mirrors(@pieces, @entries, old self, field) }
+  }
+
   if not check_mirrors(@pieces, @entries) { panic("counterparts are in all of a field's mirrors") }
+  proof {
+    if is_sound { split_keeps_form(self, old self, field) }
+  }
+
   old_runs
 }
 

@@ -48,6 +48,7 @@ pub fn Sequence.link(edit self, source: Field, target: Field) -> List<Replacemen
 // and stay linked to it.
 pub fn Sequence.unlink(edit self, field: Field) fails Refusal {
   claim @keeps_everything(old self)
+  claim if (old @layout).is_well_formed() { @layout.is_well_formed() }
 
   _ = @entry(field)
   copies = @layout.split_group(field, @runs.size).map(run => @runs[run])

@@ -119,3 +119,10 @@ pub spec fn Layout.has_merged(self, earlier: Layout, source: Field, target: Fiel
         }
     }
 }
+
+// Whether two fields come after the same run. `counterpart_is_copy` says what that means.
+pub spec fn Layout.are_counterparts(self, a: Field, b: Field) -> Bool {
+  @entries.has(a)
+    and @entries.has(b)
+    and @pieces.get(@entries[a].extent.first - 1) == @pieces.get(@entries[b].extent.first - 1)
+}

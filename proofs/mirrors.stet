@@ -75,6 +75,26 @@ pub proof fn inner_copy(layout: Layout, a: Field, b: Field, inner: Field) {
   shared_first_run(layout, inner, first + distance)
 }
 
+// The piece that's as far into a mirror shows the same run, and is in a copy of the same field.
+pub proof fn mirrored_owner(layout: Layout, a: Field, b: Field, piece: Int) {
+  require layout.is_well_formed() and layout.entries.has(a) and layout.entries.has(b)
+  require layout.entries[a].group == layout.entries[b].group
+
+  spec from = layout.entries[a].extent
+  spec distance = layout.entries[b].extent.first - from.first
+
+  require from.first <= piece < from.end
+
+  claim layout.is_copy(a, b, distance) and layout.pieces[piece + distance] == layout.pieces[piece]
+  claim owner(layout.entries, piece) is some(inner)
+    and owner(layout.entries, piece + distance) is some(other)
+    and layout.is_copy(inner, other, distance)
+    and ((inner == a and other == b) or from.encloses(layout.entries[inner].extent))
+
+  mirrored_piece(layout, a, b, piece)
+  if distance != 0 { shared_run(layout, piece, piece + distance) }
+}
+
 // Owners depend only on the fields' extents.
 pub proof fn same_extents_same_owners(now: Layout, was: Layout) {
   require are_nested(was.entries, was.pieces.size) and now.has_same_extents(was)
