@@ -14,9 +14,11 @@ part proofs/substituting
 part proofs/adding
 part proofs/adopting
 part proofs/pairing
-part proofs/splitting
+part proofs/splitting, proofs/removing
 
-import ./runs { Run, are_moved, origin, substituted, substituted_pieces, substituted_slice }
+import ./runs {
+  Run, are_moved, are_paired, origin, substituted, substituted_pieces, substituted_slice,
+}
 
 pub type Field { id: Size }
 
@@ -439,6 +441,8 @@ pub fn Layout.split_group(edit self, field: Field, first_new: Run) -> List<Run> 
 
 // Removes a field and its mirrors, and leaves the pieces as they are.
 pub fn Layout.remove_group(edit self, field: Field) {
+  claim @has_removed_group(old self, field)
+
   group = @entries[field].group
   @entries.retain((_, entry) => entry.group != group)
 }

@@ -49,10 +49,15 @@ pub fn Sequence.link(edit self, source: Field, target: Field) -> List<Replacemen
 pub fn Sequence.unlink(edit self, field: Field) fails Refusal {
   claim @keeps_everything(old self)
   claim if (old @layout).is_well_formed() { @layout.is_well_formed() }
+  claim if succeeds and (old @layout).is_well_formed() { @layout.is_unlinked(field) }
 
   _ = @entry(field)
   copies = @layout.split_group(field, @runs.size).map(run => @runs[run])
   @runs.append(copies)
+  proof {
+    if (old @layout).is_well_formed() { split_unlinks(@layout, old @layout, field) }
+  }
+
   proof same_pieces_keep_everything(self, old self)
 }
 

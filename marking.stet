@@ -43,6 +43,8 @@ pub fn Sequence.mark(edit self, start: Int, end: Int, place: Place = :anywhere) 
 //
 // It's refused if one of the fields to remove is locked, so that no lock is lost unnoticed.
 pub fn Sequence.unmark(edit self, field: Field) fails Refusal {
+  claim if (old @layout).is_well_formed() { @layout.is_well_formed() }
+
   _ = @entry(field)
   counterparts = @layout.counterparts(field)
   if counterparts.first_where(it => @layout.entries[it].is_locked) is some(locked) {
@@ -50,9 +52,18 @@ pub fn Sequence.unmark(edit self, field: Field) fails Refusal {
   }
 
   @unlink(field)
-  @join(@layout.entries[field].extent.end)
-  @join(@layout.entries[field].extent.first)
+  spec unlinked = @layout
+  Extent { first, end } = @layout.entries[field].extent
   @layout.remove_group(field)
+  proof {
+    if (old @layout).is_well_formed() {
+      removal_keeps_form(@layout, unlinked, field)
+      first_run_stays_inside(unlinked, field)
+    }
+  }
+
+  moved = @join(end)
+  @join(moved[first])
 }
 
 // Returns the last of the least nested pieces that touch a position.
@@ -144,12 +155,27 @@ fn Sequence.cut(edit self, piece: Size, at: Int) -> List<Size> {
   moved
 }
 
-// Undoes a cut, by adding a piece's run to the one before it. Each of the two runs can only be
-// shown next to the other.
-fn Sequence.join(edit self, piece: Size) {
+// Undoes a cut, by adding a piece's run to the one before it. Returns the new index of each old
+// piece.
+fn Sequence.join(edit self, piece: Size) -> ignorable List<Size> {
+  spec is_sound = (old @layout).is_well_formed() and (old @layout).can_join(piece)
+
+  claim result.size == old @layout.pieces.size + 1
+  claim if is_sound { @layout.is_well_formed() }
+  claim every i, run in old @layout.pieces {
+    if is_sound and (old @layout).can_join(i) and run != (old @layout.pieces)[piece] {
+      @layout.can_join(result[i])
+    }
+  }
+
   run = @layout.pieces[piece]
   items = @runs[run].take()
   @runs[@layout.pieces[piece - 1]].append(items)
-  @layout.substitute(run, [])
+  moved = @layout.substitute(run, [])
+  proof {
+    if is_sound { join_keeps_form(@layout, old @layout, piece, moved) }
+  }
+
   @discard(run)
+  moved
 }

@@ -7,7 +7,8 @@ part marking, editing, linking, locking, laws
 
 import ./layout {
   Entry, Extent, Layout, adopting_restores_form, are_nested, cut_keeps_form, renaming_keeps_form,
-  substitution_starts_adopting, merges_only, mirrors_stay_mirrors, only_future_mirrors_share,
+  substitution_starts_adopting, first_run_stays_inside, join_keeps_form, removal_keeps_form,
+  split_unlinks, merges_only, mirrors_stay_mirrors, only_future_mirrors_share,
   paired_runs_can_merge, pairing_restores_form, pairs_are_merged,
 }
 import ./runs {

@@ -86,6 +86,13 @@ pub spec fn show_same_items<T: Exact>(
   }
 }
 
+// Whether each piece that shows one of two runs is next to one that shows the other, in that order.
+pub spec fn are_paired(pieces: [Run], left: Run, right: Run) -> Bool {
+  every i, run in pieces {
+    (run != left or pieces.get(i + 1) == right) and (run != right or pieces.get(i - 1) == left)
+  }
+}
+
 pub spec fn is_within_a_piece<T: Exact>(
   runs: [List<T>],
   pieces: [Run],

@@ -126,3 +126,23 @@ pub spec fn Layout.are_counterparts(self, a: Field, b: Field) -> Bool {
     and @entries.has(b)
     and @pieces.get(@entries[a].extent.first - 1) == @pieces.get(@entries[b].extent.first - 1)
 }
+
+// Whether the only change since an earlier layout is that a field and its mirrors are gone.
+pub spec fn Layout.has_removed_group(self, earlier: Layout, field: Field) -> Bool {
+  earlier.entries.get(field) is some(removed)
+    and @pieces == earlier.pieces
+    and (every other, entry in @entries { earlier.entries.get(other) == entry })
+    and every other, was in earlier.entries { @entries.has(other) == (was.group != removed.group) }
+}
+
+// Whether a field's only mirrors are its counterparts.
+pub spec fn Layout.is_unlinked(self, field: Field) -> Bool {
+  @entries.has(field) and every other, entry in @entries {
+    (entry.group == @entries[field].group) == @are_counterparts(field, other)
+  }
+}
+
+// Whether a piece and the one before it have no field's edge between them.
+pub spec fn Layout.can_join(self, piece: Int) -> Bool {
+  0 < piece < @pieces.size and not @has_edge_before(piece)
+}

@@ -100,10 +100,7 @@ pub spec fn are_runs_split(pieces: [Run], was: Layout, field: Field) -> Bool {
 }
 
 proof fn whole_group_is_split(layout: Layout, field: Field) {
-  require layout.is_well_formed() and layout.entries.has(field)
-  require every other, entry in layout.entries {
-    (entry.group == layout.entries[field].group) == layout.are_counterparts(field, other)
-  }
+  require layout.is_well_formed() and layout.is_unlinked(field)
 
   claim is_split(layout.pieces, layout.entries, layout, field)
 }
