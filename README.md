@@ -46,7 +46,7 @@ Most calls look at every field once or twice, but only at the items that they ch
 
 ## What's proved
 The proofs are checked for sequences of `Int`, and most of them for `Char` too.
-- Linked fields hold equal contents, which are the items in their spans. Only `unlink` and `unmark` can break a link. Those two check the equality as they run, and panic if it's false. For the other calls it's proved outright.
+- Linked fields hold equal contents, which are the items in their spans. Only `unlink` and `unmark` can break a link.
 - A refused call changes nothing.
 - A locked field keeps its lock and its contents until it's unlocked. For `unmark`, that's only tested.
 - The replacements from `replace` or `link`, applied in order, turn the old items into the new ones.

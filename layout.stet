@@ -17,7 +17,8 @@ part proofs/pairing
 part proofs/splitting, proofs/removing
 
 import ./runs {
-  Run, are_moved, are_paired, origin, substituted, substituted_pieces, substituted_slice,
+  Run, are_moved, are_paired, origin, substituted, substituted_nowhere, substituted_pieces,
+  substituted_slice,
 }
 
 pub type Field { id: Size }
@@ -224,79 +225,95 @@ pub fn Layout.renumber(edit self, run: Run, number: Run) {
 // Adds a field that covers an extent, and a mirror of it wherever else the same runs are shown.
 pub fn Layout.add_group(edit self, extent: Extent) -> Field {
   require extent.first <= extent.end <= @pieces.size
+  proved require @is_well_formed() and @has_room_for(extent)
 
   claim @extends(old self) and not (old @entries).has(result)
   claim @entries.has(result) and @entries[result].extent == extent
-  claim if (old self).is_well_formed() and (old self).has_room_for(extent) { @is_well_formed() }
+  claim @is_well_formed()
 
   group = @next_group
   @next_group += 1
   field = @add_field(Entry { extent, group })
   for first in 0..@pieces.size - extent.size() + 1 {
     invariant @extends(old self) and @entries.get(field) == Entry { extent, group }
-    invariant if extent.size() > 0 { @adds_copies(old self, extent, group, first) }
+    invariant @adds_copies(old self, extent, group, first)
 
     if first == extent.first or @pieces[first] != @pieces[extent.first] { continue }
     other = Extent { first, end: first + extent.size() }
     if @pieces_of(other) == @pieces_of(extent) { _ = @add_field(Entry { extent: other, group }) }
   }
 
-  proof {
-    if (old self).is_well_formed() and (old self).has_room_for(extent) {
-      copies_keep_form(self, old self, extent, group)
-    }
+  proof copies_keep_form(self, old self, extent, group)
+  field
+}
+
+// Links a source to a target that's one piece, by showing the source's runs in place of that one.
+pub fn Layout.adopt(edit self, source: Field, target: Field) {
+  proved require @is_well_formed() and @entries.has(source) and @entries.has(target)
+  proved require @entries[target].extent.size() == 1
+  proved require not @holds_copy(@entries[source].extent, @entries[target].extent)
+
+  spec replaced = (old @pieces)[(old @entries)[target].extent.first]
+  spec adopted = (old self).pieces_of((old @entries)[source].extent)
+
+  claim @is_well_formed() and @pieces == substituted(old @pieces, replaced, adopted)
+  claim every field, was in old @entries {
+    is_moved = was.group == (old @entries)[target].group
+    @entries.get(field) is some(entry)
+      and @pieces_of(entry.extent)
+        == substituted((old self).pieces_of(was.extent), replaced, adopted)
+      and entry.is_locked == was.is_locked
+      and entry.group == if is_moved { (old @entries)[source].group } else { was.group }
   }
 
-  field
+  run = @pieces[@entries[target].extent.first]
+  parts = copy @pieces_of(@entries[source].extent)
+  prove @pieces_of(@entries[target].extent) == [run]
+  moved = @substitute(run, parts)
+  spec adopting = self
+  proof substituted_nowhere(parts, run, parts)
+  prove @pieces_of(@entries[source].extent) == parts
+    and @pieces_of(@entries[target].extent) == parts
+  proof substitution_starts_adopting(adopting, old self, source, target, parts, moved)
+  @copy_inner_fields(source, target)
+  spec copied = self
+  @merge_groups(source, target)
+  proof adopting_restores_form(self, copied, adopting, source, target)
 }
 
 // Gives each field in the target's group a mirror of each field inside the source. They have to
 // show the source's runs already.
-pub fn Layout.copy_inner_fields(edit self, source: Field, target: Field) {
-  proved require @shows_same_runs(source, target)
+fn Layout.copy_inner_fields(edit self, source: Field, target: Field) {
+  proved require @can_take_copies(source, target)
 
   claim @extends(old self)
-  claim if (old self).can_take_copies(source, target) {
-    @has_inner_copies(old self, source, target)
-  }
+  claim @has_inner_copies(old self, source, target)
 
   from = @entries[source].extent
   group = @entries[target].group
   entries = @entries.values()
   inner_entries = entries.filter(entry => from.encloses(entry.extent))
   outer_entries = entries.filter(entry => entry.group == group)
-  spec is_fit = @can_take_copies(source, target)
-  prove if is_fit { are_apart(entries) }
-  prove if is_fit { have_room(from, outer_entries, inner_entries) } by {
-    targets_are_apart(self, source, target)
-  }
+  prove are_apart(entries)
+  prove have_room(from, outer_entries, inner_entries) by { targets_are_apart(self, source, target) }
 
   for i, outer in outer_entries {
     invariant @extends(old self)
-    invariant if is_fit {
-      @has_copies_up_to(old self, from, outer_entries, inner_entries, i, 0)
-    }
+    invariant @has_copies_up_to(old self, from, outer_entries, inner_entries, i, 0)
 
     for j, inner in inner_entries {
       invariant @extends(old self)
-      invariant if is_fit {
-        @has_copies_up_to(old self, from, outer_entries, inner_entries, i, j)
-      }
+      invariant @has_copies_up_to(old self, from, outer_entries, inner_entries, i, j)
 
       extent = inner.extent.moved_by(outer.extent.first - from.first)
-      proof {
-        if is_fit {
-          next_copy_is_new(self, old self, from, outer_entries, inner_entries, i, j)
-        }
-      }
-
+      proof next_copy_is_new(self, old self, from, outer_entries, inner_entries, i, j)
       _ = @add_field(Entry { extent, group: inner.group })
     }
   }
 }
 
 // Moves the target's whole group into the source's. They have to show the same runs already.
-pub fn Layout.merge_groups(edit self, source: Field, target: Field) {
+fn Layout.merge_groups(edit self, source: Field, target: Field) {
   proved require @shows_same_runs(source, target)
 
   claim @pieces == old @pieces
@@ -330,80 +347,40 @@ pub fn Layout.merge_pairs(edit self, pairs: [(Field, Field)]) {
 // Moves a field and its counterparts to a new group, unless they're all of their group already.
 // Their own pieces then show new runs, numbered from `first_new`. Returns the old run for each.
 pub fn Layout.split_group(edit self, field: Field, first_new: Run) -> List<Run> {
+  proved require @is_well_formed() and @entries.has(field)
   proved require every run in @pieces { run < first_new }
 
-  claim if (old self).is_well_formed() {
-    @is_well_formed() and is_split(@pieces, @entries, old self, field)
-  }
-
-  claim @has_same_extents(old self)
-  claim @pieces.size == old @pieces.size and every run in result { (old @pieces).has(run) }
+  claim @is_well_formed() and is_split(@pieces, @entries, old self, field)
+  claim @has_same_extents(old self) and every run in result { (old @pieces).has(run) }
+  claim every other, was in old @entries { @entries[other].is_locked == was.is_locked }
   claim every i, was in old @pieces {
     @pieces[i] == was or result.get(@pieces[i] - first_new) == was
   }
 
-  claim every other, was in old @entries {
-    @entries.get(other) is some(entry)
-      and entry.extent == was.extent
-      and entry.is_locked == was.is_locked
-  }
-
-  Entry { extent, group, .. } = @entries[field]
+  group = @entries[field].group
   leaving = @counterparts(field)
-  spec is_sound = @is_well_formed()
-  proof {
-    if is_sound { counterparts_are_linked(self, field) }
-  }
-
+  proof counterparts_are_linked(self, field)
   if leaving.size == @entries.count((_, entry) => entry.group == group) {
-    prove if is_sound {
-      every other, entry in @entries { entry.group != group or leaving.has(other) }
-    }
-
-    proof {
-      if is_sound { whole_group_is_split(self, field) }
-    }
-
+    prove every other, entry in @entries { entry.group != group or leaving.has(other) }
+    proof whole_group_is_split(self, field)
     return []
   }
 
-  depths = @depths()
-  var old_runs = List<Run>(), numbers = Map<Run, Run>()
-  for piece in extent.first..extent.end {
-    invariant every run, number in numbers { old_runs.get(number - first_new) == run }
-    invariant every run in old_runs { @pieces.has(run) }
-    invariant if is_sound {
-      (every i in extent.first..piece { owner(@entries, i) != field or numbers.has(@pieces[i]) })
-        and every run, _ in numbers {
-          any i in extent.first..piece { owner(@entries, i) == field and @pieces[i] == run }
-        }
-    }
+  old_runs = @own_runs(field)
+  var numbers = Map<Run, Run>()
+  for i, run in old_runs {
+    invariant every was, number in numbers { old_runs.get(number - first_new) == was }
+    invariant every was in old_runs[..i] { numbers.has(was) }
 
-    proof {
-      if is_sound { own_depth(self, field, piece) }
-    }
-
-    if depths[piece] != depths[extent.first] { continue }
-    numbers[@pieces[piece]] = first_new + old_runs.size
-    old_runs.push(@pieces[piece])
+    numbers[run] = first_new + i
   }
 
-  var is_leaving = List.filled(@pieces.size, false)
-  for done, each in leaving {
-    invariant every i, is_in in is_leaving {
-      is_in == any other in leaving[..done] { @entries[other].extent.has(i) }
-    }
-
-    Extent { first, end } = @entries[each].extent
-    is_leaving[first..end].fill(true)
-  }
-
+  is_leaving = @covered_by(leaving)
   prove every i, run in @pieces {
-    if is_sound {
-      (is_leaving[i] and numbers.has(run)) == @is_in_counterpart(field, i)
-    }
+    (is_leaving[i] and numbers.has(run)) == @is_in_counterpart(field, i)
   } by {
     own_pieces(self, field, i)
+    prove numbers.has(run) == old_runs.has(run)
   }
 
   for piece, edit run in @pieces {
@@ -414,7 +391,7 @@ pub fn Layout.split_group(edit self, field: Field, first_new: Run) -> List<Run> 
     @pieces[i] == if is_leaving[i] and numbers.get(was) is some(number) { number } else { was }
   }
 
-  prove if is_sound { are_runs_split(@pieces, old self, field) }
+  prove are_runs_split(@pieces, old self, field)
   for done, each in leaving {
     invariant every other: Field { @entries.has(other) == (old @entries).has(other) }
     invariant every other, was in old @entries {
@@ -426,16 +403,9 @@ pub fn Layout.split_group(edit self, field: Field, first_new: Run) -> List<Run> 
   }
 
   @next_group += 1
-  prove if is_sound { are_groups_split(@entries, old self, field) }
-  proof {
-    if is_sound { split_keeps_mirrors(@pieces, @entries, old self, field) }
-  }
-
-  if not check_mirrors(@pieces, @entries) { panic("counterparts are in all of a field's mirrors") }
-  proof {
-    if is_sound { split_keeps_form(self, old self, field) }
-  }
-
+  prove are_groups_split(@entries, old self, field)
+  proof split_keeps_mirrors(@pieces, @entries, old self, field)
+  proof split_keeps_form(self, old self, field)
   old_runs
 }
 
@@ -467,16 +437,47 @@ fn Layout.add_field(edit self, entry: Entry) -> Field {
   field
 }
 
-// Compares each field with one member of its group.
-fn check_mirrors(pieces: [Run], entries: Map<Field, Entry>) -> Bool {
-  claim if result { mirrors_agree(pieces, entries) }
+// Lists the runs of the pieces that are directly inside a field.
+fn Layout.own_runs(self, field: Field) -> List<Run> {
+  proved require @is_well_formed() and @entries.has(field)
 
-  var members = Map<Group, Extent>()
-  for _, entry in entries { members[entry.group] = entry.extent }
-  entries.all((_, entry) => {
-    other = members[entry.group]
-    pieces[entry.extent.first..entry.extent.end] == pieces[other.first..other.end]
-  })
+  claim every run: Run { result.has(run) == @is_own_run(field, run) }
+
+  Extent { first, end } = @entries[field].extent
+  depths = @depths()
+  var runs = List<Run>()
+  for piece in first..end {
+    invariant every run: Run {
+      runs.has(run) == any i in first..piece { owner(@entries, i) == field and @pieces[i] == run }
+    }
+
+    proof own_depth(self, field, piece)
+    if depths[piece] == depths[first] { runs.push(@pieces[piece]) }
+  }
+
+  runs
+}
+
+// Returns whether each piece is in one of the fields, at any depth.
+fn Layout.covered_by(self, fields: [Field]) -> List<Bool> {
+  proved require every field in fields { @entries.has(field) }
+
+  claim result.size == @pieces.size
+  claim every piece, is_in in result {
+    is_in == any field in fields { @entries[field].extent.has(piece) }
+  }
+
+  var is_covered = List.filled(@pieces.size, false)
+  for done, each in fields {
+    invariant every piece, is_in in is_covered {
+      is_in == any field in fields[..done] { @entries[field].extent.has(piece) }
+    }
+
+    Extent { first, end } = @entries[each].extent
+    is_covered[first..end].fill(true)
+  }
+
+  is_covered
 }
 
 pub spec fn Layout.shows_same_runs(self, a: Field, b: Field) -> Bool {

@@ -24,7 +24,6 @@ pub fn Sequence.link(edit self, source: Field, target: Field) -> List<Replacemen
     fails Refusal {
   claim if succeeds { replayed((old self).all_items(), result) == @all_items() }
   claim if succeeds { @are_linked(source, target) and @keeps(source, old self) }
-  claim if (old @layout).is_well_formed() { @layout.is_well_formed() }
   claim if (old self).encloses(source, target) or (old self).encloses(target, source) {
     fails :contains_itself
   }
@@ -48,16 +47,12 @@ pub fn Sequence.link(edit self, source: Field, target: Field) -> List<Replacemen
 // and stay linked to it.
 pub fn Sequence.unlink(edit self, field: Field) fails Refusal {
   claim @keeps_everything(old self)
-  claim if (old @layout).is_well_formed() { @layout.is_well_formed() }
-  claim if succeeds and (old @layout).is_well_formed() { @layout.is_unlinked(field) }
+  claim if succeeds { @layout.is_unlinked(field) }
 
   _ = @entry(field)
   copies = @layout.split_group(field, @runs.size).map(run => @runs[run])
   @runs.append(copies)
-  proof {
-    if (old @layout).is_well_formed() { split_unlinks(@layout, old @layout, field) }
-  }
-
+  proof split_unlinks(@layout, old @layout, field)
   proof same_pieces_keep_everything(self, old self)
 }
 
@@ -75,7 +70,6 @@ fn Sequence.overwrite(edit self, source: Field, target: Field) -> List<Replaceme
   claim if succeeds { replayed((old self).all_items(), result) == @all_items() }
   claim if succeeds { @are_linked(source, target) and @keeps(source, old self) }
   claim @keeps_locked_fields(old self) and @keeps_links(old self)
-  claim if (old @layout).is_well_formed() { @layout.is_well_formed() }
   claim if (old self).items_in(source) == (old self).items_in(target) {
     @keeps_everything(old self)
   }
@@ -103,28 +97,16 @@ fn Sequence.adopt_runs(edit self, source: Field, target: Field) {
   )
 
   claim @keeps_everything(old self) and @keeps_links(old self) and @are_linked(source, target)
-  claim if (old @layout).is_well_formed() { @layout.is_well_formed() }
 
   run = @layout.pieces[@layout.entries[target].extent.first]
-  parts = copy @layout.pieces_of(@layout.entries[source].extent)
-  moved = @layout.substitute(run, parts)
+  spec parts = @layout.pieces_of(@layout.entries[source].extent)
+  @layout.adopt(source, target)
   proof spelled_substituted(@runs, @runs, old @layout.pieces, run, parts)
   prove every field, entry in old @layout.entries { @keeps(field, old self) } by {
     spelled_substituted(@runs, @runs, (old @layout).pieces_of(entry.extent), run, parts)
   }
 
-  spec adopting = @layout
-  @layout.copy_inner_fields(source, target)
-  spec copied = @layout
-  @layout.merge_groups(source, target)
-  proof {
-    if (old @layout).is_well_formed() {
-      substitution_starts_adopting(adopting, old @layout, source, target, parts, moved)
-      adopting_restores_form(@layout, copied, adopting, source, target)
-    }
-  }
-
-  prove @keeps_everything(old self)
+  proof substituted_runs(old @layout.pieces, run, parts)
   @discard(run)
 }
 
@@ -133,7 +115,6 @@ fn Sequence.link_counterparts(edit self, source: Field, target: Field) fails Ref
   claim if fails { identical(self, old self) }
   claim if succeeds { @keeps_everything(old self) and @are_linked(source, target) }
   claim @keeps_links(old self)
-  claim if (old @layout).is_well_formed() { @layout.is_well_formed() }
 
   from = @entry(source).extent
   to = @entry(target).extent
@@ -145,33 +126,23 @@ fn Sequence.link_counterparts(edit self, source: Field, target: Field) fails Ref
     }
   }
 
-  spec is_sound = @layout.is_well_formed()
-  proof {
-    if is_sound { mirrors_stay_mirrors(@layout, pairs) }
-  }
-
+  proof mirrors_stay_mirrors(@layout, pairs)
   for piece in from.first..from.end {
     invariant identical(@layout.entries, old @layout.entries)
     invariant show_same_items(@runs, @layout.pieces, old @runs, old @layout.pieces)
     invariant every i in from.first..piece { @layout.pieces[i] == @layout.pieces[i + distance] }
-    invariant if is_sound {
-      only_future_mirrors_share(@layout.pieces, old @layout.entries, pairs)
-    }
+    invariant only_future_mirrors_share(@layout.pieces, old @layout.entries, pairs)
 
     spec before = @layout.pieces
     merge_runs(edit @runs, edit @layout, @layout.pieces[piece], @layout.pieces[piece + distance])
-    proof {
-      if is_sound {
-        paired_runs_can_merge(old @layout, source, target, pairs, @layout.pieces, before, piece)
-      }
-    }
+    proof paired_runs_can_merge(old @layout, source, target, pairs, @layout.pieces, before, piece)
   }
 
   spec unlinked = @layout
   @layout.merge_pairs(pairs)
   proof {
     pairs_are_merged(old @layout.entries, pairs)
-    if is_sound { pairing_restores_form(@layout, unlinked, pairs) }
+    pairing_restores_form(@layout, unlinked, pairs)
     same_pieces_keep_everything(self, old self)
   }
 }
@@ -202,13 +173,9 @@ fn Sequence.discard(edit self, run: Run) {
 
   claim identical(@layout.entries, old @layout.entries) and @has_same_pieces(old self)
   claim @keeps_everything(old self)
-  claim if (old @layout).is_well_formed() { @layout.is_well_formed() }
 
   free_run(edit @runs, edit @layout, run)
-  proof {
-    if (old @layout).is_well_formed() { renaming_keeps_form(@layout, old @layout) }
-  }
-
+  proof renaming_keeps_form(@layout, old @layout)
   proof same_pieces_keep_everything(self, old self)
 }
 

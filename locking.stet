@@ -10,6 +10,7 @@ pub fn Sequence.lock(edit self, field: Field) fails Refusal {
 
   _ = @entry(field)
   @layout.set_locked(field, true)
+  proof renaming_keeps_form(@layout, old @layout)
 }
 
 // Removes this field's own lock. A lock on a mirror or on an enclosing field still protects it.
@@ -19,6 +20,7 @@ pub fn Sequence.unlock(edit self, field: Field) fails Refusal {
 
   _ = @entry(field)
   @layout.set_locked(field, false)
+  proof renaming_keeps_form(@layout, old @layout)
 }
 
 // Returns, for each run, a locked field that shows it, if there is one.

@@ -11,7 +11,6 @@ part of mirrors
 pub fn Sequence.mark(edit self, start: Int, end: Int, place: Place = :anywhere) -> Field
     fails Refusal {
   claim @keeps_everything(old self)
-  claim if (old @layout).is_well_formed() { @layout.is_well_formed() }
   claim if succeeds {
     not (old self).has(result)
       and @has(result)
@@ -43,8 +42,6 @@ pub fn Sequence.mark(edit self, start: Int, end: Int, place: Place = :anywhere) 
 //
 // It's refused if one of the fields to remove is locked, so that no lock is lost unnoticed.
 pub fn Sequence.unmark(edit self, field: Field) fails Refusal {
-  claim if (old @layout).is_well_formed() { @layout.is_well_formed() }
-
   _ = @entry(field)
   counterparts = @layout.counterparts(field)
   if counterparts.first_where(it => @layout.entries[it].is_locked) is some(locked) {
@@ -56,10 +53,8 @@ pub fn Sequence.unmark(edit self, field: Field) fails Refusal {
   Extent { first, end } = @layout.entries[field].extent
   @layout.remove_group(field)
   proof {
-    if (old @layout).is_well_formed() {
-      removal_keeps_form(@layout, unlinked, field)
-      first_run_stays_inside(unlinked, field)
-    }
+    removal_keeps_form(@layout, unlinked, field)
+    first_run_stays_inside(unlinked, field)
   }
 
   moved = @join(end)
@@ -81,7 +76,9 @@ fn outermost_piece_at(layout: Layout, offsets: [Int], allowed: Extent, position:
 
 // Returns the pieces in which a new field starts and ends. Its span can't be empty.
 fn pieces_around(layout: Layout, offsets: [Int], span: Span) -> (Size, Size) fails Refusal {
-  claim if succeeds and are_nested(layout.entries, layout.pieces.size) {
+  proved require are_nested(layout.entries, layout.pieces.size)
+
+  claim if succeeds {
     every _, entry in layout.entries { entry.extent.has(result.0) == entry.extent.has(result.1) }
   }
 
@@ -91,14 +88,12 @@ fn pieces_around(layout: Layout, offsets: [Int], span: Span) -> (Size, Size) fai
   // A field that has only one of those two items has to fit inside the new one.
   var first = has_first_item, last = has_last_item
   for _, Entry { extent, .. } in layout.entries {
-    invariant if are_nested(layout.entries, layout.pieces.size) {
-      every field, entry in layout.entries {
-        it = entry.extent
-        if it.has(has_first_item) == it.has(has_last_item) {
-          it.has(first) == it.has(has_first_item) and it.has(last) == it.has(has_last_item)
-        } else {
-          _rest.has(field) or (first < it.first and it.end <= last)
-        }
+    invariant every field, entry in layout.entries {
+      it = entry.extent
+      if it.has(has_first_item) == it.has(has_last_item) {
+        it.has(first) == it.has(has_first_item) and it.has(last) == it.has(has_last_item)
+      } else {
+        _rest.has(field) or (first < it.first and it.end <= last)
       }
     }
 
@@ -115,7 +110,6 @@ fn pieces_around(layout: Layout, offsets: [Int], span: Span) -> (Size, Size) fai
 fn Sequence.cut(edit self, piece: Size, at: Int) -> List<Size> {
   claim @keeps_everything(old self) and @keeps_links(old self)
   claim result.size == old @layout.pieces.size + 1
-  claim if (old @layout).is_well_formed() { @layout.is_well_formed() }
   claim @layout.has_moved_fields(old @layout, result)
   claim every j in 0..result.size {
     every i in 0..j { result[i] < result[j] }
@@ -139,9 +133,7 @@ fn Sequence.cut(edit self, piece: Size, at: Int) -> List<Size> {
   moved = @layout.substitute(run, [run, @runs.size - 1])
   proof {
     unfold @layout.is_substitution(old @layout, run, [run, @runs.size - 1], moved)
-    if (old @layout).is_well_formed() {
-      cut_keeps_form(@layout, old @layout, run, @runs.size - 1, moved)
-    }
+    cut_keeps_form(@layout, old @layout, run, @runs.size - 1, moved)
   }
 
   proof spelled_substituted(old @runs, @runs, old @layout.pieces, run, [run, @runs.size - 1])
@@ -158,12 +150,11 @@ fn Sequence.cut(edit self, piece: Size, at: Int) -> List<Size> {
 // Undoes a cut, by adding a piece's run to the one before it. Returns the new index of each old
 // piece.
 fn Sequence.join(edit self, piece: Size) -> ignorable List<Size> {
-  spec is_sound = (old @layout).is_well_formed() and (old @layout).can_join(piece)
+  proved require @layout.can_join(piece)
 
   claim result.size == old @layout.pieces.size + 1
-  claim if is_sound { @layout.is_well_formed() }
   claim every i, run in old @layout.pieces {
-    if is_sound and (old @layout).can_join(i) and run != (old @layout.pieces)[piece] {
+    if (old @layout).can_join(i) and run != (old @layout.pieces)[piece] {
       @layout.can_join(result[i])
     }
   }
@@ -172,10 +163,7 @@ fn Sequence.join(edit self, piece: Size) -> ignorable List<Size> {
   items = @runs[run].take()
   @runs[@layout.pieces[piece - 1]].append(items)
   moved = @layout.substitute(run, [])
-  proof {
-    if is_sound { join_keeps_form(@layout, old @layout, piece, moved) }
-  }
-
+  proof join_keeps_form(@layout, old @layout, piece, moved)
   @discard(run)
   moved
 }

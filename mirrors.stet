@@ -6,14 +6,13 @@ pub module
 part marking, editing, linking, locking, laws
 
 import ./layout {
-  Entry, Extent, Layout, adopting_restores_form, are_nested, cut_keeps_form, renaming_keeps_form,
-  substitution_starts_adopting, first_run_stays_inside, join_keeps_form, removal_keeps_form,
-  split_unlinks, merges_only, mirrors_stay_mirrors, only_future_mirrors_share,
-  paired_runs_can_merge, pairing_restores_form, pairs_are_merged,
+  Entry, Extent, Layout, are_nested, cut_keeps_form, renaming_keeps_form, first_run_stays_inside,
+  join_keeps_form, removal_keeps_form, split_unlinks, merges_only, mirrors_stay_mirrors,
+  only_future_mirrors_share, paired_runs_can_merge, pairing_restores_form, pairs_are_merged,
 }
 import ./runs {
   Run, is_within_a_piece, items_of, offsets_of, spelled_alike, spelled_substituted, spelled,
-  spelled_slice, typed_in_piece, show_same_items,
+  spelled_slice, typed_in_piece, substituted_runs, show_same_items,
 }
 
 // Refers to one field. Nothing ties it to its sequence, so use it only with the one that it came
@@ -63,6 +62,7 @@ pub type Sequence<T: Owned + Copy + Equal> { runs: List<List<T>>, layout: Layout
   // No link is lost, unless that's what was asked for.
   claim every pub method except [unlink, unmark] { @keeps_links(old self) }
   claim every run in @layout.pieces { run < @runs.size }
+  claim @layout.is_well_formed()
 
 // Returns a sequence that has no fields yet.
 pub fn Sequence.new(items: [T]) -> Sequence<T> {

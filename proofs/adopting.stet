@@ -4,7 +4,7 @@
 part of layout
 
 // Whether the fields in the target's group have none inside them, and are all outside the source.
-pub spec fn Layout.can_take_copies(self, source: Field, target: Field) -> Bool {
+spec fn Layout.can_take_copies(self, source: Field, target: Field) -> Bool {
   are_nested(@entries, @pieces.size)
     and @shows_same_runs(source, target)
     and @entries[source].group != @entries[target].group
@@ -35,7 +35,7 @@ spec fn Layout.new_fields_start_apart(self, earlier: Layout) -> Bool {
 
 // Whether the new fields are one copy of each field inside the source, for each in the target's
 // group.
-pub spec fn Layout.has_inner_copies(self, earlier: Layout, source: Field, target: Field) -> Bool {
+spec fn Layout.has_inner_copies(self, earlier: Layout, source: Field, target: Field) -> Bool {
   require earlier.entries.has(source) and earlier.entries.has(target)
 
   from = earlier.entries[source].extent
@@ -130,7 +130,7 @@ spec fn Layout.is_directly_in_group(self, piece: Int, group: Group) -> Bool {
 }
 
 // Whether the layout is well formed, apart from the pieces in the target's group.
-pub spec fn Layout.is_adopting(self, source: Field, target: Field) -> Bool {
+spec fn Layout.is_adopting(self, source: Field, target: Field) -> Bool {
   opaque
   @can_take_copies(source, target) and every i in 0..@pieces.size {
     every j in 0..@pieces.size {
@@ -144,7 +144,7 @@ pub spec fn Layout.is_adopting(self, source: Field, target: Field) -> Bool {
   }
 }
 
-pub proof fn substitution_starts_adopting(
+proof fn substitution_starts_adopting(
   now: Layout,
   was: Layout,
   source: Field,
@@ -280,7 +280,7 @@ proof fn owner_of_copy(now: Layout, was: Layout, source: Field, target: Field, p
   }
 }
 
-pub proof fn adopting_restores_form(
+proof fn adopting_restores_form(
   now: Layout,
   copied: Layout,
   was: Layout,

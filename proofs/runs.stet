@@ -90,3 +90,15 @@ pub proof fn substituted_pieces(pieces: [Run], run: Run, parts: [Run], moved: [S
     substituted_slice(pieces, run, parts, i, i + 1)
   }
 }
+
+pub proof fn substituted_nowhere(pieces: [Run], run: Run, parts: [Run]) {
+  require not pieces.has(run)
+
+  claim substituted(pieces, run, parts) == pieces
+}
+
+pub proof fn substituted_runs(pieces: [Run], run: Run, parts: [Run]) {
+  claim every shown in substituted(pieces, run, parts) {
+    parts.has(shown) or (shown != run and pieces.has(shown))
+  }
+}

@@ -14,6 +14,13 @@ proof fn depth_steps(layout: Layout, piece: Int) {
       - entries.count(entry => entry.extent.end == piece)
 }
 
+spec fn Layout.is_own_run(self, field: Field, run: Run) -> Bool {
+  require @entries.has(field)
+
+  extent = @entries[field].extent
+  any i in extent.first..extent.end { owner(@entries, i) == field and @pieces[i] == run }
+}
+
 // A field's own pieces are those that are no deeper than its first.
 proof fn own_depth(layout: Layout, field: Field, piece: Int) {
   require are_nested(layout.entries, layout.pieces.size) and layout.entries.has(field)
@@ -112,12 +119,7 @@ proof fn own_pieces(layout: Layout, field: Field, piece: Int) {
 
   spec extent = layout.entries[field].extent
 
-  claim if layout.is_in_counterpart(field, piece) {
-    any i in extent.first..extent.end {
-      owner(layout.entries, i) == field and layout.pieces[i] == layout.pieces[piece]
-    }
-  }
-
+  claim if layout.is_in_counterpart(field, piece) { layout.is_own_run(field, layout.pieces[piece]) }
   claim every other, entry in layout.entries {
     every i in extent.first..extent.end {
       if layout.are_counterparts(field, other)
