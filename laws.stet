@@ -15,6 +15,11 @@ pub spec fn Sequence.are_linked(self, a: Field, b: Field) -> Bool {
   @has(a) and @has(b) and @layout.entries[a].group == @layout.entries[b].group
 }
 
+// Whether `unlink` and `unmark` take one field along with the other. Each is its own counterpart.
+pub spec fn Sequence.are_counterparts(self, a: Field, b: Field) -> Bool {
+  @layout.are_counterparts(a, b)
+}
+
 pub spec fn Sequence.encloses(self, outer: Field, inner: Field) -> Bool {
   @has(outer)
     and @has(inner)
@@ -86,13 +91,27 @@ pub spec fn Sequence.keeps_span(self, field: Field, earlier: Sequence<T>) -> Boo
     and @end_of(field) == earlier.end_of(field)
 }
 
+// Whether no field has been added, removed or moved.
+pub spec fn Sequence.has_same_fields(self, earlier: Sequence<T>) -> Bool {
+  (every field: Field { @has(field) == earlier.has(field) })
+    and every field, _ in earlier.layout.entries { @keeps_span(field, earlier) }
+}
+
+// Whether the items are as they were, and so is everything about each field that's left.
+pub spec fn Sequence.keeps_the_rest(self, earlier: Sequence<T>) -> Bool {
+  @all_items() == earlier.all_items() and every a, _ in @layout.entries {
+    @keeps(a, earlier)
+      and @keeps_span(a, earlier)
+      and every b, _ in @layout.entries { @are_linked(a, b) == earlier.are_linked(a, b) }
+  }
+}
+
 // Whether the items, the fields, their links and all their locks but one are as they were.
 pub spec fn Sequence.differs_only_in_lock(self, field: Field, earlier: Sequence<T>) -> Bool {
   @all_items() == earlier.all_items()
-    and (every other: Field { @has(other) == earlier.has(other) })
+    and @has_same_fields(earlier)
     and every a, _ in earlier.layout.entries {
-      @keeps_span(a, earlier)
-        and @items_in(a) == earlier.items_in(a)
+      @items_in(a) == earlier.items_in(a)
         and (a == field or @is_locked(a) == earlier.is_locked(a))
         and every b, _ in earlier.layout.entries { @are_linked(a, b) == earlier.are_linked(a, b) }
     }
@@ -195,6 +214,9 @@ proof fn same_pieces_keep_everything<T: Owned + Copy + Equal>(
   require now.has_same_pieces(earlier)
 
   claim now.keeps_everything(earlier)
+  claim every i in 0..=earlier.layout.pieces.size { now.offset_of(i) == earlier.offset_of(i) } by {
+    spelled_alike(earlier.runs, earlier.layout.pieces[..i], now.runs, now.layout.pieces[..i])
+  }
 
   spelled_alike(earlier.runs, earlier.layout.pieces, now.runs, now.layout.pieces)
   prove every field, entry in earlier.layout.entries { now.keeps(field, earlier) } by {
@@ -205,4 +227,14 @@ proof fn same_pieces_keep_everything<T: Owned + Copy + Equal>(
       now.layout.pieces_of(entry.extent),
     )
   }
+}
+
+proof fn keeps_the_rest_of<T: Owned + Copy + Equal>(
+  now: Sequence<T>,
+  between: Sequence<T>,
+  earlier: Sequence<T>,
+) {
+  require now.keeps_the_rest(between) and between.keeps_the_rest(earlier)
+
+  claim now.keeps_the_rest(earlier)
 }

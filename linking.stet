@@ -46,13 +46,25 @@ pub fn Sequence.link(edit self, source: Field, target: Field) -> List<Replacemen
 // their links. If it's inside a linked field, its counterparts in that field's mirrors go with it,
 // and stay linked to it.
 pub fn Sequence.unlink(edit self, field: Field) fails Refusal {
-  claim @keeps_everything(old self)
+  claim succeeds == (old self).has(field)
+  claim @keeps_everything(old self) and @has_same_fields(old self)
+
+  // The only links to break are those between a counterpart and a field that isn't one.
+  claim every a, _ in old @layout.entries {
+    every b, _ in old @layout.entries {
+      @are_linked(a, b)
+        == ((old self).are_linked(a, b)
+          and (old self).are_counterparts(field, a) == (old self).are_counterparts(field, b))
+    }
+  }
+
   claim if succeeds { @layout.is_unlinked(field) }
 
   _ = @entry(field)
   copies = @layout.split_group(field, @runs.size).map(run => @runs[run])
   @runs.append(copies)
   proof split_unlinks(@layout, old @layout, field)
+  proof unfold are_groups_split(@layout.entries, old @layout, field)
   proof same_pieces_keep_everything(self, old self)
 }
 
@@ -172,7 +184,7 @@ fn Sequence.discard(edit self, run: Run) {
   proved require not @layout.pieces.has(run)
 
   claim identical(@layout.entries, old @layout.entries) and @has_same_pieces(old self)
-  claim @keeps_everything(old self)
+  claim @keeps_everything(old self) and @has_same_fields(old self)
 
   free_run(edit @runs, edit @layout, run)
   proof renaming_keeps_form(@layout, old @layout)

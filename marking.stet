@@ -42,12 +42,30 @@ pub fn Sequence.mark(edit self, start: Int, end: Int, place: Place = :anywhere) 
 //
 // It's refused if one of the fields to remove is locked, so that no lock is lost unnoticed.
 pub fn Sequence.unmark(edit self, field: Field) fails Refusal {
+  claim succeeds
+    == ((old self).has(field) and every other, entry in old @layout.entries {
+      not (entry.is_locked and (old self).are_counterparts(field, other))
+    })
+
+  claim if fails :locked(other) {
+    (old self).is_locked(other) and (old self).are_counterparts(field, other)
+  }
+
+  claim if succeeds {
+    every other: Field {
+      @has(other) == ((old self).has(other) and not (old self).are_counterparts(field, other))
+    }
+  }
+
+  claim @keeps_the_rest(old self)
+
   _ = @entry(field)
   counterparts = @layout.counterparts(field)
   if counterparts.first_where(it => @layout.entries[it].is_locked) is some(locked) {
     fail :locked(locked)
   }
 
+  proof counterparts_are_linked(@layout, field)
   @unlink(field)
   spec unlinked = @layout
   Extent { first, end } = @layout.entries[field].extent
@@ -57,8 +75,13 @@ pub fn Sequence.unmark(edit self, field: Field) fails Refusal {
     first_run_stays_inside(unlinked, field)
   }
 
+  spec removed = self
+  prove @keeps_the_rest(old self)
   moved = @join(end)
+  spec joined = self
+  proof keeps_the_rest_of(joined, removed, old self)
   @join(moved[first])
+  proof keeps_the_rest_of(self, joined, old self)
 }
 
 // Returns the last of the least nested pieces that touch a position.
@@ -152,6 +175,7 @@ fn Sequence.cut(edit self, piece: Size, at: Int) -> List<Size> {
 fn Sequence.join(edit self, piece: Size) -> ignorable List<Size> {
   proved require @layout.can_join(piece)
 
+  claim @keeps_the_rest(old self) and @has_same_fields(old self)
   claim result.size == old @layout.pieces.size + 1
   claim every i, run in old @layout.pieces {
     if (old @layout).can_join(i) and run != (old @layout.pieces)[piece] {
@@ -160,10 +184,29 @@ fn Sequence.join(edit self, piece: Size) -> ignorable List<Size> {
   }
 
   run = @layout.pieces[piece]
+  left = @layout.pieces[piece - 1]
   items = @runs[run].take()
-  @runs[@layout.pieces[piece - 1]].append(items)
+  @runs[left].append(items)
   moved = @layout.substitute(run, [])
   proof join_keeps_form(@layout, old @layout, piece, moved)
+  proof {
+    unfold @layout.is_substitution(old @layout, run, [], moved)
+    joined_runs_go_together(old @layout, piece)
+    spelled_joined(old @runs, @runs, old @layout.pieces, left, run, 0, old @layout.pieces.size)
+  }
+
+  prove every field, entry in old @layout.entries {
+    @keeps(field, old self) and @keeps_span(field, old self)
+  } by {
+    spec pieces = old @layout.pieces
+    Extent { first, end } = entry.extent
+    spelled_joined(old @runs, @runs, pieces, left, run, first, end)
+    spelled_joined(old @runs, @runs, pieces, left, run, 0, first)
+    spelled_joined(old @runs, @runs, pieces, left, run, 0, end)
+    substituted_slice(pieces, run, [], 0, first)
+    substituted_slice(pieces, run, [], 0, end)
+  }
+
   @discard(run)
   moved
 }

@@ -7,12 +7,14 @@ part marking, editing, linking, locking, laws
 
 import ./layout {
   Entry, Extent, Layout, are_nested, cut_keeps_form, renaming_keeps_form, first_run_stays_inside,
-  join_keeps_form, removal_keeps_form, split_unlinks, merges_only, mirrors_stay_mirrors,
-  only_future_mirrors_share, paired_runs_can_merge, pairing_restores_form, pairs_are_merged,
+  join_keeps_form, joined_runs_go_together, are_groups_split, counterparts_are_linked,
+  removal_keeps_form, split_unlinks, merges_only, mirrors_stay_mirrors, only_future_mirrors_share,
+  paired_runs_can_merge, pairing_restores_form, pairs_are_merged,
 }
 import ./runs {
   Run, is_within_a_piece, items_of, offsets_of, spelled_alike, spelled_substituted, spelled,
-  spelled_slice, typed_in_piece, substituted_runs, show_same_items,
+  spelled_slice, typed_in_piece, spelled_joined, substituted_slice, are_paired, substituted_runs,
+  show_same_items,
 }
 
 // Refers to one field. Nothing ties it to its sequence, so use it only with the one that it came
@@ -57,9 +59,9 @@ pub type Sequence<T: Owned + Copy + Equal> { runs: List<List<T>>, layout: Layout
   claim every pub method {
     if fails { identical(self, old self) }
   }
-  // What's locked never changes. That's only tested of `unmark`.
-  claim every pub method except [unlock, unmark] { @keeps_locked_fields(old self) }
-  // No link is lost, unless that's what was asked for.
+  // What's locked never changes. `unlock` has a claim of its own.
+  claim every pub method except [unlock] { @keeps_locked_fields(old self) }
+  // No link is lost. `unlink` and `unmark` each say which ones they break.
   claim every pub method except [unlink, unmark] { @keeps_links(old self) }
   claim every run in @layout.pieces { run < @runs.size }
   claim @layout.is_well_formed()

@@ -102,3 +102,43 @@ pub proof fn substituted_runs(pieces: [Run], run: Run, parts: [Run]) {
     parts.has(shown) or (shown != run and pieces.has(shown))
   }
 }
+
+// Adding one run to the one that it always follows, and dropping its pieces, changes the items in
+// no slice that keeps each such pair together.
+pub proof fn spelled_joined<T: Exact>(
+  was: [List<T>],
+  now: [List<T>],
+  pieces: [Run],
+  left: Run,
+  right: Run,
+  first: Int,
+  end: Int,
+) {
+  require left != right and are_paired(pieces, left, right) and 0 <= first <= end <= pieces.size
+  require pieces.get(first) != right and pieces.get(end) != right
+  require identical(run_at(now, left), run_at(was, left) + run_at(was, right))
+  require every run in pieces {
+    run == left or run == right or identical(run_at(now, run), run_at(was, run))
+  }
+
+  decreases end - first
+
+  claim identical(
+    spelled(now, substituted(pieces[first..end], right, [])),
+    spelled(was, pieces[first..end]),
+  )
+
+  if first < end {
+    if pieces[end - 1] == right {
+      spelled_joined(was, now, pieces, left, right, first, end - 2)
+      prove pieces[first..end] == pieces[first..end - 2] + [left, right]
+      prove substituted(pieces[first..end], right, [])
+        == substituted(pieces[first..end - 2], right, []) + [left]
+    } else {
+      spelled_joined(was, now, pieces, left, right, first, end - 1)
+      prove pieces[first..end] == pieces[first..end - 1] + [pieces[end - 1]]
+      prove substituted(pieces[first..end], right, [])
+        == substituted(pieces[first..end - 1], right, []) + [pieces[end - 1]]
+    }
+  }
+}
