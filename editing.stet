@@ -26,17 +26,19 @@ pub fn Sequence.replace(
 ) -> Change<T> fails Refusal {
   claim if succeeds { @follows_edit(old self, start, end, items, result) }
   claim if succeeds and place is :inside(field) { @holds_typed(field, items, result) }
+  claim if fails :locked(field) { (old self).is_lock_on(field, start, end) }
 
   offsets = @offsets()
   span = Span { start, end }
   allowed = @pieces_in(place, span, offsets)
   locks = @locks()
   piece = piece_to_edit(@layout, offsets, locks, allowed, span) else fail :straddles_edge
-  run = @layout.pieces[piece]
-  if locks[run] is some(field) { fail :locked(field) }
+  proof runs_are_shared_by_mirrors(@layout, piece)
+  prove @has_in_piece(piece, start, end)
+  if locks[@layout.pieces[piece]] is some(field) { fail :locked(field) }
 
   within_run = Span { start: start - offsets[piece], end: end - offsets[piece] }
-  replacements = @rewrite(run, within_run, items)
+  replacements = @rewrite(piece, within_run, items)
   proof spelled_slice(@runs, @layout.pieces[..piece], allowed.first, piece)
   proof spelled_slice(@runs, @layout.pieces[..allowed.end], piece, piece + 1)
   cursor = @offsets()[piece] + within_run.start + items.size
@@ -45,6 +47,7 @@ pub fn Sequence.replace(
     no_edge_within_a_piece(old self, it.start, it.end)
   }
 
+  proof reached_starts_are_mirrors(old self, piece, start, end, 0)
   Change { replacements, cursor }
 }
 
@@ -52,12 +55,14 @@ pub fn Sequence.insert(edit self, at: Int, items: [T], place: Place = :anywhere)
     fails Refusal {
   claim if succeeds { @follows_edit(old self, at, at, items, result) }
   claim if succeeds and place is :inside(field) { @holds_typed(field, items, result) }
+  claim if fails :locked(field) { (old self).is_lock_on(field, at, at) }
 
   @replace(at, at, items, place)
 }
 
 pub fn Sequence.delete(edit self, start: Int, end: Int) -> Change<T> fails Refusal {
   claim if succeeds { @follows_edit(old self, start, end, [], result) }
+  claim if fails :locked(field) { (old self).is_lock_on(field, start, end) }
 
   @replace(start, end, [])
 }
@@ -74,6 +79,11 @@ pub fn Sequence.fill(edit self, field: Field, items: [T]) -> Change<T> fails Ref
         result,
       )
       and @holds_typed(field, items, result)
+  }
+
+  claim if fails :locked(other) {
+    (old self).has(field)
+      and (old self).is_lock_on(other, (old self).start_of(field), (old self).end_of(field))
   }
 
   Span { start, end } = @span(field)
@@ -106,18 +116,22 @@ fn piece_to_edit(
   best
 }
 
-// Replaces a part of a run, and returns what that does to each piece that shows it.
-fn Sequence.rewrite(edit self, run: Run, part: Span, items: [T]) -> List<Replacement<T>> {
-  require run < @runs.size and 0 <= part.start <= part.end <= @runs[run].size
+// Replaces a part of a piece's run, and returns what that does to each piece that shows it.
+fn Sequence.rewrite(edit self, edited: Size, part: Span, items: [T]) -> List<Replacement<T>> {
+  require edited < @layout.pieces.size
+  require 0 <= part.start <= part.end <= @runs[@layout.pieces[edited]].size
   spec pieces = old @layout.pieces
   spec was = old @runs
-  spec now = was.with_item_at(run, was[run][..part.start] + items + was[run][part.end..])
+  spec changed = pieces[edited]
+  spec now =
+    was.with_item_at(changed, was[changed][..part.start] + items + was[changed][part.end..])
 
   claim identical(@layout, old @layout) and @runs == now
   claim every field, entry in @layout.entries {
-    if not @layout.pieces_of(entry.extent).has(run) { @keeps(field, old self) }
+    if not @layout.pieces_of(entry.extent).has(changed) { @keeps(field, old self) }
   }
 
+  claim result.map(it => it.start) == (old self).reached_starts(edited, part.start, 0)
   claim replayed(spelled(was, pieces), result) == spelled(now, pieces)
   claim every it in result {
     it.end - it.start == part.end - part.start and it.items == items
@@ -125,8 +139,8 @@ fn Sequence.rewrite(edit self, run: Run, part: Span, items: [T]) -> List<Replace
 
   claim every it in result { is_within_a_piece(was, pieces, it.start, it.end) }
   claim every piece, shown in pieces {
-    if shown == run {
-      i = pieces[piece + 1..].count_of(run)
+    if shown == changed {
+      i = pieces[piece + 1..].count_of(changed)
       i < result.size
         and result[i].start == spelled(was, pieces[..piece]).size + part.start
         and growth(result[i + 1..])
@@ -134,6 +148,8 @@ fn Sequence.rewrite(edit self, run: Run, part: Span, items: [T]) -> List<Replace
     }
   }
 
+  run = @layout.pieces[edited]
+  proof runs_are_shared_by_mirrors(@layout, edited)
   offsets = @offsets()
   var replacements = List<Replacement<T>>()
   for piece in reverse 0..@layout.pieces.size {
@@ -141,6 +157,8 @@ fn Sequence.rewrite(edit self, run: Run, part: Span, items: [T]) -> List<Replace
       == spelled(was, pieces[..piece]) + spelled(now, pieces[piece..])
 
     invariant every it in replacements { is_within_a_piece(was, pieces, it.start, it.end) }
+    invariant replacements.map(it => it.start)
+      == (old self).reached_starts(edited, part.start, piece)
     invariant replacements.size == pieces[piece..].count_of(run)
     invariant every later in piece..pieces.size {
       if pieces[later] == run {

@@ -131,6 +131,12 @@ pub spec fn Sequence.follows_edit(
   // The replacements are all of the change, and each one is a copy of the edit.
   replayed(earlier.all_items(), replacements) == @all_items()
     and (every it in replacements { it.end - it.start == end - start and it.items == items })
+    // They're in the edit's mirrors, and nowhere else. The second line says less than the first,
+    // but it's in terms of positions alone.
+    and earlier.carries_to_mirrors(start, end, replacements)
+    and (every it in replacements {
+      it.start == start or earlier.is_mirror_of(it.start, start, end)
+    })
     // No edit straddles a field's edge, where it's made or in any mirror.
     and (every it in replacements { not earlier.has_edge_between(it.start, it.end) })
     // One of the replacements is the one that was asked for. The cursor is just past its items,
@@ -140,6 +146,54 @@ pub spec fn Sequence.follows_edit(
     })
     and items.size <= cursor <= @all_items().size
     and @all_items()[cursor - items.size..cursor] == items
+}
+
+spec fn Sequence.has_in_piece(self, piece: Int, start: Int, end: Int) -> Bool {
+  0 <= piece < @layout.pieces.size and @offset_of(piece) <= start <= end <= @offset_of(piece + 1)
+}
+
+// Lists the positions that an edit is carried to, last first, if it's `distance` items into a
+// piece. There's one for each piece from `from` on that it should reach.
+spec fn Sequence.reached_starts(self, edited: Int, distance: Int, from: Int) -> [Int] {
+  decreases @layout.pieces.size - from
+
+  if not 0 <= from < @layout.pieces.size { return [] }
+  later = @reached_starts(edited, distance, from + 1)
+  if @layout.reaches(edited, from) { later + [@offset_of(from) + distance] } else { later }
+}
+
+// Whether there's one replacement for an edit, one for each of its mirrors, and no others.
+pub spec fn Sequence.carries_to_mirrors(
+  self,
+  start: Int,
+  end: Int,
+  replacements: [Replacement<T>],
+) -> Bool {
+  any piece in 0..@layout.pieces.size {
+    @has_in_piece(piece, start, end)
+      and replacements.map(it => it.start) == @reached_starts(piece, start - @offset_of(piece), 0)
+  }
+}
+
+// Whether a position is as far into one field as a span is into another that's linked to it.
+pub spec fn Sequence.is_mirror_of(self, position: Int, start: Int, end: Int) -> Bool {
+  any a, _ in @layout.entries {
+    any b, _ in @layout.entries {
+      @are_linked(a, b)
+        and @start_of(a) <= start
+        and end <= @end_of(a)
+        and position - @start_of(b) == start - @start_of(a)
+    }
+  }
+}
+
+// Whether a field is locked, and an edit to a span would be carried into it.
+pub spec fn Sequence.is_lock_on(self, field: Field, start: Int, end: Int) -> Bool {
+  @is_locked(field) and any edited in 0..@layout.pieces.size {
+    extent = @layout.entries[field].extent
+    @has_in_piece(edited, start, end)
+      and any piece in extent.first..extent.end { @layout.reaches(edited, piece) }
+  }
 }
 
 // Whether the new items before the cursor are in a field. Several mirrors may be at one position,
@@ -237,4 +291,44 @@ proof fn keeps_the_rest_of<T: Owned + Copy + Equal>(
   require now.keeps_the_rest(between) and between.keeps_the_rest(earlier)
 
   claim now.keeps_the_rest(earlier)
+}
+
+proof fn reached_starts_are_mirrors<T: Owned + Copy + Equal>(
+  sequence: Sequence<T>,
+  edited: Int,
+  start: Int,
+  end: Int,
+  from: Int,
+) {
+  require sequence.has_in_piece(edited, start, end) and 0 <= from <= sequence.layout.pieces.size
+  decreases sequence.layout.pieces.size - from
+
+  spec distance = start - sequence.offset_of(edited)
+
+  claim every position in sequence.reached_starts(edited, distance, from) {
+    position == start or sequence.is_mirror_of(position, start, end)
+  }
+
+  pieces = sequence.layout.pieces
+  if from < pieces.size {
+    reached_starts_are_mirrors(sequence, edited, start, end, from + 1)
+    if from != edited
+        and sequence.layout.reaches(edited, from)
+        and owner(sequence.layout.entries, edited) is some(a)
+        and owner(sequence.layout.entries, from) is some(b) {
+      one = sequence.layout.entries[a].extent
+      other = sequence.layout.entries[b].extent
+      prove pieces[one.first..one.end] == pieces[other.first..other.end]
+      prove pieces[one.first..edited] == pieces[other.first..from]
+      spelled_slice(sequence.runs, pieces, one.first, edited)
+      spelled_slice(sequence.runs, pieces, other.first, from)
+      spelled_slice(sequence.runs, pieces, edited + 1, one.end)
+      prove sequence.are_linked(a, b)
+        and sequence.start_of(a) <= start
+        and end <= sequence.end_of(a)
+      prove sequence.offset_of(from) - sequence.start_of(b)
+        == sequence.offset_of(edited) - sequence.start_of(a)
+      prove sequence.is_mirror_of(sequence.offset_of(from) + distance, start, end)
+    }
+  }
 }

@@ -86,12 +86,13 @@ fn Sequence.overwrite(edit self, source: Field, target: Field) -> List<Replaceme
     @keeps_everything(old self)
   }
 
-  run = @layout.pieces[@entry(target).extent.first]
+  piece = @entry(target).extent.first
+  run = @layout.pieces[piece]
   contents = @contents(source)
   var replacements = List<Replacement<T>>()
   if @runs[run] != contents {
     if @locks()[run] is some(field) { fail :locked(field) }
-    replacements = @rewrite(run, Span { start: 0, end: @runs[run].size }, contents)
+    replacements = @rewrite(piece, Span { start: 0, end: @runs[run].size }, contents)
   }
 
   @adopt_runs(source, target)

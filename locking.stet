@@ -32,6 +32,12 @@ fn Sequence.locks(self) -> List<Field?> {
     }
   }
 
+  claim every run, lock in result {
+    if lock is some(field) {
+      @is_locked(field) and @layout.pieces_of(@layout.entries[field].extent).has(run)
+    }
+  }
+
   var locks = List<Field?>.filled(@runs.size, none)
   for field, entry in @layout.entries {
     if not entry.is_locked { continue }

@@ -7,9 +7,9 @@ part marking, editing, linking, locking, laws
 
 import ./layout {
   Entry, Extent, Layout, are_nested, cut_keeps_form, renaming_keeps_form, first_run_stays_inside,
-  join_keeps_form, joined_runs_go_together, are_groups_split, counterparts_are_linked,
-  removal_keeps_form, split_unlinks, merges_only, mirrors_stay_mirrors, only_future_mirrors_share,
-  paired_runs_can_merge, pairing_restores_form, pairs_are_merged,
+  join_keeps_form, owner, runs_are_shared_by_mirrors, joined_runs_go_together, are_groups_split,
+  counterparts_are_linked, removal_keeps_form, split_unlinks, merges_only, mirrors_stay_mirrors,
+  only_future_mirrors_share, paired_runs_can_merge, pairing_restores_form, pairs_are_merged,
 }
 import ./runs {
   Run, is_within_a_piece, items_of, offsets_of, spelled_alike, spelled_substituted, spelled,

@@ -34,6 +34,15 @@ pub spec fn are_in_mirrors(entries: Map<Field, Entry>, i: Int, j: Int) -> Bool {
     and entries[a].group == entries[b].group
 }
 
+// Whether an edit to one piece should be carried to another: they're the same piece, or are equally
+// far into two linked fields that each has one directly inside it. This doesn't look at the runs.
+pub spec fn Layout.reaches(self, edited: Int, piece: Int) -> Bool {
+  edited == piece
+    or (owner(@entries, edited) is some(a)
+      and owner(@entries, piece) is some(b)
+      and @is_copy(a, b, piece - edited))
+}
+
 // The innermost field that has a piece, if any does.
 pub spec fn owner(entries: Map<Field, Entry>, piece: Int) -> Field? {
   opaque

@@ -44,6 +44,21 @@ pub proof fn shared_run(layout: Layout, i: Int, j: Int) {
   }
 }
 
+// The pieces that show one run are exactly those that an edit should reach.
+pub proof fn runs_are_shared_by_mirrors(layout: Layout, edited: Int) {
+  require layout.is_well_formed() and 0 <= edited < layout.pieces.size
+
+  claim every piece, run in layout.pieces {
+    (run == layout.pieces[edited]) == layout.reaches(edited, piece)
+  } by {
+    if run == layout.pieces[edited] {
+      if piece != edited { shared_run(layout, edited, piece) }
+    } else if owner(layout.entries, edited) is some(a) and owner(layout.entries, piece) is some(b) {
+      mirrored_piece(layout, a, b, edited)
+    }
+  }
+}
+
 // A field's first run is shown only at the start of a field in its group.
 pub proof fn shared_first_run(layout: Layout, field: Field, piece: Int) {
   require layout.is_well_formed() and layout.entries.has(field) and 0 <= piece < layout.pieces.size
