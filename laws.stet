@@ -128,8 +128,10 @@ pub spec fn Sequence.follows_edit(
 ) -> Bool {
   Change { replacements, cursor } = change
 
-  // The replacements are all of the change, and each one is a copy of the edit.
-  replayed(earlier.all_items(), replacements) == @all_items()
+  // No field, link or lock is added or removed.
+  identical(@layout, earlier.layout)
+    // The replacements are all of the change, and each one is a copy of the edit.
+    and replayed(earlier.all_items(), replacements) == @all_items()
     and (every it in replacements { it.end - it.start == end - start and it.items == items })
     // They're in the edit's mirrors, and nowhere else. The second line says less than the first,
     // but it's in terms of positions alone.
@@ -196,6 +198,22 @@ pub spec fn Sequence.is_lock_on(self, field: Field, start: Int, end: Int) -> Boo
   }
 }
 
+// Whether there's one replacement for a field and one for each of its mirrors, and each puts some
+// items in the place of all its contents.
+pub spec fn Sequence.overwrites(
+  self,
+  field: Field,
+  items: [T],
+  replacements: [Replacement<T>],
+) -> Bool {
+  @has(field)
+    and replacements.map(it => it.start)
+      == @reached_starts(@layout.entries[field].extent.first, 0, 0)
+    and every it in replacements {
+      it.end - it.start == @items_in(field).size and it.items == items
+    }
+}
+
 // Whether the new items before the cursor are in a field. Several mirrors may be at one position,
 // and this says which of them has the cursor.
 pub spec fn Sequence.holds_typed(self, field: Field, items: [T], change: Change<T>) -> Bool {
@@ -248,6 +266,66 @@ proof fn no_edge_within_a_piece<T: Owned + Copy + Equal>(
   require is_within_a_piece(sequence.runs, sequence.layout.pieces, start, end)
 
   claim not sequence.has_edge_between(start, end)
+}
+
+// Two fields are either apart, or one is inside the other.
+pub proof fn fields_nest(sequence: Sequence<Int>, a: Field, b: Field) {
+  require sequence.has(a) and sequence.has(b)
+
+  spec (a_start, a_end) = (sequence.start_of(a), sequence.end_of(a))
+  spec (b_start, b_end) = (sequence.start_of(b), sequence.end_of(b))
+
+  claim a_end <= b_start
+    or b_end <= a_start
+    or (a_start <= b_start and b_end <= a_end)
+    or (b_start <= a_start and a_end <= b_end)
+
+  prove every j in 0..=sequence.layout.pieces.size {
+    every i in 0..=j { sequence.offset_of(i) <= sequence.offset_of(j) }
+  } by {
+    spelled_slice(sequence.runs, sequence.layout.pieces, i, j)
+  }
+
+  prove a == b or sequence.layout.entries[a].extent.nests_with(sequence.layout.entries[b].extent)
+}
+
+// Each field that's inside another has a counterpart in each of that one's mirrors, and is linked
+// to it.
+pub proof fn mirrors_have_the_same_fields(
+  sequence: Sequence<Int>,
+  a: Field,
+  b: Field,
+  inner: Field,
+) {
+  require sequence.are_linked(a, b) and sequence.encloses(a, inner)
+
+  claim any other, _ in sequence.layout.entries {
+    sequence.encloses(b, other)
+      and sequence.are_linked(inner, other)
+      and sequence.are_counterparts(inner, other)
+  }
+
+  inner_copy(sequence.layout, a, b, inner)
+  mirrored_piece(sequence.layout, a, b, sequence.layout.entries[inner].extent.first - 1)
+}
+
+// A field has no other counterparts: each is a copy of it, in a mirror of a field that encloses it.
+pub proof fn counterparts_are_in_mirrors(sequence: Sequence<Int>, field: Field, other: Field) {
+  require sequence.are_counterparts(field, other) and field != other
+
+  spec entries = sequence.layout.entries
+  spec distance = entries[other].extent.first - entries[field].extent.first
+
+  claim sequence.are_linked(field, other)
+  claim any a, _ in entries {
+    any b, _ in entries {
+      a != b and sequence.encloses(a, field) and sequence.layout.is_copy(a, b, distance)
+    }
+  }
+
+  counterpart_is_copy(sequence.layout, field, other)
+  prove entries[field].extent.nests_with(entries[other].extent)
+  shared_run(sequence.layout, entries[field].extent.first - 1, entries[other].extent.first - 1)
 }
 
 // Whether each piece has the items that it had, and each field has the same pieces and lock.

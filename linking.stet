@@ -4,8 +4,11 @@ part of mirrors
 
 // Lists the other fields that are linked to this one, from left to right.
 pub fn Sequence.mirrors(self, field: Field) -> List<Field> fails Refusal {
+  claim succeeds == @has(field)
   claim if succeeds {
-    every other in result { @are_linked(field, other) }
+    every other: Field {
+      result.has(other) == (other != field and @are_linked(field, other))
+    }
   }
 
   group = @entry(field).group
@@ -24,6 +27,15 @@ pub fn Sequence.link(edit self, source: Field, target: Field) -> List<Replacemen
     fails Refusal {
   claim if succeeds { replayed((old self).all_items(), result) == @all_items() }
   claim if succeeds { @are_linked(source, target) and @keeps(source, old self) }
+  claim if succeeds {
+    result == [] or (old self).overwrites(target, (old self).items_in(source), result)
+  }
+
+  claim if fails :locked(field) {
+    (old self).has(target)
+      and (old self).is_lock_on(field, (old self).start_of(target), (old self).end_of(target))
+  }
+
   claim if (old self).encloses(source, target) or (old self).encloses(target, source) {
     fails :contains_itself
   }
@@ -82,6 +94,16 @@ fn Sequence.overwrite(edit self, source: Field, target: Field) -> List<Replaceme
   claim if succeeds { replayed((old self).all_items(), result) == @all_items() }
   claim if succeeds { @are_linked(source, target) and @keeps(source, old self) }
   claim @keeps_locked_fields(old self) and @keeps_links(old self)
+  claim if succeeds {
+    result == [] or (old self).overwrites(target, (old self).items_in(source), result)
+  }
+
+  claim if fails :locked(field) {
+    (old self).has(target)
+      and (old self).is_lock_on(field, (old self).start_of(target), (old self).end_of(target))
+  }
+
+  claim if (old self).items_in(source) == (old self).items_in(target) { succeeds and result == [] }
   claim if (old self).items_in(source) == (old self).items_in(target) {
     @keeps_everything(old self)
   }
@@ -90,6 +112,8 @@ fn Sequence.overwrite(edit self, source: Field, target: Field) -> List<Replaceme
   run = @layout.pieces[piece]
   contents = @contents(source)
   var replacements = List<Replacement<T>>()
+  proof runs_are_shared_by_mirrors(@layout, piece)
+  prove @has_in_piece(piece, @start_of(target), @end_of(target))
   if @runs[run] != contents {
     if @locks()[run] is some(field) { fail :locked(field) }
     replacements = @rewrite(piece, Span { start: 0, end: @runs[run].size }, contents)
@@ -127,7 +151,7 @@ fn Sequence.adopt_runs(edit self, source: Field, target: Field) {
 fn Sequence.link_counterparts(edit self, source: Field, target: Field) fails Refusal {
   claim if fails { identical(self, old self) }
   claim if succeeds { @keeps_everything(old self) and @are_linked(source, target) }
-  claim @keeps_links(old self)
+  claim @keeps_links(old self) and not fails :locked(_)
 
   from = @entry(source).extent
   to = @entry(target).extent

@@ -11,6 +11,7 @@ part of mirrors
 pub fn Sequence.mark(edit self, start: Int, end: Int, place: Place = :anywhere) -> Field
     fails Refusal {
   claim @keeps_everything(old self)
+  claim every field, _ in old @layout.entries { @keeps_span(field, old self) }
   claim if succeeds {
     not (old self).has(result)
       and @has(result)

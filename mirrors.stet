@@ -7,9 +7,10 @@ part marking, editing, linking, locking, laws
 
 import ./layout {
   Entry, Extent, Layout, are_nested, cut_keeps_form, renaming_keeps_form, first_run_stays_inside,
-  join_keeps_form, owner, runs_are_shared_by_mirrors, joined_runs_go_together, are_groups_split,
-  counterparts_are_linked, removal_keeps_form, split_unlinks, merges_only, mirrors_stay_mirrors,
-  only_future_mirrors_share, paired_runs_can_merge, pairing_restores_form, pairs_are_merged,
+  join_keeps_form, inner_copy, mirrored_piece, counterpart_is_copy, shared_run, owner,
+  runs_are_shared_by_mirrors, joined_runs_go_together, are_groups_split, counterparts_are_linked,
+  removal_keeps_form, split_unlinks, merges_only, mirrors_stay_mirrors, only_future_mirrors_share,
+  paired_runs_can_merge, pairing_restores_form, pairs_are_merged,
 }
 import ./runs {
   Run, is_within_a_piece, items_of, offsets_of, spelled_alike, spelled_substituted, spelled,
@@ -105,6 +106,17 @@ pub fn Sequence.contents(self, field: Field) -> List<T> fails Refusal {
 
 // Lists all the fields from left to right, with each one ahead of those that it encloses.
 pub fn Sequence.fields(self) -> List<FieldInfo> {
+  claim every field, _ in @layout.entries {
+    any info in result { info.field == field }
+  }
+
+  claim every info in result {
+    @has(info.field)
+      and info.span.start == @start_of(info.field)
+      and info.span.end == @end_of(info.field)
+      and info.is_locked == @is_locked(info.field)
+  }
+
   offsets = @offsets()
   depths = @layout.depths()
   @layout.fields_where(_ => true).map(field => {
