@@ -1,5 +1,5 @@
-import ../mirrors { Change, Replacement }
-import ./helpers { draw, parse, plain }
+import ../mirrors { Change, Refusal, Replacement }
+import ./helpers { draw, nth, parse, plain }
 
 test "an edit returns its replacement and the cursor" {
   var sequence = plain("a cat sat")
@@ -53,4 +53,17 @@ test "an edit that's backward or out of range changes nothing" {
   (start, end) = each((-1, 1), (2, 1), (3, 4), (4, 4), (Int.min_value(), Int.max_value()))
   expect sequence.replace(start, end, ['X']) fails :out_of_range
   expect draw(sequence) == "a[b]c"
+}
+
+test "each refusal says what was wrong" {
+  (refusal, words) = each(
+    (Refusal.out_of_range, "isn't within"),
+    (Refusal.unknown_field, "no such field"),
+    (Refusal.straddles_edge, "straddles"),
+    (Refusal.locked(nth(parse("[]"), 0)), "locked"),
+    (Refusal.contains_itself, "a copy of itself"),
+    (Refusal.inner_fields_differ, "inner fields"),
+  )
+
+  expect "{refusal}".contains(words)
 }

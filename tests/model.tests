@@ -152,6 +152,11 @@ fn Model.contains_copy(self, outer: Int, inner: Int) -> Bool {
   @group(outer).any(mirror => @group(inner).any(it => fields_in(@inside(mirror)).has(it)))
 }
 
+pub fn Model.holds_two_mirrors(self, field: Int) -> Bool {
+  groups = fields_in(@inside(field)).map(inner => @groups[inner])
+  Set.of(groups).size < groups.size
+}
+
 pub fn Model.link(edit self, source: Int, target: Int) {
   if @groups[source] == @groups[target] { return }
   if @contains_copy(source, target) or @contains_copy(target, source) {

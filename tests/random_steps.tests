@@ -72,10 +72,7 @@ fn Pair.take_step(edit self, step: Step, edit rng: random.Rng) {
       (span, _, _) = @random_span(edit rng, 2)
       @check_edit(span, [], :anywhere, (edit it) => it.delete(span.start, span.end))
     }
-    :fill => {
-      items = random_items(edit rng, 3)
-      @check_edit(@span_of(field), items, :inside(field), (edit it) => it.fill(handle, items))
-    }
+    :fill => @fill(field, random_items(edit rng, 3))
     :mark => @mark(edit rng)
     :link => @link(field, fields[rng.below(fields.size)])
     :unlink => {
@@ -121,6 +118,17 @@ fn Pair.check_edit(
   expect change.replacements
     == edited.starts.map(at => Replacement { start: at, end: at + end - start, items })
   expect replayed(before, change.replacements) == @model.items()
+}
+
+fn Pair.fill(edit self, field: Int, items: [Int]) {
+  handle = @handles[field]
+  span = @span_of(field)
+  repeats_items = span.start == span.end and @model.holds_two_mirrors(field)
+  @check_edit(span, items, :inside(field), (edit it) => {
+    change = it.fill(handle, items)
+    if not repeats_items { expect it.contents(handle) == items }
+    change
+  })
 }
 
 fn Pair.mark(edit self, edit rng: random.Rng) {
