@@ -45,21 +45,33 @@ demo/main.stet is a longer example, with nested fields. The items can be of any 
 Most calls look at every field once or twice, but only at the items that they change or move. With a million items and 10,000 fields, a keystroke, a mark or a link takes about 0.1 ms.
 
 ## What's proved
-The proofs are checked for sequences of `Int`, and most of them for `Char` too.
+These hold for any sequence that the package's calls can build.
 - Linked fields hold equal contents, which are the items in their spans. Only `unlink` and `unmark` can break a link.
+- Fields nest, and never overlap in part. Each mirror has a linked copy of each inner field, and no field encloses one that it's linked to.
 - A refused call changes nothing.
-- A locked field keeps its lock and its contents until it's unlocked. For `unmark`, that's only tested.
-- The replacements from `replace` or `link`, applied in order, turn the old items into the new ones.
-- Each replacement from `replace` removes as many items as the edit, and puts in the same ones. One is the edit itself, and none straddles a field's edge. The cursor is just past the new items of that one.
-- `mark` makes a field with the span that you gave, and `link` links the two fields and leaves the source's contents alone. `mark` and `unlink` change no items.
-- No field encloses one that it's linked to.
+- A locked field keeps its lock and its contents until that field is unlocked. `lock` and `unlock` work on any field that exists, and change nothing but that one lock.
+- For `replace`, `insert`, `delete` and `fill`:
+  - The replacements, applied in order, turn the old items into the new ones. No field, link or lock is added or removed.
+  - There's one replacement for the edit, one for each place that mirrors it, and no others. Each removes as many items as the edit and puts in the same ones, and none straddles a field's edge.
+  - The cursor is just past the new items of the edit itself. With `fill`, or a place that's `:inside(field)`, those are in that field.
+- `link` links the two fields and leaves the source's contents alone. Its replacements turn the old items into the new ones. If there are any, there's one for the target and one for each of its mirrors, and each puts in the source's contents.
+- `mark` makes a field with the span that you gave. It changes no items, and no other field's span or lock.
+- `unlink` works on any field that exists. It separates the field and its counterparts from the rest of their group, and changes nothing else. A field's counterparts are its copies in the mirrors of the fields that enclose it.
+- `unmark` removes exactly the field and its counterparts, and is refused only if the field is unknown or one of them is locked. The items stay, and so do the other fields' spans, contents, locks and links.
+- A `locked` refusal names a field that's locked, and that the edit or link would have reached, or that `unmark` would have removed.
+- `fields` and `mirrors` list the right fields and leave none out, and `fields` gives their spans and locks.
+
+The proofs stop at three places. They're checked for sequences of `Int`, and most of them for `Char` too. They're about calls that return or are refused, so they don't rule out a panic. And they don't say that an edit, a mark or a link is accepted when it should be.
 
 ## What's only tested
-Random steps are compared with a plain model that shares no code with the package. With the example tests, that covers:
-- that a call is refused only when it should be, and for the right reason
-- that an edit reaches nothing but its mirrors, and which field gets an insertion at an edge
-- that fields nest properly, and that each mirror has a copy of each inner field
-- what `unlink` and `unmark` separate, and that `unmark` changes no items
-- `fields`, that `mirrors` leaves none out, and that `insert`, `delete` and `fill` pass the right span to `replace`
+Random steps, which use every call, are compared with a plain model that shares no code with the package. With the example tests, that covers:
+- that an edit, a mark or a link is refused only when it should be, and for the right reason, and that no call panics
+- which field gets an insertion or an empty field at an edge, and what `:before` and `:after` choose
+- that `fill` leaves a field with just the items that you gave (NOTES.md has the one exception)
+- that `mark` and `link` add no fields, links or locks beyond those that they should
+- the order of `fields` and `mirrors`, that neither repeats a field, and each field's depth
 
-Indexes are checked at run time.
+test/importer.sh adds the package to a new project. There it compares handles and refusals, uses handles as keys, and runs the example above.
+
+## What's checked at run time
+Indexes and arithmetic are, and so is that `mark` finds somewhere to put an empty field. None of the rules above depends on a check of a call's own answer.
