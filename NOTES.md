@@ -14,6 +14,8 @@
 5. The replacements that I'm given turn my copy of the old sequence into the new one.
 6. After an edit, my cursor is just past what I typed, in the place where I typed it.
 7. No field ever contains a copy of itself.
+8. An edit reaches each of its mirrors once, and nothing else.
+9. Unlocking, unlinking or unmarking a field changes no items, and no lock but the one that I asked to remove.
 
 ## Other rules
 - An edit always returns a replacement for each place that it reaches, even if the items there end up the same. A link returns none if the contents were equal.

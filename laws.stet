@@ -279,14 +279,6 @@ pub proof fn fields_nest(sequence: Sequence<Int>, a: Field, b: Field) {
     or b_end <= a_start
     or (a_start <= b_start and b_end <= a_end)
     or (b_start <= a_start and a_end <= b_end)
-
-  prove every j in 0..=sequence.layout.pieces.size {
-    every i in 0..=j { sequence.offset_of(i) <= sequence.offset_of(j) }
-  } by {
-    spelled_slice(sequence.runs, sequence.layout.pieces, i, j)
-  }
-
-  prove a == b or sequence.layout.entries[a].extent.nests_with(sequence.layout.entries[b].extent)
 }
 
 // Each field that's inside another has a counterpart in each of that one's mirrors, and is linked
@@ -306,7 +298,6 @@ pub proof fn mirrors_have_the_same_fields(
   }
 
   inner_copy(sequence.layout, a, b, inner)
-  mirrored_piece(sequence.layout, a, b, sequence.layout.entries[inner].extent.first - 1)
 }
 
 // A field has no other counterparts: each is a copy of it, in a mirror of a field that encloses it.
@@ -324,7 +315,6 @@ pub proof fn counterparts_are_in_mirrors(sequence: Sequence<Int>, field: Field, 
   }
 
   counterpart_is_copy(sequence.layout, field, other)
-  prove entries[field].extent.nests_with(entries[other].extent)
   shared_run(sequence.layout, entries[field].extent.first - 1, entries[other].extent.first - 1)
 }
 
@@ -346,9 +336,7 @@ proof fn same_pieces_keep_everything<T: Owned + Copy + Equal>(
   require now.has_same_pieces(earlier)
 
   claim now.keeps_everything(earlier)
-  claim every i in 0..=earlier.layout.pieces.size { now.offset_of(i) == earlier.offset_of(i) } by {
-    spelled_alike(earlier.runs, earlier.layout.pieces[..i], now.runs, now.layout.pieces[..i])
-  }
+  claim every i in 0..=earlier.layout.pieces.size { now.offset_of(i) == earlier.offset_of(i) }
 
   spelled_alike(earlier.runs, earlier.layout.pieces, now.runs, now.layout.pieces)
   prove every field, entry in earlier.layout.entries { now.keeps(field, earlier) } by {
@@ -398,15 +386,11 @@ proof fn reached_starts_are_mirrors<T: Owned + Copy + Equal>(
       other = sequence.layout.entries[b].extent
       prove pieces[one.first..one.end] == pieces[other.first..other.end]
       prove pieces[one.first..edited] == pieces[other.first..from]
-      spelled_slice(sequence.runs, pieces, one.first, edited)
       spelled_slice(sequence.runs, pieces, other.first, from)
       spelled_slice(sequence.runs, pieces, edited + 1, one.end)
       prove sequence.are_linked(a, b)
         and sequence.start_of(a) <= start
         and end <= sequence.end_of(a)
-      prove sequence.offset_of(from) - sequence.start_of(b)
-        == sequence.offset_of(edited) - sequence.start_of(a)
-      prove sequence.is_mirror_of(sequence.offset_of(from) + distance, start, end)
     }
   }
 }

@@ -7,6 +7,7 @@
 //
 // Linked fields show the same runs, and that's all that keeps their contents equal. They also have
 // the same inner fields, so every piece that shows a run is directly inside a field of one group.
+// shape.stet states that for the proofs.
 
 part shape
 part proofs/mirrors
@@ -145,10 +146,6 @@ pub fn Layout.depths(self) -> List<Int> {
     depths[entry.extent.end] -= 1
   }
 
-  prove every i, step in depths { step == depth_of(@entries, i) - depth_of(@entries, i - 1) } by {
-    depth_steps(self, i)
-  }
-
   for piece in 1..depths.size {
     invariant every i, depth in depths {
       depth == depth_of(@entries, i) - if i < piece { 0 } else { depth_of(@entries, i - 1) }
@@ -268,7 +265,6 @@ pub fn Layout.adopt(edit self, source: Field, target: Field) {
 
   run = @pieces[@entries[target].extent.first]
   parts = copy @pieces_of(@entries[source].extent)
-  prove @pieces_of(@entries[target].extent) == [run]
   moved = @substitute(run, parts)
   spec adopting = self
   proof substituted_nowhere(parts, run, parts)
@@ -468,11 +464,7 @@ fn Layout.covered_by(self, fields: [Field]) -> List<Bool> {
   }
 
   var is_covered = List.filled(@pieces.size, false)
-  for done, each in fields {
-    invariant every piece, is_in in is_covered {
-      is_in == any field in fields[..done] { @entries[field].extent.has(piece) }
-    }
-
+  for each in fields {
     Extent { first, end } = @entries[each].extent
     is_covered[first..end].fill(true)
   }

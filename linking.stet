@@ -76,7 +76,6 @@ pub fn Sequence.unlink(edit self, field: Field) fails Refusal {
   copies = @layout.split_group(field, @runs.size).map(run => @runs[run])
   @runs.append(copies)
   proof split_unlinks(@layout, old @layout, field)
-  proof unfold are_groups_split(@layout.entries, old @layout, field)
   proof same_pieces_keep_everything(self, old self)
 }
 
@@ -168,6 +167,8 @@ fn Sequence.link_counterparts(edit self, source: Field, target: Field) fails Ref
     invariant identical(@layout.entries, old @layout.entries)
     invariant show_same_items(@runs, @layout.pieces, old @runs, old @layout.pieces)
     invariant every i in from.first..piece { @layout.pieces[i] == @layout.pieces[i + distance] }
+
+    // Runs are shared before their fields are linked, and `merge_pairs` then catches up.
     invariant only_future_mirrors_share(@layout.pieces, old @layout.entries, pairs)
 
     spec before = @layout.pieces
@@ -212,7 +213,6 @@ fn Sequence.discard(edit self, run: Run) {
   claim @keeps_everything(old self) and @has_same_fields(old self)
 
   free_run(edit @runs, edit @layout, run)
-  proof renaming_keeps_form(@layout, old @layout)
   proof same_pieces_keep_everything(self, old self)
 }
 

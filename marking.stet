@@ -82,7 +82,6 @@ pub fn Sequence.unmark(edit self, field: Field) fails Refusal {
   spec joined = self
   proof keeps_the_rest_of(joined, removed, old self)
   @join(moved[first])
-  proof keeps_the_rest_of(self, joined, old self)
 }
 
 // Returns the last of the least nested pieces that touch a position.
@@ -155,11 +154,7 @@ fn Sequence.cut(edit self, piece: Size, at: Int) -> List<Size> {
   @runs[run].shrink_to_fit()
   @runs.push(rest)
   moved = @layout.substitute(run, [run, @runs.size - 1])
-  proof {
-    unfold @layout.is_substitution(old @layout, run, [run, @runs.size - 1], moved)
-    cut_keeps_form(@layout, old @layout, run, @runs.size - 1, moved)
-  }
-
+  proof cut_keeps_form(@layout, old @layout, run, @runs.size - 1, moved)
   proof spelled_substituted(old @runs, @runs, old @layout.pieces, run, [run, @runs.size - 1])
   prove every field, entry in old @layout.entries { @keeps(field, old self) } by {
     spelled_substituted(old @runs, @runs, (old @layout).pieces_of(entry.extent), run, [

@@ -6,16 +6,16 @@ pub module
 part marking, editing, linking, locking, laws
 
 import ./layout {
-  Entry, Extent, Layout, are_nested, cut_keeps_form, renaming_keeps_form, first_run_stays_inside,
-  join_keeps_form, inner_copy, mirrored_piece, counterpart_is_copy, shared_run, owner,
-  runs_are_shared_by_mirrors, joined_runs_go_together, are_groups_split, counterparts_are_linked,
-  removal_keeps_form, split_unlinks, merges_only, mirrors_stay_mirrors, only_future_mirrors_share,
-  paired_runs_can_merge, pairing_restores_form, pairs_are_merged,
+  Entry, Extent, Layout, are_nested, counterpart_is_copy, counterparts_are_linked, cut_keeps_form,
+  first_run_stays_inside, inner_copy, join_keeps_form, joined_runs_go_together, merges_only,
+  mirrors_stay_mirrors, only_future_mirrors_share, owner, paired_runs_can_merge,
+  pairing_restores_form, pairs_are_merged, removal_keeps_form, renaming_keeps_form,
+  runs_are_shared_by_mirrors, shared_run, split_unlinks,
 }
 import ./runs {
-  Run, is_within_a_piece, items_of, offsets_of, spelled_alike, spelled_substituted, spelled,
-  spelled_slice, typed_in_piece, spelled_joined, substituted_slice, are_paired, substituted_runs,
-  show_same_items,
+  Run, is_within_a_piece, items_of, offsets_of, show_same_items, spelled, spelled_alike,
+  spelled_joined, spelled_slice, spelled_substituted, substituted_runs, substituted_slice,
+  typed_in_piece,
 }
 
 // Refers to one field. Nothing ties it to its sequence, so use it only with the one that it came

@@ -105,12 +105,8 @@ proof fn copies_keep_form(now: Layout, was: Layout, extent: Extent, group: Group
       added = now.entries[x].extent
       first = added.first + j - i
       prove was.entries[a].extent.encloses(added)
-      prove was.entries[a].extent.nests_with(was.entries[b].extent)
       mirrored_piece(was, a, b, added.first)
       if first != extent.first { room_for_copy(was, extent, first) }
-      prove any field, entry in now.entries {
-        not was.entries.has(field) and entry.extent.first == first
-      }
     }
   }
 
@@ -119,9 +115,7 @@ proof fn copies_keep_form(now: Layout, was: Layout, extent: Extent, group: Group
       if i != j and now.pieces[i] == now.pieces[j] { are_in_mirrors(now.entries, i, j) }
     }
   } by {
-    prove are_in_mirrors(was.entries, i, j)
     same_owner(now, was, i)
-    same_owner(now, was, j)
   }
 }
 

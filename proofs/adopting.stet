@@ -120,9 +120,6 @@ proof fn next_copy_is_new(
     was.entries.has(field)
       or entry.extent.first != inners[j].extent.first + outers[i].extent.first - from.first
   }
-
-  prove every m in 0..i { outers[m].extent.nests_with(outers[i].extent) }
-  prove every n in 0..j { inners[n].extent.nests_with(inners[j].extent) }
 }
 
 spec fn Layout.is_directly_in_group(self, piece: Int, group: Group) -> Bool {
@@ -218,8 +215,6 @@ proof fn targets_are_apart(layout: Layout, source: Field, target: Field) {
             or other.extent.end < one.extent.first
         }
     }
-  } by {
-    mirrored_piece(layout, a, target, one.extent.first)
   }
 }
 

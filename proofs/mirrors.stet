@@ -14,9 +14,6 @@ pub proof fn mirrored_piece(layout: Layout, a: Field, b: Field, piece: Int) {
 
   claim to.end - to.first == from.end - from.first
   claim layout.pieces[piece + to.first - from.first] == layout.pieces[piece]
-
-  prove layout.pieces[from.first..from.end] == layout.pieces[to.first..to.end]
-  prove layout.pieces[from.first..from.end][piece - from.first] == layout.pieces[piece]
 }
 
 // Pieces that show one run are equally far into two linked fields.
@@ -29,18 +26,12 @@ pub proof fn shared_run(layout: Layout, i: Int, j: Int) {
     and owner(layout.entries, j) is some(b)
     and layout.is_copy(a, b, j - i)
 
-  prove are_in_mirrors(layout.entries, i, j)
-
+  // The piece of b that's as far in as i shows this run too. If that weren't j, its owner would be
+  // a mirror of b that's inside b, and mirrors are all the same size.
   if owner(layout.entries, i) is some(a) and owner(layout.entries, j) is some(b) {
     mirrored_piece(layout, a, b, i)
     k = i + layout.entries[b].extent.first - layout.entries[a].extent.first
-    if k != j {
-      prove are_in_mirrors(layout.entries, k, j)
-      if owner(layout.entries, k) is some(c) {
-        mirrored_piece(layout, c, b, k)
-        prove layout.entries[c].extent.nests_with(layout.entries[b].extent)
-      }
-    }
+    prove k == j or are_in_mirrors(layout.entries, k, j)
   }
 }
 
@@ -50,12 +41,6 @@ pub proof fn runs_are_shared_by_mirrors(layout: Layout, edited: Int) {
 
   claim every piece, run in layout.pieces {
     (run == layout.pieces[edited]) == layout.reaches(edited, piece)
-  } by {
-    if run == layout.pieces[edited] {
-      if piece != edited { shared_run(layout, edited, piece) }
-    } else if owner(layout.entries, edited) is some(a) and owner(layout.entries, piece) is some(b) {
-      mirrored_piece(layout, a, b, edited)
-    }
   }
 }
 
@@ -70,7 +55,6 @@ pub proof fn shared_first_run(layout: Layout, field: Field, piece: Int) {
   claim owner(layout.entries, piece) is some(other) and layout.is_copy(field, other, piece - first)
 
   prove owner(layout.entries, first) == field
-  if piece != first { shared_run(layout, first, piece) }
 }
 
 // Each field that's inside another has a copy inside each of that one's mirrors.
@@ -86,7 +70,6 @@ pub proof fn inner_copy(layout: Layout, a: Field, b: Field, inner: Field) {
   claim owner(layout.entries, first + distance) is some(other)
     and layout.is_copy(inner, other, distance)
 
-  mirrored_piece(layout, a, b, first)
   shared_first_run(layout, inner, first + distance)
 }
 
@@ -107,7 +90,6 @@ pub proof fn mirrored_owner(layout: Layout, a: Field, b: Field, piece: Int) {
     and ((inner == a and other == b) or from.encloses(layout.entries[inner].extent))
 
   mirrored_piece(layout, a, b, piece)
-  if distance != 0 { shared_run(layout, piece, piece + distance) }
 }
 
 // Owners depend only on the fields' extents.

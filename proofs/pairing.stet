@@ -92,16 +92,6 @@ pub proof fn mirrors_stay_mirrors(layout: Layout, pairs: [(Field, Field)]) {
   require layout.is_well_formed()
 
   claim only_future_mirrors_share(layout.pieces, layout.entries, pairs)
-
-  prove every i in 0..layout.pieces.size {
-    every j in 0..layout.pieces.size {
-      if i != j and layout.pieces[i] == layout.pieces[j] {
-        will_mirror(layout.entries, pairs, i, j)
-      }
-    }
-  } by {
-    shared_run(layout, i, j)
-  }
 }
 
 pub proof fn paired_runs_can_merge(
@@ -136,16 +126,6 @@ pub proof fn paired_runs_can_merge(
   }
 
   prove will_mirror(entries, pairs, piece, paired)
-  unfold only_future_mirrors_share(was, entries, pairs)
-  prove every i, run in was {
-    if run == was[piece] or run == was[paired] { will_mirror(entries, pairs, i, piece) }
-  }
-
-  prove every i in 0..now.size {
-    every j in 0..now.size {
-      if i != j and now[i] == now[j] { will_mirror(entries, pairs, i, j) }
-    }
-  }
 }
 
 pub proof fn pairing_restores_form(now: Layout, was: Layout, pairs: [(Field, Field)]) {
@@ -155,5 +135,4 @@ pub proof fn pairing_restores_form(now: Layout, was: Layout, pairs: [(Field, Fie
   claim now.is_well_formed()
 
   same_extents_same_owners(now, was)
-  unfold only_future_mirrors_share(was.pieces, was.entries, pairs)
 }

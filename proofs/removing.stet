@@ -11,16 +11,10 @@ pub proof fn split_unlinks(now: Layout, was: Layout, field: Field) {
   claim now.is_unlinked(field)
 
   unfold are_groups_split(now.entries, was, field)
-  unfold are_runs_split(now.pieces, was, field)
   counterparts_are_linked(was, field)
   prove every other, entry in was.entries {
     if was.are_counterparts(field, other) {
       not was.is_in_counterpart(field, entry.extent.first - 1)
-    }
-  } by {
-    if owner(was.entries, entry.extent.first - 1) is some(outer) {
-      prove was.entries[outer].extent.encloses(entry.extent)
-      mirrored_piece(was, other, outer, entry.extent.first)
     }
   }
 
@@ -41,22 +35,6 @@ proof fn owner_after_removal(now: Layout, was: Layout, field: Field, piece: Int)
         owner(was.entries, was.entries[inner].extent.first - 1)
       }
   }
-
-  if owner(was.entries, piece) is some(inner) and not now.entries.has(inner) {
-    extent = was.entries[inner].extent
-    prove every other, entry in was.entries {
-      other == inner
-        or (entry.extent.first <= piece < entry.extent.end) == entry.extent.has(extent.first - 1)
-    } by {
-      prove entry.extent.nests_with(extent)
-    }
-
-    if owner(was.entries, extent.first - 1) is some(outer) {
-      prove was.entries[outer].extent.encloses(extent)
-      if not now.entries.has(outer) { mirrored_piece(was, inner, outer, piece) }
-      prove now.entries.has(outer)
-    }
-  }
 }
 
 pub proof fn removal_keeps_form(now: Layout, was: Layout, field: Field) {
@@ -71,18 +49,8 @@ pub proof fn removal_keeps_form(now: Layout, was: Layout, field: Field) {
       if i != j and now.pieces[i] == now.pieces[j] { are_in_mirrors(now.entries, i, j) }
     }
   } by {
-    shared_run(was, i, j)
     owner_after_removal(now, was, field, i)
     owner_after_removal(now, was, field, j)
-    if owner(was.entries, i) is some(a)
-        and owner(was.entries, j) is some(b)
-        and not now.entries.has(a) {
-      prove are_in_mirrors(
-        was.entries,
-        was.entries[a].extent.first - 1,
-        was.entries[b].extent.first - 1,
-      )
-    }
   }
 }
 
@@ -107,22 +75,11 @@ pub proof fn joined_runs_go_together(layout: Layout, piece: Int) {
   prove every i, run in layout.pieces {
     run != right or (layout.can_join(i) and layout.pieces[i - 1] == left)
   } by {
-    if i != piece {
-      shared_run(layout, piece, i)
-      joined_pieces_have_one_owner(layout, i)
-      if owner(layout.entries, piece) is some(a) and owner(layout.entries, i) is some(b) {
-        mirrored_owner(layout, a, b, piece - 1)
-      }
-    }
+    if i != piece { shared_run(layout, piece, i) }
   }
 
   prove every i, run in layout.pieces { run != left or layout.pieces.get(i + 1) == right } by {
-    if i != piece - 1 {
-      shared_run(layout, piece - 1, i)
-      if owner(layout.entries, piece) is some(a) and owner(layout.entries, i) is some(b) {
-        mirrored_piece(layout, a, b, piece)
-      }
-    }
+    if i != piece - 1 { shared_run(layout, piece - 1, i) }
   }
 }
 
@@ -148,15 +105,10 @@ pub proof fn join_keeps_form(now: Layout, was: Layout, piece: Int, moved: [Size]
   } by {
     i = origin(moved, k)
     j = origin(moved, l)
-    prove i != j and was.pieces[i] == was.pieces[j]
     prove are_in_mirrors(was.entries, i, j)
   }
 
   prove moved[0] < moved[1]
-  prove every _, entry in was.entries {
-    moved[entry.extent.first] < moved[entry.extent.first + 1]
-      and moved[entry.extent.end] < moved[entry.extent.end + 1]
-  }
 
   prove every i, shown in was.pieces {
     every field, entry in now.entries {
@@ -167,8 +119,6 @@ pub proof fn join_keeps_form(now: Layout, was: Layout, piece: Int, moved: [Size]
   } by {
     extent = was.entries[field].extent
     prove extent.first != i and extent.end != i and moved[i] < moved[i + 1]
-    prove moved[extent.first + 1] <= moved[i] or moved[i + 1] <= moved[extent.first]
-    prove moved[extent.end + 1] <= moved[i] or moved[i + 1] <= moved[extent.end]
   }
 }
 
@@ -179,8 +129,4 @@ pub proof fn first_run_stays_inside(layout: Layout, field: Field) {
   spec extent = layout.entries[field].extent
 
   claim layout.pieces[extent.first] != layout.pieces[extent.end]
-
-  if layout.pieces[extent.first] == layout.pieces[extent.end] {
-    shared_first_run(layout, field, extent.end)
-  }
 }

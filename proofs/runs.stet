@@ -65,8 +65,6 @@ pub proof fn typed_in_piece<T: Exact>(
 
   claim start + items.size <= spelled(runs, pieces).size
   claim identical(spelled(runs, pieces)[start..start + items.size], items)
-
-  spelled_slice(runs, pieces, piece, piece + 1)
 }
 
 pub proof fn substituted_pieces(pieces: [Run], run: Run, parts: [Run], moved: [Size]) {
@@ -76,19 +74,6 @@ pub proof fn substituted_pieces(pieces: [Run], run: Run, parts: [Run], moved: [S
   spec after = substituted(pieces, run, parts)
 
   claim are_moved(pieces, after, run, parts, moved)
-
-  prove every j in 0..moved.size {
-    every i in 0..=j { moved[i] <= moved[j] }
-  } by {
-    substituted_slice(pieces, run, parts, i, j)
-  }
-
-  prove every i, shown in pieces {
-    moved[i] <= moved[i + 1] <= after.size
-      and after[moved[i]..moved[i + 1]] == if shown == run { parts } else { [shown] }
-  } by {
-    substituted_slice(pieces, run, parts, i, i + 1)
-  }
 }
 
 pub proof fn substituted_nowhere(pieces: [Run], run: Run, parts: [Run]) {
@@ -131,14 +116,10 @@ pub proof fn spelled_joined<T: Exact>(
   if first < end {
     if pieces[end - 1] == right {
       spelled_joined(was, now, pieces, left, right, first, end - 2)
-      prove pieces[first..end] == pieces[first..end - 2] + [left, right]
       prove substituted(pieces[first..end], right, [])
         == substituted(pieces[first..end - 2], right, []) + [left]
     } else {
       spelled_joined(was, now, pieces, left, right, first, end - 1)
-      prove pieces[first..end] == pieces[first..end - 1] + [pieces[end - 1]]
-      prove substituted(pieces[first..end], right, [])
-        == substituted(pieces[first..end - 1], right, []) + [pieces[end - 1]]
     }
   }
 }

@@ -6,14 +6,6 @@ spec fn depth_of(entries: Map<Field, Entry>, piece: Int) -> Int {
   entries.values().count(entry => entry.extent.first <= piece < entry.extent.end)
 }
 
-proof fn depth_steps(layout: Layout, piece: Int) {
-  spec entries = layout.entries.values()
-
-  claim depth_of(layout.entries, piece) - depth_of(layout.entries, piece - 1)
-    == entries.count(entry => entry.extent.first == piece)
-      - entries.count(entry => entry.extent.end == piece)
-}
-
 spec fn Layout.is_own_run(self, field: Field, run: Run) -> Bool {
   require @entries.has(field)
 
@@ -31,12 +23,6 @@ proof fn own_depth(layout: Layout, field: Field, piece: Int) {
 
   claim (depth_of(layout.entries, piece) == depth_of(layout.entries, extent.first))
     == (owner(layout.entries, piece) == field)
-
-  prove every entry in layout.entries.values() {
-    if entry.extent.first <= extent.first < entry.extent.end {
-      entry.extent.first <= piece < entry.extent.end
-    }
-  }
 }
 
 // A field's counterparts are linked to it, and come before the same run too.
@@ -50,13 +36,10 @@ pub proof fn counterpart_is_copy(layout: Layout, a: Field, b: Field) {
     and layout.pieces[from.end] == layout.pieces[to.end]
 
   if a != b {
-    prove from.nests_with(to)
     shared_run(layout, from.first - 1, to.first - 1)
     if owner(layout.entries, from.first - 1) is some(x)
         and owner(layout.entries, to.first - 1) is some(y) {
-      prove layout.entries[x].extent.encloses(from)
       inner_copy(layout, x, y, a)
-      mirrored_piece(layout, x, y, from.end)
     }
   }
 }
@@ -131,16 +114,10 @@ proof fn own_pieces(layout: Layout, field: Field, piece: Int) {
     }
   } by {
     counterpart_is_copy(layout, field, other)
-    if i != piece { shared_run(layout, i, piece) }
   }
 
   if owner(layout.entries, piece) is some(other) and layout.are_counterparts(field, other) {
-    counterpart_is_copy(layout, field, other)
     mirrored_owner(layout, other, field, piece)
-    i = piece + extent.first - layout.entries[other].extent.first
-    prove extent.first <= i < extent.end
-      and owner(layout.entries, i) == field
-      and layout.pieces[i] == layout.pieces[piece]
   }
 }
 
@@ -150,8 +127,6 @@ proof fn split_keeps_mirrors(pieces: [Run], entries: Map<Field, Entry>, was: Lay
 
   claim mirrors_agree(pieces, entries)
 
-  unfold are_groups_split(entries, was, field)
-  unfold are_runs_split(pieces, was, field)
   prove every a, one in entries {
     every b, other in entries {
       if one.group == other.group {
@@ -176,7 +151,5 @@ proof fn split_keeps_form(now: Layout, was: Layout, field: Field) {
 
   claim now.is_well_formed()
 
-  unfold are_groups_split(now.entries, was, field)
-  unfold are_runs_split(now.pieces, was, field)
   same_extents_same_owners(now, was)
 }

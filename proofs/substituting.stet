@@ -73,6 +73,5 @@ pub proof fn cut_keeps_form(now: Layout, was: Layout, run: Run, rest: Run, moved
     i = origin(moved, k)
     j = origin(moved, l)
     prove i != j and was.pieces[i] == was.pieces[j]
-    prove are_in_mirrors(was.entries, i, j)
   }
 }
