@@ -49,3 +49,17 @@ sed -n 's|.*Console\.print(.*  // ||p' src/main.stet > expected.txt
 test -s expected.txt
 stet run > printed.txt
 diff expected.txt printed.txt
+
+# A release proves the package's claims again, for the importer's own items.
+cat > src/main.stet <<'STET'
+import you/mirrors { Sequence }
+
+data Note { pitch: Int, beats: F64 }
+
+fn main() {
+  var tune = Sequence.new([Note { pitch: 60, beats: 0.5 }])
+  _ = tune.link(tune.mark(0, 1), tune.mark(1, 1))
+  Console.print("{tune.items()}")
+}
+STET
+stet prove
