@@ -1,0 +1,25 @@
+// A program that imports this package proves its claims again, for its own items. So that those
+// proofs can't be the first to fail, this has them proved for the most awkward kind of item.
+
+import ./mirrors { Sequence }
+
+// A note may not equal itself, since its length may be NaN, and two that differ may be equal.
+pub type Note { beats: F64, lyric: Text }
+
+Note is Equal {
+  fn equals(self, other: Note) -> Bool { @beats == other.beats }
+}
+
+pub fn use_every_call(notes: [Note], start: Int, end: Int) {
+  var tune = Sequence.new(notes)
+  (a, b) = (tune.mark(start, end), tune.mark(end, tune.size()))
+  _ = tune.link(a, b)
+  _ = tune.replace(start, end, tune.items())
+  _ = tune.insert(start, tune.contents(a))
+  _ = tune.delete(start, tune.span(a).end)
+  _ = tune.fill(a, notes)
+  for info in tune.fields() { tune.lock(info.field) }
+  for field in tune.mirrors(a) { tune.unlock(field) }
+  tune.unlink(a)
+  tune.unmark(b)
+}
