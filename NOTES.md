@@ -4,6 +4,7 @@
 - **Does an edit that covers a whole field, and more, straddle it?** We say yes, since it reaches both sides of an edge, and so it's refused. No edit ever removes a field. Unmark the field first.
 - **Where does an insertion at a field's edge go?** Into the most deeply nested field that touches the position, and the earliest if several tie. Places that are locked, directly or through a mirror, are passed over, so typing beside a locked field is allowed. A caller can name another place.
 - **What does linking do to fields whose contents differ?** The target takes the source's contents. That's an edit, so a lock refuses it, and so does a field inside the target.
+- **Are two items the same if they're `==`, but can be told apart?** We say yes, as Stet's own libraries do. So linking `[0.0]` to a locked `[-0.0]` leaves 0.0 in both, and returns no replacement. The alternative is to allow only items that can be keys, which rules out floats.
 - **Should `fill` always leave a field with exactly the items that it's given?** We treat it as an edit of the field's span. So in an empty field it types into the deepest one inside, and if that has a mirror in the same field, the items appear there too: `[[][]]` becomes `[[X][X]]`. In every other case the field ends up with just those items.
 
 ## Rules that must always hold

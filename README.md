@@ -40,6 +40,7 @@ demo/main.stet is a longer example, with nested fields. The items can be of any 
 - **Handles** can be compared with `==`, and be the keys of a `Map` or a `Set`. So you can tell which of your fields `fields()`, `mirrors()` or a `locked` refusal names.
 - **An edit can't cross an edge,** even to cover a whole field. Unmark the field first.
 - **Typing at an edge** goes into the deepest field that's there, and beside a locked one. To choose, give `insert`, `replace` or `mark` a place as its last argument: `:inside(field)`, `:before(field)` or `:after(field)`.
+- **`link` takes items that are `==` to be the same.** If they can still be told apart, as 0.0 and -0.0 can, one takes the other's place with no replacement, even under a lock.
 - **For undo,** keep a copy of the sequence. It's a plain value, and the handles that you have when you copy it work with the copy.
 
 Most calls look at every field once or twice, but only at the items that they change or move. With a million items and 10,000 fields, a keystroke, a mark or a link takes about 0.1 ms.
@@ -61,7 +62,11 @@ These hold for any sequence that the package's calls can build.
 - A `locked` refusal names a field that's locked, and that the edit or link would have reached, or that `unmark` would have removed.
 - `fields` and `mirrors` list the right fields and leave none out, and `fields` gives their spans and locks.
 
-The proofs stop at three places. They're checked for sequences of `Int`, and most of them for `Char` too. They're about calls that return or are refused, so they don't rule out a panic. And they don't say that an edit, a mark or a link is accepted when it should be.
+The proofs stop at these places:
+- They're checked for sequences of `Int`. Those about a call are also checked for items that hold a float and have their own `==`.
+- If two items can be `==` and still differ, as floats and Sets can, it isn't proved that `link` keeps the source's and the locked fields' contents, or that its replacements give the new items.
+- They're about calls that return or are refused, so they don't rule out a panic.
+- They don't say that an edit, a mark or a link is accepted when it should be.
 
 ## What's only tested
 Random steps, which use every call, are compared with a plain model that shares no code with the package. With the example tests, that covers:
@@ -71,7 +76,7 @@ Random steps, which use every call, are compared with a plain model that shares 
 - that `mark` and `link` add no fields, links or locks beyond those that they should
 - the order of `fields` and `mirrors`, that neither repeats a field, and each field's depth
 
-test/importer.sh adds the package to a new project. There it compares handles and refusals, uses handles as keys, and runs the example above.
+test/importer.sh adds the package to a new project. There it compares handles and refusals, uses handles as keys, runs the example above, and proves a program whose items hold floats.
 
 ## What's checked at run time
 Indexes and arithmetic are, and so is that `mark` finds somewhere to put an empty field. None of the rules above depends on a check of a call's own answer.

@@ -126,15 +126,15 @@ fn Sequence.rewrite(edit self, edited: Size, part: Span, items: [T]) -> List<Rep
   spec now =
     was.with_item_at(changed, was[changed][..part.start] + items + was[changed][part.end..])
 
-  claim identical(@layout, old @layout) and @runs == now
+  claim identical(@layout, old @layout) and identical(@runs, now)
   claim every field, entry in @layout.entries {
     if not @layout.pieces_of(entry.extent).has(changed) { @keeps(field, old self) }
   }
 
   claim result.map(it => it.start) == (old self).reached_starts(edited, part.start, 0)
-  claim replayed(spelled(was, pieces), result) == spelled(now, pieces)
+  claim identical(replayed(spelled(was, pieces), result), spelled(now, pieces))
   claim every it in result {
-    it.end - it.start == part.end - part.start and it.items == items
+    it.end - it.start == part.end - part.start and identical(it.items, items)
   }
 
   claim every it in result { is_within_a_piece(was, pieces, it.start, it.end) }
@@ -153,8 +153,10 @@ fn Sequence.rewrite(edit self, edited: Size, part: Span, items: [T]) -> List<Rep
   offsets = @offsets()
   var replacements = List<Replacement<T>>()
   for piece in reverse 0..@layout.pieces.size {
-    invariant replayed(spelled(was, pieces), replacements)
-      == spelled(was, pieces[..piece]) + spelled(now, pieces[piece..])
+    invariant identical(
+      replayed(spelled(was, pieces), replacements),
+      spelled(was, pieces[..piece]) + spelled(now, pieces[piece..]),
+    )
 
     invariant every it in replacements { is_within_a_piece(was, pieces, it.start, it.end) }
     invariant replacements.map(it => it.start)

@@ -56,6 +56,14 @@ pub spec fn Sequence.has_edge_between(self, start: Int, end: Int) -> Bool {
   }
 }
 
+// Whether items that are equal are always the very same. That isn't so of 0.0 and -0.0, or of two
+// Sets in different orders. A link takes such items to be the same, and keeps just one of them.
+pub spec fn has_no_lookalikes<T: Owned + Copy + Equal>() -> Bool {
+  every a: List<T> {
+    every b: List<T> { a != b or identical(a, b) }
+  }
+}
+
 // Whether each field that was locked still is, and has the contents that it had.
 pub spec fn Sequence.keeps_locked_fields(self, earlier: Sequence<T>) -> Bool {
   every field, entry in earlier.layout.entries {
@@ -73,14 +81,14 @@ pub spec fn Sequence.keeps_links(self, earlier: Sequence<T>) -> Bool {
 
 // Whether all the items are as they were, and so are each field's contents and lock.
 pub spec fn Sequence.keeps_everything(self, earlier: Sequence<T>) -> Bool {
-  @all_items() == earlier.all_items()
+  identical(@all_items(), earlier.all_items())
     and every field, _ in earlier.layout.entries { @keeps(field, earlier) }
 }
 
 pub spec fn Sequence.keeps(self, field: Field, earlier: Sequence<T>) -> Bool {
   @has(field)
     and earlier.has(field)
-    and @items_in(field) == earlier.items_in(field)
+    and identical(@items_in(field), earlier.items_in(field))
     and @layout.entries[field].is_locked == earlier.layout.entries[field].is_locked
 }
 
@@ -99,7 +107,7 @@ pub spec fn Sequence.has_same_fields(self, earlier: Sequence<T>) -> Bool {
 
 // Whether the items are as they were, and so is everything about each field that's left.
 pub spec fn Sequence.keeps_the_rest(self, earlier: Sequence<T>) -> Bool {
-  @all_items() == earlier.all_items() and every a, _ in @layout.entries {
+  identical(@all_items(), earlier.all_items()) and every a, _ in @layout.entries {
     @keeps(a, earlier)
       and @keeps_span(a, earlier)
       and every b, _ in @layout.entries { @are_linked(a, b) == earlier.are_linked(a, b) }
@@ -108,10 +116,10 @@ pub spec fn Sequence.keeps_the_rest(self, earlier: Sequence<T>) -> Bool {
 
 // Whether the items, the fields, their links and all their locks but one are as they were.
 pub spec fn Sequence.differs_only_in_lock(self, field: Field, earlier: Sequence<T>) -> Bool {
-  @all_items() == earlier.all_items()
+  identical(@all_items(), earlier.all_items())
     and @has_same_fields(earlier)
     and every a, _ in earlier.layout.entries {
-      @items_in(a) == earlier.items_in(a)
+      identical(@items_in(a), earlier.items_in(a))
         and (a == field or @is_locked(a) == earlier.is_locked(a))
         and every b, _ in earlier.layout.entries { @are_linked(a, b) == earlier.are_linked(a, b) }
     }
@@ -131,8 +139,10 @@ pub spec fn Sequence.follows_edit(
   // No field, link or lock is added or removed.
   identical(@layout, earlier.layout)
     // The replacements are all of the change, and each one is a copy of the edit.
-    and replayed(earlier.all_items(), replacements) == @all_items()
-    and (every it in replacements { it.end - it.start == end - start and it.items == items })
+    and identical(replayed(earlier.all_items(), replacements), @all_items())
+    and (every it in replacements {
+      it.end - it.start == end - start and identical(it.items, items)
+    })
     // They're in the edit's mirrors, and nowhere else. The second line says less than the first,
     // but it's in terms of positions alone.
     and earlier.carries_to_mirrors(start, end, replacements)
@@ -147,7 +157,7 @@ pub spec fn Sequence.follows_edit(
       it.start == start and cursor == start + items.size + growth(replacements[i + 1..])
     })
     and items.size <= cursor <= @all_items().size
-    and @all_items()[cursor - items.size..cursor] == items
+    and identical(@all_items()[cursor - items.size..cursor], items)
 }
 
 spec fn Sequence.has_in_piece(self, piece: Int, start: Int, end: Int) -> Bool {
@@ -210,7 +220,7 @@ pub spec fn Sequence.overwrites(
     and replacements.map(it => it.start)
       == @reached_starts(@layout.entries[field].extent.first, 0, 0)
     and every it in replacements {
-      it.end - it.start == @items_in(field).size and it.items == items
+      it.end - it.start == @items_in(field).size and identical(it.items, items)
     }
 }
 
@@ -231,6 +241,11 @@ pub spec fn replayed<T: Owned + Copy>(items: [T], replacements: [Replacement<T>]
 // The number of items that some replacements add, less those that they remove.
 pub spec fn growth<T: Owned + Copy>(replacements: [Replacement<T>]) -> Int {
   replacements.sum(it => it.items.size - (it.end - it.start))
+}
+
+// All of `link`'s claims apply to these items.
+pub proof fn plain_items_have_no_lookalikes() {
+  claim has_no_lookalikes<Int>() and has_no_lookalikes<Char>() and has_no_lookalikes<Text>()
 }
 
 // A field's contents are the items of the sequence that are in its span.
@@ -321,7 +336,9 @@ pub proof fn counterparts_are_in_mirrors(sequence: Sequence<Int>, field: Field, 
 // Whether each piece has the items that it had, and each field has the same pieces and lock.
 spec fn Sequence.has_same_pieces(self, earlier: Sequence<T>) -> Bool {
   @layout.pieces.size == earlier.layout.pieces.size
-    and (every i, run in earlier.layout.pieces { @runs[@layout.pieces[i]] == earlier.runs[run] })
+    and (every i, run in earlier.layout.pieces {
+      identical(@runs[@layout.pieces[i]], earlier.runs[run])
+    })
     and every field, was in earlier.layout.entries {
       @layout.entries.get(field) is some(entry)
         and entry.extent == was.extent

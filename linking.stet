@@ -25,10 +25,15 @@ pub fn Sequence.mirrors(self, field: Field) -> List<Field> fails Refusal {
 // Returns the replacements in the order that an edit does, and none if the contents were equal.
 pub fn Sequence.link(edit self, source: Field, target: Field) -> List<Replacement<T>>
     fails Refusal {
-  claim if succeeds { replayed((old self).all_items(), result) == @all_items() }
-  claim if succeeds { @are_linked(source, target) and @keeps(source, old self) }
+  claim if succeeds { @are_linked(source, target) }
+  claim if succeeds and has_no_lookalikes<T>() {
+    identical(replayed((old self).all_items(), result), @all_items())
+      and @keeps(source, old self)
+      and @keeps_locked_fields(old self)
+  }
+
   claim if succeeds {
-    result == [] or (old self).overwrites(target, (old self).items_in(source), result)
+    result.is_empty() or (old self).overwrites(target, (old self).items_in(source), result)
   }
 
   claim if fails :locked(field) {
@@ -49,8 +54,12 @@ pub fn Sequence.link(edit self, source: Field, target: Field) -> List<Replacemen
 
   if to.extent.size() == 1 { return @overwrite(source, target) }
   if @contents(source) != @contents(target) { fail :straddles_edge }
-  if from.extent.size() == 1 { return @overwrite(target, source) }
-  @link_counterparts(source, target)
+  if from.extent.size() == 1 {
+    @adopt_runs(target, source)
+  } else {
+    @link_counterparts(source, target)
+  }
+
   []
 }
 
@@ -90,21 +99,20 @@ fn Sequence.overwrite(edit self, source: Field, target: Field) -> List<Replaceme
   )
 
   claim if fails { identical(self, old self) }
-  claim if succeeds { replayed((old self).all_items(), result) == @all_items() }
-  claim if succeeds { @are_linked(source, target) and @keeps(source, old self) }
-  claim @keeps_locked_fields(old self) and @keeps_links(old self)
+  claim @keeps_links(old self) and if succeeds { @are_linked(source, target) }
+  claim if succeeds and has_no_lookalikes<T>() {
+    identical(replayed((old self).all_items(), result), @all_items())
+      and @keeps(source, old self)
+      and @keeps_locked_fields(old self)
+  }
+
   claim if succeeds {
-    result == [] or (old self).overwrites(target, (old self).items_in(source), result)
+    result.is_empty() or (old self).overwrites(target, (old self).items_in(source), result)
   }
 
   claim if fails :locked(field) {
     (old self).has(target)
       and (old self).is_lock_on(field, (old self).start_of(target), (old self).end_of(target))
-  }
-
-  claim if (old self).items_in(source) == (old self).items_in(target) { succeeds and result == [] }
-  claim if (old self).items_in(source) == (old self).items_in(target) {
-    @keeps_everything(old self)
   }
 
   piece = @entry(target).extent.first
@@ -125,21 +133,26 @@ fn Sequence.overwrite(edit self, source: Field, target: Field) -> List<Replaceme
 // Links a source to a target that has the same contents in one run, by showing the source's runs
 // in place of that one.
 fn Sequence.adopt_runs(edit self, source: Field, target: Field) {
-  proved require @has(source) and @has(target) and @items_in(source) == @items_in(target)
+  proved require @has(source) and @has(target)
   proved require @layout.entries[target].extent.size() == 1
   proved require not @layout.holds_copy(
     @layout.entries[source].extent,
     @layout.entries[target].extent,
   )
 
-  claim @keeps_everything(old self) and @keeps_links(old self) and @are_linked(source, target)
+  spec is_same = identical((old self).items_in(source), (old self).items_in(target))
+
+  claim @keeps_links(old self) and @are_linked(source, target)
+  claim if is_same { @keeps_everything(old self) }
 
   run = @layout.pieces[@layout.entries[target].extent.first]
   spec parts = @layout.pieces_of(@layout.entries[source].extent)
   @layout.adopt(source, target)
-  proof spelled_substituted(@runs, @runs, old @layout.pieces, run, parts)
-  prove every field, entry in old @layout.entries { @keeps(field, old self) } by {
-    spelled_substituted(@runs, @runs, (old @layout).pieces_of(entry.extent), run, parts)
+  proof if is_same {
+    spelled_substituted(@runs, @runs, old @layout.pieces, run, parts)
+    prove every field, entry in old @layout.entries { @keeps(field, old self) } by {
+      spelled_substituted(@runs, @runs, (old @layout).pieces_of(entry.extent), run, parts)
+    }
   }
 
   proof substituted_runs(old @layout.pieces, run, parts)
@@ -149,7 +162,8 @@ fn Sequence.adopt_runs(edit self, source: Field, target: Field) {
 // Links two fields that match piece by piece, and each pair of fields inside them.
 fn Sequence.link_counterparts(edit self, source: Field, target: Field) fails Refusal {
   claim if fails { identical(self, old self) }
-  claim if succeeds { @keeps_everything(old self) and @are_linked(source, target) }
+  claim if succeeds { @are_linked(source, target) }
+  claim if has_no_lookalikes<T>() { @keeps_everything(old self) }
   claim @keeps_links(old self) and not fails :locked(_)
 
   from = @entry(source).extent
@@ -157,6 +171,12 @@ fn Sequence.link_counterparts(edit self, source: Field, target: Field) fails Ref
   pairs = @layout.pair_up(source, target) else fail :inner_fields_differ
   distance = to.first - from.first
   for piece in from.first..from.end {
+    invariant if has_no_lookalikes<T>() {
+      every i in from.first..piece {
+        identical(@runs[@layout.pieces[i]], @runs[@layout.pieces[i + distance]])
+      }
+    }
+
     if @runs[@layout.pieces[piece]] != @runs[@layout.pieces[piece + distance]] {
       fail :inner_fields_differ
     }
@@ -165,7 +185,11 @@ fn Sequence.link_counterparts(edit self, source: Field, target: Field) fails Ref
   proof mirrors_stay_mirrors(@layout, pairs)
   for piece in from.first..from.end {
     invariant identical(@layout.entries, old @layout.entries)
-    invariant show_same_items(@runs, @layout.pieces, old @runs, old @layout.pieces)
+    invariant @layout.pieces.size == old @layout.pieces.size
+    invariant if has_no_lookalikes<T>() {
+      show_same_items(@runs, @layout.pieces, old @runs, old @layout.pieces)
+    }
+
     invariant every i in from.first..piece { @layout.pieces[i] == @layout.pieces[i + distance] }
 
     // Runs are shared before their fields are linked, and `merge_pairs` then catches up.
@@ -181,7 +205,7 @@ fn Sequence.link_counterparts(edit self, source: Field, target: Field) fails Ref
   proof {
     pairs_are_merged(old @layout.entries, pairs)
     pairing_restores_form(@layout, unlinked, pairs)
-    same_pieces_keep_everything(self, old self)
+    if has_no_lookalikes<T>() { same_pieces_keep_everything(self, old self) }
   }
 }
 
@@ -193,11 +217,15 @@ fn merge_runs<T: Owned + Copy + Equal>(
   kept: Run,
   dropped: Run,
 ) {
-  proved require kept < runs.size and dropped < runs.size and runs[kept] == runs[dropped]
+  proved require kept < runs.size and dropped < runs.size
   proved require every run in layout.pieces { run < runs.size }
 
   claim identical(layout.entries, old layout.entries)
-  claim show_same_items(runs, layout.pieces, old runs, old layout.pieces)
+  claim every run in layout.pieces { run < runs.size }
+  claim if identical((old runs)[kept], (old runs)[dropped]) {
+    show_same_items(runs, layout.pieces, old runs, old layout.pieces)
+  }
+
   claim merges_only(layout.pieces, old layout.pieces, kept, dropped)
 
   if kept == dropped { return }

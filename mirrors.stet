@@ -60,8 +60,8 @@ pub type Sequence<T: Owned + Copy + Equal> { runs: List<List<T>>, layout: Layout
   claim every pub method {
     if fails { identical(self, old self) }
   }
-  // What's locked never changes. `unlock` has a claim of its own.
-  claim every pub method except [unlock] { @keeps_locked_fields(old self) }
+  // What's locked never changes. `link` and `unlock` have claims of their own.
+  claim every pub method except [link, unlock] { @keeps_locked_fields(old self) }
   // No link is lost. `unlink` and `unmark` each say which ones they break.
   claim every pub method except [unlink, unmark] { @keeps_links(old self) }
   claim every run in @layout.pieces { run < @runs.size }
@@ -69,7 +69,7 @@ pub type Sequence<T: Owned + Copy + Equal> { runs: List<List<T>>, layout: Layout
 
 // Returns a sequence that has no fields yet.
 pub fn Sequence.new(items: [T]) -> Sequence<T> {
-  claim result.all_items() == items
+  claim identical(result.all_items(), items)
 
   Sequence { runs: [items.list()], layout: Layout.new() }
 }
@@ -81,7 +81,7 @@ pub fn Sequence.size(self) -> Int {
 }
 
 pub fn Sequence.items(self) -> List<T> {
-  claim result == @all_items()
+  claim identical(result, @all_items())
 
   items_of(@runs, @layout.pieces)
 }
@@ -99,7 +99,7 @@ pub fn Sequence.span(self, field: Field) -> Span fails Refusal {
 // Returns the items in a field, including those in the fields that it encloses.
 pub fn Sequence.contents(self, field: Field) -> List<T> fails Refusal {
   claim succeeds == @has(field)
-  claim if succeeds { result == @items_in(field) }
+  claim if succeeds { identical(result, @items_in(field)) }
 
   items_of(@runs, @layout.pieces_of(@entry(field).extent))
 }

@@ -8,7 +8,7 @@ pub type Run = Size
 
 // Returns the items that some pieces spell out.
 pub fn items_of<T: Owned + Copy>(runs: [List<T>], pieces: [Run]) -> List<T> {
-  claim result == spelled(runs, pieces)
+  claim identical(result, spelled(runs, pieces))
 
   var items = List<T>()
   for run in pieces { items.extend(runs[run]) }

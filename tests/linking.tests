@@ -107,3 +107,16 @@ test "the items can be of any type" {
   _ = tune.insert(4, [61])
   expect tune.items() == [60, 61, 62, 0, 60, 61, 62]
 }
+
+test "a link takes items that are equal to be the same, and keeps just one of them" {
+  var sequence = Sequence<F64>.new([0.0, -0.0])
+  expect sequence.link(sequence.mark(0, 1), sequence.mark(1, 2)) == []
+  expect sequence.items().map(it => it.bits()) == [0, 0]
+}
+
+test "an item that doesn't equal itself is copied by a link" {
+  var sequence = Sequence<F64>.new([0.0 / 0.0, 1.0])
+  replacements = sequence.link(sequence.mark(0, 1), sequence.mark(1, 2))
+  expect replacements.map(it => (it.start, it.end)) == [(1, 2)]
+  expect sequence.size() == 2 and sequence.items().all(it => it.is_nan())
+}
