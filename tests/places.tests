@@ -44,7 +44,13 @@ test "fill can't cross the edge of an inner field" {
 }
 
 test "filling an empty field types into the deepest one inside it, and so into that one's mirrors" {
+  var sequence = linked("[[]] []", [(1, 2)])
+  expect sequence.fill(nth(sequence, 0), ['X']).cursor == 1
+  expect draw(sequence) == "[[X]] [X]"
+}
+
+test "an empty field that holds two mirrors gets the items once, ahead of them" {
   var sequence = linked("[[][]]", [(1, 2)])
   expect sequence.fill(nth(sequence, 0), ['X']).cursor == 1
-  expect draw(sequence) == "[[X][X]]"
+  expect draw(sequence) == "[X[][]]"
 }
