@@ -69,6 +69,7 @@ pub fn Sequence.delete(edit self, start: Int, end: Int) -> Change<T> fails Refus
 
 // Replaces all of a field's contents.
 pub fn Sequence.fill(edit self, field: Field, items: [T]) -> Change<T> fails Refusal {
+  claim if succeeds { @has(field) and identical(@items_in(field), items) }
   claim if succeeds {
     (old self).has(field)
       and @follows_edit(

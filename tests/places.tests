@@ -54,3 +54,13 @@ test "an empty field that holds two mirrors gets the items once, ahead of them" 
   expect sequence.fill(nth(sequence, 0), ['X']).cursor == 1
   expect draw(sequence) == "[X[][]]"
 }
+
+// The random steps seldom leave this many fields empty.
+test "a blank field holds just what it's filled with, whatever is linked or locked in it" {
+  var sequence = parse(each("[[][][]]", "[[[]][]]", "[[][[]]]", "[[[][]]]"))
+  fields = sequence.fields().map(info => info.field)
+  _ = sequence.link(fields[each(1..4)], fields[each(1..4)]) catch :contains_itself { return }
+  if each(true, false) { sequence.lock(fields[each(1..4)]) }
+  _ = sequence.fill(fields[0], ['X'])
+  expect sequence.contents(fields[0]) == ['X']
+}

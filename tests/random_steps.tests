@@ -123,10 +123,9 @@ fn Pair.check_edit(
 fn Pair.fill(edit self, field: Int, items: [Int]) {
   handle = @handles[field]
   span = @span_of(field)
-  repeats_items = span.start == span.end and @model.holds_two_mirrors(field)
   @check_edit(span, items, :inside(field), (edit it) => {
     change = it.fill(handle, items)
-    if not repeats_items { expect it.contents(handle) == items }
+    expect it.contents(handle) == items
     change
   })
 }
