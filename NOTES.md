@@ -5,7 +5,6 @@
 - **Where does an insertion at a field's edge go?** Into the most deeply nested field that touches the position, and the earliest if several tie. Places that are locked, directly or through a mirror, are passed over, so typing beside a locked field is allowed. A caller can name another place.
 - **What does linking do to fields whose contents differ?** The target takes the source's contents. That's an edit, so a lock refuses it, and so does a field inside the target.
 - **Are two items the same if they're `==`, but can be told apart?** We say yes, as Stet's own libraries do. So linking `[0.0]` to a locked `[-0.0]` leaves 0.0 in both, and returns no replacement. The alternative is to allow only items that can be keys, which rules out floats.
-- **Should `fill` always leave a field with exactly the items that it's given?** We treat it as an edit of the field's span. So in an empty field it types into the deepest one inside, and if that has a mirror in the same field, the items appear there too: `[[][]]` becomes `[[X][X]]`. In every other case the field ends up with just those items.
 
 ## Rules that must always hold
 1. Linked fields always hold equal contents.
@@ -20,6 +19,7 @@
 
 ## Other rules
 - An edit always returns a replacement for each place that it reaches, even if the items there end up the same. A link returns none if the contents were equal.
+- Filling an empty field types into the deepest one inside it. If that has a mirror in the same field, the items go directly in the field, at its start: `[[][]]` becomes `[X[][]]`.
 - A new field with exactly the items of another goes inside it. A new empty field goes outside the fields that it touches, and after any empty ones, unless it's given a place.
 - Linked fields have the same fields inside them. Where a link or a mark has to make copies for that, they're linked to the original and have no lock of their own.
 - Two fields that both have fields inside them can be linked only if they already match, in contents and in where those fields are. Each inner field is then linked to its counterpart.

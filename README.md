@@ -55,6 +55,7 @@ These hold for any sequence that the package's calls can build.
   - The replacements, applied in order, turn the old items into the new ones. No field, link or lock is added or removed.
   - There's one replacement for the edit, one for each place that mirrors it, and no others. Each removes as many items as the edit and puts in the same ones, and none straddles a field's edge.
   - The cursor is just past the new items of the edit itself. With `fill`, or a place that's `:inside(field)`, those are in that field.
+- `fill` leaves a field with exactly the items that you gave.
 - `link` links the two fields and leaves the source's contents alone. Its replacements turn the old items into the new ones. If there are any, there's one for the target and one for each of its mirrors, and each puts in the source's contents.
 - `mark` makes a field with the span that you gave. It changes no items, and no other field's span or lock.
 - `unlink` works on any field that exists. It separates the field and its counterparts from the rest of their group, and changes nothing else. A field's counterparts are its copies in the mirrors of the fields that enclose it.
@@ -72,7 +73,6 @@ The proofs stop at these places:
 Random steps, which use every call, are compared with a plain model that shares no code with the package. With the example tests, that covers:
 - that an edit, a mark or a link is refused only when it should be, and for the right reason, and that no call panics
 - which field gets an insertion or an empty field at an edge, and what `:before` and `:after` choose
-- that `fill` leaves a field with just the items that you gave (NOTES.md has the one exception)
 - that `mark` and `link` add no fields, links or locks beyond those that they should
 - the order of `fields` and `mirrors`, that neither repeats a field, and each field's depth
 

@@ -28,27 +28,15 @@ pub fn Sequence.replace(
   claim if succeeds and place is :inside(field) { @holds_typed(field, items, result) }
   claim if fails :locked(field) { (old self).is_lock_on(field, start, end) }
 
-  offsets = @offsets()
-  span = Span { start, end }
-  allowed = @pieces_in(place, span, offsets)
-  locks = @locks()
-  piece = piece_to_edit(@layout, offsets, locks, allowed, span) else fail :straddles_edge
-  proof runs_are_shared_by_mirrors(@layout, piece)
-  prove @has_in_piece(piece, start, end)
-  if locks[@layout.pieces[piece]] is some(field) { fail :locked(field) }
-
-  within_run = Span { start: start - offsets[piece], end: end - offsets[piece] }
-  replacements = @rewrite(piece, within_run, items)
-  proof spelled_slice(@runs, @layout.pieces[..piece], allowed.first, piece)
-  proof spelled_slice(@runs, @layout.pieces[..allowed.end], piece, piece + 1)
-  cursor = @offsets()[piece] + within_run.start + items.size
-  proof typed_in_piece(@runs, @layout.pieces, piece, within_run.start, items)
-  prove every it in replacements { not (old self).has_edge_between(it.start, it.end) } by {
-    no_edge_within_a_piece(old self, it.start, it.end)
+  (piece, part) = @locate(Span { start, end }, place)
+  change = @edit_piece(piece, part, items)
+  proof if place is :inside(field) {
+    extent = @layout.entries[field].extent
+    spelled_slice(@runs, @layout.pieces[..piece], extent.first, piece)
+    spelled_slice(@runs, @layout.pieces[..extent.end], piece, piece + 1)
   }
 
-  proof reached_starts_are_mirrors(old self, piece, start, end, 0)
-  Change { replacements, cursor }
+  change
 }
 
 pub fn Sequence.insert(edit self, at: Int, items: [T], place: Place = :anywhere) -> Change<T>
@@ -67,7 +55,8 @@ pub fn Sequence.delete(edit self, start: Int, end: Int) -> Change<T> fails Refus
   @replace(start, end, [])
 }
 
-// Replaces all of a field's contents.
+// Replaces all of a field's contents. If it's empty, the items go where an insertion would, unless
+// that place has a mirror in the same field. Then they go directly in the field, at its start.
 pub fn Sequence.fill(edit self, field: Field, items: [T]) -> Change<T> fails Refusal {
   claim if succeeds { @has(field) and identical(@items_in(field), items) }
   claim if succeeds {
@@ -87,8 +76,42 @@ pub fn Sequence.fill(edit self, field: Field, items: [T]) -> Change<T> fails Ref
       and (old self).is_lock_on(other, (old self).start_of(field), (old self).end_of(field))
   }
 
-  Span { start, end } = @span(field)
-  @replace(start, end, items, :inside(field))
+  extent = @entry(field).extent
+  (best, part) = @locate(@span(field), :inside(field))
+  is_repeated = @layout.pieces_of(extent).count(run => run == @layout.pieces[best]) > 1
+  piece = if is_repeated { extent.first } else { best }
+  proof piece_to_fill(self, field, best, piece)
+  change = @edit_piece(piece, part, items)
+  proof {
+    spelled_filled(@runs, @layout.pieces_of(extent), piece - extent.first, items)
+    spelled_slice(@runs, @layout.pieces[..piece], extent.first, piece)
+    spelled_slice(@runs, @layout.pieces[..extent.end], piece, piece + 1)
+  }
+
+  change
+}
+
+// Returns the piece that an edit goes into, and the part of its run that the span covers.
+fn Sequence.locate(self, span: Span, place: Place) -> (Size, Span) fails Refusal {
+  claim if succeeds {
+    (piece, part) = result
+    @has_in_piece(piece, span.start, span.end)
+      and part.start == span.start - @offset_of(piece)
+      and part.end == span.end - @offset_of(piece)
+      and not @is_protected(piece)
+      and if place is :inside(field) { @has(field) and @layout.entries[field].extent.has(piece) }
+  }
+
+  claim if fails :locked(field) { @is_lock_on(field, span.start, span.end) }
+
+  offsets = @offsets()
+  allowed = @pieces_in(place, span, offsets)
+  locks = @locks()
+  piece = piece_to_edit(@layout, offsets, locks, allowed, span) else fail :straddles_edge
+  proof runs_are_shared_by_mirrors(@layout, piece)
+  prove @has_in_piece(piece, span.start, span.end)
+  if locks[@layout.pieces[piece]] is some(field) { fail :locked(field) }
+  (piece, Span { start: span.start - offsets[piece], end: span.end - offsets[piece] })
 }
 
 // Returns the best of the pieces that hold all of a span. Only an empty span can have several.
@@ -115,6 +138,32 @@ fn piece_to_edit(
   }
 
   best
+}
+
+// Replaces a part of a piece's run, and leaves the cursor in that piece.
+fn Sequence.edit_piece(edit self, piece: Size, part: Span, items: [T]) -> Change<T> {
+  proved require piece < @layout.pieces.size and not @is_protected(piece)
+  proved require 0 <= part.start <= part.end <= @runs[@layout.pieces[piece]].size
+  spec run = (old @layout.pieces)[piece]
+  spec was = (old @runs)[run]
+  spec start = (old self).offset_of(piece) + part.start
+  spec end = (old self).offset_of(piece) + part.end
+
+  claim @follows_edit(old self, start, end, items, result) and @keeps_locked_fields(old self)
+  claim identical(@runs, (old @runs).with_item_at(run, was[..part.start] + items + was[part.end..]))
+  claim result.cursor == @offset_of(piece) + part.start + items.size <= @offset_of(piece + 1)
+
+  prove @has_in_piece(piece, start, end)
+  proof runs_are_shared_by_mirrors(@layout, piece)
+  replacements = @rewrite(piece, part, items)
+  cursor = @offsets()[piece] + part.start + items.size
+  proof typed_in_piece(@runs, @layout.pieces, piece, part.start, items)
+  prove every it in replacements { not (old self).has_edge_between(it.start, it.end) } by {
+    no_edge_within_a_piece(old self, it.start, it.end)
+  }
+
+  proof reached_starts_are_mirrors(old self, piece, start, end, 0)
+  Change { replacements, cursor }
 }
 
 // Replaces a part of a piece's run, and returns what that does to each piece that shows it.

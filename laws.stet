@@ -164,6 +164,15 @@ spec fn Sequence.has_in_piece(self, piece: Int, start: Int, end: Int) -> Bool {
   0 <= piece < @layout.pieces.size and @offset_of(piece) <= start <= end <= @offset_of(piece + 1)
 }
 
+// Whether a locked field shows the same run as a piece.
+spec fn Sequence.is_protected(self, piece: Int) -> Bool {
+  require 0 <= piece < @layout.pieces.size
+
+  any _, entry in @layout.entries {
+    entry.is_locked and @layout.pieces_of(entry.extent).has(@layout.pieces[piece])
+  }
+}
+
 // Lists the positions that an edit is carried to, last first, if it's `distance` items into a
 // piece. There's one for each piece from `from` on that it should reach.
 spec fn Sequence.reached_starts(self, edited: Int, distance: Int, from: Int) -> [Int] {
@@ -408,6 +417,60 @@ proof fn reached_starts_are_mirrors<T: Owned + Copy + Equal>(
       prove sequence.are_linked(a, b)
         and sequence.start_of(a) <= start
         and end <= sequence.end_of(a)
+    }
+  }
+}
+
+// If one piece has all of a field's items and is repeated in it, the field is empty. Its first
+// piece is never repeated in it, and a lock on that would be on all of it.
+proof fn piece_to_fill<T: Owned + Copy + Equal>(
+  sequence: Sequence<T>,
+  field: Field,
+  best: Int,
+  piece: Int,
+) {
+  require sequence.has(field)
+
+  spec extent = sequence.layout.entries[field].extent
+  spec (first, end) = (extent.first, extent.end)
+  spec all = sequence.layout.pieces
+  spec pieces = all[first..end]
+
+  require first <= best < end and not sequence.is_protected(best)
+  require sequence.has_in_piece(best, sequence.start_of(field), sequence.end_of(field))
+  require piece == if pieces.count(run => run == all[best]) > 1 { first } else { best }
+
+  claim not sequence.is_protected(piece)
+  claim sequence.offset_of(piece) == sequence.start_of(field) == sequence.offset_of(best)
+  claim sequence.runs[all[piece]].size == sequence.end_of(field) - sequence.start_of(field)
+  claim every i, run in pieces {
+    first + i == piece or (run != all[piece] and sequence.runs[run].size == 0)
+  }
+
+  spelled_slice(sequence.runs, all[..best], first, best)
+  spelled_slice(sequence.runs, all[..end], best + 1, end)
+  prove every i in first..end { i == best or sequence.runs[all[i]].size == 0 } by {
+    spelled_slice(sequence.runs, all[..i], first, i)
+    spelled_slice(sequence.runs, all[..end], i + 1, end)
+    if i < best { spelled_slice(sequence.runs, all[..best], i + 1, best) }
+    if i > best { spelled_slice(sequence.runs, all[..i], best + 1, i) }
+  }
+
+  prove every i in first + 1..end { all[i] != all[first] } by {
+    if all[i] == all[first] { shared_first_run(sequence.layout, field, i) }
+  }
+
+  prove every _, entry in sequence.layout.entries {
+    if sequence.layout.pieces_of(entry.extent).has(all[first]) {
+      sequence.layout.pieces_of(entry.extent).has(all[best])
+    }
+  } by {
+    if sequence.layout.pieces_of(entry.extent).find(all[first]) is some(i) {
+      shared_first_run(sequence.layout, field, entry.extent.first + i)
+      if owner(sequence.layout.entries, entry.extent.first + i) is some(other) {
+        mirrored_piece(sequence.layout, field, other, best)
+        prove sequence.layout.pieces_of(entry.extent)[i + best - first] == all[best]
+      }
     }
   }
 }

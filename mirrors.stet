@@ -8,14 +8,14 @@ part marking, editing, linking, locking, laws
 import ./layout {
   Entry, Extent, Layout, are_nested, counterpart_is_copy, counterparts_are_linked, cut_keeps_form,
   first_run_stays_inside, inner_copy, join_keeps_form, joined_runs_go_together, merges_only,
-  mirrors_stay_mirrors, only_future_mirrors_share, owner, paired_runs_can_merge,
+  mirrored_piece, mirrors_stay_mirrors, only_future_mirrors_share, owner, paired_runs_can_merge,
   pairing_restores_form, pairs_are_merged, removal_keeps_form, renaming_keeps_form,
-  runs_are_shared_by_mirrors, shared_run, split_unlinks,
+  runs_are_shared_by_mirrors, shared_first_run, shared_run, split_unlinks,
 }
 import ./runs {
   Run, is_within_a_piece, items_of, offsets_of, show_same_items, spelled, spelled_alike,
-  spelled_joined, spelled_slice, spelled_substituted, substituted_runs, substituted_slice,
-  typed_in_piece,
+  spelled_filled, spelled_joined, spelled_slice, spelled_substituted, substituted_runs,
+  substituted_slice, typed_in_piece,
 }
 
 // Refers to one field. Nothing ties it to its sequence, so use it only with the one that it came

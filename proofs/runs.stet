@@ -67,6 +67,17 @@ pub proof fn typed_in_piece<T: Exact>(
   claim identical(spelled(runs, pieces)[start..start + items.size], items)
 }
 
+// If all the pieces but one are empty, they spell out that one's items.
+pub proof fn spelled_filled<T: Exact>(now: [List<T>], pieces: [Run], piece: Int, items: [T]) {
+  require 0 <= piece < pieces.size and identical(run_at(now, pieces[piece]), items)
+  require every i, run in pieces { i == piece or run_at(now, run).size == 0 }
+
+  claim identical(spelled(now, pieces), items)
+
+  prove spelled(now, pieces[..piece]).size == 0
+  prove spelled(now, pieces[piece + 1..]).size == 0
+}
+
 pub proof fn substituted_pieces(pieces: [Run], run: Run, parts: [Run], moved: [Size]) {
   require moved.size == pieces.size + 1
   require every i in 0..moved.size { moved[i] == substituted(pieces[..i], run, parts).size }

@@ -128,6 +128,17 @@ pub fn Model.replace(edit self, start: Int, end: Int, items: [Int], place: Where
   Edited { starts, cursor: start + items.size + growth * gaps.count(gap => gap < from) }
 }
 
+// Returns the place in which to type a field's new contents, so that it gets them just once.
+pub fn Model.place_to_fill(self, field: Int) -> Where {
+  first_inner = fields_in(@inside(field)).first() else return :inside(field)
+  if not items_in(@inside(field)).is_empty() { return :inside(field) }
+
+  var trial = copy self
+  at = @position(@first_gap(field))
+  _ = trial.replace(at, at, [0], :inside(field)) catch _ { return :inside(field) }
+  if items_in(trial.inside(field)).size > 1 { :before(first_inner) } else { :inside(field) }
+}
+
 pub fn Model.mark(edit self, start: Int, end: Int, place: Where) -> Int {
   (from, to) = @readings(start, end, place)
       .filter(((from, to)) => @enclosing(from) == @enclosing(to))
@@ -150,11 +161,6 @@ fn Model.unused_group(self) -> Int { (@groups.max() else 0) + 1 }
 
 fn Model.contains_copy(self, outer: Int, inner: Int) -> Bool {
   @group(outer).any(mirror => @group(inner).any(it => fields_in(@inside(mirror)).has(it)))
-}
-
-pub fn Model.holds_two_mirrors(self, field: Int) -> Bool {
-  groups = fields_in(@inside(field)).map(inner => @groups[inner])
-  Set.of(groups).size < groups.size
 }
 
 pub fn Model.link(edit self, source: Int, target: Int) {

@@ -123,7 +123,7 @@ fn Pair.check_edit(
 fn Pair.fill(edit self, field: Int, items: [Int]) {
   handle = @handles[field]
   span = @span_of(field)
-  @check_edit(span, items, :inside(field), (edit it) => {
+  @check_edit(span, items, @model.place_to_fill(field), (edit it) => {
     change = it.fill(handle, items)
     expect it.contents(handle) == items
     change
