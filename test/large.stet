@@ -55,20 +55,24 @@ fn deep_nesting() {
   check(sequence.fields().all(info => info.span.end == 1), "the locked spans")
 }
 
-// Each field holds two mirrors of the one before it.
+// Adds fields that each hold two mirrors of the one before, and returns the last.
+fn double(edit sequence: Sequence<Char>, first: Field, times: Int) -> Field {
+  var field = first
+  for _ in 0..times {
+    end = sequence.size()
+    outer = sequence.mark(end, end)
+    halves = [sequence.mark(end, end, :inside(outer)), sequence.mark(end, end, :inside(outer))]
+    for half in halves { _ = sequence.link(field, half) }
+    field = outer
+  }
+
+  field
+}
+
 fn doubling() {
   var sequence = Sequence.new(['a'])
-  var field = sequence.mark(0, 1)
-  timed("double a field 17 times", () => {
-    for _ in 0..17 {
-      end = sequence.size()
-      outer = sequence.mark(end, end)
-      halves = [sequence.mark(end, end, :inside(outer)), sequence.mark(end, end, :inside(outer))]
-      for half in halves { _ = sequence.link(field, half) }
-      field = outer
-    }
-  })
-
+  field = sequence.mark(0, 1)
+  timed("double a field 17 times", () => { _ = double(edit sequence, field, 17) })
   timed("replace an item that has 262,143 mirrors", () => {
     check(sequence.replace(0, 1, ['b']).replacements.size == 262_143, "the replacements")
   })
@@ -76,9 +80,28 @@ fn doubling() {
   check(sequence.items().all(item => item == 'b'), "the doubled items")
 }
 
+// Expects one call to look at each field just a few times. Among 200,000 fields that takes some
+// milliseconds, and looking at each pair takes many seconds.
+fn quickly<E>(what: Str, call: fn() fails E) {
+  started = Clock.monotonic()
+  timed("{what}, among 200,000 fields", call)
+  check(Clock.monotonic() - started < 3s, "the time to {what}")
+}
+
+fn single_calls() {
+  var sequence = Sequence.new(['a'])
+  first = sequence.mark(0, 1)
+  source = double(edit sequence, first, 15)
+  target = sequence.mark(sequence.size(), sequence.size())
+  _ = sequence.link(source, target)
+  sequence.unlink(target)
+  quickly("link two fields again", () => { _ = sequence.link(source, target) })
+}
+
 fn main() {
   long_contract()
   matching_halves()
   deep_nesting()
   doubling()
+  single_calls()
 }
