@@ -80,11 +80,11 @@ fn doubling() {
   check(sequence.items().all(item => item == 'b'), "the doubled items")
 }
 
-// Expects one call to look at each field just a few times. Among 200,000 fields that takes some
+// Expects one call to look at each field just a few times. Among some 200,000 fields that takes
 // milliseconds, and looking at each pair takes many seconds.
 fn quickly<E>(what: Str, call: fn() fails E) {
   started = Clock.monotonic()
-  timed("{what}, among 200,000 fields", call)
+  timed(what, call)
   check(Clock.monotonic() - started < 3s, "the time to {what}")
 }
 
@@ -93,9 +93,28 @@ fn single_calls() {
   first = sequence.mark(0, 1)
   source = double(edit sequence, first, 15)
   target = sequence.mark(sequence.size(), sequence.size())
-  _ = sequence.link(source, target)
-  sequence.unlink(target)
+  quickly("link to an empty field", () => { _ = sequence.link(source, target) })
+  quickly("unlink", () => sequence.unlink(target))
   quickly("link two fields again", () => { _ = sequence.link(source, target) })
+  quickly("list the fields", () => { _ = sequence.fields() })
+  quickly("list the mirrors", () => { _ = sequence.mirrors(first) })
+  quickly("fill", () => { _ = sequence.fill(first, ['a', 'b']) })
+  quickly("insert", () => { _ = sequence.insert(1, ['c']) })
+  quickly("delete", () => { _ = sequence.delete(1, 3) })
+  quickly("lock", () => sequence.lock(source))
+  quickly("unlock", () => sequence.unlock(source))
+  quickly("mark", () => { _ = sequence.mark(0, 1) })
+  quickly("unmark", () => sequence.unmark(sequence.fields()[1].field))
+}
+
+// The two fields are built alike, but nothing in one is linked to anything in the other.
+fn matching_doubles() {
+  var sequence = Sequence.new(['a', 'a'])
+  (first, second) = (sequence.mark(0, 1), sequence.mark(1, 2))
+  source = double(edit sequence, first, 15)
+  target = double(edit sequence, second, 15)
+  quickly("link two fields that match", () => { _ = sequence.link(source, target) })
+  check(sequence.mirrors(first).has(second), "the innermost link")
 }
 
 fn main() {
@@ -104,4 +123,5 @@ fn main() {
   deep_nesting()
   doubling()
   single_calls()
+  matching_doubles()
 }
