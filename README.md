@@ -43,7 +43,9 @@ demo/main.stet is a longer example, with nested fields. The items can be of any 
 - **`link` takes items that are `==` to be the same.** If they can still be told apart, as 0.0 and -0.0 can, one takes the other's place with no replacement, even under a lock.
 - **For undo,** keep a copy of the sequence. It's a plain value, and the handles that you have when you copy it work with the copy.
 
-Most calls look at every field once or twice, but only at the items that they change or move. With a million items and 10,000 fields, a keystroke, a mark or a link takes about 0.1 ms.
+Most calls look at every field once or twice, but only at the items that they change or move. With a million items and 10,000 fields, a keystroke, a mark or a link takes about 0.1 ms. Two things take longer:
+- Linking two fields that both have inner fields looks at every field for each inner link that it makes. That's about 0.1 s for 5,000 of them.
+- An edit looks at each field once for each lock around it. That's about 10 ms with 5,000 locked fields that are all nested.
 
 ## What's proved
 These hold for any sequence that the package's calls can build.
@@ -75,6 +77,8 @@ Random steps, which use every call, are compared with a plain model that shares 
 - which field gets an insertion or an empty field at an edge, and what `:before` and `:after` choose
 - that `mark` and `link` add no fields, links or locks beyond those that they should
 - the order of `fields` and `mirrors`, that neither repeats a field, and each field's depth
+
+test/large.stet checks that each edit, mark and link is quick among some 200,000 fields, most of them mirrors.
 
 test/importer.sh adds the package to a new project. There it compares handles and refusals, uses handles as keys, runs the example above, and proves a program whose items hold floats.
 

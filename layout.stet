@@ -322,6 +322,7 @@ fn Layout.merge_groups(edit self, source: Field, target: Field) {
 
   into = @entries[source].group
   emptied = @entries[target].group
+  if emptied == into { return }
   for _, edit entry in @entries {
     if entry.group == emptied { entry.group = into }
   }

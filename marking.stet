@@ -77,6 +77,12 @@ pub fn Sequence.unmark(edit self, field: Field) fails Refusal {
   }
 
   spec removed = self
+
+  // The only links that were broken were those of the fields that are gone.
+  prove every other, _ in @layout.entries {
+    (old self).has(other) and not (old self).are_counterparts(field, other)
+  }
+
   prove @keeps_the_rest(old self)
   moved = @join(end)
   spec joined = self
