@@ -1,6 +1,7 @@
 # Notes
 
 ## Open questions about the spec
+- **Should a handle from another sequence, or from a step that was undone, be refused?** It isn't always, since handles are numbered within one sequence. If you copy a sequence, mark a field, go back to the copy and mark another, the first handle now edits the second field. Refusing it would need an id from the caller for each sequence, and a call for going back to a copy.
 - **Does an edit that covers a whole field, and more, straddle it?** We say yes, since it reaches both sides of an edge, and so it's refused. No edit ever removes a field. Unmark the field first.
 - **Where does an insertion at a field's edge go?** Into the most deeply nested field that touches the position, and the earliest if several tie. Places that are locked, directly or through a mirror, are passed over, so typing beside a locked field is allowed. A caller can name another place.
 - **What does linking do to fields whose contents differ?** The target takes the source's contents. That's an edit, so a lock refuses it, and so does a field inside the target.

@@ -41,7 +41,7 @@ demo/main.stet is a longer example, with nested fields. The items can be of any 
 - **An edit can't cross an edge,** even to cover a whole field. Unmark the field first.
 - **Typing at an edge** goes into the deepest field that's there, and beside a locked one. To choose, give `insert`, `replace` or `mark` a place as its last argument: `:inside(field)`, `:before(field)` or `:after(field)`.
 - **`link` takes items that are `==` to be the same.** If they can still be told apart, as 0.0 and -0.0 can, one takes the other's place with no replacement, even under a lock.
-- **For undo,** keep a copy of the sequence. It's a plain value, and the handles that you have when you copy it work with the copy.
+- **For undo,** keep a copy of the sequence. It's a plain value, and the handles that you have when you copy it work with the copy. When you go back to it, drop the handles that you got since. Such a handle, or one from another sequence, may name a different field and not be refused.
 
 Most calls look at every field once or twice, but only at the items that they change or move. With a million items and 10,000 fields, a keystroke, a mark or a link takes about 0.1 ms. Two things take longer:
 - Linking two fields that both have inner fields looks at every field for each inner link that it makes. That's about 0.1 s for 5,000 of them.
@@ -62,19 +62,20 @@ These hold for any sequence that the package's calls can build.
 - `mark` makes a field with the span that you gave. It changes no items, and no other field's span or lock.
 - `unlink` works on any field that exists. It separates the field and its counterparts from the rest of their group, and changes nothing else. A field's counterparts are its copies in the mirrors of the fields that enclose it.
 - `unmark` removes exactly the field and its counterparts, and is refused only if the field is unknown or one of them is locked. The items stay, and so do the other fields' spans, contents, locks and links.
-- A `locked` refusal names a field that's locked, and that the edit or link would have reached, or that `unmark` would have removed.
+- A `locked` refusal names a field that's locked, and that an edit at that position could reach, or that `unmark` would have removed.
 - `fields` and `mirrors` list the right fields and leave none out, and `fields` gives their spans and locks.
 
 The proofs stop at these places:
 - They're checked for sequences of `Int`. Those about a call are also checked for items that hold a float and have their own `==`.
-- If two items can be `==` and still differ, as floats and Sets can, it isn't proved that `link` keeps the source's and the locked fields' contents, or that its replacements give the new items.
+- If two items can be `==` and still differ, as floats and Sets can, it isn't proved that `link` leaves the source and the locked fields alone, or that its replacements give the new items.
 - They're about calls that return or are refused, so they don't rule out a panic.
 - They don't say that an edit, a mark or a link is accepted when it should be.
 
 ## What's only tested
 Random steps, which use every call, are compared with a plain model that shares no code with the package. With the example tests, that covers:
 - that an edit, a mark or a link is refused only when it should be, and for the right reason, and that no call panics
-- which field gets an insertion or an empty field at an edge, and what `:before` and `:after` choose
+- which field gets an insertion or an empty field at an edge, which lock is named there, and what `:before` and `:after` choose
+- that an edit moves the other fields' edges along with their items
 - that `mark` and `link` add no fields, links or locks beyond those that they should
 - the order of `fields` and `mirrors`, that neither repeats a field, and each field's depth
 
