@@ -32,7 +32,6 @@ pub fn Sequence.replace(
   change = @edit_piece(piece, part, items)
   proof if place is :inside(field) {
     extent = @layout.entries[field].extent
-    spelled_slice(@runs, @layout.pieces[..piece], extent.first, piece)
     spelled_slice(@runs, @layout.pieces[..extent.end], piece, piece + 1)
   }
 
@@ -109,7 +108,6 @@ fn Sequence.locate(self, span: Span, place: Place) -> (Size, Span) fails Refusal
   locks = @locks()
   piece = piece_to_edit(@layout, offsets, locks, allowed, span) else fail :straddles_edge
   proof runs_are_shared_by_mirrors(@layout, piece)
-  prove @has_in_piece(piece, span.start, span.end)
   if locks[@layout.pieces[piece]] is some(field) { fail :locked(field) }
   (piece, Span { start: span.start - offsets[piece], end: span.end - offsets[piece] })
 }
@@ -154,7 +152,6 @@ fn Sequence.edit_piece(edit self, piece: Size, part: Span, items: [T]) -> Change
   claim result.cursor == @offset_of(piece) + part.start + items.size <= @offset_of(piece + 1)
 
   prove @has_in_piece(piece, start, end)
-  proof runs_are_shared_by_mirrors(@layout, piece)
   replacements = @rewrite(piece, part, items)
   cursor = @offsets()[piece] + part.start + items.size
   proof typed_in_piece(@runs, @layout.pieces, piece, part.start, items)

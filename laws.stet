@@ -410,7 +410,6 @@ proof fn reached_starts_are_mirrors<T: Owned + Copy + Equal>(
         and owner(sequence.layout.entries, from) is some(b) {
       one = sequence.layout.entries[a].extent
       other = sequence.layout.entries[b].extent
-      prove pieces[one.first..one.end] == pieces[other.first..other.end]
       prove pieces[one.first..edited] == pieces[other.first..from]
       spelled_slice(sequence.runs, pieces, other.first, from)
       spelled_slice(sequence.runs, pieces, edited + 1, one.end)
@@ -453,7 +452,6 @@ proof fn piece_to_fill<T: Owned + Copy + Equal>(
     spelled_slice(sequence.runs, all[..i], first, i)
     spelled_slice(sequence.runs, all[..end], i + 1, end)
     if i < best { spelled_slice(sequence.runs, all[..best], i + 1, best) }
-    if i > best { spelled_slice(sequence.runs, all[..i], best + 1, i) }
   }
 
   prove every i in first + 1..end { all[i] != all[first] } by {
@@ -463,14 +461,6 @@ proof fn piece_to_fill<T: Owned + Copy + Equal>(
   prove every _, entry in sequence.layout.entries {
     if sequence.layout.pieces_of(entry.extent).has(all[first]) {
       sequence.layout.pieces_of(entry.extent).has(all[best])
-    }
-  } by {
-    if sequence.layout.pieces_of(entry.extent).find(all[first]) is some(i) {
-      shared_first_run(sequence.layout, field, entry.extent.first + i)
-      if owner(sequence.layout.entries, entry.extent.first + i) is some(other) {
-        mirrored_piece(sequence.layout, field, other, best)
-        prove sequence.layout.pieces_of(entry.extent)[i + best - first] == all[best]
-      }
     }
   }
 }

@@ -184,8 +184,6 @@ fn Sequence.link_counterparts(edit self, source: Field, target: Field) fails Ref
 
   proof mirrors_stay_mirrors(@layout, pairs)
   for piece in from.first..from.end {
-    invariant identical(@layout.entries, old @layout.entries)
-    invariant @layout.pieces.size == old @layout.pieces.size
     invariant if has_no_lookalikes<T>() {
       show_same_items(@runs, @layout.pieces, old @runs, old @layout.pieces)
     }

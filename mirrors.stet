@@ -8,7 +8,7 @@ part marking, editing, linking, locking, laws
 import ./layout {
   Entry, Extent, Layout, are_nested, counterpart_is_copy, counterparts_are_linked, cut_keeps_form,
   first_run_stays_inside, inner_copy, join_keeps_form, joined_runs_go_together, merges_only,
-  mirrored_piece, mirrors_stay_mirrors, only_future_mirrors_share, owner, paired_runs_can_merge,
+  mirrors_stay_mirrors, only_future_mirrors_share, owner, paired_runs_can_merge,
   pairing_restores_form, pairs_are_merged, removal_keeps_form, renaming_keeps_form,
   runs_are_shared_by_mirrors, shared_first_run, shared_run, split_unlinks,
 }

@@ -105,7 +105,6 @@ proof fn copies_keep_form(now: Layout, was: Layout, extent: Extent, group: Group
       added = now.entries[x].extent
       first = added.first + j - i
       prove was.entries[a].extent.encloses(added)
-      mirrored_piece(was, a, b, added.first)
       if first != extent.first { room_for_copy(was, extent, first) }
     }
   }

@@ -53,8 +53,6 @@ pub proof fn shared_first_run(layout: Layout, field: Field, piece: Int) {
   require layout.pieces[piece] == layout.pieces[first]
 
   claim owner(layout.entries, piece) is some(other) and layout.is_copy(field, other, piece - first)
-
-  prove owner(layout.entries, first) == field
 }
 
 // Each field that's inside another has a copy inside each of that one's mirrors.
@@ -88,8 +86,6 @@ pub proof fn mirrored_owner(layout: Layout, a: Field, b: Field, piece: Int) {
     and owner(layout.entries, piece + distance) is some(other)
     and layout.is_copy(inner, other, distance)
     and ((inner == a and other == b) or from.encloses(layout.entries[inner].extent))
-
-  mirrored_piece(layout, a, b, piece)
 }
 
 // Owners depend only on the fields' extents.

@@ -10,16 +10,11 @@ pub proof fn split_unlinks(now: Layout, was: Layout, field: Field) {
 
   claim now.is_unlinked(field)
 
-  unfold are_groups_split(now.entries, was, field)
   counterparts_are_linked(was, field)
   prove every other, entry in was.entries {
     if was.are_counterparts(field, other) {
       not was.is_in_counterpart(field, entry.extent.first - 1)
     }
-  }
-
-  prove every other, _ in was.entries {
-    now.are_counterparts(field, other) == was.are_counterparts(field, other)
   }
 }
 

@@ -73,9 +73,6 @@ pub proof fn spelled_filled<T: Exact>(now: [List<T>], pieces: [Run], piece: Int,
   require every i, run in pieces { i == piece or run_at(now, run).size == 0 }
 
   claim identical(spelled(now, pieces), items)
-
-  prove spelled(now, pieces[..piece]).size == 0
-  prove spelled(now, pieces[piece + 1..]).size == 0
 }
 
 pub proof fn substituted_pieces(pieces: [Run], run: Run, parts: [Run], moved: [Size]) {
@@ -127,8 +124,6 @@ pub proof fn spelled_joined<T: Exact>(
   if first < end {
     if pieces[end - 1] == right {
       spelled_joined(was, now, pieces, left, right, first, end - 2)
-      prove substituted(pieces[first..end], right, [])
-        == substituted(pieces[first..end - 2], right, []) + [left]
     } else {
       spelled_joined(was, now, pieces, left, right, first, end - 1)
     }
