@@ -4,10 +4,25 @@ import ../mirrors { Field, Place, Sequence }
 
 pub fn plain(text: Str) -> Sequence<Char> { Sequence.new(text.char_list()) }
 
+// A character whose `==` ignores case, so two that are equal can still be told apart.
+pub type Letter { char: Char }
+
+Letter is Equal {
+  fn equals(self, other: Letter) -> Bool { @char.lower_ascii() == other.char.lower_ascii() }
+}
+
+Letter is Shown {
+  fn text(self) -> Text { "{@char}" }
+}
+
 data Bracket { start: Int, end: Int, parent: Int? }
 
-pub fn parse(drawing: Str) -> Sequence<Char> {
-  var items = List<Char>(), brackets = List<Bracket>(), open = List<Int>()
+pub fn parse(drawing: Str) -> Sequence<Char> { parse_as(drawing, char => char) }
+
+pub fn letters(drawing: Str) -> Sequence<Letter> { parse_as(drawing, char => Letter { char }) }
+
+fn parse_as<T: Owned + Copy + Equal + Shown>(drawing: Str, item_of: fn(Char) -> T) -> Sequence<T> {
+  var items = List<T>(), brackets = List<Bracket>(), open = List<Int>()
   for char in drawing.chars {
     match char {
       '[' => {
@@ -15,7 +30,7 @@ pub fn parse(drawing: Str) -> Sequence<Char> {
         open.push(brackets.size - 1)
       }
       ']' => brackets[open.pop() else panic("the brackets match")].end = items.size
-      else => items.push(char)
+      else => items.push(item_of(char))
     }
   }
 
@@ -29,30 +44,34 @@ pub fn parse(drawing: Str) -> Sequence<Char> {
   sequence
 }
 
-pub fn draw(sequence: Sequence<Char>) -> Text {
+pub fn text_of<T: Shown>(items: [T]) -> Text { items.map(item => "{item}").join("") }
+
+pub fn draw<T: Owned + Copy + Equal + Shown>(sequence: Sequence<T>) -> Text {
   items = sequence.items()
   var text = "", drawn = 0, open_ends = List<Int>()
   for info in sequence.fields() {
     while open_ends.size > info.depth and open_ends.pop() is some(end) {
-      text.add("{Text.from_chars(items[drawn..end])}]")
+      text.add("{text_of(items[drawn..end])}]")
       drawn = end
     }
 
-    text.add("{Text.from_chars(items[drawn..info.span.start])}[")
+    text.add("{text_of(items[drawn..info.span.start])}[")
     drawn = info.span.start
     open_ends.push(info.span.end)
   }
 
   for end in reverse open_ends {
-    text.add("{Text.from_chars(items[drawn..end])}]")
+    text.add("{text_of(items[drawn..end])}]")
     drawn = end
   }
 
-  text + Text.from_chars(items[drawn..])
+  text + text_of(items[drawn..])
 }
 
 // Returns the field whose opening bracket has this number, counting from 0.
-pub fn nth(sequence: Sequence<Char>, number: Int) -> Field { sequence.fields()[number].field }
+pub fn nth<T: Owned + Copy + Equal>(sequence: Sequence<T>, number: Int) -> Field {
+  sequence.fields()[number].field
+}
 
 pub fn text_in(sequence: Sequence<Char>, field: Field) -> Text {
   Text.from_chars(sequence.contents(field))
