@@ -92,6 +92,44 @@ pub spec fn Sequence.keeps(self, field: Field, earlier: Sequence<T>) -> Bool {
     and @layout.entries[field].is_locked == earlier.layout.entries[field].is_locked
 }
 
+// Whether a field has two stretches with these numbers, in this order, that mirror each other.
+spec fn Sequence.repeats(self, field: Field, first: Int, later: Int) -> Bool {
+  require @has(field)
+
+  pieces = @layout.pieces_of(@layout.entries[field].extent)
+  0 <= first < later < pieces.size and pieces[first] == pieces[later]
+}
+
+// Whether a stretch of a field mirrors one to its left in that field, which it didn't use to.
+spec fn Sequence.is_new_repeat(self, field: Field, stretch: Int, earlier: Sequence<T>) -> Bool {
+  require @has(field) and earlier.has(field)
+
+  any first in 0..stretch {
+    @repeats(field, first, stretch) and not earlier.repeats(field, first, stretch)
+  }
+}
+
+// Whether that's so of some stretch that isn't empty.
+pub spec fn Sequence.has_new_repeat(self, field: Field, earlier: Sequence<T>) -> Bool {
+  @has(field)
+    and earlier.has(field)
+    and any i, run in @layout.pieces_of(@layout.entries[field].extent) {
+      run_at(@runs, run).size > 0 and @is_new_repeat(field, i, earlier)
+    }
+}
+
+// Whether each stretch of a field has the items that were at its offsets, unless it's a new repeat.
+pub spec fn Sequence.keeps_stretches(self, field: Field, earlier: Sequence<T>) -> Bool {
+  if not (@has(field) and earlier.has(field)) { return false }
+  pieces = @layout.pieces_of(@layout.entries[field].extent)
+  was = earlier.items_in(field)
+  @items_in(field).size == was.size and every i in 0..pieces.size {
+    (start, end) = (spelled(@runs, pieces[..i]).size, spelled(@runs, pieces[..i + 1]).size)
+    @is_new_repeat(field, i, earlier)
+      or (start <= end <= was.size and identical(@items_in(field)[start..end], was[start..end]))
+  }
+}
+
 pub spec fn Sequence.keeps_span(self, field: Field, earlier: Sequence<T>) -> Bool {
   @has(field)
     and earlier.has(field)

@@ -26,10 +26,14 @@ pub fn Sequence.mirrors(self, field: Field) -> List<Field> fails Refusal {
 pub fn Sequence.link(edit self, source: Field, target: Field) -> List<Replacement<T>>
     fails Refusal {
   claim if succeeds { @are_linked(source, target) }
-  claim if succeeds and has_no_lookalikes<T>() {
+  claim if succeeds {
     identical(replayed((old self).all_items(), result), @all_items())
-      and @keeps(source, old self)
-      and @keeps_locked_fields(old self)
+  }
+
+  // The source stays, apart from any stretch that has come to mirror an earlier one in it.
+  claim if succeeds { @keeps_stretches(source, old self) }
+  claim if succeeds {
+    @keeps(source, old self) or @has_new_repeat(source, old self)
   }
 
   claim if succeeds {

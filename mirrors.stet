@@ -13,7 +13,7 @@ import ./layout {
   runs_are_shared_by_mirrors, shared_first_run, shared_run, split_unlinks,
 }
 import ./runs {
-  Run, is_within_a_piece, items_of, offsets_of, show_same_items, spelled, spelled_alike,
+  Run, is_within_a_piece, items_of, offsets_of, run_at, show_same_items, spelled, spelled_alike,
   spelled_filled, spelled_joined, spelled_slice, spelled_substituted, substituted_runs,
   substituted_slice, typed_in_piece,
 }
@@ -60,8 +60,8 @@ pub type Sequence<T: Owned + Copy + Equal> { runs: List<List<T>>, layout: Layout
   claim every pub method {
     if fails { identical(self, old self) }
   }
-  // What's locked never changes. `link` and `unlock` have claims of their own.
-  claim every pub method except [link, unlock] { @keeps_locked_fields(old self) }
+  // What's locked never changes. `unlock` has claims of its own.
+  claim every pub method except [unlock] { @keeps_locked_fields(old self) }
   // No link is lost. `unlink` and `unmark` each say which ones they break.
   claim every pub method except [unlink, unmark] { @keeps_links(old self) }
   claim every run in @layout.pieces { run < @runs.size }

@@ -18,6 +18,11 @@ pub data Model { tokens: List<Token>, groups: List<Int> = [], locked: Set<Int> =
 // The positions at which an edit replaced items, last first, and where it left the cursor.
 pub data Edited { starts: List<Int>, cursor: Int }
 
+pub data Replaced { start: Int, end: Int, items: List<Int> }
+
+// An item is a number, and two that have the same pitch count as equal.
+pub fn pitch_of(item: Int) -> Int { item % 2 }
+
 fn items_in(tokens: [Token]) -> List<Int> {
   tokens.filter_map(token => if token is :item(item) { item } else { none })
 }
@@ -163,29 +168,97 @@ fn Model.contains_copy(self, outer: Int, inner: Int) -> Bool {
   @group(outer).any(mirror => @group(inner).any(it => fields_in(@inside(mirror)).has(it)))
 }
 
-pub fn Model.link(edit self, source: Int, target: Int) {
-  if @groups[source] == @groups[target] { return }
+// Returns the replacements, last first.
+pub fn Model.link(edit self, source: Int, target: Int) -> List<Replaced> {
+  if @groups[source] == @groups[target] { return [] }
   if @contains_copy(source, target) or @contains_copy(target, source) {
     fail Refused.contains_itself
   }
 
   (from, to) = (@inside(source), @inside(target))
-  is_equal = items_in(from) == items_in(to)
-  if fields_in(to).is_empty() {
-    locks = @locks_on(@first_gap(target))
-    if not is_equal and not locks.is_empty() { fail Refused.locked(locks) }
-    for mirror in @group(target) { @paste(from, mirror) }
-  } else if not is_equal {
-    fail Refused.straddles_edge
-  } else if fields_in(from).is_empty() {
-    for mirror in @group(source) { @paste(to, mirror) }
+  if fields_in(to).is_empty() { return @overwrite(source, target) }
+  if items_in(from).map(pitch_of) != items_in(to).map(pitch_of) { fail Refused.straddles_edge }
+
+  // This has the right fields and links, but not yet the right items.
+  var linked = copy self
+  if fields_in(from).is_empty() {
+    for mirror in @group(source) { linked.paste(to, mirror) }
   } else if from.map(without_field) == to.map(without_field) {
-    for i, inner in fields_in(from) { @merge(inner, fields_in(to)[i]) }
+    for i, inner in fields_in(from) { linked.merge(inner, fields_in(to)[i]) }
   } else {
     fail Refused.inner_fields_differ
   }
 
+  linked.merge(source, target)
+  replacements = @replacements_for(linked, source)
+  locks = replacements
+    .flat_map(it => @enclosing(@gap_before(it.start)))
+    .filter(field => @locked.has(field))
+  if not locks.is_empty() { fail Refused.locked(locks) }
+
+  var items = @items()
+  for it in replacements { items.replace_range(it.start, it.end, it.items) }
+  for position, item in items { linked.tokens[linked.gap_before(position)] = :item(item) }
+  self = linked
+  replacements
+}
+
+fn Model.overwrite(edit self, source: Int, target: Int) -> List<Replaced> {
+  (from, size) = (@inside(source), @inside(target).size)
+  replacements = @reach(@first_gap(target))
+    .map(gap => Replaced {
+      start: @position(gap),
+      end: @position(gap) + size,
+      items: items_in(from),
+    })
+    .filter(it => size > 0 or not it.items.is_empty())
+  locks = @locks_on(@first_gap(target))
+  if not replacements.is_empty() and not locks.is_empty() { fail Refused.locked(locks) }
+  for mirror in @group(target) { @paste(from, mirror) }
   @merge(source, target)
+  replacements
+}
+
+// From left to right, each stretch of the source that hasn't lost to another gives its items to the
+// places that will mirror it, and don't yet.
+fn Model.replacements_for(self, linked: Model, source: Int) -> List<Replaced> {
+  var replacements = List<Replaced>(), settled = Set<Int>()
+  for (start, end) in linked.stretches(source) {
+    if start == end or settled.has(start) { continue }
+    for at in linked.mirrors_of_item(start) {
+      settled.add(at)
+      if @mirrors_of_item(start).has(at) { continue }
+      replacements.push(Replaced { start: at, end: at + end - start, items: @items()[start..end] })
+    }
+  }
+
+  replacements.sorted_by(it => -it.start)
+}
+
+// Lists the spans between each edge in a field and the next.
+fn Model.stretches(self, field: Int) -> List<(Int, Int)> {
+  var edges = List<Int>()
+  for gap in @first_gap(field) - 1..=@last_gap(field) {
+    if @tokens[gap] is not :item(_) { edges.push(@position(gap)) }
+  }
+
+  List.filled_by(edges.size - 1, i => (edges[i], edges[i + 1]))
+}
+
+fn Model.gap_before(self, position: Int) -> Int {
+  var seen = 0
+  for gap, token in @tokens {
+    if token is not :item(_) { continue }
+    if seen == position { return gap }
+    seen += 1
+  }
+
+  panic("the item exists")
+}
+
+// Lists the positions of an item and of all those that mirror it.
+fn Model.mirrors_of_item(self, position: Int) -> List<Int> {
+  @reach(@gap_before(position)).map(gap => @position(gap))
 }
 
 fn without_field(token: Token) -> Token {

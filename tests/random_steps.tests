@@ -2,10 +2,31 @@
 
 import random
 import ../mirrors { Change, Field, Place, Refusal, Replacement, Sequence, Span }
-import ./model { Model, Refused, Token, Where }
+import ./model { Model, Refused, Replaced, Token, Where, pitch_of }
+
+// The sequence's `==` sees only a note's pitch, and these tests compare the whole number.
+type Note { number: Int }
+
+Note is Equal {
+  fn equals(self, other: Note) -> Bool { pitch_of(@number) == pitch_of(other.number) }
+}
+
+fn notes(items: [Int]) -> List<Note> { items.map(number => Note { number }) }
+fn numbers(items: [Note]) -> List<Int> { items.map(note => note.number) }
+
+fn in_numbers(replacements: [Replacement<Note>]) -> List<Replaced> {
+  replacements.map(it => Replaced { start: it.start, end: it.end, items: numbers(it.items) })
+}
 
 // `handles` has the Field for each of the model's fields, as it was when that first appeared.
-data Pair { sequence: Sequence<Int>, model: Model, handles: Map<Int, Field> = Map() }
+data Pair { sequence: Sequence<Note>, model: Model, handles: Map<Int, Field> = Map() }
+
+fn Pair.new(items: [Int]) -> Pair {
+  Pair {
+    sequence: Sequence.new(notes(items)),
+    model: Model { tokens: items.map(item => Token.item(item)) },
+  }
+}
 
 // The steps that build structure come up most often, so that deep structures are reached.
 table Step | weight: Int {
@@ -26,11 +47,7 @@ const steps: List<Step> = Step.all.flat_map(step => List.filled(step.weight, ste
 test "a sequence agrees with the model" (seed: u32) {
   var rng = random.new(seed)
   for _ in 0..4 {
-    items = random_items(edit rng, 10)
-    var pair = Pair {
-      sequence: Sequence.new(items),
-      model: Model { tokens: items.map(item => Token.item(item)) },
-    }
+    var pair = Pair.new(random_items(edit rng, 10))
 
     // Links can double the size, and the model is too slow for a large one.
     for _ in 0..60 {
@@ -41,21 +58,58 @@ test "a sequence agrees with the model" (seed: u32) {
   }
 }
 
-// There are only two different items, so fields that aren't linked are often equal.
+// Random steps seldom build two fields that match and have several links inside them.
+test "a link between matching fields agrees with the model" (seed: u32) {
+  var rng = random.new(seed)
+  for _ in 0..4 {
+    // The notes are all equal and all different, in three phrases of six.
+    var pair = Pair.new(List.filled_by(18, i => 2 * i))
+    phrases = [0, 6, 12].map(start => pair.mark_span(start, start + 6))
+    divided = [0, 6, 12].filter(_ => rng.below(4) > 0)
+    for _ in 0..6 {
+      (at, size) = (rng.below(5), [0, 1, 1, 1, 2][rng.below(5)])
+      for start in divided {
+        _ = pair.mark_span(start + at, start + at + size) catch Refused.straddles_edge { continue }
+      }
+    }
+
+    for _ in 0..rng.below(10) {
+      source = pair.random_field(edit rng)
+      alike = pair.model.fields().filter(it => pair.size_of(it) == pair.size_of(source))
+      pair.link(source, alike[rng.below(alike.size)])
+      pair.compare()
+    }
+
+    for _ in 0..rng.below(3) { pair.take_step(:lock, edit rng) }
+    pair.link(phrases[rng.below(3)], phrases[rng.below(3)])
+    pair.compare()
+  }
+}
+
+// There are only two different pitches, so fields that aren't linked are often equal.
 fn random_items(edit rng: random.Rng, most: Int) -> List<Int> {
-  List.filled_by(rng.below(most + 1), _ => rng.below(2))
+  List.filled_by(rng.below(most + 1), _ => rng.below(100))
+}
+
+fn Pair.random_field(self, edit rng: random.Rng) -> Int {
+  fields = @model.fields()
+  fields[rng.below(fields.size)]
 }
 
 fn Pair.take_step(edit self, step: Step, edit rng: random.Rng) {
-  fields = @model.fields()
-  if fields.is_empty() { return @mark(edit rng) }
-  field = fields[rng.below(fields.size)]
+  if @model.fields().is_empty() { return @mark(edit rng) }
+  field = @random_field(edit rng)
   handle = @handles[field]
   match step {
     :replace => {
       (span, near, place) = @random_span(edit rng, 2)
       items = random_items(edit rng, 3)
-      @check_edit(span, items, near, (edit it) => it.replace(span.start, span.end, items, place))
+      @check_edit(
+        span,
+        items,
+        near,
+        (edit it) => it.replace(span.start, span.end, notes(items), place),
+      )
     }
     :insert => {
       (span, near, place) = @random_span(edit rng, 0)
@@ -65,7 +119,7 @@ fn Pair.take_step(edit self, step: Step, edit rng: random.Rng) {
         Span { start: at, end: at },
         items,
         near,
-        (edit it) => it.insert(at, items, place),
+        (edit it) => it.insert(at, notes(items), place),
       )
     }
     :delete => {
@@ -74,7 +128,7 @@ fn Pair.take_step(edit self, step: Step, edit rng: random.Rng) {
     }
     :fill => @fill(field, random_items(edit rng, 3))
     :mark => @mark(edit rng)
-    :link => @link(field, fields[rng.below(fields.size)])
+    :link => @link(field, @random_field(edit rng))
     :unlink => {
       @model.unlink(field)
       @sequence.unlink(handle)
@@ -104,7 +158,7 @@ fn Pair.check_edit(
   span: Span,
   items: [Int],
   near: Where,
-  call: fn(edit Sequence<Int>) -> Change<Int> fails Refusal,
+  call: fn(edit Sequence<Note>) -> Change<Note> fails Refusal,
 ) {
   Span { start, end } = span
   before = @model.items()
@@ -115,8 +169,8 @@ fn Pair.check_edit(
 
   change = call(edit @sequence)
   expect change.cursor == edited.cursor
-  expect change.replacements
-    == edited.starts.map(at => Replacement { start: at, end: at + end - start, items })
+  expect in_numbers(change.replacements)
+    == edited.starts.map(at => Replaced { start: at, end: at + end - start, items })
   expect replayed(before, change.replacements) == @model.items()
 }
 
@@ -124,8 +178,8 @@ fn Pair.fill(edit self, field: Int, items: [Int]) {
   handle = @handles[field]
   span = @span_of(field)
   @check_edit(span, items, @model.place_to_fill(field), (edit it) => {
-    change = it.fill(handle, items)
-    expect it.contents(handle) == items
+    change = it.fill(handle, notes(items))
+    expect numbers(it.contents(handle)) == items
     change
   })
 }
@@ -140,9 +194,15 @@ fn Pair.mark(edit self, edit rng: random.Rng) {
   @handles[field] = @sequence.mark(start, end, place)
 }
 
+fn Pair.mark_span(edit self, start: Int, end: Int) -> Int {
+  field = @model.mark(start, end, :anywhere)
+  @handles[field] = @sequence.mark(start, end)
+  field
+}
+
 fn Pair.link(edit self, source: Int, target: Int) {
   before = @model.items()
-  @model.link(source, target) catch expected {
+  replaced = @model.link(source, target) catch expected {
     expect @sequence.link(@handles[source], @handles[target]) fails refusal
       and @is_refusal(refusal, expected)
     return
@@ -150,7 +210,7 @@ fn Pair.link(edit self, source: Int, target: Int) {
 
   replacements = @sequence.link(@handles[source], @handles[target])
   expect replayed(before, replacements) == @model.items()
-  expect replacements.all(it => before[it.start..it.end] != it.items)
+  expect in_numbers(replacements) == replaced
 }
 
 // Returns a span that's sometimes invalid, and a place for it as each side writes it.
@@ -180,9 +240,11 @@ fn Pair.span_of(self, field: Int) -> Span {
   }
 }
 
+fn Pair.size_of(self, field: Int) -> Int { @span_of(field).end - @span_of(field).start }
+
 fn Pair.compare(edit self) {
   items = @model.items()
-  expect @sequence.items() == items and @sequence.size() == items.size
+  expect numbers(@sequence.items()) == items and @sequence.size() == items.size
   fields = @model.fields()
   infos = @sequence.fields()
   expect infos.size == fields.size
@@ -199,14 +261,16 @@ fn Pair.compare(edit self) {
 
     mirrors = @sequence.mirrors(info.field)
     expect mirrors == @model.group(field).filter(it => it != field).map(it => @handles[it])
-    expect @sequence.contents(info.field) == items[start..end]
-    if mirrors.first() is some(mirror) { expect @sequence.contents(mirror) == items[start..end] }
+    expect numbers(@sequence.contents(info.field)) == items[start..end]
+    if mirrors.first() is some(mirror) {
+      expect numbers(@sequence.contents(mirror)) == items[start..end]
+    }
   }
 }
 
-fn replayed(items: [Int], replacements: [Replacement<Int>]) -> List<Int> {
+fn replayed(items: [Int], replacements: [Replacement<Note>]) -> List<Int> {
   var result = copy items
-  for it in replacements { result.replace_range(it.start, it.end, it.items) }
+  for it in replacements { result.replace_range(it.start, it.end, numbers(it.items)) }
   result
 }
 
