@@ -50,17 +50,16 @@ pub spec fn Sequence.items_in(self, field: Field) -> [T] {
   spelled(@runs, @layout.pieces_of(@layout.entries[field].extent))
 }
 
+// The run of each stretch in a field, from one edge to the next.
+spec fn Sequence.runs_in(self, field: Field) -> [Run] {
+  require @has(field)
+
+  @layout.pieces_of(@layout.entries[field].extent)
+}
+
 pub spec fn Sequence.has_edge_between(self, start: Int, end: Int) -> Bool {
   any field, _ in @layout.entries {
     start < @start_of(field) < end or start < @end_of(field) < end
-  }
-}
-
-// Whether items that are equal are always the very same. That isn't so of 0.0 and -0.0, or of two
-// Sets in different orders. A link takes such items to be the same, and keeps just one of them.
-pub spec fn has_no_lookalikes<T: Owned + Copy + Equal>() -> Bool {
-  every a: List<T> {
-    every b: List<T> { a != b or identical(a, b) }
   }
 }
 
@@ -96,7 +95,7 @@ pub spec fn Sequence.keeps(self, field: Field, earlier: Sequence<T>) -> Bool {
 spec fn Sequence.repeats(self, field: Field, first: Int, later: Int) -> Bool {
   require @has(field)
 
-  pieces = @layout.pieces_of(@layout.entries[field].extent)
+  pieces = @runs_in(field)
   0 <= first < later < pieces.size and pieces[first] == pieces[later]
 }
 
@@ -111,17 +110,15 @@ spec fn Sequence.is_new_repeat(self, field: Field, stretch: Int, earlier: Sequen
 
 // Whether that's so of some stretch that isn't empty.
 pub spec fn Sequence.has_new_repeat(self, field: Field, earlier: Sequence<T>) -> Bool {
-  @has(field)
-    and earlier.has(field)
-    and any i, run in @layout.pieces_of(@layout.entries[field].extent) {
-      run_at(@runs, run).size > 0 and @is_new_repeat(field, i, earlier)
-    }
+  @has(field) and earlier.has(field) and any i, run in @runs_in(field) {
+    run_at(@runs, run).size > 0 and @is_new_repeat(field, i, earlier)
+  }
 }
 
 // Whether each stretch of a field has the items that were at its offsets, unless it's a new repeat.
 pub spec fn Sequence.keeps_stretches(self, field: Field, earlier: Sequence<T>) -> Bool {
   if not (@has(field) and earlier.has(field)) { return false }
-  pieces = @layout.pieces_of(@layout.entries[field].extent)
+  pieces = @runs_in(field)
   was = earlier.items_in(field)
   @items_in(field).size == was.size and every i in 0..pieces.size {
     (start, end) = (spelled(@runs, pieces[..i]).size, spelled(@runs, pieces[..i + 1]).size)
@@ -255,6 +252,34 @@ pub spec fn Sequence.is_lock_on(self, field: Field, start: Int, end: Int) -> Boo
   }
 }
 
+// Whether a field is locked, and is in the way of a link. If the target has inner fields, this only
+// says that it has or mirrors some items of the source or the target.
+pub spec fn Sequence.is_lock_on_link(self, field: Field, source: Field, target: Field) -> Bool {
+  @is_locked(field)
+    and @has(source)
+    and @has(target)
+    and if @is_undivided(target) {
+      @needs_overwriting(source, target) and @is_lock_on(field, @start_of(target), @end_of(target))
+    } else {
+      any run in @runs_in(field) {
+        run_at(@runs, run).size > 0 and (@runs_in(source).has(run) or @runs_in(target).has(run))
+      }
+    }
+}
+
+// Whether a field has no fields inside it.
+pub spec fn Sequence.is_undivided(self, field: Field) -> Bool {
+  @has(field) and @runs_in(field).size == 1
+}
+
+// Whether two fields are neither linked nor both empty.
+pub spec fn Sequence.needs_overwriting(self, source: Field, target: Field) -> Bool {
+  @has(source)
+    and @has(target)
+    and not @are_linked(source, target)
+    and (@items_in(source).size > 0 or @items_in(target).size > 0)
+}
+
 // Whether there's one replacement for a field and one for each of its mirrors, and each puts some
 // items in the place of all its contents.
 pub spec fn Sequence.overwrites(
@@ -288,11 +313,6 @@ pub spec fn replayed<T: Owned + Copy>(items: [T], replacements: [Replacement<T>]
 // The number of items that some replacements add, less those that they remove.
 pub spec fn growth<T: Owned + Copy>(replacements: [Replacement<T>]) -> Int {
   replacements.sum(it => it.items.size - (it.end - it.start))
-}
-
-// All of `link`'s claims apply to these items.
-pub proof fn plain_items_have_no_lookalikes() {
-  claim has_no_lookalikes<Int>() and has_no_lookalikes<Char>() and has_no_lookalikes<Text>()
 }
 
 // A field's contents are the items of the sequence that are in its span.

@@ -219,6 +219,11 @@ pub fn Layout.renumber(edit self, run: Run, number: Run) {
   }
 }
 
+// Gives every run the number that's listed for it. Several may get the same one.
+pub fn Layout.renumber_all(edit self, numbers: [Run]) {
+  for edit run in @pieces { run = numbers[run] }
+}
+
 // Adds a field that covers an extent, and a mirror of it wherever else the same runs are shown.
 pub fn Layout.add_group(edit self, extent: Extent) -> Field {
   require extent.first <= extent.end <= @pieces.size

@@ -18,11 +18,14 @@ pub fn Sequence.mirrors(self, field: Field) -> List<Field> fails Refusal {
 // Links two fields, along with the mirrors that they already have. The target and its mirrors take
 // the source's contents, and each gets a linked copy of every field inside the source.
 //
-// A target that has fields inside it can't be overwritten, since that would straddle their edges.
-// So its contents have to equal the source's already. If the source has fields inside it too, they
-// have to be in the same places, and each is linked to its counterpart.
+// A target that has fields inside it keeps them, so its contents have to equal the source's
+// already. If the source has fields inside it too, they have to be in the same places, and each is
+// linked to its counterpart. Each stretch from one edge to the next then takes the source's items,
+// unless it's empty or mirrors them already. If several of the source's stretches come to mirror
+// each other, they all take the items of the leftmost.
 //
-// Returns the replacements in the order that an edit does, and none if the contents were equal.
+// Items that are `==` may still differ, so they're replaced like any others, and a lock refuses
+// that. Returns the replacements in the order that an edit does.
 pub fn Sequence.link(edit self, source: Field, target: Field) -> List<Replacement<T>>
     fails Refusal {
   claim if succeeds { @are_linked(source, target) }
@@ -36,14 +39,21 @@ pub fn Sequence.link(edit self, source: Field, target: Field) -> List<Replacemen
     @keeps(source, old self) or @has_new_repeat(source, old self)
   }
 
-  claim if succeeds {
-    result.is_empty() or (old self).overwrites(target, (old self).items_in(source), result)
+  // A target with no fields inside it is replaced whole, and then all of the source stays.
+  claim if succeeds and (old self).is_undivided(target) {
+    @keeps(source, old self)
+      and if (old self).needs_overwriting(source, target) {
+        (old self).overwrites(target, (old self).items_in(source), result)
+      } else {
+        result.is_empty()
+      }
   }
 
-  claim if fails :locked(field) {
-    (old self).has(target)
-      and (old self).is_lock_on(field, (old self).start_of(target), (old self).end_of(target))
+  claim if (old self).are_linked(source, target) {
+    succeeds and result.is_empty() and identical(self, old self)
   }
+
+  claim if fails :locked(field) { (old self).is_lock_on_link(field, source, target) }
 
   claim if (old self).encloses(source, target) or (old self).encloses(target, source) {
     fails :contains_itself
@@ -58,13 +68,8 @@ pub fn Sequence.link(edit self, source: Field, target: Field) -> List<Replacemen
 
   if to.extent.size() == 1 { return @overwrite(source, target) }
   if @contents(source) != @contents(target) { fail :straddles_edge }
-  if from.extent.size() == 1 {
-    @adopt_runs(target, source)
-  } else {
-    @link_counterparts(source, target)
-  }
-
-  []
+  if from.extent.size() == 1 { return @divide_source(source, target) }
+  @link_counterparts(source, target)
 }
 
 // Takes a field out of its group, and leaves its contents as they are. The fields inside it keep
@@ -104,14 +109,17 @@ fn Sequence.overwrite(edit self, source: Field, target: Field) -> List<Replaceme
 
   claim if fails { identical(self, old self) }
   claim @keeps_links(old self) and if succeeds { @are_linked(source, target) }
-  claim if succeeds and has_no_lookalikes<T>() {
+  claim @keeps_locked_fields(old self) and @keeps(source, old self)
+  claim if succeeds {
     identical(replayed((old self).all_items(), result), @all_items())
-      and @keeps(source, old self)
-      and @keeps_locked_fields(old self)
   }
 
   claim if succeeds {
-    result.is_empty() or (old self).overwrites(target, (old self).items_in(source), result)
+    if (old self).items_in(source).size + (old self).items_in(target).size > 0 {
+      (old self).overwrites(target, (old self).items_in(source), result)
+    } else {
+      result.is_empty()
+    }
   }
 
   claim if fails :locked(field) {
@@ -125,12 +133,22 @@ fn Sequence.overwrite(edit self, source: Field, target: Field) -> List<Replaceme
   var replacements = List<Replacement<T>>()
   proof runs_are_shared_by_mirrors(@layout, piece)
   prove @has_in_piece(piece, @start_of(target), @end_of(target))
-  if @runs[run] != contents {
+  if not (contents.is_empty() and @runs[run].is_empty()) {
     if @locks()[run] is some(field) { fail :locked(field) }
     replacements = @rewrite(piece, Span { start: 0, end: @runs[run].size }, contents)
   }
 
   @adopt_runs(source, target)
+  replacements
+}
+
+// Links a source that has no fields inside it to an equal target that has some.
+fn Sequence.divide_source(edit self, source: Field, target: Field) -> List<Replacement<T>>
+    fails Refusal {
+  whole = @layout.pieces[@layout.entries[source].extent.first]
+  parts = @layout.pieces_of(@layout.entries[target].extent)
+  replacements = @apply(patches_to_divide(@runs, whole, parts))
+  @adopt_runs(target, source)
   replacements
 }
 
@@ -164,98 +182,38 @@ fn Sequence.adopt_runs(edit self, source: Field, target: Field) {
 }
 
 // Links two fields that match piece by piece, and each pair of fields inside them.
-fn Sequence.link_counterparts(edit self, source: Field, target: Field) fails Refusal {
-  claim if fails { identical(self, old self) }
-  claim if succeeds { @are_linked(source, target) }
-  claim if has_no_lookalikes<T>() { @keeps_everything(old self) }
-  claim @keeps_links(old self) and not fails :locked(_)
-
-  from = @entry(source).extent
-  to = @entry(target).extent
+fn Sequence.link_counterparts(edit self, source: Field, target: Field) -> List<Replacement<T>>
+    fails Refusal {
   pairs = @layout.pair_up(source, target) else fail :inner_fields_differ
-  distance = to.first - from.first
-  for piece in from.first..from.end {
-    invariant if has_no_lookalikes<T>() {
-      every i in from.first..piece {
-        identical(@runs[@layout.pieces[i]], @runs[@layout.pieces[i + distance]])
-      }
-    }
-
-    if @runs[@layout.pieces[piece]] != @runs[@layout.pieces[piece + distance]] {
-      fail :inner_fields_differ
-    }
+  sources = @layout.pieces_of(@layout.entries[source].extent)
+  targets = @layout.pieces_of(@layout.entries[target].extent)
+  for i, run in sources {
+    if @runs[run] != @runs[targets[i]] { fail :inner_fields_differ }
   }
 
-  proof mirrors_stay_mirrors(@layout, pairs)
-  for piece in from.first..from.end {
-    invariant if has_no_lookalikes<T>() {
-      show_same_items(@runs, @layout.pieces, old @runs, old @layout.pieces)
-    }
-
-    invariant every i in from.first..piece { @layout.pieces[i] == @layout.pieces[i + distance] }
-
-    // Runs are shared before their fields are linked, and `merge_pairs` then catches up.
-    invariant only_future_mirrors_share(@layout.pieces, old @layout.entries, pairs)
-
-    spec before = @layout.pieces
-    merge_runs(edit @runs, edit @layout, @layout.pieces[piece], @layout.pieces[piece + distance])
-    proof paired_runs_can_merge(old @layout, source, target, pairs, @layout.pieces, before, piece)
-  }
-
-  spec unlinked = @layout
+  winners = winners_of(sources, targets, @runs.size)
+  replacements = @apply(patches_to_merge(@runs, winners))
+  @layout.renumber_all(winners)
   @layout.merge_pairs(pairs)
-  proof {
-    pairs_are_merged(old @layout.entries, pairs)
-    pairing_restores_form(@layout, unlinked, pairs)
-    if has_no_lookalikes<T>() { same_pieces_keep_everything(self, old self) }
+  @discard_losers(winners)
+  replacements
+}
+
+// Frees each run that has lost to another. Freeing a run renumbers the last, so this goes backward.
+fn Sequence.discard_losers(edit self, winners: [Run]) {
+  for run, winner in reverse winners {
+    if winner != run { @discard(run) }
   }
 }
 
-// Shows one run wherever another that has the same items was shown. This is only a part of a link,
-// and leaves the layout ill formed, so it can't be a method.
-fn merge_runs<T: Owned + Copy + Equal>(
-  edit runs: List<List<T>>,
-  edit layout: Layout,
-  kept: Run,
-  dropped: Run,
-) {
-  proved require kept < runs.size and dropped < runs.size
-  proved require every run in layout.pieces { run < runs.size }
-
-  claim identical(layout.entries, old layout.entries)
-  claim every run in layout.pieces { run < runs.size }
-  claim if identical((old runs)[kept], (old runs)[dropped]) {
-    show_same_items(runs, layout.pieces, old runs, old layout.pieces)
-  }
-
-  claim merges_only(layout.pieces, old layout.pieces, kept, dropped)
-
-  if kept == dropped { return }
-  layout.renumber(dropped, kept)
-  free_run(edit runs, edit layout, dropped)
-}
-
-// Frees a run that no piece shows.
+// Frees a run that no piece shows. The last run takes its number.
 fn Sequence.discard(edit self, run: Run) {
   proved require not @layout.pieces.has(run)
 
   claim identical(@layout.entries, old @layout.entries) and @has_same_pieces(old self)
   claim @keeps_everything(old self) and @has_same_fields(old self)
 
-  free_run(edit @runs, edit @layout, run)
+  @runs.swap_remove(run)
+  @layout.renumber(@runs.size, run)
   proof same_pieces_keep_everything(self, old self)
-}
-
-// The last run takes the number of the one that's freed.
-fn free_run<T: Owned + Copy + Equal>(edit runs: List<List<T>>, edit layout: Layout, run: Run) {
-  proved require every shown in layout.pieces { shown != run and shown < runs.size }
-
-  claim identical(layout.entries, old layout.entries)
-  claim show_same_items(runs, layout.pieces, old runs, old layout.pieces)
-  claim every i, was in old layout.pieces {
-    layout.pieces[i] == if was == runs.size { run } else { was }
-  }
-
-  runs.swap_remove(run)
-  layout.renumber(runs.size, run)
 }

@@ -117,6 +117,16 @@ fn matching_doubles() {
   check(sequence.mirrors(first).has(second), "the innermost link")
 }
 
+// Each of the target's items is a mirror of the others, so all but one of the source's is replaced.
+fn undivided_source() {
+  var sequence = Sequence.new(List.filled(32 + 32 * 65_536, 'a'))
+  (first, source) = (sequence.mark(0, 32), sequence.mark(32, sequence.size()))
+  target = double(edit sequence, first, 16)
+  quickly("link a field that holds none to one that's full of mirrors", () => {
+    check(sequence.link(source, target).size == 65_535 + 131_071, "the link's replacements")
+  })
+}
+
 fn main() {
   long_contract()
   matching_halves()
@@ -124,4 +134,5 @@ fn main() {
   doubling()
   single_calls()
   matching_doubles()
+  undivided_source()
 }

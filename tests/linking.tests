@@ -8,10 +8,11 @@ test "the target takes the source's contents" {
   expect draw(sequence) == "[Ann] and [Ann]"
 }
 
-test "linking equal contents, or fields that are already linked, replaces nothing" {
+test "linking fields that are already linked replaces nothing" {
   var sequence = parse("[a][a]")
   expect sequence.link(nth(sequence, 0), nth(sequence, 0)) == []
-  expect sequence.link(nth(sequence, 0), nth(sequence, 1)) == []
+  expect sequence.link(nth(sequence, 0), nth(sequence, 1))
+    == [Replacement { start: 1, end: 2, items: ['a'] }]
   expect sequence.link(nth(sequence, 1), nth(sequence, 0)) == []
   expect sequence.mirrors(nth(sequence, 0)) == [nth(sequence, 1)]
 }
@@ -68,7 +69,8 @@ test "a field can't be linked to one that it encloses by way of mirrors" {
 test "equal fields are linked along with the fields inside them" {
   var sequence = linked("[a[b]c] [a[b]c] []", [(3, 4)])
   fields = sequence.fields()
-  expect sequence.link(nth(sequence, 0), nth(sequence, 2)) == []
+  replacements = sequence.link(nth(sequence, 0), nth(sequence, 2))
+  expect replacements.map(it => (it.start, it.end)) == [(8, 9), (6, 7), (5, 6), (4, 5)]
   expect sequence.fields() == fields
   expect sequence.mirrors(nth(sequence, 1)) == [nth(sequence, 3), nth(sequence, 4)]
   _ = sequence.fill(nth(sequence, 4), ['X'])
@@ -108,9 +110,10 @@ test "the items can be of any type" {
   expect tune.items() == [60, 61, 62, 0, 60, 61, 62]
 }
 
-test "a link takes items that are equal to be the same, and keeps just one of them" {
+test "a link that puts 0.0 in the place of -0.0 says so" {
   var sequence = Sequence<F64>.new([0.0, -0.0])
-  expect sequence.link(sequence.mark(0, 1), sequence.mark(1, 2)) == []
+  replacements = sequence.link(sequence.mark(0, 1), sequence.mark(1, 2))
+  expect replacements.map(it => (it.start, it.end, it.items[0].bits())) == [(1, 2, 0)]
   expect sequence.items().map(it => it.bits()) == [0, 0]
 }
 

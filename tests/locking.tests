@@ -49,10 +49,11 @@ test "a link can't overwrite what's locked, but it can copy it" {
   expect draw(sequence) == "[b][b][<[b]>]"
 }
 
-test "a locked field can be the target of a link that leaves its contents alone" {
+test "a locked field can't be the target of a link, even if its contents are equal" {
   var sequence = parse("[a][a]")
   sequence.lock(nth(sequence, 1))
-  expect sequence.link(nth(sequence, 0), nth(sequence, 1)) == []
+  expect sequence.link(nth(sequence, 0), nth(sequence, 1)) fails :locked(_)
+  _ = sequence.link(nth(sequence, 1), nth(sequence, 0))
   expect sequence.delete(0, 1) fails :locked(_)
 }
 

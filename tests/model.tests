@@ -183,7 +183,7 @@ pub fn Model.link(edit self, source: Int, target: Int) -> List<Replaced> {
   var linked = copy self
   if fields_in(from).is_empty() {
     for mirror in @group(source) { linked.paste(to, mirror) }
-  } else if from.map(without_field) == to.map(without_field) {
+  } else if from.map(outline) == to.map(outline) {
     for i, inner in fields_in(from) { linked.merge(inner, fields_in(to)[i]) }
   } else {
     fail Refused.inner_fields_differ
@@ -261,9 +261,10 @@ fn Model.mirrors_of_item(self, position: Int) -> List<Int> {
   @reach(@gap_before(position)).map(gap => @position(gap))
 }
 
-fn without_field(token: Token) -> Token {
+// Keeps just what has to match in two fields that both have fields inside them.
+fn outline(token: Token) -> Token {
   match token {
-    :item(_) => token
+    :item(item) => :item(pitch_of(item))
     :open(_) => :open(0)
     :close(_) => :close(0)
   }
