@@ -267,6 +267,16 @@ pub spec fn Sequence.is_lock_on_link(self, field: Field, source: Field, target: 
     }
 }
 
+// Whether each replacement puts as many items in the place of some, which have no edge among them
+// and no lock on them.
+pub spec fn Sequence.are_in_open_stretches(self, replacements: [Replacement<T>]) -> Bool {
+  every it in replacements {
+    0 < it.items.size == it.end - it.start and any piece in 0..@layout.pieces.size {
+      @has_in_piece(piece, it.start, it.end) and not @is_protected(piece)
+    }
+  }
+}
+
 // Whether a field has no fields inside it.
 pub spec fn Sequence.is_undivided(self, field: Field) -> Bool {
   @has(field) and @runs_in(field).size == 1

@@ -4,6 +4,7 @@
 pub module
 
 part marking, editing, linking, patching, locking, laws
+part proofs/patching
 
 import ./layout {
   Entry, Extent, Layout, are_nested, counterpart_is_copy, counterparts_are_linked, cut_keeps_form,
@@ -17,7 +18,7 @@ import ./runs {
   spelled_filled, spelled_joined, spelled_slice, spelled_substituted, substituted_runs,
   substituted_slice, typed_in_piece,
 }
-import ./winners { first_pieces, winners_of }
+import ./winners { first_pieces, merging_keeps_sizes, winners_of }
 
 // Refers to one field. Nothing ties it to its sequence, so use it only with the one that it came
 // from, or with a later copy of that one. Handles can be compared, and be keys of a Map or a Set.
