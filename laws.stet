@@ -120,10 +120,9 @@ pub spec fn Sequence.keeps_stretches(self, field: Field, earlier: Sequence<T>) -
   if not (@has(field) and earlier.has(field)) { return false }
   pieces = @runs_in(field)
   was = earlier.items_in(field)
-  @items_in(field).size == was.size and every i in 0..pieces.size {
-    (start, end) = (spelled(@runs, pieces[..i]).size, spelled(@runs, pieces[..i + 1]).size)
+  @items_in(field).size == was.size and every i, run in pieces {
     @is_new_repeat(field, i, earlier)
-      or (start <= end <= was.size and identical(@items_in(field)[start..end], was[start..end]))
+      or identical(run_at(@runs, run), items_at(was, @runs, pieces, i))
   }
 }
 
@@ -277,6 +276,23 @@ pub spec fn Sequence.are_in_open_stretches(self, replacements: [Replacement<T>])
   }
 }
 
+// What `link` claims of a call that succeeds, if the target has fields inside it.
+spec fn Sequence.follows_matching_link(
+  self,
+  earlier: Sequence<T>,
+  source: Field,
+  target: Field,
+  replacements: [Replacement<T>],
+) -> Bool {
+  @are_linked(source, target)
+    and @keeps_links(earlier)
+    and @keeps_locked_fields(earlier)
+    and identical(replayed(earlier.all_items(), replacements), @all_items())
+    and earlier.are_in_open_stretches(replacements)
+    and @keeps_stretches(source, earlier)
+    and (@keeps(source, earlier) or @has_new_repeat(source, earlier))
+}
+
 // Whether a field has no fields inside it.
 pub spec fn Sequence.is_undivided(self, field: Field) -> Bool {
   @has(field) and @runs_in(field).size == 1
@@ -291,7 +307,7 @@ pub spec fn Sequence.needs_overwriting(self, source: Field, target: Field) -> Bo
 }
 
 // Whether there's one replacement for a field and one for each of its mirrors, and each puts some
-// items in the place of all its contents.
+// items in the place of all its contents, which no lock protects.
 pub spec fn Sequence.overwrites(
   self,
   field: Field,
@@ -299,6 +315,7 @@ pub spec fn Sequence.overwrites(
   replacements: [Replacement<T>],
 ) -> Bool {
   @has(field)
+    and not @is_protected(@layout.entries[field].extent.first)
     and replacements.map(it => it.start)
       == @reached_starts(@layout.entries[field].extent.first, 0, 0)
     and every it in replacements {
@@ -420,6 +437,15 @@ spec fn Sequence.has_same_pieces(self, earlier: Sequence<T>) -> Bool {
       @layout.entries.get(field) is some(entry)
         and entry.extent == was.extent
         and entry.is_locked == was.is_locked
+    }
+}
+
+// Whether the only change is to the runs' numbers, and pieces that shared a run still do.
+spec fn Sequence.only_renumbers(self, earlier: Sequence<T>) -> Bool {
+  identical(@layout.entries, earlier.layout.entries)
+    and @has_same_pieces(earlier)
+    and every i, a in earlier.layout.pieces {
+      every j, b in earlier.layout.pieces { a != b or @layout.pieces[i] == @layout.pieces[j] }
     }
 }
 

@@ -21,6 +21,7 @@ import ./runs {
   Run, are_moved, are_paired, origin, substituted, substituted_nowhere, substituted_pieces,
   substituted_slice,
 }
+import ./winners { are_winners, merged_run }
 
 pub type Field { id: Size }
 
@@ -221,6 +222,9 @@ pub fn Layout.renumber(edit self, run: Run, number: Run) {
 
 // Gives every run the number that's listed for it. Several may get the same one.
 pub fn Layout.renumber_all(edit self, numbers: [Run]) {
+  claim identical(@entries, old @entries) and @pieces.size == old @pieces.size
+  claim every piece, was in old @pieces { numbers.get(was) == @pieces[piece] }
+
   for edit run in @pieces { run = numbers[run] }
 }
 

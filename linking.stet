@@ -49,6 +49,10 @@ pub fn Sequence.link(edit self, source: Field, target: Field) -> List<Replacemen
       }
   }
 
+  claim if succeeds and not (old self).is_undivided(target) {
+    (old self).are_in_open_stretches(result)
+  }
+
   claim if (old self).are_linked(source, target) {
     succeeds and result.is_empty() and identical(self, old self)
   }
@@ -61,6 +65,7 @@ pub fn Sequence.link(edit self, source: Field, target: Field) -> List<Replacemen
 
   from = @entry(source)
   to = @entry(target)
+  proof kept_field_keeps_stretches(self, self, source)
   if from.group == to.group { return [] }
   if @layout.holds_copy(from.extent, to.extent) or @layout.holds_copy(to.extent, from.extent) {
     fail :contains_itself
@@ -100,7 +105,7 @@ pub fn Sequence.unlink(edit self, field: Field) fails Refusal {
 // Links a source to a target that has no fields inside it.
 fn Sequence.overwrite(edit self, source: Field, target: Field) -> List<Replacement<T>>
     fails Refusal {
-  proved require @layout.entries.has(source) and @layout.entries.has(target)
+  proved require @has(source) and @has(target) and not @are_linked(source, target)
   proved require @layout.entries[target].extent.size() == 1
   proved require not @layout.holds_copy(
     @layout.entries[source].extent,
@@ -110,22 +115,20 @@ fn Sequence.overwrite(edit self, source: Field, target: Field) -> List<Replaceme
   claim if fails { identical(self, old self) }
   claim @keeps_links(old self) and if succeeds { @are_linked(source, target) }
   claim @keeps_locked_fields(old self) and @keeps(source, old self)
+  claim if succeeds { @keeps_stretches(source, old self) }
   claim if succeeds {
     identical(replayed((old self).all_items(), result), @all_items())
   }
 
   claim if succeeds {
-    if (old self).items_in(source).size + (old self).items_in(target).size > 0 {
+    if (old self).needs_overwriting(source, target) {
       (old self).overwrites(target, (old self).items_in(source), result)
     } else {
       result.is_empty()
     }
   }
 
-  claim if fails :locked(field) {
-    (old self).has(target)
-      and (old self).is_lock_on(field, (old self).start_of(target), (old self).end_of(target))
-  }
+  claim if fails :locked(field) { (old self).is_lock_on_link(field, source, target) }
 
   piece = @entry(target).extent.first
   run = @layout.pieces[piece]
@@ -139,16 +142,36 @@ fn Sequence.overwrite(edit self, source: Field, target: Field) -> List<Replaceme
   }
 
   @adopt_runs(source, target)
+  proof kept_field_keeps_stretches(self, old self, source)
   replacements
 }
 
 // Links a source that has no fields inside it to an equal target that has some.
 fn Sequence.divide_source(edit self, source: Field, target: Field) -> List<Replacement<T>>
     fails Refusal {
+  proved require @is_undivided(source) and @has(target) and not @is_undivided(target)
+  proved require @items_in(source).size == @items_in(target).size
+  proved require not @layout.holds_copy(
+    @layout.entries[target].extent,
+    @layout.entries[source].extent,
+  )
+
+  claim if succeeds { @follows_matching_link(old self, source, target, result) }
+  claim if fails { identical(self, old self) }
+  claim if fails :locked(field) { (old self).is_lock_on_link(field, source, target) }
+
   whole = @layout.pieces[@layout.entries[source].extent.first]
   parts = @layout.pieces_of(@layout.entries[target].extent)
+  prove @runs_in(source) == [whole] and identical(@items_in(source), @runs[whole])
   replacements = @apply(patches_to_divide(@runs, whole, parts))
+  proof spelled_shares(@runs, old @runs, whole, (old self).runs_in(target), 0)
+  prove identical(@items_in(source), @items_in(target))
   @adopt_runs(target, source)
+  proof {
+    shares_keep_stretches(self, old self, source, whole, (old self).runs_in(target))
+    kept_stretches_keep_field(self, old self, source)
+  }
+
   replacements
 }
 
@@ -166,6 +189,12 @@ fn Sequence.adopt_runs(edit self, source: Field, target: Field) {
 
   claim @keeps_links(old self) and @are_linked(source, target)
   claim if is_same { @keeps_everything(old self) }
+  claim show_same_items(@runs, @runs_in(target), old @runs, (old self).runs_in(source))
+  claim every j in 0..@runs_in(target).size {
+    every i in 0..j {
+      if (old self).repeats(source, i, j) { @repeats(target, i, j) }
+    }
+  }
 
   run = @layout.pieces[@layout.entries[target].extent.first]
   spec parts = @layout.pieces_of(@layout.entries[source].extent)
@@ -178,30 +207,66 @@ fn Sequence.adopt_runs(edit self, source: Field, target: Field) {
   }
 
   proof substituted_runs(old @layout.pieces, run, parts)
+  proof substituted_nowhere(parts, run, parts)
+  prove @runs_in(source) == parts and @runs_in(target) == parts
   @discard(run)
 }
 
 // Links two fields that match piece by piece, and each pair of fields inside them.
 fn Sequence.link_counterparts(edit self, source: Field, target: Field) -> List<Replacement<T>>
     fails Refusal {
+  proved require @has(source) and @has(target) and not @is_undivided(target)
+
+  claim if succeeds { @follows_matching_link(old self, source, target, result) }
+  claim if fails { identical(self, old self) }
+  claim if fails :locked(field) { (old self).is_lock_on_link(field, source, target) }
+
   pairs = @layout.pair_up(source, target) else fail :inner_fields_differ
   sources = @layout.pieces_of(@layout.entries[source].extent)
   targets = @layout.pieces_of(@layout.entries[target].extent)
   for i, run in sources {
+    invariant every j in 0..i { @runs[sources[j]].size == @runs[targets[j]].size }
+
     if @runs[run] != @runs[targets[i]] { fail :inner_fields_differ }
   }
 
   winners = winners_of(sources, targets, @runs.size)
+  proof merging_keeps_sizes(@runs, sources, targets, sources.size)
   replacements = @apply(patches_to_merge(@runs, winners))
+  prove every run, winner in winners { identical(@runs[run], (old @runs)[winner]) }
+  spec patched = self
+
+  // Runs are shared before their fields are linked, and `merge_pairs` then catches up.
   @layout.renumber_all(winners)
+  spec unlinked = @layout
+  proof winners_will_mirror(unlinked, old @layout, source, target, pairs, winners)
   @layout.merge_pairs(pairs)
+  proof {
+    pairs_are_merged(old @layout.entries, pairs)
+    pairing_restores_form(@layout, unlinked, pairs)
+  }
+
+  prove @has_same_pieces(patched)
   @discard_losers(winners)
+  proof {
+    same_pieces_keep_everything(self, patched)
+    winners_keep_stretches(self, old self, source, winners)
+    kept_stretches_keep_field(self, old self, source)
+  }
+
   replacements
 }
 
 // Frees each run that has lost to another. Freeing a run renumbers the last, so this goes backward.
 fn Sequence.discard_losers(edit self, winners: [Run]) {
+  proved require every run in @layout.pieces { winners.get(run) == run }
+
+  claim @only_renumbers(old self)
+
   for run, winner in reverse winners {
+    invariant @only_renumbers(old self)
+    invariant every shown in @layout.pieces { shown >= run or winners[shown] == shown }
+
     if winner != run { @discard(run) }
   }
 }
@@ -210,7 +275,7 @@ fn Sequence.discard_losers(edit self, winners: [Run]) {
 fn Sequence.discard(edit self, run: Run) {
   proved require not @layout.pieces.has(run)
 
-  claim identical(@layout.entries, old @layout.entries) and @has_same_pieces(old self)
+  claim @only_renumbers(old self)
   claim @keeps_everything(old self) and @has_same_fields(old self)
 
   @runs.swap_remove(run)

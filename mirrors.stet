@@ -4,21 +4,21 @@
 pub module
 
 part marking, editing, linking, patching, locking, laws
-part proofs/patching
+part proofs/patching, proofs/stretches
 
 import ./layout {
   Entry, Extent, Layout, are_nested, counterpart_is_copy, counterparts_are_linked, cut_keeps_form,
-  first_run_stays_inside, inner_copy, join_keeps_form, joined_runs_go_together, merges_only,
-  mirrors_stay_mirrors, only_future_mirrors_share, owner, paired_runs_can_merge,
+  first_run_stays_inside, inner_copy, join_keeps_form, joined_runs_go_together, owner,
   pairing_restores_form, pairs_are_merged, removal_keeps_form, renaming_keeps_form,
-  runs_are_shared_by_mirrors, shared_first_run, shared_run, split_unlinks,
+  runs_are_shared_by_mirrors, shared_first_run, shared_run, split_unlinks, winners_will_mirror,
 }
 import ./runs {
-  Run, is_within_a_piece, items_of, offsets_of, run_at, show_same_items, spelled, spelled_alike,
-  spelled_filled, spelled_joined, spelled_slice, spelled_substituted, substituted_runs,
-  substituted_slice, typed_in_piece,
+  Run, is_within_a_piece, items_at, items_at_spell, items_of, offsets_of, run_at, show_same_items,
+  spelled, spelled_alike, spelled_as_long, spelled_filled, spelled_items_at, spelled_joined,
+  spelled_slice, spelled_substituted, substituted_nowhere, substituted_runs, substituted_slice,
+  typed_in_piece,
 }
-import ./winners { first_pieces, merging_keeps_sizes, winners_of }
+import ./winners { are_winners, first_pieces, merging_keeps_sizes, winners_of }
 
 // Refers to one field. Nothing ties it to its sequence, so use it only with the one that it came
 // from, or with a later copy of that one. Handles can be compared, and be keys of a Map or a Set.

@@ -213,8 +213,7 @@ spec fn share<T: Exact>(runs: [List<T>], whole: Run, parts: [Run], run: Run) -> 
   opaque
 
   first = parts.find(run) else return []
-  (start, end) = (spelled(runs, parts[..first]).size, spelled(runs, parts[..first + 1]).size)
-  if start <= end <= run_at(runs, whole).size { run_at(runs, whole)[start..end] } else { [] }
+  items_at(run_at(runs, whole), runs, parts, first)
 }
 
 spec fn shares_from<T: Exact>(runs: [List<T>], whole: Run, parts: [Run], from: Int) -> [T] {

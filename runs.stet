@@ -40,6 +40,14 @@ pub spec fn are_offsets<T: Exact>(offsets: [Int], runs: [List<T>], pieces: [Run]
     and every i in 0..=pieces.size { offsets[i] == spelled(runs, pieces[..i]).size }
 }
 
+// The items of another list that are at the same offsets as one of some pieces.
+pub spec fn items_at<T: Exact>(items: [T], runs: [List<T>], pieces: [Run], piece: Int) -> [T] {
+  require 0 <= piece < pieces.size
+
+  (start, end) = (spelled(runs, pieces[..piece]).size, spelled(runs, pieces[..piece + 1]).size)
+  if start <= end <= items.size { items[start..end] } else { [] }
+}
+
 pub spec fn substituted(pieces: [Run], run: Run, parts: [Run]) -> [Run] {
   pieces.flat_map(shown => if shown == run { parts } else { [shown] })
 }

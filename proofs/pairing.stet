@@ -66,7 +66,7 @@ spec fn will_mirror(entries: Map<Field, Entry>, pairs: [(Field, Field)], i: Int,
       == merged_group(entries, pairs, entries[b].group)
 }
 
-pub spec fn only_future_mirrors_share(
+spec fn only_future_mirrors_share(
   pieces: [Run],
   entries: Map<Field, Entry>,
   pairs: [(Field, Field)],
@@ -80,7 +80,7 @@ pub spec fn only_future_mirrors_share(
 }
 
 // Whether the only runs that have become one are the two that are given.
-pub spec fn merges_only(now: [Run], was: [Run], kept: Run, dropped: Run) -> Bool {
+spec fn merges_only(now: [Run], was: [Run], kept: Run, dropped: Run) -> Bool {
   now.size == was.size and every i, a in was {
     every j, b in was {
       (now[i] == now[j]) == (a == b or (a == kept and b == dropped) or (a == dropped and b == kept))
@@ -88,13 +88,13 @@ pub spec fn merges_only(now: [Run], was: [Run], kept: Run, dropped: Run) -> Bool
   }
 }
 
-pub proof fn mirrors_stay_mirrors(layout: Layout, pairs: [(Field, Field)]) {
+proof fn mirrors_stay_mirrors(layout: Layout, pairs: [(Field, Field)]) {
   require layout.is_well_formed()
 
   claim only_future_mirrors_share(layout.pieces, layout.entries, pairs)
 }
 
-pub proof fn paired_runs_can_merge(
+proof fn paired_runs_can_merge(
   layout: Layout,
   source: Field,
   target: Field,
@@ -126,6 +126,68 @@ pub proof fn paired_runs_can_merge(
   }
 
   prove will_mirror(entries, pairs, piece, paired)
+}
+
+// The pieces, once the first `count` of the source's runs have been merged with the target's.
+spec fn Layout.merged_pieces(self, sources: [Run], targets: [Run], count: Int) -> [Run] {
+  @pieces.map(run => merged_run(sources, targets, count, run))
+}
+
+proof fn merged_runs_will_mirror(
+  layout: Layout,
+  source: Field,
+  target: Field,
+  pairs: [(Field, Field)],
+  count: Int,
+) {
+  require layout.entries.has(source) and layout.entries.has(target)
+  require layout.is_well_formed() and layout.pairs_all(source, target, pairs)
+
+  spec sources = layout.pieces_of(layout.entries[source].extent)
+  spec targets = layout.pieces_of(layout.entries[target].extent)
+  spec now = layout.merged_pieces(sources, targets, count)
+
+  require 0 <= count <= sources.size
+  decreases count
+
+  claim only_future_mirrors_share(now, layout.entries, pairs)
+
+  if count == 0 {
+    prove now == layout.pieces
+    mirrors_stay_mirrors(layout, pairs)
+  } else {
+    merged_runs_will_mirror(layout, source, target, pairs, count - 1)
+    was = layout.merged_pieces(sources, targets, count - 1)
+    piece = layout.entries[source].extent.first + count - 1
+    paired_runs_can_merge(layout, source, target, pairs, now, was, piece)
+  }
+}
+
+pub proof fn winners_will_mirror(
+  now: Layout,
+  was: Layout,
+  source: Field,
+  target: Field,
+  pairs: [(Field, Field)],
+  winners: [Run],
+) {
+  require was.entries.has(source) and was.entries.has(target)
+  require was.is_well_formed() and was.pairs_all(source, target, pairs)
+
+  spec sources = was.pieces_of(was.entries[source].extent)
+  spec targets = was.pieces_of(was.entries[target].extent)
+
+  require are_winners(winners, sources, targets, sources.size)
+    and now.pieces.size == was.pieces.size
+  require every i, run in was.pieces { winners.get(run) == now.pieces[i] }
+
+  claim only_future_mirrors_share(now.pieces, was.entries, pairs)
+
+  merged_runs_will_mirror(was, source, target, pairs, sources.size)
+  merged = was.merged_pieces(sources, targets, sources.size)
+  prove every i, run in now.pieces { merged[i] == merged_run(sources, targets, sources.size, run) }
+  unfold only_future_mirrors_share(merged, was.entries, pairs)
+  unfold only_future_mirrors_share(now.pieces, was.entries, pairs)
 }
 
 pub proof fn pairing_restores_form(now: Layout, was: Layout, pairs: [(Field, Field)]) {

@@ -129,3 +129,39 @@ pub proof fn spelled_joined<T: Exact>(
     }
   }
 }
+
+pub proof fn spelled_as_long<T: Exact>(
+  was: [List<T>],
+  before: [Run],
+  now: [List<T>],
+  after: [Run],
+) {
+  require before.size == after.size
+  require every i, run in before { run_at(now, after[i]).size == run_at(was, run).size }
+
+  claim spelled(now, after).size == spelled(was, before).size
+}
+
+pub proof fn spelled_items_at<T: Exact>(runs: [List<T>], pieces: [Run]) {
+  claim every i, run in pieces {
+    identical(run_at(runs, run), items_at(spelled(runs, pieces), runs, pieces, i))
+  } by {
+    spelled_slice(runs, pieces, i, i + 1)
+  }
+}
+
+// Pieces spell out a list if each has the items that the list has there.
+pub proof fn items_at_spell<T: Exact>(items: [T], runs: [List<T>], pieces: [Run], count: Int) {
+  require 0 <= count <= pieces.size
+  require every i, run in pieces {
+    run_at(runs, run).size == 0 or identical(run_at(runs, run), items_at(items, runs, pieces, i))
+  }
+
+  decreases count
+
+  spec done = spelled(runs, pieces[..count])
+
+  claim done.size <= items.size and identical(done, items[..done.size])
+
+  if count > 0 { items_at_spell(items, runs, pieces, count - 1) }
+}

@@ -1,0 +1,130 @@
+// Lemmas about what a link leaves of its source.
+
+part of mirrors
+
+// A field keeps its stretches if each has the items that were where `shape` puts it.
+proof fn stretches_are_kept<T: Owned + Copy + Equal>(
+  now: Sequence<T>,
+  earlier: Sequence<T>,
+  field: Field,
+  shape: [Run],
+) {
+  require now.has(field) and earlier.has(field)
+
+  spec pieces = now.runs_in(field)
+  spec was = earlier.items_in(field)
+
+  require pieces.size == shape.size and spelled(earlier.runs, shape).size == was.size
+  require every i, run in shape {
+    run_at(now.runs, pieces[i]).size == run_at(earlier.runs, run).size
+  }
+
+  require every i, run in pieces {
+    now.is_new_repeat(field, i, earlier)
+      or identical(run_at(now.runs, run), items_at(was, earlier.runs, shape, i))
+  }
+
+  claim now.keeps_stretches(field, earlier)
+
+  prove every i in 0..=shape.size {
+    spelled(now.runs, pieces[..i]).size == spelled(earlier.runs, shape[..i]).size
+  } by {
+    spelled_as_long(earlier.runs, shape[..i], now.runs, pieces[..i])
+  }
+}
+
+// A part that appears for the first time has the field's items, and any other is a new repeat.
+proof fn shares_keep_stretches<T: Owned + Copy + Equal>(
+  now: Sequence<T>,
+  earlier: Sequence<T>,
+  field: Field,
+  whole: Run,
+  parts: [Run],
+) {
+  require now.has(field) and earlier.has(field) and earlier.runs_in(field) == [whole]
+
+  spec pieces = now.runs_in(field)
+  spec was = earlier.items_in(field)
+
+  require pieces.size == parts.size and spelled(earlier.runs, parts).size == was.size
+  require every i, run in parts {
+    identical(run_at(now.runs, pieces[i]), share(earlier.runs, whole, parts, run))
+  }
+
+  require every j in 0..parts.size {
+    every i in 0..j { parts[i] != parts[j] or pieces[i] == pieces[j] }
+  }
+
+  claim now.keeps_stretches(field, earlier)
+
+  prove identical(was, run_at(earlier.runs, whole))
+  prove every i, run in parts {
+    run_at(now.runs, pieces[i]).size == run_at(earlier.runs, run).size
+      and (now.is_new_repeat(field, i, earlier)
+        or identical(run_at(now.runs, pieces[i]), items_at(was, earlier.runs, parts, i)))
+  } by {
+    unfold share(earlier.runs, whole, parts, run)
+    if parts.find(run) is some(first) {
+      spelled_slice(earlier.runs, parts, first, first + 1)
+      prove first == i or (now.repeats(field, first, i) and not earlier.repeats(field, first, i))
+    }
+  }
+
+  stretches_are_kept(now, earlier, field, parts)
+}
+
+// A stretch whose run has won keeps its items, and any other is a new repeat.
+proof fn winners_keep_stretches<T: Owned + Copy + Equal>(
+  now: Sequence<T>,
+  earlier: Sequence<T>,
+  field: Field,
+  winners: [Run],
+) {
+  require now.has(field) and earlier.has(field)
+
+  spec pieces = now.runs_in(field)
+  spec before = earlier.runs_in(field)
+
+  require pieces.size == before.size
+  require every i, run in before {
+    run < winners.size
+      and identical(run_at(now.runs, pieces[i]), run_at(earlier.runs, winners[run]))
+      and run_at(earlier.runs, winners[run]).size == run_at(earlier.runs, run).size
+  }
+
+  require every i, run in before {
+    any first in 0..=i { before[first] == winners[run] and pieces[first] == pieces[i] }
+  }
+
+  claim now.keeps_stretches(field, earlier)
+
+  spelled_items_at(earlier.runs, before)
+  stretches_are_kept(now, earlier, field, before)
+}
+
+proof fn kept_field_keeps_stretches<T: Owned + Copy + Equal>(
+  now: Sequence<T>,
+  earlier: Sequence<T>,
+  field: Field,
+) {
+  require now.keeps(field, earlier)
+
+  claim now.keeps_stretches(field, earlier)
+
+  spelled_items_at(now.runs, now.runs_in(field))
+}
+
+proof fn kept_stretches_keep_field<T: Owned + Copy + Equal>(
+  now: Sequence<T>,
+  earlier: Sequence<T>,
+  field: Field,
+) {
+  require now.keeps_stretches(field, earlier) and now.is_locked(field) == earlier.is_locked(field)
+
+  claim now.keeps(field, earlier) or now.has_new_repeat(field, earlier)
+
+  if not now.has_new_repeat(field, earlier) {
+    pieces = now.runs_in(field)
+    items_at_spell(earlier.items_in(field), now.runs, pieces, pieces.size)
+  }
+}
