@@ -2,24 +2,24 @@
 
 ## Open questions about the spec
 - **Should a handle from another sequence, or from a step that was undone, be refused?** It isn't always, since handles are numbered within one sequence. If you copy a sequence, mark a field, go back to the copy and mark another, the first handle now edits the second field. Refusing it would need an id from the caller for each sequence, and a call for going back to a copy.
-- **Does an edit that covers a whole field, and more, straddle it?** We say yes, since it reaches both sides of an edge, and so it's refused. No edit ever removes a field. Unmark the field first.
-- **Where does an insertion at a field's edge go?** Into the most deeply nested field that touches the position, and the earliest if several tie. Places that are locked, directly or through a mirror, are passed over, so typing beside a locked field is allowed. A caller can name another place.
-- **What does linking do to fields whose contents differ?** The target takes the source's contents. That's an edit, so a lock refuses it, and so does a field inside the target.
-- **Are two items the same if they're `==`, but can be told apart?** We say yes, as Stet's own libraries do. So linking `[0.0]` to a locked `[-0.0]` leaves 0.0 in both, and returns no replacement. The alternative is to allow only items that can be keys, which rules out floats.
 
 ## Rules that must always hold
 1. Linked fields always hold equal contents.
-2. What's locked never changes, directly or through a mirror.
+2. What's locked never changes, directly or through a mirror, whatever the item type.
 3. No edit straddles a field's edge.
 4. A call that's refused changes nothing.
-5. The replacements that I'm given turn my copy of the old sequence into the new one.
+5. The replacements that an edit or a link gives me turn my copy of the old items into exactly the new ones.
 6. After an edit, my cursor is just past what I typed, in the place where I typed it.
 7. No field ever contains a copy of itself.
 8. An edit reaches each of its mirrors once, and nothing else.
 9. Unlocking, unlinking or unmarking a field changes no items, and no lock but the one that I asked to remove.
 
 ## Other rules
-- An edit always returns a replacement for each place that it reaches, even if the items there end up the same. A link returns none if the contents were equal.
+- An edit always returns a replacement for each place that it reaches, even if the items there end up the same.
+- An edit that covers a whole field, and more, straddles its edge and is refused. No edit ever removes a field.
+- An insertion at a field's edge goes into the most deeply nested field that touches the position, and the earliest if several tie. Places that are locked, directly or through a mirror, are passed over, so typing beside a locked field is allowed. A caller can name another place.
+- A link's target takes the source's contents, even if they're `==`. A target that has inner fields has to be `==` to the source already, or the link is refused as `straddles_edge`.
+- A link is refused as `locked` only if no other refusal applies.
 - Filling an empty field types into the deepest one inside it. If that has a mirror in the same field, the items go directly in the field, at its start: `[[][]]` becomes `[X[][]]`.
 - A new field with exactly the items of another goes inside it. A new empty field goes outside the fields that it touches, and after any empty ones, unless it's given a place.
 - Linked fields have the same fields inside them. Where a link or a mark has to make copies for that, they're linked to the original and have no lock of their own.

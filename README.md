@@ -40,7 +40,11 @@ demo/main.stet is a longer example, with nested fields. The items can be of any 
 - **Handles** can be compared with `==`, and be the keys of a `Map` or a `Set`. So you can tell which of your fields `fields()`, `mirrors()` or a `locked` refusal names.
 - **An edit can't cross an edge,** even to cover a whole field. Unmark the field first.
 - **Typing at an edge** goes into the deepest field that's there, and beside a locked one. To choose, give `insert`, `replace` or `mark` a place as its last argument: `:inside(field)`, `:before(field)` or `:after(field)`.
-- **`link` takes items that are `==` to be the same.** If they can still be told apart, as 0.0 and -0.0 can, one takes the other's place with no replacement, even under a lock.
+- **A link overwrites its target, even if the contents are `==`,** since equal items may still differ. If any replacement would reach a locked field, the link is refused. So make the locked field the source, or link before you lock.
+  - A target with no inner fields gets one replacement, and so does each of its mirrors.
+  - A target with inner fields has to be `==` to the source, and keeps those fields. Each stretch from one edge to the next takes the source's items at the same offsets, with one replacement for it and one for each place that mirrors it.
+  - If the link makes several stretches of the source mirror each other, the leftmost one's items win and the others are replaced too, so a lock on those refuses it. Otherwise the source stays as it is.
+  - There's no replacement for a stretch that already mirrors the one whose items it would take, or for an empty one that stays empty. Linking fields that are already linked does nothing.
 - **For undo,** keep a copy of the sequence. It's a plain value, and the handles that you have when you copy it work with the copy. When you go back to it, drop the handles that you got since. Such a handle, or one from another sequence, may name a different field and not be refused.
 
 Most calls look at every field once or twice, but only at the items that they change or move. With a million items and 10,000 fields, a keystroke, a mark or a link takes about 0.1 ms. Two things take longer:
@@ -58,23 +62,28 @@ These hold for any sequence that the package's calls can build.
   - There's one replacement for the edit, one for each place that mirrors it, and no others. Each removes as many items as the edit and puts in the same ones, and none straddles a field's edge.
   - The cursor is just past the new items of the edit itself. With `fill`, or a place that's `:inside(field)`, those are in that field.
 - `fill` leaves a field with exactly the items that you gave.
-- `link` links the two fields and leaves the source's contents alone. Its replacements turn the old items into the new ones. If there are any, there's one for the target and one for each of its mirrors, and each puts in the source's contents.
+- For `link`, whatever the items' `==` ignores:
+  - It links the two fields, and does nothing if they're linked already.
+  - Its replacements turn the old items into exactly the new ones. None of them reaches a locked field.
+  - The source keeps its items, except in a stretch that the link makes mirror one further left in the source.
+  - If the target has no inner fields, all of the source stays. There's one replacement for the target and one for each of its mirrors, and each puts in the source's contents. There are none if both fields are empty.
+  - If the target has inner fields, each replacement puts in as many items as it removes, and none is empty or straddles an edge.
 - `mark` makes a field with the span that you gave. It changes no items, and no other field's span or lock.
 - `unlink` works on any field that exists. It separates the field and its counterparts from the rest of their group, and changes nothing else. A field's counterparts are its copies in the mirrors of the fields that enclose it.
 - `unmark` removes exactly the field and its counterparts, and is refused only if the field is unknown or one of them is locked. The items stay, and so do the other fields' spans, contents, locks and links.
-- A `locked` refusal names a field that's locked, and that an edit at that position could reach, or that `unmark` would have removed.
+- A `locked` refusal names a field that's locked, and that an edit at that position could reach, or that `unmark` would have removed. For a link to a target with inner fields, it's only proved that the field is locked, and has or mirrors some items of the source or the target.
 - `fields` and `mirrors` list the right fields and leave none out, and `fields` gives their spans and locks.
 
 The proofs stop at these places:
 - They're checked for sequences of `Int`. Those about a call are also checked for items that hold a float and have their own `==`.
-- If two items can be `==` and still differ, as floats and Sets can, it isn't proved that `link` leaves the source and the locked fields alone, or that its replacements give the new items.
 - They're about calls that return or are refused, so they don't rule out a panic.
 - They don't say that an edit, a mark or a link is accepted when it should be.
 
 ## What's only tested
-Random steps, which use every call, are compared with a plain model that shares no code with the package. With the example tests, that covers:
+Random steps, which use every call, are compared with a plain model that shares no code with the package. Their items can be `==` and still differ. With the example tests, that covers:
 - that an edit, a mark or a link is refused only when it should be, and for the right reason, and that no call panics
 - which field gets an insertion or an empty field at an edge, which lock is named there, and what `:before` and `:after` choose
+- which stretches get a replacement when a link's target has inner fields, that those come last first, and that a `locked` refusal there names a field that one would reach
 - that an edit moves the other fields' edges along with their items
 - that `mark` and `link` add no fields, links or locks beyond those that they should
 - the order of `fields` and `mirrors`, that neither repeats a field, and each field's depth
