@@ -76,6 +76,9 @@ pub fn Sequence.new(items: [T]) -> Sequence<T> {
   Sequence { runs: [items.list()], layout: Layout.new() }
 }
 
+// Goes back to a copy of this sequence, or forward again.
+pub fn Sequence.restore(edit self, take saved: Sequence<T>) { self = saved }
+
 pub fn Sequence.size(self) -> Int {
   claim result == @all_items().size
 
