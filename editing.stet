@@ -24,6 +24,7 @@ pub fn Sequence.replace(
   items: [T],
   place: Place = :anywhere,
 ) -> Change<T> fails Refusal {
+  claim if not (old self).has_place(place) { fails :unknown_field }
   claim if succeeds { @follows_edit(old self, start, end, items, result) }
   claim if succeeds and place is :inside(field) { @holds_typed(field, items, result) }
   claim if fails :locked(field) { (old self).is_lock_on(field, start, end) }
@@ -40,6 +41,7 @@ pub fn Sequence.replace(
 
 pub fn Sequence.insert(edit self, at: Int, items: [T], place: Place = :anywhere) -> Change<T>
     fails Refusal {
+  claim if not (old self).has_place(place) { fails :unknown_field }
   claim if succeeds { @follows_edit(old self, at, at, items, result) }
   claim if succeeds and place is :inside(field) { @holds_typed(field, items, result) }
   claim if fails :locked(field) { (old self).is_lock_on(field, at, at) }
@@ -57,6 +59,7 @@ pub fn Sequence.delete(edit self, start: Int, end: Int) -> Change<T> fails Refus
 // Replaces all of a field's contents. If it's empty, the items go where an insertion would, unless
 // that place has a mirror in the same field. Then they go directly in the field, at its start.
 pub fn Sequence.fill(edit self, field: Field, items: [T]) -> Change<T> fails Refusal {
+  claim if not (old self).has(field) { fails :unknown_field }
   claim if succeeds { @has(field) and identical(@items_in(field), items) }
   claim if succeeds {
     (old self).has(field)

@@ -7,6 +7,14 @@ pub spec fn Sequence.all_items(self) -> [T] { spelled(@runs, @layout.pieces) }
 
 pub spec fn Sequence.has(self, field: Field) -> Bool { @layout.entries.has(field) }
 
+// Whether the field that a place names, if any, is in the sequence.
+pub spec fn Sequence.has_place(self, place: Place) -> Bool {
+  match place {
+    :anywhere => true
+    :inside(field) | :before(field) | :after(field) => @has(field)
+  }
+}
+
 pub spec fn Sequence.is_locked(self, field: Field) -> Bool {
   @has(field) and @layout.entries[field].is_locked
 }

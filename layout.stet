@@ -57,6 +57,7 @@ pub type Layout {
 }
   claim mirrors_agree(@pieces, @entries)
   claim every field, entry in @entries { field.id < @next_id and entry.group < @next_group }
+  claim every method { @next_id >= old @next_id and @reuses_no_handle(old self) }
 
 // Each field is within the pieces, and linked fields show the same runs.
 spec fn mirrors_agree(pieces: [Run], entries: Map<Field, Entry>) -> Bool {
@@ -480,6 +481,29 @@ fn Layout.covered_by(self, fields: [Field]) -> List<Bool> {
   }
 
   is_covered
+}
+
+// Whether a handle has been given to a field, which may since have been unmarked or undone.
+pub spec fn Layout.has_used(self, field: Field) -> Bool {
+  claim if @entries.has(field) { result }
+
+  field.id < @next_id
+}
+
+pub spec fn Layout.remembers_handles(self, earlier: Layout) -> Bool {
+  every field: Field {
+    if earlier.has_used(field) { @has_used(field) }
+  }
+}
+
+// Whether each field that an earlier layout lacks has a handle that it had never used.
+pub spec fn Layout.reuses_no_handle(self, earlier: Layout) -> Bool {
+  every field, _ in @entries { earlier.entries.has(field) or not earlier.has_used(field) }
+}
+
+// Whether two layouts have the same pieces, and the same fields, handles, links and locks.
+pub spec fn Layout.has_same_structure(self, other: Layout) -> Bool {
+  @pieces == other.pieces and identical(@entries, other.entries)
 }
 
 pub spec fn Layout.shows_same_runs(self, a: Field, b: Field) -> Bool {

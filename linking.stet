@@ -4,6 +4,7 @@ part of mirrors
 
 // Lists the other fields that are linked to this one, from left to right.
 pub fn Sequence.mirrors(self, field: Field) -> List<Field> fails Refusal {
+  claim if not @has(field) { fails :unknown_field }
   claim succeeds == @has(field)
   claim if succeeds {
     every other: Field {
@@ -28,6 +29,7 @@ pub fn Sequence.mirrors(self, field: Field) -> List<Field> fails Refusal {
 // that. Returns the replacements in the order that an edit does.
 pub fn Sequence.link(edit self, source: Field, target: Field) -> List<Replacement<T>>
     fails Refusal {
+  claim if not ((old self).has(source) and (old self).has(target)) { fails :unknown_field }
   claim if succeeds { @are_linked(source, target) }
   claim if succeeds {
     identical(replayed((old self).all_items(), result), @all_items())
@@ -81,6 +83,7 @@ pub fn Sequence.link(edit self, source: Field, target: Field) -> List<Replacemen
 // their links. If it's inside a linked field, its counterparts in that field's mirrors go with it,
 // and stay linked to it.
 pub fn Sequence.unlink(edit self, field: Field) fails Refusal {
+  claim if not (old self).has(field) { fails :unknown_field }
   claim succeeds == (old self).has(field)
   claim @keeps_everything(old self) and @has_same_fields(old self)
 

@@ -5,6 +5,7 @@ part of mirrors
 // Refuses any change to a field's contents until it's unlocked. That protects its mirrors too, and
 // any field that's linked to one inside it. It can still be marked in, and be a link's source.
 pub fn Sequence.lock(edit self, field: Field) fails Refusal {
+  claim if not (old self).has(field) { fails :unknown_field }
   claim succeeds == (old self).has(field) and succeeds == @is_locked(field)
   claim @differs_only_in_lock(field, old self)
 
@@ -15,6 +16,7 @@ pub fn Sequence.lock(edit self, field: Field) fails Refusal {
 
 // Removes this field's own lock. A lock on a mirror or on an enclosing field still protects it.
 pub fn Sequence.unlock(edit self, field: Field) fails Refusal {
+  claim if not (old self).has(field) { fails :unknown_field }
   claim succeeds == (old self).has(field) and not @is_locked(field)
   claim @differs_only_in_lock(field, old self)
 

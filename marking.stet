@@ -10,6 +10,7 @@ part of mirrors
 // outside the fields that it touches, and after any empty ones, unless you give it a place.
 pub fn Sequence.mark(edit self, start: Int, end: Int, place: Place = :anywhere) -> Field
     fails Refusal {
+  claim if not (old self).has_place(place) { fails :unknown_field }
   claim @keeps_everything(old self)
   claim every field, _ in old @layout.entries { @keeps_span(field, old self) }
   claim if succeeds {
@@ -43,6 +44,7 @@ pub fn Sequence.mark(edit self, start: Int, end: Int, place: Place = :anywhere) 
 //
 // It's refused if one of the fields to remove is locked, so that no lock is lost unnoticed.
 pub fn Sequence.unmark(edit self, field: Field) fails Refusal {
+  claim if not (old self).has(field) { fails :unknown_field }
   claim succeeds
     == ((old self).has(field) and every other, entry in old @layout.entries {
       not (entry.is_locked and (old self).are_counterparts(field, other))

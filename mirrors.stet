@@ -62,10 +62,13 @@ pub type Sequence<T: Owned + Copy + Equal> { runs: List<List<T>>, layout: Layout
   claim every pub method {
     if fails { identical(self, old self) }
   }
-  // What's locked never changes. `unlock` has claims of its own.
-  claim every pub method except [unlock] { @keeps_locked_fields(old self) }
-  // No link is lost. `unlink` and `unmark` each say which ones they break.
-  claim every pub method except [unlink, unmark] { @keeps_links(old self) }
+  // What's locked never changes. `unlock` and `restore` have claims of their own.
+  claim every pub method except [unlock, restore] { @keeps_locked_fields(old self) }
+  // No link is lost. `unlink`, `unmark` and `restore` each say which ones they break.
+  claim every pub method except [unlink, unmark, restore] { @keeps_links(old self) }
+  // A handle stays used for good, and a new field never gets one that's used.
+  claim every method { @layout.remembers_handles(old @layout) }
+  claim every method except [restore] { @layout.reuses_no_handle(old @layout) }
   claim every run in @layout.pieces { run < @runs.size }
   claim @layout.is_well_formed()
 
@@ -77,7 +80,12 @@ pub fn Sequence.new(items: [T]) -> Sequence<T> {
 }
 
 // Goes back to a copy of this sequence, or forward again.
-pub fn Sequence.restore(edit self, take saved: Sequence<T>) { self = saved }
+pub fn Sequence.restore(edit self, take saved: Sequence<T>) {
+  claim identical(@runs, old saved.runs) and @layout.has_same_structure(old saved.layout)
+  claim @layout.remembers_handles(old saved.layout)
+
+  self = saved
+}
 
 pub fn Sequence.size(self) -> Int {
   claim result == @all_items().size
@@ -93,6 +101,7 @@ pub fn Sequence.items(self) -> List<T> {
 
 // Returns where a field is now.
 pub fn Sequence.span(self, field: Field) -> Span fails Refusal {
+  claim if not @has(field) { fails :unknown_field }
   claim succeeds == @has(field)
   claim if succeeds {
     result.start == @start_of(field) and result.end == @end_of(field)
@@ -103,6 +112,7 @@ pub fn Sequence.span(self, field: Field) -> Span fails Refusal {
 
 // Returns the items in a field, including those in the fields that it encloses.
 pub fn Sequence.contents(self, field: Field) -> List<T> fails Refusal {
+  claim if not @has(field) { fails :unknown_field }
   claim succeeds == @has(field)
   claim if succeeds { identical(result, @items_in(field)) }
 

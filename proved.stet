@@ -13,6 +13,7 @@ Note is Equal {
 pub fn use_every_call(notes: [Note], start: Int, end: Int) {
   var tune = Sequence.new(notes)
   (a, b) = (tune.mark(start, end), tune.mark(end, tune.size()))
+  saved = copy tune
   _ = tune.link(a, b)
   _ = tune.replace(start, end, tune.items())
   _ = tune.insert(start, tune.contents(a))
@@ -22,4 +23,5 @@ pub fn use_every_call(notes: [Note], start: Int, end: Int) {
   for field in tune.mirrors(a) { tune.unlock(field) }
   tune.unlink(a)
   tune.unmark(b)
+  tune.restore(saved)
 }

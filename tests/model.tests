@@ -162,6 +162,11 @@ pub fn Model.mark(edit self, start: Int, end: Int, place: Where) -> Int {
   marked
 }
 
+// The numbers of the fields that are gone stay taken.
+pub fn Model.restore(edit self, saved: Model) {
+  self = Model { ..saved, groups: saved.groups + @groups[saved.groups.size..] }
+}
+
 fn Model.unused_group(self) -> Int { (@groups.max() else 0) + 1 }
 
 fn Model.contains_copy(self, outer: Int, inner: Int) -> Bool {

@@ -19,7 +19,12 @@ fn in_numbers(replacements: [Replacement<Note>]) -> List<Replaced> {
 }
 
 // `handles` has the Field for each of the model's fields, as it was when that first appeared.
-data Pair { sequence: Sequence<Note>, model: Model, handles: Map<Int, Field> = Map() }
+data Pair {
+  sequence: Sequence<Note>,
+  model: Model,
+  handles: Map<Int, Field> = Map(),
+  copies: List<(Sequence<Note>, Model)> = [],
+}
 
 fn Pair.new(items: [Int]) -> Pair {
   Pair {
@@ -40,6 +45,8 @@ table Step | weight: Int {
   unmark   | 1
   lock     | 1
   unlock   | 2
+  save     | 2
+  restore  | 1
 }
 
 const steps: List<Step> = Step.all.flat_map(step => List.filled(step.weight, step))
@@ -50,7 +57,7 @@ test "a sequence agrees with the model" (seed: u32) {
     var pair = Pair.new(random_items(edit rng, 10))
 
     // Links can double the size, and the model is too slow for a large one.
-    for _ in 0..60 {
+    for _ in 0..100 {
       if pair.model.tokens.size > 100 { break }
       pair.take_step(steps[rng.below(steps.size)], edit rng)
       pair.compare()
@@ -148,6 +155,13 @@ fn Pair.take_step(edit self, step: Step, edit rng: random.Rng) {
     :unlock => {
       _ = @model.locked.swap_remove(field)
       @sequence.unlock(handle)
+    }
+    :save => @copies.push((@sequence, @model))
+    :restore => {
+      // Going far back would keep the structures small.
+      (sequence, model) = rng.choice(@copies.last_items(3)) else return
+      @sequence.restore(sequence)
+      @model.restore(model)
     }
   }
 }
@@ -252,6 +266,11 @@ fn Pair.compare(edit self) {
     expect @handles.get_or_insert(field, infos[i].field) == infos[i].field
   }
 
+  expect Set.of(@handles.values()).size == @handles.size
+  for field, handle in @handles {
+    if not fields.has(field) { expect_unknown(edit @sequence, handle) }
+  }
+
   for i, info in infos {
     field = fields[i]
     Span { start, end } = @span_of(field)
@@ -265,6 +284,27 @@ fn Pair.compare(edit self) {
     if mirrors.first() is some(mirror) {
       expect numbers(@sequence.contents(mirror)) == items[start..end]
     }
+  }
+}
+
+// Expects every call to refuse a handle.
+fn expect_unknown(edit sequence: Sequence<Note>, handle: Field) {
+  expect sequence.span(handle) fails :unknown_field
+  expect sequence.contents(handle) fails :unknown_field
+  expect sequence.mirrors(handle) fails :unknown_field
+  expect sequence.fill(handle, []) fails :unknown_field
+  expect sequence.lock(handle) fails :unknown_field
+  expect sequence.unlock(handle) fails :unknown_field
+  expect sequence.unlink(handle) fails :unknown_field
+  expect sequence.unmark(handle) fails :unknown_field
+
+  other = sequence.fields().first()?.field else handle
+  expect sequence.link(handle, other) fails :unknown_field
+  expect sequence.link(other, handle) fails :unknown_field
+  for place in [Place.inside(handle), Place.before(handle), Place.after(handle)] {
+    expect sequence.insert(0, [], place) fails :unknown_field
+    expect sequence.replace(0, 1, [], place) fails :unknown_field
+    expect sequence.mark(0, 0, place) fails :unknown_field
   }
 }
 
