@@ -57,7 +57,7 @@ pub type Layout {
 }
   claim mirrors_agree(@pieces, @entries)
   claim every field, entry in @entries { field.id < @next_id and entry.group < @next_group }
-  claim every method { @next_id >= old @next_id and @reuses_no_handle(old self) }
+  claim every method except [restore] { @next_id >= old @next_id and @reuses_no_handle(old self) }
 
 // Each field is within the pieces, and linked fields show the same runs.
 spec fn mirrors_agree(pieces: [Run], entries: Map<Field, Entry>) -> Bool {
@@ -74,6 +74,12 @@ spec fn mirrors_agree(pieces: [Run], entries: Map<Field, Entry>) -> Bool {
 // Returns a layout with no fields, whose only piece shows run 0.
 pub fn Layout.new() -> Layout {
   Layout { pieces: [0], entries: Map(), next_id: 0, next_group: 0 }
+}
+
+// Becomes a copy of another layout, but doesn't free the handles that this one has used.
+pub fn Layout.restore(edit self, take saved: Layout) {
+  next_id = max(@next_id, saved.next_id)
+  self = Layout { ..saved, next_id }
 }
 
 pub fn Layout.pieces_of(self, extent: Extent) -> [Run] { @pieces[extent.first..extent.end] }

@@ -21,7 +21,8 @@ import ./runs {
 import ./winners { are_winners, first_pieces, merging_keeps_sizes, winners_of }
 
 // Refers to one field. Nothing ties it to its sequence, so use it only with the one that it came
-// from, or with a later copy of that one. Handles can be compared, and be keys of a Map or a Set.
+// from, or with a later copy of that one. There it never names another field, even after a
+// `restore`. Handles can be compared, and be keys of a Map or a Set.
 pub type Field = layout.Field
 
 // The items from `start` up to `end`, which isn't included.
@@ -79,12 +80,15 @@ pub fn Sequence.new(items: [T]) -> Sequence<T> {
   Sequence { runs: [items.list()], layout: Layout.new() }
 }
 
-// Goes back to a copy of this sequence, or forward again.
+// Goes back to a copy of this sequence, or forward again. It takes exactly the copy's items,
+// fields, handles, links and locks, whatever has been locked or linked since. A handle whose field
+// isn't in the copy is refused until a copy that has it is restored, and no new field ever gets it.
 pub fn Sequence.restore(edit self, take saved: Sequence<T>) {
   claim identical(@runs, old saved.runs) and @layout.has_same_structure(old saved.layout)
   claim @layout.remembers_handles(old saved.layout)
 
-  self = saved
+  @runs = take saved.runs
+  @layout.restore(take saved.layout)
 }
 
 pub fn Sequence.size(self) -> Int {

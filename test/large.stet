@@ -96,6 +96,7 @@ fn single_calls() {
   quickly("link to an empty field", () => { _ = sequence.link(source, target) })
   quickly("unlink", () => sequence.unlink(target))
   quickly("link two fields again", () => { _ = sequence.link(source, target) })
+  saved = copy sequence
   quickly("list the fields", () => { _ = sequence.fields() })
   quickly("list the mirrors", () => { _ = sequence.mirrors(first) })
   quickly("fill", () => { _ = sequence.fill(first, ['a', 'b']) })
@@ -105,6 +106,8 @@ fn single_calls() {
   quickly("unlock", () => sequence.unlock(source))
   quickly("mark", () => { _ = sequence.mark(0, 1) })
   quickly("unmark", () => sequence.unmark(sequence.fields()[1].field))
+  quickly("restore", () => sequence.restore(saved))
+  check(sequence.items() == saved.items(), "the restored items")
 }
 
 // The two fields are built alike, but nothing in one is linked to anything in the other.
