@@ -1,11 +1,11 @@
 # Notes
 
 ## Open questions about the spec
-- **Should a handle from another sequence, or from a step that was undone, be refused?** It isn't always, since handles are numbered within one sequence. If you copy a sequence, mark a field, go back to the copy and mark another, the first handle now edits the second field. Refusing it would need an id from the caller for each sequence, and a call for going back to a copy.
+- **Is a copy that has been edited on its own an unrelated sequence?** We say yes, for the fields that it gained. If you add fields to both a sequence and its copy, they may get equal handles, and after a `restore` of that copy such a handle names the copy's field. Sequences are plain values, so telling the two apart would need an id from the caller. A copy that's only kept and restored is always safe.
 
 ## Rules that must always hold
 1. Linked fields always hold equal contents.
-2. What's locked never changes, directly or through a mirror, whatever the item type.
+2. What's locked never changes, directly or through a mirror, whatever the item type. Only `restore` isn't bound by locks and links.
 3. No edit straddles a field's edge.
 4. A call that's refused changes nothing.
 5. The replacements that an edit or a link gives me turn my copy of the old items into exactly the new ones.
@@ -13,6 +13,7 @@
 7. No field ever contains a copy of itself.
 8. An edit reaches each of its mirrors once, and nothing else.
 9. Unlocking, unlinking or unmarking a field changes no items, and no lock but the one that I asked to remove.
+10. However I undo and redo with `restore`, a handle names its own field or is refused.
 
 ## Other rules
 - An edit always returns a replacement for each place that it reaches, even if the items there end up the same.

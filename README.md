@@ -13,6 +13,7 @@ fn main() {
   _ = code.link(declared, used)  // for i in xs: print(i)
   code.lock(code.mark(0, 3))
 
+  before = copy code
   change = code.insert(20, "tem".char_list())
   Console.print(Text.from_chars(code.items()))  // for item in xs: print(item)
   Console.print("{change.replacements.map(it => it.start)} {change.cursor}")  // [20, 5] 26
@@ -20,6 +21,9 @@ fn main() {
   _ = code.delete(0, 1) catch refusal {
     Console.print("{refusal}")  // the change would reach a locked field
   }
+
+  code.restore(before)  // Undoes the insertion.
+  Console.print(Text.from_chars(code.items()))  // for i in xs: print(i)
 }
 ```
 
@@ -33,6 +37,7 @@ demo/main.stet is a longer example, with nested fields. The items can be of any 
 | `unlink(field)` | Takes a field out of its group. |
 | `lock(field)`, `unlock(field)` | Protects a field's contents, or stops protecting them. |
 | `replace(start, end, items)`, `insert(at, items)`, `delete(start, end)`, `fill(field, items)` | Edits the sequence. Returns the replacements and the cursor. |
+| `restore(copy)` | Goes back to a copy, or forward again. Takes exactly its items, fields, handles, links and locks. |
 | `items()`, `size()`, `fields()`, `span(field)`, `contents(field)`, `mirrors(field)` | Reads it. |
 
 - **Replacements** are listed last first. Their positions are those of the old sequence, so just apply them in order.
@@ -45,18 +50,19 @@ demo/main.stet is a longer example, with nested fields. The items can be of any 
   - A target with inner fields has to be `==` to the source, and keeps those fields. Each stretch from one edge to the next takes the source's items at the same offsets, with one replacement for it and one for each place that mirrors it.
   - If the link makes several stretches of the source mirror each other, the leftmost one's items win and the others are replaced too, so a lock on those refuses it. Otherwise the source stays as it is.
   - There's no replacement for a stretch that already mirrors the one whose items it would take, or for an empty one that stays empty. Linking fields that are already linked does nothing.
-- **For undo,** keep a copy of the sequence. It's a plain value, and the handles that you have when you copy it work with the copy. When you go back to it, drop the handles that you got since. Such a handle, or one from another sequence, may name a different field and not be refused.
+- **For undo and redo,** keep a copy of the sequence, and `restore` it. That's never refused, whatever you've locked or linked since, and you can use the copy again. A handle whose field isn't in the copy is refused as `unknown_field`, until you restore a copy that has it. No new field gets an earlier handle.
+- **Some handles aren't checked,** and may name a different field: one from an unrelated sequence, and one from a step that you undid by plain assignment. A copy that you edit on its own counts as unrelated, for the fields that either side gains after you copy it.
 
-Most calls look at every field once or twice, but only at the items that they change or move. With a million items and 10,000 fields, a keystroke, a mark or a link takes about 0.1 ms. Two things take longer:
+Most calls look at every field once or twice, but only at the items that they change or move. With a million items and 10,000 fields, a keystroke, a mark or a link takes about 0.1 ms. Copying and restoring take time for all the items and fields. Two other things take longer:
 - Linking two fields that both have inner fields looks at every field for each inner link that it makes. That's about 0.1 s for 5,000 of them.
 - An edit looks at each field once for each lock around it. That's about 10 ms with 5,000 locked fields that are all nested.
 
 ## What's proved
 These hold for any sequence that the package's calls can build.
-- Linked fields hold equal contents, which are the items in their spans. Only `unlink` and `unmark` can break a link.
+- Linked fields hold equal contents, which are the items in their spans. Only `unlink`, `unmark` and `restore` can break a link.
 - Fields nest, and never overlap in part. Each mirror has a linked copy of each inner field, and no field encloses one that it's linked to.
 - A refused call changes nothing.
-- A locked field keeps its lock and its contents until that field is unlocked. `lock` and `unlock` work on any field that exists, and change nothing but that one lock.
+- A locked field keeps its lock and its contents until that field is unlocked or a copy is restored. `lock` and `unlock` work on any field that exists, and change nothing but that one lock.
 - For `replace`, `insert`, `delete` and `fill`:
   - The replacements, applied in order, turn the old items into the new ones. No field, link or lock is added or removed.
   - There's one replacement for the edit, one for each place that mirrors it, and no others. Each removes as many items as the edit and puts in the same ones, and none straddles a field's edge.
@@ -68,6 +74,8 @@ These hold for any sequence that the package's calls can build.
   - The source keeps its items, except in a stretch that the link makes mirror one further left in the source.
   - If the target has no inner fields, all of the source stays. There's one replacement for the target and one for each of its mirrors, and each puts in the source's contents. There are none if both fields are empty.
   - If the target has inner fields, each replacement puts in as many items as it removes, and none is empty or straddles an edge.
+- `restore` takes exactly the copy's items, fields, handles, links and locks.
+- No new field gets a handle that the sequence has used, or that a copy had used when it was restored. Every call refuses a handle whose field isn't there as `unknown_field`, also within a place.
 - `mark` makes a field with the span that you gave. It changes no items, and no other field's span or lock.
 - `unlink` works on any field that exists. It separates the field and its counterparts from the rest of their group, and changes nothing else. A field's counterparts are its copies in the mirrors of the fields that enclose it.
 - `unmark` removes exactly the field and its counterparts, and is refused only if the field is unknown or one of them is locked. The items stay, and so do the other fields' spans, contents, locks and links.
@@ -88,7 +96,7 @@ Random steps, which use every call, are compared with a plain model that shares 
 - that `mark` and `link` add no fields, links or locks beyond those that they should
 - the order of `fields` and `mirrors`, that neither repeats a field, and each field's depth
 
-test/large.stet checks that each edit, mark and link is quick among some 200,000 fields, most of them mirrors.
+test/large.stet checks that each edit, mark, link and restore is quick among some 200,000 fields, most of them mirrors.
 
 test/importer.sh adds the package to a new project. There it compares handles and refusals, uses handles as keys, runs the example above, and proves a program whose items hold floats.
 
