@@ -154,7 +154,6 @@ fn Sequence.edit_piece(edit self, piece: Size, part: Span, items: [T]) -> Change
   claim identical(@runs, (old @runs).with_item_at(run, was[..part.start] + items + was[part.end..]))
   claim result.cursor == @offset_of(piece) + part.start + items.size <= @offset_of(piece + 1)
 
-  prove @has_in_piece(piece, start, end)
   replacements = @rewrite(piece, part, items)
   cursor = @offsets()[piece] + part.start + items.size
   proof typed_in_piece(@runs, @layout.pieces, piece, part.start, items)

@@ -513,7 +513,6 @@ proof fn reached_starts_are_mirrors<T: Owned + Copy + Equal>(
       one = sequence.layout.entries[a].extent
       other = sequence.layout.entries[b].extent
       prove pieces[one.first..edited] == pieces[other.first..from]
-      spelled_slice(sequence.runs, pieces, other.first, from)
       spelled_slice(sequence.runs, pieces, edited + 1, one.end)
       prove sequence.are_linked(a, b)
         and sequence.start_of(a) <= start

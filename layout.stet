@@ -319,6 +319,9 @@ fn Layout.copy_inner_fields(edit self, source: Field, target: Field) {
 
       extent = inner.extent.moved_by(outer.extent.first - from.first)
       proof next_copy_is_new(self, old self, from, outer_entries, inner_entries, i, j)
+
+      // The copy shows the same runs as the group that it joins.
+      prove @pieces_of(extent) == @pieces_of(inner.extent)
       _ = @add_field(Entry { extent, group: inner.group })
     }
   }

@@ -267,7 +267,6 @@ fn Sequence.discard_losers(edit self, winners: [Run]) {
   claim @only_renumbers(old self)
 
   for run, winner in reverse winners {
-    invariant @only_renumbers(old self)
     invariant every shown in @layout.pieces { shown >= run or winners[shown] == shown }
 
     if winner != run { @discard(run) }

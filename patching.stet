@@ -63,23 +63,13 @@ fn patch_runs<T: Owned + Copy>(edit runs: List<List<T>>, patches: [Patch<T>]) {
 
   claim are_patched(runs, old runs, patches)
 
-  for run, patch in patches {
-    invariant runs.size == patches.size
-    invariant every i in 0..run { identical(replayed((old runs)[i], patches[i]), runs[i]) }
-    invariant every i in run..runs.size { identical((old runs)[i], runs[i]) }
-
-    patch_run(edit runs[run], patch)
-  }
+  for run, patch in patches { patch_run(edit runs[run], patch) }
 }
 
 fn patch_run<T: Owned + Copy>(edit items: List<T>, patch: [Replacement<T>]) {
   claim identical(replayed(old items, patch), items)
 
-  for i, it in patch {
-    invariant identical(replayed(old items, patch[..i]), items)
-
-    items.replace_range(it.start, it.end, it.items)
-  }
+  for it in patch { items.replace_range(it.start, it.end, it.items) }
 }
 
 fn moved_patch<T: Owned + Copy>(patch: [Replacement<T>], distance: Int) -> Patch<T> {

@@ -26,7 +26,10 @@ pub fn winners_of(sources: [Run], targets: [Run], run_count: Size) -> List<Run> 
   firsts = first_pieces(sources, run_count)
   var winners = List<Run>.filled_by(run_count, run => run)
   for i, source in sources {
+    // The pairs before this one are merged.
     invariant winners.size == run_count and are_winners(winners, sources, targets, i)
+
+    // No run is further left among the sources than its winner.
     invariant every run, winner in winners { firsts[winner] <= firsts[run] }
 
     (a, b) = (winners[source], winners[targets[i]])

@@ -153,7 +153,6 @@ proof fn merged_runs_will_mirror(
   claim only_future_mirrors_share(now, layout.entries, pairs)
 
   if count == 0 {
-    prove now == layout.pieces
     mirrors_stay_mirrors(layout, pairs)
   } else {
     merged_runs_will_mirror(layout, source, target, pairs, count - 1)
@@ -184,10 +183,6 @@ pub proof fn winners_will_mirror(
   claim only_future_mirrors_share(now.pieces, was.entries, pairs)
 
   merged_runs_will_mirror(was, source, target, pairs, sources.size)
-  merged = was.merged_pieces(sources, targets, sources.size)
-  prove every i, run in now.pieces { merged[i] == merged_run(sources, targets, sources.size, run) }
-  unfold only_future_mirrors_share(merged, was.entries, pairs)
-  unfold only_future_mirrors_share(now.pieces, was.entries, pairs)
 }
 
 pub proof fn pairing_restores_form(now: Layout, was: Layout, pairs: [(Field, Field)]) {

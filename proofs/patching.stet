@@ -23,7 +23,6 @@ proof fn replayed_moved<T: Owned + Copy>(
   if patch.size > 0 {
     last = patch.size - 1
     replayed_moved(items, done, more[..last], patch[..last], left, middle, right)
-    prove identical((done + more)[..done.size + last], done + more[..last])
   }
 }
 

@@ -145,8 +145,6 @@ pub proof fn spelled_as_long<T: Exact>(
 pub proof fn spelled_items_at<T: Exact>(runs: [List<T>], pieces: [Run]) {
   claim every i, run in pieces {
     identical(run_at(runs, run), items_at(spelled(runs, pieces), runs, pieces, i))
-  } by {
-    spelled_slice(runs, pieces, i, i + 1)
   }
 }
 

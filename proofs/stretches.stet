@@ -57,17 +57,10 @@ proof fn shares_keep_stretches<T: Owned + Copy + Equal>(
 
   claim now.keeps_stretches(field, earlier)
 
-  prove identical(was, run_at(earlier.runs, whole))
   prove every i, run in parts {
     run_at(now.runs, pieces[i]).size == run_at(earlier.runs, run).size
       and (now.is_new_repeat(field, i, earlier)
         or identical(run_at(now.runs, pieces[i]), items_at(was, earlier.runs, parts, i)))
-  } by {
-    unfold share(earlier.runs, whole, parts, run)
-    if parts.find(run) is some(first) {
-      spelled_slice(earlier.runs, parts, first, first + 1)
-      prove first == i or (now.repeats(field, first, i) and not earlier.repeats(field, first, i))
-    }
   }
 
   stretches_are_kept(now, earlier, field, parts)
