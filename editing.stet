@@ -8,11 +8,17 @@ pub data Replacement<T: Owned> { start: Int, end: Int, items: List<T> }
 // What an edit did. The replacements go from the end of the sequence to its start, so their
 // positions are those of the old sequence, and stay right as you apply them in order. The cursor is
 // a position in the new sequence, just past the new items in the place that you edited.
-pub data Change<T: Owned> { replacements: List<Replacement<T>>, cursor: Int }
+// `removed` has the fields that went, in the order that `fields` listed them.
+pub data Change<T: Owned> {
+  replacements: List<Replacement<T>>,
+  cursor: Int,
+  removed: List<Field> = [],
+}
 
 // Replaces the items from `start` up to `end`, there and in each mirror of each field that encloses
-// them. It's refused if a field has an edge between `start` and `end`, or if any of those
-// places is locked.
+// them. It removes the fields that a new one with this span would enclose, and their counterparts.
+// It's refused if the span has part of a field and something outside it, or if any of those places
+// or fields is locked.
 //
 // An insertion at an edge goes into the most deeply nested field that it touches, and the earliest
 // of those if several tie. It passes over the places that a lock protects, if there's any other.
@@ -29,7 +35,8 @@ pub fn Sequence.replace(
   claim if succeeds and place is :inside(field) { @holds_typed(field, items, result) }
   claim if fails :locked(field) { (old self).is_lock_on(field, start, end) }
 
-  (piece, part) = @locate(Span { start, end }, place)
+  (piece, last, part) = @locate(Span { start, end }, place)
+  if piece < last { return @edit_across(piece, last, part, items) }
   change = @edit_piece(piece, part, items)
   proof if place is :inside(field) {
     extent = @layout.entries[field].extent
@@ -56,8 +63,9 @@ pub fn Sequence.delete(edit self, start: Int, end: Int) -> Change<T> fails Refus
   @replace(start, end, [])
 }
 
-// Replaces all of a field's contents. If it's empty, the items go where an insertion would, unless
-// that place has a mirror in the same field. Then they go directly in the field, at its start.
+// Replaces a field's span, inside that field. If it's empty, the items go where an insertion would,
+// unless that place has a mirror in the same field. Then they go directly in the field, at its
+// start.
 pub fn Sequence.fill(edit self, field: Field, items: [T]) -> Change<T> fails Refusal {
   claim if not (old self).has(field) { fails :unknown_field }
   claim if succeeds { @has(field) and identical(@items_in(field), items) }
@@ -79,7 +87,8 @@ pub fn Sequence.fill(edit self, field: Field, items: [T]) -> Change<T> fails Ref
   }
 
   extent = @entry(field).extent
-  (best, part) = @locate(@span(field), :inside(field))
+  (best, last, part) = @locate(@span(field), :inside(field))
+  if best < last { return @edit_across(best, last, part, items) }
   is_repeated = @layout.pieces_of(extent).count(run => run == @layout.pieces[best]) > 1
   piece = if is_repeated { extent.first } else { best }
   proof piece_to_fill(self, field, best, piece)
@@ -93,11 +102,11 @@ pub fn Sequence.fill(edit self, field: Field, items: [T]) -> Change<T> fails Ref
   change
 }
 
-// Returns the piece that an edit goes into, and the part of its run that the span covers.
-fn Sequence.locate(self, span: Span, place: Place) -> (Size, Span) fails Refusal {
+// Returns the pieces in which an edit starts and ends, and its span from the start of the first.
+fn Sequence.locate(self, span: Span, place: Place) -> (Size, Size, Span) fails Refusal {
   claim if succeeds {
-    (piece, part) = result
-    @has_in_piece(piece, span.start, span.end)
+    (piece, last, part) = result
+    (piece < last or @has_in_piece(piece, span.start, span.end))
       and part.start == span.start - @offset_of(piece)
       and part.end == span.end - @offset_of(piece)
       and not @is_protected(piece)
@@ -109,10 +118,14 @@ fn Sequence.locate(self, span: Span, place: Place) -> (Size, Span) fails Refusal
   offsets = @offsets()
   allowed = @pieces_in(place, span, offsets)
   locks = @locks()
-  piece = piece_to_edit(@layout, offsets, locks, allowed, span) else fail :straddles_edge
+  (piece, last) = match piece_to_edit(@layout, offsets, locks, allowed, span) {
+    some(only) => (only, only)
+    none => pieces_around(@layout, offsets, span)
+  }
+
   proof runs_are_shared_by_mirrors(@layout, piece)
   if locks[@layout.pieces[piece]] is some(field) { fail :locked(field) }
-  (piece, Span { start: span.start - offsets[piece], end: span.end - offsets[piece] })
+  (piece, last, Span { start: span.start - offsets[piece], end: span.end - offsets[piece] })
 }
 
 // Returns the best of the pieces that hold all of a span. Only an empty span can have several.

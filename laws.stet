@@ -176,7 +176,7 @@ pub spec fn Sequence.follows_edit(
   items: [T],
   change: Change<T>,
 ) -> Bool {
-  Change { replacements, cursor } = change
+  Change { replacements, cursor, .. } = change
 
   // No field, link or lock is added or removed.
   identical(@layout, earlier.layout)

@@ -9,7 +9,7 @@
 // the same inner fields, so every piece that shows a run is directly inside a field of one group.
 // shape.stet states that for the proofs.
 
-part shape
+part shape, reshaping
 part proofs/mirrors
 part proofs/substituting
 part proofs/adding

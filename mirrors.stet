@@ -3,7 +3,7 @@
 
 pub module
 
-part marking, editing, linking, patching, locking, laws
+part marking, editing, covering, linking, patching, locking, laws
 part proofs/patching, proofs/stretches
 
 import ./layout {

@@ -10,6 +10,15 @@ test "no storage is left behind by fields that are gone" {
   expect sequence.runs == ["abcabcb".char_list()] and sequence.layout.pieces == [0]
 }
 
+test "no storage is left behind by fields that are typed over" {
+  var sequence = Sequence.new("a(b)(c)d".char_list())
+  _ = sequence.link(sequence.mark(2, 3), sequence.mark(5, 6))
+  _ = sequence.delete(1, 4)
+  expect sequence.runs.size == 3
+  _ = sequence.delete(1, 4)
+  expect sequence.runs == ["ad".char_list()] and sequence.layout.pieces == [0]
+}
+
 test "a copy is a snapshot, and the same handles work with it" {
   var sequence = Sequence.new("ab".char_list())
   field = sequence.mark(0, 1)

@@ -31,11 +31,11 @@ test "an importer can compare handles, and use them as keys" {
 }
 
 test "an importer can compare refusals, and tell which field is locked" {
-  var sequence = Sequence.new("ab".char_list())
-  (a, b) = (sequence.mark(0, 1), sequence.mark(1, 2))
+  var sequence = Sequence.new("abcd".char_list())
+  (a, b) = (sequence.mark(0, 2), sequence.mark(2, 4))
   _ = sequence.link(a, b)
   sequence.lock(b)
-  expect sequence.delete(0, 2) fails refusal and refusal == :straddles_edge
+  expect sequence.delete(0, 3) fails refusal and refusal == :straddles_edge
   expect sequence.delete(0, 1) fails refusal
     and refusal == Refusal.locked(b)
     and refusal != Refusal.locked(a)

@@ -43,9 +43,16 @@ test "an insertion at an edge goes into the deepest field, and then the earliest
 test "an edit that straddles an edge changes nothing" {
   drawing = "ab[cd][ef]g[]h"
   var sequence = parse(drawing)
-  (start, end) = each((1, 3), (3, 5), (5, 7), (1, 4), (2, 6), (6, 8), (0, 8))
+  (start, end) = each((1, 3), (3, 5), (5, 7), (1, 5), (3, 8))
   expect sequence.delete(start, end) fails :straddles_edge
   expect draw(sequence) == drawing
+}
+
+test "an edit that covers whole fields removes them" {
+  expect edited("ab[cd][ef]g[]h", 1, 4, "") == "a[ef]g[]h"
+  expect edited("ab[cd][ef]g[]h", 2, 6, "") == "abg[]h"
+  expect edited("ab[cd][ef]g[]h", 6, 8, "") == "ab[cd][ef]"
+  expect edited("ab[cd][ef]g[]h", 0, 8, "") == ""
 }
 
 test "an edit that's backward or out of range changes nothing" {

@@ -1,6 +1,6 @@
 // Sequences of characters, written as text in which brackets stand for the edges of fields.
 
-import ../mirrors { Field, Place, Sequence }
+import ../mirrors { Change, Field, Place, Sequence }
 
 pub fn plain(text: Str) -> Sequence<Char> { Sequence.new(text.char_list()) }
 
@@ -83,4 +83,13 @@ pub fn linked(drawing: Str, links: [(Int, Int)]) -> Sequence<Char> {
   fields = sequence.fields().map(info => info.field)
   for (source, target) in links { _ = sequence.link(fields[source], fields[target]) }
   sequence
+}
+
+// Lists the handles of all the fields, in the order of their opening brackets.
+pub fn handles(sequence: Sequence<Char>) -> List<Field> { sequence.fields().map(it => it.field) }
+
+// Writes a change's replacements and cursor, as in "4..6=XY 0..2=XY, cursor 6".
+pub fn summary(change: Change<Char>) -> Text {
+  replacements = change.replacements.map(it => "{it.start}..{it.end}={text_of(it.items)}")
+  "{replacements.join(" ")}, cursor {change.cursor}"
 }

@@ -49,7 +49,7 @@ test "a field that's marked in one mirror appears in the others" {
   field = sequence.mark(5, 6)
   expect draw(sequence) == "[a[b]c] [a[b]c]"
   expect field == nth(sequence, 3) and sequence.mirrors(field) == [nth(sequence, 1)]
-  expect sequence.delete(0, 2) fails :straddles_edge
+  expect sequence.delete(0, 2).removed.size == 2 and draw(sequence) == "[c] [c]"
 }
 
 test "a field can't be linked to one that it encloses" {

@@ -15,8 +15,8 @@ pub type Refused =
 // A field is a number, which indexes `groups`. A gap is an index that's between two tokens.
 pub data Model { tokens: List<Token>, groups: List<Int> = [], locked: Set<Int> = Set() }
 
-// The positions at which an edit replaced items, last first, and where it left the cursor.
-pub data Edited { starts: List<Int>, cursor: Int }
+// What a call replaced, last first, where it left the cursor, and which fields it removed.
+pub data Edited { replacements: List<Replaced>, cursor: Int, removed: List<Int> }
 
 pub data Replaced { start: Int, end: Int, items: List<Int> }
 
@@ -116,21 +116,42 @@ fn Model.readings(self, start: Int, end: Int, place: Where) -> List<(Int, Int)> 
   pairs.filter(((from, to)) => from <= to)
 }
 
-pub fn Model.replace(edit self, start: Int, end: Int, items: [Int], place: Where) -> Edited {
-  (from, to) = @readings(start, end, place)
-      .filter(((from, to)) => @has_only_items(from, to))
-      .min_by(((from, _)) => (@is_protected(from), -@enclosing(from).size, from))
+// Returns the gaps at which a new field would open and close.
+fn Model.gaps_to_mark(self, start: Int, end: Int, place: Where) -> (Int, Int) fails Refused {
+  @readings(start, end, place)
+      .filter(((from, to)) => @enclosing(from) == @enclosing(to))
+      .min_by(((from, to)) => (to - from, @enclosing(from).size, -from))
     else fail Refused.straddles_edge
-  if @is_protected(from) { fail Refused.locked(@locks_on(from)) }
+}
 
+pub fn Model.replace(edit self, start: Int, end: Int, items: [Int], place: Where) -> Edited {
+  if start != end {
+    (from, to) = @gaps_to_mark(start, end, place)
+    return @replace_tokens(from, to, items)
+  }
+
+  gap = @gaps_at(start, place).min_by(it => (@is_protected(it), -@enclosing(it).size, it))
+    else fail Refused.out_of_range
+  @replace_tokens(gap, gap, items)
+}
+
+// Puts items in the place of all that's between two gaps, there and in each mirror.
+fn Model.replace_tokens(edit self, from: Int, to: Int, items: [Int]) -> Edited {
   gaps = @reach(from)
-  starts = gaps.map(gap => @position(gap))
+  removed = gaps.reversed().flat_map(gap => fields_in(@tokens[gap..gap + to - from]))
+  locks = @locks_on(from) + removed.filter(field => @locked.has(field))
+  if not locks.is_empty() { fail Refused.locked(locks) }
+
+  replacements =
+    gaps.map(gap => Replaced { start: @position(gap), end: @position(gap + to - from), items })
+
   for gap in gaps {
     @tokens.replace_range(gap, gap + to - from, items.map(it => Token.item(it)))
   }
 
-  growth = items.size - (end - start)
-  Edited { starts, cursor: start + items.size + growth * gaps.count(gap => gap < from) }
+  growth = items.size - (to - from)
+  cursor = @position(from + items.size + growth * gaps.count(gap => gap < from))
+  Edited { replacements, cursor, removed }
 }
 
 // Returns the place in which to type a field's new contents, so that it gets them just once.
@@ -145,11 +166,7 @@ pub fn Model.place_to_fill(self, field: Int) -> Where {
 }
 
 pub fn Model.mark(edit self, start: Int, end: Int, place: Where) -> Int {
-  (from, to) = @readings(start, end, place)
-      .filter(((from, to)) => @enclosing(from) == @enclosing(to))
-      .min_by(((from, to)) => (to - from, @enclosing(from).size, -from))
-    else fail Refused.straddles_edge
-
+  (from, to) = @gaps_to_mark(start, end, place)
   group = @unused_group()
   gaps = @reach(from)
   marked = @groups.size + gaps.count(gap => gap > from)

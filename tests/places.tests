@@ -38,9 +38,9 @@ test "fill replaces a field's contents, even beside another field" {
   expect draw(sequence) == "[][XY]"
 }
 
-test "fill can't cross the edge of an inner field" {
+test "fill types over an inner field" {
   var sequence = parse("[a[b]]")
-  expect sequence.fill(nth(sequence, 0), ['X']) fails :straddles_edge
+  expect sequence.fill(nth(sequence, 0), ['X']).cursor == 1 and draw(sequence) == "[X]"
 }
 
 test "filling an empty field types into the deepest one inside it, and so into that one's mirrors" {

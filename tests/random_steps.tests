@@ -2,7 +2,7 @@
 
 import random
 import ../mirrors { Change, Field, Place, Refusal, Replacement, Sequence, Span }
-import ./model { Model, Refused, Replaced, Token, Where, pitch_of }
+import ./model { Edited, Model, Refused, Replaced, Token, Where, pitch_of }
 
 // The sequence's `==` sees only a note's pitch, and these tests compare the whole number.
 type Note { number: Int }
@@ -109,12 +109,10 @@ fn Pair.take_step(edit self, step: Step, edit rng: random.Rng) {
   handle = @handles[field]
   match step {
     :replace => {
-      (span, near, place) = @random_span(edit rng, 2)
+      (span, near, place) = @random_span(edit rng, [2, 6][rng.below(2)])
       items = random_items(edit rng, 3)
-      @check_edit(
-        span,
-        items,
-        near,
+      @check_change(
+        (edit model) => model.replace(span.start, span.end, items, near),
         (edit it) => it.replace(span.start, span.end, notes(items), place),
       )
     }
@@ -122,16 +120,17 @@ fn Pair.take_step(edit self, step: Step, edit rng: random.Rng) {
       (span, near, place) = @random_span(edit rng, 0)
       at = span.start
       items = random_items(edit rng, 3)
-      @check_edit(
-        Span { start: at, end: at },
-        items,
-        near,
+      @check_change(
+        (edit model) => model.replace(at, at, items, near),
         (edit it) => it.insert(at, notes(items), place),
       )
     }
     :delete => {
-      (span, _, _) = @random_span(edit rng, 2)
-      @check_edit(span, [], :anywhere, (edit it) => it.delete(span.start, span.end))
+      (span, _, _) = @random_span(edit rng, [2, 6][rng.below(2)])
+      @check_change(
+        (edit model) => model.replace(span.start, span.end, [], :anywhere),
+        (edit it) => it.delete(span.start, span.end),
+      )
     }
     :fill => @fill(field, random_items(edit rng, 3))
     :mark => @mark(edit rng)
@@ -166,36 +165,37 @@ fn Pair.take_step(edit self, step: Step, edit rng: random.Rng) {
   }
 }
 
-// Expects a call to do what replacing a span does in the model.
-fn Pair.check_edit(
+// Expects a call to do what another does in the model.
+fn Pair.check_change(
   edit self,
-  span: Span,
-  items: [Int],
-  near: Where,
+  modeled: fn(edit Model) -> Edited fails Refused,
   call: fn(edit Sequence<Note>) -> Change<Note> fails Refusal,
 ) {
-  Span { start, end } = span
   before = @model.items()
-  edited = @model.replace(start, end, items, near) catch expected {
+  edited = modeled(edit @model) catch expected {
     expect call(edit @sequence) fails refusal and @is_refusal(refusal, expected)
     return
   }
 
   change = call(edit @sequence)
   expect change.cursor == edited.cursor
-  expect in_numbers(change.replacements)
-    == edited.starts.map(at => Replaced { start: at, end: at + end - start, items })
+  expect in_numbers(change.replacements) == edited.replacements
+  expect change.removed == edited.removed.map(field => @handles[field])
   expect replayed(before, change.replacements) == @model.items()
 }
 
 fn Pair.fill(edit self, field: Int, items: [Int]) {
   handle = @handles[field]
   span = @span_of(field)
-  @check_edit(span, items, @model.place_to_fill(field), (edit it) => {
-    change = it.fill(handle, notes(items))
-    expect numbers(it.contents(handle)) == items
-    change
-  })
+  near = @model.place_to_fill(field)
+  @check_change(
+    (edit model) => model.replace(span.start, span.end, items, near),
+    (edit it) => {
+      change = it.fill(handle, notes(items))
+      expect numbers(it.contents(handle)) == items
+      change
+    },
+  )
 }
 
 fn Pair.mark(edit self, edit rng: random.Rng) {
