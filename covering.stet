@@ -2,6 +2,19 @@
 
 part of mirrors
 
+// Deletes a field with its items and the fields inside it. If it's inside a linked field, its
+// counterparts go too, and its other mirrors stay as they are. Each one that goes has a
+// replacement, even if it's empty, and the cursor is where this one was.
+//
+// It's refused if the place around the field is locked, or if any of the fields to remove is.
+pub fn Sequence.remove(edit self, field: Field) -> Change<T> fails Refusal {
+  Extent { first, end } = @entry(field).extent
+  if @locks()[@layout.pieces[first - 1]] is some(locked) { fail :locked(locked) }
+  offsets = @offsets()
+  part = Span { start: offsets[first] - offsets[first - 1], end: offsets[end] - offsets[first - 1] }
+  @edit_across(first - 1, end, part, [])
+}
+
 // Replaces some items that start in one piece and end in a later one, and removes the fields
 // between those. `part` counts from the start of the first.
 fn Sequence.edit_across(edit self, first: Size, last: Size, part: Span, items: [T]) -> Change<T>

@@ -23,5 +23,6 @@ pub fn use_every_call(notes: [Note], start: Int, end: Int) {
   for field in tune.mirrors(a) { tune.unlock(field) }
   tune.unlink(a)
   tune.unmark(b)
+  _ = tune.remove(a)
   tune.restore(saved)
 }

@@ -135,6 +135,10 @@ pub fn Model.replace(edit self, start: Int, end: Int, items: [Int], place: Where
   @replace_tokens(gap, gap, items)
 }
 
+pub fn Model.remove(edit self, field: Int) -> Edited {
+  @replace_tokens(@first_gap(field) - 1, @last_gap(field) + 1, [])
+}
+
 // Puts items in the place of all that's between two gaps, there and in each mirror.
 fn Model.replace_tokens(edit self, from: Int, to: Int, items: [Int]) -> Edited {
   gaps = @reach(from)

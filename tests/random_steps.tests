@@ -39,6 +39,7 @@ table Step | weight: Int {
   insert   | 1
   delete   | 1
   fill     | 1
+  remove   | 1
   mark     | 4
   link     | 4
   unlink   | 2
@@ -133,6 +134,7 @@ fn Pair.take_step(edit self, step: Step, edit rng: random.Rng) {
       )
     }
     :fill => @fill(field, random_items(edit rng, 3))
+    :remove => @check_change((edit model) => model.remove(field), (edit it) => it.remove(handle))
     :mark => @mark(edit rng)
     :link => @link(field, @random_field(edit rng))
     :unlink => {
@@ -293,6 +295,7 @@ fn expect_unknown(edit sequence: Sequence<Note>, handle: Field) {
   expect sequence.contents(handle) fails :unknown_field
   expect sequence.mirrors(handle) fails :unknown_field
   expect sequence.fill(handle, []) fails :unknown_field
+  expect sequence.remove(handle) fails :unknown_field
   expect sequence.lock(handle) fails :unknown_field
   expect sequence.unlock(handle) fails :unknown_field
   expect sequence.unlink(handle) fails :unknown_field
