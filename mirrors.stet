@@ -3,7 +3,7 @@
 
 pub module
 
-part marking, editing, covering, linking, patching, locking, laws
+part marking, editing, covering, moving, linking, patching, locking, laws
 part proofs/patching, proofs/stretches
 
 import ./layout {
@@ -52,7 +52,7 @@ Refusal is Shown {
       :unknown_field => "the sequence has no such field"
       :straddles_edge => "the span straddles a field's edge"
       :locked(_) => "the change would reach a locked field"
-      :contains_itself => "the link would make a field contain a copy of itself"
+      :contains_itself => "the change would make a field contain itself, or a copy of itself"
       :inner_fields_differ => "the fields to link have inner fields in different places"
     }
   }

@@ -19,6 +19,13 @@ test "no storage is left behind by fields that are typed over" {
   expect sequence.runs == ["ad".char_list()] and sequence.layout.pieces == [0]
 }
 
+test "no storage is left behind by a move" {
+  var sequence = Sequence.new("abcd".char_list())
+  field = sequence.mark(1, 2)
+  _ = sequence.move(field, each(0..=4))
+  expect sequence.runs.size == 3 and sequence.layout.pieces.size == 3
+}
+
 test "a copy is a snapshot, and the same handles work with it" {
   var sequence = Sequence.new("ab".char_list())
   field = sequence.mark(0, 1)

@@ -23,6 +23,7 @@ pub fn use_every_call(notes: [Note], start: Int, end: Int) {
   for field in tune.mirrors(a) { tune.unlock(field) }
   tune.unlink(a)
   tune.unmark(b)
+  _ = tune.move(a, end)
   _ = tune.remove(a)
   tune.restore(saved)
 }

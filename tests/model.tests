@@ -158,6 +158,35 @@ fn Model.replace_tokens(edit self, from: Int, to: Int, items: [Int]) -> Edited {
   Edited { replacements, cursor, removed }
 }
 
+pub fn Model.move(edit self, field: Int, to: Int, place: Where) -> Edited {
+  (from, (landing, _)) = (@first_gap(field) - 1, @gaps_to_mark(to, to, place))
+  (left, entered) = (@enclosing(from), @enclosing(landing))
+  if entered.has(field) { fail Refused.contains_itself }
+  crossed = (left + entered).filter(it => left.has(it) != entered.has(it))
+  if crossed.any(it => @group(it).size > 1) { fail Refused.straddles_edge }
+  locks = @locks_on(from) + @locks_on(landing)
+  if not locks.is_empty() { fail Refused.locked(locks) }
+
+  size = @last_gap(field) + 1 - from
+  var replacements = List<Replaced>(), moved = copy @tokens
+  for gap in @reach(from) {
+    (tokens, target) = (@tokens[gap..gap + size], gap + landing - from)
+    at = @position(target)
+    replacements.push(Replaced { start: at, end: at, items: items_in(tokens) })
+    replacements.push(Replaced { start: @position(gap), end: @position(gap + size), items: [] })
+    moved.remove_range(gap, gap + size)
+    rest = moved.split_off(if target > gap { target - size } else { target })
+    moved = moved + tokens + rest
+  }
+
+  @tokens = moved
+  Edited {
+    replacements: replacements.sorted_by(it => (-it.start, -it.end)),
+    cursor: @position(@last_gap(field)),
+    removed: [],
+  }
+}
+
 // Returns the place in which to type a field's new contents, so that it gets them just once.
 pub fn Model.place_to_fill(self, field: Int) -> Where {
   first_inner = fields_in(@inside(field)).first() else return :inside(field)

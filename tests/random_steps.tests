@@ -40,6 +40,7 @@ table Step | weight: Int {
   delete   | 1
   fill     | 1
   remove   | 1
+  move     | 3
   mark     | 4
   link     | 4
   unlink   | 2
@@ -94,6 +95,41 @@ test "a link between matching fields agrees with the model" (seed: u32) {
   }
 }
 
+// Nor do they often rework the inside of a field that has mirrors, some of them inside others.
+test "reworking a linked field agrees with the model" (seed: u32) {
+  var rng = random.new(seed)
+  for _ in 0..4 {
+    var pair = Pair.new(List.filled_by(8, i => i))
+    outer = pair.mark_span(0, 6)
+    for _ in 0..5 {
+      start = rng.below(8)
+      _ = pair.mark_span(start, min(8, start + rng.below(4))) catch Refused.straddles_edge {
+        continue
+      }
+    }
+
+    for source in [pair.random_field(edit rng), outer, pair.random_field(edit rng)] {
+      at = rng.below(pair.sequence.size() + 1)
+      if pair.model.tokens.size < 50 { pair.link(source, pair.mark_span(at, at)) }
+      pair.compare()
+    }
+
+    for _ in 0..12 {
+      if pair.model.fields().is_empty() or pair.model.tokens.size > 100 { break }
+      field = pair.random_field(edit rng)
+      if rng.below(3) > 0
+          and pair.model.enclosing(pair.model.first_gap(field) - 1).last() is some(parent) {
+        to = pair.span_of(parent).start + rng.below(pair.size_of(parent) + 1)
+        pair.move(field, to, :inside(parent), :inside(pair.handles[parent]))
+      } else {
+        pair.take_step([Step.replace, :fill, :remove, :move, :lock][rng.below(5)], edit rng)
+      }
+
+      pair.compare()
+    }
+  }
+}
+
 // There are only two different pitches, so fields that aren't linked are often equal.
 fn random_items(edit rng: random.Rng, most: Int) -> List<Int> {
   List.filled_by(rng.below(most + 1), _ => rng.below(100))
@@ -135,6 +171,10 @@ fn Pair.take_step(edit self, step: Step, edit rng: random.Rng) {
     }
     :fill => @fill(field, random_items(edit rng, 3))
     :remove => @check_change((edit model) => model.remove(field), (edit it) => it.remove(handle))
+    :move => {
+      (Span { start, .. }, near, place) = @random_span(edit rng, 0)
+      @move(field, start, near, place)
+    }
     :mark => @mark(edit rng)
     :link => @link(field, @random_field(edit rng))
     :unlink => {
@@ -197,6 +237,14 @@ fn Pair.fill(edit self, field: Int, items: [Int]) {
       expect numbers(it.contents(handle)) == items
       change
     },
+  )
+}
+
+fn Pair.move(edit self, field: Int, to: Int, near: Where, place: Place) {
+  handle = @handles[field]
+  @check_change(
+    (edit model) => model.move(field, to, near),
+    (edit it) => it.move(handle, to, place),
   )
 }
 
@@ -296,6 +344,7 @@ fn expect_unknown(edit sequence: Sequence<Note>, handle: Field) {
   expect sequence.mirrors(handle) fails :unknown_field
   expect sequence.fill(handle, []) fails :unknown_field
   expect sequence.remove(handle) fails :unknown_field
+  expect sequence.move(handle, -1) fails :unknown_field
   expect sequence.lock(handle) fails :unknown_field
   expect sequence.unlock(handle) fails :unknown_field
   expect sequence.unlink(handle) fails :unknown_field
@@ -308,6 +357,7 @@ fn expect_unknown(edit sequence: Sequence<Note>, handle: Field) {
     expect sequence.insert(0, [], place) fails :unknown_field
     expect sequence.replace(0, 1, [], place) fails :unknown_field
     expect sequence.mark(0, 0, place) fails :unknown_field
+    expect sequence.move(other, -1, place) fails :unknown_field
   }
 }
 
