@@ -82,10 +82,40 @@ fn doubling() {
 
 // Expects one call to look at each field just a few times. Among some 200,000 fields that takes
 // milliseconds, and looking at each pair takes many seconds.
-fn quickly<E>(what: Str, call: fn() fails E) {
+fn quickly<E>(what: Str, call: fn() fails E) { in_time(3s, what, call) }
+
+fn in_time<E>(limit: Duration, what: Str, call: fn() fails E) {
   started = Clock.monotonic()
   timed(what, call)
-  check(Clock.monotonic() - started < 3s, "the time to {what}")
+  check(Clock.monotonic() - started < limit, "the time to {what}")
+}
+
+// Each call takes a few milliseconds. The limit leaves room for a slow or busy machine.
+fn whole_clauses() {
+  var contract = Sequence.new(List.filled(1_000_002, '.'))
+  clause = contract.mark(1, 1_000_001)
+  for i in 0..10_000 { _ = contract.mark(i * 100 + 1, i * 100 + 6) }
+  in_time(500ms, "move 10,000 fields in a million items", () => {
+    check(contract.move(clause, 1_000_002).cursor == 1_000_002, "the moved clause")
+  })
+
+  in_time(500ms, "move a field past them", () => {
+    _ = contract.move(contract.mark(0, 1), 1_000_002)
+  })
+
+  saved = copy contract
+  in_time(500ms, "type over them", () => {
+    check(contract.fill(clause, ['x']).removed.size == 10_000, "the fields that were typed over")
+  })
+
+  contract.restore(saved)
+  in_time(500ms, "remove them", () => {
+    check(contract.remove(clause).removed.size == 10_001, "the removed fields")
+  })
+
+  contract.restore(saved)
+  in_time(500ms, "delete everything", () => { _ = contract.delete(0, contract.size()) })
+  check(contract.size() == 0 and contract.fields().is_empty(), "the cleared contract")
 }
 
 fn single_calls() {
@@ -108,6 +138,28 @@ fn single_calls() {
   quickly("unmark", () => sequence.unmark(sequence.fields()[1].field))
   quickly("restore", () => sequence.restore(saved))
   check(sequence.items() == saved.items(), "the restored items")
+}
+
+// The innermost pair of fields has 65,534 counterparts.
+fn reworking_mirrors() {
+  var sequence = Sequence.new(['a', 'b', 'c'])
+  (first, a, b) = (sequence.mark(0, 3), sequence.mark(0, 1), sequence.mark(1, 2))
+  last = double(edit sequence, first, 15)
+  quickly("move a field and its counterparts", () => {
+    check(
+      sequence.move(a, 3, :inside(first)).replacements.size == 131_070,
+      "the move's replacements",
+    )
+  })
+
+  quickly("move a field that's full of mirrors", () => { _ = sequence.move(last, 0) })
+  quickly("remove a field and its counterparts", () => {
+    check(sequence.remove(b).removed.size == 65_535, "the removed counterparts")
+  })
+
+  quickly("type over a field and its counterparts", () => { _ = sequence.fill(first, ['x']) })
+  check(sequence.items() == List.filled(65_535, 'x'), "the reworked items")
+  quickly("delete all the mirrors", () => { _ = sequence.delete(0, sequence.size()) })
 }
 
 // The two fields are built alike, but nothing in one is linked to anything in the other.
@@ -135,7 +187,9 @@ fn main() {
   matching_halves()
   deep_nesting()
   doubling()
+  whole_clauses()
   single_calls()
+  reworking_mirrors()
   matching_doubles()
   undivided_source()
 }
