@@ -32,8 +32,12 @@ pub fn Sequence.replace(
 ) -> Change<T> fails Refusal {
   claim if not (old self).has_place(place) { fails :unknown_field }
   claim if succeeds { @follows_edit(old self, start, end, items, result) }
+  claim if succeeds and (old self).is_in_one_stretch(start, end) {
+    @changes_only_items(old self, result)
+  }
+
   claim if succeeds and place is :inside(field) { @holds_typed(field, items, result) }
-  claim if fails :locked(field) { (old self).is_lock_on(field, start, end) }
+  claim if fails :locked(field) { (old self).is_lock_on_edit(field, start, end) }
 
   (piece, last, part) = @locate(Span { start, end }, place)
   if piece < last { return @edit_across(piece, last, part, items) }
@@ -49,7 +53,10 @@ pub fn Sequence.replace(
 pub fn Sequence.insert(edit self, at: Int, items: [T], place: Place = :anywhere) -> Change<T>
     fails Refusal {
   claim if not (old self).has_place(place) { fails :unknown_field }
-  claim if succeeds { @follows_edit(old self, at, at, items, result) }
+  claim if succeeds {
+    @follows_edit(old self, at, at, items, result) and @changes_only_items(old self, result)
+  }
+
   claim if succeeds and place is :inside(field) { @holds_typed(field, items, result) }
   claim if fails :locked(field) { (old self).is_lock_on(field, at, at) }
 
@@ -58,7 +65,11 @@ pub fn Sequence.insert(edit self, at: Int, items: [T], place: Place = :anywhere)
 
 pub fn Sequence.delete(edit self, start: Int, end: Int) -> Change<T> fails Refusal {
   claim if succeeds { @follows_edit(old self, start, end, [], result) }
-  claim if fails :locked(field) { (old self).is_lock_on(field, start, end) }
+  claim if succeeds and (old self).is_in_one_stretch(start, end) {
+    @changes_only_items(old self, result)
+  }
+
+  claim if fails :locked(field) { (old self).is_lock_on_edit(field, start, end) }
 
   @replace(start, end, [])
 }
@@ -81,9 +92,14 @@ pub fn Sequence.fill(edit self, field: Field, items: [T]) -> Change<T> fails Ref
       and @holds_typed(field, items, result)
   }
 
+  claim if succeeds
+      and (old self).is_in_one_stretch((old self).start_of(field), (old self).end_of(field)) {
+    @changes_only_items(old self, result)
+  }
+
   claim if fails :locked(other) {
     (old self).has(field)
-      and (old self).is_lock_on(other, (old self).start_of(field), (old self).end_of(field))
+      and (old self).is_lock_on_edit(other, (old self).start_of(field), (old self).end_of(field))
   }
 
   extent = @entry(field).extent
@@ -106,52 +122,54 @@ pub fn Sequence.fill(edit self, field: Field, items: [T]) -> Change<T> fails Ref
 fn Sequence.locate(self, span: Span, place: Place) -> (Size, Size, Span) fails Refusal {
   claim if succeeds {
     (piece, last, part) = result
-    (piece < last or @has_in_piece(piece, span.start, span.end))
+    @has_in_range(piece, last, span.start, span.end)
+      and (piece == last) == @is_in_one_stretch(span.start, span.end)
       and part.start == span.start - @offset_of(piece)
       and part.end == span.end - @offset_of(piece)
       and not @is_protected(piece)
       and if place is :inside(field) { @has(field) and @layout.entries[field].extent.has(piece) }
   }
 
-  claim if fails :locked(field) { @is_lock_on(field, span.start, span.end) }
+  claim if fails :locked(field) { @is_lock_on_edit(field, span.start, span.end) }
 
   offsets = @offsets()
   allowed = @pieces_in(place, span, offsets)
   locks = @locks()
-  (piece, last) = match piece_to_edit(@layout, offsets, locks, allowed, span) {
-    some(only) => (only, only)
-    none => pieces_around(@layout, offsets, span)
+  (piece, last) = if span.start == span.end {
+    only = piece_to_insert(@layout, offsets, locks, allowed, span.start)
+    (only, only)
+  } else {
+    pieces_around(@layout, offsets, span)
   }
 
+  prove @has_in_range(piece, last, span.start, span.end)
+  prove (piece == last) == @is_in_one_stretch(span.start, span.end)
   proof runs_are_shared_by_mirrors(@layout, piece)
   if locks[@layout.pieces[piece]] is some(field) { fail :locked(field) }
   (piece, last, Span { start: span.start - offsets[piece], end: span.end - offsets[piece] })
 }
 
-// Returns the best of the pieces that hold all of a span. Only an empty span can have several.
-fn piece_to_edit(
+// Returns the best of the pieces that touch a position.
+fn piece_to_insert(
   layout: Layout,
   offsets: [Int],
   locks: [Field?],
   allowed: Extent,
-  span: Span,
-) -> Size? {
-  claim if result is some(piece) {
-    allowed.has(piece)
-      and piece + 1 < offsets.size
-      and offsets[piece] <= span.start
-      and span.end <= offsets[piece + 1]
-  }
+  position: Int,
+) -> Size {
+  claim allowed.has(result)
+    and result + 1 < offsets.size
+    and offsets[result] <= position <= offsets[result + 1]
 
   depths = layout.depths()
   var best: Size? = none, best_rank = (false, 0)
   for piece in allowed.first..allowed.end {
-    if span.start < offsets[piece] or offsets[piece + 1] < span.end { continue }
+    if not offsets[piece] <= position <= offsets[piece + 1] { continue }
     rank = (locks[layout.pieces[piece]] is none, depths[piece])
     if best is none or rank > best_rank { (best, best_rank) = (piece, rank) }
   }
 
-  best
+  best else panic("some piece touches each position that's in range")
 }
 
 // Replaces a part of a piece's run, and leaves the cursor in that piece.
@@ -164,6 +182,8 @@ fn Sequence.edit_piece(edit self, piece: Size, part: Span, items: [T]) -> Change
   spec end = (old self).offset_of(piece) + part.end
 
   claim @follows_edit(old self, start, end, items, result) and @keeps_locked_fields(old self)
+  claim @changes_only_items(old self, result)
+  claim result.replacements.map(it => it.start) == (old self).reached_starts(piece, part.start, 0)
   claim identical(@runs, (old @runs).with_item_at(run, was[..part.start] + items + was[part.end..]))
   claim result.cursor == @offset_of(piece) + part.start + items.size <= @offset_of(piece + 1)
 
@@ -175,6 +195,7 @@ fn Sequence.edit_piece(edit self, piece: Size, part: Span, items: [T]) -> Change
   }
 
   proof reached_starts_are_mirrors(old self, piece, start, end, 0)
+  prove (old self).has_in_range(piece, piece, start, end)
   Change { replacements, cursor }
 }
 

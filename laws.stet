@@ -167,6 +167,19 @@ pub spec fn Sequence.differs_only_in_lock(self, field: Field, earlier: Sequence<
     }
 }
 
+// Whether just these fields are gone, none of them was locked, and the rest keep their locks and
+// their links to each other.
+pub spec fn Sequence.loses_only(self, removed: [Field], earlier: Sequence<T>) -> Bool {
+  (every field: Field {
+    @has(field) == (earlier.has(field) and not removed.has(field))
+  })
+    and (every field in removed { earlier.has(field) and not earlier.is_locked(field) })
+    and every a, _ in @layout.entries {
+      @is_locked(a) == earlier.is_locked(a)
+        and every b, _ in @layout.entries { @are_linked(a, b) == earlier.are_linked(a, b) }
+    }
+}
+
 // Whether this sequence and a change are what an edit to an earlier sequence should give.
 pub spec fn Sequence.follows_edit(
   self,
@@ -176,10 +189,8 @@ pub spec fn Sequence.follows_edit(
   items: [T],
   change: Change<T>,
 ) -> Bool {
-  Change { replacements, cursor, .. } = change
-
-  // No field, link or lock is added or removed.
-  identical(@layout, earlier.layout)
+  Change { replacements, cursor, removed } = change
+  @loses_only(removed, earlier)
     // The replacements are all of the change, and each one is a copy of the edit.
     and identical(replayed(earlier.all_items(), replacements), @all_items())
     and (every it in replacements {
@@ -191,8 +202,16 @@ pub spec fn Sequence.follows_edit(
     and (every it in replacements {
       it.start == start or earlier.is_mirror_of(it.start, start, end)
     })
-    // No edit straddles a field's edge, where it's made or in any mirror.
-    and (every it in replacements { not earlier.has_edge_between(it.start, it.end) })
+    // No edit straddles a field's edge, where it's made or in any mirror. A field that goes is
+    // wholly in a replacement, and one that stays has no edge within any.
+    and (every field, _ in earlier.layout.entries {
+      (from, to) = (earlier.start_of(field), earlier.end_of(field))
+      if @has(field) {
+        every it in replacements { not it.start < from < it.end and not it.start < to < it.end }
+      } else {
+        any it in replacements { it.start <= from and to <= it.end }
+      }
+    })
     // One of the replacements is the one that was asked for. The cursor is just past its items,
     // which have moved by as much as the replacements to their left have grown the sequence.
     and (any i, it in replacements {
@@ -200,6 +219,63 @@ pub spec fn Sequence.follows_edit(
     })
     and items.size <= cursor <= @all_items().size
     and identical(@all_items()[cursor - items.size..cursor], items)
+}
+
+// Whether a span is empty, or lies within one stretch from an edge to the next.
+pub spec fn Sequence.is_in_one_stretch(self, start: Int, end: Int) -> Bool {
+  start == end or any piece in 0..@layout.pieces.size { @has_in_piece(piece, start, end) }
+}
+
+// Whether an edit has added or removed no field, link or lock.
+pub spec fn Sequence.changes_only_items(self, earlier: Sequence<T>, change: Change<T>) -> Bool {
+  identical(@layout, earlier.layout) and change.removed.size == 0
+}
+
+// Whether a span starts in one piece, and ends in that or a later one that's in the same fields.
+spec fn Sequence.has_in_range(self, first: Int, last: Int, start: Int, end: Int) -> Bool {
+  first <= last
+    and start <= end
+    and @has_in_piece(first, start, start)
+    and @has_in_piece(last, end, end)
+    and @layout.is_level(first, last)
+}
+
+// Whether a field lies between two pieces, or between the two that mirror them somewhere else.
+spec fn Sequence.is_between(self, field: Field, first: Int, last: Int) -> Bool {
+  @has(field) and any piece in 0..@layout.pieces.size {
+    extent = @layout.entries[field].extent
+    @layout.reaches(first, piece) and piece < extent.first and extent.end <= piece + last - first
+  }
+}
+
+// Whether removing one field takes another along, as a counterpart or as a field inside one.
+pub spec fn Sequence.takes_along(self, field: Field, other: Field) -> Bool {
+  any each, _ in @layout.entries {
+    @are_counterparts(field, each) and (each == other or @encloses(each, other))
+  }
+}
+
+// Whether a field is locked, and has a piece or a mirror of that piece.
+spec fn Sequence.is_lock_on_piece(self, field: Field, piece: Int) -> Bool {
+  @is_locked(field) and any other in 0..@layout.pieces.size {
+    @layout.entries[field].extent.has(other) and @layout.reaches(piece, other)
+  }
+}
+
+// Whether a field is locked, and an edit just outside another would be carried into it.
+pub spec fn Sequence.is_lock_around(self, field: Field, inner: Field) -> Bool {
+  @has(inner) and @is_lock_on_piece(field, @layout.entries[inner].extent.first - 1)
+}
+
+// Whether a field is locked, and an edit to a span would be carried into it or would remove it.
+pub spec fn Sequence.is_lock_on_edit(self, field: Field, start: Int, end: Int) -> Bool {
+  if @is_in_one_stretch(start, end) { return @is_lock_on(field, start, end) }
+  @is_locked(field) and any first in 0..@layout.pieces.size {
+    any last in 0..@layout.pieces.size {
+      @has_in_range(first, last, start, end)
+        and (@is_lock_on_piece(field, first) or @is_between(field, first, last))
+    }
+  }
 }
 
 spec fn Sequence.has_in_piece(self, piece: Int, start: Int, end: Int) -> Bool {
@@ -232,9 +308,11 @@ pub spec fn Sequence.carries_to_mirrors(
   end: Int,
   replacements: [Replacement<T>],
 ) -> Bool {
-  any piece in 0..@layout.pieces.size {
-    @has_in_piece(piece, start, end)
-      and replacements.map(it => it.start) == @reached_starts(piece, start - @offset_of(piece), 0)
+  any first in 0..@layout.pieces.size {
+    any last in 0..@layout.pieces.size {
+      @has_in_range(first, last, start, end)
+        and replacements.map(it => it.start) == @reached_starts(first, start - @offset_of(first), 0)
+    }
   }
 }
 
@@ -335,6 +413,27 @@ pub spec fn Sequence.overwrites(
 // and this says which of them has the cursor.
 pub spec fn Sequence.holds_typed(self, field: Field, items: [T], change: Change<T>) -> Bool {
   @has(field) and @start_of(field) <= change.cursor - items.size and change.cursor <= @end_of(field)
+}
+
+// Whether that's so of each field that had a piece, and one that had just the span has just the
+// items.
+spec fn Sequence.types_into_fields(
+  self,
+  earlier: Sequence<T>,
+  piece: Int,
+  start: Int,
+  end: Int,
+  items: [T],
+  change: Change<T>,
+) -> Bool {
+  every field, entry in earlier.layout.entries {
+    if entry.extent.first <= piece < entry.extent.end {
+      @holds_typed(field, items, change)
+        and if earlier.start_of(field) == start < end == earlier.end_of(field) {
+          identical(@items_in(field), items)
+        }
+    }
+  }
 }
 
 // Applies some replacements in order. It's none if one of them is out of range when its turn comes.

@@ -108,9 +108,34 @@ fn outermost_piece_at(layout: Layout, offsets: [Int], allowed: Extent, position:
 // Returns the pieces in which a new field starts and ends. Its span can't be empty.
 fn pieces_around(layout: Layout, offsets: [Int], span: Span) -> (Size, Size) fails Refusal {
   proved require are_nested(layout.entries, layout.pieces.size)
+  proved require offsets.size == layout.pieces.size + 1
+  proved require every j in 0..offsets.size {
+    every i in 0..=j { offsets[i] <= offsets[j] }
+  }
+
+  proved require offsets[0] <= span.start < span.end <= offsets[layout.pieces.size]
+
+  claim if succeeds { layout.is_level(result.0, result.1) }
+  claim if succeeds {
+    (from, to) = result
+    from <= to < layout.pieces.size
+      and offsets[from] <= span.start <= offsets[from + 1]
+      and offsets[to] <= span.end <= offsets[to + 1]
+  }
+
+  // The new field goes inside any piece or field that has all of its items.
+  claim if succeeds {
+    every piece in 0..layout.pieces.size {
+      if offsets[piece] <= span.start and span.end <= offsets[piece + 1] { result.0 == result.1 }
+    }
+  }
 
   claim if succeeds {
-    every _, entry in layout.entries { entry.extent.has(result.0) == entry.extent.has(result.1) }
+    every _, entry in layout.entries {
+      if offsets[entry.extent.first] <= span.start and span.end <= offsets[entry.extent.end] {
+        entry.extent.has(result.0)
+      }
+    }
   }
 
   has_first_item = offsets.partition_point(offset => offset <= span.start) - 1
@@ -119,6 +144,8 @@ fn pieces_around(layout: Layout, offsets: [Int], span: Span) -> (Size, Size) fai
   // A field that has only one of those two items has to fit inside the new one.
   var first = has_first_item, last = has_last_item
   for _, Entry { extent, .. } in layout.entries {
+    invariant first <= has_first_item and has_last_item <= last < layout.pieces.size
+    invariant has_first_item != has_last_item or first == last
     invariant every field, entry in layout.entries {
       it = entry.extent
       if it.has(has_first_item) == it.has(has_last_item) {

@@ -4,10 +4,11 @@
 pub module
 
 part marking, editing, covering, moving, linking, patching, locking, laws
-part proofs/patching, proofs/stretches
+part proofs/patching, proofs/stretches, proofs/covering
 
 import ./layout {
-  Entry, Extent, Layout, are_nested, counterpart_is_copy, counterparts_are_linked, cut_keeps_form,
+  Entry, Extent, Layout, Range, are_nested, blanked_out, counterpart_after, field_and_range,
+  range_copy, level_runs_go_together, counterpart_is_copy, counterparts_are_linked, cut_keeps_form,
   first_run_stays_inside, inner_copy, join_keeps_form, joined_runs_go_together, owner,
   pairing_restores_form, pairs_are_merged, removal_keeps_form, renaming_keeps_form,
   runs_are_shared_by_mirrors, shared_first_run, shared_run, split_unlinks, winners_will_mirror,
@@ -15,8 +16,8 @@ import ./layout {
 import ./runs {
   Run, is_within_a_piece, items_at, items_at_spell, items_of, offsets_of, run_at, show_same_items,
   spelled, spelled_alike, spelled_as_long, spelled_filled, spelled_items_at, spelled_joined,
-  spelled_slice, spelled_substituted, substituted_nowhere, substituted_runs, substituted_slice,
-  typed_in_piece,
+  spelled_slice, spelled_substituted, substituted, substituted_nowhere, substituted_runs,
+  substituted_slice, typed_in_piece,
 }
 import ./winners { are_winners, first_pieces, merging_keeps_sizes, winners_of }
 
@@ -65,8 +66,10 @@ pub type Sequence<T: Owned + Copy + Equal> { runs: List<List<T>>, layout: Layout
   }
   // What's locked never changes. `unlock` and `restore` have claims of their own.
   claim every pub method except [unlock, restore] { @keeps_locked_fields(old self) }
-  // No link is lost. `unlink`, `unmark` and `restore` each say which ones they break.
-  claim every pub method except [unlink, unmark, restore] { @keeps_links(old self) }
+  // No link is lost. The other calls each say which ones they break, or which fields they remove.
+  claim every pub method except [unlink, unmark, restore, replace, delete, fill, remove] {
+    @keeps_links(old self)
+  }
   // A handle stays used for good, and a new field never gets one that's used.
   claim every method { @layout.remembers_handles(old @layout) }
   claim every method except [restore] { @layout.reuses_no_handle(old @layout) }

@@ -37,7 +37,7 @@ fn Sequence.relocate(edit self, field: Field, gap: Size) -> List<Replacement<T>>
   }
 
   replacements = @replacements_to_move(extent, gap, first)
-  moved = @layout.rotate(first, middle, last)
+  moved = @layout.rotate(@layout.range(first, last), middle)
   @join(moved[extent.end])
   replacements
 }

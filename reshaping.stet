@@ -1,27 +1,77 @@
-// Changes to a range of pieces, which are made in each copy of that range at once. A range goes
-// from its first piece up to and including its last, and has a copy wherever its first run is
-// shown.
+// Changes to a range of pieces, which are made in each copy of that range at once.
 
 part of layout
 
-// Lists the fields that lie between the ends of a range or of a copy of it, from left to right.
-pub fn Layout.fields_between(self, first: Size, last: Size) -> List<Field> {
-  steps = @steps_into(first, last)
-  @fields_where(entry => steps[entry.extent.first] > 0)
+// The pieces from `first` up to and including `last`. They have a copy wherever else the first
+// one's run is shown. `steps` has how far each piece is into the range or a copy, or 0 if it's in
+// none.
+pub data Range { first: Size, last: Size, steps: List<Size> }
+
+pub fn Layout.range(self, first: Size, last: Size) -> Range {
+  proved require @is_well_formed() and @can_be_range(first, last)
+
+  claim result.first == first and result.last == last and @has_range(result)
+
+  proof copies_are_apart(self, first, last)
+  var steps = List<Size>.filled(@pieces.size, 0)
+  for start, run in @pieces {
+    invariant are_steps(steps, @pieces, @pieces[first], last - first, start)
+
+    if run != @pieces[first] { continue }
+    spec before = steps
+    for step in 0..last - first + 1 {
+      invariant steps.size == before.size
+      invariant every i, was in before {
+        steps[i] == if start <= i < start + step { i - start } else { was }
+      }
+
+      steps[start + step] = step
+    }
+  }
+
+  Range { first, last, steps }
+}
+
+// Lists the fields that lie between the ends of a range or of a copy, from left to right.
+pub fn Layout.fields_in(self, range: Range) -> List<Field> {
+  proved require @is_well_formed() and @has_range(range)
+
+  claim every field: Field {
+    result.has(field) == (@entries.has(field) and range.steps[@entries[field].extent.first] > 0)
+  }
+
+  @fields_where(entry => range.steps[entry.extent.first] > 0)
 }
 
 // Leaves only the first piece of a range and of each copy, and removes the fields that were in the
-// others. No piece may show `unused`. Returns the new index of each old piece.
-pub fn Layout.collapse(edit self, first: Size, last: Size, unused: Run) -> List<Size> {
-  steps = @steps_into(first, last)
-  @entries.retain((_, entry) => steps[entry.extent.first] == 0)
+// others. Returns the new index of each old piece.
+pub fn Layout.collapse(edit self, range: Range, unused: Run) -> List<Size> {
+  proved require @is_well_formed() and @has_range(range) and @is_level(range.first, range.last)
+  proved require not @pieces.has(unused)
+
+  spec blanked = blanked_out(old @pieces, range.steps, unused)
+
+  claim @is_well_formed() and @is_collapse(old self, range, result)
+  claim @pieces == substituted(blanked, unused, [])
+  claim every i, moved in result { moved == substituted(blanked[..i], unused, []).size }
+  claim every field, entry in @entries {
+    was = (old @entries)[field].extent
+    @pieces_of(entry.extent) == substituted(blanked[was.first..was.end], unused, [])
+  }
+
+  proof blanking_keeps_mirrors(self, range, unused)
+  @entries.retain((_, entry) => range.steps[entry.extent.first] == 0)
 
   // The runs themselves can't be substituted, since mirrors that stay may show them too.
   for piece, edit run in @pieces {
-    if steps[piece] > 0 { run = unused }
+    if range.steps[piece] > 0 { run = unused }
   }
 
-  @substitute(unused, [])
+  prove @pieces == blanked
+  spec between = self
+  moved = @substitute(unused, [])
+  proof collapse_keeps_form(self, between, old self, range, unused, moved)
+  moved
 }
 
 // Whether the way from one piece to another enters or leaves a field that has mirrors. Each field
@@ -37,8 +87,8 @@ fn Layout.is_shown_again(self, piece: Size) -> Bool {
 
 // Rotates the pieces between the ends of a range and of each copy, so that `middle` comes first
 // among them. Each edge goes with the piece on its inner side. Returns the new index of each piece.
-pub fn Layout.rotate(edit self, first: Size, middle: Size, last: Size) -> List<Size> {
-  steps = @steps_into(first, last)
+pub fn Layout.rotate(edit self, range: Range, middle: Size) -> List<Size> {
+  Range { first, last, steps } = range
   (ahead, behind) = (middle - first - 1, last - middle)
   moved = List<Size>.filled_by(steps.size, piece => piece + shift(steps[piece], ahead, behind))
   @pieces = List.filled_by(steps.size, piece => @pieces[piece + shift(steps[piece], behind, ahead)])
@@ -55,13 +105,89 @@ fn shift(step: Size, ahead: Int, behind: Int) -> Int {
   if step == 0 or step > ahead + behind { 0 } else if step <= ahead { behind } else { -ahead }
 }
 
-// Returns how far each piece is past the start of a range or of a copy, or 0 if it's in none.
-fn Layout.steps_into(self, first: Size, last: Size) -> List<Size> {
-  var steps = List<Size>.filled(@pieces.size, 0)
-  for start, run in @pieces {
-    if run != @pieces[first] { continue }
-    for piece in start..start + last - first + 1 { steps[piece] = piece - start }
+// The claims above are written in these terms.
+
+// Whether two pieces are in the same fields.
+pub spec fn Layout.is_level(self, a: Int, b: Int) -> Bool {
+  every _, entry in @entries {
+    (entry.extent.first <= a < entry.extent.end) == (entry.extent.first <= b < entry.extent.end)
+  }
+}
+
+// Whether two pieces are in the same fields, of those that have mirrors.
+pub spec fn Layout.share_mirrors(self, a: Int, b: Int) -> Bool {
+  every field, entry in @entries {
+    every mirror, other in @entries {
+      if field != mirror and entry.group == other.group {
+        (entry.extent.first <= a < entry.extent.end) == (entry.extent.first <= b < entry.extent.end)
+      }
+    }
+  }
+}
+
+pub spec fn Layout.can_be_range(self, first: Int, last: Int) -> Bool {
+  0 <= first < last < @pieces.size and @share_mirrors(first, last)
+}
+
+pub spec fn Layout.has_range(self, range: Range) -> Bool {
+  @can_be_range(range.first, range.last)
+    and are_steps(
+      range.steps,
+      @pieces,
+      @pieces[range.first],
+      range.last - range.first,
+      @pieces.size,
+    )
+}
+
+// Whether the steps count up to `most` from each piece before `done` that shows a run.
+pub spec fn are_steps(steps: [Size], pieces: [Run], run: Run, most: Int, done: Int) -> Bool {
+  steps.size == pieces.size
+    and (every i, step in steps {
+      step <= most and (step == 0 or (0 <= i - step < done and pieces[i - step] == run))
+    })
+    and every start, shown in pieces {
+      if start < done and shown == run {
+        start + most < steps.size and every i in start..=start + most { steps[i] == i - start }
+      }
+    }
+}
+
+pub spec fn blanked_out(pieces: [Run], steps: [Size], unused: Run) -> [Run] {
+  opaque
+
+  claim result.size == pieces.size
+  claim every i, run in result {
+    run == if steps.get(i) == 0 { pieces[i] } else { unused }
   }
 
-  steps
+  range_list(0, pieces.size).map(i => if steps.get(i) == 0 { pieces[i] } else { unused })
+}
+
+// Whether just the pieces and fields in a range and its copies are gone, apart from each first
+// piece.
+pub spec fn Layout.is_collapse(self, earlier: Layout, range: Range, moved: [Size]) -> Bool {
+  steps = range.steps
+  steps.size == earlier.pieces.size
+    and moved.size == steps.size + 1
+    and moved[0] == 0
+    and moved[steps.size] == @pieces.size
+    and (every j in 0..moved.size {
+      every i in 0..=j { moved[i] <= moved[j] }
+    })
+    and (every i, step in steps {
+      moved[i + 1] == moved[i] + (if step == 0 { 1 } else { 0 })
+        and (step > 0 or @pieces.get(moved[i]) == earlier.pieces[i])
+    })
+    and (every field, _ in @entries { earlier.entries.has(field) })
+    and every field, was in earlier.entries {
+      @entries.has(field) == (steps.get(was.extent.first) == 0)
+        and if @entries.get(field) is some(entry) {
+          entry.group == was.group
+            and entry.is_locked == was.is_locked
+            and entry.extent.first == moved[was.extent.first]
+            and entry.extent.end == moved[was.extent.end]
+            and steps.get(was.extent.end) == 0
+        }
+    }
 }

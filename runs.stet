@@ -18,6 +18,9 @@ pub fn items_of<T: Owned + Copy>(runs: [List<T>], pieces: [Run]) -> List<T> {
 // Returns the position at which each piece starts, and then the one at which the last piece ends.
 pub fn offsets_of<T: Owned>(runs: [List<T>], pieces: [Run]) -> List<Int> {
   claim are_offsets(result, runs, pieces)
+  claim every j in 0..result.size {
+    every i in 0..=j { result[i] <= result[j] }
+  }
 
   var offsets = List.filled(pieces.size + 1, 0)
   for piece, run in pieces { offsets[piece + 1] = offsets[piece] + runs[run].size }

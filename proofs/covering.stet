@@ -1,0 +1,295 @@
+// Lemmas about edits that cover whole fields.
+
+part of mirrors
+
+// The fields that start within a level range or a copy are those between its ends.
+proof fn fields_between<T: Owned + Copy + Equal>(sequence: Sequence<T>, range: Range) {
+  spec layout = sequence.layout
+
+  require layout.has_range(range) and layout.is_level(range.first, range.last)
+
+  claim every field, entry in layout.entries {
+    sequence.is_between(field, range.first, range.last) == (range.steps[entry.extent.first] > 0)
+  } by {
+    runs_are_shared_by_mirrors(layout, range.first)
+    field_and_range(layout, range, field)
+    step = range.steps[entry.extent.first]
+    prove step == 0 or layout.reaches(range.first, entry.extent.first - step)
+  }
+}
+
+// The pieces on the two sides of a field are level, and between them is what it takes along.
+proof fn taken_along_is_between<T: Owned + Copy + Equal>(sequence: Sequence<T>, field: Field) {
+  require sequence.has(field)
+
+  spec layout = sequence.layout
+  spec extent = layout.entries[field].extent
+
+  claim layout.is_level(extent.first - 1, extent.end)
+  claim every other: Field {
+    sequence.takes_along(field, other) == sequence.is_between(other, extent.first - 1, extent.end)
+  }
+
+  runs_are_shared_by_mirrors(layout, extent.first - 1)
+  prove every each, entry in layout.entries {
+    every other, _ in layout.entries {
+      if sequence.are_counterparts(field, each)
+          and (each == other or sequence.encloses(each, other)) {
+        sequence.is_between(other, extent.first - 1, extent.end)
+      }
+    }
+  } by {
+    counterpart_is_copy(layout, field, each)
+    prove layout.reaches(extent.first - 1, entry.extent.first - 1)
+  }
+
+  prove every piece in 0..layout.pieces.size {
+    every other, entry in layout.entries {
+      if layout.reaches(extent.first - 1, piece)
+          and piece < entry.extent.first
+          and entry.extent.end <= piece + 1 + extent.end - extent.first {
+        sequence.takes_along(field, other)
+      }
+    }
+  } by {
+    counterpart_after(layout, field, piece)
+    if owner(layout.entries, piece + 1) is some(each) {
+      prove sequence.are_counterparts(field, each)
+      prove each == other or sequence.encloses(each, other)
+    }
+  }
+}
+
+// Once a range's first run has all of its items, the rest of the range can go from any slice that
+// has each copy whole.
+proof fn spelled_collapsed<T: Owned + Copy + Equal>(
+  was: Sequence<T>,
+  now: [List<T>],
+  range: Range,
+  from: Int,
+  end: Int,
+) {
+  spec pieces = was.layout.pieces
+  spec run = pieces[range.first]
+  spec blanked = blanked_out(pieces, range.steps, now.size)
+
+  require was.layout.has_range(range) and 0 <= from <= end <= pieces.size
+  require is_outside(range, from) and is_outside(range, end)
+  require identical(
+    now,
+    was.runs.with_item_at(run, spelled(was.runs, pieces[range.first..range.last + 1])),
+  )
+  decreases end - from
+
+  claim identical(
+    spelled(now, substituted(blanked[from..end], now.size, [])),
+    spelled(was.runs, pieces[from..end]),
+  )
+
+  if from < end {
+    next = from + 1 + if pieces[from] == run { range.last - range.first } else { 0 }
+    prove next <= end and is_outside(range, next)
+    spelled_collapsed(was, now, range, next, end)
+    prove every shown in blanked[from + 1..next] { shown == now.size }
+    prove substituted(blanked[from + 1..next], now.size, []) == []
+    prove substituted(blanked[from..next], now.size, []) == [pieces[from]]
+    if pieces[from] == run { range_copy(was.layout, range.first, range.last, from) }
+    prove identical(now[pieces[from]], spelled(was.runs, pieces[from..next]))
+    prove blanked[from..end] == blanked[from..next] + blanked[next..end]
+    prove pieces[from..end] == pieces[from..next] + pieces[next..end]
+  }
+}
+
+// Dissolving a range doesn't change where an edit to its first piece is carried.
+proof fn dissolving_keeps_reach<T: Owned + Copy + Equal>(
+  now: Sequence<T>,
+  was: Sequence<T>,
+  range: Range,
+  moved: [Size],
+  distance: Int,
+  from: Int,
+) {
+  require was.layout.has_range(range) and now.is_dissolved(was, range, moved)
+  require 0 <= from <= was.layout.pieces.size
+  decreases was.layout.pieces.size - from
+
+  claim now.reached_starts(moved[range.first], distance, moved[from])
+    == was.reached_starts(range.first, distance, from)
+
+  if from < was.layout.pieces.size {
+    dissolving_keeps_reach(now, was, range, moved, distance, from + 1)
+    prove range.steps[range.first] == 0
+    runs_are_shared_by_mirrors(was.layout, range.first)
+    runs_are_shared_by_mirrors(now.layout, moved[range.first])
+    prove was.layout.reaches(range.first, from)
+      == (range.steps[from] == 0 and now.layout.reaches(moved[range.first], moved[from]))
+  }
+}
+
+proof fn reached_starts_have<T: Owned + Copy + Equal>(
+  sequence: Sequence<T>,
+  edited: Int,
+  distance: Int,
+  piece: Int,
+  from: Int,
+) {
+  require 0 <= from <= piece < sequence.layout.pieces.size
+    and sequence.layout.reaches(edited, piece)
+  decreases piece - from
+
+  claim sequence.reached_starts(edited, distance, from).has(sequence.offset_of(piece) + distance)
+
+  if from < piece {
+    reached_starts_have(sequence, edited, distance, piece, from + 1)
+  }
+}
+
+// Each field that an edit removes is wholly in one of its replacements.
+proof fn covered_field_is_replaced<T: Owned + Copy + Equal>(
+  sequence: Sequence<T>,
+  range: Range,
+  start: Int,
+  end: Int,
+  replacements: [Replacement<T>],
+  field: Field,
+) {
+  spec (first, last) = (range.first, range.last)
+  spec pieces = sequence.layout.pieces
+
+  require sequence.layout.has_range(range) and sequence.has_in_range(first, last, start, end)
+  require sequence.has(field) and range.steps[sequence.layout.entries[field].extent.first] > 0
+  require every it in replacements { it.end - it.start == end - start }
+  require replacements.map(it => it.start)
+    == sequence.reached_starts(first, start - sequence.offset_of(first), 0)
+
+  claim any it in replacements {
+    it.start <= sequence.start_of(field) and sequence.end_of(field) <= it.end
+  }
+
+  extent = sequence.layout.entries[field].extent
+  piece = extent.first - range.steps[extent.first]
+  distance = start - sequence.offset_of(first)
+  field_and_range(sequence.layout, range, field)
+  range_copy(sequence.layout, first, last, piece)
+  runs_are_shared_by_mirrors(sequence.layout, first)
+  reached_starts_have(sequence, first, distance, piece, 0)
+  prove pieces[piece..piece + last - first] == pieces[first..last]
+  spelled_slice(sequence.runs, pieces, first, last)
+  spelled_slice(sequence.runs, pieces, piece, piece + last - first)
+  spelled_slice(sequence.runs, pieces, piece + 1, extent.first)
+  spelled_slice(sequence.runs, pieces, extent.end, piece + last - first)
+  prove sequence.offset_of(piece) + distance <= sequence.start_of(field)
+  prove sequence.end_of(field) <= sequence.offset_of(piece) + distance + end - start
+}
+
+// An edit to a piece is an edit to each field that has it.
+proof fn typed_into_fields<T: Owned + Copy + Equal>(
+  now: Sequence<T>,
+  was: Sequence<T>,
+  piece: Int,
+  start: Int,
+  end: Int,
+  items: [T],
+  change: Change<T>,
+) {
+  spec pieces = was.layout.pieces
+  spec (from, to) = (start - was.offset_of(piece), end - was.offset_of(piece))
+  spec run = was.runs[pieces[piece]]
+
+  require was.has_in_piece(piece, start, end) and identical(now.layout, was.layout)
+  require identical(now.runs, was.runs.with_item_at(pieces[piece], run[..from] + items + run[to..]))
+  require change.cursor == now.offset_of(piece) + from + items.size <= now.offset_of(piece + 1)
+
+  claim now.types_into_fields(was, piece, start, end, items, change)
+
+  prove every field, entry in was.layout.entries {
+    if entry.extent.first <= piece < entry.extent.end { now.holds_typed(field, items, change) }
+  } by {
+    spelled_slice(now.runs, pieces, entry.extent.first, piece)
+    spelled_slice(now.runs, pieces, piece + 1, entry.extent.end)
+  }
+
+  prove every field, entry in was.layout.entries {
+    if entry.extent.first <= piece < entry.extent.end
+        and was.start_of(field) == start < end == was.end_of(field) {
+      identical(now.items_in(field), items)
+    }
+  } by {
+    extent = entry.extent
+    spelled_slice(was.runs, pieces, extent.first, piece)
+    spelled_slice(was.runs, pieces, piece + 1, extent.end)
+    prove from == 0 and to == run.size
+    prove every i in extent.first..extent.end { i == piece or was.runs[pieces[i]].size == 0 } by {
+      spelled_slice(was.runs, pieces, extent.first, i)
+      spelled_slice(was.runs, pieces, i + 1, extent.end)
+      if i < piece { spelled_slice(was.runs, pieces, i + 1, piece) }
+      if i > piece { spelled_slice(was.runs, pieces, piece + 1, i) }
+    }
+
+    spelled_filled(now.runs, was.runs_in(field), piece - extent.first, items)
+  }
+}
+
+// Dissolving a range, editing the piece that's left and freeing runs add up to an edit of the
+// range.
+proof fn edit_after_dissolving<T: Owned + Copy + Equal>(
+  now: Sequence<T>,
+  edited: Sequence<T>,
+  dissolved: Sequence<T>,
+  was: Sequence<T>,
+  range: Range,
+  moved: [Size],
+  start: Int,
+  end: Int,
+  items: [T],
+  change: Change<T>,
+  reported: Change<T>,
+) {
+  spec first = range.first
+  spec distance = start - was.offset_of(first)
+
+  require was.layout.has_range(range) and was.has_in_range(first, range.last, start, end)
+  require dissolved.is_dissolved(was, range, moved)
+  require edited.follows_edit(dissolved, start, end, items, change)
+  require identical(edited.layout, dissolved.layout) and edited.keeps_locked_fields(dissolved)
+  require edited.types_into_fields(dissolved, moved[first], start, end, items, change)
+  require change.replacements.map(it => it.start)
+    == dissolved.reached_starts(moved[first], distance, 0)
+  require identical(now.layout.entries, edited.layout.entries)
+  require now.keeps_everything(edited) and now.has_same_fields(edited)
+  require identical(reported.replacements, change.replacements) and reported.cursor == change.cursor
+  require every field: Field {
+    reported.removed.has(field) == (was.has(field) and not dissolved.has(field))
+  }
+
+  require every field in reported.removed { not was.is_locked(field) }
+
+  claim now.follows_edit(was, start, end, items, reported) and now.keeps_locked_fields(was)
+  claim now.types_into_fields(was, first, start, end, items, reported)
+
+  dissolving_keeps_reach(dissolved, was, range, moved, distance, 0)
+  prove was.carries_to_mirrors(start, end, change.replacements)
+  prove now.loses_only(reported.removed, was)
+  prove every field, _ in was.layout.entries {
+    if not dissolved.has(field) {
+      any it in change.replacements {
+        it.start <= was.start_of(field) and was.end_of(field) <= it.end
+      }
+    }
+  } by {
+    covered_field_is_replaced(was, range, start, end, change.replacements, field)
+  }
+
+  prove every it in change.replacements {
+    if dissolved.is_mirror_of(it.start, start, end) { was.is_mirror_of(it.start, start, end) }
+  }
+
+  prove range.steps[first] == 0
+  prove every field, entry in was.layout.entries {
+    if entry.extent.first <= first < entry.extent.end {
+      dissolved.has(field) and dissolved.layout.entries[field].extent.has(moved[first])
+    }
+  } by {
+    field_and_range(was.layout, range, field)
+  }
+}
