@@ -168,11 +168,6 @@ fn Sequence.discard_unshown(edit self) {
   proof same_pieces_keep_everything(self, old self)
 }
 
-// Whether an index is past the end, or of a piece that dissolving a range leaves.
-spec fn is_outside(range: Range, piece: Int) -> Bool {
-  piece == range.steps.size or range.steps.get(piece) == 0
-}
-
 // Whether the fields in a range and its copies are gone, and all else is where it was.
 spec fn Sequence.is_dissolved(self, earlier: Sequence<T>, range: Range, moved: [Size]) -> Bool {
   @layout.is_collapse(earlier.layout, range, moved)

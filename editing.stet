@@ -145,7 +145,11 @@ fn Sequence.locate(self, span: Span, place: Place) -> (Size, Size, Span) fails R
   prove @has_in_range(piece, last, span.start, span.end)
   prove (piece == last) == @is_in_one_stretch(span.start, span.end)
   proof runs_are_shared_by_mirrors(@layout, piece)
-  if locks[@layout.pieces[piece]] is some(field) { fail :locked(field) }
+  if locks[@layout.pieces[piece]] is some(field) {
+    proof lock_on_place(self, field, piece, last, span.start, span.end)
+    fail :locked(field)
+  }
+
   (piece, last, Span { start: span.start - offsets[piece], end: span.end - offsets[piece] })
 }
 

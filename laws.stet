@@ -221,6 +221,20 @@ pub spec fn Sequence.follows_edit(
     and identical(@all_items()[cursor - items.size..cursor], items)
 }
 
+// Whether this sequence is an earlier one with a field moved to a position.
+pub spec fn Sequence.has_moved(self, earlier: Sequence<T>, field: Field, to: Int) -> Bool {
+  // No item, field, link or lock is lost or added.
+  is_permutation(@all_items(), earlier.all_items())
+    and @loses_only([], earlier)
+    // The field and those inside it keep their contents.
+    and @keeps(field, earlier)
+    and (every inner, _ in earlier.layout.entries {
+      if earlier.encloses(field, inner) { @keeps(inner, earlier) }
+    })
+    // It starts at `to` if it went left, and ends there if it went right.
+    and if to <= earlier.start_of(field) { @start_of(field) == to } else { @end_of(field) == to }
+}
+
 // Whether a span is empty, or lies within one stretch from an edge to the next.
 pub spec fn Sequence.is_in_one_stretch(self, start: Int, end: Int) -> Bool {
   start == end or any piece in 0..@layout.pieces.size { @has_in_piece(piece, start, end) }
@@ -288,6 +302,16 @@ spec fn Sequence.is_protected(self, piece: Int) -> Bool {
 
   any _, entry in @layout.entries {
     entry.is_locked and @layout.pieces_of(entry.extent).has(@layout.pieces[piece])
+  }
+}
+
+// Whether each piece that no lock protected has become pieces that none does.
+spec fn Sequence.keeps_pieces_open(self, earlier: Sequence<T>, moved: [Size]) -> Bool {
+  opaque
+  moved.size == earlier.layout.pieces.size + 1 and every i in 0..earlier.layout.pieces.size {
+    if not earlier.is_protected(i) {
+      every k in moved[i]..moved[i + 1] { k < @layout.pieces.size and not @is_protected(k) }
+    }
   }
 }
 
@@ -663,4 +687,20 @@ proof fn piece_to_fill<T: Owned + Copy + Equal>(
       sequence.layout.pieces_of(entry.extent).has(all[best])
     }
   }
+}
+
+// Two cuts and some new fields leave the items and the old fields as they were.
+proof fn marking_keeps_fields<T: Owned + Copy + Equal>(
+  now: Sequence<T>,
+  cut_twice: Sequence<T>,
+  cut_once: Sequence<T>,
+  earlier: Sequence<T>,
+) {
+  require cut_once.keeps_everything(earlier) and cut_twice.keeps_everything(cut_once)
+  require cut_once.has_same_fields(earlier) and cut_twice.has_same_fields(cut_once)
+  require cut_once.keeps_links(earlier) and cut_twice.keeps_links(cut_once)
+  require identical(now.runs, cut_twice.runs) and now.layout.extends(cut_twice.layout)
+
+  claim now.keeps_everything(earlier) and now.keeps_links(earlier)
+  claim every field, _ in earlier.layout.entries { now.keeps_span(field, earlier) }
 }

@@ -16,7 +16,7 @@ part proofs/adding
 part proofs/adopting
 part proofs/pairing
 part proofs/splitting, proofs/removing
-part proofs/ranges, proofs/collapsing
+part proofs/ranges, proofs/collapsing, proofs/rotating
 
 import ./runs {
   Run, are_moved, are_paired, origin, substituted, substituted_nowhere, substituted_pieces,

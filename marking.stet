@@ -32,11 +32,16 @@ pub fn Sequence.mark(edit self, start: Int, end: Int, place: Place = :anywhere) 
 
   // The end is cut first, since both cuts may be in one run.
   moved_once = @cut(last, end - offsets[last])
+  spec cut_once = self
   moved_twice = @cut(moved_once[first], start - offsets[first])
-  @layout.add_group(Extent {
+  spec cut_twice = self
+  field = @layout.add_group(Extent {
     first: moved_twice[moved_once[first]] + 1,
     end: moved_twice[moved_once[last] + 1],
   })
+
+  proof marking_keeps_fields(self, cut_twice, cut_once, old self)
+  field
 }
 
 // Removes a field, and leaves its items and the fields inside it where they are. If it's inside a
@@ -94,6 +99,10 @@ pub fn Sequence.unmark(edit self, field: Field) fails Refusal {
 
 // Returns the last of the least nested pieces that touch a position.
 fn outermost_piece_at(layout: Layout, offsets: [Int], allowed: Extent, position: Int) -> Size {
+  claim allowed.has(result)
+    and result + 1 < offsets.size
+    and offsets[result] <= position <= offsets[result + 1]
+
   depths = layout.depths()
   var best: Size? = none
   for piece in allowed.first..allowed.end {
@@ -115,6 +124,7 @@ fn pieces_around(layout: Layout, offsets: [Int], span: Span) -> (Size, Size) fai
 
   proved require offsets[0] <= span.start < span.end <= offsets[layout.pieces.size]
 
+  claim if fails { fails :straddles_edge }
   claim if succeeds { layout.is_level(result.0, result.1) }
   claim if succeeds {
     (from, to) = result
@@ -182,6 +192,8 @@ fn Sequence.cut(edit self, piece: Size, at: Int) -> List<Size> {
     and result[piece] < @layout.pieces.size
     and @offset_of(result[piece] + 1) == (old self).offset_of(piece) + at
 
+  claim @keeps_pieces_open(old self, result) and @has_same_fields(old self)
+
   run = @layout.pieces[piece]
   rest = @runs[run].split_off(at)
 
@@ -198,6 +210,7 @@ fn Sequence.cut(edit self, piece: Size, at: Int) -> List<Size> {
     ])
   }
 
+  proof cut_keeps_protection(self, old self, run, moved)
   moved
 }
 

@@ -4,20 +4,22 @@
 pub module
 
 part marking, editing, covering, moving, linking, patching, locking, laws
-part proofs/patching, proofs/stretches, proofs/covering
+part proofs/patching, proofs/stretches, proofs/covering, proofs/moving
 
 import ./layout {
-  Entry, Extent, Layout, Range, are_nested, blanked_out, counterpart_after, field_and_range,
-  range_copy, level_runs_go_together, counterpart_is_copy, counterparts_are_linked, cut_keeps_form,
-  first_run_stays_inside, inner_copy, join_keeps_form, joined_runs_go_together, owner,
-  pairing_restores_form, pairs_are_merged, removal_keeps_form, renaming_keeps_form,
-  runs_are_shared_by_mirrors, shared_first_run, shared_run, split_unlinks, winners_will_mirror,
+  Entry, Extent, Layout, Range, are_nested, blanked_out, copy_is_rotated, counterpart_after,
+  counterpart_is_copy, counterparts_are_linked, cut_keeps_form, field_and_range,
+  first_run_stays_inside, inner_copy, is_outside, is_rotation, join_keeps_form,
+  joined_runs_go_together, level_runs_go_together, owner, pairing_restores_form, pairs_are_merged,
+  range_copy, removal_keeps_form, renaming_keeps_form, rotated, rotated_back, rotated_index,
+  rotated_whole, rotation_leaves_gap, rotation_permutes, runs_are_shared_by_mirrors,
+  shared_first_run, shared_run, split_unlinks, winners_will_mirror,
 }
 import ./runs {
-  Run, is_within_a_piece, items_at, items_at_spell, items_of, offsets_of, run_at, show_same_items,
-  spelled, spelled_alike, spelled_as_long, spelled_filled, spelled_items_at, spelled_joined,
-  spelled_slice, spelled_substituted, substituted, substituted_nowhere, substituted_runs,
-  substituted_slice, typed_in_piece,
+  Run, is_within_a_piece, items_at, items_at_spell, items_of, offsets_of, origin, run_at,
+  show_same_items, spelled, spelled_alike, spelled_as_long, spelled_filled, spelled_in_thirds,
+  spelled_items_at, spelled_joined, spelled_permuted, spelled_slice, spelled_substituted,
+  substituted, substituted_nowhere, substituted_runs, substituted_slice, typed_in_piece,
 }
 import ./winners { are_winners, first_pieces, merging_keeps_sizes, winners_of }
 

@@ -77,17 +77,30 @@ pub fn Layout.collapse(edit self, range: Range, unused: Run) -> List<Size> {
 // Whether the way from one piece to another enters or leaves a field that has mirrors. Each field
 // inside such a field has mirrors too, and a piece is in one just if its run is shown again.
 pub fn Layout.crosses_a_mirror(self, from: Size, to: Size) -> Bool {
+  proved require @is_well_formed() and from < @pieces.size and to < @pieces.size
+
+  claim result == not @share_mirrors(from, to)
+
+  proof crossing_is_seen_in_runs(self, from, to)
   @entries.any((_, entry) => entry.extent.has(from) != entry.extent.has(to))
     and (@is_shown_again(from) or @is_shown_again(to))
 }
 
 fn Layout.is_shown_again(self, piece: Size) -> Bool {
+  claim piece < @pieces.size and result == @has_repeat(piece)
+
   @pieces[..piece].has(@pieces[piece]) or @pieces[piece + 1..].has(@pieces[piece])
 }
 
 // Rotates the pieces between the ends of a range and of each copy, so that `middle` comes first
 // among them. Each edge goes with the piece on its inner side. Returns the new index of each piece.
 pub fn Layout.rotate(edit self, range: Range, middle: Size) -> List<Size> {
+  proved require @is_well_formed() and @can_rotate(range, middle)
+
+  claim @is_well_formed() and is_rotation(@pieces, @entries, old self, range, middle)
+  claim result.size == old @pieces.size
+  claim every piece, moved in result { moved == rotated_index(range, middle, piece) }
+
   Range { first, last, steps } = range
   (ahead, behind) = (middle - first - 1, last - middle)
   moved = List<Size>.filled_by(steps.size, piece => piece + shift(steps[piece], ahead, behind))
@@ -96,13 +109,17 @@ pub fn Layout.rotate(edit self, range: Range, middle: Size) -> List<Size> {
     entry.extent = Extent { first: moved[entry.extent.first], end: moved[entry.extent.end - 1] + 1 }
   }
 
+  prove @pieces == rotated(old @pieces, range, middle)
+  prove is_rotation(@pieces, @entries, old self, range, middle)
+  proof rotation_keeps_mirrors(@pieces, @entries, old self, range, middle)
+  proof rotation_keeps_form(@pieces, @entries, old self, range, middle)
   moved
 }
 
 // How far a piece moves when so many at the start of its range trade places with so many after
 // them.
 fn shift(step: Size, ahead: Int, behind: Int) -> Int {
-  if step == 0 or step > ahead + behind { 0 } else if step <= ahead { behind } else { -ahead }
+  if 0 < step <= ahead { behind } else if ahead < step <= ahead + behind { -ahead } else { 0 }
 }
 
 // The claims above are written in these terms.
@@ -153,6 +170,12 @@ pub spec fn are_steps(steps: [Size], pieces: [Run], run: Run, most: Int, done: I
     }
 }
 
+// Whether an index is past the end, or of a piece that's in no copy of a range unless it starts
+// one.
+pub spec fn is_outside(range: Range, piece: Int) -> Bool {
+  piece == range.steps.size or range.steps.get(piece) == 0
+}
+
 pub spec fn blanked_out(pieces: [Run], steps: [Size], unused: Run) -> [Run] {
   opaque
 
@@ -189,5 +212,67 @@ pub spec fn Layout.is_collapse(self, earlier: Layout, range: Range, moved: [Size
             and entry.extent.end == moved[was.extent.end]
             and steps.get(was.extent.end) == 0
         }
+    }
+}
+
+spec fn Layout.has_repeat(self, piece: Int) -> Bool {
+  any other, run in @pieces { other != piece and @pieces.get(piece) == run }
+}
+
+pub spec fn Layout.has_field_at(self, first: Int, end: Int) -> Bool {
+  any _, entry in @entries { entry.extent.first == first and entry.extent.end == end }
+}
+
+// Whether rotating a range takes a field from one end of it to a gap at the other.
+pub spec fn Layout.can_rotate(self, range: Range, middle: Int) -> Bool {
+  @has_range(range) and @has_field_and_gap(range.first, middle, range.last)
+}
+
+pub spec fn Layout.has_field_and_gap(self, first: Int, middle: Int, last: Int) -> Bool {
+  first + 1 < middle < last
+    and ((@has_field_at(first + 1, middle) and @can_join(last))
+      or (@has_field_at(middle, last) and @can_join(first + 1)))
+}
+
+pub spec fn shift_of(step: Int, ahead: Int, behind: Int) -> Int {
+  if 0 < step <= ahead { behind } else if ahead < step <= ahead + behind { -ahead } else { 0 }
+}
+
+// Where a piece goes in a rotation.
+pub spec fn rotated_index(range: Range, middle: Int, piece: Int) -> Int {
+  piece + shift_of(range.steps.get(piece) else 0, middle - range.first - 1, range.last - middle)
+}
+
+// Where a piece came from.
+pub spec fn unrotated_index(range: Range, middle: Int, piece: Int) -> Int {
+  piece + shift_of(range.steps.get(piece) else 0, range.last - middle, middle - range.first - 1)
+}
+
+pub spec fn rotated(pieces: [Run], range: Range, middle: Int) -> [Run] {
+  opaque
+
+  claim result.size == pieces.size
+  claim every i, run in result {
+    run == (pieces.get(unrotated_index(range, middle, i)) else 0)
+  }
+
+  range_list(0, pieces.size).map(i => pieces.get(unrotated_index(range, middle, i)) else 0)
+}
+
+// Whether some pieces are rotated, and the same fields have gone along with them.
+pub spec fn is_rotation(
+  pieces: [Run],
+  entries: Map<Field, Entry>,
+  was: Layout,
+  range: Range,
+  middle: Int,
+) -> Bool {
+  pieces == rotated(was.pieces, range, middle)
+    and (every field: Field { entries.has(field) == was.entries.has(field) })
+    and every field, entry in was.entries {
+      entries[field].group == entry.group
+        and entries[field].is_locked == entry.is_locked
+        and entries[field].extent.first == rotated_index(range, middle, entry.extent.first)
+        and entries[field].extent.end == rotated_index(range, middle, entry.extent.end - 1) + 1
     }
 }

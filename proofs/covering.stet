@@ -293,3 +293,23 @@ proof fn edit_after_dissolving<T: Owned + Copy + Equal>(
     field_and_range(was.layout, range, field)
   }
 }
+
+// A locked field that shows the run in which an edit starts is in that edit's way.
+proof fn lock_on_place<T: Owned + Copy + Equal>(
+  sequence: Sequence<T>,
+  field: Field,
+  first: Int,
+  last: Int,
+  start: Int,
+  end: Int,
+) {
+  require sequence.has_in_range(first, last, start, end)
+  require (first == last) == sequence.is_in_one_stretch(start, end)
+  require sequence.is_locked(field) and sequence.runs_in(field).has(sequence.layout.pieces[first])
+
+  claim sequence.is_lock_on_edit(field, start, end)
+
+  runs_are_shared_by_mirrors(sequence.layout, first)
+  prove sequence.is_lock_on_piece(field, first)
+  prove first != last or sequence.has_in_piece(first, start, end)
+}

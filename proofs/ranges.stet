@@ -19,13 +19,7 @@ pub proof fn range_copy(layout: Layout, first: Int, last: Int, start: Int) {
     if owner(layout.entries, first) is some(a) and owner(layout.entries, start) is some(b) {
       (from, to) = (layout.entries[a].extent, layout.entries[b].extent)
       prove a != b and last < from.end and from.nests_with(to)
-      prove every field, entry in layout.entries {
-        entry.extent.has(first) == entry.extent.has(last)
-      } by {
-        prove field == a or entry.extent.nests_with(from)
-        if from.encloses(entry.extent) { inner_copy(layout, a, b, field) }
-      }
-
+      repeated_piece_is_level(layout, first, last, start)
       prove every field, entry in layout.entries {
         entry.extent.has(start) == entry.extent.has(end)
       } by {
@@ -104,6 +98,65 @@ pub proof fn counterpart_after(layout: Layout, field: Field, piece: Int) {
     shared_run(layout, before, piece)
     if owner(layout.entries, before) is some(a) and owner(layout.entries, piece) is some(b) {
       inner_copy(layout, a, b, field)
+    }
+  }
+}
+
+// Two pieces differ in a field that has mirrors just if they aren't level, and one has a repeat.
+proof fn crossing_is_seen_in_runs(layout: Layout, a: Int, b: Int) {
+  require layout.is_well_formed() and 0 <= a < layout.pieces.size and 0 <= b < layout.pieces.size
+
+  claim layout.share_mirrors(a, b)
+    == (layout.is_level(a, b) or not (layout.has_repeat(a) or layout.has_repeat(b)))
+
+  prove every piece in 0..layout.pieces.size {
+    every field, entry in layout.entries {
+      every mirror, other in layout.entries {
+        if field != mirror
+            and entry.group == other.group
+            and entry.extent.first <= piece < entry.extent.end {
+          layout.has_repeat(piece)
+        }
+      }
+    }
+  } by {
+    mirrored_piece(layout, field, mirror, piece)
+    prove entry.extent.nests_with(other.extent)
+  }
+
+  if layout.share_mirrors(a, b) {
+    prove every i, run in layout.pieces {
+      if i != a and run == layout.pieces[a] { layout.is_level(a, b) }
+    } by {
+      repeated_piece_is_level(layout, a, b, i)
+    }
+
+    prove every i, run in layout.pieces {
+      if i != b and run == layout.pieces[b] { layout.is_level(a, b) }
+    } by {
+      repeated_piece_is_level(layout, b, a, i)
+    }
+  }
+}
+
+// Each field inside one that has mirrors has mirrors too.
+proof fn repeated_piece_is_level(layout: Layout, piece: Int, other: Int, repeat: Int) {
+  require layout.is_well_formed() and layout.share_mirrors(piece, other)
+  require 0 <= piece < layout.pieces.size and 0 <= repeat < layout.pieces.size
+  require repeat != piece and layout.pieces[repeat] == layout.pieces[piece]
+
+  claim layout.is_level(piece, other)
+
+  shared_run(layout, piece, repeat)
+  if owner(layout.entries, piece) is some(a) and owner(layout.entries, repeat) is some(b) {
+    from = layout.entries[a].extent
+    prove a != b and from.first <= other < from.end
+    prove every field, entry in layout.entries {
+      (entry.extent.first <= piece < entry.extent.end)
+        == (entry.extent.first <= other < entry.extent.end)
+    } by {
+      prove field == a or entry.extent.nests_with(from)
+      if from.encloses(entry.extent) { inner_copy(layout, a, b, field) }
     }
   }
 }

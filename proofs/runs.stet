@@ -163,3 +163,33 @@ pub proof fn items_at_spell<T: Exact>(items: [T], runs: [List<T>], pieces: [Run]
 
   if count > 0 { items_at_spell(items, runs, pieces, count - 1) }
 }
+
+// Reordering pieces only reorders their items.
+pub proof fn spelled_permuted<T: Exact>(runs: [List<T>], after: [Run], before: [Run]) {
+  require is_permutation(after, before)
+
+  spec (now, was) = (spelled(runs, after), spelled(runs, before))
+
+  claim is_permutation(now, was) and now.size == was.size
+
+  prove every item in now + was { now.count_of(item) == was.count_of(item) } by {
+    spelled_count(runs, after, item)
+    spelled_count(runs, before, item)
+    permutation_sum(after, before, run => run_at(runs, run).count_of(item))
+  }
+
+  permutation_size(now, was)
+}
+
+proof fn spelled_count<T: Exact>(runs: [List<T>], pieces: [Run], item: T) {
+  claim spelled(runs, pieces).count_of(item) == pieces.sum(run => run_at(runs, run).count_of(item))
+}
+
+pub proof fn spelled_in_thirds<T: Exact>(runs: [List<T>], pieces: [Run], a: Int, b: Int, end: Int) {
+  require 0 <= a <= b <= end <= pieces.size
+
+  spec rest = spelled(runs, pieces[a..b]) + spelled(runs, pieces[b..end])
+
+  claim identical(spelled(runs, pieces[a..end]), rest)
+  claim identical(spelled(runs, pieces[..end]), spelled(runs, pieces[..a]) + rest)
+}
