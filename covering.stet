@@ -145,7 +145,6 @@ fn Sequence.discard_unshown(edit self) {
   firsts = first_pieces(@layout.pieces, @runs.size)
   var kept = List<List<T>>(), numbers = List<Run>()
   for run, items in @runs.take() {
-    invariant numbers.size == run
     invariant every done, number in numbers {
       if firsts[done] < @layout.pieces.size {
         number < kept.size and identical(kept[number], (old @runs)[done])
@@ -164,7 +163,6 @@ fn Sequence.discard_unshown(edit self) {
 
   @runs = kept
   @layout.renumber_all(numbers)
-  proof renaming_keeps_form(@layout, old @layout)
   proof same_pieces_keep_everything(self, old self)
 }
 

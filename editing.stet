@@ -142,9 +142,6 @@ fn Sequence.locate(self, span: Span, place: Place) -> (Size, Size, Span) fails R
     pieces_around(@layout, offsets, span)
   }
 
-  prove @has_in_range(piece, last, span.start, span.end)
-  prove (piece == last) == @is_in_one_stretch(span.start, span.end)
-  proof runs_are_shared_by_mirrors(@layout, piece)
   if locks[@layout.pieces[piece]] is some(field) {
     proof lock_on_place(self, field, piece, last, span.start, span.end)
     fail :locked(field)

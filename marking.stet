@@ -155,7 +155,6 @@ fn pieces_around(layout: Layout, offsets: [Int], span: Span) -> (Size, Size) fai
   var first = has_first_item, last = has_last_item
   for _, Entry { extent, .. } in layout.entries {
     invariant first <= has_first_item and has_last_item <= last < layout.pieces.size
-    invariant has_first_item != has_last_item or first == last
     invariant every field, entry in layout.entries {
       it = entry.extent
       if it.has(has_first_item) == it.has(has_last_item) {

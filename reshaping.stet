@@ -15,18 +15,8 @@ pub fn Layout.range(self, first: Size, last: Size) -> Range {
   proof copies_are_apart(self, first, last)
   var steps = List<Size>.filled(@pieces.size, 0)
   for start, run in @pieces {
-    invariant are_steps(steps, @pieces, @pieces[first], last - first, start)
-
     if run != @pieces[first] { continue }
-    spec before = steps
-    for step in 0..last - first + 1 {
-      invariant steps.size == before.size
-      invariant every i, was in before {
-        steps[i] == if start <= i < start + step { i - start } else { was }
-      }
-
-      steps[start + step] = step
-    }
+    for step in 0..last - first + 1 { steps[start + step] = step }
   }
 
   Range { first, last, steps }
@@ -110,7 +100,6 @@ pub fn Layout.rotate(edit self, range: Range, middle: Size) -> List<Size> {
   }
 
   prove @pieces == rotated(old @pieces, range, middle)
-  prove is_rotation(@pieces, @entries, old self, range, middle)
   proof rotation_keeps_mirrors(@pieces, @entries, old self, range, middle)
   proof rotation_keeps_form(@pieces, @entries, old self, range, middle)
   moved

@@ -41,14 +41,9 @@ proof fn blanking_keeps_mirrors(layout: Layout, range: Range, unused: Run) {
     }
   } by {
     distance = other.extent.first - one.extent.first
-    mirrored_piece(layout, a, b, one.extent.first)
-    field_and_range(layout, range, a)
-    field_and_range(layout, range, b)
     prove every i in one.extent.first..one.extent.end { blanked[i + distance] == blanked[i] } by {
-      mirrored_piece(layout, a, b, i)
       mirrored_piece(layout, a, b, i - steps[i])
       mirrored_piece(layout, b, a, i + distance - steps[i + distance])
-      prove steps[i + distance] == steps[i]
     }
   }
 }

@@ -13,8 +13,6 @@ proof fn fields_between<T: Owned + Copy + Equal>(sequence: Sequence<T>, range: R
   } by {
     runs_are_shared_by_mirrors(layout, range.first)
     field_and_range(layout, range, field)
-    step = range.steps[entry.extent.first]
-    prove step == 0 or layout.reaches(range.first, entry.extent.first - step)
   }
 }
 
@@ -54,7 +52,6 @@ proof fn taken_along_is_between<T: Owned + Copy + Equal>(sequence: Sequence<T>, 
   } by {
     counterpart_after(layout, field, piece)
     if owner(layout.entries, piece + 1) is some(each) {
-      prove sequence.are_counterparts(field, each)
       prove each == other or sequence.encloses(each, other)
     }
   }
@@ -90,11 +87,9 @@ proof fn spelled_collapsed<T: Owned + Copy + Equal>(
     next = from + 1 + if pieces[from] == run { range.last - range.first } else { 0 }
     prove next <= end and is_outside(range, next)
     spelled_collapsed(was, now, range, next, end)
-    prove every shown in blanked[from + 1..next] { shown == now.size }
     prove substituted(blanked[from + 1..next], now.size, []) == []
     prove substituted(blanked[from..next], now.size, []) == [pieces[from]]
     if pieces[from] == run { range_copy(was.layout, range.first, range.last, from) }
-    prove identical(now[pieces[from]], spelled(was.runs, pieces[from..next]))
     prove blanked[from..end] == blanked[from..next] + blanked[next..end]
     prove pieces[from..end] == pieces[from..next] + pieces[next..end]
   }
@@ -118,11 +113,8 @@ proof fn dissolving_keeps_reach<T: Owned + Copy + Equal>(
 
   if from < was.layout.pieces.size {
     dissolving_keeps_reach(now, was, range, moved, distance, from + 1)
-    prove range.steps[range.first] == 0
     runs_are_shared_by_mirrors(was.layout, range.first)
     runs_are_shared_by_mirrors(now.layout, moved[range.first])
-    prove was.layout.reaches(range.first, from)
-      == (range.steps[from] == 0 and now.layout.reaches(moved[range.first], moved[from]))
   }
 }
 
@@ -169,17 +161,13 @@ proof fn covered_field_is_replaced<T: Owned + Copy + Equal>(
   extent = sequence.layout.entries[field].extent
   piece = extent.first - range.steps[extent.first]
   distance = start - sequence.offset_of(first)
-  field_and_range(sequence.layout, range, field)
   range_copy(sequence.layout, first, last, piece)
   runs_are_shared_by_mirrors(sequence.layout, first)
   reached_starts_have(sequence, first, distance, piece, 0)
   prove pieces[piece..piece + last - first] == pieces[first..last]
   spelled_slice(sequence.runs, pieces, first, last)
-  spelled_slice(sequence.runs, pieces, piece, piece + last - first)
   spelled_slice(sequence.runs, pieces, piece + 1, extent.first)
   spelled_slice(sequence.runs, pieces, extent.end, piece + last - first)
-  prove sequence.offset_of(piece) + distance <= sequence.start_of(field)
-  prove sequence.end_of(field) <= sequence.offset_of(piece) + distance + end - start
 }
 
 // An edit to a piece is an edit to each field that has it.
@@ -310,6 +298,4 @@ proof fn lock_on_place<T: Owned + Copy + Equal>(
   claim sequence.is_lock_on_edit(field, start, end)
 
   runs_are_shared_by_mirrors(sequence.layout, first)
-  prove sequence.is_lock_on_piece(field, first)
-  prove first != last or sequence.has_in_piece(first, start, end)
 }

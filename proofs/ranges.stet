@@ -18,17 +18,11 @@ pub proof fn range_copy(layout: Layout, first: Int, last: Int, start: Int) {
     shared_run(layout, first, start)
     if owner(layout.entries, first) is some(a) and owner(layout.entries, start) is some(b) {
       (from, to) = (layout.entries[a].extent, layout.entries[b].extent)
-      prove a != b and last < from.end and from.nests_with(to)
       repeated_piece_is_level(layout, first, last, start)
       prove every field, entry in layout.entries {
         entry.extent.has(start) == entry.extent.has(end)
       } by {
-        prove field == b or entry.extent.nests_with(to)
         if to.encloses(entry.extent) { inner_copy(layout, b, a, field) }
-      }
-
-      prove every i in first..=last { layout.pieces[i + start - first] == layout.pieces[i] } by {
-        mirrored_piece(layout, a, b, i)
       }
     }
   }
@@ -51,7 +45,6 @@ proof fn copies_are_apart(layout: Layout, first: Int, last: Int) {
     }
   } by {
     range_copy(layout, first, last, i)
-    range_copy(layout, i, i + last - first, j)
   }
 }
 
@@ -63,22 +56,6 @@ pub proof fn level_runs_go_together(layout: Layout, a: Int, b: Int) {
   claim every _, entry in layout.entries {
     if layout.pieces_of(entry.extent).has(layout.pieces[a]) {
       layout.pieces_of(entry.extent).has(layout.pieces[b])
-    }
-  }
-
-  prove every field, entry in layout.entries {
-    every i in entry.extent.first..entry.extent.end {
-      if layout.pieces[i] == layout.pieces[a] {
-        entry.extent.has(i + b - a) and layout.pieces[i + b - a] == layout.pieces[b]
-      }
-    }
-  } by {
-    if i != a {
-      shared_run(layout, a, i)
-      if owner(layout.entries, a) is some(x) and owner(layout.entries, i) is some(y) {
-        mirrored_piece(layout, x, y, b)
-        prove field == y or entry.extent.nests_with(layout.entries[y].extent)
-      }
     }
   }
 }
@@ -94,12 +71,7 @@ pub proof fn counterpart_after(layout: Layout, field: Field, piece: Int) {
   claim owner(layout.entries, piece + 1) is some(other)
     and layout.is_copy(field, other, piece - before)
 
-  if piece != before {
-    shared_run(layout, before, piece)
-    if owner(layout.entries, before) is some(a) and owner(layout.entries, piece) is some(b) {
-      inner_copy(layout, a, b, field)
-    }
-  }
+  if piece != before { shared_run(layout, before, piece) }
 }
 
 // Two pieces differ in a field that has mirrors just if they aren't level, and one has a repeat.
@@ -109,32 +81,11 @@ proof fn crossing_is_seen_in_runs(layout: Layout, a: Int, b: Int) {
   claim layout.share_mirrors(a, b)
     == (layout.is_level(a, b) or not (layout.has_repeat(a) or layout.has_repeat(b)))
 
-  prove every piece in 0..layout.pieces.size {
-    every field, entry in layout.entries {
-      every mirror, other in layout.entries {
-        if field != mirror
-            and entry.group == other.group
-            and entry.extent.first <= piece < entry.extent.end {
-          layout.has_repeat(piece)
-        }
-      }
-    }
-  } by {
-    mirrored_piece(layout, field, mirror, piece)
-    prove entry.extent.nests_with(other.extent)
-  }
-
   if layout.share_mirrors(a, b) {
     prove every i, run in layout.pieces {
       if i != a and run == layout.pieces[a] { layout.is_level(a, b) }
     } by {
       repeated_piece_is_level(layout, a, b, i)
-    }
-
-    prove every i, run in layout.pieces {
-      if i != b and run == layout.pieces[b] { layout.is_level(a, b) }
-    } by {
-      repeated_piece_is_level(layout, b, a, i)
     }
   }
 }
@@ -147,15 +98,12 @@ proof fn repeated_piece_is_level(layout: Layout, piece: Int, other: Int, repeat:
 
   claim layout.is_level(piece, other)
 
-  shared_run(layout, piece, repeat)
   if owner(layout.entries, piece) is some(a) and owner(layout.entries, repeat) is some(b) {
     from = layout.entries[a].extent
-    prove a != b and from.first <= other < from.end
     prove every field, entry in layout.entries {
       (entry.extent.first <= piece < entry.extent.end)
         == (entry.extent.first <= other < entry.extent.end)
     } by {
-      prove field == a or entry.extent.nests_with(from)
       if from.encloses(entry.extent) { inner_copy(layout, a, b, field) }
     }
   }

@@ -31,7 +31,6 @@ proof fn copy_can_rotate(layout: Layout, range: Range, middle: Int, start: Int) 
     and not layout.has_edge_before(start + marks.gap)
 
   first = range.first
-  unfold layout.goes_forward(range, middle)
   prove layout.has_field_at(first + marks.from, first + marks.to)
     and not layout.has_edge_before(first + marks.gap)
   if start != first {
@@ -49,7 +48,6 @@ proof fn copy_can_rotate(layout: Layout, range: Range, middle: Int, start: Int) 
       prove every field, entry in layout.entries {
         entry.extent.first != start + marks.gap and entry.extent.end != start + marks.gap
       } by {
-        prove field == b or entry.extent.nests_with(layout.entries[b].extent)
         if layout.entries[b].extent.encloses(entry.extent) { inner_copy(layout, b, a, field) }
       }
     }
@@ -90,10 +88,6 @@ proof fn pieces_are_in_step(layout: Layout, range: Range, i: Int, j: Int) {
   require layout.has_range(range) and 0 <= i < layout.pieces.size and 0 <= j < layout.pieces.size
 
   claim are_in_step(range, i, j)
-
-  (one, other) = (i - range.steps[i], j - range.steps[j])
-  prove one == i or range.steps[one] == 0
-  prove other == j or range.steps[other] == 0
 }
 
 // A field is either carried, or has both edges clear.
@@ -110,11 +104,9 @@ proof fn field_in_rotation(layout: Layout, range: Range, middle: Int, field: Fie
   if not is_clear(extent.first, steps, marks) {
     start = extent.first - steps[extent.first]
     copy_can_rotate(layout, range, middle, start)
-    prove start + marks.from <= extent.first and extent.end <= start + marks.to
   } else if not is_clear(extent.end, steps, marks) {
     start = extent.end - steps[extent.end]
     copy_can_rotate(layout, range, middle, start)
-    prove start + marks.from <= extent.first and extent.end <= start + marks.to
   }
 }
 
@@ -129,10 +121,6 @@ pub proof fn rotated_back(layout: Layout, range: Range, middle: Int, piece: Int)
   claim 0 <= from < layout.pieces.size and rotated_index(range, middle, from) == piece
   claim (to == 0) == (piece == 0)
     and (to == layout.pieces.size - 1) == (piece == layout.pieces.size - 1)
-
-  prove 0 <= to < layout.pieces.size and 0 <= from < layout.pieces.size
-  pieces_are_in_step(layout, range, piece, to)
-  pieces_are_in_step(layout, range, piece, from)
 }
 
 // An edge that's clear goes where the piece after it does, and so does a carried field's start.
@@ -154,10 +142,6 @@ proof fn rotated_edges(layout: Layout, range: Range, middle: Int, field: Field) 
   claim 0 < first < end < layout.pieces.size
 
   field_in_rotation(layout, range, middle, field)
-  pieces_are_in_step(layout, range, extent.end - 1, extent.end)
-  pieces_are_in_step(layout, range, extent.first, extent.end)
-  rotated_back(layout, range, middle, extent.first)
-  rotated_back(layout, range, middle, extent.end - 1)
 }
 
 // Two pieces keep their order, unless just one of them is carried.
@@ -172,8 +156,6 @@ proof fn rotated_order(layout: Layout, range: Range, middle: Int, i: Int, j: Int
   claim if (marks.from <= range.steps[i] < marks.to) == (marks.from <= range.steps[j] < marks.to) {
     (i < j) == (a < b) and (j < i) == (b < a)
   }
-
-  pieces_are_in_step(layout, range, i, j)
 }
 
 // A clear edge ends up wholly to one side of a carried field.
@@ -185,8 +167,6 @@ proof fn clear_of_carried(layout: Layout, range: Range, middle: Int, extent: Ext
   require is_carried(extent, range.steps, marks) and is_clear(edge, range.steps, marks)
 
   claim not first <= rotated_index(range, middle, edge) <= first + extent.end - extent.first
-
-  pieces_are_in_step(layout, range, extent.first, edge)
 }
 
 proof fn rotated_fields_nest(
@@ -210,23 +190,16 @@ proof fn rotated_fields_nest(
   field_in_rotation(was, range, middle, b)
   rotated_edges(was, range, middle, a)
   rotated_edges(was, range, middle, b)
-  if is_carried(one, range.steps, marks) and is_carried(other, range.steps, marks) {
-    pieces_are_in_step(was, range, one.first, other.first)
-    prove entries[a].extent.nests_with(entries[b].extent)
-  } else if is_carried(one, range.steps, marks) {
-    clear_of_carried(was, range, middle, one, other.first)
-    clear_of_carried(was, range, middle, one, other.end)
-    prove entries[a].extent.nests_with(entries[b].extent)
-  } else if is_carried(other, range.steps, marks) {
-    clear_of_carried(was, range, middle, other, one.first)
-    clear_of_carried(was, range, middle, other, one.end)
-    prove entries[a].extent.nests_with(entries[b].extent)
-  } else {
-    rotated_order(was, range, middle, one.first, other.first)
+
+  // Two fields keep their order unless just one is carried, and that lands clear of the other's
+  // edges.
+  if is_carried(one, range.steps, marks) == is_carried(other, range.steps, marks) {
     rotated_order(was, range, middle, one.first, other.end)
     rotated_order(was, range, middle, one.end, other.first)
-    rotated_order(was, range, middle, one.end, other.end)
-    prove entries[a].extent.nests_with(entries[b].extent)
+  } else {
+    (carried, rest) = if is_carried(one, range.steps, marks) { (one, other) } else { (other, one) }
+    clear_of_carried(was, range, middle, carried, rest.first)
+    clear_of_carried(was, range, middle, carried, rest.end)
   }
 }
 
@@ -253,13 +226,7 @@ proof fn rotated_field_has(
   }
 
   field_in_rotation(was, range, middle, field)
-  rotated_edges(was, range, middle, field)
-  if is_carried(before, range.steps, marks) {
-    pieces_are_in_step(was, range, before.first, piece)
-  } else {
-    rotated_order(was, range, middle, before.first, piece)
-    rotated_order(was, range, middle, before.end, piece)
-  }
+  if is_carried(before, range.steps, marks) { pieces_are_in_step(was, range, before.first, piece) }
 }
 
 // Each piece stays directly inside the same field.
@@ -288,7 +255,6 @@ proof fn rotated_owner(
     if marks.from <= steps[piece] < marks.to {
       start = piece - steps[piece]
       copy_can_rotate(was, range, middle, start)
-      prove start + marks.from <= one.first
     }
   }
 
@@ -301,16 +267,12 @@ proof fn rotated_owner(
     prove is_carried(one, steps, marks) == is_carried(other, steps, marks) by {
       if is_carried(other, steps, marks) {
         rotated_field_has(entries, was, range, middle, inner, piece)
-        pieces_are_in_step(was, range, other.first, piece)
       } else if is_carried(one, steps, marks) {
-        rotated_edges(was, range, middle, field)
         clear_of_carried(was, range, middle, one, other.first)
       }
     }
 
     rotated_field_has(entries, was, range, middle, inner, piece)
-    rotated_order(was, range, middle, one.first, other.first)
-    prove other.first <= one.first
   }
 }
 
@@ -345,8 +307,6 @@ proof fn rotation_keeps_form(
   } by {
     (i, j) = (unrotated_index(range, middle, k), unrotated_index(range, middle, l))
     rotated_back(was, range, middle, k)
-    rotated_back(was, range, middle, l)
-    prove are_in_mirrors(was.entries, i, j)
     if owner(was.entries, i) is some(a) and owner(was.entries, j) is some(b) {
       rotated_owner(entries, was, range, middle, i, a)
       rotated_owner(entries, was, range, middle, j, b)
@@ -369,7 +329,6 @@ pub proof fn rotated_whole(layout: Layout, range: Range, middle: Int, field: Fie
 
   claim 0 <= first <= end <= now.size and now[first..end] == layout.pieces_of(extent)
 
-  marks = layout.marks(range, middle)
   steps = range.steps
   rotated_edges(layout, range, middle, field)
   field_in_rotation(layout, range, middle, field)
@@ -377,27 +336,6 @@ pub proof fn rotated_whole(layout: Layout, range: Range, middle: Int, field: Fie
     steps[i] == if steps[extent.first] == 0 { 0 } else { steps[extent.first] + i - extent.first }
   } by {
     pieces_are_in_step(layout, range, extent.first, i)
-    last = extent.first - steps[extent.first] + range.last - range.first
-    prove steps[extent.first] == 0 or steps[last] == range.last - range.first
-    prove steps[i] == 0 or i - steps[i] < extent.first
-  }
-
-  pieces_are_in_step(layout, range, extent.end - 1, extent.end)
-  prove every i in extent.first..extent.end {
-    rotated_index(range, middle, i) == first + i - extent.first
-  } by {
-    if steps[extent.first] > 0 and not is_carried(extent, steps, marks) {
-      start = extent.first - steps[extent.first]
-      prove steps[extent.end] == extent.end - start
-      prove extent.end < start + marks.from or start + marks.to < extent.first
-    }
-  }
-
-  prove end - first == extent.end - extent.first
-  prove every i in extent.first..extent.end {
-    now[first + i - extent.first] == layout.pieces[i]
-  } by {
-    rotated_back(layout, range, middle, i)
   }
 }
 
@@ -420,12 +358,6 @@ proof fn mirror_in_rotation(layout: Layout, range: Range, a: Field, b: Field, pi
   }
 
   range_copy(layout, range.first, range.last, start)
-  prove (extent.first <= start) == (last < extent.end)
-  prove every i in extent.first..extent.end {
-    if layout.pieces[i] == layout.pieces[range.first] { not start < i <= last }
-  } by {
-    prove range.steps[i] == 0
-  }
 }
 
 proof fn rotated_mirrors(was: Layout, range: Range, middle: Int, a: Field, b: Field) {
@@ -457,21 +389,8 @@ proof fn rotated_mirrors(was: Layout, range: Range, middle: Int, a: Field, b: Fi
 
     prove every i in one.first..one.end { steps[i + distance] == steps[i] } by {
       mirrored_piece(was, a, b, i - steps[i])
-      if steps[i + distance] > 0 {
-        mirror_in_rotation(was, range, b, a, i + distance)
-        mirrored_piece(was, b, a, i + distance - steps[i + distance])
-      }
+      if steps[i + distance] > 0 { mirror_in_rotation(was, range, b, a, i + distance) }
     }
-
-    prove one_first == one.first and one_end == one.end
-    prove other_first == other.first and other_end == other.end
-    prove every i in one.first..one.end { now[i + distance] == now[i] } by {
-      source = unrotated_index(range, middle, i)
-      prove unrotated_index(range, middle, i + distance) == source + distance
-      mirrored_piece(was, a, b, source)
-    }
-
-    prove now[one.first..one.end] == now[other.first..other.end]
   } else {
     prove every i in one.first..one.end { steps[i] != range.last - range.first } by {
       if steps[i] > 0 { mirror_in_rotation(was, range, a, b, i) }
@@ -482,7 +401,6 @@ proof fn rotated_mirrors(was: Layout, range: Range, middle: Int, a: Field, b: Fi
     }
 
     rotated_whole(was, range, middle, a)
-    rotated_whole(was, range, middle, b)
   }
 }
 
@@ -524,10 +442,6 @@ pub proof fn copy_is_rotated(layout: Layout, range: Range, middle: Int, start: I
   claim last < was.size and is_outside(range, last + 1)
   claim now[start] == was[start] and now[last] == was[last]
   claim now[start + 1..last] == was[turn..last] + was[start + 1..turn]
-
-  if last + 1 < was.size { pieces_are_in_step(layout, range, last, last + 1) }
-  prove every i in start + 1..start + 1 + last - turn { now[i] == was[i + turn - start - 1] }
-  prove every i in start + 1 + last - turn..last { now[i] == was[i - (last - turn)] }
 }
 
 // A rotation only reorders the pieces ahead of any that's outside the copies.
@@ -542,24 +456,16 @@ pub proof fn rotation_permutes(layout: Layout, range: Range, middle: Int, end: I
 
   if end > 0 {
     start = end - 1 - range.steps[end - 1]
-    prove is_outside(range, start)
     rotation_permutes(layout, range, middle, start)
     prove is_permutation(now[start..end], was[start..end]) by {
       if start < end - 1 {
         turn = start + middle - range.first
-        copy_is_rotated(layout, range, middle, start)
-        prove end - 1 == start + range.last - range.first
         prove now[start..end]
           == [was[start]] + was[turn..end - 1] + was[start + 1..turn] + [was[end - 1]]
-        prove was[start..end]
-          == [was[start]] + was[start + 1..turn] + was[turn..end - 1] + [was[end - 1]]
       } else {
         prove now[start..end] == was[start..end]
       }
     }
-
-    prove now[..end] == now[..start] + now[start..end]
-      and was[..end] == was[..start] + was[start..end]
   }
 }
 
@@ -582,7 +488,6 @@ pub proof fn rotation_leaves_gap(
   claim now.can_join(rotated_index(range, middle, extent.end))
 
   marks = was.marks(range, middle)
-  unfold was.goes_forward(range, middle)
   prove extent.first == range.first + marks.from and extent.end == range.first + marks.to
   prove every i in range.first..=range.last { range.steps[i] == i - range.first }
   gap = rotated_index(range, middle, extent.end)
@@ -594,6 +499,5 @@ pub proof fn rotation_leaves_gap(
     field_in_rotation(was, range, middle, other)
     rotated_edges(was, range, middle, other)
     pieces_are_in_step(was, range, before.first, extent.end)
-    pieces_are_in_step(was, range, before.end, extent.end)
   }
 }

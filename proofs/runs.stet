@@ -174,11 +174,7 @@ pub proof fn spelled_permuted<T: Exact>(runs: [List<T>], after: [Run], before: [
 
   prove every item in now + was { now.count_of(item) == was.count_of(item) } by {
     spelled_count(runs, after, item)
-    spelled_count(runs, before, item)
-    permutation_sum(after, before, run => run_at(runs, run).count_of(item))
   }
-
-  permutation_size(now, was)
 }
 
 proof fn spelled_count<T: Exact>(runs: [List<T>], pieces: [Run], item: T) {
