@@ -30,10 +30,27 @@ pub fn Sequence.mark(edit self, start: Int, end: Int, place: Place = :anywhere) 
     pieces_around(@layout, offsets, span)
   }
 
+  @enclose(first, start - offsets[first], last, end - offsets[last])
+}
+
+// Adds a field that starts `from` items into one piece, and ends `to` items into that or a later
+// one. Each mirror of that place gets a copy.
+fn Sequence.enclose(edit self, first: Size, from: Int, last: Size, to: Int) -> Field {
+  spec start = (old self).offset_of(first) + from
+  spec end = (old self).offset_of(last) + to
+  proved require first <= last < @layout.pieces.size and @has_in_range(first, last, start, end)
+
+  claim @keeps_everything(old self) and @keeps_links(old self)
+  claim every field, _ in old @layout.entries { @keeps_span(field, old self) }
+  claim not (old self).has(result)
+    and @has(result)
+    and @start_of(result) == start
+    and @end_of(result) == end
+
   // The end is cut first, since both cuts may be in one run.
-  moved_once = @cut(last, end - offsets[last])
+  moved_once = @cut(last, to)
   spec cut_once = self
-  moved_twice = @cut(moved_once[first], start - offsets[first])
+  moved_twice = @cut(moved_once[first], from)
   spec cut_twice = self
   field = @layout.add_group(Extent {
     first: moved_twice[moved_once[first]] + 1,
