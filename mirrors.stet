@@ -3,7 +3,7 @@
 
 pub module
 
-part marking, editing, covering, moving, linking, patching, locking, laws
+part marking, editing, covering, moving, repeating, linking, patching, locking, laws
 part proofs/patching, proofs/stretches, proofs/covering, proofs/moving
 
 import ./layout {

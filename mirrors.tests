@@ -26,6 +26,12 @@ test "no storage is left behind by a move" {
   expect sequence.runs.size == 3 and sequence.layout.pieces.size == 3
 }
 
+test "a repeat's items aren't stored again" {
+  var sequence = Sequence.new("abcd".char_list())
+  _ = sequence.repeat(sequence.mark(1, 3), each(0, 1, 3, 4))
+  expect sequence.runs.size == 4 and sequence.runs.sum(run => run.size) == 4
+}
+
 test "a copy is a snapshot, and the same handles work with it" {
   var sequence = Sequence.new("ab".char_list())
   field = sequence.mark(0, 1)

@@ -24,6 +24,7 @@ pub fn use_every_call(notes: [Note], start: Int, end: Int) {
   tune.unlink(a)
   tune.unmark(b)
   _ = tune.move(a, end)
+  _ = tune.repeat(a, start)
   _ = tune.remove(a)
   tune.restore(saved)
 }
