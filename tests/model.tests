@@ -187,6 +187,27 @@ pub fn Model.move(edit self, field: Int, to: Int, place: Where) -> Edited {
   }
 }
 
+// Returns the new field, and what the call did.
+pub fn Model.repeat(edit self, field: Int, at: Int, place: Where) -> (Int, Edited) {
+  (landing, _) = @gaps_to_mark(at, at, place)
+  gaps = @reach(landing)
+  if gaps.any(gap => @enclosing(gap).has(field)) { fail Refused.contains_itself }
+  locks = @locks_on(landing)
+  if not locks.is_empty() { fail Refused.locked(locks) }
+
+  tokens = @inside(field)
+  replacements = gaps.map(gap => Replaced {
+    start: @position(gap),
+    end: @position(gap),
+    items: items_in(tokens),
+  })
+
+  added = @mark(at, at, place)
+  for mirror in @group(added) { @paste(tokens, mirror) }
+  @merge(field, added)
+  (added, Edited { replacements, cursor: @position(@last_gap(added)), removed: [] })
+}
+
 // Returns the place in which to type a field's new contents, so that it gets them just once.
 pub fn Model.place_to_fill(self, field: Int) -> Where {
   first_inner = fields_in(@inside(field)).first() else return :inside(field)

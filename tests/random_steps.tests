@@ -41,6 +41,7 @@ table Step | weight: Int {
   fill     | 1
   remove   | 1
   move     | 3
+  repeat   | 2
   mark     | 4
   link     | 4
   unlink   | 2
@@ -58,7 +59,7 @@ test "a sequence agrees with the model" (seed: u32) {
   for _ in 0..4 {
     var pair = Pair.new(random_items(edit rng, 10))
 
-    // Links can double the size, and the model is too slow for a large one.
+    // Links and repeats can double the size, and the model is too slow for a large one.
     for _ in 0..100 {
       if pair.model.tokens.size > 100 { break }
       pair.take_step(steps[rng.below(steps.size)], edit rng)
@@ -122,7 +123,8 @@ test "reworking a linked field agrees with the model" (seed: u32) {
         to = pair.span_of(parent).start + rng.below(pair.size_of(parent) + 1)
         pair.move(field, to, :inside(parent), :inside(pair.handles[parent]))
       } else {
-        pair.take_step([Step.replace, :fill, :remove, :move, :lock][rng.below(5)], edit rng)
+        step = [Step.replace, :fill, :remove, :move, :repeat, :lock][rng.below(6)]
+        pair.take_step(step, edit rng)
       }
 
       pair.compare()
@@ -175,6 +177,10 @@ fn Pair.take_step(edit self, step: Step, edit rng: random.Rng) {
       (Span { start, .. }, near, place) = @random_span(edit rng, 0)
       @move(field, start, near, place)
     }
+    :repeat => {
+      (Span { start, .. }, near, place) = @random_span(edit rng, 0)
+      @repeat(field, start, near, place)
+    }
     :mark => @mark(edit rng)
     :link => @link(field, @random_field(edit rng))
     :unlink => {
@@ -220,6 +226,10 @@ fn Pair.check_change(
   }
 
   change = call(edit @sequence)
+  @compare_change(before, change, edited)
+}
+
+fn Pair.compare_change(self, before: [Int], change: Change<Note>, edited: Edited) {
   expect change.cursor == edited.cursor
   expect in_numbers(change.replacements) == edited.replacements
   expect change.removed == edited.removed.map(field => @handles[field])
@@ -246,6 +256,19 @@ fn Pair.move(edit self, field: Int, to: Int, near: Where, place: Place) {
     (edit model) => model.move(field, to, near),
     (edit it) => it.move(handle, to, place),
   )
+}
+
+fn Pair.repeat(edit self, field: Int, at: Int, near: Where, place: Place) {
+  before = @model.items()
+  (added, edited) = @model.repeat(field, at, near) catch expected {
+    expect @sequence.repeat(@handles[field], at, place) fails refusal
+      and @is_refusal(refusal, expected)
+    return
+  }
+
+  (handle, change) = @sequence.repeat(@handles[field], at, place)
+  @handles[added] = handle
+  @compare_change(before, change, edited)
 }
 
 fn Pair.mark(edit self, edit rng: random.Rng) {
@@ -345,6 +368,7 @@ fn expect_unknown(edit sequence: Sequence<Note>, handle: Field) {
   expect sequence.fill(handle, []) fails :unknown_field
   expect sequence.remove(handle) fails :unknown_field
   expect sequence.move(handle, -1) fails :unknown_field
+  expect sequence.repeat(handle, -1) fails :unknown_field
   expect sequence.lock(handle) fails :unknown_field
   expect sequence.unlock(handle) fails :unknown_field
   expect sequence.unlink(handle) fails :unknown_field
@@ -358,6 +382,7 @@ fn expect_unknown(edit sequence: Sequence<Note>, handle: Field) {
     expect sequence.replace(0, 1, [], place) fails :unknown_field
     expect sequence.mark(0, 0, place) fails :unknown_field
     expect sequence.move(other, -1, place) fails :unknown_field
+    expect sequence.repeat(other, -1, place) fails :unknown_field
   }
 }
 
