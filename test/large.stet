@@ -32,6 +32,18 @@ fn long_contract() {
 
   check(contract.size() == 1_010_000, "the contract's size")
   check(contract.contents(fields[0]).size == 1_005, "the first mirror")
+
+  positions = List.filled_by(1_000, i => contract.span(fields[9_999 - i * 10]).end + 50)
+  var by_hand = copy contract
+  timed("mark and link 1,000 more", () => {
+    for at in positions { _ = by_hand.link(fields[1], by_hand.mark(at, at)) }
+  })
+
+  timed("repeat a field 1,000 times instead", () => {
+    for at in positions { _ = contract.repeat(fields[1], at) }
+  })
+
+  check(contract.items() == by_hand.items(), "the repeated items")
 }
 
 fn matching_halves() {
@@ -104,6 +116,12 @@ fn whole_clauses() {
   })
 
   saved = copy contract
+  in_time(500ms, "repeat them", () => {
+    check(contract.repeat(clause, 0).1.cursor == 1_000_000, "the repeated clause")
+  })
+
+  check(contract.fields().size == 20_003, "the repeated fields")
+  contract.restore(saved)
   in_time(500ms, "type over them", () => {
     check(contract.fill(clause, ['x']).removed.size == 10_000, "the fields that were typed over")
   })
@@ -136,6 +154,13 @@ fn single_calls() {
   quickly("unlock", () => sequence.unlock(source))
   quickly("mark", () => { _ = sequence.mark(0, 1) })
   quickly("unmark", () => sequence.unmark(sequence.fields()[1].field))
+  quickly("repeat a field that's full of mirrors", () => { _ = sequence.repeat(source, 0) })
+  quickly("repeat a field in each mirror of another", () => {
+    end = sequence.size()
+    (_, change) = sequence.repeat(sequence.mark(end, end), sequence.span(first).end, :inside(first))
+    check(change.replacements.size == 131_071, "the repeat's replacements")
+  })
+
   quickly("restore", () => sequence.restore(saved))
   check(sequence.items() == saved.items(), "the restored items")
 }
