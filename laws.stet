@@ -235,6 +235,46 @@ pub spec fn Sequence.has_moved(self, earlier: Sequence<T>, field: Field, to: Int
     and if to <= earlier.start_of(field) { @start_of(field) == to } else { @end_of(field) == to }
 }
 
+// Whether each earlier field is still there, with its lock and just its links to the others, and no
+// new field is locked.
+pub spec fn Sequence.only_adds_fields(self, earlier: Sequence<T>) -> Bool {
+  (every field, _ in @layout.entries { @is_locked(field) == earlier.is_locked(field) })
+    and every a, _ in earlier.layout.entries {
+      @has(a)
+        and every b, _ in earlier.layout.entries { @are_linked(a, b) == earlier.are_linked(a, b) }
+    }
+}
+
+// Whether this sequence, a new field and a change are what repeating a field should give.
+pub spec fn Sequence.follows_repeat(
+  self,
+  earlier: Sequence<T>,
+  field: Field,
+  at: Int,
+  added: Field,
+  change: Change<T>,
+) -> Bool {
+  Change { replacements, cursor, removed } = change
+
+  // The new field is linked to the old one, and both have the items that it had.
+  not earlier.has(added)
+    and @are_linked(field, added)
+    and @keeps(field, earlier)
+    and identical(@items_in(added), earlier.items_in(field))
+    // The replacements are all of the change, and they only insert. So every item stays, in order.
+    and identical(replayed(earlier.all_items(), replacements), @all_items())
+    and (every it in replacements {
+      it.end == it.start and identical(it.items, earlier.items_in(field))
+    })
+    and earlier.carries_to_mirrors(at, at, replacements)
+    // The new field is at `at`, moved along by the replacements to its left.
+    and (any i, it in replacements {
+      it.start == at and @start_of(added) == at + growth(replacements[i + 1..])
+    })
+    and cursor == @end_of(added)
+    and removed.size == 0
+}
+
 // Whether a span is empty, or lies within one stretch from an edge to the next.
 pub spec fn Sequence.is_in_one_stretch(self, start: Int, end: Int) -> Bool {
   start == end or any piece in 0..@layout.pieces.size { @has_in_piece(piece, start, end) }
@@ -357,6 +397,15 @@ pub spec fn Sequence.is_lock_on(self, field: Field, start: Int, end: Int) -> Boo
   @is_locked(field) and any edited in 0..@layout.pieces.size {
     extent = @layout.entries[field].extent
     @has_in_piece(edited, start, end)
+      and any piece in extent.first..extent.end { @layout.reaches(edited, piece) }
+  }
+}
+
+// Whether an insertion at a position could be in a field, or be carried into it.
+pub spec fn Sequence.can_reach(self, at: Int, field: Field) -> Bool {
+  @has(field) and any edited in 0..@layout.pieces.size {
+    extent = @layout.entries[field].extent
+    @has_in_piece(edited, at, at)
       and any piece in extent.first..extent.end { @layout.reaches(edited, piece) }
   }
 }

@@ -243,6 +243,8 @@ pub fn Layout.add_group(edit self, extent: Extent) -> Field {
 
   claim @extends(old self) and not (old @entries).has(result)
   claim @entries.has(result) and @entries[result].extent == extent
+  claim @adds_no_lock(old self)
+  claim every _, was in old @entries { was.group != @entries[result].group }
   claim @is_well_formed()
 
   group = @next_group
@@ -271,6 +273,14 @@ pub fn Layout.adopt(edit self, source: Field, target: Field) {
   spec adopted = (old self).pieces_of((old @entries)[source].extent)
 
   claim @is_well_formed() and @pieces == substituted(old @pieces, replaced, adopted)
+  claim @adds_no_lock(old self)
+  claim every field, was in old @entries {
+    @entries.get(field) is some(entry)
+      and entry.extent.first
+        == substituted((old @pieces)[..was.extent.first], replaced, adopted).size
+      and entry.extent.end == substituted((old @pieces)[..was.extent.end], replaced, adopted).size
+  }
+
   claim every field, was in old @entries {
     is_moved = was.group == (old @entries)[target].group
     @entries.get(field) is some(entry)
@@ -520,6 +530,11 @@ pub spec fn Layout.shows_same_runs(self, a: Field, b: Field) -> Bool {
   @entries.has(a)
     and @entries.has(b)
     and @pieces_of(@entries[a].extent) == @pieces_of(@entries[b].extent)
+}
+
+// Whether none of the fields that an earlier layout lacks is locked.
+pub spec fn Layout.adds_no_lock(self, earlier: Layout) -> Bool {
+  every field, entry in @entries { earlier.entries.has(field) or not entry.is_locked }
 }
 
 // Whether the only change since an earlier layout is that fields were added.

@@ -192,6 +192,16 @@ fn Sequence.adopt_runs(edit self, source: Field, target: Field) {
 
   claim @keeps_links(old self) and @are_linked(source, target)
   claim if is_same { @keeps_everything(old self) }
+  claim if is_same { @keeps_span(target, old self) }
+  claim @layout.adds_no_lock(old @layout)
+  claim every a, _ in old @layout.entries {
+    every b, _ in old @layout.entries {
+      (old self).are_linked(a, target)
+        or (old self).are_linked(b, target)
+        or @are_linked(a, b) == (old self).are_linked(a, b)
+    }
+  }
+
   claim show_same_items(@runs, @runs_in(target), old @runs, (old self).runs_in(source))
   claim every j in 0..@runs_in(target).size {
     every i in 0..j {
@@ -206,6 +216,15 @@ fn Sequence.adopt_runs(edit self, source: Field, target: Field) {
     spelled_substituted(@runs, @runs, old @layout.pieces, run, parts)
     prove every field, entry in old @layout.entries { @keeps(field, old self) } by {
       spelled_substituted(@runs, @runs, (old @layout).pieces_of(entry.extent), run, parts)
+    }
+
+    prove @keeps_span(target, old self) by {
+      spec pieces = old @layout.pieces
+      Extent { first, end } = (old @layout).entries[target].extent
+      spelled_substituted(@runs, @runs, pieces[..first], run, parts)
+      spelled_substituted(@runs, @runs, pieces[..end], run, parts)
+      substituted_slice(pieces, run, parts, 0, first)
+      substituted_slice(pieces, run, parts, 0, end)
     }
   }
 

@@ -47,6 +47,17 @@ fn Sequence.enclose(edit self, first: Size, from: Int, last: Size, to: Int) -> F
     and @start_of(result) == start
     and @end_of(result) == end
 
+  claim @only_adds_fields(old self)
+  claim every field, _ in old @layout.entries { not @are_linked(field, result) }
+
+  // Within one piece, the new field has a run that's shown only where that piece's was.
+  claim if first == last {
+    @is_undivided(result) and every field, _ in old @layout.entries {
+      (old self).runs_in(field).has((old @layout.pieces)[first])
+        or not @runs_in(field).has(@runs_in(result)[0])
+    }
+  }
+
   // The end is cut first, since both cuts may be in one run.
   moved_once = @cut(last, to)
   spec cut_once = self
@@ -58,6 +69,22 @@ fn Sequence.enclose(edit self, first: Size, from: Int, last: Size, to: Int) -> F
   })
 
   proof marking_keeps_fields(self, cut_twice, cut_once, old self)
+  proof marking_only_adds(self, cut_twice, cut_once, old self)
+  proof if first == last {
+    run = (old @layout.pieces)[first]
+    prove @is_undivided(field) and @runs_in(field)[0] == cut_once.runs.size
+    prove every other, _ in old @layout.entries {
+      (old self).runs_in(other).has(run) or @runs_in(other) == (old self).runs_in(other)
+    } by {
+      if not (old self).runs_in(other).has(run) {
+        prove cut_once.runs_in(other) == (old self).runs_in(other)
+        prove cut_twice.runs_in(other) == cut_once.runs_in(other)
+      }
+    }
+
+    prove cut_once.runs.size > old @runs.size
+  }
+
   field
 }
 
@@ -209,6 +236,16 @@ fn Sequence.cut(edit self, piece: Size, at: Int) -> List<Size> {
     and @offset_of(result[piece] + 1) == (old self).offset_of(piece) + at
 
   claim @keeps_pieces_open(old self, result) and @has_same_fields(old self)
+  claim @only_adds_fields(old self)
+
+  // The two halves have the old run and a new one, which only the fields that had it get.
+  claim 0 <= piece < result.size - 1
+    and @layout.pieces.get(result[piece]) == (old @layout.pieces)[piece]
+    and @layout.pieces.get(result[piece] + 1) == old @runs.size
+  claim every field, _ in old @layout.entries {
+    (old self).runs_in(field).has((old @layout.pieces)[piece])
+      or @runs_in(field) == (old self).runs_in(field)
+  }
 
   run = @layout.pieces[piece]
   rest = @runs[run].split_off(at)
@@ -227,6 +264,19 @@ fn Sequence.cut(edit self, piece: Size, at: Int) -> List<Size> {
   }
 
   proof cut_keeps_protection(self, old self, run, moved)
+  prove @layout.pieces.get(moved[piece]) == run
+      and @layout.pieces.get(moved[piece] + 1) == @runs.size - 1 by {
+    unfold @layout.is_substitution(old @layout, run, [run, @runs.size - 1], moved)
+  }
+
+  prove every field, _ in old @layout.entries {
+    (old self).runs_in(field).has(run) or @runs_in(field) == (old self).runs_in(field)
+  } by {
+    if not (old self).runs_in(field).has(run) {
+      substituted_nowhere((old self).runs_in(field), run, [run, @runs.size - 1])
+    }
+  }
+
   moved
 }
 

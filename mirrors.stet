@@ -4,7 +4,7 @@
 pub module
 
 part marking, editing, covering, moving, repeating, linking, patching, locking, laws
-part proofs/patching, proofs/stretches, proofs/covering, proofs/moving
+part proofs/patching, proofs/stretches, proofs/covering, proofs/moving, proofs/repeating
 
 import ./layout {
   Entry, Extent, Layout, Range, are_nested, blanked_out, copy_is_rotated, counterpart_after,

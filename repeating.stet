@@ -17,17 +17,52 @@ pub fn Sequence.repeat(
   at: Int,
   place: Place = :anywhere,
 ) -> (Field, Change<T>) fails Refusal {
+  claim if not ((old self).has(field) and (old self).has_place(place)) { fails :unknown_field }
+  claim if succeeds { @only_adds_fields(old self) }
+  claim if succeeds { @follows_repeat(old self, field, at, result.0, result.1) }
+  claim if fails :locked(other) { (old self).is_lock_on(other, at, at) }
+  claim if fails :contains_itself { (old self).can_reach(at, field) }
+  claim if (old self).has(field) and place is :anywhere {
+    if 0 <= at <= (old self).all_items().size {
+      succeeds or fails :locked(_) or fails :contains_itself
+    } else {
+      fails :out_of_range
+    }
+  }
+
   extent = @entry(field).extent
   offsets = @offsets()
   allowed = @pieces_in(place, Span { start: at, end: at }, offsets)
   piece = outermost_piece_at(@layout, offsets, allowed, at)
+  proof runs_are_shared_by_mirrors(@layout, piece)
   if @layout.holds_copy(extent, Extent.of_piece(piece)) { fail :contains_itself }
   if @locks()[@layout.pieces[piece]] is some(locked) { fail :locked(locked) }
 
-  contents = items_of(@runs, @layout.pieces_of(extent))
-  start = at - offsets[piece]
+  @insert_mirror(field, piece, at - offsets[piece])
+}
+
+// Puts a new mirror of a field so many items into a piece's run.
+fn Sequence.insert_mirror(edit self, field: Field, piece: Size, start: Int) -> (Field, Change<T>) {
+  proved require @has(field) and piece < @layout.pieces.size and not @is_protected(piece)
+  proved require 0 <= start <= @runs[@layout.pieces[piece]].size
+  proved require not @runs_in(field).has(@layout.pieces[piece])
+
+  claim @only_adds_fields(old self) and @keeps_locked_fields(old self)
+  claim @follows_repeat(old self, field, (old self).offset_of(piece) + start, result.0, result.1)
+
+  contents = items_of(@runs, @layout.pieces_of(@layout.entries[field].extent))
   change = @edit_piece(piece, Span { start, end: start }, contents)
+  spec typed = self
+  proof spelled_alike(old @runs, @runs_in(field), @runs, @runs_in(field))
+  prove @keeps(field, old self)
   added = @enclose(piece, start, piece, start + contents.size)
+  spec marked = self
+  proof {
+    extent = @layout.entries[added].extent
+    spelled_slice(@runs, @layout.pieces, extent.first, extent.end)
+  }
+
+  prove identical(@items_in(added), contents)
   @adopt_runs(field, added)
   (added, change)
 }

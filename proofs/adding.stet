@@ -2,8 +2,8 @@
 
 part of layout
 
-// Whether the new fields are one group, which has a field at `extent` and one at each other place
-// before `done` that shows the same runs.
+// Whether the new fields are one group with no locks, which has a field at `extent` and one at each
+// other place before `done` that shows the same runs.
 spec fn Layout.adds_copies(self, earlier: Layout, extent: Extent, group: Group, done: Int) -> Bool {
   require extent.first <= extent.end <= @pieces.size
 
@@ -11,6 +11,7 @@ spec fn Layout.adds_copies(self, earlier: Layout, extent: Extent, group: Group, 
   (every field, entry in @entries {
     if not earlier.entries.has(field) {
       entry.group == group
+        and not entry.is_locked
         and entry.extent.end == entry.extent.first + size
         and (entry.extent == extent
           or (entry.extent.first < done

@@ -18,6 +18,7 @@ spec fn Layout.can_take_copies(self, source: Field, target: Field) -> Bool {
 
 spec fn is_copy_in(entry: Entry, outer: Entry, inner: Entry, from: Extent) -> Bool {
   entry.group == inner.group
+    and not entry.is_locked
     and entry.extent.first == inner.extent.first + outer.extent.first - from.first
     and entry.extent.end == inner.extent.end + outer.extent.first - from.first
 }
