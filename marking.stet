@@ -71,8 +71,9 @@ fn Sequence.enclose(edit self, first: Size, from: Int, last: Size, to: Int) -> F
   proof marking_keeps_fields(self, cut_twice, cut_once, old self)
   proof marking_only_adds(self, cut_twice, cut_once, old self)
   proof if first == last {
-    run = (old @layout.pieces)[first]
+    // The new field shows the run that the second cut made.
     prove @is_undivided(field) and @runs_in(field)[0] == cut_once.runs.size
+    run = (old @layout.pieces)[first]
     prove every other, _ in old @layout.entries {
       (old self).runs_in(other).has(run) or @runs_in(other) == (old self).runs_in(other)
     } by {
@@ -81,8 +82,6 @@ fn Sequence.enclose(edit self, first: Size, from: Int, last: Size, to: Int) -> F
         prove cut_twice.runs_in(other) == cut_once.runs_in(other)
       }
     }
-
-    prove cut_once.runs.size > old @runs.size
   }
 
   field
