@@ -39,11 +39,12 @@ demo/main.stet is a longer example, with nested fields. The items can be of any 
 | `replace(start, end, items)`, `insert(at, items)`, `delete(start, end)`, `fill(field, items)` | Edits the sequence, even over whole fields. Returns a change: the replacements, the cursor, and the fields that it `removed`. |
 | `remove(field)` | Deletes a field with its items and inner fields. Returns a change. |
 | `move(field, to)` | Moves a field, with its handle, contents, inner fields, links and locks. Returns a change. |
+| `repeat(field, at)` | Puts in a new mirror of a field. Returns its handle and a change, as in `(added, change) = code.repeat(used, 0)`. |
 | `restore(copy)` | Goes back to a copy, or forward again. Takes exactly its items, fields, handles, links and locks. |
 | `items()`, `size()`, `fields()`, `span(field)`, `contents(field)`, `mirrors(field)` | Reads it. |
 
 - **Replacements** are listed last first. Their positions are those of the old sequence, so just apply them in order.
-- **A refused call** fails with a `Refusal`, and changes nothing: `out_of_range`, `unknown_field`, `straddles_edge`, `locked(field)`, `contains_itself` or `inner_fields_differ`. For an edit or a move, the first that applies wins, of `unknown_field`, `out_of_range`, `contains_itself`, `straddles_edge` and `locked`.
+- **A refused call** fails with a `Refusal`, and changes nothing: `out_of_range`, `unknown_field`, `straddles_edge`, `locked(field)`, `contains_itself` or `inner_fields_differ`. For an edit, a move or a repeat, the first that applies wins, of `unknown_field`, `out_of_range`, `contains_itself`, `straddles_edge` and `locked`.
 - **Handles** can be compared with `==`, and be the keys of a `Map` or a `Set`. So you can tell which of your fields `fields()`, `mirrors()` or a `locked` refusal names.
 - **An edit can cover whole fields,** but not part of a field and something outside it. It removes the fields that a new one with its span would enclose. So a field with exactly that span is typed into, and empty fields at either end stay.
   - Their counterparts go too, which are their copies in the mirrors of the fields that enclose the edit. Their other mirrors keep their contents, and stay linked to each other.
@@ -53,7 +54,11 @@ demo/main.stet is a longer example, with nested fields. The items can be of any 
 - **A moved field** lands where `mark` would put an empty one at `to`, which is a position before the move. The field and each counterpart give two replacements, one that deletes and one that inserts. Of two with one start, the longer span comes first. The cursor is at the field's new end.
   - **It can't enter or leave a field that has mirrors,** and that's refused as `straddles_edge`. It can move within such a field, and each counterpart then moves the same way. But the other fields in there have mirrors too, so it can't enter or leave those.
   - A locked field can move, but no field can leave or land in a place that's locked. Landing inside itself is `contains_itself`.
-- **Typing at an edge** goes into the deepest field that's there, and beside a locked one. To choose, give `insert`, `replace`, `mark` or `move` a place as its last argument: `:inside(field)`, `:before(field)` or `:after(field)`.
+- **A repeat** lands where `mark` would put an empty field at `at`, which is a position before the call. The new field has the contents of the one that you repeat and a linked copy of each field inside it, and is linked to that one and its mirrors.
+  - Inside a field that has mirrors, each of those gets one too. Each place gives one replacement, which inserts the contents, even if they're empty. The cursor is at the end of the field that's returned, and `removed` is empty.
+  - A locked field can be repeated, and no new field has a lock of its own. But it can't land in a place that's locked, directly or through a mirror, even if it's empty.
+  - Landing in the field itself, or in a mirror of it or of a field inside it, is `contains_itself`.
+- **Typing at an edge** goes into the deepest field that's there, and beside a locked one. To choose, give `insert`, `replace`, `mark`, `move` or `repeat` a place as its last argument: `:inside(field)`, `:before(field)` or `:after(field)`.
 - **A link overwrites its target, even if the contents are `==`,** since equal items may still differ. If any replacement would reach a locked field, the link is refused. So make the locked field the source, or link before you lock.
   - A target with no inner fields gets one replacement, and so does each of its mirrors.
   - A target with inner fields has to be `==` to the source, and keeps those fields. Each stretch from one edge to the next takes the source's items at the same offsets, with one replacement for it and one for each place that mirrors it.
@@ -62,7 +67,7 @@ demo/main.stet is a longer example, with nested fields. The items can be of any 
 - **For undo and redo,** keep a copy of the sequence, and `restore` it. That's never refused, whatever you've locked or linked since, and you can use the copy again. A handle whose field isn't in the copy is refused as `unknown_field`, until you restore a copy that has it. No new field gets an earlier handle.
 - **Some handles aren't checked,** and may name a different field: one from an unrelated sequence, and one from a step that you undid by plain assignment. A copy that you edit on its own counts as unrelated, for the fields that either side gains after you copy it.
 
-Most calls look at every field once or twice, but only at the items that they change or move. With a million items and 10,000 fields, a keystroke, a mark or a link takes about 0.1 ms, and deleting or moving all of them at once takes under 5 ms. Copying and restoring take time for all the items and fields. Two other things take longer:
+Most calls look at every field once or twice, but only at the items that they change or move. With a million items and 10,000 fields, a keystroke, a mark or a link takes about 0.1 ms, and deleting, moving or repeating all of them at once takes under 5 ms. A repeat takes about as long as a mark and a link. Copying and restoring take time for all the items and fields. Two other things take longer:
 - Linking two fields that both have inner fields looks at every field for each inner link that it makes. That's about 0.1 s for 5,000 of them.
 - An edit looks at each field once for each lock around it. That's about 10 ms with 5,000 locked fields that are all nested.
 
@@ -84,6 +89,11 @@ These hold for any sequence that the package's calls can build.
 - For `move`:
   - No item, field, link or lock is lost or added, and the replacements turn the old items into the new ones.
   - The field and those inside it keep their contents. It starts at `to` if it went left, and ends there if it went right. The cursor is at its end.
+- For `repeat`:
+  - The new field is linked to the one that you repeated. Both hold exactly the items that it had, and the cursor is at the new one's end.
+  - The replacements turn the old items into the new ones, and each only inserts those items. So every item stays, in order. There's one at `at`, one for each place that mirrors it, and no others, and the new field has the items of one that's at `at`.
+  - Every field keeps its handle, its lock and its links, and no two that were there become linked. No new field has a lock of its own, and `removed` is empty.
+  - Given a field that exists and no place, it's `out_of_range` just if `at` is outside the sequence, and can otherwise only be refused as `locked` or `contains_itself`. It's `contains_itself` only if an insertion at `at` could reach the field.
 - For `link`, whatever the items' `==` ignores:
   - It links the two fields, and does nothing if they're linked already.
   - Its replacements turn the old items into exactly the new ones. None of them reaches a locked field.
@@ -95,28 +105,29 @@ These hold for any sequence that the package's calls can build.
 - `mark` makes a field with the span that you gave. It changes no items, and no other field's span or lock.
 - `unlink` works on any field that exists. It separates the field and its counterparts from the rest of their group, and changes nothing else. A field's counterparts are its copies in the mirrors of the fields that enclose it.
 - `unmark` removes exactly the field and its counterparts, and is refused only if the field is unknown or one of them is locked. The items stay, and so do the other fields' spans, contents, locks and links.
-- A `locked` refusal names a field that's locked, and that an edit at that position could reach or remove, or that `unmark` would have removed. For a move, it's a lock on the place around the field, or on a place at `to`. For a link to a target with inner fields, it's only proved that the field is locked, and has or mirrors some items of the source or the target.
+- A `locked` refusal names a field that's locked, and that an edit at that position could reach or remove, or that `unmark` would have removed. For a move, it's a lock on the place around the field, or on a place at `to`. For a repeat, it's a lock on a place at `at`. For a link to a target with inner fields, it's only proved that the field is locked, and has or mirrors some items of the source or the target.
 - `fields` and `mirrors` list the right fields and leave none out, and `fields` gives their spans and locks.
 
 The proofs stop at these places:
 - They're checked for sequences of `Int`. Those about a call are also checked for items that hold a float and have their own `==`.
 - They're about calls that return or are refused, so they don't rule out a panic.
-- They don't say that an edit other than `remove`, a move, a mark or a link is accepted when it should be.
+- They don't say that a call is accepted whenever it should be, for a move, a repeat, a mark, a link or any edit but `remove`.
 
 ## What's only tested
 Random steps, which use every call, are compared with a plain model that shares no code with the package. Their items can be `==` and still differ. With the example tests, that covers:
-- that an edit, a move, a mark or a link is refused only when it should be, and for the right reason, and that no call panics
-- which field gets an insertion, an empty field or a moved one at an edge, which lock is named there, and what `:before` and `:after` choose
+- that an edit, a move, a repeat, a mark or a link is refused only when it should be, and for the right reason, and that no call panics
+- which field gets an insertion, an empty field, a moved one or a repeat at an edge, which lock is named there, and what `:before` and `:after` choose
 - whether an edit removes a field that has exactly its span or is empty at one end, and the order of `removed`
 - which replacements a move gives, their order, and that the other items stay in order
+- that an empty field can't be repeated in a locked place
 - which stretches get a replacement when a link's target has inner fields, that those come last first, and that a `locked` refusal there names a field that one would reach
-- that an edit or a move shifts the other fields' edges along with their items
-- that `mark` and `link` add no fields, links or locks beyond those that they should
+- that an edit, a move or a repeat shifts the other fields' edges along with their items
+- that `mark` and `link` add no fields, links or locks beyond those that they should, and that `repeat` adds no other fields
 - the order of `fields` and `mirrors`, that neither repeats a field, and each field's depth
 
-test/large.stet checks that each edit, move, mark, link and restore is quick among some 200,000 fields, most of them mirrors. It also deletes and moves 10,000 fields among a million items.
+test/large.stet checks that each edit, move, repeat, mark, link and restore is quick among some 200,000 fields, most of them mirrors. It also deletes, moves and repeats 10,000 fields among a million items.
 
 test/importer.sh adds the package to a new project. There it compares handles and refusals, uses handles as keys, runs the example above, and proves a program whose items hold floats.
 
 ## What's checked at run time
-Indexes and arithmetic are, and so is that there's somewhere to put an insertion, an empty field or a moved one. None of the rules above depends on a check of a call's own answer.
+Indexes and arithmetic are, and so is that there's somewhere to put an insertion, an empty field, a moved one or a repeat. None of the rules above depends on a check of a call's own answer.
