@@ -52,11 +52,10 @@ fn Sequence.insert_mirror(edit self, field: Field, piece: Size, start: Int) -> (
 
   contents = items_of(@runs, @layout.pieces_of(@layout.entries[field].extent))
   change = @edit_piece(piece, Span { start, end: start }, contents)
-  spec typed = self
   proof spelled_alike(old @runs, @runs_in(field), @runs, @runs_in(field))
   prove @keeps(field, old self)
+
   added = @enclose(piece, start, piece, start + contents.size)
-  spec marked = self
   proof {
     extent = @layout.entries[added].extent
     spelled_slice(@runs, @layout.pieces, extent.first, extent.end)
