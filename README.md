@@ -72,7 +72,7 @@ Most calls look at every field once or twice, but only at the items that they ch
 - An edit looks at each field once for each lock around it. That's about 10 ms with 5,000 locked fields that are all nested.
 
 ## What's proved
-These hold for any sequence that the package's calls can build.
+These hold for any sequence that the package's calls can build. A field's *counterparts* are its copies in the mirrors of the fields that enclose it, and a *stretch* is the items from one field edge to the next.
 - Linked fields hold equal contents, which are the items in their spans. Only `unlink`, `unmark` and `restore` can break a link between fields that remain.
 - Fields nest, and never overlap in part. Each mirror has a linked copy of each inner field, and no field encloses one that it's linked to.
 - A refused call changes nothing.
@@ -81,19 +81,21 @@ These hold for any sequence that the package's calls can build.
   - The replacements, applied in order, turn the old items into the new ones.
   - Exactly the fields in `removed` are gone, and none of them was locked. No field is added, and the rest keep their handles, their locks and their links to each other.
   - There's one replacement for the edit, one for each place that mirrors it, and no others. Each removes as many items as the edit and puts in the same ones.
-  - No replacement straddles a field's edge: a field that goes was wholly in one, and a field that stays had no edge within any.
-  - Apart from `remove`, an edit whose span is empty, or lies between one edge and the next, removes no field.
+  - No replacement straddles a field's edge. Each field that goes was wholly inside a replaced span, and no field that stays had an edge in the middle of one.
+  - Apart from `remove`, an edit whose span is empty, or lies within one stretch, removes no field.
   - The cursor is just past the new items of the edit itself. With `fill`, or a place that's `:inside(field)`, those are in that field.
 - `fill` leaves a field with exactly the items that you gave.
-- `remove` removes exactly the field, its counterparts and the fields inside those. It's refused only if the field is unknown, or one of those or the place around it is locked.
+- `remove` removes exactly the field, its counterparts and the fields inside those. It's refused only if the field is unknown, a field that would go is locked, or the place around it is locked.
 - For `move`:
   - No item, field, link or lock is lost or added, and the replacements turn the old items into the new ones.
   - The field and those inside it keep their contents. It starts at `to` if it went left, and ends there if it went right. The cursor is at its end.
 - For `repeat`:
-  - The new field is linked to the one that you repeated. Both hold exactly the items that it had, and the cursor is at the new one's end.
-  - The replacements turn the old items into the new ones, and each only inserts those items. So every item stays, in order. There's one at `at`, one for each place that mirrors it, and no others, and the new field has the items of one that's at `at`.
+  - The new field is linked to the one that you repeated. The old one keeps its items, the new one has exactly the same, and the cursor is at the new one's end.
+  - The replacements turn the old items into the new ones, and each only inserts the field's contents. So every item stays, in order.
+  - There's one replacement at `at`, where the returned field goes, one for each place that mirrors it, and no others.
   - Every field keeps its handle, its lock and its links, and no two that were there become linked. No new field has a lock of its own, and `removed` is empty.
-  - Given a field that exists and no place, it's `out_of_range` just if `at` is outside the sequence, and can otherwise only be refused as `locked` or `contains_itself`. It's `contains_itself` only if an insertion at `at` could reach the field.
+  - If the field exists and you give no place, a position outside the sequence is `out_of_range`, and any other can only be refused as `locked` or `contains_itself`.
+  - It's `contains_itself` only if `at` is in or at an edge of the field, a mirror of it, or a mirror of a field inside it.
 - For `link`, whatever the items' `==` ignores:
   - It links the two fields, and does nothing if they're linked already.
   - Its replacements turn the old items into exactly the new ones. None of them reaches a locked field.
@@ -101,25 +103,26 @@ These hold for any sequence that the package's calls can build.
   - If the target has no inner fields, all of the source stays. There's one replacement for the target and one for each of its mirrors, and each puts in the source's contents. There are none if both fields are empty.
   - If the target has inner fields, each replacement puts in as many items as it removes, and none is empty or straddles an edge.
 - `restore` takes exactly the copy's items, fields, handles, links and locks.
-- No new field gets a handle that the sequence has used, or that a copy had used when it was restored. Every call refuses a handle whose field isn't there as `unknown_field`, also within a place.
+- A new field never gets a handle that the sequence, or a copy that you restored, has used. Once a field is gone, every call refuses its handle as `unknown_field`, also within a place. But a handle can still name the wrong field if it's from another sequence, or you undo by assignment, or restore a copy that you've edited on its own.
 - `mark` makes a field with the span that you gave. It changes no items, and no other field's span or lock.
-- `unlink` works on any field that exists. It separates the field and its counterparts from the rest of their group, and changes nothing else. A field's counterparts are its copies in the mirrors of the fields that enclose it.
+- `unlink` works on any field that exists. It separates the field and its counterparts from the rest of their group, and changes nothing else.
 - `unmark` removes exactly the field and its counterparts, and is refused only if the field is unknown or one of them is locked. The items stay, and so do the other fields' spans, contents, locks and links.
-- A `locked` refusal names a field that's locked, and that an edit at that position could reach or remove, or that `unmark` would have removed. For a move, it's a lock on the place around the field, or on a place at `to`. For a repeat, it's a lock on a place at `at`. For a link to a target with inner fields, it's only proved that the field is locked, and has or mirrors some items of the source or the target.
+- A `locked` refusal names a field that's locked. Either the call could remove that field, or the change is in or at an edge of a place that its lock protects. For a link to a target with inner fields, it's only proved that the locked field has or mirrors some items of the source or the target.
 - `fields` and `mirrors` list the right fields and leave none out, and `fields` gives their spans and locks.
 
 The proofs stop at these places:
-- They're checked for sequences of `Int`. Those about a call are also checked for items that hold a float and have their own `==`.
+- They're for particular item types. The rules about calls are proved for `Char`, and for items that hold a float and have their own `==`. Those about equal mirrors and nesting are proved for `Int`.
 - They're about calls that return or are refused, so they don't rule out a panic.
 - They don't say that a call is accepted whenever it should be, for a move, a repeat, a mark, a link or any edit but `remove`.
 
 ## What's only tested
 Random steps, which use every call, are compared with a plain model that shares no code with the package. Their items can be `==` and still differ. With the example tests, that covers:
 - that an edit, a move, a repeat, a mark or a link is refused only when it should be, and for the right reason, and that no call panics
-- which field gets an insertion, an empty field, a moved one or a repeat at an edge, which lock is named there, and what `:before` and `:after` choose
+- which side of an edge gets an insertion, an empty field, a moved one or a repeat, and which lock is named there
+- that a call keeps to the place that you give it, and is refused if the position is outside that place. Only an edit's `:inside` is proved, and not that of a mark, a move or a repeat
 - whether an edit removes a field that has exactly its span or is empty at one end, and the order of `removed`
-- which replacements a move gives, their order, and that the other items stay in order
-- that an empty field can't be repeated in a locked place
+- that a move leaves the other items in order, and which replacements it gives, in what order
+- that a locked place refuses an edit, a move or a repeat even if its items would stay the same, as with an empty field
 - which stretches get a replacement when a link's target has inner fields, that those come last first, and that a `locked` refusal there names a field that one would reach
 - that an edit, a move or a repeat shifts the other fields' edges along with their items
 - that `mark` and `link` add no fields, links or locks beyond those that they should, and that `repeat` adds no other fields
