@@ -46,3 +46,45 @@ Each of these follows README.md or NOTES.md, and earlier tickets settled the fir
 - The smallest and largest Int as positions, with each kind of place. Empty mirrors at one position in an empty sequence. Inserting a sequence's own items into it, and restoring it from itself.
 - NOTES.md's open question: repeating a field inside itself, its mirror or a mirror of its inner field is `contains_itself`, as it says.
 - Times for marks, keystrokes, moves, removals and links, changing one of size, item type and order at a time.
+
+## 2027-01-08, second review, at 5d8d93d
+The code is the same as above, and I looked where that review didn't. I found no wrong answer, lost data or panic either. There are three more bugs about speed, all milder than its first, and its two are still open.
+
+### Bugs
+The times are from a program made by `stet build`. The first two start from a million words and no fields, and resemble bug 2 above, but in other calls:
+
+```stet
+var words: Sequence<Text> = Sequence.new(List.filled_by(1_000_000, i => "word{i % 1000}"))
+```
+
+**1. Moving a field past one item takes time for all the unmarked items after it.**
+- Input: `field = words.mark(10, 15)`, and then `words.move(field, 16)` and `words.move(field, 10)` in turn, 5,000 times each.
+- Right answer: milliseconds. Each move changes the positions of just six words, and README.md says that most calls look "only at the items that they change or move". This isn't among its exceptions. After `words.mark(20, 20)`, the same moves take 4 ms in all.
+- What it did: took **59 s**. It took 2.5 s with 100,000 words, and 4.4 s with a million characters.
+
+**2. In a long unmarked text, a repeat takes more than twice as long as a mark and a link.**
+- Input: `name = words.mark(0, 5)`, and then `for i in 0..10_000 { _ = words.repeat(name, 50 + i * 105) }`.
+- Right answer: about the time of `words.link(name, words.mark(at, at))` at the same positions, as TICKET.md and README.md both say. That took 28 and 30 s in two runs, and just inserting the same words took 9 s.
+- What it did: took **69 to 82 s** in three runs. All three ways leave the same items.
+
+**3. Linking a clause again is quadratic, even though its inner fields are all still linked.**
+- Input: mark a million characters as `clause`, with n evenly spread fields of five inside it. Repeat it at the end as `twin`, call `unlink(twin)`, and time `link(clause, twin)`.
+- Right answer: well under a second. README.md allows a look at every field "for each inner link that it makes", which is the case listed for the owner above. This call makes none. Removing the twin and repeating the clause again took 80 ms with n = 100,000.
+- What it did: took 0.18 s with n = 10,000, 3.2 s with 40,000 and **24 s** with 100,000.
+
+### For the owner to decide
+Nothing in README.md or NOTES.md rules these out, and earlier tickets settled the rules behind the first two. I saw each happen.
+- **Filling a clause can overwrite a name everywhere.** In `[[Jo] pays] [Jo]`, with the names linked, filling the clause with "Reserved" gives `[Reserved] [Jo]`. But if " pays" is deleted first, the same fill gives `[[Reserved]] [Reserved]`, and the name is gone.
+- **Deleting and then typing at the returned cursor can land in another field.** In `[Mr][Jo] [Jo]`, with the names linked, deleting 2..4 and typing "Al" gives `[MrAl][] []`. In `[Jo] [Jo]`, deleting the space and typing it again gives `[Jo ][Jo ]`. A change has no place that a caller could pass on with its cursor.
+- **Memory for deleted items isn't given back.** Mark each of 1,000 words as a field. Fill each in turn with 100,000 words, and then with one again. The sequence never holds more than 101,000 words, but the program peaked at 2.3 GB, against 14 MB when one field took all the fills. `insert` and `delete` at 1,000 places between fields did likewise.
+- **A sequence can't be saved, and rebuilding a large one is slow.** An importer can't encode one as JSON, or print a handle or a change. Rebuilding from `items`, `fields` and `mirrors` works, but marks are quadratic. Among a million characters, 10,000 took 3 s, 40,000 took 48 s and 100,000 took 313 s.
+- **A refused link can give a misleading reason.** In `[a[b]c] [X[b]c]`, linking the outer fields says "the span straddles a field's edge", when the trouble is that their contents differ.
+
+### What I tried
+- Every state that the calls reach within three items of two letters, four fields, and six of both together: 182,441 states. I rebuilt each by `mark`, `link` and `lock` from what it reports, linking inner fields first and outer ones first, and always got the same state.
+- From each of those and its rebuilt twin, each `replace`, `fill`, `remove`, `move`, `repeat`, `mark`, `unmark`, `link`, `unlink`, `lock` and `unlock`, with every field, span and place, and at most one new item. In 100 million pairs of calls, none panicked, replacements came last first without overlapping, and the twins agreed.
+- The same 150,000 random calls from an importing program, with Ints and with eleven other item types: recursive variants, maps, sets, `Frozen`, `Box`, tuples, arrays, ranged Ints, decimals, handles and an empty record. All gave the same answers, both natively and as JavaScript. In JavaScript I also inserted, filled, moved and repeated 900,000 words at once.
+- README.md's example in an importer that says `must only panic explicitly`. It passed `stet release` and `stet prove deps`.
+- Times for the calls that read, one group of 10,000 mirrors, 10,000 locks, and typing at either end of an unmarked text. Peak memory over 1,000 large pastes, fills, moves and repeats.
+
+One check may do less than it says. test/importer.sh ends with `stet prove`, to prove the package's claims again for the importer's items. But `stet add` says that those "are only proved here if a `must` line needs one", and that program has none.
