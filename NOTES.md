@@ -1,7 +1,7 @@
 # Notes
 
 ## Open questions about the spec
-- **May a field be repeated inside itself, or inside a mirror of it or of one of its inner fields?** The ticket lists no such refusal, but the field would then contain a copy of itself, which rule 7 forbids. We refuse all three as `contains_itself`, as a link does, even if the field is empty.
+None.
 
 ## Rules that must always hold
 1. Linked fields always hold equal contents, and have the same fields inside them.
@@ -18,6 +18,8 @@
 12. A move loses and adds nothing: no item, field, link or lock.
 13. A repeat only adds. Every item that was there stays, in order, and every field keeps its handle, its lock and its links.
 14. A repeat's new field is linked to the one that I repeated, and holds exactly its items.
+15. Removing a field takes about as long as emptying and unmarking it.
+16. A sequence's memory follows the items and fields that it holds now, whatever it held earlier.
 
 ## Other rules
 - An edit always returns a replacement for each place that it reaches, even if the items there end up the same.
@@ -28,6 +30,7 @@
 - A move can't take a field into or out of one that has mirrors, and that's `straddles_edge`. Inside a linked field, every inner field has mirrors too, so a field there can only change its place among the items and fields beside it.
 - A move into one of the field's own mirrors is `straddles_edge` too. Only landing in the field itself is `contains_itself`.
 - A repeat lands where `mark` would put an empty field, and in each mirror of that place. Each place gives one replacement, even if the field is empty, and the cursor is at the end of the field whose handle I get.
+- A field can't be repeated inside itself, or inside a mirror of it or of one of its inner fields, even if it's empty. That's refused as `contains_itself`, as a link is.
 - A locked field can be repeated, and no new field has a lock of its own. A repeat is refused as `locked` if the place where it lands is locked, directly or through a mirror, even for an empty field.
 - For an edit, a move or a repeat, the first refusal that applies wins: `unknown_field`, `out_of_range`, `contains_itself`, `straddles_edge`, `locked`.
 - A copy that's edited on its own counts as an unrelated sequence. If both gain fields, those may get equal handles, and after a `restore` of that copy such a handle names the copy's field.
