@@ -1,0 +1,28 @@
+// Helpers that measure what calls cost. They count work and bytes, so a busy machine doesn't
+// matter.
+
+import runtime
+import tasks
+import ../mirrors { Sequence }
+
+pub fn words(count: Int) -> List<Text> { List.filled_by(count, i => "word{i % 1000}") }
+
+// Returns the bytes that a sequence holds once it's built.
+pub fn bytes_held<T: Owned + Copy + Equal, E: Copy>(build: fn() -> Sequence<T> fails E) -> Int {
+  counting_bytes(() => {
+    before = bytes_left()
+    sequence = build()
+    held = before - bytes_left()
+    _ = sequence.size()  // This keeps it alive until it's been measured.
+    held
+  })
+}
+
+// Bytes are only counted under a limit.
+pub fn counting_bytes<R: Owned + Copy, E: Copy>(work: fn() -> R fails E) -> R {
+  tasks.isolated(limits: tasks.Limits { memory: 1 << 30 }, () => work())
+}
+
+pub fn bytes_left() -> Int {
+  runtime.read(:memory_left) else panic("bytes are being counted")
+}

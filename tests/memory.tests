@@ -1,0 +1,61 @@
+import ../mirrors { Sequence }
+import ./costs { bytes_held, words }
+import ./helpers { draw, linked, nth, summary }
+
+fn marked_words(count: Int) -> Sequence<Text> {
+  var sequence = Sequence.new(words(count))
+  for at in 0..count { _ = sequence.mark(at, at + 1) }
+  sequence
+}
+
+test "fields that were each filled with many words take no more memory than before" {
+  held = bytes_held(() => {
+    var sequence = marked_words(20)
+    for info in sequence.fields() {
+      _ = sequence.fill(info.field, words(1_000))
+      _ = sequence.fill(info.field, words(1))
+    }
+
+    sequence
+  })
+
+  expect held <= 2 * bytes_held(() => marked_words(20))
+}
+
+test "nor do the places between fields, once the words that were pasted there are deleted" {
+  held = bytes_held(() => {
+    var sequence = marked_words(20)
+    for info in sequence.fields() {
+      _ = sequence.insert(info.span.end, words(1_000), :after(info.field))
+      _ = sequence.delete(info.span.end, info.span.end + 1_000)
+    }
+
+    sequence
+  })
+
+  expect held <= 2 * bytes_held(() => marked_words(20))
+}
+
+test "fields that are gone take no memory" {
+  is_at_once = each(false, true)
+  held = bytes_held(() => {
+    var sequence = marked_words(200)
+    if is_at_once { _ = sequence.delete(1, 200) }
+    for info in sequence.fields()[1..] { sequence.unmark(info.field) }
+    _ = sequence.delete(1, sequence.size())
+    sequence
+  })
+
+  expect held <= 2 * bytes_held(() => marked_words(1))
+}
+
+test "a copy keeps the items that a shorter fill gives up" {
+  var sequence = linked("[a] [a]", [(0, 1)])
+  left = nth(sequence, 0)
+  _ = sequence.fill(left, "WXYZ".char_list())
+  saved = copy sequence
+  expect summary(sequence.fill(left, ['b'])) == "5..9=b 0..4=b, cursor 1"
+  expect draw(sequence) == "[b] [b]"
+  sequence.restore(saved)
+  expect draw(sequence) == "[WXYZ] [WXYZ]"
+}
