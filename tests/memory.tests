@@ -1,6 +1,31 @@
-import ../mirrors { Sequence }
-import ./costs { bytes_held, words }
+import random
+import ../mirrors { Sequence, Span }
+import ./calls { Call }
+import ./costs { bytes_held, bytes_left, counting_bytes, words }
 import ./helpers { draw, linked, nth, summary }
+
+// An Int takes 8 bytes, and a list may have room for four times its items.
+fn byte_limit(sequence: Sequence<Int>) -> Int {
+  4 * 8 * sequence.size() + 1_000 * (sequence.fields().size + 1)
+}
+
+test "after any calls, memory follows the items and fields that are left" (seed: u32) {
+  counting_bytes(() => {
+    var rng = random.new(seed)
+    before = bytes_left()
+    var sequence = Sequence<Int>.new([])
+    for _ in 0..rng.below(100) { _ = sequence.mark(0, 0) }
+    for _ in 0..100 {
+      // Links and repeats can double the size.
+      if sequence.size() > 100_000 or sequence.fields().size > 300 { break }
+      call = Call.all[rng.below(Call.all.size)]
+      zone = Span { start: 0, end: sequence.size() }
+      call.make(edit sequence, zone, List.filled([0, 1, 100, 3_000][rng.below(4)], 0), edit rng)
+      held = before - bytes_left()
+      expect held <= byte_limit(sequence)
+    }
+  })
+}
 
 fn marked_words(count: Int) -> Sequence<Text> {
   var sequence = Sequence.new(words(count))
