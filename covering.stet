@@ -101,37 +101,39 @@ fn Sequence.dissolve(edit self, range: Range) -> List<Size> {
 
   claim @is_dissolved(old self, range, result)
   claim result[range.first] < @layout.pieces.size and @layout.pieces[result[range.first]] == run
-  claim @runs[run].size == (old self).offset_of(range.last + 1) - (old self).offset_of(range.first)
+  claim @store.runs[run].size
+    == (old self).offset_of(range.last + 1) - (old self).offset_of(range.first)
   claim if @is_protected(result[range.first]) { (old self).is_protected(range.first) }
 
-  rest = items_of(@runs, @layout.pieces[range.first + 1..range.last + 1])
-  @runs[@layout.pieces[range.first]].append(rest)
-  moved = @layout.collapse(range, @runs.size)
-  spec blanked = blanked_out(pieces, range.steps, @runs.size)
-  proof substituted_runs(blanked, @runs.size, [])
-  prove identical(@runs[run], spelled(old @runs, pieces[range.first..range.last + 1]))
+  rest = items_of(@store.runs, @layout.pieces[range.first + 1..range.last + 1])
+  size = @store.runs[@layout.pieces[range.first]].size
+  @store.replace(@layout.pieces[range.first], size, size, rest)
+  moved = @layout.collapse(range, @store.runs.size)
+  spec blanked = blanked_out(pieces, range.steps, @store.runs.size)
+  proof substituted_runs(blanked, @store.runs.size, [])
+  prove identical(@store.runs[run], spelled(old @store.runs, pieces[range.first..range.last + 1]))
   prove every i in 0..=pieces.size {
     if is_outside(range, i) {
       moved[i] <= @layout.pieces.size and @offset_of(moved[i]) == (old self).offset_of(i)
     }
   } by {
-    spelled_collapsed(old self, @runs, range, 0, i)
-    substituted_slice(blanked, @runs.size, [], 0, i)
+    spelled_collapsed(old self, @store.runs, range, 0, i)
+    substituted_slice(blanked, @store.runs.size, [], 0, i)
   }
 
-  proof spelled_collapsed(old self, @runs, range, 0, pieces.size)
+  proof spelled_collapsed(old self, @store.runs, range, 0, pieces.size)
   prove every field, _ in @layout.entries {
     @keeps(field, old self) and @keeps_span(field, old self)
   } by {
     Extent { first, end } = (old @layout).entries[field].extent
-    spelled_collapsed(old self, @runs, range, first, end)
+    spelled_collapsed(old self, @store.runs, range, first, end)
   }
 
   prove every field, _ in @layout.entries {
     if @runs_in(field).has(run) { (old self).runs_in(field).has(run) }
   } by {
     Extent { first, end } = (old @layout).entries[field].extent
-    substituted_runs(blanked[first..end], @runs.size, [])
+    substituted_runs(blanked[first..end], @store.runs.size, [])
   }
 
   moved
@@ -142,27 +144,7 @@ fn Sequence.discard_unshown(edit self) {
   claim identical(@layout.entries, old @layout.entries)
   claim @keeps_everything(old self) and @has_same_fields(old self)
 
-  firsts = first_pieces(@layout.pieces, @runs.size)
-  var kept = List<List<T>>(), numbers = List<Run>()
-  for run, items in @runs.take() {
-    invariant every done, number in numbers {
-      if firsts[done] < @layout.pieces.size {
-        number < kept.size and identical(kept[number], (old @runs)[done])
-      }
-    }
-
-    invariant every j, number in numbers {
-      every i in 0..j {
-        if firsts[i] < @layout.pieces.size { numbers[i] < number }
-      }
-    }
-
-    numbers.push(kept.size)
-    if firsts[run] < @layout.pieces.size { kept.push(items) }
-  }
-
-  @runs = kept
-  @layout.renumber_all(numbers)
+  @layout.renumber_all(@store.keep_only(@layout.pieces))
   proof same_pieces_keep_everything(self, old self)
 }
 

@@ -44,7 +44,7 @@ pub fn Sequence.replace(
   change = @edit_piece(piece, part, items)
   proof if place is :inside(field) {
     extent = @layout.entries[field].extent
-    spelled_slice(@runs, @layout.pieces[..extent.end], piece, piece + 1)
+    spelled_slice(@store.runs, @layout.pieces[..extent.end], piece, piece + 1)
   }
 
   change
@@ -110,9 +110,9 @@ pub fn Sequence.fill(edit self, field: Field, items: [T]) -> Change<T> fails Ref
   proof piece_to_fill(self, field, best, piece)
   change = @edit_piece(piece, part, items)
   proof {
-    spelled_filled(@runs, @layout.pieces_of(extent), piece - extent.first, items)
-    spelled_slice(@runs, @layout.pieces[..piece], extent.first, piece)
-    spelled_slice(@runs, @layout.pieces[..extent.end], piece, piece + 1)
+    spelled_filled(@store.runs, @layout.pieces_of(extent), piece - extent.first, items)
+    spelled_slice(@store.runs, @layout.pieces[..piece], extent.first, piece)
+    spelled_slice(@store.runs, @layout.pieces[..extent.end], piece, piece + 1)
   }
 
   change
@@ -176,21 +176,24 @@ fn piece_to_insert(
 // Replaces a part of a piece's run, and leaves the cursor in that piece.
 fn Sequence.edit_piece(edit self, piece: Size, part: Span, items: [T]) -> Change<T> {
   proved require piece < @layout.pieces.size and not @is_protected(piece)
-  proved require 0 <= part.start <= part.end <= @runs[@layout.pieces[piece]].size
+  proved require 0 <= part.start <= part.end <= @store.runs[@layout.pieces[piece]].size
   spec run = (old @layout.pieces)[piece]
-  spec was = (old @runs)[run]
+  spec was = (old @store.runs)[run]
   spec start = (old self).offset_of(piece) + part.start
   spec end = (old self).offset_of(piece) + part.end
 
   claim @follows_edit(old self, start, end, items, result) and @keeps_locked_fields(old self)
   claim @changes_only_items(old self, result)
   claim result.replacements.map(it => it.start) == (old self).reached_starts(piece, part.start, 0)
-  claim identical(@runs, (old @runs).with_item_at(run, was[..part.start] + items + was[part.end..]))
+  claim identical(
+    @store.runs,
+    (old @store.runs).with_item_at(run, was[..part.start] + items + was[part.end..]),
+  )
   claim result.cursor == @offset_of(piece) + part.start + items.size <= @offset_of(piece + 1)
 
   replacements = @rewrite(piece, part, items)
   cursor = @offsets()[piece] + part.start + items.size
-  proof typed_in_piece(@runs, @layout.pieces, piece, part.start, items)
+  proof typed_in_piece(@store.runs, @layout.pieces, piece, part.start, items)
   prove every it in replacements { not (old self).has_edge_between(it.start, it.end) } by {
     no_edge_within_a_piece(old self, it.start, it.end)
   }
@@ -203,14 +206,14 @@ fn Sequence.edit_piece(edit self, piece: Size, part: Span, items: [T]) -> Change
 // Replaces a part of a piece's run, and returns what that does to each piece that shows it.
 fn Sequence.rewrite(edit self, edited: Size, part: Span, items: [T]) -> List<Replacement<T>> {
   require edited < @layout.pieces.size
-  require 0 <= part.start <= part.end <= @runs[@layout.pieces[edited]].size
+  require 0 <= part.start <= part.end <= @store.runs[@layout.pieces[edited]].size
   spec pieces = old @layout.pieces
-  spec was = old @runs
+  spec was = old @store.runs
   spec changed = pieces[edited]
   spec now =
     was.with_item_at(changed, was[changed][..part.start] + items + was[changed][part.end..])
 
-  claim identical(@layout, old @layout) and identical(@runs, now)
+  claim identical(@layout, old @layout) and identical(@store.runs, now)
   claim every field, entry in @layout.entries {
     if not @layout.pieces_of(entry.extent).has(changed) { @keeps(field, old self) }
   }
@@ -264,7 +267,7 @@ fn Sequence.rewrite(edit self, edited: Size, part: Span, items: [T]) -> List<Rep
     })
   }
 
-  @runs[run].replace_range(part.start, part.end, items.list())
+  @store.replace(run, part.start, part.end, items.list())
   prove every field, entry in @layout.entries {
     if not @layout.pieces_of(entry.extent).has(run) { @keeps(field, old self) }
   } by {

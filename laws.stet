@@ -3,7 +3,7 @@
 
 part of mirrors
 
-pub spec fn Sequence.all_items(self) -> [T] { spelled(@runs, @layout.pieces) }
+pub spec fn Sequence.all_items(self) -> [T] { spelled(@store.runs, @layout.pieces) }
 
 pub spec fn Sequence.has(self, field: Field) -> Bool { @layout.entries.has(field) }
 
@@ -37,7 +37,7 @@ pub spec fn Sequence.encloses(self, outer: Field, inner: Field) -> Bool {
 spec fn Sequence.offset_of(self, piece: Int) -> Int {
   require 0 <= piece <= @layout.pieces.size
 
-  spelled(@runs, @layout.pieces[..piece]).size
+  spelled(@store.runs, @layout.pieces[..piece]).size
 }
 
 pub spec fn Sequence.start_of(self, field: Field) -> Int {
@@ -55,7 +55,7 @@ pub spec fn Sequence.end_of(self, field: Field) -> Int {
 pub spec fn Sequence.items_in(self, field: Field) -> [T] {
   require @has(field)
 
-  spelled(@runs, @layout.pieces_of(@layout.entries[field].extent))
+  spelled(@store.runs, @layout.pieces_of(@layout.entries[field].extent))
 }
 
 // The run of each stretch in a field, from one edge to the next.
@@ -119,7 +119,7 @@ spec fn Sequence.is_new_repeat(self, field: Field, stretch: Int, earlier: Sequen
 // Whether that's so of some stretch that isn't empty.
 pub spec fn Sequence.has_new_repeat(self, field: Field, earlier: Sequence<T>) -> Bool {
   @has(field) and earlier.has(field) and any i, run in @runs_in(field) {
-    run_at(@runs, run).size > 0 and @is_new_repeat(field, i, earlier)
+    run_at(@store.runs, run).size > 0 and @is_new_repeat(field, i, earlier)
   }
 }
 
@@ -130,7 +130,7 @@ pub spec fn Sequence.keeps_stretches(self, field: Field, earlier: Sequence<T>) -
   was = earlier.items_in(field)
   @items_in(field).size == was.size and every i, run in pieces {
     @is_new_repeat(field, i, earlier)
-      or identical(run_at(@runs, run), items_at(was, @runs, pieces, i))
+      or identical(run_at(@store.runs, run), items_at(was, @store.runs, pieces, i))
   }
 }
 
@@ -420,7 +420,8 @@ pub spec fn Sequence.is_lock_on_link(self, field: Field, source: Field, target: 
       @needs_overwriting(source, target) and @is_lock_on(field, @start_of(target), @end_of(target))
     } else {
       any run in @runs_in(field) {
-        run_at(@runs, run).size > 0 and (@runs_in(source).has(run) or @runs_in(target).has(run))
+        run_at(@store.runs, run).size > 0
+          and (@runs_in(source).has(run) or @runs_in(target).has(run))
       }
     }
 }
@@ -552,7 +553,7 @@ proof fn no_edge_within_a_piece<T: Owned + Copy + Equal>(
   start: Int,
   end: Int,
 ) {
-  require is_within_a_piece(sequence.runs, sequence.layout.pieces, start, end)
+  require is_within_a_piece(sequence.store.runs, sequence.layout.pieces, start, end)
 
   claim not sequence.has_edge_between(start, end)
 }
@@ -611,7 +612,7 @@ pub proof fn counterparts_are_in_mirrors(sequence: Sequence<Int>, field: Field, 
 spec fn Sequence.has_same_pieces(self, earlier: Sequence<T>) -> Bool {
   @layout.pieces.size == earlier.layout.pieces.size
     and (every i, run in earlier.layout.pieces {
-      identical(@runs[@layout.pieces[i]], earlier.runs[run])
+      identical(@store.runs[@layout.pieces[i]], earlier.store.runs[run])
     })
     and every field, was in earlier.layout.entries {
       @layout.entries.get(field) is some(entry)
@@ -638,12 +639,12 @@ proof fn same_pieces_keep_everything<T: Owned + Copy + Equal>(
   claim now.keeps_everything(earlier)
   claim every i in 0..=earlier.layout.pieces.size { now.offset_of(i) == earlier.offset_of(i) }
 
-  spelled_alike(earlier.runs, earlier.layout.pieces, now.runs, now.layout.pieces)
+  spelled_alike(earlier.store.runs, earlier.layout.pieces, now.store.runs, now.layout.pieces)
   prove every field, entry in earlier.layout.entries { now.keeps(field, earlier) } by {
     spelled_alike(
-      earlier.runs,
+      earlier.store.runs,
       earlier.layout.pieces_of(entry.extent),
-      now.runs,
+      now.store.runs,
       now.layout.pieces_of(entry.extent),
     )
   }
@@ -685,7 +686,7 @@ proof fn reached_starts_are_mirrors<T: Owned + Copy + Equal>(
       one = sequence.layout.entries[a].extent
       other = sequence.layout.entries[b].extent
       prove pieces[one.first..edited] == pieces[other.first..from]
-      spelled_slice(sequence.runs, pieces, edited + 1, one.end)
+      spelled_slice(sequence.store.runs, pieces, edited + 1, one.end)
       prove sequence.are_linked(a, b)
         and sequence.start_of(a) <= start
         and end <= sequence.end_of(a)
@@ -714,17 +715,17 @@ proof fn piece_to_fill<T: Owned + Copy + Equal>(
 
   claim not sequence.is_protected(piece)
   claim sequence.offset_of(piece) == sequence.start_of(field) == sequence.offset_of(best)
-  claim sequence.runs[all[piece]].size == sequence.end_of(field) - sequence.start_of(field)
+  claim sequence.store.runs[all[piece]].size == sequence.end_of(field) - sequence.start_of(field)
   claim every i, run in pieces {
-    first + i == piece or (run != all[piece] and sequence.runs[run].size == 0)
+    first + i == piece or (run != all[piece] and sequence.store.runs[run].size == 0)
   }
 
-  spelled_slice(sequence.runs, all[..best], first, best)
-  spelled_slice(sequence.runs, all[..end], best + 1, end)
-  prove every i in first..end { i == best or sequence.runs[all[i]].size == 0 } by {
-    spelled_slice(sequence.runs, all[..i], first, i)
-    spelled_slice(sequence.runs, all[..end], i + 1, end)
-    if i < best { spelled_slice(sequence.runs, all[..best], i + 1, best) }
+  spelled_slice(sequence.store.runs, all[..best], first, best)
+  spelled_slice(sequence.store.runs, all[..end], best + 1, end)
+  prove every i in first..end { i == best or sequence.store.runs[all[i]].size == 0 } by {
+    spelled_slice(sequence.store.runs, all[..i], first, i)
+    spelled_slice(sequence.store.runs, all[..end], i + 1, end)
+    if i < best { spelled_slice(sequence.store.runs, all[..best], i + 1, best) }
   }
 
   prove every i in first + 1..end { all[i] != all[first] } by {
@@ -748,7 +749,7 @@ proof fn marking_keeps_fields<T: Owned + Copy + Equal>(
   require cut_once.keeps_everything(earlier) and cut_twice.keeps_everything(cut_once)
   require cut_once.has_same_fields(earlier) and cut_twice.has_same_fields(cut_once)
   require cut_once.keeps_links(earlier) and cut_twice.keeps_links(cut_once)
-  require identical(now.runs, cut_twice.runs) and now.layout.extends(cut_twice.layout)
+  require identical(now.store.runs, cut_twice.store.runs) and now.layout.extends(cut_twice.layout)
 
   claim now.keeps_everything(earlier) and now.keeps_links(earlier)
   claim every field, _ in earlier.layout.entries { now.keeps_span(field, earlier) }

@@ -99,8 +99,8 @@ pub fn Sequence.unlink(edit self, field: Field) fails Refusal {
   claim if succeeds { @layout.is_unlinked(field) }
 
   _ = @entry(field)
-  copies = @layout.split_group(field, @runs.size).map(run => @runs[run])
-  @runs.append(copies)
+  copies = @layout.split_group(field, @store.runs.size).map(run => @store.runs[run])
+  @store.add(copies)
   proof split_unlinks(@layout, old @layout, field)
   proof same_pieces_keep_everything(self, old self)
 }
@@ -139,9 +139,9 @@ fn Sequence.overwrite(edit self, source: Field, target: Field) -> List<Replaceme
   var replacements = List<Replacement<T>>()
   proof runs_are_shared_by_mirrors(@layout, piece)
   prove @has_in_piece(piece, @start_of(target), @end_of(target))
-  if not (contents.is_empty() and @runs[run].is_empty()) {
+  if not (contents.is_empty() and @store.runs[run].is_empty()) {
     if @locks()[run] is some(field) { fail :locked(field) }
-    replacements = @rewrite(piece, Span { start: 0, end: @runs[run].size }, contents)
+    replacements = @rewrite(piece, Span { start: 0, end: @store.runs[run].size }, contents)
   }
 
   @adopt_runs(source, target)
@@ -165,9 +165,9 @@ fn Sequence.divide_source(edit self, source: Field, target: Field) -> List<Repla
 
   whole = @layout.pieces[@layout.entries[source].extent.first]
   parts = @layout.pieces_of(@layout.entries[target].extent)
-  prove @runs_in(source) == [whole] and identical(@items_in(source), @runs[whole])
-  replacements = @apply(patches_to_divide(@runs, whole, parts))
-  proof spelled_shares(@runs, old @runs, whole, (old self).runs_in(target), 0)
+  prove @runs_in(source) == [whole] and identical(@items_in(source), @store.runs[whole])
+  replacements = @apply(patches_to_divide(@store.runs, whole, parts))
+  proof spelled_shares(@store.runs, old @store.runs, whole, (old self).runs_in(target), 0)
   prove identical(@items_in(source), @items_in(target))
   @adopt_runs(target, source)
   proof {
@@ -202,7 +202,7 @@ fn Sequence.adopt_runs(edit self, source: Field, target: Field) {
     }
   }
 
-  claim show_same_items(@runs, @runs_in(target), old @runs, (old self).runs_in(source))
+  claim show_same_items(@store.runs, @runs_in(target), old @store.runs, (old self).runs_in(source))
   claim every j in 0..@runs_in(target).size {
     every i in 0..j {
       if (old self).repeats(source, i, j) { @repeats(target, i, j) }
@@ -213,16 +213,22 @@ fn Sequence.adopt_runs(edit self, source: Field, target: Field) {
   spec parts = @layout.pieces_of(@layout.entries[source].extent)
   @layout.adopt(source, target)
   proof if is_same {
-    spelled_substituted(@runs, @runs, old @layout.pieces, run, parts)
+    spelled_substituted(@store.runs, @store.runs, old @layout.pieces, run, parts)
     prove every field, entry in old @layout.entries { @keeps(field, old self) } by {
-      spelled_substituted(@runs, @runs, (old @layout).pieces_of(entry.extent), run, parts)
+      spelled_substituted(
+        @store.runs,
+        @store.runs,
+        (old @layout).pieces_of(entry.extent),
+        run,
+        parts,
+      )
     }
 
     prove @keeps_span(target, old self) by {
       spec pieces = old @layout.pieces
       Extent { first, end } = (old @layout).entries[target].extent
-      spelled_substituted(@runs, @runs, pieces[..first], run, parts)
-      spelled_substituted(@runs, @runs, pieces[..end], run, parts)
+      spelled_substituted(@store.runs, @store.runs, pieces[..first], run, parts)
+      spelled_substituted(@store.runs, @store.runs, pieces[..end], run, parts)
       substituted_slice(pieces, run, parts, 0, first)
       substituted_slice(pieces, run, parts, 0, end)
     }
@@ -247,15 +253,15 @@ fn Sequence.link_counterparts(edit self, source: Field, target: Field) -> List<R
   sources = @layout.pieces_of(@layout.entries[source].extent)
   targets = @layout.pieces_of(@layout.entries[target].extent)
   for i, run in sources {
-    invariant every j in 0..i { @runs[sources[j]].size == @runs[targets[j]].size }
+    invariant every j in 0..i { @store.runs[sources[j]].size == @store.runs[targets[j]].size }
 
-    if @runs[run] != @runs[targets[i]] { fail :inner_fields_differ }
+    if @store.runs[run] != @store.runs[targets[i]] { fail :inner_fields_differ }
   }
 
-  winners = winners_of(sources, targets, @runs.size)
-  proof merging_keeps_sizes(@runs, sources, targets, sources.size)
-  replacements = @apply(patches_to_merge(@runs, winners))
-  prove every run, winner in winners { identical(@runs[run], (old @runs)[winner]) }
+  winners = winners_of(sources, targets, @store.runs.size)
+  proof merging_keeps_sizes(@store.runs, sources, targets, sources.size)
+  replacements = @apply(patches_to_merge(@store.runs, winners))
+  prove every run, winner in winners { identical(@store.runs[run], (old @store.runs)[winner]) }
   spec patched = self
 
   // Runs are shared before their fields are linked, and `merge_pairs` then catches up.
@@ -299,7 +305,7 @@ fn Sequence.discard(edit self, run: Run) {
   claim @only_renumbers(old self)
   claim @keeps_everything(old self) and @has_same_fields(old self)
 
-  @runs.swap_remove(run)
-  @layout.renumber(@runs.size, run)
+  @store.discard(run)
+  @layout.renumber(@store.runs.size, run)
   proof same_pieces_keep_everything(self, old self)
 }

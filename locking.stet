@@ -27,7 +27,7 @@ pub fn Sequence.unlock(edit self, field: Field) fails Refusal {
 
 // Returns, for each run, a locked field that shows it, if there is one.
 fn Sequence.locks(self) -> List<Field?> {
-  claim result.size == @runs.size
+  claim result.size == @store.runs.size
   claim every _, entry in @layout.entries {
     if entry.is_locked {
       every run in @layout.pieces_of(entry.extent) { result[run] is not none }
@@ -40,7 +40,7 @@ fn Sequence.locks(self) -> List<Field?> {
     }
   }
 
-  var locks = List<Field?>.filled(@runs.size, none)
+  var locks = List<Field?>.filled(@store.runs.size, none)
   for field, entry in @layout.entries {
     if not entry.is_locked { continue }
     for run in @layout.pieces_of(entry.extent) { locks[run] = field }

@@ -72,7 +72,7 @@ fn Sequence.enclose(edit self, first: Size, from: Int, last: Size, to: Int) -> F
   proof marking_only_adds(self, cut_twice, cut_once, old self)
   proof if first == last {
     // The new field shows the run that the second cut made.
-    prove @is_undivided(field) and @runs_in(field)[0] == cut_once.runs.size
+    prove @is_undivided(field) and @runs_in(field)[0] == cut_once.store.runs.size
     run = (old @layout.pieces)[first]
     prove every other, _ in old @layout.entries {
       (old self).runs_in(other).has(run) or @runs_in(other) == (old self).runs_in(other)
@@ -240,39 +240,38 @@ fn Sequence.cut(edit self, piece: Size, at: Int) -> List<Size> {
   // The two halves have the old run and a new one, which only the fields that had it get.
   claim 0 <= piece < result.size - 1
     and @layout.pieces.get(result[piece]) == (old @layout.pieces)[piece]
-    and @layout.pieces.get(result[piece] + 1) == old @runs.size
+    and @layout.pieces.get(result[piece] + 1) == old @store.runs.size
   claim every field, _ in old @layout.entries {
     (old self).runs_in(field).has((old @layout.pieces)[piece])
       or @runs_in(field) == (old self).runs_in(field)
   }
 
   run = @layout.pieces[piece]
-  rest = @runs[run].split_off(at)
-
-  // Otherwise each cut of a long run would leave a buffer as large as the run was.
-  @runs[run].shrink_to_fit()
-  @runs.push(rest)
-  moved = @layout.substitute(run, [run, @runs.size - 1])
-  proof cut_keeps_form(@layout, old @layout, run, @runs.size - 1, moved)
-  proof spelled_substituted(old @runs, @runs, old @layout.pieces, run, [run, @runs.size - 1])
+  @store.cut(run, at)
+  moved = @layout.substitute(run, [run, @store.runs.size - 1])
+  proof cut_keeps_form(@layout, old @layout, run, @store.runs.size - 1, moved)
+  proof spelled_substituted(old @store.runs, @store.runs, old @layout.pieces, run, [
+    run,
+    @store.runs.size - 1,
+  ])
   prove every field, entry in old @layout.entries { @keeps(field, old self) } by {
-    spelled_substituted(old @runs, @runs, (old @layout).pieces_of(entry.extent), run, [
+    spelled_substituted(old @store.runs, @store.runs, (old @layout).pieces_of(entry.extent), run, [
       run,
-      @runs.size - 1,
+      @store.runs.size - 1,
     ])
   }
 
   proof cut_keeps_protection(self, old self, run, moved)
   prove @layout.pieces.get(moved[piece]) == run
-      and @layout.pieces.get(moved[piece] + 1) == @runs.size - 1 by {
-    unfold @layout.is_substitution(old @layout, run, [run, @runs.size - 1], moved)
+      and @layout.pieces.get(moved[piece] + 1) == @store.runs.size - 1 by {
+    unfold @layout.is_substitution(old @layout, run, [run, @store.runs.size - 1], moved)
   }
 
   prove every field, _ in old @layout.entries {
     (old self).runs_in(field).has(run) or @runs_in(field) == (old self).runs_in(field)
   } by {
     if not (old self).runs_in(field).has(run) {
-      substituted_nowhere((old self).runs_in(field), run, [run, @runs.size - 1])
+      substituted_nowhere((old self).runs_in(field), run, [run, @store.runs.size - 1])
     }
   }
 
@@ -294,14 +293,21 @@ fn Sequence.join(edit self, piece: Size) -> ignorable List<Size> {
 
   run = @layout.pieces[piece]
   left = @layout.pieces[piece - 1]
-  items = @runs[run].take()
-  @runs[left].append(items)
+  @store.join(left, run)
   moved = @layout.substitute(run, [])
   proof join_keeps_form(@layout, old @layout, piece, moved)
   proof {
     unfold @layout.is_substitution(old @layout, run, [], moved)
     joined_runs_go_together(old @layout, piece)
-    spelled_joined(old @runs, @runs, old @layout.pieces, left, run, 0, old @layout.pieces.size)
+    spelled_joined(
+      old @store.runs,
+      @store.runs,
+      old @layout.pieces,
+      left,
+      run,
+      0,
+      old @layout.pieces.size,
+    )
   }
 
   prove every field, entry in old @layout.entries {
@@ -309,9 +315,9 @@ fn Sequence.join(edit self, piece: Size) -> ignorable List<Size> {
   } by {
     spec pieces = old @layout.pieces
     Extent { first, end } = entry.extent
-    spelled_joined(old @runs, @runs, pieces, left, run, first, end)
-    spelled_joined(old @runs, @runs, pieces, left, run, 0, first)
-    spelled_joined(old @runs, @runs, pieces, left, run, 0, end)
+    spelled_joined(old @store.runs, @store.runs, pieces, left, run, first, end)
+    spelled_joined(old @store.runs, @store.runs, pieces, left, run, 0, first)
+    spelled_joined(old @store.runs, @store.runs, pieces, left, run, 0, end)
     substituted_slice(pieces, run, [], 0, first)
     substituted_slice(pieces, run, [], 0, end)
   }

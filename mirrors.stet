@@ -21,6 +21,7 @@ import ./runs {
   spelled_items_at, spelled_joined, spelled_permuted, spelled_slice, spelled_substituted,
   substituted, substituted_nowhere, substituted_runs, substituted_slice, typed_in_piece,
 }
+import ./store { Store }
 import ./winners { are_winners, first_pieces, merging_keeps_sizes, winners_of }
 
 // Refers to one field. Nothing ties it to its sequence, so use it only with the one that it came
@@ -61,7 +62,7 @@ Refusal is Shown {
   }
 }
 
-pub type Sequence<T: Owned + Copy + Equal> { runs: List<List<T>>, layout: Layout }
+pub type Sequence<T: Owned + Copy + Equal> { store: Store<T>, layout: Layout }
   // A call that's refused changes nothing.
   claim every pub method {
     if fails { identical(self, old self) }
@@ -75,24 +76,25 @@ pub type Sequence<T: Owned + Copy + Equal> { runs: List<List<T>>, layout: Layout
   // A handle stays used for good, and a new field never gets one that's used.
   claim every method { @layout.remembers_handles(old @layout) }
   claim every method except [restore] { @layout.reuses_no_handle(old @layout) }
-  claim every run in @layout.pieces { run < @runs.size }
+  claim every run in @layout.pieces { run < @store.runs.size }
   claim @layout.is_well_formed()
 
 // Returns a sequence that has no fields yet.
 pub fn Sequence.new(items: [T]) -> Sequence<T> {
   claim identical(result.all_items(), items)
 
-  Sequence { runs: [items.list()], layout: Layout.new() }
+  Sequence { store: Store.new(items), layout: Layout.new() }
 }
 
 // Goes back to a copy of this sequence, or forward again. It takes exactly the copy's items,
 // fields, handles, links and locks, whatever has been locked or linked since. A handle whose field
 // isn't in the copy is refused until a copy that has it is restored, and no new field ever gets it.
 pub fn Sequence.restore(edit self, take saved: Sequence<T>) {
-  claim identical(@runs, old saved.runs) and @layout.has_same_structure(old saved.layout)
+  claim identical(@store.runs, old saved.store.runs)
+    and @layout.has_same_structure(old saved.layout)
   claim @layout.remembers_handles(old saved.layout)
 
-  @runs = take saved.runs
+  @store = take saved.store
   @layout.restore(take saved.layout)
 }
 
@@ -105,7 +107,7 @@ pub fn Sequence.size(self) -> Int {
 pub fn Sequence.items(self) -> List<T> {
   claim identical(result, @all_items())
 
-  items_of(@runs, @layout.pieces)
+  items_of(@store.runs, @layout.pieces)
 }
 
 // Returns where a field is now.
@@ -125,7 +127,7 @@ pub fn Sequence.contents(self, field: Field) -> List<T> fails Refusal {
   claim succeeds == @has(field)
   claim if succeeds { identical(result, @items_in(field)) }
 
-  items_of(@runs, @layout.pieces_of(@entry(field).extent))
+  items_of(@store.runs, @layout.pieces_of(@entry(field).extent))
 }
 
 // Lists all the fields from left to right, with each one ahead of those that it encloses.
@@ -153,7 +155,7 @@ fn Sequence.entry(self, field: Field) -> Entry fails Refusal {
   @layout.entries.get(field) else fail :unknown_field
 }
 
-fn Sequence.offsets(self) -> List<Int> { offsets_of(@runs, @layout.pieces) }
+fn Sequence.offsets(self) -> List<Int> { offsets_of(@store.runs, @layout.pieces) }
 
 // Returns the pieces of a place, once it has checked that a span lies within them.
 fn Sequence.pieces_in(self, place: Place, span: Span, offsets: [Int]) -> Extent fails Refusal {

@@ -66,7 +66,7 @@ fn Sequence.relocate(edit self, field: Field, gap: Size) -> List<Replacement<T>>
   prove @layout.can_rotate(range, middle)
   replacements = @replacements_to_rotate(range, middle, is_forward)
   moved = @layout.rotate(range, middle)
-  prove every run in @layout.pieces { run < @runs.size }
+  prove every run in @layout.pieces { run < @store.runs.size }
   spec turned = self
   proof rotation_moves_field(turned, old self, range, middle, field, gap)
   @join(moved[extent.end])
@@ -87,7 +87,7 @@ fn Sequence.replacements_to_rotate(
   spec was = @layout.pieces
   spec now = rotated(was, range, middle)
 
-  claim identical(replayed(@all_items(), result), spelled(@runs, now))
+  claim identical(replayed(@all_items(), result), spelled(@store.runs, now))
 
   Range { first, last, .. } = range
   offsets = @offsets()
@@ -97,7 +97,7 @@ fn Sequence.replacements_to_rotate(
     @layout.pieces[middle..last]
   }
 
-  items = items_of(@runs, carried)
+  items = items_of(@store.runs, carried)
   var replacements = List<Replacement<T>>()
   spec var done = was.size
   for piece, run in reverse @layout.pieces {
@@ -105,7 +105,7 @@ fn Sequence.replacements_to_rotate(
     invariant every i in piece..done { was[i] != was[first] }
     invariant identical(
       replayed(@all_items(), replacements),
-      spelled(@runs, was[..done]) + spelled(@runs, now[done..]),
+      spelled(@store.runs, was[..done]) + spelled(@store.runs, now[done..]),
     )
 
     if run != @layout.pieces[first] { continue }

@@ -7,7 +7,7 @@ type Patch<T: Owned> = List<Replacement<T>>
 
 // Applies each run's patch, and returns what that does to the sequence.
 fn Sequence.apply(edit self, patches: [Patch<T>]) -> List<Replacement<T>> fails Refusal {
-  proved require are_patches(patches, @runs)
+  proved require are_patches(patches, @store.runs)
 
   claim identical(@layout, old @layout) and @keeps_locked_fields(old self)
   claim if fails { identical(self, old self) }
@@ -16,7 +16,7 @@ fn Sequence.apply(edit self, patches: [Patch<T>]) -> List<Replacement<T>> fails 
       and any run in @runs_in(field) { run < patches.size and patches[run].size > 0 }
   }
 
-  claim if succeeds { are_patched(@runs, old @runs, patches) }
+  claim if succeeds { are_patched(@store.runs, old @store.runs, patches) }
   claim if succeeds {
     identical(replayed((old self).all_items(), result), @all_items())
   }
@@ -27,22 +27,22 @@ fn Sequence.apply(edit self, patches: [Patch<T>]) -> List<Replacement<T>> fails 
     if lock is some(field) and not patches[run].is_empty() { fail :locked(field) }
   }
 
-  spec (was, pieces) = (@runs, @layout.pieces)
+  spec (was, pieces) = (@store.runs, @layout.pieces)
   prove every piece, run in pieces { patches[run].size == 0 or not @is_protected(piece) }
   offsets = @offsets()
-  patch_runs(edit @runs, patches)
+  patch_runs(edit @store, patches)
   var replacements = List<Replacement<T>>()
   for piece, run in reverse @layout.pieces {
     invariant (old self).are_in_open_stretches(replacements)
     invariant identical(
       replayed(spelled(was, pieces), replacements),
-      spelled(was, pieces[..piece]) + spelled(@runs, pieces[piece..]),
+      spelled(was, pieces[..piece]) + spelled(@store.runs, pieces[piece..]),
     )
 
     more = moved_patch(patches[run], offsets[piece])
     prove every it in more { (old self).has_in_piece(piece, it.start, it.end) }
     proof {
-      (left, right) = (spelled(was, pieces[..piece]), spelled(@runs, pieces[piece + 1..]))
+      (left, right) = (spelled(was, pieces[..piece]), spelled(@store.runs, pieces[piece + 1..]))
       replayed_moved(spelled(was, pieces), replacements, more, patches[run], left, was[run], right)
     }
 
@@ -52,24 +52,30 @@ fn Sequence.apply(edit self, patches: [Patch<T>]) -> List<Replacement<T>> fails 
   prove every field, entry in @layout.entries {
     if entry.is_locked { @keeps(field, old self) }
   } by {
-    if entry.is_locked { spelled_alike(was, @runs_in(field), @runs, @runs_in(field)) }
+    if entry.is_locked {
+      spelled_alike(was, @runs_in(field), @store.runs, @runs_in(field))
+    }
   }
 
   replacements
 }
 
-fn patch_runs<T: Owned + Copy>(edit runs: List<List<T>>, patches: [Patch<T>]) {
-  proved require patches.size == runs.size
+fn patch_runs<T: Owned + Copy>(edit store: Store<T>, patches: [Patch<T>]) {
+  proved require patches.size == store.runs.size
 
-  claim are_patched(runs, old runs, patches)
+  claim are_patched(store.runs, old store.runs, patches)
 
-  for run, patch in patches { patch_run(edit runs[run], patch) }
+  for run, patch in patches { patch_run(edit store, run, patch) }
 }
 
-fn patch_run<T: Owned + Copy>(edit items: List<T>, patch: [Replacement<T>]) {
-  claim identical(replayed(old items, patch), items)
+fn patch_run<T: Owned + Copy>(edit store: Store<T>, run: Run, patch: [Replacement<T>]) {
+  proved require run < store.runs.size
 
-  for it in patch { items.replace_range(it.start, it.end, it.items) }
+  claim store.runs.size == old store.runs.size
+  claim identical(store.runs, (old store.runs).with_item_at(run, store.runs[run]))
+  claim identical(replayed((old store.runs)[run], patch), store.runs[run])
+
+  for it in patch { store.replace(run, it.start, it.end, it.items) }
 }
 
 fn moved_patch<T: Owned + Copy>(patch: [Replacement<T>], distance: Int) -> Patch<T> {

@@ -44,21 +44,21 @@ pub fn Sequence.repeat(
 // Puts a new mirror of a field so many items into a piece's run.
 fn Sequence.insert_mirror(edit self, field: Field, piece: Size, start: Int) -> (Field, Change<T>) {
   proved require @has(field) and piece < @layout.pieces.size and not @is_protected(piece)
-  proved require 0 <= start <= @runs[@layout.pieces[piece]].size
+  proved require 0 <= start <= @store.runs[@layout.pieces[piece]].size
   proved require not @runs_in(field).has(@layout.pieces[piece])
 
   claim @only_adds_fields(old self) and @keeps_locked_fields(old self)
   claim @follows_repeat(old self, field, (old self).offset_of(piece) + start, result.0, result.1)
 
-  contents = items_of(@runs, @layout.pieces_of(@layout.entries[field].extent))
+  contents = items_of(@store.runs, @layout.pieces_of(@layout.entries[field].extent))
   change = @edit_piece(piece, Span { start, end: start }, contents)
-  proof spelled_alike(old @runs, @runs_in(field), @runs, @runs_in(field))
+  proof spelled_alike(old @store.runs, @runs_in(field), @store.runs, @runs_in(field))
   prove @keeps(field, old self)
 
   added = @enclose(piece, start, piece, start + contents.size)
   proof {
     extent = @layout.entries[added].extent
-    spelled_slice(@runs, @layout.pieces, extent.first, extent.end)
+    spelled_slice(@store.runs, @layout.pieces, extent.first, extent.end)
   }
 
   prove identical(@items_in(added), contents)

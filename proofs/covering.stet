@@ -74,13 +74,13 @@ proof fn spelled_collapsed<T: Owned + Copy + Equal>(
   require is_outside(range, from) and is_outside(range, end)
   require identical(
     now,
-    was.runs.with_item_at(run, spelled(was.runs, pieces[range.first..range.last + 1])),
+    was.store.runs.with_item_at(run, spelled(was.store.runs, pieces[range.first..range.last + 1])),
   )
   decreases end - from
 
   claim identical(
     spelled(now, substituted(blanked[from..end], now.size, [])),
-    spelled(was.runs, pieces[from..end]),
+    spelled(was.store.runs, pieces[from..end]),
   )
 
   if from < end {
@@ -165,9 +165,9 @@ proof fn covered_field_is_replaced<T: Owned + Copy + Equal>(
   runs_are_shared_by_mirrors(sequence.layout, first)
   reached_starts_have(sequence, first, distance, piece, 0)
   prove pieces[piece..piece + last - first] == pieces[first..last]
-  spelled_slice(sequence.runs, pieces, first, last)
-  spelled_slice(sequence.runs, pieces, piece + 1, extent.first)
-  spelled_slice(sequence.runs, pieces, extent.end, piece + last - first)
+  spelled_slice(sequence.store.runs, pieces, first, last)
+  spelled_slice(sequence.store.runs, pieces, piece + 1, extent.first)
+  spelled_slice(sequence.store.runs, pieces, extent.end, piece + last - first)
 }
 
 // An edit to a piece is an edit to each field that has it.
@@ -182,10 +182,13 @@ proof fn typed_into_fields<T: Owned + Copy + Equal>(
 ) {
   spec pieces = was.layout.pieces
   spec (from, to) = (start - was.offset_of(piece), end - was.offset_of(piece))
-  spec run = was.runs[pieces[piece]]
+  spec run = was.store.runs[pieces[piece]]
 
   require was.has_in_piece(piece, start, end) and identical(now.layout, was.layout)
-  require identical(now.runs, was.runs.with_item_at(pieces[piece], run[..from] + items + run[to..]))
+  require identical(
+    now.store.runs,
+    was.store.runs.with_item_at(pieces[piece], run[..from] + items + run[to..]),
+  )
   require change.cursor == now.offset_of(piece) + from + items.size <= now.offset_of(piece + 1)
 
   claim now.types_into_fields(was, piece, start, end, items, change)
@@ -193,8 +196,8 @@ proof fn typed_into_fields<T: Owned + Copy + Equal>(
   prove every field, entry in was.layout.entries {
     if entry.extent.first <= piece < entry.extent.end { now.holds_typed(field, items, change) }
   } by {
-    spelled_slice(now.runs, pieces, entry.extent.first, piece)
-    spelled_slice(now.runs, pieces, piece + 1, entry.extent.end)
+    spelled_slice(now.store.runs, pieces, entry.extent.first, piece)
+    spelled_slice(now.store.runs, pieces, piece + 1, entry.extent.end)
   }
 
   prove every field, entry in was.layout.entries {
@@ -204,17 +207,19 @@ proof fn typed_into_fields<T: Owned + Copy + Equal>(
     }
   } by {
     extent = entry.extent
-    spelled_slice(was.runs, pieces, extent.first, piece)
-    spelled_slice(was.runs, pieces, piece + 1, extent.end)
+    spelled_slice(was.store.runs, pieces, extent.first, piece)
+    spelled_slice(was.store.runs, pieces, piece + 1, extent.end)
     prove from == 0 and to == run.size
-    prove every i in extent.first..extent.end { i == piece or was.runs[pieces[i]].size == 0 } by {
-      spelled_slice(was.runs, pieces, extent.first, i)
-      spelled_slice(was.runs, pieces, i + 1, extent.end)
-      if i < piece { spelled_slice(was.runs, pieces, i + 1, piece) }
-      if i > piece { spelled_slice(was.runs, pieces, piece + 1, i) }
+    prove every i in extent.first..extent.end {
+      i == piece or was.store.runs[pieces[i]].size == 0
+    } by {
+      spelled_slice(was.store.runs, pieces, extent.first, i)
+      spelled_slice(was.store.runs, pieces, i + 1, extent.end)
+      if i < piece { spelled_slice(was.store.runs, pieces, i + 1, piece) }
+      if i > piece { spelled_slice(was.store.runs, pieces, piece + 1, i) }
     }
 
-    spelled_filled(now.runs, was.runs_in(field), piece - extent.first, items)
+    spelled_filled(now.store.runs, was.runs_in(field), piece - extent.first, items)
   }
 }
 

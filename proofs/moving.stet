@@ -9,12 +9,12 @@ proof fn cut_keeps_protection<T: Owned + Copy + Equal>(
   run: Run,
   moved: [Size],
 ) {
-  require now.layout.is_substitution(was.layout, run, [run, was.runs.size], moved)
+  require now.layout.is_substitution(was.layout, run, [run, was.store.runs.size], moved)
   require every field, entry in was.layout.entries { now.is_locked(field) == entry.is_locked }
 
   claim now.keeps_pieces_open(was, moved)
 
-  unfold now.layout.is_substitution(was.layout, run, [run, was.runs.size], moved)
+  unfold now.layout.is_substitution(was.layout, run, [run, was.store.runs.size], moved)
   prove every k, shown in now.layout.pieces {
     if now.is_protected(k) { was.is_protected(origin(moved, k)) }
   } by {
@@ -83,7 +83,7 @@ proof fn copy_is_replayed<T: Owned + Copy + Equal>(
   replacements: [Replacement<T>],
   pair: [Replacement<T>],
 ) {
-  spec (runs, was) = (sequence.runs, sequence.layout.pieces)
+  spec (runs, was) = (sequence.store.runs, sequence.layout.pieces)
   spec now = rotated(was, range, middle)
   spec (turn, last) = (piece + middle - range.first, piece + range.last - range.first)
 
@@ -175,13 +175,13 @@ proof fn rotation_moves_field<T: Owned + Copy + Equal>(
     first == gap - 1 and middle == extent.first and last == extent.end
   }
 
-  require identical(now.runs, was.runs)
+  require identical(now.store.runs, was.store.runs)
   require is_rotation(now.layout.pieces, now.layout.entries, was.layout, range, middle)
 
   claim now.layout.can_join(rotated_index(range, middle, extent.end))
   claim now.keeps_locked_fields(was) and now.has_moved(was, field, was.offset_of(gap))
 
-  (runs, before, after) = (was.runs, was.layout.pieces, now.layout.pieces)
+  (runs, before, after) = (was.store.runs, was.layout.pieces, now.layout.pieces)
   prove every i in first..=last { range.steps[i] == i - first }
   rotation_leaves_gap(now.layout, was.layout, range, middle, field)
 

@@ -14,22 +14,22 @@ proof fn stretches_are_kept<T: Owned + Copy + Equal>(
   spec pieces = now.runs_in(field)
   spec was = earlier.items_in(field)
 
-  require pieces.size == shape.size and spelled(earlier.runs, shape).size == was.size
+  require pieces.size == shape.size and spelled(earlier.store.runs, shape).size == was.size
   require every i, run in shape {
-    run_at(now.runs, pieces[i]).size == run_at(earlier.runs, run).size
+    run_at(now.store.runs, pieces[i]).size == run_at(earlier.store.runs, run).size
   }
 
   require every i, run in pieces {
     now.is_new_repeat(field, i, earlier)
-      or identical(run_at(now.runs, run), items_at(was, earlier.runs, shape, i))
+      or identical(run_at(now.store.runs, run), items_at(was, earlier.store.runs, shape, i))
   }
 
   claim now.keeps_stretches(field, earlier)
 
   prove every i in 0..=shape.size {
-    spelled(now.runs, pieces[..i]).size == spelled(earlier.runs, shape[..i]).size
+    spelled(now.store.runs, pieces[..i]).size == spelled(earlier.store.runs, shape[..i]).size
   } by {
-    spelled_as_long(earlier.runs, shape[..i], now.runs, pieces[..i])
+    spelled_as_long(earlier.store.runs, shape[..i], now.store.runs, pieces[..i])
   }
 }
 
@@ -46,9 +46,9 @@ proof fn shares_keep_stretches<T: Owned + Copy + Equal>(
   spec pieces = now.runs_in(field)
   spec was = earlier.items_in(field)
 
-  require pieces.size == parts.size and spelled(earlier.runs, parts).size == was.size
+  require pieces.size == parts.size and spelled(earlier.store.runs, parts).size == was.size
   require every i, run in parts {
-    identical(run_at(now.runs, pieces[i]), share(earlier.runs, whole, parts, run))
+    identical(run_at(now.store.runs, pieces[i]), share(earlier.store.runs, whole, parts, run))
   }
 
   require every j in 0..parts.size {
@@ -58,9 +58,12 @@ proof fn shares_keep_stretches<T: Owned + Copy + Equal>(
   claim now.keeps_stretches(field, earlier)
 
   prove every i, run in parts {
-    run_at(now.runs, pieces[i]).size == run_at(earlier.runs, run).size
+    run_at(now.store.runs, pieces[i]).size == run_at(earlier.store.runs, run).size
       and (now.is_new_repeat(field, i, earlier)
-        or identical(run_at(now.runs, pieces[i]), items_at(was, earlier.runs, parts, i)))
+        or identical(
+          run_at(now.store.runs, pieces[i]),
+          items_at(was, earlier.store.runs, parts, i),
+        ))
   }
 
   stretches_are_kept(now, earlier, field, parts)
@@ -81,8 +84,8 @@ proof fn winners_keep_stretches<T: Owned + Copy + Equal>(
   require pieces.size == before.size
   require every i, run in before {
     run < winners.size
-      and identical(run_at(now.runs, pieces[i]), run_at(earlier.runs, winners[run]))
-      and run_at(earlier.runs, winners[run]).size == run_at(earlier.runs, run).size
+      and identical(run_at(now.store.runs, pieces[i]), run_at(earlier.store.runs, winners[run]))
+      and run_at(earlier.store.runs, winners[run]).size == run_at(earlier.store.runs, run).size
   }
 
   require every i, run in before {
@@ -91,7 +94,7 @@ proof fn winners_keep_stretches<T: Owned + Copy + Equal>(
 
   claim now.keeps_stretches(field, earlier)
 
-  spelled_items_at(earlier.runs, before)
+  spelled_items_at(earlier.store.runs, before)
   stretches_are_kept(now, earlier, field, before)
 }
 
@@ -104,7 +107,7 @@ proof fn kept_field_keeps_stretches<T: Owned + Copy + Equal>(
 
   claim now.keeps_stretches(field, earlier)
 
-  spelled_items_at(now.runs, now.runs_in(field))
+  spelled_items_at(now.store.runs, now.runs_in(field))
 }
 
 proof fn kept_stretches_keep_field<T: Owned + Copy + Equal>(
@@ -118,6 +121,6 @@ proof fn kept_stretches_keep_field<T: Owned + Copy + Equal>(
 
   if not now.has_new_repeat(field, earlier) {
     pieces = now.runs_in(field)
-    items_at_spell(earlier.items_in(field), now.runs, pieces, pieces.size)
+    items_at_spell(earlier.items_in(field), now.store.runs, pieces, pieces.size)
   }
 }
