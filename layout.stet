@@ -441,7 +441,16 @@ pub fn Layout.remove_group(edit self, field: Field) {
   claim @has_removed_group(old self, field)
 
   group = @entries[field].group
+  count = @entries.size
   @entries.retain((_, entry) => entry.group != group)
+  trim(edit @entries, count)
+}
+
+// Frees the room of removed fields, each time that the number left falls below a power of two.
+fn trim(edit entries: Map<Field, Entry>, earlier_count: Size) {
+  claim identical(entries, old entries)
+
+  if entries.size.bit_width() < earlier_count.bit_width() { entries.shrink_to_fit() }
 }
 
 pub fn Layout.set_locked(edit self, field: Field, is_locked: Bool) {

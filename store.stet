@@ -1,21 +1,30 @@
-// The items of each run. Only this module changes them.
+// The items of each run. Only this module changes them, and it frees the room that they no longer
+// need.
 
 import ./runs { Run }
 import ./winners { first_pieces }
 
-pub type Store<T: Owned + Copy> { pub readonly runs: List<List<T>> }
+// A list keeps its room when it gets shorter, and doesn't say how much that is. So `peaks` has the
+// most items that each run has held since its list was last an exact fit.
+pub type Store<T: Owned + Copy> { pub readonly runs: List<List<T>>, peaks: List<Size> }
+  claim @peaks.size == @runs.size
+    and every run, items in @runs { items.size <= @peaks[run] <= 2 * items.size + spare_items }
+
+// With this much room to spare, typing and deleting in a short run needn't allocate.
+const spare_items = 8
 
 // Returns a store that has only run 0.
 pub fn Store.new(items: [T]) -> Store<T> {
   claim result.runs.size == 1 and identical(result.runs[0], items.list())
 
-  Store { runs: [items.list()] }
+  Store { runs: [items.list()], peaks: [items.size] }
 }
 
 // Adds some runs, with the next numbers.
 pub fn Store.add(edit self, take more: List<List<T>>) {
   claim identical(@runs, old @runs + old more)
 
+  @peaks.append(more.map(items => items.size))
   @runs.append(more)
 }
 
@@ -26,6 +35,7 @@ pub fn Store.replace(edit self, run: Run, start: Int, end: Int, take items: List
   claim identical(@runs, (old @runs).with_item_at(run, was[..start] + old items + was[end..]))
 
   @runs[run].replace_range(start, end, items)
+  trim(edit @runs[run], edit @peaks[run])
 }
 
 // Makes a new run of the items from `at` on.
@@ -36,10 +46,8 @@ pub fn Store.cut(edit self, run: Run, at: Int) {
   claim identical(@runs, (old @runs).with_item_at(run, was[..at]) + [was[at..]])
 
   rest = @runs[run].split_off(at)
-
-  // Otherwise each cut of a long run would leave a buffer as large as the run was.
-  @runs[run].shrink_to_fit()
-  @runs.push(rest)
+  trim(edit @runs[run], edit @peaks[run])
+  @add([rest])
 }
 
 // Moves all the items of one run to the end of another.
@@ -50,7 +58,8 @@ pub fn Store.join(edit self, left: Run, right: Run) {
   claim identical(@runs, was.with_item_at(right, []).with_item_at(left, was[left] + was[right]))
 
   items = @runs[right].take()
-  @runs[left].append(items)
+  @peaks[right] = 0
+  @replace(left, @runs[left].size, @runs[left].size, items)
 }
 
 // Frees a run. The last one takes its number.
@@ -63,6 +72,11 @@ pub fn Store.discard(edit self, run: Run) {
   }
 
   @runs.swap_remove(run)
+  @peaks.swap_remove(run)
+  if @runs.size.is_power_of_two() {
+    @runs.shrink_to_fit()
+    @peaks.shrink_to_fit()
+  }
 }
 
 // Frees all the runs that aren't among some pieces. Returns the new number of each one that is.
@@ -79,7 +93,7 @@ pub fn Store.keep_only(edit self, pieces: [Run]) -> List<Run> {
   }
 
   firsts = first_pieces(pieces, @runs.size)
-  var kept = List<List<T>>(), numbers = List<Run>()
+  var kept = List<List<T>>(), peaks = List<Size>(), numbers = List<Run>()
   for run, items in @runs.take() {
     invariant every done, number in numbers {
       if firsts[done] < pieces.size {
@@ -94,9 +108,23 @@ pub fn Store.keep_only(edit self, pieces: [Run]) -> List<Run> {
     }
 
     numbers.push(kept.size)
-    if firsts[run] < pieces.size { kept.push(items) }
+    if firsts[run] == pieces.size { continue }
+    kept.push(items)
+    peaks.push(@peaks[run])
   }
 
-  @runs = kept
+  (@runs, @peaks) = (kept, peaks)
   numbers
+}
+
+// Frees a run's spare room once it has lost half of its items. That moves the rest, so doing it any
+// sooner would slow down typing and deleting.
+fn trim<T: Owned>(edit items: List<T>, edit peak: Size) {
+  claim identical(items, old items) and items.size <= peak <= 2 * items.size + spare_items
+
+  peak = max(peak, items.size)
+  if peak > 2 * items.size + spare_items {
+    items.shrink_to_fit()
+    peak = items.size
+  }
 }
