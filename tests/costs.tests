@@ -2,6 +2,7 @@
 // matter.
 
 import runtime
+import sim
 import tasks
 import ../mirrors { Sequence }
 
@@ -25,4 +26,16 @@ pub fn counting_bytes<R: Owned + Copy, E: Copy>(work: fn() -> R fails E) -> R {
 
 pub fn bytes_left() -> Int {
   runtime.read(:memory_left) else panic("bytes are being counted")
+}
+
+// Returns the steps that some work takes. Shifting an item along a list is one step. Moving it to a
+// new list takes twice as long, so each Int's worth of new memory counts as another.
+pub fn steps_of<E>(work: fn() fails E) -> Int {
+  before = steps_so_far()
+  bytes = sim.bytes_allocated(work)
+  steps_so_far() - before + bytes / 8
+}
+
+fn steps_so_far() -> Int {
+  runtime.read(:test_steps) else panic("a test counts its steps")
 }

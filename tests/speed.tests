@@ -1,0 +1,71 @@
+import ../mirrors { Field, Sequence }
+import ./costs { steps_of }
+import ./helpers { draw, handles, parse, plain, summary }
+
+const long = 1_000_000
+const starts: List<Int> = List.filled_by(200, i => i * long / 200)
+
+fn long_text() -> Sequence<Int> { Sequence.new(List.filled(long, 0)) }
+
+// The most steps that are about as many as some others.
+fn about(steps: Int) -> Int { steps + steps / 4 }
+
+fn in_either_order<T: Copy>(items: [T]) -> List<T> {
+  if each(false, true) { items.reversed() } else { items.list() }
+}
+
+fn steps_to_type(positions: [Int]) -> Int {
+  var text = long_text()
+  steps_of(() => {
+    for at in positions { _ = text.insert(at, [1]) }
+  })
+}
+
+test "marking takes no longer than typing, in either order" {
+  var text = long_text()
+  positions = in_either_order(starts)
+  steps = steps_of(() => {
+    for at in positions { _ = text.mark(at, at + 5) }
+  })
+
+  expect steps <= about(steps_to_type(positions))
+}
+
+test "unmarking takes no longer than typing, in either order" {
+  var text = long_text()
+  fields = in_either_order(starts.map(at => text.mark(at, at + 5)))
+  steps = steps_of(() => {
+    for field in fields { text.unmark(field) }
+  })
+
+  expect steps <= about(steps_to_type(starts))
+}
+
+test "moving a field past one item takes no longer than typing there" {
+  var text = long_text()
+  field = text.mark(10, 15)
+  steps = steps_of(() => {
+    for to in [16, 10].repeat(10) { _ = text.move(field, to) }
+  })
+
+  expect steps <= about(steps_to_type([16].repeat(20)))
+}
+
+test "fields are marked and unmarked from right to left" {
+  var sequence = plain("abcdef")
+  (e, b) = (sequence.mark(4, 5), sequence.mark(1, 2))
+  expect draw(sequence) == "a[b]cd[e]f"
+  sequence.unmark(e)
+  expect draw(sequence) == "a[b]cdef"
+  sequence.unmark(b)
+  expect draw(sequence) == "abcdef"
+}
+
+test "a field moves past one item and back" {
+  var sequence = plain("abcdef")
+  field = sequence.mark(1, 3)
+  expect summary(sequence.move(field, 4)) == "4..4=bc 1..3=, cursor 4"
+  expect draw(sequence) == "ad[bc]ef"
+  expect summary(sequence.move(field, 1)) == "2..4= 1..1=bc, cursor 3"
+  expect draw(sequence) == "a[bc]def"
+}
