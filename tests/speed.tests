@@ -1,6 +1,8 @@
-import ../mirrors { Field, Sequence }
+import random
+import ../mirrors { Sequence, Span }
+import ./calls { Call }
 import ./costs { steps_of }
-import ./helpers { draw, handles, parse, plain, summary }
+import ./helpers { draw, plain, summary }
 
 const long = 1_000_000
 const starts: List<Int> = List.filled_by(200, i => i * long / 200)
@@ -19,6 +21,29 @@ fn steps_to_type(positions: [Int]) -> Int {
   steps_of(() => {
     for at in positions { _ = text.insert(at, [1]) }
   })
+}
+
+// Where a long stretch is from the calls. If it's `:apart`, there's a field's edge in between.
+type Side = before | after | apart
+
+const quick_calls: List<Call> = [:insert, :move, :mark, :unmark, :link, :unlink]
+
+test "a call shifts only a long stretch that's just after it, and only once" (seed: u32) {
+  side = each(Side.all)
+  var rng = random.new(seed), text = Sequence.new(List.filled(long + 20, 0))
+  if side == :apart { text.lock(text.mark(20, long + 20)) }
+
+  // A list grows by doubling, so only the first insertion into a long one needs more room.
+  _ = text.insert(10, [1])
+  for _ in 0..60 {
+    // Links and repeats can double the size.
+    if text.size() > long + 200 or text.fields().size > 50 { break }
+    start = if side == :before { long } else { 0 }
+    zone = Span { start, end: start + text.size() - long }
+    call = quick_calls[rng.below(quick_calls.size)]
+    steps = steps_of(() => call.make(edit text, zone, List.filled(rng.below(4), 1), edit rng))
+    expect steps <= long / 10 + if side == :after { long } else { 0 }
+  }
 }
 
 test "marking takes no longer than typing, in either order" {
