@@ -134,10 +134,12 @@ pub fn Sequence.unmark(edit self, field: Field) fails Refusal {
   }
 
   prove @keeps_the_rest(old self)
-  moved = @join(end)
+
+  // The start is joined first, so that the items after the field are shifted only once.
+  moved = @join(first)
   spec joined = self
   proof keeps_the_rest_of(joined, removed, old self)
-  @join(moved[first])
+  @join(moved[end])
 }
 
 // Returns the last of the least nested pieces that touch a position.

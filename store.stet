@@ -45,9 +45,17 @@ pub fn Store.cut(edit self, run: Run, at: Int) {
 
   claim identical(@runs, (old @runs).with_item_at(run, was[..at]) + [was[at..]])
 
-  rest = @runs[run].split_off(at)
-  trim(edit @runs[run], edit @peaks[run])
-  @add([rest])
+  // Shifting the rest along in its list takes half as long as moving it to a new one. But that
+  // means copying the items ahead of it, so it only pays if they're few.
+  if at < @runs[run].size / 32 {
+    @add([copy @runs[run][..at]])
+    @replace(run, 0, at, [])
+    @swap(run, @runs.size - 1)
+  } else {
+    rest = @runs[run].split_off(at)
+    trim(edit @runs[run], edit @peaks[run])
+    @add([rest])
+  }
 }
 
 // Moves all the items of one run to the end of another.
@@ -57,9 +65,13 @@ pub fn Store.join(edit self, left: Run, right: Run) {
 
   claim identical(@runs, was.with_item_at(right, []).with_item_at(left, was[left] + was[right]))
 
+  // As in a cut, a run that's much the longer is shifted along in its own list.
+  is_prepended = @runs[left].size < @runs[right].size / 2
+  if is_prepended { @swap(left, right) }
   items = @runs[right].take()
   @peaks[right] = 0
-  @replace(left, @runs[left].size, @runs[left].size, items)
+  at = if is_prepended { 0 } else { @runs[left].size }
+  @replace(left, at, at, items)
 }
 
 // Frees a run. The last one takes its number.
@@ -115,6 +127,11 @@ pub fn Store.keep_only(edit self, pieces: [Run]) -> List<Run> {
 
   (@runs, @peaks) = (kept, peaks)
   numbers
+}
+
+fn Store.swap(edit self, a: Run, b: Run) {
+  @runs.swap(a, b)
+  @peaks.swap(a, b)
 }
 
 // Frees a run's spare room once it has lost half of its items. That moves the rest, so doing it any
