@@ -76,6 +76,22 @@ test "moving a field past one item takes no longer than typing there" {
   expect steps <= about(steps_to_type([16].repeat(20)))
 }
 
+test "a repeat takes no longer than a mark and a link" {
+  positions = starts.map(at => at + 50)
+  var repeated = long_text()
+  field = repeated.mark(0, 5)
+  var linked = copy repeated
+  steps = steps_of(() => {
+    for at in positions { _ = repeated.repeat(field, at) }
+  })
+
+  baseline = steps_of(() => {
+    for at in positions { _ = linked.link(field, linked.mark(at, at)) }
+  })
+
+  expect steps <= about(baseline)
+}
+
 test "fields are marked and unmarked from right to left" {
   var sequence = plain("abcdef")
   (e, b) = (sequence.mark(4, 5), sequence.mark(1, 2))
@@ -93,4 +109,15 @@ test "a field moves past one item and back" {
   expect draw(sequence) == "ad[bc]ef"
   expect summary(sequence.move(field, 1)) == "2..4= 1..1=bc, cursor 3"
   expect draw(sequence) == "a[bc]def"
+}
+
+test "a field is repeated twice among unmarked items" {
+  var sequence = plain("abcdef")
+  field = sequence.mark(0, 2)
+  expect summary(sequence.repeat(field, 3).1) == "3..3=ab, cursor 5"
+  expect draw(sequence) == "[ab]c[ab]def"
+  expect summary(sequence.repeat(field, 7).1) == "7..7=ab, cursor 9"
+  expect draw(sequence) == "[ab]c[ab]de[ab]f"
+  _ = sequence.fill(field, ['X'])
+  expect draw(sequence) == "[X]c[X]de[X]f"
 }
