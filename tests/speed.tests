@@ -26,7 +26,7 @@ fn steps_to_type(positions: [Int]) -> Int {
 // Where a long stretch is from the calls. If it's `:apart`, there's a field's edge in between.
 type Side = before | after | apart
 
-const quick_calls: List<Call> = [:insert, :move, :mark, :unmark, :link, :unlink]
+const quick_calls: List<Call> = [:insert, :move, :repeat, :mark, :unmark, :link, :unlink]
 
 test "a call shifts only a long stretch that's just after it, and only once" (seed: u32) {
   side = each(Side.all)
