@@ -1,4 +1,4 @@
-// Putting a field in once more. Its contents are typed in, marked, and linked to it.
+// Putting a field in once more. An empty one is marked, given its contents, and linked to it.
 
 part of mirrors
 
@@ -50,12 +50,10 @@ fn Sequence.insert_mirror(edit self, field: Field, piece: Size, start: Int) -> (
   claim @only_adds_fields(old self) and @keeps_locked_fields(old self)
   claim @follows_repeat(old self, field, (old self).offset_of(piece) + start, result.0, result.1)
 
+  // Marking comes first, since typing in the piece would shift the rest of its items once more.
+  added = @enclose(piece, start, piece, start)
   contents = items_of(@store.runs, @layout.pieces_of(@layout.entries[field].extent))
-  change = @edit_piece(piece, Span { start, end: start }, contents)
-  proof spelled_alike(old @store.runs, @runs_in(field), @store.runs, @runs_in(field))
-  prove @keeps(field, old self)
-
-  added = @enclose(piece, start, piece, start + contents.size)
+  change = @edit_piece(@layout.entries[added].extent.first, Span { start: 0, end: 0 }, contents)
   proof {
     extent = @layout.entries[added].extent
     spelled_slice(@store.runs, @layout.pieces, extent.first, extent.end)
