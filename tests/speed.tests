@@ -1,8 +1,8 @@
 import random
 import ../mirrors { Sequence, Span }
 import ./calls { Call }
-import ./costs { steps_of }
-import ./helpers { draw, plain, summary }
+import ./costs { steps_of, words }
+import ./helpers { draw, handles, linked, parse, plain, summary }
 
 const long = 1_000_000
 const starts: List<Int> = List.filled_by(200, i => i * long / 200)
@@ -80,16 +80,68 @@ test "a repeat takes no longer than a mark and a link" {
   positions = starts.map(at => at + 50)
   var repeated = long_text()
   field = repeated.mark(0, 5)
-  var linked = copy repeated
+  var by_hand = copy repeated
   steps = steps_of(() => {
     for at in positions { _ = repeated.repeat(field, at) }
   })
 
   baseline = steps_of(() => {
-    for at in positions { _ = linked.link(field, linked.mark(at, at)) }
+    for at in positions { _ = by_hand.link(field, by_hand.mark(at, at)) }
   })
 
   expect steps <= about(baseline)
+}
+
+test "removing a field takes no longer than emptying and unmarking it, in either order" {
+  is_deleted = each(false, true)
+  var removed = long_text()
+  fields = in_either_order(starts.map(at => removed.mark(at + 1, at + 6)))
+  var by_hand = copy removed
+  steps = steps_of(() => {
+    for field in fields {
+      Span { start, end } = removed.span(field)
+      _ = if is_deleted { removed.delete(start - 1, end + 1) } else { removed.remove(field) }
+    }
+  })
+
+  baseline = steps_of(() => {
+    for field in fields {
+      _ = by_hand.fill(field, [])
+      by_hand.unmark(field)
+    }
+  })
+
+  expect steps <= about(baseline)
+}
+
+test "nor does removing a long one" {
+  var removed = Sequence.new(words(10_000))
+  field = removed.mark(1, 9_999)
+  var by_hand = copy removed
+  baseline = steps_of(() => {
+    _ = by_hand.fill(field, [])
+    by_hand.unmark(field)
+  })
+
+  expect steps_of(() => { _ = removed.remove(field) }) <= about(baseline)
+}
+
+test "fields are removed from left to right" {
+  var sequence = parse("a[bc]d[e]f")
+  [bc, e] = handles(sequence) else panic("there are two")
+  first = sequence.remove(bc)
+  expect draw(sequence) == "ad[e]f" and summary(first) == "1..3=, cursor 1"
+  second = sequence.remove(e)
+  expect draw(sequence) == "adf" and summary(second) == "2..3=, cursor 2"
+  expect first.removed == [bc] and second.removed == [e]
+}
+
+test "a field is removed from between the items of two mirrors" {
+  var sequence = linked("[a[b]c] [a[b]c]", [(0, 2)])
+  fields = handles(sequence)
+  change = sequence.remove(fields[1])
+  expect draw(sequence) == "[ac] [ac]" and summary(change) == "5..6= 1..2=, cursor 1"
+  expect change.removed == [fields[1], fields[3]]
 }
 
 test "fields are marked and unmarked from right to left" {
