@@ -26,8 +26,6 @@ fn steps_to_type(positions: [Int]) -> Int {
 // Where a long stretch is from the calls. If it's `:apart`, there's a field's edge in between.
 type Side = before | after | apart
 
-const quick_calls: List<Call> = [:insert, :move, :repeat, :mark, :unmark, :link, :unlink]
-
 test "a call shifts only a long stretch that's just after it, and only once" (seed: u32) {
   side = each(Side.all)
   var rng = random.new(seed), text = Sequence.new(List.filled(long + 20, 0))
@@ -40,7 +38,7 @@ test "a call shifts only a long stretch that's just after it, and only once" (se
     if text.size() > long + 200 or text.fields().size > 50 { break }
     start = if side == :before { long } else { 0 }
     zone = Span { start, end: start + text.size() - long }
-    call = quick_calls[rng.below(quick_calls.size)]
+    call = Call.all[rng.below(Call.all.size)]
     steps = steps_of(() => call.make(edit text, zone, List.filled(rng.below(4), 1), edit rng))
     expect steps <= long / 10 + if side == :after { long } else { 0 }
   }
