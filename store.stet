@@ -106,7 +106,7 @@ pub fn Store.keep_only(edit self, pieces: [Run]) -> List<Run> {
 
   firsts = first_pieces(pieces, @runs.size)
   var kept = List<List<T>>(), peaks = List<Size>(), numbers = List<Run>()
-  for run, items in @runs.take() {
+  for run, items in take @runs.take() {
     invariant every done, number in numbers {
       if firsts[done] < pieces.size {
         number < kept.size and identical(kept[number], (old @runs)[done])
