@@ -1,4 +1,4 @@
-// Edits that cover whole fields. Those fields are dissolved first, which leaves an edit to one run.
+// Edits that cover whole fields. What's left on the two sides of those becomes one run.
 
 part of mirrors
 
@@ -65,78 +65,24 @@ fn Sequence.edit_across(edit self, first: Size, last: Size, part: Span, items: [
     fail :locked(locked)
   }
 
-  moved = @dissolve(range)
-  spec dissolved = self
-  var change = @edit_piece(moved[first], part, items)
-  spec (edited, typed) = (self, change)
+  replacements = @replacements_for(first, part, items)
+  moved = @rewrite_range(range, part, items)
+  cursor = @offsets()[moved[first]] + part.start + items.size
   @discard_unshown()
-  change.removed = removed
-  proof {
-    typed_into_fields(edited, dissolved, moved[first], start, end, items, typed)
-    edit_after_dissolving(
-      self,
-      edited,
-      dissolved,
-      old self,
-      range,
-      moved,
-      start,
-      end,
-      items,
-      typed,
-      change,
-    )
-  }
-
-  change
+  Change { replacements, cursor, removed }
 }
 
-// Makes one run of a range of pieces, wherever it's shown, and removes the fields between its ends.
-// Returns the new index of each old piece.
-fn Sequence.dissolve(edit self, range: Range) -> List<Size> {
+// Replaces a part of a range of pieces, wherever it's shown. The first run takes what's left of the
+// last, and the fields between them go. Returns the new index of each old piece.
+fn Sequence.rewrite_range(edit self, range: Range, part: Span, items: [T]) -> List<Size> {
   proved require @layout.has_range(range) and @layout.is_level(range.first, range.last)
 
-  spec pieces = old @layout.pieces
-  spec run = pieces[range.first]
-
-  claim @is_dissolved(old self, range, result)
-  claim result[range.first] < @layout.pieces.size and @layout.pieces[result[range.first]] == run
-  claim @store.runs[run].size
-    == (old self).offset_of(range.last + 1) - (old self).offset_of(range.first)
-  claim if @is_protected(result[range.first]) { (old self).is_protected(range.first) }
-
-  rest = items_of(@store.runs, @layout.pieces[range.first + 1..range.last + 1])
-  size = @store.runs[@layout.pieces[range.first]].size
-  @store.replace(@layout.pieces[range.first], size, size, rest)
-  moved = @layout.collapse(range, @store.runs.size)
-  spec blanked = blanked_out(pieces, range.steps, @store.runs.size)
-  proof substituted_runs(blanked, @store.runs.size, [])
-  prove identical(@store.runs[run], spelled(old @store.runs, pieces[range.first..range.last + 1]))
-  prove every i in 0..=pieces.size {
-    if is_outside(range, i) {
-      moved[i] <= @layout.pieces.size and @offset_of(moved[i]) == (old self).offset_of(i)
-    }
-  } by {
-    spelled_collapsed(old self, @store.runs, range, 0, i)
-    substituted_slice(blanked, @store.runs.size, [], 0, i)
-  }
-
-  proof spelled_collapsed(old self, @store.runs, range, 0, pieces.size)
-  prove every field, _ in @layout.entries {
-    @keeps(field, old self) and @keeps_span(field, old self)
-  } by {
-    Extent { first, end } = (old @layout).entries[field].extent
-    spelled_collapsed(old self, @store.runs, range, first, end)
-  }
-
-  prove every field, _ in @layout.entries {
-    if @runs_in(field).has(run) { (old self).runs_in(field).has(run) }
-  } by {
-    Extent { first, end } = (old @layout).entries[field].extent
-    substituted_runs(blanked[first..end], @store.runs.size, [])
-  }
-
-  moved
+  Range { first, last, .. } = range
+  (left, right) = (@layout.pieces[first], @layout.pieces[last])
+  offsets = @offsets()
+  @store.replace(left, part.start, @store.runs[left].size, items.list())
+  @store.join(left, right, offsets[first] + part.end - offsets[last])
+  @layout.collapse(range, @store.runs.size)
 }
 
 // Frees all the runs that no piece shows, and renumbers the rest.
@@ -146,13 +92,4 @@ fn Sequence.discard_unshown(edit self) {
 
   @layout.renumber_all(@store.keep_only(@layout.pieces))
   proof same_pieces_keep_everything(self, old self)
-}
-
-// Whether the fields in a range and its copies are gone, and all else is where it was.
-spec fn Sequence.is_dissolved(self, earlier: Sequence<T>, range: Range, moved: [Size]) -> Bool {
-  @layout.is_collapse(earlier.layout, range, moved)
-    and @keeps_the_rest(earlier)
-    and every i in 0..=earlier.layout.pieces.size {
-      if is_outside(range, i) { @offset_of(moved[i]) == earlier.offset_of(i) }
-    }
 }

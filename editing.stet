@@ -236,42 +236,38 @@ fn Sequence.rewrite(edit self, edited: Size, part: Span, items: [T]) -> List<Rep
   }
 
   run = @layout.pieces[edited]
-  proof runs_are_shared_by_mirrors(@layout, edited)
-  offsets = @offsets()
-  var replacements = List<Replacement<T>>()
-  for piece in reverse 0..@layout.pieces.size {
-    invariant identical(
-      replayed(spelled(was, pieces), replacements),
-      spelled(was, pieces[..piece]) + spelled(now, pieces[piece..]),
-    )
-
-    invariant every it in replacements { is_within_a_piece(was, pieces, it.start, it.end) }
-    invariant replacements.map(it => it.start)
-      == (old self).reached_starts(edited, part.start, piece)
-    invariant replacements.size == pieces[piece..].count_of(run)
-    invariant every later in piece..pieces.size {
-      if pieces[later] == run {
-        i = pieces[later + 1..].count_of(run)
-        i < replacements.size
-          and replacements[i].start == offsets[later] + part.start
-          and growth(replacements[i + 1..])
-            == spelled(now, pieces[piece..later]).size - spelled(was, pieces[piece..later]).size
-      }
-    }
-
-    if @layout.pieces[piece] != run { continue }
-    replacements.push(Replacement {
-      start: offsets[piece] + part.start,
-      end: offsets[piece] + part.end,
-      items: items.list(),
-    })
-  }
-
+  replacements = @replacements_for(edited, part, items)
   @store.replace(run, part.start, part.end, items.list())
   prove every field, entry in @layout.entries {
     if not @layout.pieces_of(entry.extent).has(run) { @keeps(field, old self) }
   } by {
     spelled_alike(was, @layout.pieces_of(entry.extent), now, @layout.pieces_of(entry.extent))
+  }
+
+  replacements
+}
+
+// Lists an edit once for each piece that shows its run. `part` counts from the start of the piece.
+fn Sequence.replacements_for(self, edited: Size, part: Span, items: [T]) -> List<Replacement<T>> {
+  require edited < @layout.pieces.size
+
+  claim result.map(it => it.start) == @reached_starts(edited, part.start, 0)
+  claim every it in result {
+    it.end - it.start == part.end - part.start and identical(it.items, items)
+  }
+
+  proof runs_are_shared_by_mirrors(@layout, edited)
+  offsets = @offsets()
+  var replacements = List<Replacement<T>>()
+  for piece, run in reverse @layout.pieces {
+    invariant replacements.map(it => it.start) == @reached_starts(edited, part.start, piece)
+
+    if run != @layout.pieces[edited] { continue }
+    replacements.push(Replacement {
+      start: offsets[piece] + part.start,
+      end: offsets[piece] + part.end,
+      items: items.list(),
+    })
   }
 
   replacements

@@ -58,20 +58,24 @@ pub fn Store.cut(edit self, run: Run, at: Int) {
   }
 }
 
-// Moves all the items of one run to the end of another.
-pub fn Store.join(edit self, left: Run, right: Run) {
+// Empties one run, and puts its items from `start` on at the end of another.
+pub fn Store.join(edit self, left: Run, right: Run, start: Int = 0) {
   require left < @runs.size and right < @runs.size and left != right
+  require 0 <= start <= @runs[right].size
   spec was = old @runs
+  spec joined = was[left] + was[right][start..]
 
-  claim identical(@runs, was.with_item_at(right, []).with_item_at(left, was[left] + was[right]))
+  claim identical(@runs, was.with_item_at(right, []).with_item_at(left, joined))
 
   // As in a cut, a run that's much the longer is shifted along in its own list.
-  is_prepended = @runs[left].size < @runs[right].size / 2
-  if is_prepended { @swap(left, right) }
-  items = @runs[right].take()
-  @peaks[right] = 0
-  at = if is_prepended { 0 } else { @runs[left].size }
-  @replace(left, at, at, items)
+  if @runs[left].size < (@runs[right].size - start) / 2 {
+    @swap(left, right)
+    @replace(left, 0, start, @take_items(right))
+  } else {
+    var items = @take_items(right)
+    items.remove_range(0, start)
+    @replace(left, @runs[left].size, @runs[left].size, items)
+  }
 }
 
 // Frees a run. The last one takes its number.
@@ -127,6 +131,11 @@ pub fn Store.keep_only(edit self, pieces: [Run]) -> List<Run> {
 
   (@runs, @peaks) = (kept, peaks)
   numbers
+}
+
+fn Store.take_items(edit self, run: Run) -> List<T> {
+  @peaks[run] = 0
+  @runs[run].take()
 }
 
 fn Store.swap(edit self, a: Run, b: Run) {

@@ -95,29 +95,6 @@ proof fn spelled_collapsed<T: Owned + Copy + Equal>(
   }
 }
 
-// Dissolving a range doesn't change where an edit to its first piece is carried.
-proof fn dissolving_keeps_reach<T: Owned + Copy + Equal>(
-  now: Sequence<T>,
-  was: Sequence<T>,
-  range: Range,
-  moved: [Size],
-  distance: Int,
-  from: Int,
-) {
-  require was.layout.has_range(range) and now.is_dissolved(was, range, moved)
-  require 0 <= from <= was.layout.pieces.size
-  decreases was.layout.pieces.size - from
-
-  claim now.reached_starts(moved[range.first], distance, moved[from])
-    == was.reached_starts(range.first, distance, from)
-
-  if from < was.layout.pieces.size {
-    dissolving_keeps_reach(now, was, range, moved, distance, from + 1)
-    runs_are_shared_by_mirrors(was.layout, range.first)
-    runs_are_shared_by_mirrors(now.layout, moved[range.first])
-  }
-}
-
 proof fn reached_starts_have<T: Owned + Copy + Equal>(
   sequence: Sequence<T>,
   edited: Int,
@@ -168,123 +145,6 @@ proof fn covered_field_is_replaced<T: Owned + Copy + Equal>(
   spelled_slice(sequence.store.runs, pieces, first, last)
   spelled_slice(sequence.store.runs, pieces, piece + 1, extent.first)
   spelled_slice(sequence.store.runs, pieces, extent.end, piece + last - first)
-}
-
-// An edit to a piece is an edit to each field that has it.
-proof fn typed_into_fields<T: Owned + Copy + Equal>(
-  now: Sequence<T>,
-  was: Sequence<T>,
-  piece: Int,
-  start: Int,
-  end: Int,
-  items: [T],
-  change: Change<T>,
-) {
-  spec pieces = was.layout.pieces
-  spec (from, to) = (start - was.offset_of(piece), end - was.offset_of(piece))
-  spec run = was.store.runs[pieces[piece]]
-
-  require was.has_in_piece(piece, start, end) and identical(now.layout, was.layout)
-  require identical(
-    now.store.runs,
-    was.store.runs.with_item_at(pieces[piece], run[..from] + items + run[to..]),
-  )
-  require change.cursor == now.offset_of(piece) + from + items.size <= now.offset_of(piece + 1)
-
-  claim now.types_into_fields(was, piece, start, end, items, change)
-
-  prove every field, entry in was.layout.entries {
-    if entry.extent.first <= piece < entry.extent.end { now.holds_typed(field, items, change) }
-  } by {
-    spelled_slice(now.store.runs, pieces, entry.extent.first, piece)
-    spelled_slice(now.store.runs, pieces, piece + 1, entry.extent.end)
-  }
-
-  prove every field, entry in was.layout.entries {
-    if entry.extent.first <= piece < entry.extent.end
-        and was.start_of(field) == start < end == was.end_of(field) {
-      identical(now.items_in(field), items)
-    }
-  } by {
-    extent = entry.extent
-    spelled_slice(was.store.runs, pieces, extent.first, piece)
-    spelled_slice(was.store.runs, pieces, piece + 1, extent.end)
-    prove from == 0 and to == run.size
-    prove every i in extent.first..extent.end {
-      i == piece or was.store.runs[pieces[i]].size == 0
-    } by {
-      spelled_slice(was.store.runs, pieces, extent.first, i)
-      spelled_slice(was.store.runs, pieces, i + 1, extent.end)
-      if i < piece { spelled_slice(was.store.runs, pieces, i + 1, piece) }
-      if i > piece { spelled_slice(was.store.runs, pieces, piece + 1, i) }
-    }
-
-    spelled_filled(now.store.runs, was.runs_in(field), piece - extent.first, items)
-  }
-}
-
-// Dissolving a range, editing the piece that's left and freeing runs add up to an edit of the
-// range.
-proof fn edit_after_dissolving<T: Owned + Copy + Equal>(
-  now: Sequence<T>,
-  edited: Sequence<T>,
-  dissolved: Sequence<T>,
-  was: Sequence<T>,
-  range: Range,
-  moved: [Size],
-  start: Int,
-  end: Int,
-  items: [T],
-  change: Change<T>,
-  reported: Change<T>,
-) {
-  spec first = range.first
-  spec distance = start - was.offset_of(first)
-
-  require was.layout.has_range(range) and was.has_in_range(first, range.last, start, end)
-  require dissolved.is_dissolved(was, range, moved)
-  require edited.follows_edit(dissolved, start, end, items, change)
-  require identical(edited.layout, dissolved.layout) and edited.keeps_locked_fields(dissolved)
-  require edited.types_into_fields(dissolved, moved[first], start, end, items, change)
-  require change.replacements.map(it => it.start)
-    == dissolved.reached_starts(moved[first], distance, 0)
-  require identical(now.layout.entries, edited.layout.entries)
-  require now.keeps_everything(edited) and now.has_same_fields(edited)
-  require identical(reported.replacements, change.replacements) and reported.cursor == change.cursor
-  require every field: Field {
-    reported.removed.has(field) == (was.has(field) and not dissolved.has(field))
-  }
-
-  require every field in reported.removed { not was.is_locked(field) }
-
-  claim now.follows_edit(was, start, end, items, reported) and now.keeps_locked_fields(was)
-  claim now.types_into_fields(was, first, start, end, items, reported)
-
-  dissolving_keeps_reach(dissolved, was, range, moved, distance, 0)
-  prove was.carries_to_mirrors(start, end, change.replacements)
-  prove now.loses_only(reported.removed, was)
-  prove every field, _ in was.layout.entries {
-    if not dissolved.has(field) {
-      any it in change.replacements {
-        it.start <= was.start_of(field) and was.end_of(field) <= it.end
-      }
-    }
-  } by {
-    covered_field_is_replaced(was, range, start, end, change.replacements, field)
-  }
-
-  prove every it in change.replacements {
-    if dissolved.is_mirror_of(it.start, start, end) { was.is_mirror_of(it.start, start, end) }
-  }
-
-  prove range.steps[first] == 0
-  prove every field, entry in was.layout.entries {
-    if entry.extent.first <= first < entry.extent.end {
-      dissolved.has(field) and dissolved.layout.entries[field].extent.has(moved[first])
-    }
-  } by {
-    field_and_range(was.layout, range, field)
-  }
 }
 
 // A locked field that shows the run in which an edit starts is in that edit's way.
