@@ -45,9 +45,7 @@ pub fn Store.cut(edit self, run: Run, at: Int) {
 
   claim identical(@runs, (old @runs).with_item_at(run, was[..at]) + [was[at..]])
 
-  // Shifting the rest along in its list takes half as long as moving it to a new one. But that
-  // means copying the items ahead of it, so it only pays if they're few.
-  if at < @runs[run].size / 32 {
+  if is_worth_shifting(at, @runs[run].size - at) {
     @add([copy @runs[run][..at]])
     @replace(run, 0, at, [])
     @swap(run, @runs.size - 1)
@@ -67,8 +65,7 @@ pub fn Store.join(edit self, left: Run, right: Run, start: Int = 0) {
 
   claim identical(@runs, was.with_item_at(right, []).with_item_at(left, joined))
 
-  // As in a cut, a run that's much the longer is shifted along in its own list.
-  if @runs[left].size < (@runs[right].size - start) / 2 {
+  if is_worth_shifting(@runs[left].size, @runs[right].size - start) {
     @swap(left, right)
     @replace(left, 0, start, @take_items(right))
   } else {
@@ -132,6 +129,11 @@ pub fn Store.keep_only(edit self, pieces: [Run]) -> List<Run> {
   (@runs, @peaks) = (kept, peaks)
   numbers
 }
+
+// Whether the later items should stay in their list, as those ahead of them are cut off or joined
+// on. Shifting them along it takes half as long as moving them to another. But a cut then has to
+// copy the items ahead, and a join may have to grow the list, so it only pays if those are few.
+fn is_worth_shifting(ahead: Int, later: Int) -> Bool { ahead < later / 32 }
 
 fn Store.take_items(edit self, run: Run) -> List<T> {
   @peaks[run] = 0
