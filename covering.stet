@@ -68,21 +68,46 @@ fn Sequence.edit_across(edit self, first: Size, last: Size, part: Span, items: [
   replacements = @replacements_for(first, part, items)
   moved = @rewrite_range(range, part, items)
   cursor = @offsets()[moved[first]] + part.start + items.size
+  change = Change { replacements, cursor, removed }
+  spec edited = self
+  proof edit_of_range(edited, old self, range, moved, part, items, change)
   @discard_unshown()
-  Change { replacements, cursor, removed }
+  proof edit_before_discarding(self, edited, old self, first, start, end, items, change)
+  change
 }
 
 // Replaces a part of a range of pieces, wherever it's shown. The first run takes what's left of the
 // last, and the fields between them go. Returns the new index of each old piece.
 fn Sequence.rewrite_range(edit self, range: Range, part: Span, items: [T]) -> List<Size> {
   proved require @layout.has_range(range) and @layout.is_level(range.first, range.last)
+  proved require @has_in_range(
+    range.first,
+    range.last,
+    @offset_of(range.first) + part.start,
+    @offset_of(range.first) + part.end,
+  )
+
+  claim @has_rewritten_range(old self, range, result, part, items)
 
   Range { first, last, .. } = range
   (left, right) = (@layout.pieces[first], @layout.pieces[last])
   offsets = @offsets()
+  proof last_run_stays_in_range(@layout, range)
   @store.replace(left, part.start, @store.runs[left].size, items.list())
   @store.join(left, right, offsets[first] + part.end - offsets[last])
-  @layout.collapse(range, @store.runs.size)
+  moved = @layout.collapse(range, @store.runs.size)
+  proof {
+    substituted_runs(
+      blanked_out(old @layout.pieces, range.steps, @store.runs.size),
+      @store.runs.size,
+      [],
+    )
+    collapse_dissolves(@layout, old self, range, moved)
+    spelled_in_thirds(old @store.runs, old @layout.pieces, first, first + 1, last)
+    spelled_in_thirds(old @store.runs, old @layout.pieces, first, last, last + 1)
+  }
+
+  moved
 }
 
 // Frees all the runs that no piece shows, and renumbers the rest.
@@ -92,4 +117,48 @@ fn Sequence.discard_unshown(edit self) {
 
   @layout.renumber_all(@store.keep_only(@layout.pieces))
   proof same_pieces_keep_everything(self, old self)
+}
+
+// The runs as they'd be if a range's first one had all of its items. An edit that covers the range
+// is then an edit of that run.
+spec fn Sequence.dissolved_runs(self, range: Range) -> [List<T>] {
+  require range.first <= range.last < @layout.pieces.size
+
+  items = spelled(@store.runs, @layout.pieces[range.first..range.last + 1])
+  @store.runs.with_item_at(@layout.pieces[range.first], items)
+}
+
+// Whether a layout lacks the fields in a range and its copies, and with the dissolved runs it would
+// have all else where it was.
+spec fn Sequence.dissolves_to(self, layout: Layout, range: Range, moved: [Size]) -> Bool {
+  require @layout.has_range(range)
+
+  runs = @dissolved_runs(range)
+  run = @layout.pieces[range.first]
+  layout.is_collapse(@layout, range, moved)
+    and identical(spelled(runs, layout.pieces), @all_items())
+    and (every field, entry in layout.entries {
+      identical(spelled(runs, layout.pieces_of(entry.extent)), @items_in(field))
+        and (@runs_in(field).has(run) or not layout.pieces_of(entry.extent).has(run))
+    })
+    and every i in 0..=@layout.pieces.size {
+      if is_outside(range, i) {
+        spelled(runs, layout.pieces[..moved[i]]).size == @offset_of(i)
+      }
+    }
+}
+
+spec fn Sequence.has_rewritten_range(
+  self,
+  earlier: Sequence<T>,
+  range: Range,
+  moved: [Size],
+  part: Span,
+  items: [T],
+) -> Bool {
+  require earlier.layout.has_range(range)
+
+  run = earlier.layout.pieces[range.first]
+  earlier.dissolves_to(@layout, range, moved)
+    and is_run_edit(@store.runs, earlier.dissolved_runs(range), @layout.pieces, run, part, items)
 }

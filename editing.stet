@@ -198,8 +198,8 @@ fn Sequence.edit_piece(edit self, piece: Size, part: Span, items: [T]) -> Change
     no_edge_within_a_piece(old self, it.start, it.end)
   }
 
-  proof reached_starts_are_mirrors(old self, piece, start, end, 0)
   prove (old self).has_in_range(piece, piece, start, end)
+  proof reached_starts_are_mirrors(old self, piece, piece, start, end, 0)
   Change { replacements, cursor }
 }
 
@@ -238,6 +238,11 @@ fn Sequence.rewrite(edit self, edited: Size, part: Span, items: [T]) -> List<Rep
   run = @layout.pieces[edited]
   replacements = @replacements_for(edited, part, items)
   @store.replace(run, part.start, part.end, items.list())
+  proof {
+    reached_starts_show_run(old self, edited, part.start, 0)
+    replacements_edit_run(now, was, pieces, run, part, items, replacements, 0)
+  }
+
   prove every field, entry in @layout.entries {
     if not @layout.pieces_of(entry.extent).has(run) { @keeps(field, old self) }
   } by {

@@ -663,11 +663,13 @@ proof fn keeps_the_rest_of<T: Owned + Copy + Equal>(
 proof fn reached_starts_are_mirrors<T: Owned + Copy + Equal>(
   sequence: Sequence<T>,
   edited: Int,
+  last: Int,
   start: Int,
   end: Int,
   from: Int,
 ) {
-  require sequence.has_in_piece(edited, start, end) and 0 <= from <= sequence.layout.pieces.size
+  require sequence.has_in_range(edited, last, start, end)
+    and 0 <= from <= sequence.layout.pieces.size
   decreases sequence.layout.pieces.size - from
 
   spec distance = start - sequence.offset_of(edited)
@@ -678,7 +680,7 @@ proof fn reached_starts_are_mirrors<T: Owned + Copy + Equal>(
 
   pieces = sequence.layout.pieces
   if from < pieces.size {
-    reached_starts_are_mirrors(sequence, edited, start, end, from + 1)
+    reached_starts_are_mirrors(sequence, edited, last, start, end, from + 1)
     if from != edited
         and sequence.layout.reaches(edited, from)
         and owner(sequence.layout.entries, edited) is some(a)
@@ -686,7 +688,7 @@ proof fn reached_starts_are_mirrors<T: Owned + Copy + Equal>(
       one = sequence.layout.entries[a].extent
       other = sequence.layout.entries[b].extent
       prove pieces[one.first..edited] == pieces[other.first..from]
-      spelled_slice(sequence.store.runs, pieces, edited + 1, one.end)
+      spelled_slice(sequence.store.runs, pieces, last + 1, one.end)
       prove sequence.are_linked(a, b)
         and sequence.start_of(a) <= start
         and end <= sequence.end_of(a)

@@ -448,7 +448,7 @@ pub fn Layout.remove_group(edit self, field: Field) {
 
 // Frees the room of removed fields, each time that the number left falls below a power of two.
 fn trim(edit entries: Map<Field, Entry>, earlier_count: Size) {
-  claim identical(entries, old entries)
+  claim every field: Field { entries.get(field) == (old entries).get(field) }
 
   if entries.size.bit_width() < earlier_count.bit_width() { entries.shrink_to_fit() }
 }

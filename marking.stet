@@ -58,6 +58,12 @@ fn Sequence.enclose(edit self, first: Size, from: Int, last: Size, to: Int) -> F
     }
   }
 
+  // An edit to it is then carried to the same places as one to that piece was.
+  claim if first == last {
+    @reached_starts(@layout.entries[result].extent.first, 0, 0)
+      == (old self).reached_starts(first, from, 0)
+  }
+
   // The end is cut first, since both cuts may be in one run.
   moved_once = @cut(last, to)
   spec cut_once = self
@@ -74,6 +80,8 @@ fn Sequence.enclose(edit self, first: Size, from: Int, last: Size, to: Int) -> F
     // The new field shows the run that the second cut made.
     prove @is_undivided(field) and @runs_in(field)[0] == cut_once.store.runs.size
     run = (old @layout.pieces)[first]
+    reached_starts_show_run(old self, first, from, 0)
+    reached_starts_show_run(self, @layout.entries[field].extent.first, 0, 0)
     prove every other, _ in old @layout.entries {
       (old self).runs_in(other).has(run) or @runs_in(other) == (old self).runs_in(other)
     } by {
@@ -248,6 +256,9 @@ fn Sequence.cut(edit self, piece: Size, at: Int) -> List<Size> {
       or @runs_in(field) == (old self).runs_in(field)
   }
 
+  claim 0 <= piece < result.size - 1
+    and @keeps_starts(old self, (old @layout.pieces)[piece], at, 0, 0)
+
   run = @layout.pieces[piece]
   @store.cut(run, at)
   moved = @layout.substitute(run, [run, @store.runs.size - 1])
@@ -263,6 +274,7 @@ fn Sequence.cut(edit self, piece: Size, at: Int) -> List<Size> {
     ])
   }
 
+  proof cut_keeps_starts(self, old self, run, at, moved, 0)
   proof cut_keeps_protection(self, old self, run, moved)
   prove @layout.pieces.get(moved[piece]) == run
       and @layout.pieces.get(moved[piece] + 1) == @store.runs.size - 1 by {

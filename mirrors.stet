@@ -4,16 +4,17 @@
 pub module
 
 part marking, editing, covering, moving, repeating, linking, patching, locking, laws
-part proofs/patching, proofs/stretches, proofs/covering, proofs/moving, proofs/repeating
+part proofs/editing, proofs/patching, proofs/stretches
+part proofs/covering, proofs/moving, proofs/repeating
 
 import ./layout {
   Entry, Extent, Layout, Range, are_nested, blanked_out, copy_is_rotated, counterpart_after,
   counterpart_is_copy, counterparts_are_linked, cut_keeps_form, field_and_range,
   first_run_stays_inside, inner_copy, is_outside, is_rotation, join_keeps_form,
-  joined_runs_go_together, level_runs_go_together, owner, pairing_restores_form, pairs_are_merged,
-  range_copy, removal_keeps_form, renaming_keeps_form, rotated, rotated_back, rotated_index,
-  rotated_whole, rotation_leaves_gap, rotation_permutes, runs_are_shared_by_mirrors,
-  shared_first_run, shared_run, split_unlinks, winners_will_mirror,
+  last_run_stays_in_range, joined_runs_go_together, level_runs_go_together, owner,
+  pairing_restores_form, pairs_are_merged, range_copy, removal_keeps_form, renaming_keeps_form,
+  rotated, rotated_back, rotated_index, rotated_whole, rotation_leaves_gap, rotation_permutes,
+  runs_are_shared_by_mirrors, shared_first_run, shared_run, split_unlinks, winners_will_mirror,
 }
 import ./runs {
   Run, is_within_a_piece, items_at, items_at_spell, items_of, offsets_of, origin, run_at,

@@ -52,14 +52,31 @@ fn Sequence.insert_mirror(edit self, field: Field, piece: Size, start: Int) -> (
 
   // Marking comes first, since typing in the piece would shift the rest of its items once more.
   added = @enclose(piece, start, piece, start)
+  spec marked = self
+  inside = @layout.entries[added].extent.first
   contents = items_of(@store.runs, @layout.pieces_of(@layout.entries[field].extent))
-  change = @edit_piece(@layout.entries[added].extent.first, Span { start: 0, end: 0 }, contents)
-  proof {
-    extent = @layout.entries[added].extent
-    spelled_slice(@store.runs, @layout.pieces, extent.first, extent.end)
+  prove @runs_in(added) == [@layout.pieces[inside]]
+    and @store.runs[@layout.pieces[inside]].size == 0
+  prove not @runs_in(field).has(@layout.pieces[inside])
+  prove every other, entry in @layout.entries {
+    if entry.is_locked { not @runs_in(other).has(@layout.pieces[inside]) }
+  } by {
+    prove (old self).is_locked(other)
+    prove not (old self).runs_in(other).has((old @layout.pieces)[piece])
   }
 
-  prove identical(@items_in(added), contents)
+  change = @edit_piece(inside, Span { start: 0, end: 0 }, contents)
+  spec typed = self
+  proof spelled_alike(marked.store.runs, @runs_in(field), @store.runs, @runs_in(field))
+  prove @keeps(field, marked) and identical(@items_in(added), contents)
+
   @adopt_runs(field, added)
+  proof {
+    at = (old self).offset_of(piece) + start
+    prove (old self).has_in_range(piece, piece, at, at)
+    steps_make_repeat(self, typed, marked, old self, field, at, added, change)
+    repeat_only_adds(self, typed, marked, old self, added)
+  }
+
   (added, change)
 }

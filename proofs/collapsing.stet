@@ -101,3 +101,20 @@ proof fn collapse_keeps_form(
     prove are_in_mirrors(was.entries, i, j)
   }
 }
+
+// The last run of a level range is shown only at the end of the range or of a copy.
+pub proof fn last_run_stays_in_range(layout: Layout, range: Range) {
+  require layout.is_well_formed() and layout.has_range(range)
+  require layout.is_level(range.first, range.last)
+
+  claim every i, run in layout.pieces {
+    if run == layout.pieces[range.last] { range.steps[i] > 0 }
+  } by {
+    if i != range.last and run == layout.pieces[range.last] {
+      shared_run(layout, range.last, i)
+      if owner(layout.entries, range.last) is some(a) and owner(layout.entries, i) is some(b) {
+        mirrored_piece(layout, a, b, range.first)
+      }
+    }
+  }
+}
