@@ -240,7 +240,8 @@ fn Sequence.rewrite(edit self, edited: Size, part: Span, items: [T]) -> List<Rep
   @store.replace(run, part.start, part.end, items.list())
   proof {
     reached_starts_show_run(old self, edited, part.start, 0)
-    replacements_edit_run(now, was, pieces, run, part, items, replacements, 0)
+    prove identical(was.with_item_at(run, spelled(was, [run])), was)
+    replacements_edit_run(@store.runs, old self, [run], pieces, run, part, items, replacements, 0)
   }
 
   prove every field, entry in @layout.entries {

@@ -143,11 +143,15 @@ pub fn Sequence.unmark(edit self, field: Field) fails Refusal {
 
   prove @keeps_the_rest(old self)
 
-  // The start is joined first, so that the items after the field are shifted only once.
-  moved = @join(first)
+  // This is so that only one of the two joins has to shift the items after the field. Joining the
+  // start first would do that too, but the runs' numbers decide which lock a refused link names.
+  @pour_left(first)
+  spec poured = self
+  proof keeps_the_rest_of(poured, removed, old self)
+  moved = @join(end)
   spec joined = self
-  proof keeps_the_rest_of(joined, removed, old self)
-  @join(moved[end])
+  proof keeps_the_rest_of(joined, poured, old self)
+  @join(moved[first])
 }
 
 // Returns the last of the least nested pieces that touch a position.
@@ -306,36 +310,52 @@ fn Sequence.join(edit self, piece: Size) -> ignorable List<Size> {
   }
 
   run = @layout.pieces[piece]
-  left = @layout.pieces[piece - 1]
-  @store.join(left, run)
+  @pour_left(piece)
+  spec poured = self
   moved = @layout.substitute(run, [])
   proof join_keeps_form(@layout, old @layout, piece, moved)
   proof {
     unfold @layout.is_substitution(old @layout, run, [], moved)
-    joined_runs_go_together(old @layout, piece)
-    spelled_joined(
-      old @store.runs,
-      @store.runs,
-      old @layout.pieces,
-      left,
-      run,
-      0,
-      old @layout.pieces.size,
-    )
+    spelled_substituted(@store.runs, @store.runs, old @layout.pieces, run, [])
   }
 
   prove every field, entry in old @layout.entries {
-    @keeps(field, old self) and @keeps_span(field, old self)
+    @keeps(field, poured) and @keeps_span(field, poured)
   } by {
-    spec pieces = old @layout.pieces
+    spec (runs, pieces) = (@store.runs, old @layout.pieces)
     Extent { first, end } = entry.extent
-    spelled_joined(old @store.runs, @store.runs, pieces, left, run, first, end)
-    spelled_joined(old @store.runs, @store.runs, pieces, left, run, 0, first)
-    spelled_joined(old @store.runs, @store.runs, pieces, left, run, 0, end)
+    spelled_substituted(runs, runs, pieces[first..end], run, [])
+    spelled_substituted(runs, runs, pieces[..first], run, [])
+    spelled_substituted(runs, runs, pieces[..end], run, [])
     substituted_slice(pieces, run, [], 0, first)
     substituted_slice(pieces, run, [], 0, end)
   }
 
   @discard(run)
   moved
+}
+
+// Empties a piece's run into the one before it.
+fn Sequence.pour_left(edit self, piece: Size) {
+  proved require @layout.can_join(piece)
+
+  claim identical(@layout, old @layout) and @store.runs[@layout.pieces[piece]].size == 0
+  claim @keeps_the_rest(old self) and @has_same_fields(old self)
+
+  (left, run) = (@layout.pieces[piece - 1], @layout.pieces[piece])
+  @store.join(left, run)
+  spec (was, now, pieces) = (old @store.runs, @store.runs, @layout.pieces)
+  proof {
+    joined_runs_go_together(@layout, piece)
+    spelled_joined(was, now, pieces, left, run, 0, pieces.size)
+  }
+
+  prove every field, entry in @layout.entries {
+    @keeps(field, old self) and @keeps_span(field, old self)
+  } by {
+    Extent { first, end } = entry.extent
+    spelled_joined(was, now, pieces, left, run, first, end)
+    spelled_joined(was, now, pieces, left, run, 0, first)
+    spelled_joined(was, now, pieces, left, run, 0, end)
+  }
 }

@@ -61,21 +61,18 @@ proof fn taken_along_is_between<T: Owned + Copy + Equal>(sequence: Sequence<T>, 
 // has each copy whole.
 proof fn spelled_collapsed<T: Owned + Copy + Equal>(
   was: Sequence<T>,
-  now: [List<T>],
   range: Range,
   from: Int,
   end: Int,
 ) {
+  require was.layout.has_range(range)
+
   spec pieces = was.layout.pieces
   spec run = pieces[range.first]
+  spec now = was.dissolved_runs(range)
   spec blanked = blanked_out(pieces, range.steps, now.size)
 
-  require was.layout.has_range(range) and 0 <= from <= end <= pieces.size
-  require is_outside(range, from) and is_outside(range, end)
-  require identical(
-    now,
-    was.store.runs.with_item_at(run, spelled(was.store.runs, pieces[range.first..range.last + 1])),
-  )
+  require 0 <= from <= end <= pieces.size and is_outside(range, from) and is_outside(range, end)
   decreases end - from
 
   claim identical(
@@ -86,7 +83,7 @@ proof fn spelled_collapsed<T: Owned + Copy + Equal>(
   if from < end {
     next = from + 1 + if pieces[from] == run { range.last - range.first } else { 0 }
     prove next <= end and is_outside(range, next)
-    spelled_collapsed(was, now, range, next, end)
+    spelled_collapsed(was, range, next, end)
     prove substituted(blanked[from + 1..next], now.size, []) == []
     prove substituted(blanked[from..next], now.size, []) == [pieces[from]]
     if pieces[from] == run { range_copy(was.layout, range.first, range.last, from) }
@@ -121,16 +118,16 @@ proof fn collapse_dissolves<T: Owned + Copy + Equal>(
       spelled(runs, now.pieces[..moved[i]]).size == was.offset_of(i)
     }
   } by {
-    spelled_collapsed(was, runs, range, 0, i)
+    spelled_collapsed(was, range, 0, i)
     substituted_slice(blanked, unused, [], 0, i)
   }
 
-  spelled_collapsed(was, runs, range, 0, pieces.size)
+  spelled_collapsed(was, range, 0, pieces.size)
   prove every field, entry in now.entries {
     identical(spelled(runs, now.pieces_of(entry.extent)), was.items_in(field))
   } by {
     Extent { first, end } = was.layout.entries[field].extent
-    spelled_collapsed(was, runs, range, first, end)
+    spelled_collapsed(was, range, first, end)
   }
 
   prove every field, entry in now.entries {
@@ -303,7 +300,17 @@ proof fn edit_of_range<T: Owned + Copy + Equal>(
   prove piece < pieces.size and pieces[piece] == run
   prove spelled(runs, pieces[..piece]).size == was.offset_of(first)
   dissolving_keeps_reach(now.layout, was, range, moved, part.start, 0)
-  replacements_edit_run(now.store.runs, runs, pieces, run, part, items, replacements, 0)
+  replacements_edit_run(
+    now.store.runs,
+    was,
+    was.layout.pieces[first..range.last + 1],
+    pieces,
+    run,
+    part,
+    items,
+    replacements,
+    0,
+  )
   typed_in_piece(now.store.runs, pieces, piece, part.start, items)
   reached_starts_are_mirrors(was, first, range.last, start, end, 0)
   prove was.carries_to_mirrors(start, end, replacements)

@@ -57,9 +57,11 @@ spec fn is_run_edit<T: Exact>(
 }
 
 // One replacement in each piece from `from` on that shows a run does to those what editing it does.
-proof fn replacements_edit_run<T: Owned + Copy>(
+// The run is taken to have had the items of all those that are `merged`.
+proof fn replacements_edit_run<T: Owned + Copy + Equal>(
   now: [List<T>],
-  was: [List<T>],
+  earlier: Sequence<T>,
+  merged: [Run],
   pieces: [Run],
   run: Run,
   part: Span,
@@ -67,6 +69,12 @@ proof fn replacements_edit_run<T: Owned + Copy>(
   replacements: [Replacement<T>],
   from: Int,
 ) {
+  require run < earlier.store.runs.size
+
+  spec stored = earlier.store.runs
+  spec was = stored.with_item_at(run, spelled(stored, merged))
+
+  require identical(spelled(was, pieces), earlier.all_items())
   require 0 <= from <= pieces.size and is_run_edit(now, was, pieces, run, part, items)
   require replacements.map(it => it.start) == starts_in(was, pieces, run, part.start, from)
   require every it in replacements {
@@ -76,7 +84,7 @@ proof fn replacements_edit_run<T: Owned + Copy>(
   decreases pieces.size - from
 
   claim identical(
-    replayed(spelled(was, pieces), replacements),
+    replayed(earlier.all_items(), replacements),
     spelled(was, pieces[..from]) + spelled(now, pieces[from..]),
   )
 
@@ -94,6 +102,6 @@ proof fn replacements_edit_run<T: Owned + Copy>(
 
   if from < pieces.size {
     later = if pieces[from] == run { replacements[..replacements.size - 1] } else { replacements }
-    replacements_edit_run(now, was, pieces, run, part, items, later, from + 1)
+    replacements_edit_run(now, earlier, merged, pieces, run, part, items, later, from + 1)
   }
 }

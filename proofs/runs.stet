@@ -96,8 +96,8 @@ pub proof fn substituted_runs(pieces: [Run], run: Run, parts: [Run]) {
   }
 }
 
-// Adding one run to the one that it always follows, and dropping its pieces, changes the items in
-// no slice that keeps each such pair together.
+// Emptying one run into the one that it always follows changes the items in no slice that keeps
+// each such pair together.
 pub proof fn spelled_joined<T: Exact>(
   was: [List<T>],
   now: [List<T>],
@@ -110,16 +110,14 @@ pub proof fn spelled_joined<T: Exact>(
   require left != right and are_paired(pieces, left, right) and 0 <= first <= end <= pieces.size
   require pieces.get(first) != right and pieces.get(end) != right
   require identical(run_at(now, left), run_at(was, left) + run_at(was, right))
+  require run_at(now, right).size == 0
   require every run in pieces {
     run == left or run == right or identical(run_at(now, run), run_at(was, run))
   }
 
   decreases end - first
 
-  claim identical(
-    spelled(now, substituted(pieces[first..end], right, [])),
-    spelled(was, pieces[first..end]),
-  )
+  claim identical(spelled(now, pieces[first..end]), spelled(was, pieces[first..end]))
 
   if first < end {
     if pieces[end - 1] == right {

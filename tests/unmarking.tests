@@ -1,4 +1,4 @@
-import ./helpers { draw, linked, nth, parse }
+import ./helpers { draw, handles, linked, nth, parse }
 
 test "unmarking leaves the items and the inner fields, and lets an edit cross the old edges" {
   var sequence = parse("a[b[c]d]e")
@@ -50,4 +50,13 @@ test "a field that has been unmarked is unknown, even after others are marked" {
   expect sequence.lock(gone) fails :unknown_field
   expect sequence.unlock(gone) fails :unknown_field
   expect draw(sequence) == "[a]"
+}
+
+test "which of two locks a link names after an unmark stays as it has been" {
+  var sequence = parse("[x][ab][[a]b]")
+  [spare, source, target, inner] = handles(sequence) else panic("there are four")
+  sequence.lock(target)
+  sequence.lock(inner)
+  sequence.unmark(spare)
+  expect sequence.link(source, target) fails refusal and refusal == :locked(inner)
 }
