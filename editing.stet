@@ -198,7 +198,6 @@ fn Sequence.edit_piece(edit self, piece: Size, part: Span, items: [T]) -> Change
     no_edge_within_a_piece(old self, it.start, it.end)
   }
 
-  prove (old self).has_in_range(piece, piece, start, end)
   proof reached_starts_are_mirrors(old self, piece, piece, start, end, 0)
   Change { replacements, cursor }
 }

@@ -81,7 +81,6 @@ fn Sequence.enclose(edit self, first: Size, from: Int, last: Size, to: Int) -> F
     prove @is_undivided(field) and @runs_in(field)[0] == cut_once.store.runs.size
     run = (old @layout.pieces)[first]
     reached_starts_show_run(old self, first, from, 0)
-    reached_starts_show_run(self, @layout.entries[field].extent.first, 0, 0)
     prove every other, _ in old @layout.entries {
       (old self).runs_in(other).has(run) or @runs_in(other) == (old self).runs_in(other)
     } by {

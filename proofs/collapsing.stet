@@ -110,6 +110,7 @@ pub proof fn last_run_stays_in_range(layout: Layout, range: Range) {
   claim every i, run in layout.pieces {
     if run == layout.pieces[range.last] { range.steps[i] > 0 }
   } by {
+    // Such a piece is in a mirror of the field around the range, which has the range's start too.
     if i != range.last and run == layout.pieces[range.last] {
       shared_run(layout, range.last, i)
       if owner(layout.entries, range.last) is some(a) and owner(layout.entries, i) is some(b) {

@@ -239,14 +239,12 @@ proof fn typed_into_extent<T: Exact>(
     identical(spelled(now, pieces[extent.first..extent.end]), items)
   }
 
-  spelled_slice(now, pieces, extent.first, piece)
   spelled_slice(now, pieces, piece + 1, extent.end)
   if spelled(was, pieces[..extent.first]).size
       == was_at + part.start
       < was_at + part.end
       == spelled(was, pieces[..extent.end]).size {
     spelled_slice(was, pieces, extent.first, piece)
-    spelled_slice(was, pieces, piece + 1, extent.end)
     prove part.start == 0 and part.end == run_at(was, pieces[piece]).size
     prove every i in extent.first..extent.end {
       i == piece or run_at(was, pieces[i]).size == 0
@@ -254,7 +252,6 @@ proof fn typed_into_extent<T: Exact>(
       spelled_slice(was, pieces, extent.first, i)
       spelled_slice(was, pieces, i + 1, extent.end)
       if i < piece { spelled_slice(was, pieces, i + 1, piece) }
-      if i > piece { spelled_slice(was, pieces, piece + 1, i) }
     }
 
     spelled_filled(now, pieces[extent.first..extent.end], piece - extent.first, items)

@@ -55,15 +55,10 @@ proof fn cut_keeps_starts<T: Owned + Copy + Equal>(
 
   claim now.keeps_starts(was, run, at, moved[from], from)
 
-  unfold now.layout.is_substitution(was.layout, run, parts, moved)
   if from < was.layout.pieces.size {
     cut_keeps_starts(now, was, run, at, moved, from + 1)
     if was.layout.pieces[from] == run {
-      prove now.layout.pieces[moved[from]] == run
-        and now.layout.pieces[moved[from] + 1] == was.store.runs.size
       prove now.offset_of(moved[from] + 1) == was.offset_of(from) + at
-    } else {
-      prove now.layout.pieces[moved[from]] == was.layout.pieces[from]
     }
   }
 }
