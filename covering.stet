@@ -30,8 +30,7 @@ pub fn Sequence.remove(edit self, field: Field) -> Change<T> fails Refusal {
   proof runs_are_shared_by_mirrors(@layout, first - 1)
   proof taken_along_is_between(self, field)
   if @locks()[@layout.pieces[first - 1]] is some(locked) { fail :locked(locked) }
-  offsets = @offsets()
-  part = Span { start: offsets[first] - offsets[first - 1], end: offsets[end] - offsets[first - 1] }
+  part = Span { start: @size_between(first - 1, first), end: @size_between(first - 1, end) }
   @edit_across(first - 1, end, part, [])
 }
 
@@ -67,7 +66,7 @@ fn Sequence.edit_across(edit self, first: Size, last: Size, part: Span, items: [
 
   replacements = @replacements_for(first, part, items)
   moved = @rewrite_range(range, part, items)
-  cursor = @offsets()[moved[first]] + part.start + items.size
+  cursor = @size_between(0, moved[first]) + part.start + items.size
   change = Change { replacements, cursor, removed }
   spec edited = self
   proof edit_of_range(edited, old self, range, moved, part, items, change)
@@ -91,10 +90,10 @@ fn Sequence.rewrite_range(edit self, range: Range, part: Span, items: [T]) -> Li
 
   Range { first, last, .. } = range
   (left, right) = (@layout.pieces[first], @layout.pieces[last])
-  offsets = @offsets()
+  deleted = part.end - @size_between(first, last)
   proof last_run_stays_in_range(@layout, range)
   @store.replace(left, part.start, @store.runs[left].size, items.list())
-  @store.join(left, right, offsets[first] + part.end - offsets[last])
+  @store.join(left, right, deleted)
   moved = @layout.collapse(range, @store.runs.size)
   proof {
     substituted_runs(

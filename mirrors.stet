@@ -158,6 +158,16 @@ fn Sequence.entry(self, field: Field) -> Entry fails Refusal {
 
 fn Sequence.offsets(self) -> List<Int> { offsets_of(@store.runs, @layout.pieces) }
 
+// Returns the number of items in the pieces from `first` up to `end`, and looks at no others.
+fn Sequence.size_between(self, first: Size, end: Size) -> Int {
+  require first <= end <= @layout.pieces.size
+
+  claim result == @offset_of(end) - @offset_of(first)
+
+  proof spelled_slice(@store.runs, @layout.pieces, first, end)
+  offsets_of(@store.runs, @layout.pieces[first..end])[end - first]
+}
+
 // Returns the pieces of a place, once it has checked that a span lies within them.
 fn Sequence.pieces_in(self, place: Place, span: Span, offsets: [Int]) -> Extent fails Refusal {
   extent = match place {
