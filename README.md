@@ -67,12 +67,35 @@ demo/main.stet is a longer example, with nested fields. The items can be of any 
 - **For undo and redo,** keep a copy of the sequence, and `restore` it. That's never refused, whatever you've locked or linked since, and you can use the copy again. A handle whose field isn't in the copy is refused as `unknown_field`, until you restore a copy that has it. No new field gets an earlier handle.
 - **Some handles aren't checked,** and may name a different field: one from an unrelated sequence, and one from a step that you undid by plain assignment. A copy that you edit on its own counts as unrelated, for the fields that either side gains after you copy it.
 
-Most calls look at every field once or twice, but only at the items that they change or move. With a million items and 10,000 fields, a keystroke, a mark or a link takes about 0.1 ms, and deleting, moving or repeating all of them at once takes under 5 ms. A repeat takes about as long as a mark and a link. Copying and restoring take time for all the items and fields. Two other things take longer:
-- Linking two fields that both have inner fields looks at every field for each inner link that it makes. That's about 0.1 s for 5,000 of them.
-- An edit looks at each field once for each lock around it. That's about 10 ms with 5,000 locked fields that are all nested.
+## Speed and memory
+A *stretch* is the items from one field edge to the next, and each is stored as one list. A call looks at every field a few times, even `size` or `span`. It also takes time for the items that it puts in, deletes or returns, and for the stretches that it's made in or beside. It takes none for any other items.
+
+These rough times are for a million items in a built program. A word is a `Text` such as "word123".
+
+| Call | Characters | Words |
+|-|-|-|
+| **With 10,000 fields spread through them** | | |
+| A keystroke, a mark, an unmark, a link, or removing a small field | 0.1 to 0.2 ms | 0.1 to 0.2 ms |
+| Moving or repeating a small field | 0.3 to 0.4 ms | 0.3 to 0.4 ms |
+| Deleting everything at once | 1 ms | 10 ms |
+| Moving or repeating everything at once | 3 ms | 50 to 100 ms |
+| Copying the sequence, as restoring a copy that you keep does too | 1 ms | 15 ms |
+| **With no field nearby** | | |
+| A keystroke, a mark, an unmark, a removal, a repeat or a short move, near the start | 0.1 ms | 0.9 ms |
+| A mark, an unmark, a removal or a repeat, further in | up to 0.3 ms | up to 2 ms |
+
+Removing a field takes about as long as emptying and unmarking it, and a repeat about as long as a mark and a link. These limits remain:
+- **A long unmarked stretch slows the calls in it or just before it.** Typing shifts the rest of the stretch along. A call that adds or removes an edge near its start does so once too. Further in, it moves the rest to another list, which takes twice as long. A long move pays at both ends. So 10,000 marks, left to right through a million words, take 5 s, and right to left 1 s. Fields, even empty ones, break up a stretch.
+- **Now and then a call moves a whole stretch,** when its list is full or has become half empty. Typing and deleting a few items in turn doesn't keep doing that.
+- **Marking many fields is quadratic,** as is any other call that's made once for each field. 10,000 marks take at least 1 s, and 40,000 take 16 s.
+- **Linking two fields that both have inner fields is quadratic in those,** even if they're linked already. That's about 0.1 s for 5,000 in each, and 0.2 s for 10,000. It also compares all the items of both.
+- **Mirrors share their items, but each replacement has its own copy.** So an edit takes time for its new items once for each mirror. Unlinking or unmarking a field that has other mirrors copies the items that are directly in it.
+- **An edit looks at each field once for each lock around it.** That's about 15 ms with 5,000 locked fields that are all nested.
+
+A sequence's memory follows the items and fields that it holds now, whatever it held earlier. A character takes 4 bytes, a word about 40, and a field about 300. A stretch's list may have room for up to about four times its items, and the tables of fields likewise. Filling each of 1,000 fields with 100,000 words and then with one peaks at 15 MB. Each copy that you keep for undo has all of its own items.
 
 ## What's proved
-These hold for any sequence that the package's calls can build. A field's *counterparts* are its copies in the mirrors of the fields that enclose it, and a *stretch* is the items from one field edge to the next.
+These hold for any sequence that the package's calls can build. A field's *counterparts* are its copies in the mirrors of the fields that enclose it.
 - Linked fields hold equal contents, which are the items in their spans. Only `unlink`, `unmark` and `restore` can break a link between fields that remain.
 - Fields nest, and never overlap in part. Each mirror has a linked copy of each inner field, and no field encloses one that it's linked to.
 - A refused call changes nothing.
@@ -127,6 +150,8 @@ Random steps, which use every call, are compared with a plain model that shares 
 - that an edit, a move or a repeat shifts the other fields' edges along with their items
 - that `mark` and `link` add no fields, links or locks beyond those that they should, and that `repeat` adds no other fields
 - the order of `fields` and `mirrors`, that neither repeats a field, and each field's depth
+
+Speed and memory are only tested too. tests/speed.tests counts the steps of random calls beside a long stretch, and tests/memory.tests counts the bytes that are held after each of many. test/long_text.stet times marks, unmarks, removals, repeats and moves in a million words, each against the calls that it should match, and measures the peak memory of refilling fields.
 
 test/large.stet checks that each edit, move, repeat, mark, link and restore is quick among some 200,000 fields, most of them mirrors. It also deletes, moves and repeats 10,000 fields among a million items.
 

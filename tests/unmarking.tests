@@ -52,7 +52,8 @@ test "a field that has been unmarked is unknown, even after others are marked" {
   expect draw(sequence) == "[a]"
 }
 
-test "which of two locks a link names after an unmark stays as it has been" {
+// Either lock is in the way. Which one is named depends on how the unmark renumbers the runs.
+test "after an unmark, a link that meets two locks names the inner one" {
   var sequence = parse("[x][ab][[a]b]")
   [spare, source, target, inner] = handles(sequence) else panic("there are four")
   sequence.lock(target)
