@@ -5,21 +5,16 @@ None.
 
 ## Rules that must always hold
 1. Linked fields always hold equal contents, and have the same fields inside them.
-2. What's locked never changes, directly or through a mirror, whatever the item type. Only `restore` isn't bound by locks and links.
-3. No edit straddles a field's edge, by having part of the field and something outside it.
-4. A call that's refused changes nothing.
-5. The replacements that an edit, a move, a repeat or a link gives me turn my copy of the old items into exactly the new ones.
-6. After an edit, my cursor is just past what I typed, in the place where I typed it.
-7. No field ever contains a copy of itself.
-8. An edit reaches each of its mirrors once, and nothing else.
-9. Unlocking, unlinking or unmarking a field changes no items, and no lock but the one that I asked to remove.
-10. However I undo and redo with `restore`, a handle names its own field or is refused.
-11. An edit removes exactly the fields that it reports, and never a locked one. Every other field keeps its handle, its lock and its links to those that remain.
-12. A move loses and adds nothing: no item, field, link or lock.
-13. A repeat only adds. Every item that was there stays, in order, and every field keeps its handle, its lock and its links.
-14. A repeat's new field is linked to the one that I repeated, and holds exactly its items.
-15. Removing a field takes about as long as emptying and unmarking it.
-16. A sequence's memory follows the items and fields that it holds now, whatever it held earlier.
+2. No field ever contains a copy of itself.
+3. What's locked never changes, directly or through a mirror, whatever the item type, and a locked field is never removed. Only `restore` isn't bound by locks and links.
+4. An edit reaches each of its mirrors once, and nothing else. It never straddles a field's edge, by having part of the field and something outside it.
+5. A call that's refused changes nothing.
+6. What a call returns tells me exactly what it did. Its replacements turn my copy of the old items into the new ones. An edit lists just the fields that it removed, and its cursor is just past what I typed, in the place where I typed it. A repeat's new field is linked to the one that I repeated, and holds exactly its items.
+7. A field that remains keeps its handle, its lock and its links to the others that remain, apart from the lock or the links that I asked to remove.
+8. Unlocking, unlinking and unmarking change no items. A move loses and adds no item, field, link or lock. A repeat only adds, so every field stays, and so does every item, in order.
+9. However I undo and redo with `restore`, a handle names its own field or is refused. A copy that I edit on its own counts as an unrelated sequence.
+10. Removing a field takes about as long as emptying and unmarking it.
+11. A sequence's memory follows the items and fields that it holds now, whatever it held earlier.
 
 ## Other rules
 - An edit always returns a replacement for each place that it reaches, even if the items there end up the same.
