@@ -77,3 +77,21 @@ test "the other mirrors of a removed field keep their contents and stay linked" 
   expect summary(sequence.fill(fields[3], ['X'])) == "5..6=X 2..3=X, cursor 3"
   expect draw(sequence) == " [a[X]] [a[X]]"
 }
+
+test "filling a clause removes the name in it, but types into one that's all of the clause" {
+  var whole = linked("[[Jo] pays] [Jo]", [(1, 2)])
+  [clause, name, _] = handles(whole) else panic("there are three")
+  var shortened = copy whole
+  change = whole.fill(clause, "Void".char_list())
+  expect draw(whole) == "[Void] [Jo]" and change.removed == [name] and change.cursor == 4
+
+  _ = shortened.delete(2, 7)
+  var cleared = copy shortened
+  typed = shortened.fill(clause, "Void".char_list())
+  expect draw(shortened) == "[[Void]] [Void]" and typed.removed.is_empty()
+  expect summary(typed) == "3..5=Void 0..2=Void, cursor 4"
+
+  _ = cleared.remove(name)
+  _ = cleared.fill(clause, "Void".char_list())
+  expect draw(cleared) == "[Void] [Jo]"
+}

@@ -95,3 +95,18 @@ test "a field lands after any empty ones, unless it's given a place" {
   _ = sequence.move(a, 0, :before(first))
   expect handles(sequence) == [second, a, first] and draw(sequence) == "[][a][]"
 }
+
+// A short stretch is cut from a long one, and joined to it, in a way of its own.
+test "a field is moved, repeated, removed and unmarked just before a long stretch" {
+  dots = ".".repeat(99)
+  var sequence = parse("a[b]c.{dots}")
+  field = nth(sequence, 0)
+  expect summary(sequence.move(field, 3)) == "3..3=b 1..2=, cursor 3"
+  expect draw(sequence) == "ac[b].{dots}"
+
+  (added, change) = sequence.repeat(field, 4)
+  expect draw(sequence) == "ac[b].[b]{dots}" and change.cursor == 5
+  _ = sequence.remove(field)
+  sequence.unmark(added)
+  expect draw(sequence) == "ac.b{dots}"
+}

@@ -64,3 +64,22 @@ test "a blank field holds just what it's filled with, whatever is linked or lock
   _ = sequence.fill(fields[0], ['X'])
   expect sequence.contents(fields[0]) == ['X']
 }
+
+test "typing where a name was deleted goes into the field before it, unless it's given a place" {
+  var before = linked("[Mr][Jo] [Jo]", [(1, 2)])
+  expect before.delete(2, 4).cursor == 2 and draw(before) == "[Mr][] []"
+
+  var inside = copy before
+  expect before.insert(2, "Al".char_list()).cursor == 4
+  expect draw(before) == "[MrAl][] []"
+  expect inside.insert(2, "Al".char_list(), :inside(nth(inside, 1))).cursor == 4
+  expect draw(inside) == "[Mr][Al] [Al]"
+}
+
+test "an edit that's placed before a field can't cover another" {
+  var sequence = parse("a[b]c[d]e")
+  (b, d) = (nth(sequence, 0), nth(sequence, 1))
+  expect sequence.replace(0, 3, ['X'], :before(d)) fails :out_of_range
+  change = sequence.replace(0, 3, ['X'])
+  expect draw(sequence) == "X[d]e" and change.cursor == 1 and change.removed == [b]
+}

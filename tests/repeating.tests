@@ -108,3 +108,25 @@ test "a field can be repeated in the linked field that encloses it" {
   expect summary(change) == "3..3=x 0..0=x, cursor 5"
   expect sequence.mirrors(added).size == 3
 }
+
+test "typing at a repeat's cursor goes into every mirror, unless it's placed after the field" {
+  var inside = linked("[Jo] [Jo]", [(0, 1)])
+  (added, change) = inside.repeat(nth(inside, 0), 5)
+  expect draw(inside) == "[Jo] [Jo][Jo]" and change.cursor == 7
+
+  var after = copy inside
+  expect inside.insert(7, [',']).cursor == 10
+  expect draw(inside) == "[Jo,] [Jo,][Jo,]"
+  expect summary(after.insert(7, [','], :after(added))) == "7..7=,, cursor 8"
+  expect draw(after) == "[Jo] [Jo][Jo],"
+}
+
+test "a mark and a link can put an empty mirror in a locked place, where a repeat can't" {
+  var sequence = linked("[] [ab] [ab]", [(1, 2)])
+  [empty, _, locked] = handles(sequence) else panic("there are three")
+  sequence.lock(locked)
+  expect sequence.repeat(empty, 2) fails refusal and refusal == :locked(locked)
+  expect sequence.link(empty, sequence.mark(2, 2)) == []
+  expect draw(sequence) == "[] [a[]b] [a[]b]"
+  expect sequence.fill(empty, ['X']) fails refusal and refusal == :locked(locked)
+}

@@ -1,4 +1,4 @@
-import ./helpers { draw, linked, nth }
+import ./helpers { draw, handles, linked, nth, parse }
 
 test "an unlinked field keeps its contents, and goes its own way" {
   var sequence = linked("[a][][]", [(0, 1), (0, 2)])
@@ -32,4 +32,24 @@ test "unlinking frees a field from its mirror's lock" {
   expect sequence.delete(0, 1) fails :locked(_)
   _ = sequence.delete(1, 2)
   expect draw(sequence) == "[a][]"
+}
+
+test "an unlinked repeat shares its inner fields, and can be linked again once it's equal" {
+  var sequence = parse("[a[b]c] ")
+  sequence.unlink(sequence.repeat(nth(sequence, 0), 4).0)
+  [left, _, right, inner] = handles(sequence) else panic("there are four")
+  _ = sequence.replace(4, 5, ['Z'])
+  expect draw(sequence) == "[a[b]c] [Z[b]c]"
+
+  var freed = copy sequence
+  freed.unlink(inner)
+  _ = freed.fill(inner, ['X'])
+  expect draw(freed) == "[a[b]c] [Z[X]c]"
+
+  _ = sequence.fill(inner, ['X'])
+  expect draw(sequence) == "[a[X]c] [Z[X]c]"
+  expect sequence.link(left, right) fails :straddles_edge
+  _ = sequence.replace(4, 5, ['a'])
+  expect sequence.link(left, right).map(it => (it.start, it.end, it.items[0]))
+    == [(6, 7, 'c'), (4, 5, 'a')]
 }
