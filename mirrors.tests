@@ -1,3 +1,5 @@
+// Tests that look at a sequence's private fields. All the others are in tests/.
+
 test "no storage is left behind by fields that are gone" {
   var sequence = Sequence.new("abcabc".char_list())
   fields = [sequence.mark(0, 3), sequence.mark(1, 2), sequence.mark(3, 6), sequence.mark(4, 5)]
@@ -30,12 +32,4 @@ test "a repeat's items aren't stored again" {
   var sequence = Sequence.new("abcd".char_list())
   _ = sequence.repeat(sequence.mark(1, 3), each(0, 1, 3, 4))
   expect sequence.store.runs.size == 4 and sequence.store.runs.sum(run => run.size) == 4
-}
-
-test "a copy is a snapshot, and the same handles work with it" {
-  var sequence = Sequence.new("ab".char_list())
-  field = sequence.mark(0, 1)
-  snapshot = copy sequence
-  _ = sequence.fill(field, "xyz".char_list())
-  expect snapshot.contents(field) == ['a'] and sequence.contents(field) == ['x', 'y', 'z']
 }

@@ -1,8 +1,7 @@
 import random
 import ../mirrors { Sequence, Span }
-import ./calls { Call }
-import ./costs { bytes_held, bytes_left, counting_bytes, words }
-import ./helpers { draw, linked, nth, summary }
+import ./call_helpers { Call }
+import ./cost_helpers { bytes_held, bytes_left, counting_bytes, words }
 
 // An Int takes 8 bytes, and a list may have room for four times its items.
 fn byte_limit(sequence: Sequence<Int>) -> Int {
@@ -47,7 +46,7 @@ test "fields that were each filled with many words take no more memory than befo
   expect held <= 2 * bytes_held(() => marked_words(20))
 }
 
-test "nor do the places between fields, once the words that were pasted there are deleted" {
+test "words that were pasted between fields take no memory once they're deleted" {
   held = bytes_held(() => {
     var sequence = marked_words(20)
     for info in sequence.fields() {
@@ -72,15 +71,4 @@ test "fields that are gone take no memory" {
   })
 
   expect held <= 2 * bytes_held(() => marked_words(1))
-}
-
-test "a copy keeps the items that a shorter fill gives up" {
-  var sequence = linked("[a] [a]", [(0, 1)])
-  left = nth(sequence, 0)
-  _ = sequence.fill(left, "WXYZ".char_list())
-  saved = copy sequence
-  expect summary(sequence.fill(left, ['b'])) == "5..9=b 0..4=b, cursor 1"
-  expect draw(sequence) == "[b] [b]"
-  sequence.restore(saved)
-  expect draw(sequence) == "[WXYZ] [WXYZ]"
 }

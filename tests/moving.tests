@@ -1,4 +1,4 @@
-import ./helpers { draw, handles, linked, nth, parse, summary }
+import ./helpers { draw, handles, linked, nth, parse, plain, summary }
 
 test "clauses keep their handles, links and locks when they're reordered" {
   var sequence = linked("[a[N]][b[N]][c]", [(1, 3)])
@@ -94,6 +94,15 @@ test "a field lands after any empty ones, unless it's given a place" {
   expect handles(sequence) == [second, first, a]
   _ = sequence.move(a, 0, :before(first))
   expect handles(sequence) == [second, a, first] and draw(sequence) == "[][a][]"
+}
+
+test "a field moves past one item and back" {
+  var sequence = plain("abcdef")
+  field = sequence.mark(1, 3)
+  expect summary(sequence.move(field, 4)) == "4..4=bc 1..3=, cursor 4"
+  expect draw(sequence) == "ad[bc]ef"
+  expect summary(sequence.move(field, 1)) == "2..4= 1..1=bc, cursor 3"
+  expect draw(sequence) == "a[bc]def"
 }
 
 // A short stretch is cut from a long one, and joined to it, in a way of its own.

@@ -96,7 +96,7 @@ test "a link between matching fields agrees with the model" (seed: u32) {
   }
 }
 
-// Nor do they often rework the inside of a field that has mirrors, some of them inside others.
+// Random steps seldom rework the inside of a field that has mirrors, some of them inside others.
 test "reworking a linked field agrees with the model" (seed: u32) {
   var rng = random.new(seed)
   for _ in 0..4 {

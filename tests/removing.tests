@@ -40,3 +40,21 @@ test "a lock around the field, on a counterpart or inside one refuses its remova
   expect sequence.remove(nth(sequence, 4)) fails refusal and refusal == :locked(locked)
   expect draw(sequence) == "[a[[]]] [a[[]]]"
 }
+
+test "fields are removed from left to right" {
+  var sequence = parse("a[bc]d[e]f")
+  [bc, e] = handles(sequence) else panic("there are two")
+  first = sequence.remove(bc)
+  expect draw(sequence) == "ad[e]f" and summary(first) == "1..3=, cursor 1"
+  second = sequence.remove(e)
+  expect draw(sequence) == "adf" and summary(second) == "2..3=, cursor 2"
+  expect first.removed == [bc] and second.removed == [e]
+}
+
+test "a field is removed from between the items of two mirrors" {
+  var sequence = linked("[a[b]c] [a[b]c]", [(0, 2)])
+  fields = handles(sequence)
+  change = sequence.remove(fields[1])
+  expect draw(sequence) == "[ac] [ac]" and summary(change) == "5..6= 1..2=, cursor 1"
+  expect change.removed == [fields[1], fields[3]]
+}

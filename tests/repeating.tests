@@ -1,5 +1,5 @@
 import ../mirrors { Span }
-import ./helpers { draw, handles, linked, nth, parse, summary }
+import ./helpers { draw, handles, linked, nth, parse, plain, summary }
 
 test "a repeat is linked to its field, and can be undone" {
   var sequence = parse("[Jo], ")
@@ -14,6 +14,17 @@ test "a repeat is linked to its field, and can be undone" {
   sequence.restore(before)
   expect sequence.span(added) fails :unknown_field
   expect sequence.repeat(added, 0) fails :unknown_field
+}
+
+test "a field is repeated twice among unmarked items" {
+  var sequence = plain("abcdef")
+  field = sequence.mark(0, 2)
+  expect summary(sequence.repeat(field, 3).1) == "3..3=ab, cursor 5"
+  expect draw(sequence) == "[ab]c[ab]def"
+  expect summary(sequence.repeat(field, 7).1) == "7..7=ab, cursor 9"
+  expect draw(sequence) == "[ab]c[ab]de[ab]f"
+  _ = sequence.fill(field, ['X'])
+  expect draw(sequence) == "[X]c[X]de[X]f"
 }
 
 test "a repeat has a linked copy of each inner field" {

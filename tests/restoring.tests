@@ -1,4 +1,4 @@
-import ./helpers { draw, nth, parse, plain }
+import ./helpers { draw, linked, nth, parse, plain, summary }
 
 test "a handle from a step that was undone is refused" {
   var sequence = plain("name price")
@@ -67,4 +67,23 @@ test "the handles that a copy made for itself aren't used again" {
   draft.unmark(removed)
   sequence.restore(draft)
   expect not [kept, removed].has(sequence.mark(1, 2))
+}
+
+test "a copy is a snapshot, and the same handles work with it" {
+  var sequence = plain("ab")
+  field = sequence.mark(0, 1)
+  snapshot = copy sequence
+  _ = sequence.fill(field, "xyz".char_list())
+  expect snapshot.contents(field) == ['a'] and sequence.contents(field) == ['x', 'y', 'z']
+}
+
+test "a copy keeps the items that a shorter fill gives up" {
+  var sequence = linked("[a] [a]", [(0, 1)])
+  left = nth(sequence, 0)
+  _ = sequence.fill(left, "WXYZ".char_list())
+  saved = copy sequence
+  expect summary(sequence.fill(left, ['b'])) == "5..9=b 0..4=b, cursor 1"
+  expect draw(sequence) == "[b] [b]"
+  sequence.restore(saved)
+  expect draw(sequence) == "[WXYZ] [WXYZ]"
 }

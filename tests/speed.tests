@@ -1,8 +1,7 @@
 import random
 import ../mirrors { Sequence, Span }
-import ./calls { Call }
-import ./costs { steps_of, words }
-import ./helpers { draw, handles, linked, parse, plain, summary }
+import ./call_helpers { Call }
+import ./cost_helpers { steps_of, words }
 
 const long = 1_000_000
 const starts: List<Int> = List.filled_by(200, i => i * long / 200)
@@ -112,7 +111,7 @@ test "removing a field takes no longer than emptying and unmarking it, in either
   expect steps <= about(baseline)
 }
 
-test "nor does removing a long one" {
+test "removing a long field takes no longer than emptying and unmarking it" {
   var removed = Sequence.new(words(10_000))
   field = removed.mark(1, 9_999)
   var by_hand = copy removed
@@ -122,52 +121,4 @@ test "nor does removing a long one" {
   })
 
   expect steps_of(() => { _ = removed.remove(field) }) <= about(baseline)
-}
-
-test "fields are removed from left to right" {
-  var sequence = parse("a[bc]d[e]f")
-  [bc, e] = handles(sequence) else panic("there are two")
-  first = sequence.remove(bc)
-  expect draw(sequence) == "ad[e]f" and summary(first) == "1..3=, cursor 1"
-  second = sequence.remove(e)
-  expect draw(sequence) == "adf" and summary(second) == "2..3=, cursor 2"
-  expect first.removed == [bc] and second.removed == [e]
-}
-
-test "a field is removed from between the items of two mirrors" {
-  var sequence = linked("[a[b]c] [a[b]c]", [(0, 2)])
-  fields = handles(sequence)
-  change = sequence.remove(fields[1])
-  expect draw(sequence) == "[ac] [ac]" and summary(change) == "5..6= 1..2=, cursor 1"
-  expect change.removed == [fields[1], fields[3]]
-}
-
-test "fields are marked and unmarked from right to left" {
-  var sequence = plain("abcdef")
-  (e, b) = (sequence.mark(4, 5), sequence.mark(1, 2))
-  expect draw(sequence) == "a[b]cd[e]f"
-  sequence.unmark(e)
-  expect draw(sequence) == "a[b]cdef"
-  sequence.unmark(b)
-  expect draw(sequence) == "abcdef"
-}
-
-test "a field moves past one item and back" {
-  var sequence = plain("abcdef")
-  field = sequence.mark(1, 3)
-  expect summary(sequence.move(field, 4)) == "4..4=bc 1..3=, cursor 4"
-  expect draw(sequence) == "ad[bc]ef"
-  expect summary(sequence.move(field, 1)) == "2..4= 1..1=bc, cursor 3"
-  expect draw(sequence) == "a[bc]def"
-}
-
-test "a field is repeated twice among unmarked items" {
-  var sequence = plain("abcdef")
-  field = sequence.mark(0, 2)
-  expect summary(sequence.repeat(field, 3).1) == "3..3=ab, cursor 5"
-  expect draw(sequence) == "[ab]c[ab]def"
-  expect summary(sequence.repeat(field, 7).1) == "7..7=ab, cursor 9"
-  expect draw(sequence) == "[ab]c[ab]de[ab]f"
-  _ = sequence.fill(field, ['X'])
-  expect draw(sequence) == "[X]c[X]de[X]f"
 }

@@ -1,4 +1,4 @@
-import ./helpers { draw, handles, linked, nth, parse }
+import ./helpers { draw, handles, linked, nth, parse, plain }
 
 test "unmarking leaves the items and the inner fields, and lets an edit cross the old edges" {
   var sequence = parse("a[b[c]d]e")
@@ -60,4 +60,14 @@ test "after an unmark, a link that meets two locks names the inner one" {
   sequence.lock(inner)
   sequence.unmark(spare)
   expect sequence.link(source, target) fails refusal and refusal == :locked(inner)
+}
+
+test "fields are marked and unmarked from right to left" {
+  var sequence = plain("abcdef")
+  (e, b) = (sequence.mark(4, 5), sequence.mark(1, 2))
+  expect draw(sequence) == "a[b]cd[e]f"
+  sequence.unmark(e)
+  expect draw(sequence) == "a[b]cdef"
+  sequence.unmark(b)
+  expect draw(sequence) == "abcdef"
 }
