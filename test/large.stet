@@ -1,12 +1,7 @@
 // Builds and edits large sequences in the built program, checks them, and prints how long it took.
 
 import mirrors { Field, Sequence }
-
-data WrongAnswer { what: Text }
-
-fn check(is_right: Bool, what: Str) {
-  if not is_right { fail WrongAnswer { what } }
-}
+import ./helpers { check }
 
 fn timed<E>(what: Str, work: fn() fails E) {
   started = Clock.monotonic()

@@ -3,12 +3,7 @@
 
 import mirrors { Field, Sequence, Span }
 import unix { Process }
-
-data WrongAnswer { what: Text }
-
-fn check(is_right: Bool, what: Str) {
-  if not is_right { fail WrongAnswer { what } }
-}
+import ./helpers { check }
 
 const calls = 1_000
 const starts: List<Int> = List.filled_by(calls, i => i * 1_000)

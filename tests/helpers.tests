@@ -1,6 +1,6 @@
-// Sequences of characters, written as text in which brackets stand for the edges of fields.
+// Helpers that build and check sequences. In a drawing, brackets stand for the edges of fields.
 
-import ../mirrors { Change, Field, Place, Sequence }
+import ../mirrors { Change, Field, Place, Replacement, Sequence }
 
 pub fn plain(text: Str) -> Sequence<Char> { Sequence.new(text.char_list()) }
 
@@ -88,8 +88,38 @@ pub fn linked(drawing: Str, links: [(Int, Int)]) -> Sequence<Char> {
 // Lists the handles of all the fields, in the order of their opening brackets.
 pub fn handles(sequence: Sequence<Char>) -> List<Field> { sequence.fields().map(it => it.field) }
 
+// Writes some replacements, as in "4..6=XY 0..2=XY".
+pub fn written<T: Owned + Shown>(replacements: [Replacement<T>]) -> Text {
+  replacements.map(it => "{it.start}..{it.end}={text_of(it.items)}").join(" ")
+}
+
 // Writes a change's replacements and cursor, as in "4..6=XY 0..2=XY, cursor 6".
 pub fn summary(change: Change<Char>) -> Text {
-  replacements = change.replacements.map(it => "{it.start}..{it.end}={text_of(it.items)}")
-  "{replacements.join(" ")}, cursor {change.cursor}"
+  "{written(change.replacements)}, cursor {change.cursor}"
+}
+
+// Expects every call to refuse a handle.
+pub fn expect_unknown<T: Owned + Copy + Equal>(edit sequence: Sequence<T>, handle: Field) {
+  expect sequence.span(handle) fails :unknown_field
+  expect sequence.contents(handle) fails :unknown_field
+  expect sequence.mirrors(handle) fails :unknown_field
+  expect sequence.fill(handle, []) fails :unknown_field
+  expect sequence.remove(handle) fails :unknown_field
+  expect sequence.move(handle, -1) fails :unknown_field
+  expect sequence.repeat(handle, -1) fails :unknown_field
+  expect sequence.lock(handle) fails :unknown_field
+  expect sequence.unlock(handle) fails :unknown_field
+  expect sequence.unlink(handle) fails :unknown_field
+  expect sequence.unmark(handle) fails :unknown_field
+
+  other = sequence.fields().first()?.field else handle
+  expect sequence.link(handle, other) fails :unknown_field
+  expect sequence.link(other, handle) fails :unknown_field
+  for place in [Place.inside(handle), Place.before(handle), Place.after(handle)] {
+    expect sequence.insert(0, [], place) fails :unknown_field
+    expect sequence.replace(0, 1, [], place) fails :unknown_field
+    expect sequence.mark(0, 0, place) fails :unknown_field
+    expect sequence.move(other, -1, place) fails :unknown_field
+    expect sequence.repeat(other, -1, place) fails :unknown_field
+  }
 }

@@ -1,16 +1,15 @@
 // What a link replaces when the two fields' contents are `==`.
 
 import ../mirrors { Sequence }
-import ./helpers { draw, letters, nth, parse, text_of }
+import ./helpers { draw, letters, nth, parse, written }
 
-// Links two fields by their numbers, and describes the replacements.
+// Links two fields by their numbers, and writes the replacements.
 fn link<T: Owned + Copy + Equal + Shown>(
   edit sequence: Sequence<T>,
   source: Int,
   target: Int,
 ) -> Text {
-  replacements = sequence.link(nth(sequence, source), nth(sequence, target))
-  replacements.map(it => "{it.start}..{it.end} {text_of(it.items)}").join(", ")
+  written(sequence.link(nth(sequence, source), nth(sequence, target)))
 }
 
 // Expects that locking a field would have a link refused in its name, with nothing changed.
@@ -31,12 +30,12 @@ fn expect_lock_refuses<T: Owned + Copy + Equal + Shown>(
 
 test "a link overwrites a target that's equal, and says so" {
   var sequence = letters("[ab] [AB]")
-  expect link(edit sequence, 0, 1) == "3..5 ab"
+  expect link(edit sequence, 0, 1) == "3..5=ab"
   expect draw(sequence) == "[ab] [ab]"
   expect link(edit sequence, 0, 1) == ""
 
   var same = parse("[ab] [ab]")
-  expect link(edit same, 0, 1) == "3..5 ab"
+  expect link(edit same, 0, 1) == "3..5=ab"
 }
 
 test "a locked field can be a link's source, but not its target" {
@@ -45,13 +44,13 @@ test "a locked field can be a link's source, but not its target" {
   expect_lock_refuses(parse("[ab] [ab]"), locked: 1, source: 0, target: 1)
 
   sequence.lock(nth(sequence, 1))
-  expect link(edit sequence, 1, 0) == "0..2 AB"
+  expect link(edit sequence, 1, 0) == "0..2=AB"
   expect draw(sequence) == "[AB] [AB]"
 }
 
 test "an empty stretch that stays empty isn't replaced, so it may be locked" {
   (drawing, locked, target, expected) =
-    each(("[][]", 1, 1, ""), ("[a] [A[]]", 2, 1, "2..3 a"), ("[a[]] [A[]]", 3, 2, "2..3 a"))
+    each(("[][]", 1, 1, ""), ("[a] [A[]]", 2, 1, "2..3=a"), ("[a[]] [A[]]", 3, 2, "2..3=a"))
 
   var sequence = letters(drawing)
   sequence.lock(nth(sequence, locked))
@@ -64,7 +63,7 @@ test "each stretch of a target takes the source's items, and so do its mirrors" 
   _ = link(edit sequence, 2, 3)
   sequence.lock(nth(sequence, 0))
   expect_lock_refuses(sequence, locked: 3, source: 0, target: 1)
-  expect link(edit sequence, 0, 1) == "6..7 a, 4..5 b, 3..4 a"
+  expect link(edit sequence, 0, 1) == "6..7=a 4..5=b 3..4=a"
   expect draw(sequence) == "[[a]b] [[a]b] [a]"
 }
 
@@ -72,7 +71,7 @@ test "a stretch that already mirrors the source's isn't replaced, so it may be l
   var sequence = letters("[[a]b] [[a]B]")
   _ = link(edit sequence, 1, 3)
   sequence.lock(nth(sequence, 3))
-  expect link(edit sequence, 0, 2) == "4..5 b"
+  expect link(edit sequence, 0, 2) == "4..5=b"
   expect draw(sequence) == "[[a]b] [[a]b]"
 }
 
@@ -80,7 +79,7 @@ test "the leftmost wins among the source's stretches that come to mirror each ot
   var sequence = letters("[[a][A]] [[A][A]]")
   _ = link(edit sequence, 4, 5)
   expect_lock_refuses(sequence, locked: 2, source: 0, target: 3)
-  expect link(edit sequence, 0, 3) == "4..5 a, 3..4 a, 1..2 a"
+  expect link(edit sequence, 0, 3) == "4..5=a 3..4=a 1..2=a"
   expect draw(sequence) == "[[a][a]] [[a][a]]"
 }
 
@@ -89,7 +88,7 @@ test "the leftmost wins in a source that had no inner fields, and in its mirrors
   _ = link(edit sequence, 2, 3)
   _ = link(edit sequence, 0, 4)
   expect_lock_refuses(sequence, locked: each(0, 4), source: 0, target: 1)
-  expect link(edit sequence, 0, 1) == "10..11 a, 6..7 a, 5..6 b, 4..5 a, 2..3 a"
+  expect link(edit sequence, 0, 1) == "10..11=a 6..7=a 5..6=b 4..5=a 2..3=a"
   expect draw(sequence) == "[[a]b[a]] [[a]b[a]] [[a]b[a]]"
 }
 
@@ -98,6 +97,6 @@ test "a stretch that mirrors the winner isn't replaced, wherever it is in the ta
   _ = link(edit sequence, 1, 5)
   _ = link(edit sequence, 2, 4)
   sequence.lock(nth(sequence, 5))
-  expect link(edit sequence, 0, 3) == "3..4 a, 1..2 a"
+  expect link(edit sequence, 0, 3) == "3..4=a 1..2=a"
   expect draw(sequence) == "[[a][a]] [[a][a]]"
 }

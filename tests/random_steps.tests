@@ -2,6 +2,7 @@
 
 import random
 import ../mirrors { Change, Field, Place, Refusal, Replacement, Sequence, Span }
+import ./helpers { expect_unknown }
 import ./model { Edited, Model, Refused, Replaced, Token, Where, pitch_of }
 
 // The sequence's `==` sees only a note's pitch, and these tests compare the whole number.
@@ -187,14 +188,7 @@ fn Pair.take_step(edit self, step: Step, edit rng: random.Rng) {
       @model.unlink(field)
       @sequence.unlink(handle)
     }
-    :unmark => {
-      @model.unmark(field) catch expected {
-        expect @sequence.unmark(handle) fails refusal and @is_refusal(refusal, expected)
-        return
-      }
-
-      @sequence.unmark(handle)
-    }
+    :unmark => _ = @call_both((edit model) => model.unmark(field), (edit it) => it.unmark(handle))
     :lock => {
       @model.locked.add(field)
       @sequence.lock(handle)
@@ -213,19 +207,29 @@ fn Pair.take_step(edit self, step: Step, edit rng: random.Rng) {
   }
 }
 
-// Expects a call to do what another does in the model.
+// Makes a call in the model and in the sequence, and returns the two answers. If the model refuses
+// it, this expects the sequence to do so for the same reason, and returns none.
+fn Pair.call_both<Modeled: Owned, Answer: Owned>(
+  edit self,
+  modeled: fn(edit Model) -> Modeled fails Refused,
+  call: fn(edit Sequence<Note>) -> Answer fails Refusal,
+) -> (Modeled, Answer)? {
+  answer = modeled(edit @model) catch expected {
+    expect call(edit @sequence) fails refusal and @is_refusal(refusal, expected)
+    return none
+  }
+
+  (answer, call(edit @sequence))
+}
+
+// Expects an edit or a move to do what another does in the model.
 fn Pair.check_change(
   edit self,
   modeled: fn(edit Model) -> Edited fails Refused,
   call: fn(edit Sequence<Note>) -> Change<Note> fails Refusal,
 ) {
   before = @model.items()
-  edited = modeled(edit @model) catch expected {
-    expect call(edit @sequence) fails refusal and @is_refusal(refusal, expected)
-    return
-  }
-
-  change = call(edit @sequence)
+  (edited, change) = @call_both(modeled, call) else return
   @compare_change(before, change, edited)
 }
 
@@ -259,26 +263,24 @@ fn Pair.move(edit self, field: Int, to: Int, near: Where, place: Place) {
 }
 
 fn Pair.repeat(edit self, field: Int, at: Int, near: Where, place: Place) {
-  before = @model.items()
-  (added, edited) = @model.repeat(field, at, near) catch expected {
-    expect @sequence.repeat(@handles[field], at, place) fails refusal
-      and @is_refusal(refusal, expected)
-    return
-  }
+  (before, handle) = (@model.items(), @handles[field])
+  ((added, edited), (added_handle, change)) = @call_both(
+    (edit model) => model.repeat(field, at, near),
+    (edit it) => it.repeat(handle, at, place),
+  ) else return
 
-  (handle, change) = @sequence.repeat(@handles[field], at, place)
-  @handles[added] = handle
+  @handles[added] = added_handle
   @compare_change(before, change, edited)
 }
 
 fn Pair.mark(edit self, edit rng: random.Rng) {
   (Span { start, end }, near, place) = @random_span(edit rng, 6)
-  field = @model.mark(start, end, near) catch expected {
-    expect @sequence.mark(start, end, place) fails refusal and @is_refusal(refusal, expected)
-    return
-  }
+  (field, handle) = @call_both(
+    (edit model) => model.mark(start, end, near),
+    (edit it) => it.mark(start, end, place),
+  ) else return
 
-  @handles[field] = @sequence.mark(start, end, place)
+  @handles[field] = handle
 }
 
 fn Pair.mark_span(edit self, start: Int, end: Int) -> Int {
@@ -289,13 +291,12 @@ fn Pair.mark_span(edit self, start: Int, end: Int) -> Int {
 
 fn Pair.link(edit self, source: Int, target: Int) {
   before = @model.items()
-  replaced = @model.link(source, target) catch expected {
-    expect @sequence.link(@handles[source], @handles[target]) fails refusal
-      and @is_refusal(refusal, expected)
-    return
-  }
+  (from, to) = (@handles[source], @handles[target])
+  (replaced, replacements) = @call_both(
+    (edit model) => model.link(source, target),
+    (edit it) => it.link(from, to),
+  ) else return
 
-  replacements = @sequence.link(@handles[source], @handles[target])
   expect replayed(before, replacements) == @model.items()
   expect in_numbers(replacements) == replaced
 }
@@ -357,32 +358,6 @@ fn Pair.compare(edit self) {
     if mirrors.first() is some(mirror) {
       expect numbers(@sequence.contents(mirror)) == items[start..end]
     }
-  }
-}
-
-// Expects every call to refuse a handle.
-fn expect_unknown(edit sequence: Sequence<Note>, handle: Field) {
-  expect sequence.span(handle) fails :unknown_field
-  expect sequence.contents(handle) fails :unknown_field
-  expect sequence.mirrors(handle) fails :unknown_field
-  expect sequence.fill(handle, []) fails :unknown_field
-  expect sequence.remove(handle) fails :unknown_field
-  expect sequence.move(handle, -1) fails :unknown_field
-  expect sequence.repeat(handle, -1) fails :unknown_field
-  expect sequence.lock(handle) fails :unknown_field
-  expect sequence.unlock(handle) fails :unknown_field
-  expect sequence.unlink(handle) fails :unknown_field
-  expect sequence.unmark(handle) fails :unknown_field
-
-  other = sequence.fields().first()?.field else handle
-  expect sequence.link(handle, other) fails :unknown_field
-  expect sequence.link(other, handle) fails :unknown_field
-  for place in [Place.inside(handle), Place.before(handle), Place.after(handle)] {
-    expect sequence.insert(0, [], place) fails :unknown_field
-    expect sequence.replace(0, 1, [], place) fails :unknown_field
-    expect sequence.mark(0, 0, place) fails :unknown_field
-    expect sequence.move(other, -1, place) fails :unknown_field
-    expect sequence.repeat(other, -1, place) fails :unknown_field
   }
 }
 

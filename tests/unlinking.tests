@@ -1,4 +1,4 @@
-import ./helpers { draw, handles, linked, nth, parse }
+import ./helpers { draw, handles, linked, nth, parse, written }
 
 test "an unlinked field keeps its contents, and goes its own way" {
   var sequence = linked("[a][][]", [(0, 1), (0, 2)])
@@ -50,6 +50,5 @@ test "an unlinked repeat shares its inner fields, and can be linked again once i
   expect draw(sequence) == "[a[X]c] [Z[X]c]"
   expect sequence.link(left, right) fails :straddles_edge
   _ = sequence.replace(4, 5, ['a'])
-  expect sequence.link(left, right).map(it => (it.start, it.end, it.items[0]))
-    == [(6, 7, 'c'), (4, 5, 'a')]
+  expect written(sequence.link(left, right)) == "6..7=c 4..5=a"
 }

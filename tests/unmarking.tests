@@ -1,4 +1,4 @@
-import ./helpers { draw, handles, linked, nth, parse, plain }
+import ./helpers { draw, expect_unknown, handles, linked, nth, parse, plain }
 
 test "unmarking leaves the items and the inner fields, and lets an edit cross the old edges" {
   var sequence = parse("a[b[c]d]e")
@@ -36,19 +36,8 @@ test "a field that has been unmarked is unknown, even after others are marked" {
   var sequence = parse("[a]")
   gone = nth(sequence, 0)
   sequence.unmark(gone)
-  field = sequence.mark(0, 1)
-  expect sequence.span(gone) fails :unknown_field
-  expect sequence.contents(gone) fails :unknown_field
-  expect sequence.mirrors(gone) fails :unknown_field
-  expect sequence.fill(gone, []) fails :unknown_field
-  expect sequence.insert(0, [], :before(gone)) fails :unknown_field
-  expect sequence.mark(0, 0, :after(gone)) fails :unknown_field
-  expect sequence.link(gone, field) fails :unknown_field
-  expect sequence.link(field, gone) fails :unknown_field
-  expect sequence.unlink(gone) fails :unknown_field
-  expect sequence.unmark(gone) fails :unknown_field
-  expect sequence.lock(gone) fails :unknown_field
-  expect sequence.unlock(gone) fails :unknown_field
+  _ = sequence.mark(0, 1)
+  expect_unknown(edit sequence, gone)
   expect draw(sequence) == "[a]"
 }
 
