@@ -109,15 +109,6 @@ fn Sequence.rewrite_range(edit self, range: Range, part: Span, items: [T]) -> Li
   moved
 }
 
-// Frees all the runs that no piece shows, and renumbers the rest.
-fn Sequence.discard_unshown(edit self) {
-  claim identical(@layout.entries, old @layout.entries)
-  claim @keeps_everything(old self) and @has_same_fields(old self)
-
-  @layout.renumber_all(@store.keep_only(@layout.pieces))
-  proof same_pieces_keep_everything(self, old self)
-}
-
 // The runs as they'd be if a range's first one had all of its items. An edit that covers the range
 // is then an edit of that run.
 spec fn Sequence.dissolved_runs(self, range: Range) -> [List<T>] {

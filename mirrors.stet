@@ -3,7 +3,9 @@
 
 pub module
 
-part marking, editing, covering, moving, repeating, linking, patching, locking, laws
+part marking, editing, covering, moving, repeating, linking, patching, locking
+part cutting, freeing
+part laws
 part proofs/editing, proofs/patching, proofs/stretches
 part proofs/covering, proofs/moving, proofs/repeating
 
@@ -17,13 +19,14 @@ import ./layout {
   runs_are_shared_by_mirrors, shared_first_run, shared_run, split_unlinks, winners_will_mirror,
 }
 import ./runs {
-  Run, is_within_a_piece, items_at, items_at_spell, items_of, offsets_of, origin, run_at,
-  show_same_items, spelled, spelled_alike, spelled_as_long, spelled_filled, spelled_in_thirds,
-  spelled_items_at, spelled_joined, spelled_permuted, spelled_slice, spelled_substituted,
-  substituted, substituted_nowhere, substituted_runs, substituted_slice, typed_in_piece,
+  Run, first_pieces, is_within_a_piece, items_at, items_at_spell, items_of, offsets_of, origin,
+  run_at, show_same_items, spelled, spelled_alike, spelled_as_long, spelled_filled,
+  spelled_in_thirds, spelled_items_at, spelled_joined, spelled_permuted, spelled_slice,
+  spelled_substituted, substituted, substituted_nowhere, substituted_runs, substituted_slice,
+  typed_in_piece,
 }
 import ./store { Store }
-import ./winners { are_winners, first_pieces, merging_keeps_sizes, winners_of }
+import ./winners { are_winners, merging_keeps_sizes, winners_of }
 
 // Refers to one field. Nothing ties it to its sequence, so use it only with the one that it came
 // from, or with a later copy of that one. There it never names another field, even after a

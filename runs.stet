@@ -28,6 +28,17 @@ pub fn offsets_of<T: Owned>(runs: [List<T>], pieces: [Run]) -> List<Int> {
   offsets
 }
 
+// Returns, for each run, the first of some pieces that shows it, or their number if none does.
+pub fn first_pieces(pieces: [Run], run_count: Size) -> List<Size> {
+  claim result.size == run_count
+  claim every run, first in result { first == pieces.size or pieces.get(first) == run }
+  claim every piece, run in pieces { run < run_count and result[run] <= piece }
+
+  var firsts = List<Size>.filled(run_count, pieces.size)
+  for piece, run in reverse pieces { firsts[run] = piece }
+  firsts
+}
+
 // The claims are written in terms of these definitions, which are never compiled.
 
 pub spec fn run_at<T: Exact>(runs: [List<T>], run: Run) -> [T] {

@@ -1,8 +1,7 @@
 // The items of each run. Only this module changes them, and it frees the room that they no longer
 // need.
 
-import ./runs { Run }
-import ./winners { first_pieces }
+import ./runs { Run, first_pieces }
 
 // A list keeps its room when it gets shorter, and doesn't say how much that is. So `peaks` has the
 // most items that each run has held since its list was last an exact fit.

@@ -1,17 +1,6 @@
 // When a link makes several runs into one, this decides whose items that one has.
 
-import ./runs { Run, run_at }
-
-// Returns, for each run, the first of some pieces that shows it, or their number if none does.
-pub fn first_pieces(pieces: [Run], run_count: Size) -> List<Size> {
-  claim result.size == run_count
-  claim every run, first in result { first == pieces.size or pieces.get(first) == run }
-  claim every piece, run in pieces { run < run_count and result[run] <= piece }
-
-  var firsts = List<Size>.filled(run_count, pieces.size)
-  for piece, run in reverse pieces { firsts[run] = piece }
-  firsts
-}
+import ./runs { Run, first_pieces, run_at }
 
 // Returns the run that each run becomes, if each of the sources is made one with the target that
 // has its index. Of the runs that become one, the winner is the one that's first among the sources.
