@@ -118,61 +118,6 @@ pub fn Sequence.fill(edit self, field: Field, items: [T]) -> Change<T> fails Ref
   change
 }
 
-// Returns the pieces in which an edit starts and ends, and its span from the start of the first.
-fn Sequence.locate(self, span: Span, place: Place) -> (Size, Size, Span) fails Refusal {
-  claim if succeeds {
-    (piece, last, part) = result
-    @has_in_range(piece, last, span.start, span.end)
-      and (piece == last) == @is_in_one_stretch(span.start, span.end)
-      and part.start == span.start - @offset_of(piece)
-      and part.end == span.end - @offset_of(piece)
-      and not @is_protected(piece)
-      and if place is :inside(field) { @has(field) and @layout.entries[field].extent.has(piece) }
-  }
-
-  claim if fails :locked(field) { @is_lock_on_edit(field, span.start, span.end) }
-
-  offsets = @offsets()
-  allowed = @pieces_in(place, span, offsets)
-  locks = @locks()
-  (piece, last) = if span.start == span.end {
-    only = piece_to_insert(@layout, offsets, locks, allowed, span.start)
-    (only, only)
-  } else {
-    pieces_around(@layout, offsets, span)
-  }
-
-  if locks[@layout.pieces[piece]] is some(field) {
-    proof lock_on_place(self, field, piece, last, span.start, span.end)
-    fail :locked(field)
-  }
-
-  (piece, last, Span { start: span.start - offsets[piece], end: span.end - offsets[piece] })
-}
-
-// Returns the best of the pieces that touch a position.
-fn piece_to_insert(
-  layout: Layout,
-  offsets: [Int],
-  locks: [Field?],
-  allowed: Extent,
-  position: Int,
-) -> Size {
-  claim allowed.has(result)
-    and result + 1 < offsets.size
-    and offsets[result] <= position <= offsets[result + 1]
-
-  depths = layout.depths()
-  var best: Size? = none, best_rank = (false, 0)
-  for piece in allowed.first..allowed.end {
-    if not offsets[piece] <= position <= offsets[piece + 1] { continue }
-    rank = (locks[layout.pieces[piece]] is none, depths[piece])
-    if best is none or rank > best_rank { (best, best_rank) = (piece, rank) }
-  }
-
-  best else panic("some piece touches each position that's in range")
-}
-
 // Replaces a part of a piece's run, and leaves the cursor in that piece.
 fn Sequence.edit_piece(edit self, piece: Size, part: Span, items: [T]) -> Change<T> {
   proved require piece < @layout.pieces.size and not @is_protected(piece)

@@ -20,16 +20,15 @@ pub fn Sequence.mark(edit self, start: Int, end: Int, place: Place = :anywhere) 
       and @end_of(result) == end
   }
 
-  offsets = @offsets()
-  span = Span { start, end }
-  allowed = @pieces_in(place, span, offsets)
-  (first, last) = if start == end {
-    piece = outermost_piece_at(@layout, offsets, allowed, start)
-    (piece, piece)
-  } else {
-    pieces_around(@layout, offsets, span)
+  if start == end {
+    (piece, at) = @landing(start, place)
+    return @enclose(piece, at, piece, at)
   }
 
+  offsets = @offsets()
+  span = Span { start, end }
+  _ = @pieces_in(place, span, offsets)
+  (first, last) = pieces_around(@layout, offsets, span)
   @enclose(first, start - offsets[first], last, end - offsets[last])
 }
 
@@ -151,80 +150,4 @@ pub fn Sequence.unmark(edit self, field: Field) fails Refusal {
   spec joined = self
   proof keeps_the_rest_of(joined, poured, old self)
   @join(moved[first])
-}
-
-// Returns the last of the least nested pieces that touch a position.
-fn outermost_piece_at(layout: Layout, offsets: [Int], allowed: Extent, position: Int) -> Size {
-  claim allowed.has(result)
-    and result + 1 < offsets.size
-    and offsets[result] <= position <= offsets[result + 1]
-
-  depths = layout.depths()
-  var best: Size? = none
-  for piece in allowed.first..allowed.end {
-    if not offsets[piece] <= position <= offsets[piece + 1] { continue }
-    if best is some(other) and depths[other] < depths[piece] { continue }
-    best = piece
-  }
-
-  best else panic("some piece touches each position that's in range")
-}
-
-// Returns the pieces in which a new field starts and ends. Its span can't be empty.
-fn pieces_around(layout: Layout, offsets: [Int], span: Span) -> (Size, Size) fails Refusal {
-  proved require are_nested(layout.entries, layout.pieces.size)
-  proved require offsets.size == layout.pieces.size + 1
-  proved require every j in 0..offsets.size {
-    every i in 0..=j { offsets[i] <= offsets[j] }
-  }
-
-  proved require offsets[0] <= span.start < span.end <= offsets[layout.pieces.size]
-
-  claim if fails { fails :straddles_edge }
-  claim if succeeds { layout.is_level(result.0, result.1) }
-  claim if succeeds {
-    (from, to) = result
-    from <= to < layout.pieces.size
-      and offsets[from] <= span.start <= offsets[from + 1]
-      and offsets[to] <= span.end <= offsets[to + 1]
-  }
-
-  // The new field goes inside any piece or field that has all of its items.
-  claim if succeeds {
-    every piece in 0..layout.pieces.size {
-      if offsets[piece] <= span.start and span.end <= offsets[piece + 1] { result.0 == result.1 }
-    }
-  }
-
-  claim if succeeds {
-    every _, entry in layout.entries {
-      if offsets[entry.extent.first] <= span.start and span.end <= offsets[entry.extent.end] {
-        entry.extent.has(result.0)
-      }
-    }
-  }
-
-  has_first_item = offsets.partition_point(offset => offset <= span.start) - 1
-  has_last_item = offsets.partition_point(offset => offset < span.end) - 1
-
-  // A field that has only one of those two items has to fit inside the new one.
-  var first = has_first_item, last = has_last_item
-  for _, Entry { extent, .. } in layout.entries {
-    invariant first <= has_first_item and has_last_item <= last < layout.pieces.size
-    invariant every field, entry in layout.entries {
-      it = entry.extent
-      if it.has(has_first_item) == it.has(has_last_item) {
-        it.has(first) == it.has(has_first_item) and it.has(last) == it.has(has_last_item)
-      } else {
-        _rest.has(field) or (first < it.first and it.end <= last)
-      }
-    }
-
-    if extent.has(has_first_item) == extent.has(has_last_item) { continue }
-    first = min(first, extent.first - 1)
-    last = max(last, extent.end)
-  }
-
-  if offsets[first + 1] < span.start or offsets[last] > span.end { fail :straddles_edge }
-  (first, last)
 }

@@ -4,7 +4,7 @@
 pub module
 
 part marking, editing, covering, moving, repeating, linking, patching, locking
-part cutting, freeing
+part locating, cutting, freeing
 part laws
 part proofs/editing, proofs/patching, proofs/stretches
 part proofs/covering, proofs/moving, proofs/repeating
@@ -19,11 +19,11 @@ import ./layout {
   runs_are_shared_by_mirrors, shared_first_run, shared_run, split_unlinks, winners_will_mirror,
 }
 import ./runs {
-  Run, first_pieces, is_within_a_piece, items_at, items_at_spell, items_of, offsets_of, origin,
-  run_at, show_same_items, spelled, spelled_alike, spelled_as_long, spelled_filled,
-  spelled_in_thirds, spelled_items_at, spelled_joined, spelled_permuted, spelled_slice,
-  spelled_substituted, substituted, substituted_nowhere, substituted_runs, substituted_slice,
-  typed_in_piece,
+  Run, are_ascending, first_pieces, is_within_a_piece, items_at, items_at_spell, items_of,
+  offsets_of, origin, run_at, show_same_items, spelled, spelled_alike, spelled_as_long,
+  spelled_filled, spelled_in_thirds, spelled_items_at, spelled_joined, spelled_permuted,
+  spelled_slice, spelled_substituted, substituted, substituted_nowhere, substituted_runs,
+  substituted_slice, typed_in_piece,
 }
 import ./store { Store }
 import ./winners { are_winners, merging_keeps_sizes, winners_of }
@@ -169,22 +169,6 @@ fn Sequence.size_between(self, first: Size, end: Size) -> Int {
 
   proof spelled_slice(@store.runs, @layout.pieces, first, end)
   offsets_of(@store.runs, @layout.pieces[first..end])[end - first]
-}
-
-// Returns the pieces of a place, once it has checked that a span lies within them.
-fn Sequence.pieces_in(self, place: Place, span: Span, offsets: [Int]) -> Extent fails Refusal {
-  extent = match place {
-    :anywhere => Extent { first: 0, end: @layout.pieces.size }
-    :inside(field) => @entry(field).extent
-    :before(field) => Extent.of_piece(@entry(field).extent.first - 1)
-    :after(field) => Extent.of_piece(@entry(field).extent.end)
-  }
-
-  if not offsets[extent.first] <= span.start <= span.end <= offsets[extent.end] {
-    fail :out_of_range
-  }
-
-  extent
 }
 
 fn span_of(extent: Extent, offsets: [Int]) -> Span {

@@ -23,9 +23,8 @@ pub fn Sequence.move(edit self, field: Field, to: Int, place: Place = :anywhere)
   }
 
   extent = @entry(field).extent
-  offsets = @offsets()
-  allowed = @pieces_in(place, Span { start: to, end: to }, offsets)
-  (source, target) = (extent.first - 1, outermost_piece_at(@layout, offsets, allowed, to))
+  source = extent.first - 1
+  (target, at) = @landing(to, place)
   if extent.has(target) { fail :contains_itself }
   if @layout.crosses_a_mirror(source, target) { fail :straddles_edge }
   locks = @locks()
@@ -37,7 +36,7 @@ pub fn Sequence.move(edit self, field: Field, to: Int, place: Place = :anywhere)
   if locks[@layout.pieces[source]] is some(locked) { fail :locked(locked) }
   if locks[@layout.pieces[target]] is some(locked) { fail :locked(locked) }
 
-  moved = @cut(target, to - offsets[target])
+  moved = @cut(target, at)
   spec ready = self
   proof cut_makes_gap(ready, old self, field, target, moved)
   replacements = @relocate(field, moved[target] + 1)

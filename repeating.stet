@@ -31,14 +31,12 @@ pub fn Sequence.repeat(
   }
 
   extent = @entry(field).extent
-  offsets = @offsets()
-  allowed = @pieces_in(place, Span { start: at, end: at }, offsets)
-  piece = outermost_piece_at(@layout, offsets, allowed, at)
+  (piece, start) = @landing(at, place)
   proof runs_are_shared_by_mirrors(@layout, piece)
   if @layout.holds_copy(extent, Extent.of_piece(piece)) { fail :contains_itself }
   if @locks()[@layout.pieces[piece]] is some(locked) { fail :locked(locked) }
 
-  @insert_mirror(field, piece, at - offsets[piece])
+  @insert_mirror(field, piece, start)
 }
 
 // Puts a new mirror of a field so many items into a piece's run.

@@ -17,10 +17,7 @@ pub fn items_of<T: Owned + Copy>(runs: [List<T>], pieces: [Run]) -> List<T> {
 
 // Returns the position at which each piece starts, and then the one at which the last piece ends.
 pub fn offsets_of<T: Owned>(runs: [List<T>], pieces: [Run]) -> List<Int> {
-  claim are_offsets(result, runs, pieces)
-  claim every j in 0..result.size {
-    every i in 0..=j { result[i] <= result[j] }
-  }
+  claim are_offsets(result, runs, pieces) and are_ascending(result)
 
   var offsets = List.filled(pieces.size + 1, 0)
   for piece, run in pieces { offsets[piece + 1] = offsets[piece] + runs[run].size }
@@ -52,6 +49,12 @@ pub spec fn spelled<T: Exact>(runs: [List<T>], pieces: [Run]) -> [T] {
 pub spec fn are_offsets<T: Exact>(offsets: [Int], runs: [List<T>], pieces: [Run]) -> Bool {
   offsets.size == pieces.size + 1
     and every i in 0..=pieces.size { offsets[i] == spelled(runs, pieces[..i]).size }
+}
+
+pub spec fn are_ascending(offsets: [Int]) -> Bool {
+  every j in 0..offsets.size {
+    every i in 0..=j { offsets[i] <= offsets[j] }
+  }
 }
 
 // The items of another list that are at the same offsets as one of some pieces.
