@@ -18,6 +18,7 @@ part proofs/pairing
 part proofs/splitting, proofs/removing
 part proofs/ranges, proofs/collapsing, proofs/rotating
 
+import ./room { can_table_keep_room }
 import ./runs {
   Run, are_moved, are_paired, origin, substituted, substituted_nowhere, substituted_pieces,
   substituted_slice,
@@ -441,16 +442,18 @@ pub fn Layout.remove_group(edit self, field: Field) {
   claim @has_removed_group(old self, field)
 
   group = @entries[field].group
-  count = @entries.size
-  @entries.retain((_, entry) => entry.group != group)
-  trim(edit @entries, count)
+  @remove_fields(entry => entry.group == group)
 }
 
-// Frees the room of removed fields, each time that the number left falls below a power of two.
-fn trim(edit entries: Map<Field, Entry>, earlier_count: Size) {
-  claim every field: Field { entries.get(field) == (old entries).get(field) }
+// Removes the fields that pass a test, and frees their room when it's time.
+fn Layout.remove_fields(edit self, is_removed: fn(Entry) -> Bool) {
+  claim @pieces == old @pieces
+  claim every field, entry in @entries { (old @entries).get(field) == entry }
+  claim every field, was in old @entries { @entries.has(field) == not is_removed(was) }
 
-  if entries.size.bit_width() < earlier_count.bit_width() { entries.shrink_to_fit() }
+  earlier_count = @entries.size
+  @entries.retain((_, entry) => not is_removed(entry))
+  if not can_table_keep_room(@entries.size, earlier_count) { @entries.shrink_to_fit() }
 }
 
 pub fn Layout.set_locked(edit self, field: Field, is_locked: Bool) {

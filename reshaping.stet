@@ -50,9 +50,7 @@ pub fn Layout.collapse(edit self, range: Range, unused: Run) -> List<Size> {
   }
 
   proof blanking_keeps_mirrors(self, range, unused)
-  count = @entries.size
-  @entries.retain((_, entry) => range.steps[entry.extent.first] == 0)
-  trim(edit @entries, count)
+  @remove_fields(entry => range.steps[entry.extent.first] > 0)
 
   // The runs themselves can't be substituted, since mirrors that stay may show them too.
   for piece, edit run in @pieces {

@@ -1,6 +1,7 @@
 // The items of each run. Only this module changes them, and it frees the room that they no longer
 // need.
 
+import ./room { can_run_keep_room, can_table_keep_room, spare_items }
 import ./runs { Run, first_pieces }
 
 // A list keeps its room when it gets shorter, and doesn't say how much that is. So `peaks` has the
@@ -8,9 +9,6 @@ import ./runs { Run, first_pieces }
 pub type Store<T: Owned + Copy> { pub readonly runs: List<List<T>>, peaks: List<Size> }
   claim @peaks.size == @runs.size
     and every run, items in @runs { items.size <= @peaks[run] <= 2 * items.size + spare_items }
-
-// With this much room to spare, typing and deleting in a short run needn't allocate.
-const spare_items = 8
 
 // Returns a store that has only run 0.
 pub fn Store.new(items: [T]) -> Store<T> {
@@ -34,7 +32,7 @@ pub fn Store.replace(edit self, run: Run, start: Int, end: Int, take items: List
   claim identical(@runs, (old @runs).with_item_at(run, was[..start] + old items + was[end..]))
 
   @runs[run].replace_range(start, end, items)
-  trim(edit @runs[run], edit @peaks[run])
+  refit(edit @runs[run], edit @peaks[run])
 }
 
 // Makes a new run of the items from `at` on.
@@ -50,7 +48,7 @@ pub fn Store.cut(edit self, run: Run, at: Int) {
     @swap(run, @runs.size - 1)
   } else {
     rest = @runs[run].split_off(at)
-    trim(edit @runs[run], edit @peaks[run])
+    refit(edit @runs[run], edit @peaks[run])
     @add([rest])
   }
 }
@@ -76,7 +74,7 @@ pub fn Store.join(edit self, left: Run, right: Run, start: Int = 0) {
 
 // Frees a run. The last one takes its number.
 pub fn Store.discard(edit self, run: Run) {
-  require run < @runs.size
+  require run < @runs.size and @runs.size > 1
 
   claim @runs.size == old @runs.size - 1
   claim every i, items in @runs {
@@ -85,7 +83,9 @@ pub fn Store.discard(edit self, run: Run) {
 
   @runs.swap_remove(run)
   @peaks.swap_remove(run)
-  if @runs.size.is_power_of_two() {
+
+  // One run is there even with no fields, so it isn't counted.
+  if not can_table_keep_room(@runs.size - 1, @runs.size) {
     @runs.shrink_to_fit()
     @peaks.shrink_to_fit()
   }
@@ -144,13 +144,12 @@ fn Store.swap(edit self, a: Run, b: Run) {
   @peaks.swap(a, b)
 }
 
-// Frees a run's spare room once it has lost half of its items. That moves the rest, so doing it any
-// sooner would slow down typing and deleting.
-fn trim<T: Owned>(edit items: List<T>, edit peak: Size) {
+// Follows each change to a run's size. It keeps the peak up to date, and frees room when it's time.
+fn refit<T: Owned>(edit items: List<T>, edit peak: Size) {
   claim identical(items, old items) and items.size <= peak <= 2 * items.size + spare_items
 
   peak = max(peak, items.size)
-  if peak > 2 * items.size + spare_items {
+  if not can_run_keep_room(items.size, peak) {
     items.shrink_to_fit()
     peak = items.size
   }
