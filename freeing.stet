@@ -1,4 +1,6 @@
-// Freeing the runs that no piece shows any more.
+// Freeing the runs that no piece shows any more. That renumbers others, and the numbers decide
+// which lock a refused link names (see `Run`). So `discard` and `discard_unshown`, which number
+// them differently, can't stand in for each other.
 
 part of mirrors
 

@@ -142,7 +142,8 @@ pub fn Sequence.unmark(edit self, field: Field) fails Refusal {
   prove @keeps_the_rest(old self)
 
   // This is so that only one of the two joins has to shift the items after the field. Joining the
-  // start first would do that too, but the runs' numbers decide which lock a refused link names.
+  // start first would do that too, but would number the runs differently, and so change which lock
+  // a refused link names (see `Run`).
   @pour_left(first)
   spec poured = self
   proof keeps_the_rest_of(poured, removed, old self)

@@ -23,6 +23,8 @@ fn Sequence.apply(edit self, patches: [Patch<T>]) -> List<Replacement<T>> fails 
 
   claim if succeeds { (old self).are_in_open_stretches(result) }
 
+  // Of several locks, this names the one on the lowest-numbered run, which needn't be the leftmost.
+  // So the answer depends on how earlier calls numbered the runs, and locking.tests pins it.
   for run, lock in @locks() {
     if lock is some(field) and not patches[run].is_empty() { fail :locked(field) }
   }

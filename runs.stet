@@ -3,7 +3,9 @@
 
 part proofs/runs
 
-// An index into the list of runs.
+// An index into the list of runs. These numbers show in one answer: if a link meets several locks,
+// `apply` names the one on the lowest run. So a change to how runs are numbered, or to the order in
+// which a call cuts, joins or frees them, can change which lock a caller is told about.
 pub type Run = Size
 
 // Returns the items that some pieces spell out.

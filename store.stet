@@ -72,7 +72,7 @@ pub fn Store.join(edit self, left: Run, right: Run, start: Int = 0) {
   }
 }
 
-// Frees a run. The last one takes its number.
+// Frees a run. The last one takes its number, which a refused link can show (see `Run`).
 pub fn Store.discard(edit self, run: Run) {
   require run < @runs.size and @runs.size > 1
 
@@ -92,6 +92,7 @@ pub fn Store.discard(edit self, run: Run) {
 }
 
 // Frees all the runs that aren't among some pieces. Returns the new number of each one that is.
+// They stay in order, which a refused link can show (see `Run`).
 pub fn Store.keep_only(edit self, pieces: [Run]) -> List<Run> {
   claim result.size == old @runs.size
   claim every run in pieces {

@@ -1,4 +1,4 @@
-import ./helpers { draw, linked, nth, parse }
+import ./helpers { draw, handles, linked, nth, parse }
 
 test "a locked field can't be edited until it's unlocked" {
   var sequence = parse("a[b[c]d]e")
@@ -64,4 +64,30 @@ test "the copy of a locked field is freed with the original" {
   expect sequence.delete(3, 4) fails :locked(_)
   sequence.unlock(nth(sequence, 1))
   expect sequence.delete(3, 4) succeeds
+}
+
+type Renumbering = unmark | remove | move | link
+
+// Either lock is in the way. Which one is named depends on how the runs have been numbered.
+test "a link that meets two locks names a certain one, after each call that renumbers runs" {
+  (renumbering, is_inner) = each(
+    (Renumbering.unmark, true),
+    (Renumbering.remove, false),
+    (Renumbering.move, false),
+    (Renumbering.link, true),
+  )
+
+  var sequence = parse("[x][ab][[a]b]")
+  [spare, source, target, inner] = handles(sequence) else panic("there are four")
+  sequence.lock(target)
+  sequence.lock(inner)
+  match renumbering {
+    :unmark => sequence.unmark(spare)
+    :remove => _ = sequence.remove(spare)
+    :move => _ = sequence.move(spare, 3)
+    :link => _ = sequence.link(source, spare)
+  }
+
+  expect sequence.link(source, target) fails refusal
+    and refusal == :locked(if is_inner { inner } else { target })
 }

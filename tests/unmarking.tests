@@ -1,4 +1,4 @@
-import ./helpers { draw, expect_unknown, handles, linked, nth, parse, plain }
+import ./helpers { draw, expect_unknown, linked, nth, parse, plain }
 
 test "unmarking leaves the items and the inner fields, and lets an edit cross the old edges" {
   var sequence = parse("a[b[c]d]e")
@@ -39,16 +39,6 @@ test "a field that has been unmarked is unknown, even after others are marked" {
   _ = sequence.mark(0, 1)
   expect_unknown(edit sequence, gone)
   expect draw(sequence) == "[a]"
-}
-
-// Either lock is in the way. Which one is named depends on how the unmark renumbers the runs.
-test "after an unmark, a link that meets two locks names the inner one" {
-  var sequence = parse("[x][ab][[a]b]")
-  [spare, source, target, inner] = handles(sequence) else panic("there are four")
-  sequence.lock(target)
-  sequence.lock(inner)
-  sequence.unmark(spare)
-  expect sequence.link(source, target) fails refusal and refusal == :locked(inner)
 }
 
 test "fields are marked and unmarked from right to left" {
