@@ -105,8 +105,8 @@ pub fn Sequence.fill(edit self, field: Field, items: [T]) -> Change<T> fails Ref
   extent = @entry(field).extent
   (best, last, part) = @locate(@span(field), :inside(field))
   if best < last { return @edit_across(best, last, part, items) }
-  is_repeated = @layout.pieces_of(extent).count(run => run == @layout.pieces[best]) > 1
-  piece = if is_repeated { extent.first } else { best }
+  is_mirrored = @layout.pieces_of(extent).count(run => run == @layout.pieces[best]) > 1
+  piece = if is_mirrored { extent.first } else { best }
   proof piece_to_fill(self, field, best, piece)
   change = @edit_piece(piece, part, items)
   proof {

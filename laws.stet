@@ -100,7 +100,7 @@ pub spec fn Sequence.keeps(self, field: Field, earlier: Sequence<T>) -> Bool {
 }
 
 // Whether a field has two stretches with these numbers, in this order, that mirror each other.
-spec fn Sequence.repeats(self, field: Field, first: Int, later: Int) -> Bool {
+spec fn Sequence.stretches_mirror(self, field: Field, first: Int, later: Int) -> Bool {
   require @has(field)
 
   pieces = @runs_in(field)
@@ -108,28 +108,29 @@ spec fn Sequence.repeats(self, field: Field, first: Int, later: Int) -> Bool {
 }
 
 // Whether a stretch of a field mirrors one to its left in that field, which it didn't use to.
-spec fn Sequence.is_new_repeat(self, field: Field, stretch: Int, earlier: Sequence<T>) -> Bool {
+spec fn Sequence.is_newly_mirrored(self, field: Field, stretch: Int, earlier: Sequence<T>) -> Bool {
   require @has(field) and earlier.has(field)
 
   any first in 0..stretch {
-    @repeats(field, first, stretch) and not earlier.repeats(field, first, stretch)
+    @stretches_mirror(field, first, stretch) and not earlier.stretches_mirror(field, first, stretch)
   }
 }
 
 // Whether that's so of some stretch that isn't empty.
-pub spec fn Sequence.has_new_repeat(self, field: Field, earlier: Sequence<T>) -> Bool {
+pub spec fn Sequence.has_newly_mirrored_stretch(self, field: Field, earlier: Sequence<T>) -> Bool {
   @has(field) and earlier.has(field) and any i, run in @runs_in(field) {
-    run_at(@store.runs, run).size > 0 and @is_new_repeat(field, i, earlier)
+    run_at(@store.runs, run).size > 0 and @is_newly_mirrored(field, i, earlier)
   }
 }
 
-// Whether each stretch of a field has the items that were at its offsets, unless it's a new repeat.
+// Whether each stretch of a field has the items that were at its offsets, unless it's newly
+// mirrored.
 pub spec fn Sequence.keeps_stretches(self, field: Field, earlier: Sequence<T>) -> Bool {
   if not (@has(field) and earlier.has(field)) { return false }
   pieces = @runs_in(field)
   was = earlier.items_in(field)
   @items_in(field).size == was.size and every i, run in pieces {
-    @is_new_repeat(field, i, earlier)
+    @is_newly_mirrored(field, i, earlier)
       or identical(run_at(@store.runs, run), items_at(was, @store.runs, pieces, i))
   }
 }
@@ -450,7 +451,7 @@ spec fn Sequence.follows_matching_link(
     and identical(replayed(earlier.all_items(), replacements), @all_items())
     and earlier.are_in_open_stretches(replacements)
     and @keeps_stretches(source, earlier)
-    and (@keeps(source, earlier) or @has_new_repeat(source, earlier))
+    and (@keeps(source, earlier) or @has_newly_mirrored_stretch(source, earlier))
 }
 
 // Whether a field has no fields inside it.
@@ -696,8 +697,8 @@ proof fn reached_starts_are_mirrors<T: Owned + Copy + Equal>(
   }
 }
 
-// If one piece has all of a field's items and is repeated in it, the field is empty. Its first
-// piece is never repeated in it, and a lock on that would be on all of it.
+// If one piece has all of a field's items and has a mirror in it, the field is empty. Its first
+// piece never has a mirror in it, and a lock on that would be on all of it.
 proof fn piece_to_fill<T: Owned + Copy + Equal>(
   sequence: Sequence<T>,
   field: Field,

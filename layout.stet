@@ -2,8 +2,8 @@
 // each field covers.
 //
 // There's exactly one field edge between each piece and the next, and a piece may be empty. So
-// edges that are at the same position in the sequence still have a definite order, and an edit to
-// the items never changes the layout.
+// edges that are at the same position in the sequence still have a definite order. An edit within
+// one piece leaves the layout alone, and one that covers fields removes them and their pieces.
 //
 // Linked fields show the same runs, and that's all that keeps their contents equal. They also have
 // the same inner fields, so every piece that shows a run is directly inside a field of one group.

@@ -38,7 +38,7 @@ pub fn Sequence.link(edit self, source: Field, target: Field) -> List<Replacemen
   // The source stays, apart from any stretch that has come to mirror an earlier one in it.
   claim if succeeds { @keeps_stretches(source, old self) }
   claim if succeeds {
-    @keeps(source, old self) or @has_new_repeat(source, old self)
+    @keeps(source, old self) or @has_newly_mirrored_stretch(source, old self)
   }
 
   // A target with no fields inside it is replaced whole, and then all of the source stays.
@@ -205,7 +205,7 @@ fn Sequence.adopt_runs(edit self, source: Field, target: Field) {
   claim show_same_items(@store.runs, @runs_in(target), old @store.runs, (old self).runs_in(source))
   claim every j in 0..@runs_in(target).size {
     every i in 0..j {
-      if (old self).repeats(source, i, j) { @repeats(target, i, j) }
+      if (old self).stretches_mirror(source, i, j) { @stretches_mirror(target, i, j) }
     }
   }
 

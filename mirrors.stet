@@ -28,9 +28,12 @@ import ./runs {
 import ./store { Store }
 import ./winners { are_winners, merging_keeps_sizes, winners_of }
 
-// Refers to one field. Nothing ties it to its sequence, so use it only with the one that it came
-// from, or with a later copy of that one. There it never names another field, even after a
-// `restore`. Handles can be compared, and be keys of a Map or a Set.
+// A handle, which refers to one field. Nothing ties it to its sequence, so use it only with the one
+// that it came from, or with a later copy of that one. Undoing and redoing with `restore` never
+// makes it name another field. But a copy that's edited on its own may give the same handle to a
+// new field, and it names that field there, and wherever that copy is restored.
+//
+// Handles can be compared, and be keys of a Map or a Set.
 pub type Field = layout.Field
 
 // The items from `start` up to `end`, which isn't included.

@@ -140,9 +140,9 @@ fn patches_to_divide<T: Owned + Copy>(runs: [List<T>], whole: Run, parts: [Run])
 
   offsets = offsets_of(runs, parts)
   firsts = first_pieces(parts, runs.size)
-  var patches = List<Patch<T>>.filled(runs.size, []), repeats = List<Replacement<T>>()
+  var patches = List<Patch<T>>.filled(runs.size, []), patch_of_whole = List<Replacement<T>>()
   for piece, run in reverse parts {
-    invariant are_patches(patches, runs) and is_patch(repeats, runs[whole].size)
+    invariant are_patches(patches, runs) and is_patch(patch_of_whole, runs[whole].size)
     invariant every other, patch in patches { patch.size == 0 or parts.has(other) }
     invariant every other in parts {
       if firsts[other] >= piece {
@@ -152,7 +152,7 @@ fn patches_to_divide<T: Owned + Copy>(runs: [List<T>], whole: Run, parts: [Run])
 
     invariant 0 <= offsets[piece] <= runs[whole].size
       and identical(
-        replayed(runs[whole], repeats),
+        replayed(runs[whole], patch_of_whole),
         runs[whole][..offsets[piece]] + shares_from(runs, whole, parts, piece),
       )
 
@@ -164,7 +164,7 @@ fn patches_to_divide<T: Owned + Copy>(runs: [List<T>], whole: Run, parts: [Run])
     if piece == first {
       patches[run] = whole_patch(runs[run], items)
     } else if not items.is_empty() {
-      repeats.push(Replacement {
+      patch_of_whole.push(Replacement {
         start: offsets[piece],
         end: offsets[piece + 1],
         items: items.list(),
@@ -172,7 +172,7 @@ fn patches_to_divide<T: Owned + Copy>(runs: [List<T>], whole: Run, parts: [Run])
     }
   }
 
-  patches[whole] = repeats
+  patches[whole] = patch_of_whole
   patches
 }
 

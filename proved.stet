@@ -1,5 +1,6 @@
-// A program that imports this package proves its claims again, for its own items. So that those
-// proofs can't be the first to fail, this has them proved for the most awkward kind of item.
+// A generic claim is only proved for the item types that this package's own code uses, and a
+// program that imports it takes the claims as given. So this has them proved for the most awkward
+// kind of item.
 
 import ./mirrors { Sequence }
 

@@ -77,7 +77,7 @@ pub fn Layout.crosses_a_mirror(self, from: Size, to: Size) -> Bool {
 }
 
 fn Layout.is_shown_again(self, piece: Size) -> Bool {
-  claim piece < @pieces.size and result == @has_repeat(piece)
+  claim piece < @pieces.size and result == @has_mirror_piece(piece)
 
   @pieces[..piece].has(@pieces[piece]) or @pieces[piece + 1..].has(@pieces[piece])
 }
@@ -204,7 +204,8 @@ pub spec fn Layout.is_collapse(self, earlier: Layout, range: Range, moved: [Size
     }
 }
 
-spec fn Layout.has_repeat(self, piece: Int) -> Bool {
+// Whether another piece shows the same run as this one.
+spec fn Layout.has_mirror_piece(self, piece: Int) -> Bool {
   any other, run in @pieces { other != piece and @pieces.get(piece) == run }
 }
 

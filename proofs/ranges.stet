@@ -18,7 +18,7 @@ pub proof fn range_copy(layout: Layout, first: Int, last: Int, start: Int) {
     shared_run(layout, first, start)
     if owner(layout.entries, first) is some(a) and owner(layout.entries, start) is some(b) {
       (from, to) = (layout.entries[a].extent, layout.entries[b].extent)
-      repeated_piece_is_level(layout, first, last, start)
+      mirrored_piece_is_level(layout, first, last, start)
       prove every field, entry in layout.entries {
         entry.extent.has(start) == entry.extent.has(end)
       } by {
@@ -74,31 +74,31 @@ pub proof fn counterpart_after(layout: Layout, field: Field, piece: Int) {
   if piece != before { shared_run(layout, before, piece) }
 }
 
-// Two pieces differ in a field that has mirrors just if they aren't level, and one has a repeat.
+// Two pieces differ in a field that has mirrors just if they aren't level, and one is mirrored.
 proof fn crossing_is_seen_in_runs(layout: Layout, a: Int, b: Int) {
   require layout.is_well_formed() and 0 <= a < layout.pieces.size and 0 <= b < layout.pieces.size
 
   claim layout.share_mirrors(a, b)
-    == (layout.is_level(a, b) or not (layout.has_repeat(a) or layout.has_repeat(b)))
+    == (layout.is_level(a, b) or not (layout.has_mirror_piece(a) or layout.has_mirror_piece(b)))
 
   if layout.share_mirrors(a, b) {
     prove every i, run in layout.pieces {
       if i != a and run == layout.pieces[a] { layout.is_level(a, b) }
     } by {
-      repeated_piece_is_level(layout, a, b, i)
+      mirrored_piece_is_level(layout, a, b, i)
     }
   }
 }
 
 // Each field inside one that has mirrors has mirrors too.
-proof fn repeated_piece_is_level(layout: Layout, piece: Int, other: Int, repeat: Int) {
+proof fn mirrored_piece_is_level(layout: Layout, piece: Int, other: Int, mirror: Int) {
   require layout.is_well_formed() and layout.share_mirrors(piece, other)
-  require 0 <= piece < layout.pieces.size and 0 <= repeat < layout.pieces.size
-  require repeat != piece and layout.pieces[repeat] == layout.pieces[piece]
+  require 0 <= piece < layout.pieces.size and 0 <= mirror < layout.pieces.size
+  require mirror != piece and layout.pieces[mirror] == layout.pieces[piece]
 
   claim layout.is_level(piece, other)
 
-  if owner(layout.entries, piece) is some(a) and owner(layout.entries, repeat) is some(b) {
+  if owner(layout.entries, piece) is some(a) and owner(layout.entries, mirror) is some(b) {
     from = layout.entries[a].extent
     prove every field, entry in layout.entries {
       (entry.extent.first <= piece < entry.extent.end)

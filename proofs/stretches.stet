@@ -20,7 +20,7 @@ proof fn stretches_are_kept<T: Owned + Copy + Equal>(
   }
 
   require every i, run in pieces {
-    now.is_new_repeat(field, i, earlier)
+    now.is_newly_mirrored(field, i, earlier)
       or identical(run_at(now.store.runs, run), items_at(was, earlier.store.runs, shape, i))
   }
 
@@ -33,7 +33,7 @@ proof fn stretches_are_kept<T: Owned + Copy + Equal>(
   }
 }
 
-// A part that appears for the first time has the field's items, and any other is a new repeat.
+// A part that appears for the first time has the field's items, and any other is newly mirrored.
 proof fn shares_keep_stretches<T: Owned + Copy + Equal>(
   now: Sequence<T>,
   earlier: Sequence<T>,
@@ -59,7 +59,7 @@ proof fn shares_keep_stretches<T: Owned + Copy + Equal>(
 
   prove every i, run in parts {
     run_at(now.store.runs, pieces[i]).size == run_at(earlier.store.runs, run).size
-      and (now.is_new_repeat(field, i, earlier)
+      and (now.is_newly_mirrored(field, i, earlier)
         or identical(
           run_at(now.store.runs, pieces[i]),
           items_at(was, earlier.store.runs, parts, i),
@@ -69,7 +69,7 @@ proof fn shares_keep_stretches<T: Owned + Copy + Equal>(
   stretches_are_kept(now, earlier, field, parts)
 }
 
-// A stretch whose run has won keeps its items, and any other is a new repeat.
+// A stretch whose run has won keeps its items, and any other is newly mirrored.
 proof fn winners_keep_stretches<T: Owned + Copy + Equal>(
   now: Sequence<T>,
   earlier: Sequence<T>,
@@ -117,9 +117,9 @@ proof fn kept_stretches_keep_field<T: Owned + Copy + Equal>(
 ) {
   require now.keeps_stretches(field, earlier) and now.is_locked(field) == earlier.is_locked(field)
 
-  claim now.keeps(field, earlier) or now.has_new_repeat(field, earlier)
+  claim now.keeps(field, earlier) or now.has_newly_mirrored_stretch(field, earlier)
 
-  if not now.has_new_repeat(field, earlier) {
+  if not now.has_newly_mirrored_stretch(field, earlier) {
     pieces = now.runs_in(field)
     items_at_spell(earlier.items_in(field), now.store.runs, pieces, pieces.size)
   }

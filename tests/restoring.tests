@@ -1,4 +1,4 @@
-import ./helpers { draw, linked, nth, parse, plain, summary }
+import ./helpers { draw, linked, nth, parse, plain, summary, text_in }
 
 test "a handle from a step that was undone is refused" {
   var sequence = plain("name price")
@@ -86,4 +86,11 @@ test "a copy keeps the items that a shorter fill gives up" {
   expect draw(sequence) == "[b] [b]"
   sequence.restore(saved)
   expect draw(sequence) == "[WXYZ] [WXYZ]"
+}
+
+test "a handle can name another field after a copy that was edited on its own is restored" {
+  var sequence = plain("name price"), draft = copy sequence
+  (name, price) = (sequence.mark(0, 4), draft.mark(5, 10))
+  sequence.restore(draft)
+  expect name == price and text_in(sequence, name) == "price"
 }
