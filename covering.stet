@@ -108,47 +108,3 @@ fn Sequence.rewrite_range(edit self, range: Range, part: Span, items: [T]) -> Li
 
   moved
 }
-
-// The runs as they'd be if a range's first one had all of its items. An edit that covers the range
-// is then an edit of that run.
-spec fn Sequence.dissolved_runs(self, range: Range) -> [List<T>] {
-  require range.first <= range.last < @layout.pieces.size
-
-  items = spelled(@store.runs, @layout.pieces[range.first..range.last + 1])
-  @store.runs.with_item_at(@layout.pieces[range.first], items)
-}
-
-// Whether a layout lacks the fields in a range and its copies, and with the dissolved runs it would
-// have all else where it was.
-spec fn Sequence.dissolves_to(self, layout: Layout, range: Range, moved: [Size]) -> Bool {
-  require @layout.has_range(range)
-
-  runs = @dissolved_runs(range)
-  run = @layout.pieces[range.first]
-  layout.is_collapse(@layout, range, moved)
-    and identical(spelled(runs, layout.pieces), @all_items())
-    and (every field, entry in layout.entries {
-      identical(spelled(runs, layout.pieces_of(entry.extent)), @items_in(field))
-        and (@runs_in(field).has(run) or not layout.pieces_of(entry.extent).has(run))
-    })
-    and every i in 0..=@layout.pieces.size {
-      if is_outside(range, i) {
-        spelled(runs, layout.pieces[..moved[i]]).size == @offset_of(i)
-      }
-    }
-}
-
-spec fn Sequence.has_rewritten_range(
-  self,
-  earlier: Sequence<T>,
-  range: Range,
-  moved: [Size],
-  part: Span,
-  items: [T],
-) -> Bool {
-  require earlier.layout.has_range(range)
-
-  run = earlier.layout.pieces[range.first]
-  earlier.dissolves_to(@layout, range, moved)
-    and is_run_edit(@store.runs, earlier.dissolved_runs(range), @layout.pieces, run, part, items)
-}

@@ -5,9 +5,9 @@ pub module
 
 part marking, editing, covering, moving, repeating, linking, patching, locking
 part locating, cutting, freeing
-part laws
-part proofs/editing, proofs/patching, proofs/stretches
-part proofs/covering, proofs/moving, proofs/repeating
+part laws, terms
+part proofs/marking, proofs/editing, proofs/covering, proofs/moving, proofs/repeating
+part proofs/patching, proofs/stretches, proofs/cutting, proofs/keeping
 
 import ./layout {
   Entry, Extent, Layout, Range, are_nested, blanked_out, copy_is_rotated, counterpart_after,

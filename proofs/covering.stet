@@ -2,6 +2,71 @@
 
 part of mirrors
 
+// The runs as they'd be if a range's first one had all of its items. An edit that covers the range
+// is then an edit of that run.
+spec fn Sequence.dissolved_runs(self, range: Range) -> [List<T>] {
+  require range.first <= range.last < @layout.pieces.size
+
+  items = spelled(@store.runs, @layout.pieces[range.first..range.last + 1])
+  @store.runs.with_item_at(@layout.pieces[range.first], items)
+}
+
+// Whether a layout lacks the fields in a range and its copies, and with the dissolved runs it would
+// have all else where it was.
+spec fn Sequence.dissolves_to(self, layout: Layout, range: Range, moved: [Size]) -> Bool {
+  require @layout.has_range(range)
+
+  runs = @dissolved_runs(range)
+  run = @layout.pieces[range.first]
+  layout.is_collapse(@layout, range, moved)
+    and identical(spelled(runs, layout.pieces), @all_items())
+    and (every field, entry in layout.entries {
+      identical(spelled(runs, layout.pieces_of(entry.extent)), @items_in(field))
+        and (@runs_in(field).has(run) or not layout.pieces_of(entry.extent).has(run))
+    })
+    and every i in 0..=@layout.pieces.size {
+      if is_outside(range, i) {
+        spelled(runs, layout.pieces[..moved[i]]).size == @offset_of(i)
+      }
+    }
+}
+
+spec fn Sequence.has_rewritten_range(
+  self,
+  earlier: Sequence<T>,
+  range: Range,
+  moved: [Size],
+  part: Span,
+  items: [T],
+) -> Bool {
+  require earlier.layout.has_range(range)
+
+  run = earlier.layout.pieces[range.first]
+  earlier.dissolves_to(@layout, range, moved)
+    and is_run_edit(@store.runs, earlier.dissolved_runs(range), @layout.pieces, run, part, items)
+}
+
+// Whether each field that had a piece holds what was typed, and one that had just the span has just
+// the items.
+spec fn Sequence.types_into_fields(
+  self,
+  earlier: Sequence<T>,
+  piece: Int,
+  start: Int,
+  end: Int,
+  items: [T],
+  change: Change<T>,
+) -> Bool {
+  every field, entry in earlier.layout.entries {
+    if entry.extent.first <= piece < entry.extent.end {
+      @holds_typed(field, items, change)
+        and if earlier.start_of(field) == start < end == earlier.end_of(field) {
+          identical(@items_in(field), items)
+        }
+    }
+  }
+}
+
 // The fields that start within a level range or a copy are those between its ends.
 proof fn fields_between<T: Owned + Copy + Equal>(sequence: Sequence<T>, range: Range) {
   spec layout = sequence.layout
@@ -373,22 +438,4 @@ proof fn edit_before_discarding<T: Owned + Copy + Equal>(
 
   claim now.follows_edit(was, start, end, items, change) and now.keeps_locked_fields(was)
   claim now.types_into_fields(was, first, start, end, items, change)
-}
-
-// A locked field that shows the run in which an edit starts is in that edit's way.
-proof fn lock_on_place<T: Owned + Copy + Equal>(
-  sequence: Sequence<T>,
-  field: Field,
-  first: Int,
-  last: Int,
-  start: Int,
-  end: Int,
-) {
-  require sequence.has_in_range(first, last, start, end)
-  require (first == last) == sequence.is_in_one_stretch(start, end)
-  require sequence.is_locked(field) and sequence.runs_in(field).has(sequence.layout.pieces[first])
-
-  claim sequence.is_lock_on_edit(field, start, end)
-
-  runs_are_shared_by_mirrors(sequence.layout, first)
 }

@@ -1,4 +1,4 @@
-// Lemmas about the replacements that an edit lists.
+// Lemmas about where an edit is made, and the replacements that it lists.
 
 part of mirrors
 
@@ -104,4 +104,113 @@ proof fn replacements_edit_run<T: Owned + Copy + Equal>(
     later = if pieces[from] == run { replacements[..replacements.size - 1] } else { replacements }
     replacements_edit_run(now, earlier, merged, pieces, run, part, items, later, from + 1)
   }
+}
+
+proof fn no_edge_within_a_piece<T: Owned + Copy + Equal>(
+  sequence: Sequence<T>,
+  start: Int,
+  end: Int,
+) {
+  require is_within_a_piece(sequence.store.runs, sequence.layout.pieces, start, end)
+
+  claim not sequence.has_edge_between(start, end)
+}
+
+proof fn reached_starts_are_mirrors<T: Owned + Copy + Equal>(
+  sequence: Sequence<T>,
+  edited: Int,
+  last: Int,
+  start: Int,
+  end: Int,
+  from: Int,
+) {
+  require sequence.has_in_range(edited, last, start, end)
+    and 0 <= from <= sequence.layout.pieces.size
+  decreases sequence.layout.pieces.size - from
+
+  spec distance = start - sequence.offset_of(edited)
+
+  claim every position in sequence.reached_starts(edited, distance, from) {
+    position == start or sequence.is_mirror_of(position, start, end)
+  }
+
+  pieces = sequence.layout.pieces
+  if from < pieces.size {
+    reached_starts_are_mirrors(sequence, edited, last, start, end, from + 1)
+    if from != edited
+        and sequence.layout.reaches(edited, from)
+        and owner(sequence.layout.entries, edited) is some(a)
+        and owner(sequence.layout.entries, from) is some(b) {
+      one = sequence.layout.entries[a].extent
+      other = sequence.layout.entries[b].extent
+      prove pieces[one.first..edited] == pieces[other.first..from]
+      spelled_slice(sequence.store.runs, pieces, last + 1, one.end)
+      prove sequence.are_linked(a, b)
+        and sequence.start_of(a) <= start
+        and end <= sequence.end_of(a)
+    }
+  }
+}
+
+// If one piece has all of a field's items and has a mirror in it, the field is empty. Its first
+// piece never has a mirror in it, and a lock on that would be on all of it.
+proof fn piece_to_fill<T: Owned + Copy + Equal>(
+  sequence: Sequence<T>,
+  field: Field,
+  best: Int,
+  piece: Int,
+) {
+  require sequence.has(field)
+
+  spec extent = sequence.layout.entries[field].extent
+  spec (first, end) = (extent.first, extent.end)
+  spec all = sequence.layout.pieces
+  spec pieces = all[first..end]
+
+  require first <= best < end and not sequence.is_protected(best)
+  require sequence.has_in_piece(best, sequence.start_of(field), sequence.end_of(field))
+  require piece == if pieces.count(run => run == all[best]) > 1 { first } else { best }
+
+  claim not sequence.is_protected(piece)
+  claim sequence.offset_of(piece) == sequence.start_of(field) == sequence.offset_of(best)
+  claim sequence.store.runs[all[piece]].size == sequence.end_of(field) - sequence.start_of(field)
+  claim every i, run in pieces {
+    first + i == piece or (run != all[piece] and sequence.store.runs[run].size == 0)
+  }
+
+  spelled_slice(sequence.store.runs, all[..best], first, best)
+  spelled_slice(sequence.store.runs, all[..end], best + 1, end)
+  prove every i in first..end { i == best or sequence.store.runs[all[i]].size == 0 } by {
+    spelled_slice(sequence.store.runs, all[..i], first, i)
+    spelled_slice(sequence.store.runs, all[..end], i + 1, end)
+    if i < best { spelled_slice(sequence.store.runs, all[..best], i + 1, best) }
+  }
+
+  prove every i in first + 1..end { all[i] != all[first] } by {
+    if all[i] == all[first] { shared_first_run(sequence.layout, field, i) }
+  }
+
+  prove every _, entry in sequence.layout.entries {
+    if sequence.layout.pieces_of(entry.extent).has(all[first]) {
+      sequence.layout.pieces_of(entry.extent).has(all[best])
+    }
+  }
+}
+
+// A locked field that shows the run in which an edit starts is in that edit's way.
+proof fn lock_on_place<T: Owned + Copy + Equal>(
+  sequence: Sequence<T>,
+  field: Field,
+  first: Int,
+  last: Int,
+  start: Int,
+  end: Int,
+) {
+  require sequence.has_in_range(first, last, start, end)
+  require (first == last) == sequence.is_in_one_stretch(start, end)
+  require sequence.is_locked(field) and sequence.runs_in(field).has(sequence.layout.pieces[first])
+
+  claim sequence.is_lock_on_edit(field, start, end)
+
+  runs_are_shared_by_mirrors(sequence.layout, first)
 }

@@ -2,39 +2,6 @@
 
 part of mirrors
 
-// Cutting a run puts no piece under a lock.
-proof fn cut_keeps_protection<T: Owned + Copy + Equal>(
-  now: Sequence<T>,
-  was: Sequence<T>,
-  run: Run,
-  moved: [Size],
-) {
-  require now.layout.is_substitution(was.layout, run, [run, was.store.runs.size], moved)
-  require every field, entry in was.layout.entries { now.is_locked(field) == entry.is_locked }
-
-  claim now.keeps_pieces_open(was, moved)
-
-  unfold now.layout.is_substitution(was.layout, run, [run, was.store.runs.size], moved)
-  prove every k, shown in now.layout.pieces {
-    if now.is_protected(k) { was.is_protected(origin(moved, k)) }
-  } by {
-    i = origin(moved, k)
-    prove every field, entry in now.layout.entries {
-      every l in entry.extent.first..entry.extent.end {
-        if now.layout.pieces[l] == shown { was.runs_in(field).has(was.layout.pieces[i]) }
-      }
-    } by {
-      j = origin(moved, l)
-      prove was.layout.pieces[j] == was.layout.pieces[i]
-      prove was.layout.entries[field].extent.first <= j < was.layout.entries[field].extent.end
-    }
-  }
-
-  prove every i in 0..was.layout.pieces.size {
-    every k in moved[i]..moved[i + 1] { k < now.layout.pieces.size and origin(moved, k) == i }
-  }
-}
-
 // Cutting a piece that a field may move to leaves a gap that can take it.
 proof fn cut_makes_gap<T: Owned + Copy + Equal>(
   now: Sequence<T>,

@@ -1,0 +1,32 @@
+// Lemmas about marking a field.
+
+part of mirrors
+
+// Two cuts and some new fields leave the items and the old fields as they were.
+proof fn marking_keeps_fields<T: Owned + Copy + Equal>(
+  now: Sequence<T>,
+  cut_twice: Sequence<T>,
+  cut_once: Sequence<T>,
+  earlier: Sequence<T>,
+) {
+  require cut_once.keeps_everything(earlier) and cut_twice.keeps_everything(cut_once)
+  require cut_once.has_same_fields(earlier) and cut_twice.has_same_fields(cut_once)
+  require cut_once.keeps_links(earlier) and cut_twice.keeps_links(cut_once)
+  require identical(now.store.runs, cut_twice.store.runs) and now.layout.extends(cut_twice.layout)
+
+  claim now.keeps_everything(earlier) and now.keeps_links(earlier)
+  claim every field, _ in earlier.layout.entries { now.keeps_span(field, earlier) }
+}
+
+// Two cuts and some new fields that aren't locked change no link or lock.
+proof fn marking_only_adds<T: Owned + Copy + Equal>(
+  now: Sequence<T>,
+  cut_twice: Sequence<T>,
+  cut_once: Sequence<T>,
+  earlier: Sequence<T>,
+) {
+  require cut_once.only_adds_fields(earlier) and cut_twice.only_adds_fields(cut_once)
+  require now.layout.extends(cut_twice.layout) and now.layout.adds_no_lock(cut_twice.layout)
+
+  claim now.only_adds_fields(earlier)
+}
