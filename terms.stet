@@ -309,10 +309,29 @@ pub spec fn Sequence.takes_along(self, field: Field, other: Field) -> Bool {
   }
 }
 
-// Whether a field is locked, and has a piece or a mirror of that piece.
+// Whether an edit to a piece is in a field, or is carried into it from a mirror.
+spec fn Sequence.is_carried_into(self, edited: Int, field: Field) -> Bool {
+  @has(field) and any piece in 0..@layout.pieces.size {
+    @layout.entries[field].extent.has(piece) and @layout.reaches(edited, piece)
+  }
+}
+
+// Whether a field is locked, and an edit to a piece would be carried into it.
 spec fn Sequence.is_lock_on_piece(self, field: Field, piece: Int) -> Bool {
-  @is_locked(field) and any other in 0..@layout.pieces.size {
-    @layout.entries[field].extent.has(other) and @layout.reaches(piece, other)
+  @is_locked(field) and @is_carried_into(piece, field)
+}
+
+// Whether an insertion at a position could be in a field, or be carried into it.
+pub spec fn Sequence.can_reach(self, at: Int, field: Field) -> Bool {
+  any piece in 0..@layout.pieces.size {
+    @has_in_piece(piece, at, at) and @is_carried_into(piece, field)
+  }
+}
+
+// Whether a field is locked, and an edit to a span would be carried into it.
+pub spec fn Sequence.is_lock_on(self, field: Field, start: Int, end: Int) -> Bool {
+  any piece in 0..@layout.pieces.size {
+    @has_in_piece(piece, start, end) and @is_lock_on_piece(field, piece)
   }
 }
 
@@ -379,24 +398,6 @@ pub spec fn Sequence.is_mirror_of(self, position: Int, start: Int, end: Int) -> 
         and end <= @end_of(a)
         and position - @start_of(b) == start - @start_of(a)
     }
-  }
-}
-
-// Whether a field is locked, and an edit to a span would be carried into it.
-pub spec fn Sequence.is_lock_on(self, field: Field, start: Int, end: Int) -> Bool {
-  @is_locked(field) and any edited in 0..@layout.pieces.size {
-    extent = @layout.entries[field].extent
-    @has_in_piece(edited, start, end)
-      and any piece in extent.first..extent.end { @layout.reaches(edited, piece) }
-  }
-}
-
-// Whether an insertion at a position could be in a field, or be carried into it.
-pub spec fn Sequence.can_reach(self, at: Int, field: Field) -> Bool {
-  @has(field) and any edited in 0..@layout.pieces.size {
-    extent = @layout.entries[field].extent
-    @has_in_piece(edited, at, at)
-      and any piece in extent.first..extent.end { @layout.reaches(edited, piece) }
   }
 }
 
