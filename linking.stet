@@ -212,28 +212,7 @@ fn Sequence.adopt_runs(edit self, source: Field, target: Field) {
   run = @layout.pieces[@layout.entries[target].extent.first]
   spec parts = @layout.pieces_of(@layout.entries[source].extent)
   @layout.adopt(source, target)
-  proof if is_same {
-    spelled_substituted(@store.runs, @store.runs, old @layout.pieces, run, parts)
-    prove every field, entry in old @layout.entries { @keeps(field, old self) } by {
-      spelled_substituted(
-        @store.runs,
-        @store.runs,
-        (old @layout).pieces_of(entry.extent),
-        run,
-        parts,
-      )
-    }
-
-    prove @keeps_span(target, old self) by {
-      spec pieces = old @layout.pieces
-      Extent { first, end } = (old @layout).entries[target].extent
-      spelled_substituted(@store.runs, @store.runs, pieces[..first], run, parts)
-      spelled_substituted(@store.runs, @store.runs, pieces[..end], run, parts)
-      substituted_slice(pieces, run, parts, 0, first)
-      substituted_slice(pieces, run, parts, 0, end)
-    }
-  }
-
+  proof if is_same { substitution_keeps_items(self, old self, run, parts) }
   proof substituted_runs(old @layout.pieces, run, parts)
   proof substituted_nowhere(parts, run, parts)
   prove @runs_in(source) == parts and @runs_in(target) == parts

@@ -39,14 +39,13 @@ fn Sequence.enclose(edit self, first: Size, from: Int, last: Size, to: Int) -> F
   spec end = (old self).offset_of(last) + to
   proved require first <= last < @layout.pieces.size and @has_in_range(first, last, start, end)
 
-  claim @keeps_everything(old self) and @keeps_links(old self)
+  claim @keeps_everything(old self) and @only_adds_fields(old self)
   claim every field, _ in old @layout.entries { @keeps_span(field, old self) }
   claim not (old self).has(result)
     and @has(result)
     and @start_of(result) == start
     and @end_of(result) == end
 
-  claim @only_adds_fields(old self)
   claim every field, _ in old @layout.entries { not @are_linked(field, result) }
 
   // Within one piece, the new field has a run that's shown only where that piece's was.

@@ -2,6 +2,41 @@
 
 part of mirrors
 
+// Whether a piece of an earlier sequence has been cut `at` items in. `moved` has the new index of
+// each old piece.
+spec fn Sequence.follows_cut(
+  self,
+  earlier: Sequence<T>,
+  piece: Int,
+  at: Int,
+  moved: [Size],
+) -> Bool {
+  if not 0 <= piece < earlier.layout.pieces.size { return false }
+  run = earlier.layout.pieces[piece]
+
+  // The pieces keep their order and their positions, and the fields go along with them.
+  @layout.has_moved_fields(earlier.layout, moved)
+    and (every j in 0..moved.size {
+      every i in 0..j { moved[i] < moved[j] }
+    })
+    and (every i, it in moved {
+      it <= @layout.pieces.size and @offset_of(it) == earlier.offset_of(i)
+    })
+    // The piece has become two, which meet at the cut.
+    and moved[piece + 1] == moved[piece] + 2
+    and moved[piece] < @layout.pieces.size
+    and @offset_of(moved[piece] + 1) == earlier.offset_of(piece) + at
+    // Those have the old run and a new one, which only the fields that had it get.
+    and @layout.pieces.get(moved[piece]) == run
+    and @layout.pieces.get(moved[piece] + 1) == earlier.store.runs.size
+    and (every field, _ in earlier.layout.entries {
+      earlier.runs_in(field).has(run) or @runs_in(field) == earlier.runs_in(field)
+    })
+    // Locks and edits reach the same places as before.
+    and @keeps_pieces_open(earlier, moved)
+    and @keeps_starts(earlier, run, at, 0, 0)
+}
+
 // Whether each piece that no lock protected has become pieces that none does.
 spec fn Sequence.keeps_pieces_open(self, earlier: Sequence<T>, moved: [Size]) -> Bool {
   opaque
@@ -90,5 +125,73 @@ proof fn cut_keeps_starts<T: Owned + Copy + Equal>(
     if was.layout.pieces[from] == run {
       prove now.offset_of(moved[from] + 1) == was.offset_of(from) + at
     }
+  }
+}
+
+// Cutting a run in the store, and showing both halves in its place, add up to a cut.
+proof fn steps_make_cut<T: Owned + Copy + Equal>(
+  now: Sequence<T>,
+  was: Sequence<T>,
+  piece: Int,
+  at: Int,
+  moved: [Size],
+) {
+  require 0 <= piece < was.layout.pieces.size
+
+  spec (runs, pieces) = (was.store.runs, was.layout.pieces)
+  spec run = pieces[piece]
+  spec parts = [run, runs.size]
+
+  require 0 <= at <= runs[run].size
+  require identical(now.store.runs, runs.with_item_at(run, runs[run][..at]) + [runs[run][at..]])
+  require now.shows_instead(was, run, parts)
+  require now.layout.is_substitution(was.layout, run, parts, moved)
+  require moved.size == pieces.size + 1
+  require every i, it in moved { it == substituted(pieces[..i], run, parts).size }
+
+  claim now.keeps_everything(was) and now.has_same_fields(was) and now.only_adds_fields(was)
+  claim now.follows_cut(was, piece, at, moved)
+
+  unfold now.layout.is_substitution(was.layout, run, parts, moved)
+  substitution_keeps_items(now, was, run, parts)
+  cut_keeps_starts(now, was, run, at, moved, 0)
+  cut_keeps_protection(now, was, run, moved)
+  prove now.layout.pieces.get(moved[piece]) == run
+    and now.layout.pieces.get(moved[piece] + 1) == runs.size
+  prove every field, entry in was.layout.entries {
+    was.runs_in(field).has(run) or now.runs_in(field) == was.runs_in(field)
+  } by {
+    substituted_slice(pieces, run, parts, entry.extent.first, entry.extent.end)
+    if not was.runs_in(field).has(run) { substituted_nowhere(was.runs_in(field), run, parts) }
+  }
+}
+
+// Emptying a run into the one before it changes nothing else, if there's no edge between them.
+proof fn pouring_keeps_items<T: Owned + Copy + Equal>(
+  now: Sequence<T>,
+  was: Sequence<T>,
+  piece: Int,
+) {
+  require was.layout.can_join(piece) and identical(now.layout, was.layout)
+
+  spec (before, after, pieces) = (was.store.runs, now.store.runs, was.layout.pieces)
+  spec (left, right) = (pieces[piece - 1], pieces[piece])
+
+  require identical(
+    after,
+    before.with_item_at(right, []).with_item_at(left, before[left] + before[right]),
+  )
+
+  claim now.keeps_the_rest(was) and now.has_same_fields(was)
+
+  joined_runs_go_together(was.layout, piece)
+  spelled_joined(before, after, pieces, left, right, 0, pieces.size)
+  prove every field, entry in was.layout.entries {
+    now.keeps(field, was) and now.keeps_span(field, was)
+  } by {
+    Extent { first, end } = entry.extent
+    spelled_joined(before, after, pieces, left, right, first, end)
+    spelled_joined(before, after, pieces, left, right, 0, first)
+    spelled_joined(before, after, pieces, left, right, 0, end)
   }
 }

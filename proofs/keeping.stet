@@ -44,6 +44,58 @@ proof fn same_pieces_keep_everything<T: Owned + Copy + Equal>(
   }
 }
 
+// Whether some runs are shown wherever one was, and each field has kept its lock and its place
+// among the others.
+spec fn Sequence.shows_instead(self, earlier: Sequence<T>, run: Run, parts: [Run]) -> Bool {
+  pieces = earlier.layout.pieces
+  @layout.pieces == substituted(pieces, run, parts) and every field, was in earlier.layout.entries {
+    @layout.entries.get(field) is some(entry)
+      and entry.is_locked == was.is_locked
+      and entry.extent.first == substituted(pieces[..was.extent.first], run, parts).size
+      and entry.extent.end == substituted(pieces[..was.extent.end], run, parts).size
+  }
+}
+
+// Showing some runs in the place of one that they spell out changes no item, and no field's
+// contents or span. A cut, a join and a link each do that.
+proof fn substitution_keeps_items<T: Owned + Copy + Equal>(
+  now: Sequence<T>,
+  was: Sequence<T>,
+  run: Run,
+  parts: [Run],
+) {
+  spec (before, after, pieces) = (was.store.runs, now.store.runs, was.layout.pieces)
+
+  require now.shows_instead(was, run, parts)
+  require identical(spelled(after, parts), run_at(before, run))
+  require every shown in pieces {
+    shown == run or identical(run_at(after, shown), run_at(before, shown))
+  }
+
+  claim now.keeps_everything(was)
+  claim every field, _ in was.layout.entries { now.keeps_span(field, was) }
+  claim every i in 0..=pieces.size {
+    moved = substituted(pieces[..i], run, parts).size
+    moved <= now.layout.pieces.size and now.offset_of(moved) == was.offset_of(i)
+  } by {
+    spelled_substituted(before, after, pieces[..i], run, parts)
+    substituted_slice(pieces, run, parts, 0, i)
+  }
+
+  spelled_substituted(before, after, pieces, run, parts)
+  prove every field, entry in was.layout.entries {
+    now.keeps(field, was) and now.keeps_span(field, was)
+  } by {
+    Extent { first, end } = entry.extent
+    spelled_substituted(before, after, pieces[first..end], run, parts)
+    spelled_substituted(before, after, pieces[..first], run, parts)
+    spelled_substituted(before, after, pieces[..end], run, parts)
+    substituted_slice(pieces, run, parts, first, end)
+    substituted_slice(pieces, run, parts, 0, first)
+    substituted_slice(pieces, run, parts, 0, end)
+  }
+}
+
 proof fn keeps_the_rest_of<T: Owned + Copy + Equal>(
   now: Sequence<T>,
   between: Sequence<T>,

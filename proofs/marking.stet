@@ -11,10 +11,9 @@ proof fn marking_keeps_fields<T: Owned + Copy + Equal>(
 ) {
   require cut_once.keeps_everything(earlier) and cut_twice.keeps_everything(cut_once)
   require cut_once.has_same_fields(earlier) and cut_twice.has_same_fields(cut_once)
-  require cut_once.keeps_links(earlier) and cut_twice.keeps_links(cut_once)
   require identical(now.store.runs, cut_twice.store.runs) and now.layout.extends(cut_twice.layout)
 
-  claim now.keeps_everything(earlier) and now.keeps_links(earlier)
+  claim now.keeps_everything(earlier)
   claim every field, _ in earlier.layout.entries { now.keeps_span(field, earlier) }
 }
 
