@@ -73,20 +73,11 @@ fn Sequence.enclose(edit self, first: Size, from: Int, last: Size, to: Int) -> F
   })
 
   proof marking_keeps_fields(self, cut_twice, cut_once, old self)
-  proof marking_only_adds(self, cut_twice, cut_once, old self)
   proof if first == last {
     // The new field shows the run that the second cut made.
     prove @is_undivided(field) and @runs_in(field)[0] == cut_once.store.runs.size
-    run = (old @layout.pieces)[first]
     reached_starts_show_run(old self, first, from, 0)
-    prove every other, _ in old @layout.entries {
-      (old self).runs_in(other).has(run) or @runs_in(other) == (old self).runs_in(other)
-    } by {
-      if not (old self).runs_in(other).has(run) {
-        prove cut_once.runs_in(other) == (old self).runs_in(other)
-        prove cut_twice.runs_in(other) == cut_once.runs_in(other)
-      }
-    }
+    marking_spares_other_fields(self, cut_twice, cut_once, old self, (old @layout.pieces)[first])
   }
 
   field

@@ -3,8 +3,13 @@
 
 pub module
 
+// The calls.
 part marking, editing, covering, moving, repeating, linking, patching, locking
+
+// The steps that several calls share.
 part locating, cutting, freeing
+
+// What's proved, and the lemmas that prove it.
 part laws, terms
 part proofs/marking, proofs/editing, proofs/covering, proofs/moving, proofs/repeating
 part proofs/patching, proofs/stretches, proofs/cutting, proofs/keeping
@@ -15,7 +20,7 @@ import ./layout {
   first_run_stays_inside, inner_copy, is_outside, is_rotation, join_keeps_form,
   last_run_stays_in_range, joined_runs_go_together, level_runs_go_together, owner,
   pairing_restores_form, pairs_are_merged, range_copy, removal_keeps_form, renaming_keeps_form,
-  rotated, rotated_back, rotated_index, rotated_whole, rotation_leaves_gap, rotation_permutes,
+  rotated, rotated_index, rotated_whole, rotation_leaves_gap, rotation_permutes,
   runs_are_shared_by_mirrors, shared_first_run, shared_run, split_unlinks, winners_will_mirror,
 }
 import ./runs {
@@ -26,7 +31,7 @@ import ./runs {
   substituted_slice, typed_in_piece,
 }
 import ./store { Store }
-import ./winners { are_winners, merging_keeps_sizes, winners_of }
+import ./winners { merging_keeps_sizes, winners_of }
 
 // A handle, which refers to one field. Nothing ties it to its sequence, so use it only with the one
 // that it came from, or with a later copy of that one. Undoing and redoing with `restore` never

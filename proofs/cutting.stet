@@ -29,12 +29,17 @@ spec fn Sequence.follows_cut(
     // Those have the old run and a new one, which only the fields that had it get.
     and @layout.pieces.get(moved[piece]) == run
     and @layout.pieces.get(moved[piece] + 1) == earlier.store.runs.size
-    and (every field, _ in earlier.layout.entries {
-      earlier.runs_in(field).has(run) or @runs_in(field) == earlier.runs_in(field)
-    })
+    and @keeps_runs_without(run, earlier)
     // Locks and edits reach the same places as before.
     and @keeps_pieces_open(earlier, moved)
     and @keeps_starts(earlier, run, at, 0, 0)
+}
+
+// Whether each field that didn't show a run still shows just the ones that it did.
+spec fn Sequence.keeps_runs_without(self, run: Run, earlier: Sequence<T>) -> Bool {
+  every field, _ in earlier.layout.entries {
+    @has(field) and (earlier.runs_in(field).has(run) or @runs_in(field) == earlier.runs_in(field))
+  }
 }
 
 // Whether each piece that no lock protected has become pieces that none does.

@@ -111,7 +111,7 @@ proof fn field_in_rotation(layout: Layout, range: Range, middle: Int, field: Fie
 }
 
 // A rotation can be undone.
-pub proof fn rotated_back(layout: Layout, range: Range, middle: Int, piece: Int) {
+proof fn rotated_back(layout: Layout, range: Range, middle: Int, piece: Int) {
   require layout.has_range(range) and range.first + 1 < middle < range.last
   require 0 <= piece < layout.pieces.size
 
