@@ -175,7 +175,6 @@ fn Sequence.size_between(self, first: Size, end: Size) -> Int {
 
   claim result == @offset_of(end) - @offset_of(first)
 
-  proof spelled_slice(@store.runs, @layout.pieces, first, end)
   offsets_of(@store.runs, @layout.pieces[first..end])[end - first]
 }
 

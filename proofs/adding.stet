@@ -80,10 +80,6 @@ proof fn copies_keep_form(now: Layout, was: Layout, extent: Extent, group: Group
 
   prove every a, one in now.entries {
     every b, other in now.entries { a == b or one.extent.nests_with(other.extent) }
-  } by {
-    if not was.entries.has(a) and not was.entries.has(b) {
-      room_for_copy(was, one.extent, other.extent.first)
-    }
   }
 
   prove are_nested(now.entries, now.pieces.size)

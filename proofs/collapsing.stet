@@ -43,7 +43,6 @@ proof fn blanking_keeps_mirrors(layout: Layout, range: Range, unused: Run) {
     distance = other.extent.first - one.extent.first
     prove every i in one.extent.first..one.extent.end { blanked[i + distance] == blanked[i] } by {
       mirrored_piece(layout, a, b, i - steps[i])
-      mirrored_piece(layout, b, a, i + distance - steps[i + distance])
     }
   }
 }

@@ -125,12 +125,7 @@ proof fn cut_keeps_starts<T: Owned + Copy + Equal>(
 
   claim now.keeps_starts(was, run, at, moved[from], from)
 
-  if from < was.layout.pieces.size {
-    cut_keeps_starts(now, was, run, at, moved, from + 1)
-    if was.layout.pieces[from] == run {
-      prove now.offset_of(moved[from] + 1) == was.offset_of(from) + at
-    }
-  }
+  if from < was.layout.pieces.size { cut_keeps_starts(now, was, run, at, moved, from + 1) }
 }
 
 // Cutting a run in the store, and showing both halves in its place, add up to a cut.
@@ -197,6 +192,5 @@ proof fn pouring_keeps_items<T: Owned + Copy + Equal>(
     Extent { first, end } = entry.extent
     spelled_joined(before, after, pieces, left, right, first, end)
     spelled_joined(before, after, pieces, left, right, 0, first)
-    spelled_joined(before, after, pieces, left, right, 0, end)
   }
 }

@@ -87,12 +87,12 @@ proof fn substitution_keeps_items<T: Owned + Copy + Equal>(
     now.keeps(field, was) and now.keeps_span(field, was)
   } by {
     Extent { first, end } = entry.extent
+
+    // The field's contents are the same, and so are the items ahead of it. Its end follows.
     spelled_substituted(before, after, pieces[first..end], run, parts)
-    spelled_substituted(before, after, pieces[..first], run, parts)
-    spelled_substituted(before, after, pieces[..end], run, parts)
     substituted_slice(pieces, run, parts, first, end)
+    spelled_substituted(before, after, pieces[..first], run, parts)
     substituted_slice(pieces, run, parts, 0, first)
-    substituted_slice(pieces, run, parts, 0, end)
   }
 }
 

@@ -377,7 +377,6 @@ proof fn rotated_mirrors(was: Layout, range: Range, middle: Int, a: Field, b: Fi
     and now[one_first..one_end] == now[other_first..other_end]
 
   (steps, distance) = (range.steps, other.first - one.first)
-  mirrored_piece(was, a, b, one.first)
   prove was.pieces_of(one) == was.pieces_of(other)
   if was.pieces_of(one).has(was.pieces[range.first]) {
     prove every i in one.first..one.end {
@@ -462,8 +461,6 @@ pub proof fn rotation_permutes(layout: Layout, range: Range, middle: Int, end: I
         turn = start + middle - range.first
         prove now[start..end]
           == [was[start]] + was[turn..end - 1] + was[start + 1..turn] + [was[end - 1]]
-      } else {
-        prove now[start..end] == was[start..end]
       }
     }
   }
@@ -489,15 +486,10 @@ pub proof fn rotation_leaves_gap(
 
   marks = was.marks(range, middle)
   prove extent.first == range.first + marks.from and extent.end == range.first + marks.to
-  prove every i in range.first..=range.last { range.steps[i] == i - range.first }
   gap = rotated_index(range, middle, extent.end)
-  prove gap == if extent.end == middle { range.first + 1 } else { range.last }
   prove every other, entry in now.entries {
     entry.extent.first != gap and entry.extent.end != gap
   } by {
-    before = was.entries[other].extent
     field_in_rotation(was, range, middle, other)
-    rotated_edges(was, range, middle, other)
-    pieces_are_in_step(was, range, before.first, extent.end)
   }
 }
