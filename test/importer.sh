@@ -50,15 +50,24 @@ test -s expected.txt
 stet run > printed.txt
 diff expected.txt printed.txt
 
-# A release proves the package's claims again, for the importer's own items.
+# An importer can prove its own claims from the package's, for its own items. That takes the
+# package's claims as given. slow/importer_proofs.sh proves those from an importer.
 cat > src/main.stet <<'STET'
-import you/mirrors { Sequence }
+import you/mirrors { Field, Sequence }
 
 data Note { pitch: Int, beats: F64 }
 
+fn echo(edit tune: Sequence<Note>, phrase: Field, reply: Field) {
+  claim if succeeds { tune.are_linked(phrase, reply) }
+  claim tune.keeps_locked_fields(old tune)
+
+  _ = tune.link(phrase, reply)
+}
+
 fn main() {
   var tune = Sequence.new([Note { pitch: 60, beats: 0.5 }])
-  _ = tune.link(tune.mark(0, 1), tune.mark(1, 1))
+  (phrase, reply) = (tune.mark(0, 1), tune.mark(1, 1))
+  echo(edit tune, phrase, reply)
   Console.print("{tune.items()}")
 }
 STET
