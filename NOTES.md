@@ -17,24 +17,36 @@ None.
 11. A sequence's memory follows the items and fields that it holds now, whatever it held earlier.
 
 ## Other rules
-- An edit always returns a replacement for each place that it reaches, even if the items there end up the same.
-- An edit of some items is made where `mark` would put a field with that span and place, and removes the fields that it would enclose, along with their counterparts. An insertion removes none.
-- `remove` is an edit of the place around the field. It and each counterpart give one replacement, even if empty.
-- An edit is refused as `locked` if its place is locked, directly or through a mirror, or if a field that would go is. If several locks are in the way, the refusal names any one of them.
-- A field that's moved lands where `mark` would put an empty one before the move, and each counterpart moves the same way. It may be locked, but the places that it leaves and lands in may not, even if it lands where it was.
-- A move can't take a field into or out of one that has mirrors, and that's `straddles_edge`. Inside a linked field, every inner field has mirrors too, so a field there can only change its place among the items and fields beside it.
-- A move into one of the field's own mirrors is `straddles_edge` too. Only landing in the field itself is `contains_itself`.
-- A repeat lands where `mark` would put an empty field, and in each mirror of that place. Each place gives one replacement, even if the field is empty, and the cursor is at the end of the field whose handle I get.
-- A field can't be repeated inside itself, or inside a mirror of it or of one of its inner fields, even if it's empty. That's refused as `contains_itself`, as a link is.
-- A locked field can be repeated, and no new field has a lock of its own. A repeat is refused as `locked` if the place where it lands is locked, directly or through a mirror, even for an empty field.
-- For an edit, a move or a repeat, the first refusal that applies wins: `unknown_field`, `out_of_range`, `contains_itself`, `straddles_edge`, `locked`.
-- A copy that's edited on its own counts as an unrelated sequence. If both gain fields, those may get equal handles, and after a `restore` of that copy such a handle names the copy's field.
-- An insertion at a field's edge goes into the most deeply nested field that touches the position, and the earliest if several tie. Places that are locked, directly or through a mirror, are passed over, so typing beside a locked field is allowed. A caller can name another place.
-- A link's target takes the source's contents, even if they're `==`. A target that has inner fields has to be `==` to the source already, or the link is refused as `straddles_edge`.
-- A link is refused as `locked` only if no other refusal applies.
-- Filling an empty field types into the deepest one inside it. If that has a mirror in the same field, the items go directly in the field, at its start: `[[][]]` becomes `[X[][]]`.
+README.md explains the terms.
+
+### Refusals
+- For an edit, a move or a repeat, the first refusal that applies wins: `unknown_field`, `out_of_range`, `contains_itself`, `straddles_edge`, `locked`. A link is refused as `locked` only if no other refusal applies.
+- A span that's outside the place given for it is `out_of_range`.
+- An edit, a move or a repeat is refused as `locked` if it's made in a place that's locked, directly or through a mirror, even if the items there would stay the same. So is an edit that would remove a locked field. A locked mirror that a call doesn't reach is no obstacle.
+- If several locks are in the way, the refusal names any one of them.
+
+### Marking
 - A new field with exactly the items of another goes inside it. A new empty field goes outside the fields that it touches, and after any empty ones, unless it's given a place.
-- Where a link, a mark or a repeat has to copy inner fields into a mirror, the copies are linked to the original and have no lock of their own.
-- Two fields that both have fields inside them can be linked only if they already match, in contents and in where those fields are. Each inner field is then linked to its counterpart.
-- A field that's unlinked or unmarked takes along its counterparts in the mirrors of the fields that enclose it. The fields inside it keep their links.
+- Where a mark, a link or a repeat has to copy fields into a mirror, the copies are linked to the original and have no lock of their own.
+- A field that's unlinked or unmarked takes along its counterparts, and an unlinked one stays linked to those.
 - A locked field can't be unmarked, and nor can its counterparts. It can be unlinked, and marked in.
+
+### Edits
+- An edit returns a replacement for each place that it reaches, even if the items there end up the same. So `remove`, which is an edit of the place around the field, gives one for an empty field and for each counterpart.
+- An edit of some items is made where `mark` would put a field with that span and place. It removes the fields that one would enclose, along with their counterparts, so a field with exactly the span is typed into, and empty fields at either end stay. An insertion removes none.
+- The other mirrors of a removed field keep their items. `removed` lists fields in the order that `fields` had them.
+- Filling an empty field types into the deepest one inside it. If that has a mirror in the same field, the items go directly in the field, at its start: `[[][]]` becomes `[X[][]]`.
+
+### Moves and repeats
+- A moved or repeated field lands where `mark` would put an empty one before the call, and the same happens in each mirror of that place. The cursor is at the end of the field that was moved, or the one whose handle is returned.
+- Each field that moves gives two replacements, one that deletes and one that inserts. Of two with one start, the longer span comes first. Each place that gets a repeat gives one, even if the field is empty.
+- A locked field can be moved or repeated. A move is made in both the place that it leaves and the one where it lands, even if it lands where it was.
+- A move can't take a field into or out of one that has mirrors, even its own mirror, and that's `straddles_edge`. Inside a linked field, every inner field has mirrors too, so a field there can only change its place among the items and fields beside it. Only landing in the field itself is `contains_itself`.
+- A field can't be repeated inside itself, or inside a mirror of it or of one of its inner fields, even if it's empty. That's `contains_itself`.
+
+### Links
+- Linking fields that are already linked does nothing. Any other link is refused as `locked` if one of its replacements would reach a locked field.
+- A target with no inner fields gets one replacement, and so does each of its mirrors.
+- A target with inner fields keeps them. If the source has some too, they have to be in the same places, or the link is refused as `inner_fields_differ`, and each is linked to the one in its place. Each stretch of the target takes the source's items at the same offsets, with one replacement for it and one for each place that mirrors it.
+- If a link makes several stretches of the source mirror each other, the leftmost one's items win, and the others are replaced too.
+- There's no replacement for a stretch that already mirrors the one whose items it would take, or for an empty one that stays empty. So a mark and a link can put an empty mirror in a locked place, where a repeat is refused.

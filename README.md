@@ -1,7 +1,22 @@
 # mirrors
-An editable sequence with nested fields, for code snippets, contract templates and repeated musical phrases. Mark spans as fields, link the ones that have to stay identical, and lock the ones that mustn't change. Each edit is carried to every mirror, and returns the replacements for your own buffer and the new cursor.
+This Stet package keeps the repeated parts of a sequence identical while someone edits it. It's for code snippets, contract templates and musical phrases, where a change to a name or a passage has to appear wherever that's used.
 
-Add the package to a project with `stet add PATH_TO_THIS_FOLDER you/mirrors`.
+A sequence holds *items*, which can be of any type that can be copied and compared. Positions count items from 0. A *span* such as 2..5 includes its start but not its end. You *mark* a span as a *field*, and get a *handle* that names it. A field's two ends are its *edges*. It can be empty, and can have *inner* fields inside it.
+
+When you *link* two fields, the *target* takes the items of the *source*. From then on they're each other's *mirrors*, and always hold equal items. You can also *repeat* a field, which puts in a new mirror of it, or *move* it. If you *lock* a field, its items can't change, even through a mirror. To undo, you *restore* a copy of the sequence.
+
+An *edit* replaces the items in a span, there and in every mirror. It returns the new cursor position, and the *replacements* that bring your own buffer up to date. Each is a span of the old sequence with its new items. They're listed last first, so you can apply them in order. A call that would break a rule is *refused*: it fails, and changes nothing.
+
+## Try it
+Make a project, and add this package to it.
+
+```sh
+stet new snippets tool empty
+cd snippets
+stet add PATH_TO_THIS_FOLDER you/mirrors
+```
+
+Put this in src/main.stet, and run `stet run`. The comments beside the prints show what they print.
 
 ```stet
 import you/mirrors { Sequence }
@@ -27,48 +42,75 @@ fn main() {
 }
 ```
 
-demo/main.stet is a longer example, with nested fields. The items can be of any type that can be copied and compared. Positions count items from 0, and a span doesn't include its end.
+demo/main.stet is a longer example, with nested fields.
 
+## What's proved
+A field's *counterparts* are its copies in the mirrors of the fields around it. A *claim* is a rule that's written in the code, and that Stet proves. The claims say that these things hold of any sequence that the package's calls can build.
+
+- Linked fields hold equal items, and have the same fields inside them. Fields never overlap in part, and none contains its own mirror.
+- A locked field keeps its lock and its items until you unlock it or restore a copy. No link between fields that remain is lost, unless you unlink, unmark or restore.
+- A refused call changes nothing, and a refusal for a lock names a field that's locked.
+- The replacements of an edit, a move, a repeat or a link turn the old items into exactly the new ones.
+- An edit gives one replacement for itself, one for each span that mirrors it, and no others. None has part of a field and something outside it. The cursor is just past the edit's own items.
+- An edit removes exactly the fields that it reports, and the rest keep their handles, locks and links. Filling a field leaves it with exactly the items that you gave. Removing one takes just that field, its counterparts and the fields inside those.
+- A move loses and adds no item, field, link or lock. The field keeps its items. It starts at the position that you gave if it went left, and ends there if it went right.
+- A repeat only inserts, and every field keeps its handle, lock and links. The new field is linked to the old one, holds exactly its items, and has no lock of its own.
+- A link that succeeds links the two fields. Its source keeps its items, except where the link makes one part of the source mirror an earlier part.
+- `mark` makes a field with the span that you gave. `unmark` removes just a field and its counterparts, and `unlink` separates just those from their other mirrors. `lock` and `unlock` change just one lock. None of these five changes an item.
+- `restore` takes exactly the copy's items, fields, handles, links and locks. A sequence never gives a new field a handle that it has used, and refuses the handle of a field that's gone.
+- `fields` and `mirrors` list the right fields, and leave none out.
+
+The rules about calls are proved for items that are a `Char`, and for records that hold a float and have their own `==`. Those in the first point are proved for `Int`. A program that imports the package takes them as given for its own items. The proofs don't rule out a panic, so indexes and arithmetic are checked at run time. The exact claims are at the top of each call, and in laws.stet.
+
+## What's only tested
+Tests try examples, and compare random calls with a plain model that shares no code with the package. These rules rest on those tests.
+
+- No call panics. A mark, a link, a move, a repeat or an edit other than `remove` is refused only when it should be, and for the right reason.
+- Items and fields go to the right side of an edge, or to the side that you choose. An edit removes the right fields at the ends of its span.
+- The other fields' edges follow their items, and a move leaves the other items in order.
+- A move gives the right replacements, and so does a link whose target has fields inside it.
+- A mark, a link or a repeat adds no fields or links beyond those that it should.
+- Lists come in the right order with no duplicates, and `fields` says rightly how deeply each is nested.
+
+Speed and memory are only tested too. The scripts in test/ measure them on a million items and some 200,000 fields, and run the example above in a new project. `stet prove --thorough` and `stet test --thorough --scripts` check all of this. slow/importer_proofs.sh proves the claims again from a project that imports the package.
+
+## The calls
 | Call | What it does |
 |-|-|
-| `mark(start, end)` | Makes a field, which may be empty, and returns its handle. |
+| `mark(start, end)` | Makes a field, and returns its handle. |
 | `unmark(field)` | Removes a field, and keeps its items. |
-| `link(source, target)` | Joins two fields' groups. The target takes the source's contents and inner fields. Returns the replacements. |
-| `unlink(field)` | Takes a field out of its group. |
-| `lock(field)`, `unlock(field)` | Protects a field's contents, or stops protecting them. |
-| `replace(start, end, items)`, `insert(at, items)`, `delete(start, end)`, `fill(field, items)` | Edits the sequence, even over whole fields. Returns a change: the replacements, the cursor, and the fields that it `removed`. |
-| `remove(field)` | Deletes a field with its items and inner fields. Returns a change. |
-| `move(field, to)` | Moves a field, with its handle, contents, inner fields, links and locks. Returns a change. |
-| `repeat(field, at)` | Puts in a new mirror of a field. Returns its handle and a change, as in `(added, change) = code.repeat(used, 0)`. |
-| `restore(copy)` | Goes back to a copy, or forward again. Takes exactly its items, fields, handles, links and locks. |
-| `items()`, `size()`, `fields()`, `span(field)`, `contents(field)`, `mirrors(field)` | Reads it. |
+| `link(source, target)` | Links two fields and their mirrors, and returns the replacements. The target takes the source's items and inner fields. |
+| `unlink(field)` | Separates a field from its mirrors. |
+| `lock(field)`, `unlock(field)` | Protects a field's items, or stops protecting them. |
+| `replace(start, end, items)`, `insert(at, items)`, `delete(start, end)`, `fill(field, items)` | Makes an edit, which may cover whole fields. Returns a `Change`, with the `replacements`, the `cursor` and the fields that it `removed`. |
+| `remove(field)` | Makes an edit that deletes a field and all that's in it. Returns a `Change`. |
+| `move(field, to)` | Moves a field and all that's in it, with their handles, links and locks. Returns a `Change`. |
+| `repeat(field, at)` | Puts in a new mirror of a field. Returns its handle and a `Change`. |
+| `restore(saved)` | Goes back or forward to a copy that you kept, for undo and redo. It's never refused, and you can use the copy again. |
+| `items()`, `size()`, `fields()`, `span(field)`, `contents(field)`, `mirrors(field)` | Reads the sequence. |
 
-- **Replacements** are listed last first. Their positions are those of the old sequence, so just apply them in order.
-- **A refused call** fails with a `Refusal`, and changes nothing: `out_of_range`, `unknown_field`, `straddles_edge`, `locked(field)`, `contains_itself` or `inner_fields_differ`. For an edit, a move or a repeat, the first that applies wins, of `unknown_field`, `out_of_range`, `contains_itself`, `straddles_edge` and `locked`.
-- **Handles** can be compared with `==`, and be the keys of a `Map` or a `Set`. So you can tell which of your fields `fields()`, `mirrors()` or a `locked` refusal names.
-- **An edit can cover whole fields,** but not part of a field and something outside it. It removes the fields that a new one with its span would enclose. So a field with exactly that span is typed into, and empty fields at either end stay.
-  - Their counterparts go too, which are their copies in the mirrors of the fields that enclose the edit. Their other mirrors keep their contents, and stay linked to each other.
-  - It's refused if its place is locked, or if a field that would go is. A locked mirror that it doesn't reach is no obstacle.
-  - `removed` lists them in the order that `fields()` had them. Each is then `unknown_field`, until you restore a copy that has it.
-  - `remove` is such an edit, of the place around the field. The field and each counterpart give one replacement, even if they're empty.
-- **A moved field** lands where `mark` would put an empty one at `to`, which is a position before the move. The field and each counterpart give two replacements, one that deletes and one that inserts. Of two with one start, the longer span comes first. The cursor is at the field's new end.
-  - **It can't enter or leave a field that has mirrors,** and that's refused as `straddles_edge`. It can move within such a field, and each counterpart then moves the same way. But the other fields in there have mirrors too, so it can't enter or leave those.
-  - A locked field can move, but no field can leave or land in a place that's locked. Landing inside itself is `contains_itself`.
-- **A repeat** lands where `mark` would put an empty field at `at`, which is a position before the call. The new field has the contents of the one that you repeat and a linked copy of each field inside it, and is linked to that one and its mirrors.
-  - Inside a field that has mirrors, each of those gets one too. Each place gives one replacement, which inserts the contents, even if they're empty. The cursor is at the end of the field that's returned, and `removed` is empty.
-  - A locked field can be repeated, and no new field has a lock of its own. But it can't land in a place that's locked, directly or through a mirror, even if it's empty.
-  - Landing in the field itself, or in a mirror of it or of a field inside it, is `contains_itself`.
-- **Typing at an edge** goes into the deepest field that's there, and beside a locked one. To choose, give `insert`, `replace`, `mark`, `move` or `repeat` a place as its last argument: `:inside(field)`, `:before(field)` or `:after(field)`.
-- **A link overwrites its target, even if the contents are `==`,** since equal items may still differ. If any replacement would reach a locked field, the link is refused. So make the locked field the source, or link before you lock.
-  - A target with no inner fields gets one replacement, and so does each of its mirrors.
-  - A target with inner fields has to be `==` to the source, and keeps those fields. Each stretch from one edge to the next takes the source's items at the same offsets, with one replacement for it and one for each place that mirrors it.
-  - If the link makes several stretches of the source mirror each other, the leftmost one's items win and the others are replaced too, so a lock on those refuses it. Otherwise the source stays as it is.
-  - There's no replacement for a stretch that already mirrors the one whose items it would take, or for an empty one that stays empty. Linking fields that are already linked does nothing.
-- **For undo and redo,** keep a copy of the sequence, and `restore` it. That's never refused, whatever you've locked or linked since, and you can use the copy again. A handle whose field isn't in the copy is refused as `unknown_field`, until you restore a copy that has it. No new field gets an earlier handle.
-- **Some handles aren't checked,** and may name a different field: one from an unrelated sequence, and one from a step that you undid by plain assignment. A copy that you edit on its own counts as unrelated, for the fields that either side gains after you copy it.
+A `Refusal` is `out_of_range`, `unknown_field`, `straddles_edge`, `locked(field)`, `contains_itself` or `inner_fields_differ`. A link overwrites its target even if the items are equal, so make a locked field the source, or link before you lock.
 
-## Speed and memory
-A *stretch* is the items from one field edge to the next, and each is stored as one list. A call looks at every field a few times, even `size` or `span`. It also takes time for the items that it puts in, deletes or returns, and for the stretches that it's made in or beside. It takes none for any other items.
+Typing at a field's edge goes into the most deeply nested field there, and the earliest if several tie. It passes over fields that a lock protects. To choose for yourself, give `insert`, `replace`, `mark`, `move` or `repeat` a *place* as its last argument: `:inside(field)`, `:before(field)` or `:after(field)`. NOTES.md has the finer rules of each call.
+
+## Four surprises
+Brackets show fields here.
+
+**Typing just after a repeat changes every mirror.** In `[Jo] [Jo]`, with the two linked, repeating one at the end gives `[Jo] [Jo][Jo]`. Inserting a comma at the cursor then gives `[Jo,] [Jo,][Jo,]`. To get `[Jo] [Jo][Jo],` instead, insert it `:after` the new field.
+
+**Unlinking a field leaves its inner fields linked.** Repeat `[a[b]c]`, unlink the new field, and change its "a" to get `[a[b]c] [Z[b]c]`. Filling the right `[b]` with "X" still gives `[a[X]c] [Z[X]c]`. To stop that, unlink the inner field too. Linking the outer fields again is refused as `straddles_edge`, since a target with inner fields has to equal its source already. Change the "Z" back first, and the link succeeds.
+
+**Filling a field may remove an inner one, or type into it.** In `[[Jo] pays] [Jo]`, with the names linked, filling the clause with "Void" gives `[Void] [Jo]`, and removes the name that was inside. But if " pays" was deleted first, the name is all of the clause, and the same fill gives `[[Void]] [Void]`. To leave the other name alone either way, `remove` the inner name before you fill the clause.
+
+**Typing where you deleted can go into another field.** In `[Mr][Jo] [Jo]`, with the names linked, deleting the first "Jo" gives `[Mr][] []`. Inserting "Al" at the cursor then gives `[MrAl][] []`. To get `[Mr][Al] [Al]`, insert it `:inside` the emptied name.
+
+## Limits on handles
+Handles can be compared with `==`, and be the keys of a `Map` or a `Set`. A handle whose field is gone is refused as `unknown_field`, until you restore a copy that has the field.
+
+Nothing ties a handle to its sequence, so the wrong one can name a different field with no warning. That can happen if it's from another sequence, or from a step that you undid by assignment and not by `restore`. It can also happen if you edit a copy on its own, since the fields that the two then gain may get equal handles.
+
+## Limits on speed and memory
+A *stretch* is the items from one field edge to the next, and each is stored as one list. Every call looks at every field a few times, even `size` or `span`. It also takes time for the items that it puts in, deletes or returns, and for the stretches that it's made in or beside, but for no other items.
 
 These rough times are for a million items in a built program. A word is a `Text` such as "word123".
 
@@ -84,78 +126,13 @@ These rough times are for a million items in a built program. A word is a `Text`
 | A keystroke, a mark, an unmark, a removal, a repeat or a short move, near the start | 0.1 ms | 0.9 ms |
 | A mark, an unmark, a removal or a repeat, further in | up to 0.3 ms | up to 2 ms |
 
-Removing a field takes about as long as emptying and unmarking it, and a repeat about as long as a mark and a link. These limits remain:
-- **A long unmarked stretch slows the calls in it or just before it.** Typing shifts the rest of the stretch along. A call that adds or removes an edge near its start does so once too. Further in, it moves the rest to another list, which takes twice as long. A long move pays at both ends. So 10,000 marks, left to right through a million words, take 5 s, and right to left 1 s. Fields, even empty ones, break up a stretch.
-- **Now and then a call moves a whole stretch,** when its list is full or has become half empty. Typing and deleting a few items in turn doesn't keep doing that.
-- **Marking many fields is quadratic,** as is any other call that's made once for each field. 10,000 marks take at least 1 s, and 40,000 take 16 s.
-- **Linking two fields that both have inner fields is quadratic in those,** even if they're linked already. That's about 0.1 s for 5,000 in each, and 0.2 s for 10,000. It also compares all the items of both.
-- **Mirrors share their items, but each replacement has its own copy.** So an edit takes time for its new items once for each mirror. Unlinking or unmarking a field that has other mirrors copies the items that are directly in it.
-- **An edit looks at each field once for each lock around it.** That's about 15 ms with 5,000 locked fields that are all nested.
+Removing a field takes about as long as emptying and unmarking it, and a repeat about as long as a mark and a link. Some things are slower.
 
-A sequence's memory follows the items and fields that it holds now, whatever it held earlier. A character takes 4 bytes, a word about 40, and a field about 300. A stretch's list may have room for up to about four times its items, and the tables of fields likewise. Filling each of 1,000 fields with 100,000 words and then with one peaks at 15 MB. Each copy that you keep for undo has all of its own items.
+- A long stretch slows the calls in it or just before it. Typing shifts the rest of the stretch once, and so does adding or removing an edge near its start. Further in, that takes twice as long, and a long move pays at both ends. So 10,000 marks through a million words take 5 s from left to right, and 1 s from right to left. Fields, even empty ones, break up a stretch.
+- Now and then a call moves a whole stretch, when its list is full or has become half empty. Typing and deleting a few items in turn doesn't keep doing that.
+- Making a call for each field is quadratic. 10,000 marks take at least 1 s, and 40,000 take 16 s.
+- Linking two fields that both have inner fields is quadratic in those, even if they're linked already. It takes about 0.1 s for 5,000 in each and 0.2 s for 10,000, and compares all the items of both.
+- Mirrors share their items, but an edit copies its new items into each mirror's replacement. Unlinking or unmarking a field that has other mirrors copies the items that are directly in it.
+- An edit looks at each field once for each lock around it. That takes about 15 ms with 5,000 locked fields that are all nested.
 
-## What's proved
-These hold for any sequence that the package's calls can build. A field's *counterparts* are its copies in the mirrors of the fields that enclose it.
-- Linked fields hold equal contents, which are the items in their spans. Only `unlink`, `unmark` and `restore` can break a link between fields that remain.
-- Fields nest, and never overlap in part. Each mirror has a linked copy of each inner field, and no field encloses one that it's linked to.
-- A refused call changes nothing.
-- A locked field keeps its lock and its contents until that field is unlocked or a copy is restored. `lock` and `unlock` work on any field that exists, and change nothing but that one lock.
-- For `replace`, `insert`, `delete`, `fill` and `remove`:
-  - The replacements, applied in order, turn the old items into the new ones.
-  - Exactly the fields in `removed` are gone, and none of them was locked. No field is added, and the rest keep their handles, their locks and their links to each other.
-  - There's one replacement for the edit, one for each place that mirrors it, and no others. Each removes as many items as the edit and puts in the same ones.
-  - No replacement straddles a field's edge. Each field that goes was wholly inside a replaced span, and no field that stays had an edge in the middle of one.
-  - Apart from `remove`, an edit whose span is empty, or lies within one stretch, removes no field.
-  - The cursor is just past the new items of the edit itself. With `fill`, or a place that's `:inside(field)`, those are in that field.
-- `fill` leaves a field with exactly the items that you gave.
-- `remove` removes exactly the field, its counterparts and the fields inside those. It's refused only if the field is unknown, a field that would go is locked, or the place around it is locked.
-- For `move`:
-  - No item, field, link or lock is lost or added, and the replacements turn the old items into the new ones.
-  - The field and those inside it keep their contents. It starts at `to` if it went left, and ends there if it went right. The cursor is at its end.
-- For `repeat`:
-  - The new field is linked to the one that you repeated. The old one keeps its items, the new one has exactly the same, and the cursor is at the new one's end.
-  - The replacements turn the old items into the new ones, and each only inserts the field's contents. So every item stays, in order.
-  - There's one replacement at `at`, where the returned field goes, one for each place that mirrors it, and no others.
-  - Every field keeps its handle, its lock and its links, and no two that were there become linked. No new field has a lock of its own, and `removed` is empty.
-  - If the field exists and you give no place, a position outside the sequence is `out_of_range`, and any other can only be refused as `locked` or `contains_itself`.
-  - It's `contains_itself` only if `at` is in or at an edge of the field, a mirror of it, or a mirror of a field inside it.
-- For `link`, whatever the items' `==` ignores:
-  - It links the two fields, and does nothing if they're linked already.
-  - Its replacements turn the old items into exactly the new ones. None of them reaches a locked field.
-  - The source keeps its items, except in a stretch that the link makes mirror one further left in the source.
-  - If the target has no inner fields, all of the source stays. There's one replacement for the target and one for each of its mirrors, and each puts in the source's contents. There are none if both fields are empty.
-  - If the target has inner fields, each replacement puts in as many items as it removes, and none is empty or straddles an edge.
-- `restore` takes exactly the copy's items, fields, handles, links and locks.
-- A new field never gets a handle that the sequence, or a copy that you restored, has used. Once a field is gone, every call refuses its handle as `unknown_field`, also within a place. But a handle can still name the wrong field if it's from another sequence, or you undo by assignment, or restore a copy that you've edited on its own.
-- `mark` makes a field with the span that you gave. It changes no items, and no other field's span or lock.
-- `unlink` works on any field that exists. It separates the field and its counterparts from the rest of their group, and changes nothing else.
-- `unmark` removes exactly the field and its counterparts, and is refused only if the field is unknown or one of them is locked. The items stay, and so do the other fields' spans, contents, locks and links.
-- A `locked` refusal names a field that's locked. Either the call could remove that field, or the change is in or at an edge of a place that its lock protects. For a link to a target with inner fields, it's only proved that the locked field has or mirrors some items of the source or the target.
-- `fields` and `mirrors` list the right fields and leave none out, and `fields` gives their spans and locks.
-
-The proofs stop at these places:
-- They're for particular item types. The rules about calls are proved for `Char`, and for items that hold a float and have their own `==`. Those about equal mirrors and nesting are proved for `Int`.
-- They're about calls that return or are refused, so they don't rule out a panic.
-- They don't say that a call is accepted whenever it should be, for a move, a repeat, a mark, a link or any edit but `remove`.
-
-## What's only tested
-Random steps, which use every call, are compared with a plain model that shares no code with the package. Their items can be `==` and still differ. With the example tests, that covers:
-- that an edit, a move, a repeat, a mark or a link is refused only when it should be, and for the right reason, and that no call panics
-- which side of an edge gets an insertion, an empty field, a moved one or a repeat, and which lock is named there
-- that a call keeps to the place that you give it, and is refused if the position is outside that place. Only an edit's `:inside` is proved, and not that of a mark, a move or a repeat
-- whether an edit removes a field that has exactly its span or is empty at one end, and the order of `removed`
-- that a move leaves the other items in order, and which replacements it gives, in what order
-- that a locked place refuses an edit, a move or a repeat even if its items would stay the same, as with an empty field
-- which stretches get a replacement when a link's target has inner fields, that those come last first, and that a `locked` refusal there names a field that one would reach
-- that an edit, a move or a repeat shifts the other fields' edges along with their items
-- that `mark` and `link` add no fields, links or locks beyond those that they should, and that `repeat` adds no other fields
-- the order of `fields` and `mirrors`, that neither repeats a field, and each field's depth
-
-Speed and memory are only tested too. tests/speed.tests counts the steps of random calls beside a long stretch, and tests/memory.tests counts the bytes that are held after each of many. test/long_text.stet times marks, unmarks, removals, repeats and moves in a million words, each against the calls that it should match, and measures the peak memory of refilling fields.
-
-test/large.stet checks that each edit, move, repeat, mark, link and restore is quick among some 200,000 fields, most of them mirrors. It also deletes, moves and repeats 10,000 fields among a million items.
-
-test/importer.sh adds the package to a new project. There it compares handles and refusals, uses handles as keys, runs the example above, and proves a program whose items hold floats.
-
-## What's checked at run time
-Indexes and arithmetic are, and so is that there's somewhere to put an insertion, an empty field, a moved one or a repeat. None of the rules above depends on a check of a call's own answer.
+A sequence's memory follows the items and fields that it holds now, whatever it held earlier. A character takes 4 bytes, a word about 40, and a field about 300. Its lists and tables may have room for up to about four times what they hold. Filling each of 1,000 fields with 100,000 words and then with one peaks at 15 MB. Each copy that you keep for undo has all of its own items.
