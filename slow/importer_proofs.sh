@@ -1,7 +1,7 @@
 #!/bin/sh
-# Adds the package to a new project, and proves all of the package's claims again from there. A plain
-# `stet prove` in that project would take them as given. This takes over a minute, so the gate leaves
-# it out. Run it from the package's folder.
+# Adds the package to a new project, and proves all of the package's claims again from there. A
+# plain `stet prove` in that project would take them as given. This takes over a minute, so the gate
+# leaves it out. Run it from the package's folder.
 set -eu
 
 package=$PWD
